@@ -1,0 +1,35 @@
+test "an object reads back as it was added" {
+  var heap = ObjectHeap.new()
+  text = heap.define("text", :value)
+  field = heap.define("field", :value)
+  label = heap.add(text, "Name")
+  name = heap.add(field, [7, 0], [none, label])
+
+  expect heap.type_of(name) == field and heap.type_name(field) == "field"
+  expect heap.bytes(name) == [7, 0] and heap.link_count(name) == 2
+  expect heap.link(name, 0) is none and heap.link(name, 1) == label
+  expect heap.link(name, each(-1, 2)) fails :out_of_range
+  expect heap.bytes(label) == "Name".bytes and heap.link_count(label) == 0
+  expect heap.object_count() == 2 and heap.size_in_bytes() == (17 + 4) + (17 + 2 + 8)
+}
+
+test "a name always means one type of one kind" {
+  var heap = ObjectHeap.new()
+  text = heap.define("text", :value)
+  expect heap.define("session", :identity) != text
+  expect heap.define("text", :value) == text
+  expect heap.define("text", each(Kind.identity, :mutable)) fails :kind_conflict
+}
+
+test "a type or an object that the heap doesn't have is refused" {
+  var other = ObjectHeap.new(), heap = ObjectHeap.new()
+  foreign_type = other.define("text", :value)
+  foreign = other.add(foreign_type, "a")
+  expect heap.add(foreign_type, "a") fails :unknown_type
+  expect heap.type_name(foreign_type) fails :unknown_type
+
+  list = heap.define("list", :value)
+  expect heap.add(list, "", [foreign]) fails :stale_ref
+  expect heap.bytes(foreign) fails :stale_ref
+  expect heap.object_count() == 0 and heap.size_in_bytes() == 0
+}
