@@ -28,7 +28,14 @@ pub type Ref { index: u32 }
 Ref is Equal
 
 // Why a call was refused. A call that's refused changes nothing.
-pub type Refusal = kind_conflict | unknown_type | stale_ref | out_of_range | full
+pub type Refusal =
+  | kind_conflict
+  | unknown_type
+  | stale_ref
+  | out_of_range
+  | immutable
+  | mutable_type
+  | full
 
 Refusal is Shown {
   fn text(self) -> Text {
@@ -37,6 +44,8 @@ Refusal is Shown {
       :unknown_type => "the type isn't from this heap"
       :stale_ref => "the reference is from before a collection, or from another heap"
       :out_of_range => "the position is outside the object"
+      :immutable => "the object is immutable"
+      :mutable_type => "an object of a mutable type can't be frozen"
       :full => "the heap has no numbers left for more objects, links or types"
     }
   }
@@ -65,18 +74,61 @@ pub fn ObjectHeap.define(edit self, name: Str, kind: Kind) -> Type fails Refusal
 pub fn ObjectHeap.add(edit self, of: Type, bytes: [u8], links: [Ref?] = []) -> Ref fails Refusal {
   claim if fails { identical(self, old self) }
 
-  if of.index >= @kinds.size { fail :unknown_type }
+  state = finished_state(@kind_of(of))
   if not links.all(link => @can_link_to(link)) { fail :stale_ref }
-  if not has_room(@arena.count(), @arena.links.size, links.size) { fail :full }
 
-  index = @arena.add(of.index, finished_state(@kinds.value_at(of.index)), bytes, links.size)
-  edit targets = @arena.links_of(index)
+  object = @allocate(of, state, bytes, links.size)
+  edit targets = @arena.links_of(object.index)
   for slot, link in links { targets[slot] = link?.index else null }
-  Ref { index }
+  object
+}
+
+// Adds an object whose links point at nothing yet, which is how a loop of immutable objects starts.
+// Until it's frozen, it can be written and is never merged.
+pub fn ObjectHeap.add_draft(edit self, of: Type, bytes: [u8], link_count: Size) -> Ref
+    fails Refusal {
+  claim if succeeds { @is_writable(result) } else { identical(self, old self) }
+
+  if of.index >= @kinds.size { fail :unknown_type }
+  @allocate(of, :writable, bytes, link_count)
+}
+
+// Makes a draft immutable for good. It does nothing to an object that's immutable already.
+pub fn ObjectHeap.freeze(edit self, object: Ref) fails Refusal {
+  claim if succeeds { not @is_writable(object) } else { identical(self, old self) }
+
+  kind = @kind_of(@type_of(object))
+  if kind == :mutable { fail :mutable_type }
+  @arena.states[object.index] = finished_state(kind)
+}
+
+// Points one link of a draft or a mutable object at the target, or at nothing.
+pub fn ObjectHeap.set_link(edit self, object: Ref, slot: Int, target: Ref?) fails Refusal {
+  claim if succeeds { (old self).is_writable(object) } else { identical(self, old self) }
+
+  @check_writable(object)
+  if not @can_link_to(target) { fail :stale_ref }
+  edit link = @arena.links_of(object.index).get(slot) else fail :out_of_range
+  link = target?.index else null
+}
+
+// Overwrites some bytes of a draft or a mutable object, starting at position `at`.
+pub fn ObjectHeap.set_bytes(edit self, object: Ref, at: Int, bytes: [u8]) fails Refusal {
+  claim if succeeds { (old self).is_writable(object) } else { identical(self, old self) }
+
+  @check_writable(object)
+  edit contents = @arena.bytes_of(object.index)
+  if not 0 <= at <= contents.size - bytes.size { fail :out_of_range }
+  contents[at..at + bytes.size].copy_from(bytes)
 }
 
 // Whether this heap accepts the reference.
 pub fn ObjectHeap.has(self, object: Ref) -> Bool { null < object.index < @arena.count() }
+
+// Whether the reference is to a draft or a mutable object.
+pub fn ObjectHeap.is_writable(self, object: Ref) -> Bool {
+  @has(object) and @arena.states[object.index] == :writable
+}
 
 pub fn ObjectHeap.type_of(self, object: Ref) -> Type fails Refusal {
   Type { index: @arena.types[@index_of(object)] }
@@ -106,6 +158,22 @@ pub fn ObjectHeap.object_count(self) -> Int { @arena.count() - 1 }
 
 // The bytes that those objects take: 17 each, 4 for each link, and their own bytes.
 pub fn ObjectHeap.size_in_bytes(self) -> Int { @arena.total_size() }
+
+fn ObjectHeap.allocate(edit self, of: Type, state: State, bytes: [u8], link_count: Size) -> Ref
+    fails Refusal {
+  if not has_room(@arena.count(), @arena.links.size, link_count) { fail :full }
+  Ref { index: @arena.add(of.index, state, bytes, link_count) }
+}
+
+fn ObjectHeap.kind_of(self, of: Type) -> Kind fails Refusal {
+  if of.index >= @kinds.size { fail :unknown_type }
+  @kinds.value_at(of.index)
+}
+
+fn ObjectHeap.check_writable(self, object: Ref) fails Refusal {
+  if not @has(object) { fail :stale_ref }
+  if not @is_writable(object) { fail :immutable }
+}
 
 fn ObjectHeap.index_of(self, object: Ref) -> u32 fails Refusal {
   if not @has(object) { fail :stale_ref }

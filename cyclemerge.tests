@@ -33,3 +33,41 @@ test "a type or an object that the heap doesn't have is refused" {
   expect heap.bytes(foreign) fails :stale_ref
   expect heap.object_count() == 0 and heap.size_in_bytes() == 0
 }
+
+test "a draft closes a loop, and refuses writes once it's frozen" {
+  var heap = ObjectHeap.new()
+  node = heap.define("node", each(Kind.value, :identity))
+  parent = heap.add_draft(node, "p", 1)
+  child = heap.add(node, "c", [parent])
+  expect heap.link(parent, 0) is none and heap.is_writable(parent)
+  heap.set_link(parent, 0, child)
+  heap.freeze(parent)
+  heap.freeze(child)
+
+  object = each(parent, child)
+  expect heap.set_link(object, 0, none) fails :immutable
+  expect heap.set_bytes(object, 0, "x") fails :immutable
+  expect heap.link(parent, 0) == child and heap.link(child, 0) == parent
+}
+
+test "a mutable object can be written within its bounds, and can't be frozen" {
+  var heap = ObjectHeap.new()
+  cell = heap.define("cell", :mutable)
+  first = heap.add(cell, "abc", [none])
+  second = heap.add(cell, "def", [first])
+  expect heap.freeze(first) fails :mutable_type
+
+  heap.set_bytes(first, 1, "XY")
+  heap.set_link(first, 0, second)
+  heap.set_link(second, 0, none)
+  expect heap.set_bytes(first, each(-1, 2, Int.max_value()), "!!") fails :out_of_range
+  expect heap.set_link(first, each(-1, 1), first) fails :out_of_range
+
+  expect heap.bytes(first) == "aXY".bytes and heap.bytes(second) == "def".bytes
+  expect heap.link(first, 0) == second and heap.link(second, 0) is none
+}
+
+test "a draft with more links than can be numbered is refused" {
+  var heap = ObjectHeap.new()
+  expect heap.add_draft(heap.define("list", :value), "", 1 << 32) fails :full
+}

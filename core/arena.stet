@@ -24,7 +24,7 @@ pub data Arena {
   link_starts: List<u32>,
   bytes: List<u8>,
   links: List<u32>,
-}
+} where states.size > null
 
 pub fn Arena.new() -> Arena {
   Arena {
