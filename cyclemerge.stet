@@ -4,6 +4,9 @@
 pub module
 
 import ./core/arena { Arena, State, has_room, null }
+import ./core/compaction
+import ./core/grouping
+import ./core/marking
 
 // What may happen to the objects of a type.
 pub type Kind =
@@ -22,8 +25,9 @@ pub type Type { index: u32 }
 
 Type is Equal
 
-// Refers to an object. Use it only with the heap that it came from.
-pub type Ref { index: u32 }
+// Refers to an object until the next collection, after which it's refused. Use it only with the
+// heap that it came from.
+pub type Ref { index: u32, epoch: Int }
 
 Ref is Equal
 
@@ -52,9 +56,13 @@ Refusal is Shown {
 }
 
 // Each object has a type, some bytes and some links, and keeps the sizes that it was added with.
-pub type ObjectHeap { kinds: Map<Text, Kind>, arena: Arena }
+pub type ObjectHeap {
+  kinds: Map<Text, Kind>,  // A type's index is its position here.
+  arena: Arena,
+  epoch: Int,  // The number of collections so far.
+}
 
-pub fn ObjectHeap.new() -> ObjectHeap { ObjectHeap { kinds: Map(), arena: Arena.new() } }
+pub fn ObjectHeap.new() -> ObjectHeap { ObjectHeap { kinds: Map(), arena: Arena.new(), epoch: 0 } }
 
 // Returns the type of that name, and creates it if it's new.
 pub fn ObjectHeap.define(edit self, name: Str, kind: Kind) -> Type fails Refusal {
@@ -122,8 +130,29 @@ pub fn ObjectHeap.set_bytes(edit self, object: Ref, at: Int, bytes: [u8]) fails 
   contents[at..at + bytes.size].copy_from(bytes)
 }
 
+// Frees what the roots don't lead to, and compacts the rest. The roots are updated in place, and
+// every other Ref goes stale.
+pub fn ObjectHeap.collect(edit self, edit roots: [Ref]) fails Refusal {
+  claim fails == (old roots).any(root => not (old self).has(root))
+  claim if fails { identical(self, old self) and roots == old roots }
+  claim if succeeds {
+    every object: Ref {
+      if (old self).has(object) { not @has(object) }
+    }
+  }
+
+  if roots.any(root => not @has(root)) { fail :stale_ref }
+
+  reached = marking.mark(@arena, roots.map(root => root.index))
+  forwarding = compaction.compact(edit @arena, grouping.separate(reached))
+  @epoch += 1
+  for edit root in roots { root = Ref { index: forwarding[root.index], epoch: @epoch } }
+}
+
 // Whether this heap accepts the reference.
-pub fn ObjectHeap.has(self, object: Ref) -> Bool { null < object.index < @arena.count() }
+pub fn ObjectHeap.has(self, object: Ref) -> Bool {
+  object.epoch == @epoch and null < object.index < @arena.count()
+}
 
 // Whether the reference is to a draft or a mutable object.
 pub fn ObjectHeap.is_writable(self, object: Ref) -> Bool {
@@ -150,7 +179,7 @@ pub fn ObjectHeap.link_count(self, object: Ref) -> Size fails Refusal {
 // Follows a link, or returns none if it points at nothing.
 pub fn ObjectHeap.link(self, object: Ref, slot: Int) -> Ref? fails Refusal {
   index = @arena.links_of(@index_of(object)).get(slot) else fail :out_of_range
-  if index == null { none } else { Ref { index } }
+  if index == null { none } else { Ref { index, epoch: @epoch } }
 }
 
 // The number of objects, whether or not they're reachable.
@@ -162,7 +191,7 @@ pub fn ObjectHeap.size_in_bytes(self) -> Int { @arena.total_size() }
 fn ObjectHeap.allocate(edit self, of: Type, state: State, bytes: [u8], link_count: Size) -> Ref
     fails Refusal {
   if not has_room(@arena.count(), @arena.links.size, link_count) { fail :full }
-  Ref { index: @arena.add(of.index, state, bytes, link_count) }
+  Ref { index: @arena.add(of.index, state, bytes, link_count), epoch: @epoch }
 }
 
 fn ObjectHeap.kind_of(self, of: Type) -> Kind fails Refusal {

@@ -71,3 +71,51 @@ test "a draft with more links than can be numbered is refused" {
   var heap = ObjectHeap.new()
   expect heap.add_draft(heap.define("list", :value), "", 1 << 32) fails :full
 }
+
+test "a collection frees an unreachable loop, and keeps what the roots lead to" {
+  var heap = ObjectHeap.new()
+  node = heap.define("node", :mutable)
+  lost = heap.add(node, "lost", [none])
+  leaf = heap.add(node, "leaf")
+  heap.set_link(lost, 0, heap.add(node, "lost too", [lost, leaf]))
+  var roots = [heap.add(node, "top", [leaf, none]), leaf, leaf]
+
+  heap.collect(edit roots)
+  expect heap.object_count() == 2 and heap.size_in_bytes() == (17 + 4) + (17 + 3 + 8)
+  expect heap.bytes(roots[0]) == "top".bytes and heap.bytes(roots[1]) == "leaf".bytes
+  expect heap.link(roots[0], 0) == roots[1] and heap.link(roots[0], 1) is none
+  expect roots[1] == roots[2]
+}
+
+test "with no roots, a collection leaves an empty heap that can be used again" {
+  var heap = ObjectHeap.new(), roots = List<Ref>()
+  text = heap.define("text", :value)
+  for _ in 0..each(0, 3) { _ = heap.add(text, "a", [none]) }
+  heap.collect(edit roots)
+  expect heap.object_count() == 0 and heap.size_in_bytes() == 0
+  expect heap.bytes(heap.add(text, "b")) == "b".bytes
+}
+
+test "every call refuses a reference from before a collection" {
+  var heap = ObjectHeap.new()
+  cell = heap.define("cell", :mutable)
+  stale = heap.add(cell, "a", [none])
+  var roots = [heap.add(cell, "b", [none])]
+  heap.collect(edit roots)
+  expect roots[0].index == stale.index  // Another object has taken its place.
+
+  expect not heap.has(stale) and not heap.is_writable(stale)
+  expect heap.type_of(stale) fails :stale_ref
+  expect heap.bytes(stale) fails :stale_ref
+  expect heap.link_count(stale) fails :stale_ref
+  expect heap.link(stale, 0) fails :stale_ref
+  expect heap.freeze(stale) fails :stale_ref
+  expect heap.set_bytes(stale, 0, "c") fails :stale_ref
+  expect heap.set_link(stale, 0, none) fails :stale_ref
+  expect heap.set_link(roots[0], 0, stale) fails :stale_ref
+  expect heap.add(cell, "", [stale]) fails :stale_ref
+
+  var mixed = [roots[0], stale]
+  expect heap.collect(edit mixed) fails :stale_ref
+  expect heap.bytes(mixed[0]) == "b".bytes
+}

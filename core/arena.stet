@@ -7,6 +7,7 @@ pub const null: u32 = 0
 
 // Objects and links are numbered by a u32, whose largest value is kept free for use as a marker.
 pub const max_count = 0xffff_fffe
+pub const no_index: u32 = 0xffff_ffff
 
 // What an object takes in `types`, `states`, `byte_starts` and `link_starts`.
 const header_size = 17
@@ -69,4 +70,24 @@ pub fn Arena.add(edit self, type_index: u32, state: State, bytes: [u8], link_cou
   @links.grow_by(link_count, null)
   @link_starts.push(u32(@links.size))
   object
+}
+
+// Drops all but the first `count` objects, and gives their memory back to the allocator.
+pub fn Arena.shrink_to(edit self, count: Size) {
+  require null < count <= @count()
+
+  shrink(edit @bytes, @byte_starts[count])
+  shrink(edit @links, @link_starts[count])
+  shrink(edit @byte_starts, count + 1)
+  shrink(edit @link_starts, count + 1)
+  shrink(edit @types, count)
+  shrink(edit @states, count)
+}
+
+fn shrink<T>(edit items: List<T>, size: Size) {
+  require size <= items.size
+  claim items.size == size
+
+  items.truncate(size)
+  items.shrink_to_fit()
 }

@@ -1,0 +1,51 @@
+// Keeps the first object of each group, and slides those together in their original order.
+
+import ./arena { Arena, no_index }
+import ./grouping { Grouping }
+
+// Returns each old object's new number, which is that of the one that now stands for its group.
+pub fn compact(edit arena: Arena, take groups: Grouping) -> List<u32> {
+  forwarding = number_in_order(groups)
+  var kept = 1, bytes_end = 0, links_end = 0
+  for object in 1..forwarding.size {
+    if forwarding[object] != kept { continue }  // Its group has an earlier member.
+
+    // Everything moves down, so no write reaches a place that's still to be read.
+    bytes_start = arena.byte_starts[object]
+    byte_count = arena.byte_starts[object + 1] - bytes_start
+    arena.bytes.copy_items(bytes_start, bytes_end, byte_count)
+    links_start = links_end
+    for at in arena.link_starts[object]..arena.link_starts[object + 1] {
+      arena.links[links_end] = forwarding[arena.links[at]]
+      links_end += 1
+    }
+
+    arena.types[kept] = arena.types[object]
+    arena.states[kept] = arena.states[object]
+    arena.byte_starts[kept] = bytes_end
+    arena.link_starts[kept] = u32(links_start)
+    bytes_end += byte_count
+    kept += 1
+  }
+
+  arena.byte_starts[kept] = bytes_end
+  arena.link_starts[kept] = u32(links_end)
+  arena.shrink_to(kept)
+  forwarding
+}
+
+// Renumbers the groups in the order of their first members, and returns each object's new group.
+fn number_in_order(take groups: Grouping) -> List<u32> {
+  var numbers = List.filled(groups.count, no_index), next: u32 = 0
+  var forwarding = take groups.group_of
+  for edit group in forwarding {
+    if numbers[group] == no_index {
+      numbers[group] = next
+      next += 1
+    }
+
+    group = numbers[group]
+  }
+
+  forwarding
+}
