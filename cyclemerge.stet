@@ -7,6 +7,7 @@ import ./core/arena { Arena, State, has_room, null }
 import ./core/compaction
 import ./core/grouping
 import ./core/marking
+import ./core/refinement
 
 // What may happen to the objects of a type.
 pub type Kind =
@@ -130,8 +131,8 @@ pub fn ObjectHeap.set_bytes(edit self, object: Ref, at: Int, bytes: [u8]) fails 
   contents[at..at + bytes.size].copy_from(bytes)
 }
 
-// Frees what the roots don't lead to, and compacts the rest. The roots are updated in place, and
-// every other Ref goes stale.
+// Frees what the roots don't lead to, merges the values that no sequence of reads can tell apart,
+// and compacts the rest. The roots are updated in place, and every other Ref goes stale.
 pub fn ObjectHeap.collect(edit self, edit roots: [Ref]) fails Refusal {
   claim fails == (old roots).any(root => not (old self).has(root))
   claim if fails { identical(self, old self) and roots == old roots }
@@ -144,7 +145,8 @@ pub fn ObjectHeap.collect(edit self, edit roots: [Ref]) fails Refusal {
   if roots.any(root => not @has(root)) { fail :stale_ref }
 
   reached = marking.mark(@arena, roots.map(root => root.index))
-  forwarding = compaction.compact(edit @arena, grouping.separate(reached))
+  groups = refinement.refine(@arena, grouping.by_contents(@arena, reached))
+  forwarding = compaction.compact(edit @arena, groups)
   @epoch += 1
   for edit root in roots { root = Ref { index: forwarding[root.index], epoch: @epoch } }
 }

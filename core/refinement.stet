@@ -1,0 +1,105 @@
+// Splits groups until the members of each point, slot by slot, into the same groups. This is
+// Hopcroft's algorithm, with a link's slot as its label.
+//
+// Each group takes one turn as a splitter: the objects that point into it through some slot are
+// split from those that don't. When a group splits, only its smaller part needs a new turn. The
+// larger one either still has its turn to come, or is covered by those of the whole and the smaller
+// part. So an object is in at most log2(n) + 1 splitters, and m links take O(m log n) time, where
+// comparing all the groups over and over would take a round for each object of a chain.
+
+import ./arena { Arena, no_index, null }
+import ./grouping { Grouping }
+import ./partition { Partition }
+
+// The members of each group have to have the same number of links.
+pub fn refine(arena: Arena, take groups: Grouping) -> Grouping {
+  backlinks = Backlinks.new(arena, groups.group_of)
+  var by_slot = SlotLists.new(backlinks.slot_count)
+  var partition = Partition.new(groups)
+
+  // Null's group needs no turn, since a link that's into no other group has to be null.
+  var splitters = List.filled_by(partition.group_count() - 1, i => u32(i + 1))
+  while splitters.pop() is some(splitter) {
+    // The links are gathered before any split, since the splitter itself may be split.
+    for target in partition.members_of(splitter) {
+      for link in backlinks.into(target) { by_slot.add(link) }
+    }
+
+    first_new = partition.group_count()
+    while by_slot.remove_slot(source => partition.pick(source)) { partition.split() }
+    for group in first_new..partition.group_count() { splitters.push(u32(group)) }
+  }
+
+  partition.finish()
+}
+
+type Backlink { source: u32, slot: u32 }
+
+// The links that could split a group, sorted by their targets.
+type Backlinks { starts: List<u32>, links: List<Backlink>, slot_count: Size }
+
+fn Backlinks.new(arena: Arena, group_of: [u32]) -> Backlinks {
+  // Each start first counts its links, then moves to their end, and then back as they're filled in.
+  var starts = List.filled(arena.count() + 1, u32(0)), slot_count = 0
+  each_link(arena, group_of, (link, target) => {
+    starts[target] += 1
+    slot_count = max(slot_count, Int(link.slot) + 1)
+  })
+
+  var total: u32 = 0
+  for edit start in starts {
+    total += start
+    start = total
+  }
+
+  var links = List.filled(total, Backlink { source: null, slot: 0 })
+  each_link(arena, group_of, (link, target) => {
+    starts[target] -= 1
+    links[starts[target]] = link
+  })
+
+  Backlinks { starts, links, slot_count }
+}
+
+fn Backlinks.into(self, target: u32) -> [Backlink] { @links[@starts[target]..@starts[target + 1]] }
+
+// Visits the links that aren't null, of the objects that are reachable and shareable.
+fn each_link(arena: Arena, group_of: [u32], visit: fn(Backlink, u32)) {
+  for source, group in group_of {
+    if group == 0 or arena.states[source] != :shareable { continue }
+    for slot, target in arena.links_of(source) {
+      if target != null {
+        visit(Backlink { source: u32(source), slot: u32(slot) }, target)
+      }
+    }
+  }
+}
+
+type Entry { source: u32, next: u32 }
+
+// A linked list of sources for each slot. Only the slots in use are ever visited, so one very wide
+// object doesn't slow down every turn.
+type SlotLists { heads: List<u32>, entries: List<Entry>, slots_in_use: List<u32> }
+
+fn SlotLists.new(slot_count: Size) -> SlotLists {
+  SlotLists { heads: List.filled(slot_count, no_index), entries: [], slots_in_use: [] }
+}
+
+fn SlotLists.add(edit self, link: Backlink) {
+  next = replace(edit @heads[link.slot], u32(@entries.size))
+  if next == no_index { @slots_in_use.push(link.slot) }
+  @entries.push(Entry { source: link.source, next })
+}
+
+// Empties one slot's list into `visit`, or returns false if all of them are empty.
+fn SlotLists.remove_slot(edit self, visit: fn(u32)) -> Bool {
+  slot = @slots_in_use.pop() else return false
+  var at = replace(edit @heads[slot], no_index)
+  while at != no_index {
+    visit(@entries[at].source)
+    at = @entries[at].next
+  }
+
+  if @slots_in_use.is_empty() { @entries.clear() }
+  true
+}
