@@ -8,6 +8,11 @@ import ./core/compaction
 import ./core/grouping
 import ./core/marking
 import ./core/refinement
+import ./core/savings
+
+pub type Report = savings.Report
+pub type TypeReport = savings.TypeReport
+pub type Usage = savings.Usage
 
 // What may happen to the objects of a type.
 pub type Kind =
@@ -133,7 +138,7 @@ pub fn ObjectHeap.set_bytes(edit self, object: Ref, at: Int, bytes: [u8]) fails 
 
 // Frees what the roots don't lead to, merges the values that no sequence of reads can tell apart,
 // and compacts the rest. The roots are updated in place, and every other Ref goes stale.
-pub fn ObjectHeap.collect(edit self, edit roots: [Ref]) fails Refusal {
+pub fn ObjectHeap.collect(edit self, edit roots: [Ref]) -> ignorable Report fails Refusal {
   claim fails == (old roots).any(root => not (old self).has(root))
   claim if fails { identical(self, old self) and roots == old roots }
   claim if succeeds {
@@ -146,9 +151,13 @@ pub fn ObjectHeap.collect(edit self, edit roots: [Ref]) fails Refusal {
 
   reached = marking.mark(@arena, roots.map(root => root.index))
   groups = refinement.refine(@arena, grouping.by_contents(@arena, reached))
-  forwarding = compaction.compact(edit @arena, groups)
+  forwarding = compaction.plan(groups)
+  report = savings.tally(@arena, @kinds.keys(), reached, forwarding)
+  compaction.compact(edit @arena, forwarding)
+
   @epoch += 1
   for edit root in roots { root = Ref { index: forwarding[root.index], epoch: @epoch } }
+  report
 }
 
 // Whether this heap accepts the reference.

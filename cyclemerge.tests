@@ -119,3 +119,29 @@ test "every call refuses a reference from before a collection" {
   expect heap.collect(edit mixed) fails :stale_ref
   expect heap.bytes(mixed[0]) == "b".bytes
 }
+
+test "the report says what became of each type's objects" {
+  var heap = ObjectHeap.new()
+  _ = heap.define("unused", :identity)
+  field = heap.define("field", :value)
+  text = heap.define("text", :value)
+  var roots = List.filled_by(3, _ => heap.add(field, "", [heap.add(text, "x".repeat(983))]))
+  _ = heap.add(text, "x".repeat(983))  // It's equal to the others, but counts as garbage.
+  _ = heap.add(field, "", [roots[0], none])
+
+  report = heap.collect(edit roots)
+  expect report.types[1] == TypeReport {
+    name: "field",
+    kept: Usage { objects: 1, bytes: 21 },
+    merged: Usage { objects: 2, bytes: 42 },
+    unreachable: Usage { objects: 1, bytes: 25 },
+  }
+
+  expect "{report}".lines() == [
+    "type    kept  merged  unreachable  bytes kept  bytes saved",
+    "text       1       2            1       1,000        3,000",
+    "field      1       2            1          21           67",
+    "unused     0       0            0           0            0",
+    "total      2       4            2       1,021        3,067",
+  ]
+}

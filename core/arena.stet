@@ -49,6 +49,11 @@ pub fn Arena.links_of(self, object: Int) -> edit [u32] {
   @links[@link_starts[object]..@link_starts[object + 1]]
 }
 
+// The memory that one object takes, in bytes.
+pub fn Arena.size_of(self, object: Int) -> Int {
+  header_size + @bytes_of(object).size + link_size * @links_of(object).size
+}
+
 // The memory that all objects but null take, in bytes.
 pub fn Arena.total_size(self) -> Int {
   header_size * (@count() - 1) + @bytes.size + link_size * @links.size

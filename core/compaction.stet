@@ -3,9 +3,25 @@
 import ./arena { Arena, no_index }
 import ./grouping { Grouping }
 
-// Returns each old object's new number, which is that of the one that now stands for its group.
-pub fn compact(edit arena: Arena, take groups: Grouping) -> List<u32> {
-  forwarding = number_in_order(groups)
+// Returns each object's new number, which it shares with the rest of its group. The groups are
+// numbered in the order of their first members.
+pub fn plan(take groups: Grouping) -> List<u32> {
+  var numbers = List.filled(groups.count, no_index), next: u32 = 0
+  var forwarding = take groups.group_of
+  for edit group in forwarding {
+    if numbers[group] == no_index {
+      numbers[group] = next
+      next += 1
+    }
+
+    group = numbers[group]
+  }
+
+  forwarding
+}
+
+// Moves the objects and redirects their links, as `plan` decided.
+pub fn compact(edit arena: Arena, forwarding: [u32]) {
   var kept = 1, bytes_end = 0, links_end = 0
   for object in 1..forwarding.size {
     if forwarding[object] != kept { continue }  // Its group has an earlier member.
@@ -31,21 +47,4 @@ pub fn compact(edit arena: Arena, take groups: Grouping) -> List<u32> {
   arena.byte_starts[kept] = bytes_end
   arena.link_starts[kept] = u32(links_end)
   arena.shrink_to(kept)
-  forwarding
-}
-
-// Renumbers the groups in the order of their first members, and returns each object's new group.
-fn number_in_order(take groups: Grouping) -> List<u32> {
-  var numbers = List.filled(groups.count, no_index), next: u32 = 0
-  var forwarding = take groups.group_of
-  for edit group in forwarding {
-    if numbers[group] == no_index {
-      numbers[group] = next
-      next += 1
-    }
-
-    group = numbers[group]
-  }
-
-  forwarding
 }

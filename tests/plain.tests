@@ -1,7 +1,7 @@
 // A plain version of the heap's rules, written from the spec's words. Its graph is never collected
 // or merged, and it compares two objects by trying every sequence of reads.
 
-import cyclemerge { Kind, ObjectHeap, Ref }
+import cyclemerge { Kind, ObjectHeap, Ref, Report, Usage }
 
 pub table NodeType | kind: Kind {
   text             | :value
@@ -91,7 +91,9 @@ pub fn expect_exact_collection(
   edit heap: ObjectHeap,
   edit roots: [Ref],
 ) {
-  heap.collect(edit roots)
+  before = Usage { objects: heap.object_count(), bytes: heap.size_in_bytes() }
+  reachable = expect_same_reads(nodes, starts, heap, roots)
+  report = heap.collect(edit roots)
   objects = expect_same_reads(nodes, starts, heap, roots)
   expect heap.object_count() == Set.of(objects.values()).size
   for i, a in objects {
@@ -100,8 +102,32 @@ pub fn expect_exact_collection(
     }
   }
 
-  size = heap.size_in_bytes()
-  heap.collect(edit roots)
-  expect heap.size_in_bytes() == size
+  expect_true_report(nodes, reachable, objects, report)
+  total = report.total()
+  expect total.merged.objects + total.unreachable.objects == before.objects - heap.object_count()
+  expect report.saved_bytes() == before.bytes - heap.size_in_bytes()
+
+  expect heap.collect(edit roots).saved_bytes() == 0
+  expect heap.size_in_bytes() == total.kept.bytes
   _ = expect_same_reads(nodes, starts, heap, roots)
+}
+
+// `before` and `after` have the object that stood for each reachable node.
+fn expect_true_report(nodes: [Node], before: Map<Int, Ref>, after: Map<Int, Ref>, report: Report) {
+  for row in report.types {
+    reachable = usage_of(nodes, before, row.name)
+    expect row.kept == usage_of(nodes, after, row.name)
+    expect row.merged.objects == reachable.objects - row.kept.objects
+    expect row.merged.bytes == reachable.bytes - row.kept.bytes
+  }
+}
+
+fn usage_of(nodes: [Node], objects: Map<Int, Ref>, type_name: Str) -> Usage {
+  var sizes = Map<Ref, Int>()
+  for i, object in objects {
+    node = nodes[i]
+    if node.of.name == type_name { sizes[object] = 17 + node.bytes.size + 4 * node.links.size }
+  }
+
+  Usage { objects: sizes.size, bytes: sizes.values().sum() }
 }
