@@ -43,6 +43,9 @@ pub fn Partition.members_of(self, group: Int) -> [u32] {
   @members[@spans[group].start..@spans[group].end]
 }
 
+// Starts to load what `pick` reads first.
+pub fn Partition.prefetch(self, object: u32) { @places.prefetch(object) }
+
 // Picks an object for the next split. It mustn't have been picked since the last one.
 pub fn Partition.pick(edit self, object: u32) {
   Place { group, position } = @places[object]

@@ -17,20 +17,35 @@ pub fn refine(arena: Arena, take groups: Grouping) -> Grouping {
   var by_slot = SlotLists.new(backlinks.slot_count)
   var partition = Partition.new(groups)
 
+  // The groups take turns in the order of their numbers, so each new one joins the end of the line.
   // Null's group needs no turn, since a link that's into no other group has to be null.
-  var splitters = List.filled_by(partition.group_count() - 1, i => u32(i + 1))
-  while splitters.pop() is some(splitter) {
-    // The links are gathered before any split, since the splitter itself may be split.
-    for target in partition.members_of(splitter) {
-      for link in backlinks.into(target) { by_slot.add(link) }
-    }
+  var splitter = 1
+  while splitter < partition.group_count() {
+    prefetch_later_turns(partition, backlinks, splitter)
 
-    first_new = partition.group_count()
+    // The links are gathered before any split, since the splitter itself may be split.
+    backlinks.gather(partition.members_of(splitter), edit by_slot)
     while by_slot.remove_slot(source => partition.pick(source)) { partition.split() }
-    for group in first_new..partition.group_count() { splitters.push(u32(group)) }
+    splitter += 1
   }
 
   partition.finish()
+}
+
+// A small group's turn is a series of cache misses, each of which needs the one before. So this
+// starts one step of that series for each of four groups that are coming up. It's only for speed.
+fn prefetch_later_turns(partition: Partition, backlinks: Backlinks, splitter: Int) {
+  if splitter + 16 >= partition.group_count() { return }
+  partition.members_of(splitter + 16).prefetch(0)
+  for target in first_few(partition, splitter + 12) { backlinks.starts.prefetch(target) }
+  for target in first_few(partition, splitter + 8) { backlinks.into(target).prefetch(0) }
+  for target in first_few(partition, splitter + 4) {
+    for link in backlinks.into(target).first_items(4) { partition.prefetch(link.source) }
+  }
+}
+
+fn first_few(partition: Partition, group: Int) -> [u32] {
+  partition.members_of(group).first_items(4)
 }
 
 type Backlink { source: u32, slot: u32 }
@@ -62,6 +77,14 @@ fn Backlinks.new(arena: Arena, group_of: [u32]) -> Backlinks {
 }
 
 fn Backlinks.into(self, target: u32) -> [Backlink] { @links[@starts[target]..@starts[target + 1]] }
+
+fn Backlinks.gather(self, targets: [u32], edit by_slot: SlotLists) {
+  for at, target in targets {
+    if targets.get(at + 16) is some(later) { @starts.prefetch(later) }
+    if targets.get(at + 8) is some(later) { @into(later).prefetch(0) }
+    for link in @into(target) { by_slot.add(link) }
+  }
+}
 
 // Visits the links that aren't null, of the objects that are reachable and shareable.
 fn each_link(arena: Arena, group_of: [u32], visit: fn(Backlink, u32)) {
