@@ -67,12 +67,22 @@ pub type ObjectHeap {
   arena: Arena,
   epoch: Int,  // The number of collections so far.
 }
+  // A Ref that has gone stale never comes back to life.
+  claim every pub method { @epoch >= old @epoch }
+
+  // What's immutable stays so. A collection renumbers the objects, so that's left to the tests.
+  claim every pub method except [collect] {
+    every object: Ref {
+      if (old self).has(object) and not (old self).is_writable(object) { not @is_writable(object) }
+    }
+  }
 
 pub fn ObjectHeap.new() -> ObjectHeap { ObjectHeap { kinds: Map(), arena: Arena.new(), epoch: 0 } }
 
 // Returns the type of that name, and creates it if it's new.
 pub fn ObjectHeap.define(edit self, name: Str, kind: Kind) -> Type fails Refusal {
   claim if fails { identical(self, old self) }
+  claim if succeeds { @kinds.get(name) == kind }
 
   if @kinds.position(name) is some(index) {
     if @kinds.value_at(index) != kind { fail :kind_conflict }
@@ -87,6 +97,12 @@ pub fn ObjectHeap.define(edit self, name: Str, kind: Kind) -> Type fails Refusal
 // Adds an object with a copy of these bytes and links. A link that's none points at nothing.
 pub fn ObjectHeap.add(edit self, of: Type, bytes: [u8], links: [Ref?] = []) -> Ref fails Refusal {
   claim if fails { identical(self, old self) }
+  claim if succeeds { @has(result) and not (old self).has(result) }
+  claim if succeeds {
+    every link in links {
+      if link is some(target) { (old self).has(target) }
+    }
+  }
 
   state = finished_state(@kind_of(of))
   if not links.all(link => @can_link_to(link)) { fail :stale_ref }
@@ -109,7 +125,7 @@ pub fn ObjectHeap.add_draft(edit self, of: Type, bytes: [u8], link_count: Size) 
 
 // Makes a draft immutable for good. It does nothing to an object that's immutable already.
 pub fn ObjectHeap.freeze(edit self, object: Ref) fails Refusal {
-  claim if succeeds { not @is_writable(object) } else { identical(self, old self) }
+  claim if succeeds { @has(object) and not @is_writable(object) } else { identical(self, old self) }
 
   kind = @kind_of(@type_of(object))
   if kind == :mutable { fail :mutable_type }
@@ -118,7 +134,11 @@ pub fn ObjectHeap.freeze(edit self, object: Ref) fails Refusal {
 
 // Points one link of a draft or a mutable object at the target, or at nothing.
 pub fn ObjectHeap.set_link(edit self, object: Ref, slot: Int, target: Ref?) fails Refusal {
-  claim if succeeds { (old self).is_writable(object) } else { identical(self, old self) }
+  claim if fails { identical(self, old self) }
+  claim succeeds
+    == ((old self).is_writable(object)
+      and (target is none or (target is some(other) and (old self).has(other)))
+      and 0 <= slot < (old @arena).links_of(object.index).size)
 
   @check_writable(object)
   if not @can_link_to(target) { fail :stale_ref }
@@ -128,7 +148,10 @@ pub fn ObjectHeap.set_link(edit self, object: Ref, slot: Int, target: Ref?) fail
 
 // Overwrites some bytes of a draft or a mutable object, starting at position `at`.
 pub fn ObjectHeap.set_bytes(edit self, object: Ref, at: Int, bytes: [u8]) fails Refusal {
-  claim if succeeds { (old self).is_writable(object) } else { identical(self, old self) }
+  claim if fails { identical(self, old self) }
+  claim succeeds
+    == ((old self).is_writable(object)
+      and 0 <= at <= (old @arena).bytes_of(object.index).size - bytes.size)
 
   @check_writable(object)
   edit contents = @arena.bytes_of(object.index)
@@ -141,6 +164,7 @@ pub fn ObjectHeap.set_bytes(edit self, object: Ref, at: Int, bytes: [u8]) fails 
 pub fn ObjectHeap.collect(edit self, edit roots: [Ref]) -> ignorable Report fails Refusal {
   claim fails == (old roots).any(root => not (old self).has(root))
   claim if fails { identical(self, old self) and roots == old roots }
+  claim if succeeds { @epoch > old @epoch }
   claim if succeeds {
     every object: Ref {
       if (old self).has(object) { not @has(object) }
@@ -162,6 +186,8 @@ pub fn ObjectHeap.collect(edit self, edit roots: [Ref]) -> ignorable Report fail
 
 // Whether this heap accepts the reference.
 pub fn ObjectHeap.has(self, object: Ref) -> Bool {
+  claim if result { object.epoch == @epoch }
+
   object.epoch == @epoch and null < object.index < @arena.count()
 }
 
@@ -171,6 +197,8 @@ pub fn ObjectHeap.is_writable(self, object: Ref) -> Bool {
 }
 
 pub fn ObjectHeap.type_of(self, object: Ref) -> Type fails Refusal {
+  claim succeeds == @has(object)
+
   Type { index: @arena.types[@index_of(object)] }
 }
 
@@ -180,15 +208,21 @@ pub fn ObjectHeap.type_name(self, of: Type) -> Str fails Refusal {
 }
 
 pub fn ObjectHeap.bytes(self, object: Ref) -> [u8] fails Refusal {
+  claim succeeds == @has(object)
+
   @arena.bytes_of(@index_of(object))
 }
 
 pub fn ObjectHeap.link_count(self, object: Ref) -> Size fails Refusal {
+  claim succeeds == @has(object)
+
   @arena.links_of(@index_of(object)).size
 }
 
 // Follows a link, or returns none if it points at nothing.
 pub fn ObjectHeap.link(self, object: Ref, slot: Int) -> Ref? fails Refusal {
+  claim succeeds == (@has(object) and 0 <= slot < @arena.links_of(object.index).size)
+
   index = @arena.links_of(@index_of(object)).get(slot) else fail :out_of_range
   if index == null { none } else { Ref { index, epoch: @epoch } }
 }

@@ -26,6 +26,7 @@ test "a type or an object that the heap doesn't have is refused" {
   foreign_type = other.define("text", :value)
   foreign = other.add(foreign_type, "a")
   expect heap.add(foreign_type, "a") fails :unknown_type
+  expect heap.add_draft(foreign_type, "a", 0) fails :unknown_type
   expect heap.type_name(foreign_type) fails :unknown_type
 
   list = heap.define("list", :value)
