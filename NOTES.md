@@ -13,3 +13,12 @@
 5. A reference from before a collection is refused, and never reads some other object.
 6. The savings reported for each type are what the heap really lost.
 7. A very long chain or loop is collected quickly, and doesn't overflow the stack.
+
+## Other rules
+- Bytes are compared exactly, so two floats merge only if their bits are the same.
+- Two types never share objects, even if those have the same bytes and links.
+- Defining a name again with another kind is refused, and so is freezing an object of a mutable type. Freezing an immutable object does nothing.
+- An object keeps the number of bytes and links that it was added with.
+- An unreachable object is reported as unreachable, even if it's equal to one that was kept.
+- The report has a row for every type, even an unused one. Its table lists the largest savings first, with ties in the order that the types were defined.
+- The reported bytes count objects, and leave out the spare room in the heap's lists, which a collection also gives back.
