@@ -1,13 +1,17 @@
-// Times a collection of each shape of heap. Usage: bench [OBJECTS [SHAPE]]
+// Times a collection of each shape of heap, or the life of a service that keeps forms.
+import ./service { Service }
 import ./shapes { Shape }
 
 type Usage {}
 
 Usage is Shown {
-  fn text(self) -> Text { "usage: bench [OBJECTS [SHAPE]], with at least 100 objects" }
+  fn text(self) -> Text {
+    "usage: bench [OBJECTS [SHAPE]] or bench FORMS service, with at least 100"
+  }
 }
 
 fn time(shape: Shape, size: Int) {
+  build_start = Clock.monotonic()
   var work = shapes.build(shape, size)
   before = work.heap.object_count()
   start = Clock.monotonic()
@@ -17,15 +21,38 @@ fn time(shape: Shape, size: Int) {
   after = work.heap.object_count()
   if after != work.expected_count { panic("{shape} left {after}, not {work.expected_count}") }
   counts = "{before.with_commas().pad_start(11)} -> {after.with_commas().pad_start(10)} objects"
-  Console.print("{shape.name.pad_end(16)} {counts} in {elapsed.ms()} ms")
+  times = "in {elapsed.ms()} ms, after {(start - build_start).ms()} ms to build"
+  Console.print("{shape.name.pad_end(16)} {counts} {times}")
+}
+
+// The times are logged and the answers are printed, so that two builds' outputs can be compared.
+fn time_service(form_count: Size) {
+  var forms = Service.new(500)
+  timed("load", () => forms.load(form_count))
+  timed("collect", () => Console.print("{forms.collect()}"))
+  timed("read the labels", () => Console.print("{forms.read_labels()}"))
+  timed("replace and collect, 20 times", () => {
+    for _ in 0..20 {
+      forms.replace_forms(form_count / 100)
+      Console.print("{forms.collect()}")
+    }
+  })
+}
+
+fn timed<E>(name: Str, work: fn() fails E) fails E {
+  start = Clock.monotonic()
+  work()
+  Log.line("{name}: {(Clock.monotonic() - start).ms()} ms")
 }
 
 fn main() {
   args = Env.args()
   size = if args.first() is some(arg) { arg.to_int() else fail Usage {} } else { 4_000_000 }
   if size < 100 or args.size > 2 { fail Usage {} }
-  if args.get(1) is some(name) {
-    time(Shape.from_name(name.utf8_lossy()) else fail Usage {}, size)
+  if args.get(1) is some(arg) {
+    name = arg.utf8_lossy()
+    if name == "service" { return time_service(size) }
+    time(Shape.from_name(name) else fail Usage {}, size)
   } else {
     for shape in Shape.all { time(shape, size) }
   }

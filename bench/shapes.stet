@@ -7,10 +7,13 @@ pub type Shape =
   | twin_chains  // Two equal chains, whose objects differ only in how far they are from the end.
   | uniform_ring  // A loop of equal objects, which becomes one object.
   | marked_rings  // Two equal loops, whose objects differ only in how far they are from one mark.
+  | chains_and_rings  // The twin chains and the marked rings, in one heap.
+  // Two equal chains that hang from one value, so that neither is met before the other.
+  | held_chains
   | fibonacci_rings  // Two loops that spell a Fibonacci word, the worst case for refinement.
-  | wide_arrays  // Two equal arrays, each of whose items points back at its array.
-  | distinct_texts  // Nothing to merge.
-  | random_twins  // Two tangled copies of a random graph, so that most reads miss the cache.
+  | wide_arrays      // Two equal arrays, each of whose items points back at its array.
+  | distinct_texts   // Nothing to merge.
+  | random_twins     // Two tangled copies of a random graph, so that most reads miss the cache.
 
 pub data Workload { heap: ObjectHeap, roots: List<Ref>, expected_count: Int }
 
@@ -32,6 +35,18 @@ pub fn build(shape: Shape, size: Int) -> Workload {
       1
     }
     :marked_rings => add_twin_rings(edit heap, edit roots, node, concat(["b", "a".repeat(half)]))
+    :chains_and_rings => {
+      quarter = size / 4
+      for _ in 0..2 { roots.push(add_chain(edit heap, node, quarter)) }
+      quarter + add_twin_rings(edit heap, edit roots, node, concat(["b", "a".repeat(quarter - 1)]))
+    }
+    :held_chains => {
+      roots.push(heap.add(node, "", [
+        add_chain(edit heap, node, half),
+        add_chain(edit heap, node, half),
+      ]))
+      half + 1
+    }
     :fibonacci_rings => add_twin_rings(edit heap, edit roots, node, fibonacci_word(half))
     :wide_arrays => {
       for _ in 0..2 { roots.push(add_array(edit heap, node, half)) }

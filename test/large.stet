@@ -1,5 +1,6 @@
 // Collects each shape of heap at full size. A collector that recursed would overflow its stack on
 // these, and one that took quadratic time would need hours.
+import ../bench/service { Service }
 import ../bench/shapes { Shape }
 
 const object_count = 2_000_000
@@ -25,6 +26,31 @@ fn check(shape: Shape) {
   if work.heap.collect(edit work.roots).saved_bytes() != 0 { panic("{shape} saved more later") }
 }
 
+// The expected numbers are those of a collector that refined the whole heap every time, with no
+// shortcuts.
+fn check_service() {
+  var forms = Service.new(500)
+  forms.load(100_000)
+  labels = forms.read_labels()
+  var totals = [forms.collect().total()].list()
+  if forms.read_labels() != labels { panic("the service's labels changed") }
+  for _ in 0..20 {
+    forms.replace_forms(1000)
+    totals.push(forms.collect().total())
+  }
+
+  numbers = [
+    forms.heap.object_count(),
+    totals.sum(total => total.merged.objects),
+    totals.sum(total => total.unreachable.objects),
+    totals.sum(total => total.saved_bytes()),
+  ]
+  if numbers != [843_980, 28_847_029, 164_591, 1_604_535_462] {
+    panic("the service counted {numbers}")
+  }
+}
+
 fn main() {
   for shape in Shape.all { check(shape) }
+  check_service()
 }
