@@ -4,6 +4,7 @@
 - **Do two immutable objects merge if they point at different mutable objects that are equal right now?** Reads alone can't tell them apart, but a write followed by a read can. They aren't merged, which is the safer reading. The same goes for links to different objects whose identity matters.
 - **Who says that identity matters?** The spec doesn't say. The caller declares it for a whole type, before any object of that type exists, since it would be too late to ask once an object had been merged.
 - **How does an immutable loop get built?** The spec doesn't say. One object starts as a draft, which can be written until it's frozen. A draft counts as mutable, so it's never merged, and a collection doesn't freeze it.
+- **Should sizes and savings count the memory that's really in use?** Equal contents are stored once as soon as they're added, so an object usually takes less than it's counted at. The tuning ticket had to keep every answer, so `size_in_bytes` and the report still count 17 bytes for an object, 4 for each link, and its own bytes. That's what it would take with nothing shared.
 
 ## Rules that must always hold
 1. Every sequence of reads from my roots gives the same values after a collection as before it.
@@ -11,7 +12,7 @@
 3. Nothing unreachable is left, and no two other objects that can't be told apart, so a second collection saves exactly nothing.
 4. A write never shows up in an object that I didn't write to: anything that may be shared refuses writes.
 5. A reference from before a collection is refused, and never reads some other object.
-6. The savings reported for each type are what the heap really lost.
+6. The savings reported for each type are exactly the objects that the heap lost, and their counted sizes.
 7. A very long chain or loop is collected quickly, and doesn't overflow the stack.
 
 ## Other rules

@@ -3,10 +3,11 @@
 
 pub module
 
-import ./core/arena { Arena, State, has_room, null }
+import ./core/arena { Arena, has_room, null }
 import ./core/compaction
 import ./core/grouping
 import ./core/marking
+import ./core/pool { State }
 import ./core/refinement
 import ./core/savings
 
@@ -81,8 +82,8 @@ pub fn ObjectHeap.new() -> ObjectHeap { ObjectHeap { kinds: Map(), arena: Arena.
 
 // Returns the type of that name, and creates it if it's new.
 pub fn ObjectHeap.define(edit self, name: Str, kind: Kind) -> Type fails Refusal {
-  claim if fails { identical(self, old self) }
-  claim if succeeds { @kinds.get(name) == kind }
+  tested claim if fails { identical(self, old self) }
+  tested claim if succeeds { @kinds.get(name) == kind }
 
   if @kinds.position(name) is some(index) {
     if @kinds.value_at(index) != kind { fail :kind_conflict }
@@ -96,9 +97,9 @@ pub fn ObjectHeap.define(edit self, name: Str, kind: Kind) -> Type fails Refusal
 
 // Adds an object with a copy of these bytes and links. A link that's none points at nothing.
 pub fn ObjectHeap.add(edit self, of: Type, bytes: [u8], links: [Ref?] = []) -> Ref fails Refusal {
-  claim if fails { identical(self, old self) }
-  claim if succeeds { @has(result) and not (old self).has(result) }
-  claim if succeeds {
+  tested claim if fails { identical(self, old self) }
+  tested claim if succeeds { @has(result) and not (old self).has(result) }
+  tested claim if succeeds {
     every link in links {
       if link is some(target) { (old self).has(target) }
     }
@@ -117,7 +118,7 @@ pub fn ObjectHeap.add(edit self, of: Type, bytes: [u8], links: [Ref?] = []) -> R
 // Until it's frozen, it can be written and is never merged.
 pub fn ObjectHeap.add_draft(edit self, of: Type, bytes: [u8], link_count: Size) -> Ref
     fails Refusal {
-  claim if succeeds { @is_writable(result) } else { identical(self, old self) }
+  tested claim if succeeds { @is_writable(result) } else { identical(self, old self) }
 
   if of.index >= @kinds.size { fail :unknown_type }
   @allocate(of, :writable, bytes, link_count)
@@ -125,17 +126,21 @@ pub fn ObjectHeap.add_draft(edit self, of: Type, bytes: [u8], link_count: Size) 
 
 // Makes a draft immutable for good. It does nothing to an object that's immutable already.
 pub fn ObjectHeap.freeze(edit self, object: Ref) fails Refusal {
-  claim if succeeds { @has(object) and not @is_writable(object) } else { identical(self, old self) }
+  tested claim if succeeds {
+    @has(object) and not @is_writable(object)
+  } else {
+    identical(self, old self)
+  }
 
   kind = @kind_of(@type_of(object))
   if kind == :mutable { fail :mutable_type }
-  @arena.states[object.index] = finished_state(kind)
+  if @is_writable(object) { @arena.freeze(object.index, finished_state(kind)) }
 }
 
 // Points one link of a draft or a mutable object at the target, or at nothing.
 pub fn ObjectHeap.set_link(edit self, object: Ref, slot: Int, target: Ref?) fails Refusal {
-  claim if fails { identical(self, old self) }
-  claim succeeds
+  tested claim if fails { identical(self, old self) }
+  tested claim succeeds
     == ((old self).is_writable(object)
       and (target is none or (target is some(other) and (old self).has(other)))
       and 0 <= slot < (old @arena).links_of(object.index).size)
@@ -148,8 +153,8 @@ pub fn ObjectHeap.set_link(edit self, object: Ref, slot: Int, target: Ref?) fail
 
 // Overwrites some bytes of a draft or a mutable object, starting at position `at`.
 pub fn ObjectHeap.set_bytes(edit self, object: Ref, at: Int, bytes: [u8]) fails Refusal {
-  claim if fails { identical(self, old self) }
-  claim succeeds
+  tested claim if fails { identical(self, old self) }
+  tested claim succeeds
     == ((old self).is_writable(object)
       and 0 <= at <= (old @arena).bytes_of(object.index).size - bytes.size)
 
@@ -162,10 +167,10 @@ pub fn ObjectHeap.set_bytes(edit self, object: Ref, at: Int, bytes: [u8]) fails 
 // Frees what the roots don't lead to, merges the values that no sequence of reads can tell apart,
 // and compacts the rest. The roots are updated in place, and every other Ref goes stale.
 pub fn ObjectHeap.collect(edit self, edit roots: [Ref]) -> ignorable Report fails Refusal {
-  claim fails == (old roots).any(root => not (old self).has(root))
-  claim if fails { identical(self, old self) and roots == old roots }
-  claim if succeeds { @epoch > old @epoch }
-  claim if succeeds {
+  tested claim fails == (old roots).any(root => not (old self).has(root))
+  tested claim if fails { identical(self, old self) and roots == old roots }
+  tested claim if succeeds { @epoch > old @epoch }
+  tested claim if succeeds {
     every object: Ref {
       if (old self).has(object) { not @has(object) }
     }
@@ -178,6 +183,7 @@ pub fn ObjectHeap.collect(edit self, edit roots: [Ref]) -> ignorable Report fail
   forwarding = compaction.plan(groups)
   report = savings.tally(@arena, @kinds.keys(), reached, forwarding)
   compaction.compact(edit @arena, forwarding)
+  @arena.total_size -= report.saved_bytes()
 
   @epoch += 1
   for edit root in roots { root = Ref { index: forwarding[root.index], epoch: @epoch } }
@@ -186,20 +192,20 @@ pub fn ObjectHeap.collect(edit self, edit roots: [Ref]) -> ignorable Report fail
 
 // Whether this heap accepts the reference.
 pub fn ObjectHeap.has(self, object: Ref) -> Bool {
-  claim if result { object.epoch == @epoch }
+  tested claim if result { object.epoch == @epoch }
 
   object.epoch == @epoch and null < object.index < @arena.count()
 }
 
 // Whether the reference is to a draft or a mutable object.
 pub fn ObjectHeap.is_writable(self, object: Ref) -> Bool {
-  @has(object) and @arena.states[object.index] == :writable
+  @has(object) and @arena.entry_of(object.index).state == :writable
 }
 
 pub fn ObjectHeap.type_of(self, object: Ref) -> Type fails Refusal {
-  claim succeeds == @has(object)
+  tested claim succeeds == @has(object)
 
-  Type { index: @arena.types[@index_of(object)] }
+  Type { index: @arena.entry_of(@index_of(object)).type_index }
 }
 
 pub fn ObjectHeap.type_name(self, of: Type) -> Str fails Refusal {
@@ -208,20 +214,20 @@ pub fn ObjectHeap.type_name(self, of: Type) -> Str fails Refusal {
 }
 
 pub fn ObjectHeap.bytes(self, object: Ref) -> [u8] fails Refusal {
-  claim succeeds == @has(object)
+  tested claim succeeds == @has(object)
 
   @arena.bytes_of(@index_of(object))
 }
 
 pub fn ObjectHeap.link_count(self, object: Ref) -> Size fails Refusal {
-  claim succeeds == @has(object)
+  tested claim succeeds == @has(object)
 
   @arena.links_of(@index_of(object)).size
 }
 
 // Follows a link, or returns none if it points at nothing.
 pub fn ObjectHeap.link(self, object: Ref, slot: Int) -> Ref? fails Refusal {
-  claim succeeds == (@has(object) and 0 <= slot < @arena.links_of(object.index).size)
+  tested claim succeeds == (@has(object) and 0 <= slot < @arena.links_of(object.index).size)
 
   index = @arena.links_of(@index_of(object)).get(slot) else fail :out_of_range
   if index == null { none } else { Ref { index, epoch: @epoch } }
@@ -230,8 +236,9 @@ pub fn ObjectHeap.link(self, object: Ref, slot: Int) -> Ref? fails Refusal {
 // The number of objects, whether or not they're reachable.
 pub fn ObjectHeap.object_count(self) -> Int { @arena.count() - 1 }
 
-// The bytes that those objects take: 17 each, 4 for each link, and their own bytes.
-pub fn ObjectHeap.size_in_bytes(self) -> Int { @arena.total_size() }
+// The bytes that those objects are counted at: 17 each, 4 for each link, and their own bytes. They
+// usually take less, since equal contents are only stored once.
+pub fn ObjectHeap.size_in_bytes(self) -> Int { @arena.total_size }
 
 fn ObjectHeap.allocate(edit self, of: Type, state: State, bytes: [u8], link_count: Size) -> Ref
     fails Refusal {

@@ -1,5 +1,7 @@
-// The memory that objects live in. An object is a number, and its bytes and its links are runs in
-// two long lists, so no object has an allocation of its own.
+// The memory that objects live in. An object is a number, its contents are an entry in a pool, and
+// its links are a run in one long list, so no object has an allocation of its own.
+
+import ./pool { Entry, Pool, State }
 
 // Object 0 is the target of every empty link. It has no bytes and no links, and never moves, so
 // most loops over links need no special case for it.
@@ -9,55 +11,32 @@ pub const null: u32 = 0
 pub const max_count = 0xffff_fffe
 pub const no_index: u32 = 0xffff_ffff
 
-// What an object takes in `types`, `states`, `byte_starts` and `link_starts`.
-const header_size = 17
-const link_size = 4
-
-// Only a shareable object can be merged. A read-only one is immutable too, but its identity
-// matters.
-pub type State = shareable | read_only | writable
-
-// Each list of starts has one more item than there are objects, which is where the last one ends.
+// `link_starts` has one more item than there are objects, which is where the last one's links end.
 pub data Arena {
-  types: List<u32>,
-  states: List<State>,
-  byte_starts: List<Size>,
+  pool: Pool,
+  contents: List<u32>,
   link_starts: List<u32>,
-  bytes: List<u8>,
   links: List<u32>,
-} where states.size > null
+  total_size: Int,
+} where contents.size > null
 
 pub fn Arena.new() -> Arena {
-  Arena {
-    types: [0],
-    states: [:read_only],
-    byte_starts: [0, 0],
-    link_starts: [0, 0],
-    bytes: [],
-    links: [],
-  }
+  Arena { pool: Pool.new(), contents: [0], link_starts: [0, 0], links: [], total_size: 0 }
 }
 
 // The number of objects, including null.
-pub fn Arena.count(self) -> Size { @states.size }
+pub fn Arena.count(self) -> Size { @contents.size }
 
-pub fn Arena.bytes_of(self, object: Int) -> edit [u8] {
-  @bytes[@byte_starts[object]..@byte_starts[object + 1]]
-}
+pub fn Arena.entry_of(self, object: Int) -> Entry { @pool.entries[@contents[object]] }
+
+pub fn Arena.bytes_of(self, object: Int) -> edit [u8] { @pool.bytes_of(@contents[object]) }
 
 pub fn Arena.links_of(self, object: Int) -> edit [u32] {
   @links[@link_starts[object]..@link_starts[object + 1]]
 }
 
-// The memory that one object takes, in bytes.
-pub fn Arena.size_of(self, object: Int) -> Int {
-  header_size + @bytes_of(object).size + link_size * @links_of(object).size
-}
-
-// The memory that all objects but null take, in bytes.
-pub fn Arena.total_size(self) -> Int {
-  header_size * (@count() - 1) + @bytes.size + link_size * @links.size
-}
+// The size that an object is counted at, whether or not its contents are stored only once.
+pub fn size_of(byte_count: Size, link_count: Size) -> Int { 17 + byte_count + 4 * link_count }
 
 pub fn has_room(object_count: Size, link_count: Size, new_links: Size) -> Bool {
   object_count < max_count and link_count + new_links <= max_count
@@ -68,25 +47,29 @@ pub fn Arena.add(edit self, type_index: u32, state: State, bytes: [u8], link_cou
   require has_room(@count(), @links.size, link_count)
 
   object = u32(@count())
-  @types.push(type_index)
-  @states.push(state)
-  @bytes.extend(bytes)
-  @byte_starts.push(@bytes.size)
+  @contents.push(@pool.add(type_index, state, bytes, u32(link_count)))
   @links.grow_by(link_count, null)
   @link_starts.push(u32(@links.size))
+  @total_size += size_of(bytes.size, link_count)
   object
+}
+
+pub fn Arena.freeze(edit self, object: u32, state: State) {
+  @contents[object] = @pool.freeze(@contents[object], state)
 }
 
 // Drops all but the first `count` objects, and gives their memory back to the allocator.
 pub fn Arena.shrink_to(edit self, count: Size) {
   require null < count <= @count()
 
-  shrink(edit @bytes, @byte_starts[count])
   shrink(edit @links, @link_starts[count])
-  shrink(edit @byte_starts, count + 1)
   shrink(edit @link_starts, count + 1)
-  shrink(edit @types, count)
-  shrink(edit @states, count)
+  shrink(edit @contents, count)
+
+  var is_used = List.filled(@pool.count(), false)
+  for entry in @contents { is_used[entry] = true }
+  numbers = @pool.compact(entry => is_used[entry])
+  for edit entry in @contents { entry = numbers[entry] }
 }
 
 fn shrink<T>(edit items: List<T>, size: Size) {

@@ -22,29 +22,22 @@ pub fn plan(take groups: Grouping) -> List<u32> {
 
 // Moves the objects and redirects their links, as `plan` decided.
 pub fn compact(edit arena: Arena, forwarding: [u32]) {
-  var kept = 1, bytes_end = 0, links_end = 0
+  var kept = 1, links_end = 0
   for object in 1..forwarding.size {
     if forwarding[object] != kept { continue }  // Its group has an earlier member.
 
     // Everything moves down, so no write reaches a place that's still to be read.
-    bytes_start = arena.byte_starts[object]
-    byte_count = arena.byte_starts[object + 1] - bytes_start
-    arena.bytes.copy_items(bytes_start, bytes_end, byte_count)
     links_start = links_end
     for at in arena.link_starts[object]..arena.link_starts[object + 1] {
       arena.links[links_end] = forwarding[arena.links[at]]
       links_end += 1
     }
 
-    arena.types[kept] = arena.types[object]
-    arena.states[kept] = arena.states[object]
-    arena.byte_starts[kept] = bytes_end
+    arena.contents[kept] = arena.contents[object]
     arena.link_starts[kept] = u32(links_start)
-    bytes_end += byte_count
     kept += 1
   }
 
-  arena.byte_starts[kept] = bytes_end
   arena.link_starts[kept] = u32(links_end)
   arena.shrink_to(kept)
 }

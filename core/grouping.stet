@@ -6,32 +6,21 @@ import ./arena { Arena }
 // keeping just the first object of each group also drops the garbage.
 pub data Grouping { group_of: List<u32>, count: Size }
 
-type Contents { type_index: u32, link_count: u32, bytes: [u8] }
-
 // Shareable objects are together if they have the same type, bytes and number of links. Any other
 // object that was reached is alone.
 pub fn by_contents(arena: Arena, reached: [Bool]) -> Grouping {
   var group_of = List.filled(reached.size, u32(0)), count: u32 = 1
-  var groups = Map<Contents, u32>()
+  var groups = List.filled(arena.pool.count(), u32(0))
   for object in 1..reached.size {
     if not reached[object] { continue }
-    group = if arena.states[object] == :shareable {
-      groups.get_or_insert(contents_of(arena, object), count)
-    } else {
-      count
+    edit group = groups[arena.contents[object]]
+    if group == 0 {
+      group = count
+      count += 1
     }
 
     group_of[object] = group
-    if group == count { count += 1 }
   }
 
   Grouping { group_of, count }
-}
-
-fn contents_of(arena: Arena, object: Int) -> Contents {
-  Contents {
-    type_index: arena.types[object],
-    link_count: u32(arena.links_of(object).size),
-    bytes: arena.bytes_of(object),
-  }
 }

@@ -89,7 +89,7 @@ fn Backlinks.gather(self, targets: [u32], edit by_slot: SlotLists) {
 // Visits the links that aren't null, of the objects that are reachable and shareable.
 fn each_link(arena: Arena, group_of: [u32], visit: fn(Backlink, u32)) {
   for source, group in group_of {
-    if group == 0 or arena.states[source] != :shareable { continue }
+    if group == 0 or arena.entry_of(source).state != :shareable { continue }
     for slot, target in arena.links_of(source) {
       if target != null {
         visit(Backlink { source: u32(source), slot: u32(slot) }, target)

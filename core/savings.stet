@@ -1,7 +1,7 @@
 // Counts what a collection saves, for each type.
 
 import unicode
-import ./arena { Arena }
+import ./arena { Arena, size_of }
 
 // A number of objects, and the bytes of heap that they take.
 pub data Usage { objects: Int = 0, bytes: Int = 0 }
@@ -61,8 +61,12 @@ fn Usage.add(edit self, other: Usage) {
 pub fn tally(arena: Arena, type_names: [Text], reached: [Bool], forwarding: [u32]) -> Report {
   var types = type_names.map(name => TypeReport { name }), next_kept = 1
   for object in 1..forwarding.size {
-    edit row = types[arena.types[object]]
-    usage = Usage { objects: 1, bytes: arena.size_of(object) }
+    edit row = types[arena.entry_of(object).type_index]
+    usage = Usage {
+      objects: 1,
+      bytes: size_of(arena.bytes_of(object).size, arena.links_of(object).size),
+    }
+
     if forwarding[object] == next_kept {
       row.kept.add(usage)
       next_kept += 1

@@ -1,0 +1,21 @@
+// Fast hashes. Whatever they match is compared in full, so a collision only costs time.
+
+// These are the fractional parts of the square roots of the first primes, made odd.
+const keys: [u64; 3] = [0x6a09_e667_f3bc_c909, 0xbb67_ae85_84ca_a73b, 0x3c6e_f372_fe94_f82b]
+
+pub inline fn mix(a: u64, b: u64) -> u64 {
+  x = a ^ keys[0]
+  y = b ^ keys[1]
+  (x *% y) ^ x.mul_high(y)
+}
+
+pub inline fn of_contents(type_index: u32, link_count: u32, bytes: [u8]) -> u32 {
+  var hash = ((u64(type_index) << 32) | u64(link_count)) +% u64(bytes.size) *% keys[2], at = 0
+  while at + 16 < bytes.size {
+    hash = mix(bytes.load_le64(at), bytes.load_le64(at + 8) ^ hash)
+    at += 16
+  }
+
+  last = bytes.last_items(16)
+  u32.wrap(mix(mix(last.load_le64_padded(), last.last_items(8).load_le64_padded() ^ hash), keys[2]))
+}

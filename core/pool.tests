@@ -1,0 +1,64 @@
+import ./hashing
+
+type Contents {
+  type_index: u32 where it <= 1,
+  link_count: u32 where it <= 1,
+  size: u8 where it <= 40,
+}
+
+test "entries are shared exactly when they're shareable and equal" (
+  objects: List<(Contents, State, Bool)>,
+) {
+  var pool = Pool.new()
+  entries = objects.map(((contents, state, starts_as_draft)) => {
+    bytes = List.filled(contents.size, u8(0))
+    if starts_as_draft and state != :writable {
+      pool.freeze(pool.add(contents.type_index, :writable, bytes, contents.link_count), state)
+    } else {
+      pool.add(contents.type_index, state, bytes, contents.link_count)
+    }
+  })
+
+  for i, (a, state, _) in objects {
+    expect pool.bytes_of(entries[i]).size == a.size and pool.entries[entries[i]].state == state
+    for j, (b, other_state, _) in objects[..i] {
+      expect (entries[i] == entries[j]) == (a == b and state == :shareable and other_state == state)
+    }
+  }
+}
+
+test "texts that differ in any one byte have their own entries and hashes" {
+  var pool = Pool.new(), hashes = Set<u32>()
+  for size in 1..=170 {
+    var text = List.filled(size, u8('a'))
+    for at in 0..size {
+      text[at] = 'b'
+      expect pool.bytes_of(pool.add(0, :shareable, text, 0)) == text
+      hashes.add(hashing.of_contents(0, 0, text))
+      text[at] = 'a'
+    }
+  }
+
+  expect pool.count() == 1 + 170 * 171 / 2 and hashes.size == pool.count() - 1
+}
+
+test "texts that all want one slot are still found, before and after a compaction" {
+  var pool = Pool.new(), texts = List<Text>(), number = 0
+  while texts.size < 3 * max_probes {
+    number += 1
+    if hashing.of_contents(0, 0, "{number}") % 512 == 0 { texts.push("{number}") }
+  }
+
+  entries = texts.map(text => pool.add(0, :shareable, text, 0))
+  expect not pool.crowded_out.is_empty()
+  expect texts.map(text => pool.add(0, :shareable, text, 0)) == entries
+
+  numbers = pool.compact(entry => entry % 4 != 0)
+  for i, text in texts {
+    entry = pool.add(0, :shareable, text, 0)
+    expect pool.bytes_of(entry) == text.bytes
+    if entries[i] % 4 != 0 { expect entry == numbers[entries[i]] }
+  }
+
+  expect pool.count() == 1 + texts.size
+}
