@@ -3,10 +3,10 @@
 
 pub module
 
-import ./core/arena { Arena, has_room, null }
+import ./core/arena { Arena, has_room }
 import ./core/compaction
-import ./core/grouping
 import ./core/marking
+import ./core/nodes { null }
 import ./core/pool { State }
 import ./core/refinement
 import ./core/savings
@@ -92,6 +92,7 @@ pub fn ObjectHeap.define(edit self, name: Str, kind: Kind) -> Type fails Refusal
 
   index = u32.of(@kinds.size) else fail :full
   @kinds[name] = kind
+  @arena.usage.push(Usage {})
   Type { index }
 }
 
@@ -108,10 +109,12 @@ pub fn ObjectHeap.add(edit self, of: Type, bytes: [u8], links: [Ref?] = []) -> R
   state = finished_state(@kind_of(of))
   if not links.all(link => @can_link_to(link)) { fail :stale_ref }
 
-  object = @allocate(of, state, bytes, links.size)
-  edit targets = @arena.links_of(object.index)
-  for slot, link in links { targets[slot] = link?.index else null }
-  object
+  @check_room(links.size)
+  index = @arena.add(of.index, state, bytes, links.size, (edit targets) => {
+    for link in links { targets.push(link?.index else null) }
+  })
+
+  Ref { index, epoch: @epoch }
 }
 
 // Adds an object whose links point at nothing yet, which is how a loop of immutable objects starts.
@@ -121,7 +124,15 @@ pub fn ObjectHeap.add_draft(edit self, of: Type, bytes: [u8], link_count: Size) 
   tested claim if succeeds { @is_writable(result) } else { identical(self, old self) }
 
   if of.index >= @kinds.size { fail :unknown_type }
-  @allocate(of, :writable, bytes, link_count)
+  @check_room(link_count)
+  index = @arena.add(
+    of.index,
+    :writable,
+    bytes,
+    link_count,
+    (edit targets) => targets.grow_by(link_count, null),
+  )
+  Ref { index, epoch: @epoch }
 }
 
 // Makes a draft immutable for good. It does nothing to an object that's immutable already.
@@ -178,23 +189,22 @@ pub fn ObjectHeap.collect(edit self, edit roots: [Ref]) -> ignorable Report fail
 
   if roots.any(root => not @has(root)) { fail :stale_ref }
 
-  reached = marking.mark(@arena, roots.map(root => root.index))
-  groups = refinement.refine(@arena, grouping.by_contents(@arena, reached))
-  forwarding = compaction.plan(groups)
-  report = savings.tally(@arena, @kinds.keys(), reached, forwarding)
-  compaction.compact(edit @arena, forwarding)
-  @arena.total_size -= report.saved_bytes()
+  before = copy @arena.usage
+  var targets = roots.map(root => root.index)
+  var marks = marking.mark(edit @arena, edit targets)
+  merges = refinement.decide(@arena.nodes, edit marks.fates)
+  compaction.compact(edit @arena, marks, merges, edit targets)
 
   @epoch += 1
-  for edit root in roots { root = Ref { index: forwarding[root.index], epoch: @epoch } }
-  report
+  for i, index in targets { roots[i] = Ref { index, epoch: @epoch } }
+  savings.report(@kinds.keys(), before, marks.unreachable, @arena.usage)
 }
 
 // Whether this heap accepts the reference.
 pub fn ObjectHeap.has(self, object: Ref) -> Bool {
   tested claim if result { object.epoch == @epoch }
 
-  object.epoch == @epoch and null < object.index < @arena.count()
+  object.epoch == @epoch and @arena.has(object.index)
 }
 
 // Whether the reference is to a draft or a mutable object.
@@ -240,10 +250,8 @@ pub fn ObjectHeap.object_count(self) -> Int { @arena.count() - 1 }
 // usually take less, since equal contents are only stored once.
 pub fn ObjectHeap.size_in_bytes(self) -> Int { @arena.total_size }
 
-fn ObjectHeap.allocate(edit self, of: Type, state: State, bytes: [u8], link_count: Size) -> Ref
-    fails Refusal {
-  if not has_room(@arena.count(), @arena.links.size, link_count) { fail :full }
-  Ref { index: @arena.add(of.index, state, bytes, link_count), epoch: @epoch }
+fn ObjectHeap.check_room(self, link_count: Size) fails Refusal {
+  if not has_room(@arena.count(), @arena.nodes.links.size, link_count) { fail :full }
 }
 
 fn ObjectHeap.kind_of(self, of: Type) -> Kind fails Refusal {

@@ -1,81 +1,96 @@
-// The memory that objects live in. An object is a number, its contents are an entry in a pool, and
-// its links are a run in one long list, so no object has an allocation of its own.
+// The memory that objects live in. Those with links are nodes, and are numbered up from 0. The rest
+// are leaves, which are numbered down from the largest u32, and need only their entry in a pool.
 
+import ./nodes { Nodes, null }
 import ./pool { Entry, Pool, State }
-
-// Object 0 is the target of every empty link. It has no bytes and no links, and never moves, so
-// most loops over links need no special case for it.
-pub const null: u32 = 0
+import ./savings { Usage, size_of }
 
 // Objects and links are numbered by a u32, whose largest value is kept free for use as a marker.
 pub const max_count = 0xffff_fffe
-pub const no_index: u32 = 0xffff_ffff
 
-// `link_starts` has one more item than there are objects, which is where the last one's links end.
 pub data Arena {
-  pool: Pool,
-  contents: List<u32>,
-  link_starts: List<u32>,
-  links: List<u32>,
+  nodes: Nodes,
+  node_pool: Pool,
+  // Each leaf's entry. The first is unused, since its number would be the marker.
+  leaves: List<u32>,
+  leaf_pool: Pool,
+  usage: List<Usage>,  // What the objects of each type add up to.
   total_size: Int,
-} where contents.size > null
+} where leaves.size > 0
 
 pub fn Arena.new() -> Arena {
-  Arena { pool: Pool.new(), contents: [0], link_starts: [0, 0], links: [], total_size: 0 }
+  Arena {
+    nodes: Nodes.new(),
+    node_pool: Pool.new(),
+    leaves: [0],
+    leaf_pool: Pool.new(),
+    usage: [],
+    total_size: 0,
+  }
 }
+
+// These convert between a leaf's position in `leaves` and its number as an object.
+pub fn leaf_at(position: u32) -> u32 { ~position }
+pub fn position_of(leaf: u32) -> u32 { ~leaf }
 
 // The number of objects, including null.
-pub fn Arena.count(self) -> Size { @contents.size }
+pub fn Arena.count(self) -> Int { @nodes.count() + @leaves.size - 1 }
 
-pub fn Arena.entry_of(self, object: Int) -> Entry { @pool.entries[@contents[object]] }
+pub fn Arena.is_node(self, object: u32) -> Bool { object < @nodes.count() }
 
-pub fn Arena.bytes_of(self, object: Int) -> edit [u8] { @pool.bytes_of(@contents[object]) }
-
-pub fn Arena.links_of(self, object: Int) -> edit [u32] {
-  @links[@link_starts[object]..@link_starts[object + 1]]
+pub inline fn Arena.has(self, object: u32) -> Bool {
+  null < object < @nodes.count() or 0 < position_of(object) < @leaves.size
 }
 
-// The size that an object is counted at, whether or not its contents are stored only once.
-pub fn size_of(byte_count: Size, link_count: Size) -> Int { 17 + byte_count + 4 * link_count }
+pub inline fn Arena.entry_of(self, object: u32) -> Entry {
+  if @is_node(object) {
+    @node_pool.entries[@nodes.contents[object]]
+  } else {
+    @leaf_pool.entries[@leaves[position_of(object)]]
+  }
+}
+
+pub inline fn Arena.bytes_of(self, object: u32) -> edit [u8] {
+  if @is_node(object) {
+    @node_pool.bytes_of(@nodes.contents[object])
+  } else {
+    @leaf_pool.bytes_of(@leaves[position_of(object)])
+  }
+}
+
+pub inline fn Arena.links_of(self, object: u32) -> edit [u32] {
+  @nodes.links_of(if @is_node(object) { object } else { null })
+}
 
 pub fn has_room(object_count: Size, link_count: Size, new_links: Size) -> Bool {
   object_count < max_count and link_count + new_links <= max_count
 }
 
-// Adds an object whose links are all null, and returns its number.
-pub fn Arena.add(edit self, type_index: u32, state: State, bytes: [u8], link_count: Size) -> u32 {
-  require has_room(@count(), @links.size, link_count)
+// Adds an object, and returns its number. `push_links` has to push `link_count` links.
+pub inline fn Arena.add(
+  edit self,
+  type_index: u32,
+  state: State,
+  bytes: [u8],
+  link_count: Size,
+  push_links: fn(edit List<u32>),
+) -> u32 {
+  size = size_of(bytes.size, link_count)
+  @usage[type_index].add(Usage { objects: 1, bytes: size })
+  @total_size += size
+  if link_count == 0 {
+    @leaves.push(@leaf_pool.add(type_index, state, bytes, 0))
+    return leaf_at(u32(@leaves.size - 1))
+  }
 
-  object = u32(@count())
-  @contents.push(@pool.add(type_index, state, bytes, u32(link_count)))
-  @links.grow_by(link_count, null)
-  @link_starts.push(u32(@links.size))
-  @total_size += size_of(bytes.size, link_count)
-  object
+  push_links(edit @nodes.links)
+  @nodes.finish(@node_pool.add(type_index, state, bytes, u32(link_count)))
 }
 
 pub fn Arena.freeze(edit self, object: u32, state: State) {
-  @contents[object] = @pool.freeze(@contents[object], state)
-}
-
-// Drops all but the first `count` objects, and gives their memory back to the allocator.
-pub fn Arena.shrink_to(edit self, count: Size) {
-  require null < count <= @count()
-
-  shrink(edit @links, @link_starts[count])
-  shrink(edit @link_starts, count + 1)
-  shrink(edit @contents, count)
-
-  var is_used = List.filled(@pool.count(), false)
-  for entry in @contents { is_used[entry] = true }
-  numbers = @pool.compact(entry => is_used[entry])
-  for edit entry in @contents { entry = numbers[entry] }
-}
-
-fn shrink<T>(edit items: List<T>, size: Size) {
-  require size <= items.size
-  claim items.size == size
-
-  items.truncate(size)
-  items.shrink_to_fit()
+  if @is_node(object) {
+    @nodes.contents[object] = @node_pool.freeze(@nodes.contents[object], state)
+  } else {
+    @leaves[position_of(object)] = @leaf_pool.freeze(@leaves[position_of(object)], state)
+  }
 }

@@ -1,43 +1,80 @@
-// Keeps the first object of each group, and slides those together in their original order.
+// Slides together the nodes and entries that are kept, and redirects the links to them.
 
-import ./arena { Arena, no_index }
-import ./grouping { Grouping }
+import ./arena { Arena, leaf_at }
+import ./marking { Fate, Marks }
+import ./nodes { Nodes }
+import ./refinement { Merge }
+import ./savings { Usage }
 
-// Returns each object's new number, which it shares with the rest of its group. The groups are
-// numbered in the order of their first members.
-pub fn plan(take groups: Grouping) -> List<u32> {
-  var numbers = List.filled(groups.count, no_index), next: u32 = 0
-  var forwarding = take groups.group_of
-  for edit group in forwarding {
-    if numbers[group] == no_index {
-      numbers[group] = next
-      next += 1
-    }
-
-    group = numbers[group]
+// Also redirects the roots, and counts the arena's usage afresh.
+pub fn compact(edit arena: Arena, marks: Marks, merges: [Merge], edit roots: [u32]) {
+  leaf_numbers = arena.leaf_pool.compact(entry => marks.is_leaf_used[entry])
+  if leaf_numbers.size > arena.leaf_pool.count() or marks.fates.has(:dropped) {
+    forwarding = Forwarding.new(leaf_numbers, marks.fates, merges)
+    slide(edit arena.nodes, marks.fates, forwarding)
+    for edit root in roots { root = forwarding.of(root) }
   }
 
-  forwarding
+  arena.nodes.shrink_to_fit()
+  arena.leaves = List.filled_by(arena.leaf_pool.count(), entry => u32(entry))
+
+  var uses = List.filled(arena.node_pool.count(), u32(0))
+  for entry in arena.nodes.contents { uses[entry] += 1 }
+
+  arena.usage.fill(Usage {})
+  for entry in arena.leaves[1..] { arena.leaf_pool.tally(entry, 1, edit arena.usage) }
+  for entry in 1..uses.size {
+    arena.node_pool.tally(u32(entry), uses[entry], edit arena.usage)
+  }
+
+  arena.total_size = arena.usage.sum(usage => usage.bytes)
+
+  numbers = arena.node_pool.compact(entry => uses[entry] > 0)
+  if numbers.size > arena.node_pool.count() {
+    for edit entry in arena.nodes.contents { entry = numbers[entry] }
+  }
 }
 
-// Moves the objects and redirects their links, as `plan` decided.
-pub fn compact(edit arena: Arena, forwarding: [u32]) {
-  var kept = 1, links_end = 0
-  for object in 1..forwarding.size {
-    if forwarding[object] != kept { continue }  // Its group has an earlier member.
+// Each object's new number. The leaves' numbers are just below the nodes' if they're allowed to
+// wrap, so one table serves both, with no branch.
+type Forwarding { numbers: List<u32>, leaf_count: u32 }
 
-    // Everything moves down, so no write reaches a place that's still to be read.
-    links_start = links_end
-    for at in arena.link_starts[object]..arena.link_starts[object + 1] {
-      arena.links[links_end] = forwarding[arena.links[at]]
-      links_end += 1
-    }
+fn Forwarding.new(leaf_numbers: [u32], fates: [Fate], merges: [Merge]) -> Forwarding {
+  var numbers = List.filled(leaf_numbers.size + fates.size, u32(0)), next: u32 = 0
+  for entry, number in leaf_numbers { numbers[leaf_numbers.size - 1 - entry] = leaf_at(number) }
 
-    arena.contents[kept] = arena.contents[object]
-    arena.link_starts[kept] = u32(links_start)
-    kept += 1
+  edit of_nodes = numbers[leaf_numbers.size..]
+  for node, fate in fates {
+    of_nodes[node] = next
+    next += u32(fate != :dropped)
   }
 
-  arena.link_starts[kept] = u32(links_end)
-  arena.shrink_to(kept)
+  for merge in merges { of_nodes[merge.node] = of_nodes[merge.into] }
+  Forwarding { numbers, leaf_count: u32(leaf_numbers.size) }
+}
+
+inline fn Forwarding.of(self, object: u32) -> u32 { @numbers[object +% @leaf_count] }
+
+// Moves a run of kept nodes at a time. Everything moves down, so no write reaches a place that's
+// still to be read.
+fn slide(edit nodes: Nodes, fates: [Fate], forwarding: Forwarding) {
+  var kept = 0, links_end: u32 = 0, start = 0
+  while start < fates.size {
+    end = start + (fates[start..].find(:dropped) else fates.size - start)
+    links_start = nodes.link_starts[start]
+    link_count = nodes.link_starts[end] - links_start
+    for at in 0..link_count {
+      nodes.links[links_end + at] = forwarding.of(nodes.links[links_start + at])
+    }
+
+    nodes.contents.copy_items(start, kept, end - start)
+    nodes.link_starts.copy_items(start, kept, end - start)
+    for edit at in nodes.link_starts[kept..kept + end - start] { at -= links_start - links_end }
+    kept += end - start
+    links_end += link_count
+    start = end + (fates[end..].find_where(fate => fate != :dropped) else fates.size - end)
+  }
+
+  nodes.link_starts[kept] = links_end
+  nodes.truncate(kept)
 }

@@ -1,24 +1,117 @@
-// Finds what's reachable.
+// Finds what's reachable, and copies those nodes out from among the garbage.
+//
+// The nodes are copied a cluster at a time. A cluster is all that one link or root leads to, apart
+// from what's been copied already, and it ends at any object that can't be merged. Its nodes are
+// numbered breadth first, so the list of their links is also the queue of what's left to copy.
 
-import ./arena { Arena, null }
+import ./arena { Arena, leaf_at, position_of }
+import ./nodes { Nodes, no_index, null }
+import ./pool { Pool }
+import ./savings { Usage }
 
-// Says for each object whether a root leads to it. Null always counts as reached.
-pub fn mark(arena: Arena, roots: [u32]) -> List<Bool> {
-  // With a queue and not a stack, the next objects are known early, so their cache misses overlap.
-  var reached = List.filled(arena.count(), false), queue = Deque<u32>()
-  reached[null] = true
-  for root in roots {
-    visit(root, edit reached, edit queue)
-    while queue.pop_front() is some(object) {
-      for target in arena.links_of(object) { visit(target, edit reached, edit queue) }
+// What a collection knows about a node.
+pub type Fate =
+  | dropped   // It's garbage, or another node stands for it.
+  | distinct  // It's kept, and no node that's still undecided can be equal to it.
+  | undecided
+
+pub data Marks {
+  fates: List<Fate>,
+  is_leaf_used: List<Bool>,  // This has an item for each entry of the pool of leaves.
+  unreachable: List<Usage>,
+}
+
+// Afterward, a link or a root gives a leaf's entry in place of its position, so equal leaves are
+// already one.
+pub fn mark(edit arena: Arena, edit roots: [u32]) -> Marks {
+  var marker = Marker {
+    from: replace(edit arena.nodes, Nodes.new()),
+    to: Nodes.new(),
+    node_pool: arena.node_pool,
+    leaves: arena.leaves,
+    is_leaf_reached: List.filled(arena.leaves.size, false),
+    is_leaf_used: List.filled(arena.leaf_pool.count(), false),
+  }
+
+  for edit root in roots {
+    root = marker.follow(root)
+    while marker.postponed.pop() is some(link) {
+      marker.to.links[link.position] = marker.follow(link.target)
     }
   }
 
-  reached
+  var unreachable = List.filled(arena.usage.size, Usage {})
+  for entry in marker.from.contents[1..] {
+    if entry != moved { arena.node_pool.tally(entry, 1, edit unreachable) }
+  }
+
+  for position in 1..arena.leaves.size {
+    if not marker.is_leaf_reached[position] {
+      arena.leaf_pool.tally(arena.leaves[position], 1, edit unreachable)
+    }
+  }
+
+  Marker { to, is_leaf_used, .. } = take marker
+  var fates = List.filled(to.count(), Fate.undecided)
+  fates[null] = :distinct
+  arena.nodes = to
+  arena.leaves = [0]
+  Marks { fates, is_leaf_used, unreachable }
 }
 
-fn visit(object: u32, edit reached: [Bool], edit queue: Deque<u32>) {
-  if reached[object] { return }
-  reached[object] = true
-  queue.push_back(object)
+// A node that's been copied has this for its contents, and its new number for its first link.
+const moved = no_index
+
+type Link { position: u32, target: u32 }
+
+type Marker {
+  from: Nodes,
+  to: Nodes,
+  node_pool: read Pool,
+  leaves: [u32],
+  is_leaf_reached: List<Bool>,
+  is_leaf_used: List<Bool>,
+  postponed: List<Link> = [],  // The links of unmergeable nodes, each of which may start a cluster.
+}
+
+// Copies the cluster that starts at the target, if there is one, and returns its new number.
+fn Marker.follow(edit self, target: u32) -> u32 {
+  var position = @to.links.size
+  number = @visit(target)
+  while position < @to.links.size {
+    @to.links[position] = @visit(@to.links[position])
+    position += 1
+  }
+
+  number
+}
+
+// Returns the target's new number. If it has to be copied, its own links are left to visit later.
+inline fn Marker.visit(edit self, target: u32) -> u32 {
+  if target >= @from.count() {
+    entry = @leaves[position_of(target)]
+    @is_leaf_reached[position_of(target)] = true
+    @is_leaf_used[entry] = true
+    return leaf_at(entry)
+  }
+
+  if target == null { return null }
+  entry = replace(edit @from.contents[target], moved)
+  edit links = @from.links_of(target)
+  if entry == moved { return links[0] }
+
+  if @node_pool.entries[entry].state == :shareable {
+    for link in links { @to.links.push(link) }
+  } else {
+    for link in links {
+      if link != null {
+        @postponed.push(Link { position: u32(@to.links.size), target: link })
+      }
+
+      @to.links.push(null)
+    }
+  }
+
+  links[0] = @to.finish(entry)
+  links[0]
 }

@@ -4,6 +4,7 @@
 // own. So the number of an object's entry is also its first group in a collection.
 
 import ./hashing
+import ./savings { Usage, size_of }
 
 // Only a shareable object can be merged. A read-only one is immutable too, but its identity
 // matters.
@@ -45,6 +46,15 @@ pub fn Pool.count(self) -> Size { @entries.size }
 // Only a writable entry's bytes may be changed.
 pub fn Pool.bytes_of(self, entry: u32) -> edit [u8] {
   @bytes[@entries[Int(entry) - 1].bytes_end..@entries[entry].bytes_end]
+}
+
+// Counts that many objects with these contents toward their type's usage.
+pub inline fn Pool.tally(self, entry: u32, objects: Int, edit by_type: [Usage]) {
+  Entry { type_index, link_count, .. } = @entries[entry]
+  by_type[type_index].add(Usage {
+    objects,
+    bytes: objects * size_of(@bytes_of(entry).size, link_count),
+  })
 }
 
 // Returns the entry for a new object.

@@ -7,18 +7,41 @@
 // part. So an object is in at most log2(n) + 1 splitters, and m links take O(m log n) time, where
 // comparing all the groups over and over would take a round for each object of a chain.
 
-import ./arena { Arena, no_index, null }
-import ./grouping { Grouping }
+import ./grouping { Candidates, Grouping }
+import ./marking { Fate }
+import ./nodes { Nodes, no_index }
 import ./partition { Partition }
 
-// The members of each group have to have the same number of links.
-pub fn refine(arena: Arena, take groups: Grouping) -> Grouping {
-  backlinks = Backlinks.new(arena, groups.group_of)
+// Says that a node is dropped, since an earlier one that's kept can stand for it.
+pub data Merge { node: u32, into: u32 }
+
+// Decides the fate of each node that's undecided. The first of each group is kept.
+pub fn decide(nodes: Nodes, edit fates: [Fate]) -> List<Merge> {
+  candidates = Candidates.new(fates)
+  groups = refine(nodes, candidates, grouping.by_contents(nodes, candidates))
+  var leaders = List.filled(groups.count, no_index), merges = List<Merge>()
+  for position, node in candidates.nodes {
+    edit leader = leaders[groups.group_of[position]]
+    if leader == no_index {
+      leader = node
+      fates[node] = :distinct
+    } else {
+      merges.push(Merge { node, into: leader })
+      fates[node] = :dropped
+    }
+  }
+
+  merges
+}
+
+// The members of each group have to link to candidates in the same slots.
+fn refine(nodes: Nodes, candidates: Candidates, take groups: Grouping) -> Grouping {
+  backlinks = Backlinks.new(nodes, candidates)
   var by_slot = SlotLists.new(backlinks.slot_count)
   var partition = Partition.new(groups)
 
   // The groups take turns in the order of their numbers, so each new one joins the end of the line.
-  // Null's group needs no turn, since a link that's into no other group has to be null.
+  // The first needs no turn, since a link that's into no other group has to be into that one.
   var splitter = 1
   while splitter < partition.group_count() {
     prefetch_later_turns(partition, backlinks, splitter)
@@ -53,10 +76,10 @@ type Backlink { source: u32, slot: u32 }
 // The links that could split a group, sorted by their targets.
 type Backlinks { starts: List<u32>, links: List<Backlink>, slot_count: Size }
 
-fn Backlinks.new(arena: Arena, group_of: [u32]) -> Backlinks {
+fn Backlinks.new(nodes: Nodes, candidates: Candidates) -> Backlinks {
   // Each start first counts its links, then moves to their end, and then back as they're filled in.
-  var starts = List.filled(arena.count() + 1, u32(0)), slot_count = 0
-  each_link(arena, group_of, (link, target) => {
+  var starts = List.filled(candidates.nodes.size + 1, u32(0)), slot_count = 0
+  each_link(nodes, candidates, (link, target) => {
     starts[target] += 1
     slot_count = max(slot_count, Int(link.slot) + 1)
   })
@@ -67,8 +90,8 @@ fn Backlinks.new(arena: Arena, group_of: [u32]) -> Backlinks {
     start = total
   }
 
-  var links = List.filled(total, Backlink { source: null, slot: 0 })
-  each_link(arena, group_of, (link, target) => {
+  var links = List.filled(total, Backlink { source: 0, slot: 0 })
+  each_link(nodes, candidates, (link, target) => {
     starts[target] -= 1
     links[starts[target]] = link
   })
@@ -86,12 +109,12 @@ fn Backlinks.gather(self, targets: [u32], edit by_slot: SlotLists) {
   }
 }
 
-// Visits the links that aren't null, of the objects that are reachable and shareable.
-fn each_link(arena: Arena, group_of: [u32], visit: fn(Backlink, u32)) {
-  for source, group in group_of {
-    if group == 0 or arena.entry_of(source).state != :shareable { continue }
-    for slot, target in arena.links_of(source) {
-      if target != null {
+// Visits the links from one candidate to another.
+fn each_link(nodes: Nodes, candidates: Candidates, visit: fn(Backlink, u32)) {
+  for source, node in candidates.nodes {
+    for slot, link in nodes.links_of(node) {
+      target = candidates.position_of(link)
+      if target != no_index {
         visit(Backlink { source: u32(source), slot: u32(slot) }, target)
       }
     }

@@ -1,7 +1,9 @@
 // Counts what a collection saves, for each type.
 
 import unicode
-import ./arena { Arena, size_of }
+
+// The size that an object is counted at, whether or not its contents are stored only once.
+pub fn size_of(byte_count: Size, link_count: Size) -> Int { 17 + byte_count + 4 * link_count }
 
 // A number of objects, and the bytes of heap that they take.
 pub data Usage { objects: Int = 0, bytes: Int = 0 }
@@ -52,30 +54,22 @@ fn TypeReport.cells(self) -> List<Text> {
   cells
 }
 
-fn Usage.add(edit self, other: Usage) {
+internal fn Usage.add(edit self, other: Usage) {
   @objects += other.objects
   @bytes += other.bytes
 }
 
-// Says what compacting the arena by `forwarding` is going to save.
-pub fn tally(arena: Arena, type_names: [Text], reached: [Bool], forwarding: [u32]) -> Report {
-  var types = type_names.map(name => TypeReport { name }), next_kept = 1
-  for object in 1..forwarding.size {
-    edit row = types[arena.entry_of(object).type_index]
-    usage = Usage {
-      objects: 1,
-      bytes: size_of(arena.bytes_of(object).size, arena.links_of(object).size),
-    }
-
-    if forwarding[object] == next_kept {
-      row.kept.add(usage)
-      next_kept += 1
-    } else if reached[object] {
-      row.merged.add(usage)
-    } else {
-      row.unreachable.add(usage)
-    }
-  }
+// Each list has an item for each type. What's neither kept nor unreachable was merged.
+pub fn report(names: [Text], before: [Usage], unreachable: [Usage], kept: [Usage]) -> Report {
+  types = List.filled_by(names.size, i => TypeReport {
+    name: names[i],
+    kept: kept[i],
+    merged: Usage {
+      objects: before[i].objects - kept[i].objects - unreachable[i].objects,
+      bytes: before[i].bytes - kept[i].bytes - unreachable[i].bytes,
+    },
+    unreachable: unreachable[i],
+  })
 
   Report { types }
 }
