@@ -19,3 +19,9 @@ pub inline fn of_contents(type_index: u32, link_count: u32, bytes: [u8]) -> u32 
   last = bytes.last_items(16)
   u32.wrap(mix(mix(last.load_le64_padded(), last.last_items(8).load_le64_padded() ^ hash), keys[2]))
 }
+
+// The sum of these is a hash of a list, which vector code can work out.
+pub inline fn of_word(word: u32, position: u32) -> u32 {
+  x = (word +% position *% u32.wrap(keys[0])) *% u32.wrap(keys[1])
+  (x ^ (x >> 15)) *% u32.wrap(keys[2])
+}

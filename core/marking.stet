@@ -3,8 +3,10 @@
 // The nodes are copied a cluster at a time. A cluster is all that one link or root leads to, apart
 // from what's been copied already, and it ends at any object that can't be merged. Its nodes are
 // numbered breadth first, so the list of their links is also the queue of what's left to copy.
+// That also gives two copies of a structure the same layout, so the second is easy to leave out.
 
 import ./arena { Arena, leaf_at, position_of }
+import ./clusters { Cluster, Originals }
 import ./nodes { Nodes, no_index, null }
 import ./pool { Pool }
 import ./savings { Usage }
@@ -72,18 +74,31 @@ type Marker {
   is_leaf_reached: List<Bool>,
   is_leaf_used: List<Bool>,
   postponed: List<Link> = [],  // The links of unmergeable nodes, each of which may start a cluster.
+  originals: Originals = Originals.new(),
+  // Where `from` has the new numbers of this cluster's nodes.
+  forwarding_positions: List<u32> = [],
 }
 
 // Copies the cluster that starts at the target, if there is one, and returns its new number.
 fn Marker.follow(edit self, target: u32) -> u32 {
+  first = u32(@to.count())
   var position = @to.links.size
+  @forwarding_positions.clear()
   number = @visit(target)
   while position < @to.links.size {
     @to.links[position] = @visit(@to.links[position])
     position += 1
   }
 
-  number
+  if number != first or @node_pool.entries[@to.contents[first]].state != :shareable {
+    return number
+  }
+
+  cluster = Cluster { first, size: u32(@to.count()) - first }
+  original = @originals.find_or_add(@to, cluster) else return number
+  for offset, at in @forwarding_positions { @from.links[at] = original.first + u32(offset) }
+  @to.truncate(first)
+  original.first
 }
 
 // Returns the target's new number. If it has to be copied, its own links are left to visit later.
@@ -97,9 +112,11 @@ inline fn Marker.visit(edit self, target: u32) -> u32 {
 
   if target == null { return null }
   entry = replace(edit @from.contents[target], moved)
-  edit links = @from.links_of(target)
-  if entry == moved { return links[0] }
+  start = @from.link_starts[target]
+  if entry == moved { return @from.links[start] }
 
+  @forwarding_positions.push(start)
+  edit links = @from.links_of(target)
   if @node_pool.entries[entry].state == :shareable {
     for link in links { @to.links.push(link) }
   } else {
