@@ -10,6 +10,7 @@ import ./core/nodes { null }
 import ./core/pool { State }
 import ./core/refinement
 import ./core/savings
+import ./core/sifting
 
 pub type Report = savings.Report
 pub type TypeReport = savings.TypeReport
@@ -192,6 +193,7 @@ pub fn ObjectHeap.collect(edit self, edit roots: [Ref]) -> ignorable Report fail
   before = copy @arena.usage
   var targets = roots.map(root => root.index)
   var marks = marking.mark(edit @arena, edit targets)
+  sifting.sift(@arena, edit marks.fates)
   merges = refinement.decide(@arena.nodes, edit marks.fates)
   compaction.compact(edit @arena, marks, merges, edit targets)
 

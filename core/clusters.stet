@@ -11,9 +11,7 @@ pub inline fn Cluster.has(self, object: u32) -> Bool { object -% @first < @size 
 
 pub fn Cluster.contents(self, nodes: Nodes) -> [u32] { nodes.contents[@first..@first + @size] }
 
-pub fn Cluster.links(self, nodes: Nodes) -> [u32] {
-  nodes.links[nodes.link_starts[@first]..nodes.link_starts[@first + @size]]
-}
+pub fn Cluster.links(self, nodes: Nodes) -> [u32] { nodes.links_in(@first, @first + @size) }
 
 // The clusters that have been seen, by their hashes.
 pub type Originals { by_hash: Map<u32, Cluster> }

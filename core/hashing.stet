@@ -25,3 +25,8 @@ pub inline fn of_word(word: u32, position: u32) -> u32 {
   x = (word +% position *% u32.wrap(keys[0])) *% u32.wrap(keys[1])
   (x ^ (x >> 15)) *% u32.wrap(keys[2])
 }
+
+// A hash of a few words is `extend` for each, and then `finish`.
+pub inline fn extend(hash: u64, word: u32) -> u64 { (hash *% keys[0]).rotate_left(29) +% u64(word) }
+
+pub inline fn finish(hash: u64) -> u32 { u32((hash *% keys[1]) >> 32) }

@@ -17,6 +17,16 @@ pub type Fate =
   | distinct  // It's kept, and no node that's still undecided can be equal to it.
   | undecided
 
+// Visits the start and the end of each run of nodes that have this fate.
+pub inline fn each_run(fates: [Fate], fate: Fate, visit: fn(Int, Int)) {
+  var end = 0
+  while fates[end..].find(fate) is some(gap) {
+    start = end + gap
+    end = start + (fates[start..].find_where(other => other != fate) else fates.size - start)
+    visit(start, end)
+  }
+}
+
 pub data Marks {
   fates: List<Fate>,
   is_leaf_used: List<Bool>,  // This has an item for each entry of the pool of leaves.
@@ -53,9 +63,9 @@ pub fn mark(edit arena: Arena, edit roots: [u32]) -> Marks {
     }
   }
 
-  Marker { to, is_leaf_used, .. } = take marker
+  Marker { to, is_leaf_used, unmergeable, .. } = take marker
   var fates = List.filled(to.count(), Fate.undecided)
-  fates[null] = :distinct
+  for node in unmergeable { fates[node] = :distinct }
   arena.nodes = to
   arena.leaves = [0]
   Marks { fates, is_leaf_used, unreachable }
@@ -74,6 +84,7 @@ type Marker {
   is_leaf_reached: List<Bool>,
   is_leaf_used: List<Bool>,
   postponed: List<Link> = [],  // The links of unmergeable nodes, each of which may start a cluster.
+  unmergeable: List<u32> = [null],
   originals: Originals = Originals.new(),
   // Where `from` has the new numbers of this cluster's nodes.
   forwarding_positions: List<u32> = [],
@@ -120,6 +131,7 @@ inline fn Marker.visit(edit self, target: u32) -> u32 {
   if @node_pool.entries[entry].state == :shareable {
     for link in links { @to.links.push(link) }
   } else {
+    @unmergeable.push(u32(@to.count()))
     for link in links {
       if link != null {
         @postponed.push(Link { position: u32(@to.links.size), target: link })

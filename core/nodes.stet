@@ -21,6 +21,11 @@ pub inline fn Nodes.links_of(self, node: Int) -> edit [u32] {
   @links[@link_starts[node]..@link_starts[node + 1]]
 }
 
+// The links of all the nodes from `start` up to `end`.
+pub inline fn Nodes.links_in(self, start: Int, end: Int) -> edit [u32] {
+  @links[@link_starts[start]..@link_starts[end]]
+}
+
 // Adds a node with the links that were pushed since the last one, and returns its number.
 pub inline fn Nodes.finish(edit self, entry: u32) -> u32 {
   node = u32(@count())
