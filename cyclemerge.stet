@@ -3,6 +3,7 @@
 
 pub module
 
+import ./core/ages
 import ./core/arena { Arena, has_room }
 import ./core/compaction
 import ./core/marking
@@ -193,6 +194,7 @@ pub fn ObjectHeap.collect(edit self, edit roots: [Ref]) -> ignorable Report fail
   before = copy @arena.usage
   var targets = roots.map(root => root.index)
   var marks = marking.mark(edit @arena, edit targets)
+  ages.reopen(@arena, edit marks)
   sifting.sift(@arena, edit marks.fates)
   merges = refinement.decide(@arena.nodes, edit marks.fates)
   compaction.compact(edit @arena, marks, merges, edit targets)

@@ -8,6 +8,10 @@ import ./savings { Usage, size_of }
 // Objects and links are numbered by a u32, whose largest value is kept free for use as a marker.
 pub const max_count = 0xffff_fffe
 
+// How many of each thing the last collection kept. Those come first in their lists, and an old
+// leaf's position is the number of its entry.
+pub data Old { nodes: u32 = 1, node_entries: u32 = 1, leaves: u32 = 1 }
+
 pub data Arena {
   nodes: Nodes,
   node_pool: Pool,
@@ -16,6 +20,7 @@ pub data Arena {
   leaf_pool: Pool,
   usage: List<Usage>,  // What the objects of each type add up to.
   total_size: Int,
+  old: Old = Old {},
 } where leaves.size > 0
 
 pub fn Arena.new() -> Arena {
@@ -88,6 +93,9 @@ pub inline fn Arena.add(
 }
 
 pub fn Arena.freeze(edit self, object: u32, state: State) {
+  // Freezing an old draft can make other old objects equal, so they all count as young again.
+  if object < @old.nodes or position_of(object) < @old.leaves { @old = Old {} }
+
   if @is_node(object) {
     @nodes.contents[object] = @node_pool.freeze(@nodes.contents[object], state)
   } else {

@@ -1,6 +1,6 @@
 // Slides together the nodes and entries that are kept, and redirects the links to them.
 
-import ./arena { Arena, leaf_at }
+import ./arena { Arena, Old, leaf_at }
 import ./marking { Fate, Marks }
 import ./nodes { Nodes }
 import ./refinement { Merge }
@@ -32,6 +32,12 @@ pub fn compact(edit arena: Arena, marks: Marks, merges: [Merge], edit roots: [u3
   numbers = arena.node_pool.compact(entry => uses[entry] > 0)
   if numbers.size > arena.node_pool.count() {
     for edit entry in arena.nodes.contents { entry = numbers[entry] }
+  }
+
+  arena.old = Old {
+    nodes: u32(arena.nodes.count()),
+    node_entries: u32(arena.node_pool.count()),
+    leaves: u32(arena.leaves.size),
   }
 }
 

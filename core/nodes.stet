@@ -43,6 +43,30 @@ pub fn Nodes.truncate(edit self, count: Size) {
   @contents.truncate(count)
 }
 
+// Returns a copy of the first `count` nodes.
+pub fn Nodes.first(self, count: Size) -> Nodes {
+  require null < count <= @count()
+
+  Nodes {
+    contents: copy @contents[..count],
+    link_starts: copy @link_starts[..count + 1],
+    links: copy @links_in(0, count),
+  }
+}
+
+// Moves out the nodes from `start` on, which then follow a null of their own. Their links don't
+// change.
+pub fn Nodes.split_off(edit self, start: Size) -> Nodes {
+  require null < start <= @count()
+
+  var rest = Nodes.new()
+  rest.contents.extend(@contents[start..])
+  rest.link_starts.append(@link_starts[start + 1..].map(at => at - @link_starts[start]))
+  rest.links.extend(@links_in(start, @count()))
+  @truncate(start)
+  rest
+}
+
 pub fn Nodes.shrink_to_fit(edit self) {
   @links.shrink_to_fit()
   @link_starts.shrink_to_fit()

@@ -1,8 +1,8 @@
 // Compares the collector with the plain version, on whole graphs.
 
-import cyclemerge { ObjectHeap }
+import cyclemerge { ObjectHeap, Ref }
 import random { Rng }
-import ./plain { Node, NodeType, expect_exact_collection, load }
+import ./plain { Node, NodeType, expect_exact_collection, expect_same_reads, load, load_from }
 
 fn check_graph(nodes: [Node], starts: [Int]) {
   var heap = ObjectHeap.new()
@@ -71,5 +71,96 @@ test "tangled copies of a random graph, with a few near misses" (seed: u64) {
     var nodes = tangled_copies(edit rng, original, rng.between(1, 5))
     for _ in 0..rng.below(3) { nodes[rng.below(nodes.size)].bytes.push(1) }
     check_graph(nodes, List.filled_by(rng.between(1, 8), _ => rng.below(nodes.size)))
+  }
+}
+
+// A graph that changes between collections. `objects` has the nodes that can still be reached.
+type History {
+  rng: Rng,
+  heap: ObjectHeap = ObjectHeap.new(),
+  nodes: List<Node> = [],
+  starts: List<Int> = [],
+  objects: Map<Int, Ref> = Map(),
+}
+
+fn History.any_node(edit self) -> Int { @objects.key_at(@rng.below(@objects.size)) }
+
+// Adds the design, sometimes with a change, and returns its first node.
+fn History.add(edit self, design: [Node]) -> Int {
+  first = @nodes.size
+  for node in design {
+    @nodes.push(Node { ..node, links: node.links.map(link => link.map(target => first + target)) })
+  }
+
+  changed = first + @rng.below(design.size)
+  match @rng.below(6) {
+    0 => @nodes[changed].bytes.push(u8(@rng.below(3)))
+    1 if not @objects.is_empty() and not @nodes[changed].links.is_empty() => {
+      @nodes[changed].links[0] = @any_node()
+    }
+    else => {}
+  }
+
+  load_from(edit @heap, @nodes, first, edit @objects)
+  first
+}
+
+fn History.write_anywhere(edit self) {
+  i = @any_node()
+  if @nodes[i].is_draft and @nodes[i].of != :cell and @rng.below(4) == 0 {
+    @heap.freeze(@objects[i])
+    @nodes[i].is_draft = false
+  } else if @nodes[i].is_writable() and not @nodes[i].links.is_empty() {
+    target = @any_node()
+    @heap.set_link(@objects[i], 0, @objects[target])
+    @nodes[i].links[0] = target
+  }
+}
+
+fn History.collect(edit self) {
+  var roots = @starts.map(i => @objects[i])
+  expect_exact_collection(@nodes, @starts, edit @heap, edit roots)
+  @objects = expect_same_reads(@nodes, @starts, @heap, roots)
+}
+
+// A design's sections link back to it and its fields to their section, and some fields are equal.
+fn random_form(edit rng: Rng) -> List<Node> {
+  var nodes: List<Node> = [Node { of: :pair, bytes: [], links: [] }]
+  for _ in 0..rng.between(1, 3) {
+    section = nodes.size
+    nodes[0].links.push(section)
+    nodes.push(Node { of: :pair, bytes: [], links: [0] })
+    for _ in 0..rng.between(1, 3) {
+      nodes[section].links.push(nodes.size)
+      nodes.push(Node { of: :pair, bytes: [], links: [section, nodes.size + 1] })
+      nodes.push(Node { of: :text, bytes: [u8(rng.below(3))], links: [] })
+    }
+  }
+
+  nodes
+}
+
+test "the same designs come and go, over several collections" (seed: u64) {
+  var rng = random.new(seed)
+  designs = List.filled_by(3, _ => match rng.below(3) {
+    0 => random_form(edit rng)
+    1 => random_graph(edit rng, rng.between(1, 8))
+    else => tangled_copies(edit rng, random_graph(edit rng, rng.between(1, 4)), 2)
+  })
+
+  var history = History { rng: random.new(seed +% 1) }
+  for _ in 0..5 {
+    for _ in 0..rng.between(1, 4) {
+      first = history.add(designs[rng.below(designs.size)])
+      history.starts.push(if rng.below(4) == 0 { history.any_node() } else { first })
+    }
+
+    for _ in 0..rng.below(6) { history.write_anywhere() }
+    while history.starts.size > 5 or (rng.below(3) == 0 and not history.starts.is_empty()) {
+      history.starts.swap_remove(rng.below(history.starts.size))
+    }
+
+    rng.shuffle(edit history.starts)
+    history.collect()
   }
 }

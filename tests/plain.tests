@@ -40,18 +40,26 @@ pub fn indistinguishable(nodes: [Node], first: Int, second: Int) -> Bool {
 
 // Adds the nodes to the heap, and returns a reference to each.
 pub fn load(edit heap: ObjectHeap, nodes: [Node]) -> List<Ref> {
-  refs = nodes.map(
-    node => heap.add_draft(heap.define(node.of.name, node.of.kind), node.bytes, node.links.size)
-  )
-  for i, node in nodes {
-    for slot, link in node.links {
-      heap.set_link(refs[i], slot, link.map(target => refs[target]))
-    }
+  var objects = Map<Int, Ref>()
+  load_from(edit heap, nodes, 0, edit objects)
+  objects.values()
+}
 
-    if not node.is_writable() { heap.freeze(refs[i]) }
+// Adds the nodes from `first` on, which may link to the earlier ones that are in `objects`.
+pub fn load_from(edit heap: ObjectHeap, nodes: [Node], first: Int, edit objects: Map<Int, Ref>) {
+  for i in first..nodes.size {
+    node = nodes[i]
+    objects[i] =
+      heap.add_draft(heap.define(node.of.name, node.of.kind), node.bytes, node.links.size)
   }
 
-  refs
+  for i in first..nodes.size {
+    for slot, link in nodes[i].links {
+      heap.set_link(objects[i], slot, link.map(target => objects[target]))
+    }
+
+    if not nodes[i].is_writable() { heap.freeze(objects[i]) }
+  }
 }
 
 // Reads everything that the roots lead to, in both the nodes and the heap, and expects the same

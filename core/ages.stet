@@ -1,0 +1,54 @@
+// The old nodes, which an earlier collection kept, all differ from each other, and an immutable one
+// only leads to others that are old. So they need refining again only if a young node may equal
+// one.
+
+import ./arena { Arena, position_of }
+import ./marking { Marks, each_run }
+
+// Makes undecided each old node that an undecided young one could be equal to.
+pub fn reopen(arena: Arena, edit marks: Marks) {
+  old_count = arena.old.nodes
+  if old_count == 1 { return }
+
+  is_novel = find_novel(arena, marks)
+  var is_in_doubt = List.filled(arena.node_pool.count(), false)
+  for offset, novel in is_novel {
+    if not novel { is_in_doubt[arena.nodes.contents[old_count + offset]] = true }
+  }
+
+  if not is_in_doubt.has(true) { return }
+  for node, entry in arena.nodes.contents[..old_count] {
+    if is_in_doubt[entry] and marks.fates[node] == :distinct { marks.fates[node] = :undecided }
+  }
+}
+
+// Says for each young node whether it's known to need no old one. It doesn't if it's decided, or if
+// it leads to something that no old node has.
+fn find_novel(arena: Arena, marks: Marks) -> List<Bool> {
+  old_count = arena.old.nodes
+  var is_novel = marks.fates[old_count..].map(fate => fate != :undecided)
+  var unknown = List<u32>()
+  each_run(marks.fates, :undecided, (start, end) => {
+    for node in start..end { unknown.push(u32(node)) }
+  })
+
+  // One sweep carries the news up to the start of a cluster, and the next carries it back down.
+  for _ in 0..4 {
+    unknown.reverse()
+    unknown.retain(node => {
+      novel = arena.nodes.contents[node] >= arena.old.node_entries
+        or arena.nodes.links_of(node).any(link => {
+          if arena.is_node(link) {
+            link >= old_count and is_novel[link - old_count]
+          } else {
+            not (marks.is_old_leaf_reached.get(position_of(link)) else false)
+          }
+        })
+
+      is_novel[node - old_count] = novel
+      not novel
+    })
+  }
+
+  is_novel
+}
