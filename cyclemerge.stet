@@ -9,6 +9,7 @@ import ./core/compaction
 import ./core/marking
 import ./core/nodes { null }
 import ./core/pool { State }
+import ./core/recall
 import ./core/refinement
 import ./core/savings
 import ./core/sifting
@@ -194,9 +195,11 @@ pub fn ObjectHeap.collect(edit self, edit roots: [Ref]) -> ignorable Report fail
   before = copy @arena.usage
   var targets = roots.map(root => root.index)
   var marks = marking.mark(edit @arena, edit targets)
+  var merges = recall.merge_known(edit @arena, edit marks)
   ages.reopen(@arena, edit marks)
   sifting.sift(@arena, edit marks.fates)
-  merges = refinement.decide(@arena.nodes, edit marks.fates)
+  refinement.decide(@arena.nodes, edit marks.fates, edit merges)
+  recall.learn(edit @arena, marks)
   compaction.compact(edit @arena, marks, merges, edit targets)
 
   @epoch += 1

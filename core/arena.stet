@@ -21,6 +21,7 @@ pub data Arena {
   usage: List<Usage>,  // What the objects of each type add up to.
   total_size: Int,
   old: Old = Old {},
+  memories: Map<u32, u32> = Map(),  // The old node for each fingerprint, as recall.stet explains.
 } where leaves.size > 0
 
 pub fn Arena.new() -> Arena {
@@ -94,7 +95,10 @@ pub inline fn Arena.add(
 
 pub fn Arena.freeze(edit self, object: u32, state: State) {
   // Freezing an old draft can make other old objects equal, so they all count as young again.
-  if object < @old.nodes or position_of(object) < @old.leaves { @old = Old {} }
+  if object < @old.nodes or position_of(object) < @old.leaves {
+    @old = Old {}
+    @memories = Map()
+  }
 
   if @is_node(object) {
     @nodes.contents[object] = @node_pool.freeze(@nodes.contents[object], state)

@@ -13,21 +13,29 @@ pub fn Cluster.contents(self, nodes: Nodes) -> [u32] { nodes.contents[@first..@f
 
 pub fn Cluster.links(self, nodes: Nodes) -> [u32] { nodes.links_in(@first, @first + @size) }
 
+pub data Original { cluster: Cluster, has_copies: Bool = false }
+
 // The clusters that have been seen, by their hashes.
-pub type Originals { by_hash: Map<u32, Cluster> }
+pub type Originals { by_hash: Map<u32, Original> }
 
 pub fn Originals.new() -> Originals { Originals { by_hash: Map() } }
 
 // Returns an earlier cluster whose nodes match these one for one, or else remembers this one.
 pub fn Originals.find_or_add(edit self, nodes: Nodes, cluster: Cluster) -> Cluster? {
-  edit original = @by_hash.get_or_insert(hash_of(nodes, cluster), cluster)
-  if original != cluster and is_copy(nodes, cluster, original) { return original }
-  original = cluster
+  edit original = @by_hash.get_or_insert(hash_of(nodes, cluster), Original { cluster })
+  if original.cluster != cluster and is_copy(nodes, cluster, original.cluster) {
+    original.has_copies = true
+    return original.cluster
+  }
+
+  original = Original { cluster }
   none
 }
 
+pub fn Originals.list(self) -> List<Original> { @by_hash.values() }
+
 // Larger clusters are rare enough to be told apart by how they start.
-const most_hashed = 1 << 16
+pub const most_hashed = 1 << 16
 
 simd fn hash_of(nodes: Nodes, cluster: Cluster) -> u32 {
   var hash = cluster.size

@@ -13,6 +13,7 @@ pub fn compact(edit arena: Arena, marks: Marks, merges: [Merge], edit roots: [u3
     forwarding = Forwarding.new(leaf_numbers, marks.fates, merges)
     slide(edit arena.nodes, marks.fates, forwarding)
     for edit root in roots { root = forwarding.of(root) }
+    for _, edit node in arena.memories { node = forwarding.of(node) }
   }
 
   arena.nodes.shrink_to_fit()

@@ -7,7 +7,7 @@
 // That also gives two copies of a structure the same layout, so the second is easy to leave out.
 
 import ./arena { Arena, Old, leaf_at, position_of }
-import ./clusters { Cluster, Originals }
+import ./clusters { Cluster, Original, Originals }
 import ./nodes { Nodes, no_index, null }
 import ./pool { Pool }
 import ./savings { Usage }
@@ -32,6 +32,7 @@ pub data Marks {
   fates: List<Fate>,
   is_leaf_used: List<Bool>,  // This has an item for each entry of the pool of leaves.
   is_old_leaf_reached: List<Bool>,
+  originals: List<Original>,
   unreachable: List<Usage>,
 }
 
@@ -79,7 +80,13 @@ pub fn mark(edit arena: Arena, edit roots: [u32]) -> Marks {
 
   arena.nodes = take marker.to
   arena.leaves = [0]
-  Marks { fates, is_leaf_used, is_old_leaf_reached, unreachable }
+  Marks {
+    fates,
+    is_leaf_used,
+    is_old_leaf_reached,
+    originals: marker.originals.list(),
+    unreachable,
+  }
 }
 
 // A node that's been copied has this for its contents, and its new number for its first link.

@@ -16,10 +16,10 @@ import ./partition { Partition }
 pub data Merge { node: u32, into: u32 }
 
 // Decides the fate of each node that's undecided. The first of each group is kept.
-pub fn decide(nodes: Nodes, edit fates: [Fate]) -> List<Merge> {
+pub fn decide(nodes: Nodes, edit fates: [Fate], edit merges: List<Merge>) {
   candidates = Candidates.new(fates)
   groups = refine(nodes, candidates, grouping.by_contents(nodes, candidates))
-  var leaders = List.filled(groups.count, no_index), merges = List<Merge>()
+  var leaders = List.filled(groups.count, no_index)
   for position, node in candidates.nodes {
     edit leader = leaders[groups.group_of[position]]
     if leader == no_index {
@@ -30,8 +30,6 @@ pub fn decide(nodes: Nodes, edit fates: [Fate]) -> List<Merge> {
       fates[node] = :dropped
     }
   }
-
-  merges
 }
 
 // The members of each group have to link to candidates in the same slots.

@@ -1,0 +1,117 @@
+// Remembers what the clusters that repeat were merged into, so that a later collection can merge
+// another copy without refining the old nodes again. A memory is only a guess, which is checked.
+
+import ./arena { Arena, position_of }
+import ./clusters { Cluster, Original }
+import ./hashing
+import ./marking { Marks }
+import ./nodes { null }
+import ./refinement { Merge }
+
+// Drops each cluster that reads the same as the old node that's remembered for it, and redirects
+// the young nodes' links to those.
+pub fn merge_known(edit arena: Arena, edit marks: Marks) -> List<Merge> {
+  arena.memories.retain((_, node) => marks.fates[node] != :dropped)
+  var merges = List<Merge>()
+  if arena.memories.is_empty() { return merges }
+
+  var twins = Twins.new(arena)
+  for original in marks.originals {
+    cluster = original.cluster
+    guess = arena.memories.get(fingerprint(arena, cluster)) else continue
+    if not twins.pair_up(arena, cluster, guess) {
+      twins.forget(cluster)
+      continue
+    }
+
+    for node in cluster.first..cluster.first + cluster.size {
+      marks.fates[node] = :dropped
+      merges.push(Merge { node, into: twins.of(node) })
+    }
+  }
+
+  for edit link in arena.nodes.links_in(arena.old.nodes, arena.nodes.count()) {
+    link = twins.of(link)
+  }
+
+  merges
+}
+
+// Call this once every node's fate is decided, and before they're renumbered.
+pub fn learn(edit arena: Arena, marks: Marks) {
+  // One node can be spelled in any number of ways, which mustn't pile up for as long as it lives.
+  if arena.memories.size > arena.nodes.count() { arena.memories = Map() }
+
+  for original in marks.originals {
+    cluster = original.cluster
+    if original.has_copies or marks.fates[cluster.first] == :dropped {
+      arena.memories[fingerprint(arena, cluster)] = cluster.first
+    }
+  }
+}
+
+// A hash that stays the same when a collection renumbers the objects and their entries.
+fn fingerprint(arena: Arena, cluster: Cluster) -> u32 {
+  var hash = u64(cluster.size)
+  for entry in cluster.contents(arena.nodes).first_items(clusters.most_hashed) {
+    hash = hashing.extend(hash, arena.node_pool.entries[entry].hash)
+  }
+
+  for link in cluster.links(arena.nodes).first_items(clusters.most_hashed) {
+    word = if cluster.has(link) {
+      link - cluster.first
+    } else if arena.is_node(link) {
+      arena.node_pool.entries[arena.nodes.contents[link]].hash
+    } else {
+      arena.leaf_pool.entries[position_of(link)].hash
+    }
+
+    hash = hashing.extend(hash, word)
+  }
+
+  hashing.finish(hash)
+}
+
+// The old node that's equal to each young one, or null.
+type Twins { first_young: u32, nodes: List<u32> }
+
+fn Twins.new(arena: Arena) -> Twins {
+  Twins {
+    first_young: arena.old.nodes,
+    nodes: List.filled(arena.nodes.count() - arena.old.nodes, null),
+  }
+}
+
+// An object that has no twin stands for itself.
+inline fn Twins.of(self, object: u32) -> u32 {
+  twin = @nodes.get(object -% @first_young) else null
+  if twin == null { object } else { twin }
+}
+
+// Reads the cluster and the old node side by side, and says whether they're the same. Several of
+// the cluster's nodes may have one twin.
+fn Twins.pair_up(edit self, arena: Arena, cluster: Cluster, guess: u32) -> Bool {
+  nodes = arena.nodes
+  @nodes[cluster.first - @first_young] = guess
+  for node in cluster.first..cluster.first + cluster.size {
+    twin = @nodes[node - @first_young]
+    if nodes.contents[node] != nodes.contents[twin] { return false }
+
+    twin_links = nodes.links_of(twin)
+    for slot, link in nodes.links_of(node) {
+      expected = twin_links[slot]
+      if cluster.has(link) and @nodes[link - @first_young] == null {
+        if not null < expected < @first_young { return false }
+        @nodes[link - @first_young] = expected
+      } else if @of(link) != expected {
+        return false
+      }
+    }
+  }
+
+  true
+}
+
+fn Twins.forget(edit self, cluster: Cluster) {
+  @nodes[cluster.first - @first_young..][..cluster.size].fill(null)
+}
