@@ -100,7 +100,8 @@ pub fn ObjectHeap.define(edit self, name: Str, kind: Kind) -> Type fails Refusal
 }
 
 // Adds an object with a copy of these bytes and links. A link that's none points at nothing.
-pub fn ObjectHeap.add(edit self, of: Type, bytes: [u8], links: [Ref?] = []) -> Ref fails Refusal {
+pub inline fn ObjectHeap.add(edit self, of: Type, bytes: [u8], links: [Ref?] = []) -> Ref
+    fails Refusal {
   tested claim if fails { identical(self, old self) }
   tested claim if succeeds { @has(result) and not (old self).has(result) }
   tested claim if succeeds {
@@ -152,7 +153,7 @@ pub fn ObjectHeap.freeze(edit self, object: Ref) fails Refusal {
 }
 
 // Points one link of a draft or a mutable object at the target, or at nothing.
-pub fn ObjectHeap.set_link(edit self, object: Ref, slot: Int, target: Ref?) fails Refusal {
+pub inline fn ObjectHeap.set_link(edit self, object: Ref, slot: Int, target: Ref?) fails Refusal {
   tested claim if fails { identical(self, old self) }
   tested claim succeeds
     == ((old self).is_writable(object)
@@ -208,14 +209,14 @@ pub fn ObjectHeap.collect(edit self, edit roots: [Ref]) -> ignorable Report fail
 }
 
 // Whether this heap accepts the reference.
-pub fn ObjectHeap.has(self, object: Ref) -> Bool {
+pub inline fn ObjectHeap.has(self, object: Ref) -> Bool {
   tested claim if result { object.epoch == @epoch }
 
   object.epoch == @epoch and @arena.has(object.index)
 }
 
 // Whether the reference is to a draft or a mutable object.
-pub fn ObjectHeap.is_writable(self, object: Ref) -> Bool {
+pub inline fn ObjectHeap.is_writable(self, object: Ref) -> Bool {
   @has(object) and @arena.entry_of(object.index).state == :writable
 }
 
@@ -230,20 +231,20 @@ pub fn ObjectHeap.type_name(self, of: Type) -> Str fails Refusal {
   @kinds.key_at(of.index)
 }
 
-pub fn ObjectHeap.bytes(self, object: Ref) -> [u8] fails Refusal {
+pub inline fn ObjectHeap.bytes(self, object: Ref) -> [u8] fails Refusal {
   tested claim succeeds == @has(object)
 
   @arena.bytes_of(@index_of(object))
 }
 
-pub fn ObjectHeap.link_count(self, object: Ref) -> Size fails Refusal {
+pub inline fn ObjectHeap.link_count(self, object: Ref) -> Size fails Refusal {
   tested claim succeeds == @has(object)
 
   @arena.links_of(@index_of(object)).size
 }
 
 // Follows a link, or returns none if it points at nothing.
-pub fn ObjectHeap.link(self, object: Ref, slot: Int) -> Ref? fails Refusal {
+pub inline fn ObjectHeap.link(self, object: Ref, slot: Int) -> Ref? fails Refusal {
   tested claim succeeds == (@has(object) and 0 <= slot < @arena.links_of(object.index).size)
 
   index = @arena.links_of(@index_of(object)).get(slot) else fail :out_of_range
@@ -257,25 +258,25 @@ pub fn ObjectHeap.object_count(self) -> Int { @arena.count() - 1 }
 // usually take less, since equal contents are only stored once.
 pub fn ObjectHeap.size_in_bytes(self) -> Int { @arena.total_size }
 
-fn ObjectHeap.check_room(self, link_count: Size) fails Refusal {
+inline fn ObjectHeap.check_room(self, link_count: Size) fails Refusal {
   if not has_room(@arena.count(), @arena.nodes.links.size, link_count) { fail :full }
 }
 
-fn ObjectHeap.kind_of(self, of: Type) -> Kind fails Refusal {
+inline fn ObjectHeap.kind_of(self, of: Type) -> Kind fails Refusal {
   if of.index >= @kinds.size { fail :unknown_type }
   @kinds.value_at(of.index)
 }
 
-fn ObjectHeap.check_writable(self, object: Ref) fails Refusal {
+inline fn ObjectHeap.check_writable(self, object: Ref) fails Refusal {
   if not @has(object) { fail :stale_ref }
   if not @is_writable(object) { fail :immutable }
 }
 
-fn ObjectHeap.index_of(self, object: Ref) -> u32 fails Refusal {
+inline fn ObjectHeap.index_of(self, object: Ref) -> u32 fails Refusal {
   if not @has(object) { fail :stale_ref }
   object.index
 }
 
-fn ObjectHeap.can_link_to(self, link: Ref?) -> Bool {
+inline fn ObjectHeap.can_link_to(self, link: Ref?) -> Bool {
   if link is some(target) { @has(target) } else { true }
 }

@@ -146,3 +146,23 @@ test "the report says what became of each type's objects" {
     "total      2       4            2       1,021        3,067",
   ]
 }
+
+// The heap guesses each object's contents from the order of those before it.
+test "objects that break a repeated order keep their own contents" {
+  var heap = ObjectHeap.new()
+  text = heap.define("text", :value)
+  code = heap.define("code", :value)
+  links = List<Ref?>.filled(each(0, 1), none)
+  draft = heap.add_draft(text, "b", links.size)
+  for _ in 0..3 {
+    for letter in ["a", "b", "c"] { _ = heap.add(text, letter, links) }
+  }
+
+  for (of, bytes) in [(text, "a"), (code, "b"), (text, "c"), (text, "a"), (text, "b"), (text, "")] {
+    object = heap.add(of, bytes, links)
+    heap.set_bytes(draft, 0, "x")
+    expect heap.type_of(object) == of and heap.bytes(object) == bytes.bytes
+    expect not heap.is_writable(object)
+    heap.set_bytes(draft, 0, "b")
+  }
+}

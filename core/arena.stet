@@ -1,6 +1,7 @@
 // The memory that objects live in. Those with links are nodes, and are numbered up from 0. The rest
 // are leaves, which are numbered down from the largest u32, and need only their entry in a pool.
 
+import ./guessing { Guesser }
 import ./nodes { Nodes, null }
 import ./pool { Entry, Pool, State }
 import ./savings { Usage, size_of }
@@ -20,6 +21,7 @@ pub data Arena {
   leaf_pool: Pool,
   usage: List<Usage>,  // What the objects of each type add up to.
   total_size: Int,
+  guesser: Guesser = Guesser.new(),
   old: Old = Old {},
   memories: Map<u32, u32> = Map(),  // The old node for each fingerprint, as recall.stet explains.
 } where leaves.size > 0
@@ -85,12 +87,24 @@ pub inline fn Arena.add(
   @usage[type_index].add(Usage { objects: 1, bytes: size })
   @total_size += size
   if link_count == 0 {
-    @leaves.push(@leaf_pool.add(type_index, state, bytes, 0))
+    entry = if state == :shareable {
+      @guesser.share_leaf(edit @leaf_pool, @leaves, type_index, bytes)
+    } else {
+      @leaf_pool.add_own(type_index, state, bytes, 0)
+    }
+
+    @leaves.push(entry)
     return leaf_at(u32(@leaves.size - 1))
   }
 
   push_links(edit @nodes.links)
-  @nodes.finish(@node_pool.add(type_index, state, bytes, u32(link_count)))
+  entry = if state == :shareable {
+    @guesser.share_node(edit @node_pool, type_index, bytes, u32(link_count))
+  } else {
+    @node_pool.add_own(type_index, state, bytes, u32(link_count))
+  }
+
+  @nodes.finish(entry)
 }
 
 pub fn Arena.freeze(edit self, object: u32, state: State) {

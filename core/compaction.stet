@@ -1,6 +1,7 @@
 // Slides together the nodes and entries that are kept, and redirects the links to them.
 
 import ./arena { Arena, Old, leaf_at }
+import ./guessing { Guesser }
 import ./marking { Fate, Marks }
 import ./nodes { Nodes }
 import ./refinement { Merge }
@@ -35,6 +36,7 @@ pub fn compact(edit arena: Arena, marks: Marks, merges: [Merge], edit roots: [u3
     for edit entry in arena.nodes.contents { entry = numbers[entry] }
   }
 
+  arena.guesser = Guesser.new()
   arena.old = Old {
     nodes: u32(arena.nodes.count()),
     node_entries: u32(arena.node_pool.count()),

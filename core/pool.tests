@@ -13,9 +13,11 @@ test "entries are shared exactly when they're shareable and equal" (
   entries = objects.map(((contents, state, starts_as_draft)) => {
     bytes = List.filled(contents.size, u8(0))
     if starts_as_draft and state != :writable {
-      pool.freeze(pool.add(contents.type_index, :writable, bytes, contents.link_count), state)
+      pool.freeze(pool.add_own(contents.type_index, :writable, bytes, contents.link_count), state)
+    } else if state == :shareable {
+      pool.share(contents.type_index, bytes, contents.link_count)
     } else {
-      pool.add(contents.type_index, state, bytes, contents.link_count)
+      pool.add_own(contents.type_index, state, bytes, contents.link_count)
     }
   })
 
@@ -31,15 +33,18 @@ test "texts that differ in any one byte have their own entries and hashes" {
   var pool = Pool.new(), hashes = Set<u32>()
   for size in 1..=170 {
     var text = List.filled(size, u8('a'))
+    original = pool.share(0, text, 0)
     for at in 0..size {
+      expect pool.holds(original, 0, 0, text)
       text[at] = 'b'
-      expect pool.bytes_of(pool.add(0, :shareable, text, 0)) == text
+      expect not pool.holds(original, 0, 0, text)
+      expect pool.bytes_of(pool.share(0, text, 0)) == text
       hashes.add(hashing.of_contents(0, 0, text))
       text[at] = 'a'
     }
   }
 
-  expect pool.count() == 1 + 170 * 171 / 2 and hashes.size == pool.count() - 1
+  expect hashes.size == 170 * 171 / 2 and pool.count() == 1 + 170 + hashes.size
 }
 
 test "texts that all want one slot are still found, before and after a compaction" {
@@ -49,13 +54,13 @@ test "texts that all want one slot are still found, before and after a compactio
     if hashing.of_contents(0, 0, "{number}") % 512 == 0 { texts.push("{number}") }
   }
 
-  entries = texts.map(text => pool.add(0, :shareable, text, 0))
+  entries = texts.map(text => pool.share(0, text, 0))
   expect not pool.crowded_out.is_empty()
-  expect texts.map(text => pool.add(0, :shareable, text, 0)) == entries
+  expect texts.map(text => pool.share(0, text, 0)) == entries
 
   numbers = pool.compact(entry => entry % 4 != 0)
   for i, text in texts {
-    entry = pool.add(0, :shareable, text, 0)
+    entry = pool.share(0, text, 0)
     expect pool.bytes_of(entry) == text.bytes
     if entries[i] % 4 != 0 { expect entry == numbers[entries[i]] }
   }

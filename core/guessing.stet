@@ -1,0 +1,81 @@
+// Guesses the contents of the next object to be added. A right guess saves a hash and a series of
+// cache misses, and a wrong one costs a comparison.
+//
+// A structure that's loaded again tends to add its leaves in the same order. So this finds an
+// earlier place in the list of leaves that had the same last two, and follows along from there.
+
+import hint
+import ./hashing
+import ./pool { Pool }
+
+const most_pairs = 1 << 15
+
+pub type Guesser {
+  last_node_entry: u32 = 0,
+  next_leaf: Size = 0,    // The position of the leaf that the next one is expected to equal.
+  pairs: List<u32> = [],  // Where each pair of entries last ended, by the pair's hash.
+}
+
+pub fn Guesser.new() -> Guesser { Guesser {} }
+
+// Returns the entry for a shareable node. Those of a list or a table usually repeat the last one's.
+pub inline fn Guesser.share_node(
+  edit self,
+  edit pool: Pool,
+  type_index: u32,
+  bytes: [u8],
+  link_count: u32,
+) -> u32 {
+  if not pool.holds(@last_node_entry, type_index, link_count, bytes) {
+    @last_node_entry = pool.share(type_index, bytes, link_count)
+  }
+
+  @last_node_entry
+}
+
+// Returns the entry for a shareable leaf, which is about to be pushed onto `leaves`.
+pub inline fn Guesser.share_leaf(
+  edit self,
+  edit pool: Pool,
+  leaves: [u32],
+  type_index: u32,
+  bytes: [u8],
+) -> u32 {
+  position = @next_leaf
+  @next_leaf += 1
+  if position + 6 < leaves.size {
+    pool.entries.prefetch(leaves[position + 6])
+    pool.prefetch_bytes(leaves[position + 3])
+  }
+
+  if leaves.get(position) is some(guess) and pool.holds(guess, type_index, 0, bytes) {
+    return guess
+  }
+
+  @find_place(edit pool, leaves, type_index, bytes)
+}
+
+fn Guesser.find_place(
+  edit self,
+  edit pool: Pool,
+  leaves: [u32],
+  type_index: u32,
+  bytes: [u8],
+) -> u32 {
+  hint.no_inline()
+  known_count = pool.count()
+  entry = pool.share(type_index, bytes, 0)
+  if entry >= known_count { return entry }
+
+  if @pairs.size < min(known_count, most_pairs) {
+    @pairs = List.filled(min(4 * known_count, most_pairs), u32(0))
+  }
+
+  hash = hashing.finish(hashing.extend(u64(leaves[leaves.size - 1]), entry))
+  position = replace(edit @pairs[(Int(hash) * @pairs.size) >> 32], u32(leaves.size))
+
+  // If the pair is new, there may be an old leaf with this entry, whose position is the same
+  // number.
+  @next_leaf = 1 + Int(if leaves.get(position) == entry { position } else { entry })
+  entry
+}
