@@ -195,6 +195,7 @@ pub fn ObjectHeap.collect(edit self, edit roots: [Ref]) -> ignorable Report fail
 
   before = copy @arena.usage
   var targets = roots.map(root => root.index)
+  @arena.group_by_contents()
   var marks = marking.mark(edit @arena, edit targets)
   var merges = recall.merge_known(edit @arena, edit marks)
   ages.reopen(@arena, edit marks)

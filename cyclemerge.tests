@@ -1,3 +1,13 @@
+import ./core/pool { Pool }
+
+// Its tables lose track of contents after a few objects, as a real heap's do after very many.
+pub fn forgetful_heap() -> ObjectHeap {
+  var heap = ObjectHeap.new()
+  heap.arena.node_pool = Pool.new(16)
+  heap.arena.leaf_pool = Pool.new(16)
+  heap
+}
+
 test "an object reads back as it was added" {
   var heap = ObjectHeap.new()
   text = heap.define("text", :value)

@@ -120,3 +120,14 @@ pub fn Arena.freeze(edit self, object: u32, state: State) {
     @leaves[position_of(object)] = @leaf_pool.freeze(@leaves[position_of(object)], state)
   }
 }
+
+// Gives all the shareable objects that have equal contents the same entry.
+pub fn Arena.group_by_contents(edit self) {
+  if @node_pool.find_repeats() is some(firsts) {
+    for edit entry in @nodes.contents { entry = firsts[entry] }
+  }
+
+  if @leaf_pool.find_repeats() is some(firsts) {
+    for edit entry in @leaves { entry = firsts[entry] }
+  }
+}

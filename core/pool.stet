@@ -1,9 +1,11 @@
 // Stores contents, which are all that can be read from an object without following a link.
 //
-// Shareable objects with equal contents use one entry, and any other object has an entry of its
-// own. So the number of an object's entry is also its first group in a collection.
+// Shareable objects with equal contents usually get one entry as they're added, and always have one
+// once a collection has looked for repeats. Any other object has an entry of its own. So the number
+// of an object's entry is also its first group in that collection.
 
 import hint
+import ./census { Census }
 import ./hashing
 import ./savings { Usage, size_of }
 
@@ -19,29 +21,33 @@ const vacant: u32 = 0
 
 // The hash has no secret key, so outside text could be made to collide. Searching only this many
 // slots keeps that from taking quadratic time.
-const max_probes = 32
+const max_probes = 64
 const min_slots = 16
 
-type Key { type_index: u32, link_count: u32, bytes: List<u8> }
+type Key { type_index: u32, link_count: u32, bytes: [u8] }
 
 pub type Pool {
   pub readonly entries: List<Entry>,
   bytes: List<u8>,
 
-  // A hash table of the shareable entries, whose size is a power of two that's larger than any of
-  // their numbers. The bits of a slot that its number doesn't need hold those of the hash.
+  // A hash table of the shareable entries after `forgotten`, whose size is a power of two. A slot
+  // has an entry's distance from there, and the bits that this doesn't need hold those of the hash.
   slots: List<u32>,
-  crowded_out: Map<Key, u32>,  // The shareable entries that found no vacant slot.
-  shareable_count: Size,
+  max_slots: Size,
+  forgotten: u32 = 0,
+  may_repeat: Bool = false,  // Whether the table has lacked any shareable entry.
 } where entries.size > vacant
 
-pub fn Pool.new() -> Pool {
+// The table stays small enough for a cache, since an add can't overlap its miss with the next
+// one's.
+pub fn Pool.new(max_slots: Size = 1 << 19) -> Pool {
+  require max_slots >= min_slots, max_slots.is_power_of_two()
+
   Pool {
     entries: [Entry { type_index: 0, link_count: 0, hash: 0, state: :read_only, bytes_end: 0 }],
     bytes: [],
     slots: List.filled(min_slots, vacant),
-    crowded_out: Map(),
-    shareable_count: 0,
+    max_slots,
   }
 }
 
@@ -68,7 +74,7 @@ pub inline fn Pool.prefetch_bytes(self, entry: u32) {
   @bytes.prefetch(end - 48)
 }
 
-// Returns the shareable entry that has these contents, and adds it if there's none.
+// Returns a shareable entry that has these contents, and adds it if the table knows of none.
 pub fn Pool.share(edit self, type_index: u32, bytes: [u8], link_count: u32) -> u32 {
   hint.no_inline()
   hash = hashing.of_contents(type_index, link_count, bytes)
@@ -111,17 +117,42 @@ pub fn Pool.freeze(edit self, entry: u32, state: State) -> u32 {
   known
 }
 
-// Drops the entries that aren't in use, and returns the new number of each that is.
+// Returns the first entry that's equal to each, or none if no two shareable entries are equal.
+pub fn Pool.find_repeats(self) -> List<u32>? {
+  if not @may_repeat { return none }
+
+  var hashes = Census.new(@count())
+  for entry in @entries {
+    if entry.state == :shareable { hashes.add(entry.hash) }
+  }
+
+  var firsts = List.filled_by(@count(), number => u32(number)), seen = Map<Key, u32>()
+  var has_repeats = false
+  for number, entry in @entries {
+    if entry.state != :shareable or hashes.is_single(entry.hash) { continue }
+    key = Key {
+      type_index: entry.type_index,
+      link_count: entry.link_count,
+      bytes: @bytes_of(u32(number)),
+    }
+
+    firsts[number] = seen.get_or_insert(key, u32(number))
+    has_repeats |= firsts[number] != number
+  }
+
+  if has_repeats { firsts } else { none }
+}
+
+// Drops the entries that aren't in use, and returns the new number of each that is. No two of those
+// may be equal.
 pub fn Pool.compact(edit self, is_used: fn(Int) -> Bool) -> List<u32> {
   var numbers = List.filled(@count(), vacant), kept = 1, start = 0, bytes_end = 0
-  @shareable_count = 0
   for number in 1..@count() {
     entry = @entries[number]
     if is_used(number) {
       @bytes.copy_items(start, bytes_end, entry.bytes_end - start)
       bytes_end += entry.bytes_end - start
       @entries[kept] = Entry { ..entry, bytes_end }
-      @shareable_count += Int(entry.state == :shareable)
       numbers[number] = u32(kept)
       kept += 1
     }
@@ -132,6 +163,7 @@ pub fn Pool.compact(edit self, is_used: fn(Int) -> Bool) -> List<u32> {
   if kept < @count() {
     @entries.truncate(kept)
     @bytes.truncate(bytes_end)
+    @may_repeat = false
     @rebuild_table()
   }
 
@@ -145,17 +177,12 @@ inline fn Pool.find(self, type_index: u32, link_count: u32, bytes: [u8], hash: u
   for probe in 0..max_probes {
     slot = @slots[(hash +% u32(probe)) & mask]
     if slot == vacant { return vacant }
-    if (slot ^ hash) <= mask and @holds(slot & mask, type_index, link_count, bytes) {
-      return slot & mask
-    }
+    if (slot ^ hash) > mask { continue }
+    number = @forgotten + (slot & mask)
+    if @holds(number, type_index, link_count, bytes) { return number }
   }
 
-  @find_crowded_out(type_index, link_count, bytes)
-}
-
-fn Pool.find_crowded_out(self, type_index: u32, link_count: u32, bytes: [u8]) -> u32 {
-  hint.no_inline()
-  @crowded_out.get(Key { type_index, link_count, bytes }) else vacant
+  vacant
 }
 
 inline fn Pool.mask(self) -> u32 { u32.wrap(@slots.size - 1) }
@@ -208,35 +235,33 @@ fn Pool.push(
 
 // Lets `find` see an entry that has just become shareable.
 fn Pool.index(edit self, entry: u32) {
-  @shareable_count += 1
-  if 2 * @shareable_count > @slots.size or entry >= @slots.size {
-    @rebuild_table()
-  } else {
-    @place(entry)
-  }
+  if entry <= @forgotten { return }
+  if entry - @forgotten > @slots.size / 2 { @rebuild_table() } else { @place(entry) }
 }
 
 fn Pool.rebuild_table(edit self) {
   var size = min_slots
-  while size < max(3 * @shareable_count, @count()) { size *= 2 }
-  @slots = []  // This frees the old table first.
-  @slots = List.filled(size, vacant)
-  @crowded_out = Map()
-  for number in 1..@count() {
+  while size < min(3 * @count(), @max_slots) { size *= 2 }
+  @slots.clear()
+  @slots.grow_to(size, vacant)
+  @slots.shrink_to_fit()
+  @forgotten = u32(if @count() <= size / 2 { 0 } else { @count() - size / 8 })
+  @may_repeat |= @forgotten > 0
+  for number in @forgotten + 1..@count() {
     if @entries[number].state == :shareable { @place(u32(number)) }
   }
 }
 
 fn Pool.place(edit self, number: u32) {
-  Entry { type_index, link_count, hash, .. } = @entries[number]
+  hash = @entries[number].hash
   mask = @mask()
   for probe in 0..max_probes {
     edit slot = @slots[(hash +% u32(probe)) & mask]
     if slot == vacant {
-      slot = (hash & ~mask) | number
+      slot = (hash & ~mask) | (number - @forgotten)
       return
     }
   }
 
-  @crowded_out[Key { type_index, link_count, bytes: @bytes_of(number) }] = number
+  @may_repeat = true
 }

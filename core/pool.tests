@@ -47,23 +47,25 @@ test "texts that differ in any one byte have their own entries and hashes" {
   expect hashes.size == 170 * 171 / 2 and pool.count() == 1 + 170 + hashes.size
 }
 
-test "texts that all want one slot are still found, before and after a compaction" {
-  var pool = Pool.new(), texts = List<Text>(), number = 0
-  while texts.size < 3 * max_probes {
+test "texts that the table loses are found to repeat, before and after a compaction" {
+  // Either the table is too small for them, or they all want the same slot of it.
+  var pool = Pool.new(each(16, 1024)), texts = List<Text>(), number = 0
+  while texts.size < 2 * max_probes {
     number += 1
-    if hashing.of_contents(0, 0, "{number}") % 512 == 0 { texts.push("{number}") }
+    if hashing.of_contents(0, 0, "{number}") % 1024 == 0 { texts.push("{number}") }
   }
 
   entries = texts.map(text => pool.share(0, text, 0))
-  expect not pool.crowded_out.is_empty()
-  expect texts.map(text => pool.share(0, text, 0)) == entries
+  expect pool.find_repeats() is none
+  again = texts.map(text => pool.share(0, text, 0))
+  firsts = try pool.find_repeats()
+  expect again != entries and again.map(entry => firsts[entry]) == entries
 
-  numbers = pool.compact(entry => entry % 4 != 0)
+  numbers = pool.compact(entry => entry != 1 and firsts[entry] == entry)
+  later = texts.map(text => pool.share(0, text, 0))
+  later_firsts = try pool.find_repeats()
   for i, text in texts {
-    entry = pool.share(0, text, 0)
-    expect pool.bytes_of(entry) == text.bytes
-    if entries[i] % 4 != 0 { expect entry == numbers[entries[i]] }
+    expect pool.bytes_of(later[i]) == text.bytes
+    if i > 0 { expect later_firsts[later[i]] == numbers[entries[i]] }
   }
-
-  expect pool.count() == 1 + texts.size
 }

@@ -2,6 +2,7 @@
 // Neither merges anything, and a node that they miss is left for refinement.stet to decide.
 
 import ./arena { Arena }
+import ./census { Census }
 import ./hashing
 import ./marking { Fate, each_run }
 import ./nodes { Nodes }
@@ -59,7 +60,7 @@ fn by_hashes(nodes: Nodes, edit fates: [Fate]) -> Bool {
   var earlier = copy hashes, census = Census.new(undecided), singles_before = 0
   loop {
     swap(edit hashes, edit earlier)
-    census.cells.fill(Cells {})
+    census.clear()
     each_run(fates, :undecided, (start, end) => {
       for node in start..end {
         var hash = u64(earlier[node - first])
@@ -88,30 +89,3 @@ fn by_hashes(nodes: Nodes, edit fates: [Fate]) -> Bool {
 
   true
 }
-
-// Says whether a hash was added just once. Hashes that share a cell count as the same.
-type Census { cells: List<Cells> }
-
-// A bit for each of 32 cells.
-type Cells { seen: u32 = 0, seen_twice: u32 = 0 }
-
-fn Census.new(hash_count: Size) -> Census {
-  Census { cells: List.filled(hash_count / 2 + 1, Cells {}) }
-}
-
-simd fn Census.single_count(self) -> Int {
-  @cells.sum(cells => (cells.seen ^ cells.seen_twice).count_ones())
-}
-
-inline fn Census.add(edit self, hash: u32) {
-  edit cells = @cells[@index_of(hash)]
-  bit = u32(1) << (hash & 31)
-  cells.seen_twice |= cells.seen & bit
-  cells.seen |= bit
-}
-
-inline fn Census.is_single(self, hash: u32) -> Bool {
-  ((@cells[@index_of(hash)].seen_twice >> (hash & 31)) & 1) == 0
-}
-
-inline fn Census.index_of(self, hash: u32) -> u64 { (u64(hash) * u64(@cells.size)) >> 32 }

@@ -77,7 +77,7 @@ test "tangled copies of a random graph, with a few near misses" (seed: u64) {
 // A graph that changes between collections. `objects` has the nodes that can still be reached.
 type History {
   rng: Rng,
-  heap: ObjectHeap = ObjectHeap.new(),
+  heap: ObjectHeap,
   nodes: List<Node> = [],
   starts: List<Int> = [],
   objects: Map<Int, Ref> = Map(),
@@ -140,7 +140,7 @@ fn random_form(edit rng: Rng) -> List<Node> {
   nodes
 }
 
-test "the same designs come and go, over several collections" (seed: u64) {
+test "the same designs come and go, over several collections" (seed: u64, is_forgetful: Bool) {
   var rng = random.new(seed)
   designs = List.filled_by(3, _ => match rng.below(3) {
     0 => random_form(edit rng)
@@ -148,7 +148,8 @@ test "the same designs come and go, over several collections" (seed: u64) {
     else => tangled_copies(edit rng, random_graph(edit rng, rng.between(1, 4)), 2)
   })
 
-  var history = History { rng: random.new(seed +% 1) }
+  heap = if is_forgetful { cyclemerge.forgetful_heap() } else { ObjectHeap.new() }
+  var history = History { rng: random.new(seed +% 1), heap }
   for _ in 0..5 {
     for _ in 0..rng.between(1, 4) {
       first = history.add(designs[rng.below(designs.size)])
