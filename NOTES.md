@@ -22,4 +22,4 @@
 - An object keeps the number of bytes and links that it was added with.
 - An unreachable object is reported as unreachable, even if it's equal to one that was kept.
 - The report has a row for every type, even an unused one. Its table lists the largest savings first, with ties in the order that the types were defined.
-- The reported bytes count objects, and leave out the spare room in the heap's lists, which a collection also gives back.
+- The reported bytes count objects, and leave out the spare room in the heap's lists, which a collection also gives back. It keeps the room for links and their objects while less than a quarter of that is spare.

@@ -3,7 +3,8 @@
 // one.
 
 import ./arena { Arena, position_of }
-import ./marking { Marks, each_run }
+import ./fates { each_run }
+import ./marking { Marks }
 
 // Makes undecided each old node that an undecided young one could be equal to.
 pub fn reopen(arena: Arena, edit marks: Marks) {

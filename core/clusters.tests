@@ -1,12 +1,8 @@
 // Nodes 1 and 2 are a loop, and 3 and 4 are the cluster to compare with it.
 fn is_copy_of_loop(contents: [u32], links: [u32]) -> Bool {
-  nodes = Nodes {
-    contents: [u32(0), 7, 8].list() + contents.list(),
-    link_starts: [0, 0, 1, 3, 4, 6],
-    links: [u32(2), 1, 0].list() + links.list(),
-  }
-
-  is_copy(nodes, Cluster { first: 3, size: 2 }, Cluster { first: 1, size: 2 })
+  space = Space { first_node: 1, contents: [u32(7), 8].list() + contents.list(), links: [2, 1, 0] }
+  original = Original { cluster: Cluster { first: 1, size: 2 }, links_start: 0 }
+  is_copy(space, Cluster { first: 3, size: 2 }, links, original)
 }
 
 // Only a collision of hashes brings unequal clusters here, so the collector's tests can't.

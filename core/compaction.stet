@@ -2,7 +2,8 @@
 
 import ./arena { Arena, Old, leaf_at }
 import ./guessing { Guesser }
-import ./marking { Fate, Marks }
+import ./fates { Fate, skip_until }
+import ./marking { Marks }
 import ./nodes { Nodes }
 import ./refinement { Merge }
 import ./savings { Usage }
@@ -17,7 +18,6 @@ pub fn compact(edit arena: Arena, marks: Marks, merges: [Merge], edit roots: [u3
     for _, edit node in arena.memories { node = forwarding.of(node) }
   }
 
-  arena.nodes.shrink_to_fit()
   arena.leaves = List.filled_by(arena.leaf_pool.count(), entry => u32(entry))
 
   var uses = List.filled(arena.node_pool.count(), u32(0))
@@ -69,7 +69,7 @@ inline fn Forwarding.of(self, object: u32) -> u32 { @numbers[object +% @leaf_cou
 fn slide(edit nodes: Nodes, fates: [Fate], forwarding: Forwarding) {
   var kept = 0, links_end: u32 = 0, start = 0
   while start < fates.size {
-    end = start + (fates[start..].find(:dropped) else fates.size - start)
+    end = skip_until(fates, start, fate => fate == :dropped)
     links_start = nodes.link_starts[start]
     link_count = nodes.link_starts[end] - links_start
     for at in 0..link_count {
@@ -81,7 +81,7 @@ fn slide(edit nodes: Nodes, fates: [Fate], forwarding: Forwarding) {
     for edit at in nodes.link_starts[kept..kept + end - start] { at -= links_start - links_end }
     kept += end - start
     links_end += link_count
-    start = end + (fates[end..].find_where(fate => fate != :dropped) else fates.size - end)
+    start = skip_until(fates, end, fate => fate != :dropped)
   }
 
   nodes.link_starts[kept] = links_end

@@ -1,6 +1,8 @@
 // The objects that have links. A node is a number, and its links are a run in one long list, so no
 // node has an allocation of its own.
 
+import ./pool { Entry }
+
 // Node 0 is the target of every empty link. It has no bytes and no links, and never moves, so most
 // loops over links need no special case for it.
 pub const null: u32 = 0
@@ -9,8 +11,13 @@ pub const null: u32 = 0
 pub const no_index: u32 = 0xffff_ffff
 
 // `link_starts` has one more item than there are nodes, which is where the last one's links end.
-pub data Nodes { contents: List<u32>, link_starts: List<u32>, links: List<u32> }
-  where contents.size > null
+// `most_words` is the most that the lists have held since they last gave memory back.
+pub data Nodes {
+  contents: List<u32>,
+  link_starts: List<u32>,
+  links: List<u32>,
+  most_words: Size = 0,
+} where contents.size > null
 
 pub fn Nodes.new() -> Nodes { Nodes { contents: [0], link_starts: [0, 0], links: [] } }
 
@@ -34,41 +41,37 @@ pub inline fn Nodes.finish(edit self, entry: u32) -> u32 {
   node
 }
 
-// Drops all but the first `count` nodes.
-pub fn Nodes.truncate(edit self, count: Size) {
+// Drops all but the first `count` nodes. Giving their memory back means moving the rest, so that
+// waits until a quarter of it is spare, besides the words that the caller is about to fill.
+pub fn Nodes.truncate(edit self, count: Size, room_wanted: Size = 0) {
   require null < count <= @count()
 
+  @most_words = max(@most_words, @size_in_words())
   @links.truncate(@link_starts[count])
   @link_starts.truncate(count + 1)
   @contents.truncate(count)
-}
-
-// Returns a copy of the first `count` nodes.
-pub fn Nodes.first(self, count: Size) -> Nodes {
-  require null < count <= @count()
-
-  Nodes {
-    contents: copy @contents[..count],
-    link_starts: copy @link_starts[..count + 1],
-    links: copy @links_in(0, count),
+  if 4 * (@size_in_words() + room_wanted) < 3 * @most_words {
+    @links.shrink_to_fit()
+    @link_starts.shrink_to_fit()
+    @contents.shrink_to_fit()
+    @most_words = 0
   }
 }
 
-// Moves out the nodes from `start` on, which then follow a null of their own. Their links don't
-// change.
-pub fn Nodes.split_off(edit self, start: Size) -> Nodes {
+// Replaces the nodes from `start` on. The entries say how many of the links each new node has.
+pub fn Nodes.replace_from(edit self, start: Size, contents: [u32], links: [u32], entries: [Entry]) {
   require null < start <= @count()
 
-  var rest = Nodes.new()
-  rest.contents.extend(@contents[start..])
-  rest.link_starts.append(@link_starts[start + 1..].map(at => at - @link_starts[start]))
-  rest.links.extend(@links_in(start, @count()))
-  @truncate(start)
-  rest
+  @truncate(start, room_wanted: 2 * contents.size + links.size)
+  var end = u32(@links.size)
+  @contents.extend(contents)
+  @links.extend(links)
+  @link_starts.grow_by(contents.size, 0)
+  edit ends = @link_starts[start + 1..][..contents.size]
+  for node, entry in contents {
+    end += entries[entry].link_count
+    ends[node] = end
+  }
 }
 
-pub fn Nodes.shrink_to_fit(edit self) {
-  @links.shrink_to_fit()
-  @link_starts.shrink_to_fit()
-  @contents.shrink_to_fit()
-}
+fn Nodes.size_in_words(self) -> Size { 2 * @count() + @links.size }

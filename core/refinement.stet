@@ -8,7 +8,7 @@
 // comparing all the groups over and over would take a round for each object of a chain.
 
 import ./grouping { Candidates, Grouping }
-import ./marking { Fate }
+import ./fates { Fate }
 import ./nodes { Nodes, no_index }
 import ./partition { Partition }
 

@@ -4,7 +4,7 @@
 import ./arena { Arena }
 import ./census { Census }
 import ./hashing
-import ./marking { Fate, each_run }
+import ./fates { Fate, each_run }
 import ./nodes { Nodes }
 
 pub fn sift(arena: Arena, edit fates: [Fate]) {
