@@ -2,13 +2,14 @@
 // only leads to others that are old. So they need refining again only if a young node may equal
 // one.
 
-import ./arena { Arena, position_of }
+import ./arena { Arena }
 import ./fates { each_run }
 import ./marking { Marks }
+import ./nodes { position_of }
 
 // Makes undecided each old node that an undecided young one could be equal to.
 pub fn reopen(arena: Arena, edit marks: Marks) {
-  old_count = arena.old.nodes
+  old_count = arena.old.node_count
   if old_count == 1 { return }
 
   is_novel = find_novel(arena, marks)
@@ -26,7 +27,7 @@ pub fn reopen(arena: Arena, edit marks: Marks) {
 // Says for each young node whether it's known to need no old one. It doesn't if it's decided, or if
 // it leads to something that no old node has.
 fn find_novel(arena: Arena, marks: Marks) -> List<Bool> {
-  old_count = arena.old.nodes
+  old_count = arena.old.node_count
   var is_novel = marks.fates[old_count..].map(fate => fate != :undecided)
   var unknown = List<u32>()
   each_run(marks.fates, :undecided, (start, end) => {
@@ -37,7 +38,7 @@ fn find_novel(arena: Arena, marks: Marks) -> List<Bool> {
   for _ in 0..4 {
     unknown.reverse()
     unknown.retain(node => {
-      novel = arena.nodes.contents[node] >= arena.old.node_entries
+      novel = arena.nodes.contents[node] >= arena.old.entry_uses.size
         or arena.nodes.links_of(node).any(link => {
           if arena.is_node(link) {
             link >= old_count and is_novel[link - old_count]

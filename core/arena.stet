@@ -2,16 +2,23 @@
 // are leaves, which are numbered down from the largest u32, and need only their entry in a pool.
 
 import ./guessing { Guesser }
-import ./nodes { Nodes, null }
+import ./nodes { Nodes, leaf_at, null, position_of }
 import ./pool { Entry, Pool, State }
 import ./savings { Usage, size_of }
+import ./seals { Seals }
 
 // Objects and links are numbered by a u32, whose largest value is kept free for use as a marker.
 pub const max_count = 0xffff_fffe
 
-// How many of each thing the last collection kept. Those come first in their lists, and an old
-// leaf's position is the number of its entry.
-pub data Old { nodes: u32 = 1, node_entries: u32 = 1, leaves: u32 = 1 }
+// What the last collection kept. Those come first in their lists, and an old leaf's position is the
+// number of its entry.
+pub data Old {
+  node_count: u32 = 1,
+  leaf_count: u32 = 1,
+  entry_uses: List<u32> = [1],  // How many of those nodes have each entry of their pool.
+  seals: Seals = Seals.new(),
+  memories: Map<u32, u32> = Map(),  // The node for each fingerprint, as recall.stet explains.
+}
 
 pub data Arena {
   nodes: Nodes,
@@ -23,7 +30,6 @@ pub data Arena {
   total_size: Int,
   guesser: Guesser = Guesser.new(),
   old: Old = Old {},
-  memories: Map<u32, u32> = Map(),  // The old node for each fingerprint, as recall.stet explains.
 } where leaves.size > 0
 
 pub fn Arena.new() -> Arena {
@@ -36,10 +42,6 @@ pub fn Arena.new() -> Arena {
     total_size: 0,
   }
 }
-
-// These convert between a leaf's position in `leaves` and its number as an object.
-pub fn leaf_at(position: u32) -> u32 { ~position }
-pub fn position_of(leaf: u32) -> u32 { ~leaf }
 
 // The number of objects, including null.
 pub fn Arena.count(self) -> Int { @nodes.count() + @leaves.size - 1 }
@@ -109,10 +111,7 @@ pub inline fn Arena.add(
 
 pub fn Arena.freeze(edit self, object: u32, state: State) {
   // Freezing an old draft can make other old objects equal, so they all count as young again.
-  if object < @old.nodes or position_of(object) < @old.leaves {
-    @old = Old {}
-    @memories = Map()
-  }
+  if object < @old.node_count or position_of(object) < @old.leaf_count { @old = Old {} }
 
   if @is_node(object) {
     @nodes.contents[object] = @node_pool.freeze(@nodes.contents[object], state)

@@ -6,9 +6,9 @@
 // structure the same layout, so the second is easy to leave out.
 
 import hint
-import ./arena { Arena, leaf_at, position_of }
+import ./arena { Arena }
 import ./clusters { Cluster, Original, Originals, Space }
-import ./nodes { no_index, null }
+import ./nodes { leaf_at, no_index, null, position_of }
 import ./savings { Usage }
 
 // A node that's been copied has this for its contents, and its new number for its first link.
@@ -39,13 +39,13 @@ pub type Copier {
 }
 
 pub fn Copier.new(arena: Arena) -> Copier {
-  young_count = arena.nodes.count() - arena.old.nodes
-  old_links = Int(arena.nodes.link_starts[arena.old.nodes])
+  young_count = arena.nodes.count() - arena.old.node_count
+  old_links = Int(arena.nodes.link_starts[arena.old.node_count])
   Copier {
     contents: List.filled(young_count, u32(0)),
     links: List.filled(1 + arena.nodes.links.size - old_links, null),
     forwarding_positions: List.filled(young_count, u32(0)),
-    first_node: arena.old.nodes,
+    first_node: arena.old.node_count,
     links_offset: old_links - 1,
   }
 }

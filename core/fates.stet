@@ -7,14 +7,31 @@ pub type Fate =
 
 // Visits the start and the end of each run of nodes that have this fate.
 pub inline fn each_run(fates: [Fate], fate: Fate, visit: fn(Int, Int)) {
-  var start = skip_until(fates, 0, other => other == fate)
+  var start = next_with(fates, 0, fate)
   while start < fates.size {
-    end = skip_until(fates, start, other => other != fate)
+    end = next_without(fates, start, fate)
     visit(start, end)
-    start = skip_until(fates, end, other => other == fate)
+    start = next_with(fates, end, fate)
   }
 }
 
-pub inline fn skip_until(fates: [Fate], start: Int, is_wanted: fn(Fate) -> Bool) -> Int {
-  start + (fates[start..].find_where(is_wanted) else fates.size - start)
+// These return the number of nodes if there's no such node from `start` on.
+pub fn next_with(fates: [Fate], start: Int, fate: Fate) -> Int {
+  start + (fates[start..].find(fate) else fates.size - start)
+}
+
+pub simd fn next_without(fates: [Fate], start: Size, fate: Fate) -> Int {
+  var at = start
+  while at + 32 <= fates.size {
+    var others: u32 = 0
+    for k in 0..32 {
+      others |= if fates[at + k] != fate { u32(1) << k } else { 0 }
+    }
+
+    if others != 0 { return at + others.trailing_zeros() }
+    at += 32
+  }
+
+  while at < fates.size and fates[at] == fate { at += 1 }
+  at
 }

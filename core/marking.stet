@@ -1,12 +1,14 @@
 // Finds what's reachable. The old nodes are marked where they are, and the young ones are copied
 // out from among their garbage, to follow the old.
 
-import ./arena { Arena, position_of }
-import ./clusters { Original }
+import hint
+import ./arena { Arena }
+import ./clusters { Cluster, Original }
 import ./copying { Copier, Found, Link }
 import ./fates { Fate, each_run }
-import ./nodes { null }
+import ./nodes { null, position_of }
 import ./savings { Usage }
+import ./seals { Sealing }
 
 pub data Marks {
   fates: List<Fate>,
@@ -18,23 +20,31 @@ pub data Marks {
 
 // Afterward, a link or a root gives a leaf's entry in place of its position.
 pub fn mark(edit arena: Arena, edit roots: [u32]) -> Marks {
-  old = arena.old
+  old_count = arena.old.node_count
   var copier = Copier.new(arena)
   var found = Found { is_leaf_reached: List.filled(arena.leaves.size, false) }
-  var fates = List.filled(old.nodes, Fate.dropped)
-  fates[null] = :distinct
+  var marker = OldMarker {
+    fates: List.filled(old_count, Fate.dropped),
+    sealings: arena.old.seals.by_node(old_count),
+  }
+
+  marker.fates[null] = :distinct
   for edit root in roots {
-    if root < old.nodes {
-      found.old_nodes.push(root)
+    if root < old_count {
+      marker.visit(arena, edit found, root)
     } else {
       root = copier.follow(edit arena, edit found, root)
     }
 
     loop {
-      while found.old_nodes.pop() is some(node) { mark_old(arena, edit fates, edit found, node) }
+      while found.old_nodes.pop() is some(node) { marker.visit(arena, edit found, node) }
       copier.follow_link(edit arena, edit found, found.links.pop() else break)
     }
   }
+
+  var fates = take marker.fates
+  edit is_old_reached = found.is_leaf_reached[..arena.old.leaf_count]
+  arena.old.seals.finish_marking(arena.nodes, marker.newly_sealed, edit fates, edit is_old_reached)
 
   var unreachable = List.filled(arena.usage.size, Usage {})
   each_run(fates, :dropped, (start, end) => {
@@ -50,7 +60,7 @@ pub fn mark(edit arena: Arena, edit roots: [u32]) -> Marks {
   }
 
   arena.leaves = [0]
-  is_old_leaf_reached = copy found.is_leaf_reached[..old.leaves]
+  is_old_leaf_reached = copy found.is_leaf_reached[..arena.old.leaf_count]
   found.is_leaf_reached = []
   originals = copier.finish(edit arena, edit unreachable)
   fates.grow_to(arena.nodes.count(), :undecided)
@@ -59,7 +69,7 @@ pub fn mark(edit arena: Arena, edit roots: [u32]) -> Marks {
   var is_leaf_used = copy is_old_leaf_reached
   is_leaf_used.grow_to(arena.leaf_pool.count(), false)
   note_leaves(roots, edit is_leaf_used)
-  note_leaves(arena.nodes.links_in(old.nodes, fates.size), edit is_leaf_used)
+  note_leaves(arena.nodes.links_in(old_count, fates.size), edit is_leaf_used)
   note_leaves(found.new_targets, edit is_leaf_used)
   Marks { fates, is_leaf_used, is_old_leaf_reached, originals, unreachable }
 }
@@ -71,41 +81,62 @@ fn note_leaves(links: [u32], edit is_used: [Bool]) {
   }
 }
 
-// Old nodes are still in breadth-first order, so what one leads to is mostly a run that starts with
-// it. This grows that run for as long as it can, and only branches for a link that leaves it.
-fn mark_old(arena: Arena, edit fates: [Fate], edit found: Found, first: u32) {
-  old = arena.old
-  var start = first, end = first + 1
-  loop {
-    var unmarked_end = start
-    while unmarked_end < end and fates[unmarked_end] == :dropped {
-      fates[unmarked_end] = :distinct
-      unmarked_end += 1
+// An old node is distinct once its links have been looked at, or if it starts a sealed cluster.
+type OldMarker { fates: List<Fate>, sealings: List<Sealing>, newly_sealed: List<Cluster> = [] }
+
+inline fn OldMarker.visit(edit self, arena: Arena, edit found: Found, node: u32) {
+  if @fates[node] != :dropped { return }
+  if @sealings[node] == :first {
+    @fates[node] = :distinct
+  } else if is_shareable(arena, node) {
+    @mark_run(arena, edit found, node)
+  } else {
+    @fates[node] = :distinct
+    for slot, link in arena.nodes.links_of(node) {
+      @note(arena, edit found, link, arena.nodes.link_starts[node] + u32(slot))
     }
+  }
+}
 
-    for node in unmarked_end + 1..end { found.old_nodes.push(node) }
-    if unmarked_end == start { return }
+inline fn is_shareable(arena: Arena, node: u32) -> Bool {
+  arena.node_pool.entries[arena.nodes.contents[node]].state == :shareable
+}
 
-    is_run_broken = unmarked_end < end
-    links_start = arena.nodes.link_starts[start]
-    links = arena.nodes.links_in(start, unmarked_end)
-    start = end
-    for offset, link in links {
-      is_old_leaf = position_of(link) < old.leaves
-      found.is_leaf_reached[if is_old_leaf { position_of(link) } else { 0 }] = true
-      end += u32((link == end) & (link < old.nodes))
-      if (not is_old_leaf) & (link -% first >= end - first) {
-        if link >= old.nodes {
-          found.links.push(Link { position: links_start + u32(offset), target: link })
-        } else if fates[link] == :dropped {
-          found.old_nodes.push(link)
-        }
+// Only a writable node's link can be to something young.
+inline fn OldMarker.note(self, arena: Arena, edit found: Found, link: u32, position: u32) {
+  if link < @fates.size {
+    if @fates[link] == :dropped { found.old_nodes.push(link) }
+  } else if position_of(link) < arena.old.leaf_count {
+    found.is_leaf_reached[position_of(link)] = true
+  } else {
+    found.links.push(Link { position, target: link })
+  }
+}
+
+// Old nodes are still in breadth-first order, so what one leads to is often a run that starts with
+// it. This marks that run for as long as it grows, and seals it if nothing else is linked to.
+fn OldMarker.mark_run(edit self, arena: Arena, edit found: Found, first: u32) {
+  hint.no_inline()
+  var node = first, end = first + 1, is_closed = true
+  while node < end and @fates[node] == :dropped and is_shareable(arena, node) {
+    @fates[node] = :distinct
+    for link in arena.nodes.links_of(node) {
+      if link >= @fates.size {
+        found.is_leaf_reached[position_of(link)] = true
+      } else if link == end {
+        end += 1
+      } else if link != null and not first <= link < end {
+        is_closed = false
+        if @fates[link] == :dropped { found.old_nodes.push(link) }
       }
     }
 
-    if is_run_broken {
-      for node in start..end { found.old_nodes.push(node) }
-      return
-    }
+    node += 1
+  }
+
+  for unmarked in node..end { found.old_nodes.push(unmarked) }
+  cluster = Cluster { first, size: end - first }
+  if is_closed and node == end and seals.is_worth_sealing(cluster, @sealings) {
+    @newly_sealed.push(cluster)
   }
 }

@@ -10,6 +10,10 @@ pub const null: u32 = 0
 // No object, link or entry has this number.
 pub const no_index: u32 = 0xffff_ffff
 
+// These convert between a leaf's position in the list of leaves and its number as an object.
+pub fn leaf_at(position: u32) -> u32 { ~position }
+pub fn position_of(leaf: u32) -> u32 { ~leaf }
+
 // `link_starts` has one more item than there are nodes, which is where the last one's links end.
 // `most_words` is the most that the lists have held since they last gave memory back.
 pub data Nodes {

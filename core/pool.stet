@@ -67,6 +67,11 @@ pub inline fn Pool.tally(self, entry: u32, objects: Int, edit by_type: [Usage]) 
   })
 }
 
+// Does that for every entry.
+pub inline fn Pool.tally_all(self, objects_with: fn(Int) -> Int, edit by_type: [Usage]) {
+  for entry in 1..@count() { @tally(u32(entry), objects_with(entry), edit by_type) }
+}
+
 // Starts to load the end of an entry's bytes, which is all of a short text.
 pub inline fn Pool.prefetch_bytes(self, entry: u32) {
   end = @entries[entry].bytes_end

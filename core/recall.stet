@@ -1,24 +1,24 @@
 // Remembers what the clusters that repeat were merged into, so that a later collection can merge
 // another copy without refining the old nodes again. A memory is only a guess, which is checked.
 
-import ./arena { Arena, position_of }
+import ./arena { Arena }
 import ./clusters { Cluster, Original }
 import ./hashing
 import ./marking { Marks }
-import ./nodes { null }
+import ./nodes { null, position_of }
 import ./refinement { Merge }
 
 // Drops each cluster that reads the same as the old node that's remembered for it, and redirects
 // the young nodes' links to those.
 pub fn merge_known(edit arena: Arena, edit marks: Marks) -> List<Merge> {
-  arena.memories.retain((_, node) => marks.fates[node] != :dropped)
+  arena.old.memories.retain((_, node) => marks.fates[node] != :dropped)
   var merges = List<Merge>()
-  if arena.memories.is_empty() { return merges }
+  if arena.old.memories.is_empty() { return merges }
 
   var twins = Twins.new(arena)
   for original in marks.originals {
     cluster = original.cluster
-    guess = arena.memories.get(fingerprint(arena, cluster)) else continue
+    guess = arena.old.memories.get(fingerprint(arena, cluster)) else continue
     if not twins.pair_up(arena, cluster, guess) {
       twins.forget(cluster)
       continue
@@ -30,7 +30,7 @@ pub fn merge_known(edit arena: Arena, edit marks: Marks) -> List<Merge> {
     }
   }
 
-  for edit link in arena.nodes.links_in(arena.old.nodes, arena.nodes.count()) {
+  for edit link in arena.nodes.links_in(arena.old.node_count, arena.nodes.count()) {
     link = twins.of(link)
   }
 
@@ -40,12 +40,12 @@ pub fn merge_known(edit arena: Arena, edit marks: Marks) -> List<Merge> {
 // Call this once every node's fate is decided, and before they're renumbered.
 pub fn learn(edit arena: Arena, marks: Marks) {
   // One node can be spelled in any number of ways, which mustn't pile up for as long as it lives.
-  if arena.memories.size > arena.nodes.count() { arena.memories = Map() }
+  if arena.old.memories.size > arena.nodes.count() { arena.old.memories = Map() }
 
   for original in marks.originals {
     cluster = original.cluster
     if original.has_copies or marks.fates[cluster.first] == :dropped {
-      arena.memories[fingerprint(arena, cluster)] = cluster.first
+      arena.old.memories[fingerprint(arena, cluster)] = cluster.first
     }
   }
 }
@@ -77,8 +77,8 @@ type Twins { first_young: u32, nodes: List<u32> }
 
 fn Twins.new(arena: Arena) -> Twins {
   Twins {
-    first_young: arena.old.nodes,
-    nodes: List.filled(arena.nodes.count() - arena.old.nodes, null),
+    first_young: arena.old.node_count,
+    nodes: List.filled(arena.nodes.count() - arena.old.node_count, null),
   }
 }
 

@@ -1,0 +1,82 @@
+// A sealed cluster is a run of old, shareable nodes that link only to each other and to leaves, and
+// that the first one leads to. None of that can change, so marking needn't read it again.
+
+import ./clusters { Cluster }
+import ./fates { Fate }
+import ./nodes { Nodes, position_of }
+
+// A smaller cluster is about as quick to read as to look after.
+const min_size = 4
+
+pub type Sealing = unsealed | first | inside
+
+// The clusters don't overlap.
+pub type Seals {
+  clusters: List<Cluster> = [],
+  leaf_uses: List<u32> = [],  // How many of their links go to each old leaf.
+}
+
+pub fn Seals.new() -> Seals { Seals {} }
+
+// Says of each old node whether it's in a sealed cluster.
+pub fn Seals.by_node(self, old_count: Size) -> List<Sealing> {
+  var sealings = List.filled(old_count, Sealing.unsealed)
+  for cluster in @clusters {
+    sealings[cluster.first..][..cluster.size].fill(:inside)
+    sealings[cluster.first] = :first
+  }
+
+  sealings
+}
+
+pub fn is_worth_sealing(cluster: Cluster, sealings: [Sealing]) -> Bool {
+  cluster.size >= min_size
+    and sealings[cluster.first..][..cluster.size].all(sealing => sealing == :unsealed)
+}
+
+// Adds the newly sealed clusters, and marks all that's in those whose first node has been marked.
+// The rest are unsealed.
+pub fn Seals.finish_marking(
+  edit self,
+  nodes: Nodes,
+  newly_sealed: [Cluster],
+  edit fates: [Fate],
+  edit is_old_leaf_reached: [Bool],
+) {
+  edit leaf_uses = @leaf_uses
+  leaf_uses.grow_to(is_old_leaf_reached.size, 0)
+  @clusters.retain(cluster => {
+    is_reached = fates[cluster.first] != :dropped
+    if is_reached {
+      fates[cluster.first..][..cluster.size].fill(:distinct)
+    } else {
+      each_leaf(nodes, cluster, leaf => { leaf_uses[leaf] -= 1 })
+    }
+
+    is_reached
+  })
+
+  for cluster in newly_sealed {
+    each_leaf(nodes, cluster, leaf => { leaf_uses[leaf] += 1 })
+  }
+
+  @clusters.extend(newly_sealed)
+  for leaf, count in leaf_uses { is_old_leaf_reached[leaf] |= count > 0 }
+}
+
+// Follows a compaction, which keeps every node and leaf of a sealed cluster.
+pub fn Seals.renumber(edit self, leaf_numbers: [u32], number_of: fn(u32) -> u32) {
+  for edit cluster in @clusters { cluster.first = number_of(cluster.first) }
+  for leaf in 1..@leaf_uses.size {
+    count = replace(edit @leaf_uses[leaf], 0)
+    if count > 0 { @leaf_uses[leaf_numbers[leaf]] = count }
+  }
+
+  @leaf_uses.truncate((@leaf_uses.find_last_where(count => count > 0) else 0) + 1)
+}
+
+inline fn each_leaf(nodes: Nodes, cluster: Cluster, visit: fn(u32)) {
+  for link in cluster.links(nodes) {
+    if link >= nodes.count() { visit(position_of(link)) }
+  }
+}
