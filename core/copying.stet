@@ -9,6 +9,7 @@ import hint
 import ./arena { Arena }
 import ./clusters { Cluster, Original, Originals, Space }
 import ./nodes { leaf_at, no_index, null, position_of }
+import ./pool { Entry }
 import ./savings { Usage }
 
 // A node that's been copied has this for its contents, and its new number for its first link.
@@ -26,28 +27,21 @@ pub data Found {
   new_targets: List<u32> = [],  // The young objects that old ones link to, by their new numbers.
 }
 
-// The lists have room for every young node from the start. Memory that's never written is free.
+// The lists are longer than what's been copied, so that the hot loops needn't grow them.
 pub type Copier {
-  contents: List<u32>,
-  links: List<u32>,  // The first is spare, so that there's one before each cluster's.
-  forwarding_positions: List<u32>,  // Where the new numbers of the latest cluster's nodes are.
-  node_count: u32 = 0,
-  links_end: u32 = 1,
+  contents: List<u32> = [],
+  links: List<u32> = [null],  // The first is spare, so that there's one before each cluster's.
+  forwarding_positions: List<u32> = [],  // Where the new numbers of the latest cluster's nodes are.
+  node_count: Size = 0,
+  links_end: Size = 1,
   first_node: u32,    // The number of the first copy.
   links_offset: Int,  // Added to an index of `links`, this gives a link's position.
   originals: Originals = Originals.new(),
 }
 
 pub fn Copier.new(arena: Arena) -> Copier {
-  young_count = arena.nodes.count() - arena.old.node_count
-  old_links = Int(arena.nodes.link_starts[arena.old.node_count])
-  Copier {
-    contents: List.filled(young_count, u32(0)),
-    links: List.filled(1 + arena.nodes.links.size - old_links, null),
-    forwarding_positions: List.filled(young_count, u32(0)),
-    first_node: arena.old.node_count,
-    links_offset: old_links - 1,
-  }
+  first_node = arena.old.node_count
+  Copier { first_node, links_offset: Int(arena.nodes.link_starts[first_node]) - 1 }
 }
 
 // Copies the cluster that starts at the target, if there is one, and returns its new number.
@@ -56,16 +50,16 @@ pub fn Copier.follow(edit self, edit arena: Arena, edit found: Found, target: u3
 
   // The link before the cluster's is borrowed, so that the target is treated like any other.
   borrowed = replace(edit @links[links_start - 1], target)
-  @copy_from(edit arena, edit found, links_start - 1)
+  @copy_cluster(edit arena, edit found, links_start - 1)
   number = replace(edit @links[links_start - 1], borrowed)
   if @node_count == first or arena.node_pool.entries[@contents[first]].state != :shareable {
     return number
   }
 
-  cluster = Cluster { first: number, size: @node_count - first }
+  cluster = Cluster { first: number, size: u32(@node_count - first) }
   space = Space { first_node: @first_node, contents: @contents, links: @links }
-  original =
-    @originals.find_or_add(space, cluster, links_start, @links_end - links_start) else return number
+  original = @originals.find_or_add(space, cluster, u32(links_start), u32(@links_end - links_start))
+    else return number
   for offset, at in @forwarding_positions[..cluster.size] {
     arena.nodes.links[at] = original + u32(offset)
   }
@@ -85,87 +79,226 @@ pub fn Copier.follow_link(edit self, edit arena: Arena, edit found: Found, link:
   }
 }
 
+// How far a cluster has been copied. The links from `at` up to `end` still have their old targets.
+type Progress { at: Size, end: Size, count: Size }
+
 // Gives each link from `start` on its new target. A link to a leaf gets the leaf's entry in place
 // of its position, so equal leaves are already one.
-fn Copier.copy_from(edit self, edit arena: Arena, edit found: Found, start: Int) {
-  hint.no_inline()
-  edit from_contents = arena.nodes.contents[..]
-  edit from_links = arena.nodes.links[..]
-  link_starts = arena.nodes.link_starts[..from_contents.size + 1]
-  entries = arena.node_pool.entries[..]
-  leaves = arena.leaves[..]
-  edit is_leaf_reached = found.is_leaf_reached[..leaves.size]
-  edit contents = @contents[@node_count..]
-  edit forwarding_positions = @forwarding_positions[..contents.size]
-  edit links = @links[..]
-  first_young = @first_node
-  first = first_young + @node_count
+fn Copier.copy_cluster(edit self, edit arena: Arena, edit found: Found, start: Size) {
+  first = @first_node + u32(@node_count)
+  var done = Progress { at: start, end: start + 1, count: 0 }
+  while done.at < done.end {
+    target = @links[done.at]
+    is_young = @first_node <= target < arena.nodes.count()
+    @make_room(done, if is_young { arena.nodes.links_of(target).size } else { 0 })
+    from = Source {
+      first_young: @first_node,
+      first_copy: first,
+      link_starts: arena.nodes.link_starts,
+      entries: arena.node_pool.entries,
+      leaves: arena.leaves,
+    }
 
-  var at = start, end = start + 1, count = 0
+    edit contents = @contents[@node_count..]
+    before = done.at
+    if done.end == done.at + 1 {
+      done = copy_list(
+        from,
+        edit arena.nodes.contents,
+        edit arena.nodes.links,
+        edit contents,
+        edit @links,
+        edit @forwarding_positions,
+        done,
+      )
+    }
+
+    done = copy_small_nodes(
+      from,
+      edit arena.nodes.contents,
+      edit arena.nodes.links,
+      edit contents,
+      edit @links,
+      edit @forwarding_positions,
+      edit found.is_leaf_reached,
+      done,
+    )
+    if done.at > before { continue }
+    if is_young {
+      done = @copy_any_node(edit arena, edit found, done)
+    } else {
+      found.old_nodes.push(target)
+    }
+
+    done.at += 1
+  }
+
+  @node_count += done.count
+  @links_end = done.end
+}
+
+// Makes room for one more node with that many links, and for a stretch of small ones after it.
+inline fn Copier.make_room(edit self, done: Progress, link_count: Size) {
+  grow_past(edit @contents, @node_count + done.count)
+  grow_past(edit @forwarding_positions, done.count)
+  grow_past(edit @links, done.end + link_count + most_small_links)
+}
+
+inline fn grow_past(edit list: List<u32>, index: Size) {
+  if index >= list.size { list.grow_to(index + 1 + min(index, 1 << 14), 0) }
+}
+
+fn Copier.copy_any_node(
+  edit self,
+  edit arena: Arena,
+  edit found: Found,
+  done: Progress,
+) -> Progress {
+  node = @links[done.at]
+  number = @first_node + u32(@node_count + done.count)
+  entry = replace(edit arena.nodes.contents[node], moved)
+  @contents[@node_count + done.count] = entry
+  @forwarding_positions[done.count] = arena.nodes.link_starts[node]
+  @links[done.at] = number
+
+  edit links = arena.nodes.links_of(node)
+  edit copies = @links[done.end..][..links.size]
+  if arena.node_pool.entries[entry].state == :shareable {
+    copies.copy_from(links)
+  } else {
+    found.unmergeable.push(number)
+    copies.fill(null)
+    for slot, target in links {
+      found.links.push(Link { position: u32(@links_offset + done.end + slot), target })
+    }
+  }
+
+  links[0] = number
+  Progress { at: done.at, end: done.end + links.size, count: done.count + 1 }
+}
+
+// What the hot loops only read.
+type Source {
+  first_young: u32,
+  first_copy: u32,
+  link_starts: [u32],
+  entries: [Entry],
+  leaves: [u32],
+}
+
+const most_small_links = 16
+
+// Deals with links until one leads to an old node, or to a young one that needs more care.
+fn copy_small_nodes(
+  from: Source,
+  edit from_contents: [u32],
+  edit from_links: [u32],
+  edit contents: [u32],
+  edit links: [u32],
+  edit forwarding_positions: [u32],
+  edit is_leaf_reached: [Bool],
+  done: Progress,
+) -> Progress {
+  require is_leaf_reached.size == from.leaves.size, from.link_starts.size == from_contents.size + 1
+
+  hint.no_inline()
+  room = min(contents.size, forwarding_positions.size)
+  var at: Size = done.at, end: Size = done.end, count: Size = done.count
   while at < end {
     target = links[at]
     if target >= from_contents.size {
-      links[at] = leaf_at(leaves[position_of(target)])
+      links[at] = leaf_at(from.leaves[position_of(target)])
       is_leaf_reached[position_of(target)] = true
-    } else if target < first_young {
-      if target != null { found.old_nodes.push(target) }
     } else if from_contents[target] == moved {
-      links[at] = from_links[link_starts[target]]
-    } else {
-      entry = replace(edit from_contents[target], moved)
-      from = Int(link_starts[target])
-      size = link_starts[target + 1] - from
-      number = first + u32(count)
-      if entries[entry].state != :shareable {
-        hint.cold_path()
-        found.unmergeable.push(number)
-        for slot, link in from_links[from..from + size] {
-          found.links.push(Link { position: u32(@links_offset + end + slot), target: link })
-          links[end + slot] = null
-        }
-      } else if size == 1 {
-        links[end] = from_links[from]
-      } else if size <= 8 and from + 8 <= from_links.size and end + 8 <= links.size {
-        links[end..end + 8].copy_from(from_links[from..from + 8])
-      } else {
-        links[end..end + size].copy_from(from_links[from..from + size])
+      links[at] = from_links[from.link_starts[target]]
+    } else if target >= from.first_young {
+      entry = from_contents[target]
+      start = Int(from.link_starts[target])
+      size = from.entries[entry].link_count
+      if from.entries[entry].state != :shareable
+          or count >= room
+          or end + most_small_links > links.size
+          or start + most_small_links > from_links.size {
+        break
       }
 
-      from_links[from] = number
+      // Copying a fixed number of links saves a branch on how many there are.
+      if size == 1 {
+        if end == at + 1 { break }
+        links[end] = from_links[start]
+      } else if size <= 4 {
+        links[end..end + 4].copy_from(from_links[start..start + 4])
+      } else if size <= most_small_links {
+        links[end..end + most_small_links].copy_from(from_links[start..start + most_small_links])
+      } else {
+        break
+      }
+
+      number = from.first_copy +% u32.wrap(count)
+      from_contents[target] = moved
+      from_links[start] = number
       links[at] = number
       contents[count] = entry
-      forwarding_positions[count] = u32.wrap(from)
+      forwarding_positions[count] = u32(start)
       count += 1
       end += size
-
-      // Along a list, each read would wait for the one before. So this expects equal steps.
-      if end == at + 2 {
-        step = links[at + 1] -% target
-        var next = target +% step
-        while first_young <= next < from_contents.size
-            and links[at + 1] == next
-            and from_contents[next] != moved
-            and link_starts[next + 1] - link_starts[next] == 1
-            and entries[from_contents[next]].state == :shareable {
-          position = link_starts[next]
-          at += 1
-          links[at] = first + u32(count)
-          links[at + 1] = replace(edit from_links[position], first + u32(count))
-          contents[count] = replace(edit from_contents[next], moved)
-          forwarding_positions[count] = position
-          count += 1
-          next +%= step
-        }
-
-        end = at + 2
-      }
+    } else if target != null {
+      break
     }
 
     at += 1
   }
 
-  @node_count += u32(count)
-  @links_end = u32(end)
+  Progress { at, end, count }
+}
+
+// Copies nodes that have one link each. Each read would wait for the one before, so this expects
+// the nodes and their links to be evenly spaced, as they are in a list that was built in one go.
+fn copy_list(
+  from: Source,
+  edit from_contents: [u32],
+  edit from_links: [u32],
+  edit contents: [u32],
+  edit links: [u32],
+  edit forwarding_positions: [u32],
+  done: Progress,
+) -> Progress {
+  require from.link_starts.size == from_contents.size + 1
+
+  hint.no_inline()
+  room = min(min(contents.size, forwarding_positions.size) - done.count, links.size - done.end)
+  edit new_contents = contents[done.count..][..room]
+  edit positions = forwarding_positions[done.count..][..room]
+  edit new_links = links[done.at..][..room + 1]
+  var node = new_links[0], next = node, count: Size = 0
+  var number = from.first_copy + u32(done.count), last_entry = moved
+  if not from.first_young <= node < from_contents.size { return done }
+
+  var start = from.link_starts[node]
+  step = from_links[start] -% node
+  link_step = (from.link_starts.get(node +% step) else start) -% start
+  while count < room and from.first_young <= node < from_contents.size {
+    entry = from_contents[node]
+    if entry == moved or from.link_starts[node] != start { break }
+    if entry != last_entry {
+      if from.entries[entry].link_count != 1 or from.entries[entry].state != :shareable { break }
+      last_entry = entry
+    }
+
+    next = replace(edit from_links[start], number)
+    from_contents[node] = moved
+    new_links[count] = number
+    new_contents[count] = entry
+    positions[count] = start
+    count += 1
+    number +%= 1
+    if next -% node != step { break }
+    node +%= step
+    start +%= link_step
+  }
+
+  new_links[count] = next
+  Progress { at: done.at + count, end: done.end + count, count: done.count + count }
 }
 
 // Counts the young nodes that were left behind, and then puts the copies in their place.

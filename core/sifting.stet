@@ -1,6 +1,7 @@
 // Two quick forms of refinement, which only look for the nodes that end up in a group of their own.
 // Neither merges anything, and a node that they miss is left for refinement.stet to decide.
 
+import hint
 import ./arena { Arena }
 import ./census { Census }
 import ./hashing
@@ -24,7 +25,14 @@ fn by_sole_links(arena: Arena, edit fates: [Fate]) {
   var uses = List.filled(arena.node_pool.count(), u8(0))
   var links_into = List.filled(leaf_count + fates.size, u8(0))
   each_run(fates, :undecided, (start, end) => {
-    for entry in nodes.contents[start..end] { count_up(edit uses[entry]) }
+    for entry in nodes.contents[start..end] {
+      // A branch is quicker here, where a long list would keep storing to one place.
+      if uses[entry] < 2 {
+        hint.cold_path()
+        uses[entry] += 1
+      }
+    }
+
     for link in nodes.links_in(start, end) { count_up(edit links_into[link +% leaf_count]) }
   })
 
@@ -41,9 +49,7 @@ fn by_sole_links(arena: Arena, edit fates: [Fate]) {
   }
 }
 
-inline fn count_up(edit count: u8) {
-  if count < 2 { count += 1 }
-}
+inline fn count_up(edit count: u8) { count += u8(count < 2) }
 
 // Each round hashes what can be read from a node by following one more link, so equal nodes always
 // have equal hashes. Each round has to single out half as many again, so there are O(log n).

@@ -165,3 +165,30 @@ test "the same designs come and go, over several collections" (seed: u64, is_for
     history.collect()
   }
 }
+
+// Long enough for the collector to take a list in blocks, with anything at all along the way.
+test "long lists, laid out in any direction, with a few odd nodes" (seed: u64) {
+  var rng = random.new(seed)
+  size = rng.between(34, 70)
+  stride = [1, size - 1, 1, size - 1, 101][rng.below(5)]
+  var list = List.filled_by(size, i => Node { of: :pair, bytes: [], links: [(i + stride) % size] })
+  list[rng.below(size)].bytes.push(1)
+  if rng.below(2) == 0 { list[size - stride % size].links[0] = none }
+
+  var nodes = copy list
+  for node in list {
+    nodes.push(Node { ..node, links: node.links.map(link => link.map(target => target + size)) })
+  }
+
+  for _ in 0..rng.below(3) {
+    edit odd = nodes[rng.below(nodes.size)]
+    match rng.below(4) {
+      0 => odd.is_draft = true
+      1 => odd.links.push(rng.below(2 * size))
+      2 => odd.links[0] = rng.below(2 * size)
+      else => odd.bytes.push(1)
+    }
+  }
+
+  check_graph(nodes, [0, size + rng.below(2) * rng.below(size)])
+}
