@@ -16,16 +16,49 @@ pub fn sift(arena: Arena, edit fates: [Fate]) {
 // A node is distinct if no other has its contents, or if no other links to some distinct object
 // that it links to. That spreads back along a whole chain in one sweep, since marking numbers each
 // node before the next. A loop can need a second sweep.
-fn by_sole_links(arena: Arena, edit fates: [Fate]) {
+simd fn by_sole_links(arena: Arena, edit fates: [Fate]) {
   first = fates.find(:undecided) else return
   nodes = arena.nodes
   leaf_count = u32(arena.leaf_pool.count())
+  counts = Counts.new(arena, fates)
+  for _ in 0..2 {
+    if not fates[first..].has(:undecided) { return }
+    var end = fates.size
+    while end > first {
+      start = max(first, end - block_size)
+      if end < fates.size
+          and fates[end] == :distinct
+          and is_list(nodes, start, end)
+          and are_all(fates[start..end], :undecided)
+          and are_all(counts.links_into[leaf_count + start + 1..leaf_count + end + 1], 1) {
+        fates[start..end].fill(:distinct)
+      } else {
+        for node in reverse start..end {
+          if fates[node] != :undecided { continue }
+          is_distinct = nodes.links_of(node).any(
+            link => counts.links_into[link +% leaf_count] == 1
+              and (link >= fates.size or fates[link] == :distinct)
+          )
+          if is_distinct or counts.uses[nodes.contents[node]] == 1 { fates[node] = :distinct }
+        }
+      }
 
-  // These count no further than 2. A leaf's number wraps around to an index just below the nodes'.
+      end = start
+    }
+  }
+}
+
+// How many undecided nodes have each entry, and how many of their links go to each object, up to 2.
+// A leaf's number wraps around to an index just below the nodes'.
+type Counts { uses: List<u8>, links_into: List<u8> }
+
+simd fn Counts.new(arena: Arena, fates: [Fate]) -> Counts {
+  nodes = arena.nodes
+  leaf_count = u32(arena.leaf_pool.count())
   var uses = List.filled(arena.node_pool.count(), u8(0))
   var links_into = List.filled(leaf_count + fates.size, u8(0))
-  each_run(fates, :undecided, (start, end) => {
-    for entry in nodes.contents[start..end] {
+  each_run(fates, :undecided, (run_start, run_end) => {
+    for entry in nodes.contents[run_start..run_end] {
       // A branch is quicker here, where a long list would keep storing to one place.
       if uses[entry] < 2 {
         hint.cold_path()
@@ -33,23 +66,42 @@ fn by_sole_links(arena: Arena, edit fates: [Fate]) {
       }
     }
 
-    for link in nodes.links_in(start, end) { count_up(edit links_into[link +% leaf_count]) }
+    for start in run_start..run_end by block_size {
+      end = min(start + block_size, run_end)
+      if is_list(nodes, start, end) {
+        for edit count in links_into[leaf_count + start + 1..leaf_count + end + 1] {
+          count_up(edit count)
+        }
+      } else {
+        for link in nodes.links_in(start, end) { count_up(edit links_into[link +% leaf_count]) }
+      }
+    }
   })
 
-  for _ in 0..2 {
-    if not fates[first..].has(:undecided) { return }
-    for node in reverse first..fates.size {
-      if fates[node] != :undecided { continue }
-      is_distinct = nodes.links_of(node).any(
-        link => links_into[link +% leaf_count] == 1
-          and (link >= fates.size or fates[link] == :distinct)
-      )
-      if is_distinct or uses[nodes.contents[node]] == 1 { fates[node] = :distinct }
-    }
-  }
+  Counts { uses, links_into }
 }
 
-inline fn count_up(edit count: u8) { count += u8(count < 2) }
+inline fn count_up(edit count: u8) { count = min(count, 1) + 1 }
+
+// Vector code can deal with this many nodes of a list at once.
+const block_size = 32
+
+// Whether the nodes are a whole block, and each has one link, which is to the next node.
+inline fn is_list(nodes: Nodes, start: Int, end: Int) -> Bool {
+  links = nodes.links_in(start, end)
+  if end - start != block_size or links.size != block_size or end >= nodes.count() { return false }
+  var differences: u32 = 0
+  for k in 0..block_size { differences |= links[k] ^ (u32.wrap(start) +% u32(k + 1)) }
+  differences == 0
+}
+
+inline fn are_all<T: Equal + Plain>(items: [T], wanted: T) -> Bool {
+  require items.size == block_size
+
+  var others: u8 = 0
+  for k in 0..block_size { others |= u8(items[k] != wanted) }
+  others == 0
+}
 
 // Each round hashes what can be read from a node by following one more link, so equal nodes always
 // have equal hashes. Each round has to single out half as many again, so there are O(log n).
