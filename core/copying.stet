@@ -209,6 +209,7 @@ fn copy_small_nodes(
     if target >= from_contents.size {
       links[at] = leaf_at(from.leaves[position_of(target)])
       is_leaf_reached[position_of(target)] = true
+      from.leaves.prefetch(Int(position_of(target)) + 512)
     } else if from_contents[target] == moved {
       links[at] = from_links[from.link_starts[target]]
     } else if target >= from.first_young {
@@ -234,6 +235,10 @@ fn copy_small_nodes(
         break
       }
 
+      // What's added together is usually reached together, so later clusters are likely to be here.
+      from_links.prefetch(start + 1024)
+      from_contents.prefetch(Int(target) + 256)
+      from.link_starts.prefetch(Int(target) + 256)
       number = from.first_copy +% u32.wrap(count)
       from_contents[target] = moved
       from_links[start] = number

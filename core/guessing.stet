@@ -43,11 +43,6 @@ pub inline fn Guesser.share_leaf(
 ) -> u32 {
   position = @next_leaf
   @next_leaf += 1
-  if position + 6 < leaves.size {
-    pool.entries.prefetch(leaves[position + 6])
-    pool.prefetch_bytes(leaves[position + 3])
-  }
-
   if leaves.get(position) is some(guess) and pool.holds(guess, type_index, 0, bytes) {
     return guess
   }

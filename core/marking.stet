@@ -6,7 +6,7 @@ import ./arena { Arena }
 import ./clusters { Cluster, Original }
 import ./copying { Copier, Found, Link }
 import ./fates { Fate, each_run }
-import ./nodes { null, position_of }
+import ./nodes { Nodes, null, position_of }
 import ./savings { Usage }
 import ./seals { Sealing }
 
@@ -29,7 +29,9 @@ pub fn mark(edit arena: Arena, edit roots: [u32]) -> Marks {
   }
 
   marker.fates[null] = :distinct
-  for edit root in roots {
+  for i in 0..roots.size {
+    if i + 16 < roots.size { prefetch_roots(arena.nodes, roots[i + 8], roots[i + 16]) }
+    edit root = roots[i]
     if root < old_count {
       marker.visit(arena, edit found, root)
     } else {
@@ -72,6 +74,14 @@ pub fn mark(edit arena: Arena, edit roots: [u32]) -> Marks {
   note_leaves(arena.nodes.links_in(old_count, fates.size), edit is_leaf_used)
   note_leaves(found.new_targets, edit is_leaf_used)
   Marks { fates, is_leaf_used, is_old_leaf_reached, originals, unreachable }
+}
+
+// Roots may be far apart, and each takes a series of cache misses. This starts one step of that
+// series for each of two that are coming up.
+inline fn prefetch_roots(nodes: Nodes, soon: u32, later: u32) {
+  nodes.contents.prefetch(later)
+  nodes.link_starts.prefetch(later)
+  if nodes.link_starts.get(soon) is some(start) { nodes.links.prefetch(start) }
 }
 
 // A link to a node sets the first item, which is no leaf's.

@@ -72,13 +72,6 @@ pub inline fn Pool.tally_all(self, objects_with: fn(Int) -> Int, edit by_type: [
   for entry in 1..@count() { @tally(u32(entry), objects_with(entry), edit by_type) }
 }
 
-// Starts to load the end of an entry's bytes, which is all of a short text.
-pub inline fn Pool.prefetch_bytes(self, entry: u32) {
-  end = @entries[entry].bytes_end
-  @bytes.prefetch(end - 1)
-  @bytes.prefetch(end - 48)
-}
-
 // Returns a shareable entry that has these contents, and adds it if the table knows of none.
 pub fn Pool.share(edit self, type_index: u32, bytes: [u8], link_count: u32) -> u32 {
   hint.no_inline()
