@@ -6,7 +6,7 @@ type Usage {}
 
 Usage is Shown {
   fn text(self) -> Text {
-    "usage: bench [OBJECTS [SHAPE]] or bench FORMS service, with at least 100"
+    "usage: bench [OBJECTS [SHAPE]] or bench COUNT service|tiny, with at least 100"
   }
 }
 
@@ -39,6 +39,17 @@ fn time_service(form_count: Size) {
   })
 }
 
+// Collects one very small heap after another, to show what a collection costs at the least.
+fn time_tiny_heaps(count: Size) {
+  timed("{count.with_commas()} tiny heaps", () => {
+    for _ in 0..count {
+      var work = shapes.tiny()
+      work.heap.collect(edit work.roots)
+      if work.heap.object_count() != work.expected_count { panic("a tiny heap didn't merge") }
+    }
+  })
+}
+
 fn timed<E>(name: Str, work: fn() fails E) fails E {
   start = Clock.monotonic()
   work()
@@ -52,6 +63,7 @@ fn main() {
   if args.get(1) is some(arg) {
     name = arg.utf8_lossy()
     if name == "service" { return time_service(size) }
+    if name == "tiny" { return time_tiny_heaps(size) }
     time(Shape.from_name(name) else fail Usage {}, size)
   } else {
     for shape in Shape.all { time(shape, size) }

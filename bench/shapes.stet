@@ -62,6 +62,13 @@ pub fn build(shape: Shape, size: Int) -> Workload {
   Workload { heap, roots, expected_count }
 }
 
+// Two equal loops of three objects.
+pub fn tiny() -> Workload {
+  var heap = ObjectHeap.new(), roots = List<Ref>()
+  expected_count = add_twin_rings(edit heap, edit roots, heap.define("node", :value), "abc")
+  Workload { heap, roots, expected_count }
+}
+
 const designs = 100
 const sections_per_form = 8
 const fields_per_section = 7

@@ -26,4 +26,6 @@ pub inline fn Census.is_single(self, hash: u32) -> Bool {
   ((@cells[@index_of(hash)].seen_twice >> (hash & 31)) & 1) == 0
 }
 
+pub inline fn Census.prefetch(self, hash: u32) { @cells.prefetch(Int(@index_of(hash))) }
+
 inline fn Census.index_of(self, hash: u32) -> u64 { (u64(hash) * u64(@cells.size)) >> 32 }

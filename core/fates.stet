@@ -15,12 +15,22 @@ pub inline fn each_run(fates: [Fate], fate: Fate, visit: fn(Int, Int)) {
   }
 }
 
-// These return the number of nodes if there's no such node from `start` on.
-pub fn next_with(fates: [Fate], start: Int, fate: Fate) -> Int {
+// These return the number of nodes if there's no such node from `start` on. Runs can be as short as
+// one node, so they look at the nearest before they set up a long search.
+pub inline fn next_with(fates: [Fate], start: Int, fate: Fate) -> Int {
+  if fates.get(start + 1) == fate and fates[start] != fate { return start + 1 }
   start + (fates[start..].find(fate) else fates.size - start)
 }
 
-pub simd fn next_without(fates: [Fate], start: Size, fate: Fate) -> Int {
+pub inline fn next_without(fates: [Fate], start: Size, fate: Fate) -> Int {
+  if start + 1 < fates.size and fates[start] == fate and fates[start + 1] != fate {
+    return start + 1
+  }
+
+  end_of_run(fates, start, fate)
+}
+
+simd fn end_of_run(fates: [Fate], start: Size, fate: Fate) -> Int {
   var at = start
   while at + 32 <= fates.size {
     var others: u32 = 0

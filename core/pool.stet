@@ -127,6 +127,7 @@ pub fn Pool.find_repeats(self) -> List<u32>? {
   var firsts = List.filled_by(@count(), number => u32(number)), seen = Map<Key, u32>()
   var has_repeats = false
   for number, entry in @entries {
+    if @entries.get(number + 16) is some(later) { hashes.prefetch(later.hash) }
     if entry.state != :shareable or hashes.is_single(entry.hash) { continue }
     key = Key {
       type_index: entry.type_index,

@@ -34,6 +34,8 @@ pub fn decide(nodes: Nodes, edit fates: [Fate], edit merges: List<Merge>) {
 
 // The members of each group have to link to candidates in the same slots.
 fn refine(nodes: Nodes, candidates: Candidates, take groups: Grouping) -> Grouping {
+  if groups.count <= 1 or groups.count == candidates.nodes.size { return groups }
+
   backlinks = Backlinks.new(nodes, candidates)
   var by_slot = SlotLists.new(backlinks.slot_count)
   var partition = Partition.new(groups)

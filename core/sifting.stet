@@ -23,7 +23,7 @@ simd fn by_sole_links(arena: Arena, edit fates: [Fate]) {
   counts = Counts.new(arena, fates)
   for _ in 0..2 {
     if not fates[first..].has(:undecided) { return }
-    var end = fates.size
+    var end = fates.size, has_decided = false
     while end > first {
       start = max(first, end - block_size)
       if end < fates.size
@@ -32,6 +32,7 @@ simd fn by_sole_links(arena: Arena, edit fates: [Fate]) {
           and are_all(fates[start..end], :undecided)
           and are_all(counts.links_into[leaf_count + start + 1..leaf_count + end + 1], 1) {
         fates[start..end].fill(:distinct)
+        has_decided = true
       } else {
         for node in reverse start..end {
           if fates[node] != :undecided { continue }
@@ -39,12 +40,17 @@ simd fn by_sole_links(arena: Arena, edit fates: [Fate]) {
             link => counts.links_into[link +% leaf_count] == 1
               and (link >= fates.size or fates[link] == :distinct)
           )
-          if is_distinct or counts.uses[nodes.contents[node]] == 1 { fates[node] = :distinct }
+          if is_distinct or counts.uses[nodes.contents[node]] == 1 {
+            fates[node] = :distinct
+            has_decided = true
+          }
         }
       }
 
       end = start
     }
+
+    if not has_decided { return }
   }
 }
 
