@@ -31,13 +31,20 @@ pub data Found {
 pub type Copier {
   contents: List<u32> = [],
   links: List<u32> = [null],  // The first is spare, so that there's one before each cluster's.
-  forwarding_positions: List<u32> = [],  // Where the new numbers of the latest cluster's nodes are.
   node_count: Size = 0,
   links_end: Size = 1,
   first_node: u32,    // The number of the first copy.
   links_offset: Int,  // Added to an index of `links`, this gives a link's position.
   originals: Originals = Originals.new(),
+
+  // Where the new numbers of the latest cluster's nodes were put, in case it turns out to be a
+  // copy.
+  forwarding_positions: List<u32> = [],
+  forwarding_stretches: List<Stretch> = [],
 }
+
+// Evenly spaced positions. The step wraps around if they go down.
+type Stretch { start: u32, step: u32, count: u32 }
 
 pub fn Copier.new(arena: Arena) -> Copier {
   first_node = arena.old.node_count
@@ -50,7 +57,7 @@ pub fn Copier.follow(edit self, edit arena: Arena, edit found: Found, target: u3
 
   // The link before the cluster's is borrowed, so that the target is treated like any other.
   borrowed = replace(edit @links[links_start - 1], target)
-  @copy_cluster(edit arena, edit found, links_start - 1)
+  position_count = @copy_cluster(edit arena, edit found, links_start - 1)
   number = replace(edit @links[links_start - 1], borrowed)
   if @node_count == first or arena.node_pool.entries[@contents[first]].state != :shareable {
     return number
@@ -60,8 +67,13 @@ pub fn Copier.follow(edit self, edit arena: Arena, edit found: Found, target: u3
   space = Space { first_node: @first_node, contents: @contents, links: @links }
   original = @originals.find_or_add(space, cluster, u32(links_start), u32(@links_end - links_start))
     else return number
-  for offset, at in @forwarding_positions[..cluster.size] {
-    arena.nodes.links[at] = original + u32(offset)
+  distance = number - original
+  edit from_links = arena.nodes.links[..]
+  for at in @forwarding_positions[..position_count] { from_links[at] -= distance }
+  for stretch in @forwarding_stretches {
+    for k in 0..stretch.count {
+      from_links[stretch.start +% u32.wrap(k) *% stretch.step] -= distance
+    }
   }
 
   (@node_count, @links_end) = (first, links_start)
@@ -80,37 +92,47 @@ pub fn Copier.follow_link(edit self, edit arena: Arena, edit found: Found, link:
 }
 
 // How far a cluster has been copied. The links from `at` up to `end` still have their old targets.
-type Progress { at: Size, end: Size, count: Size }
+type Progress { at: Size, end: Size, count: Size, position_count: Size }
 
 // Gives each link from `start` on its new target. A link to a leaf gets the leaf's entry in place
-// of its position, so equal leaves are already one.
-fn Copier.copy_cluster(edit self, edit arena: Arena, edit found: Found, start: Size) {
+// of its position, so equal leaves are already one. Returns how many forwarding positions it noted.
+fn Copier.copy_cluster(edit self, edit arena: Arena, edit found: Found, start: Size) -> Size {
+  @forwarding_stretches.clear()
   first = @first_node + u32(@node_count)
-  var done = Progress { at: start, end: start + 1, count: 0 }
+  var done = Progress { at: start, end: start + 1, count: 0, position_count: 0 }
   while done.at < done.end {
     target = @links[done.at]
     is_young = @first_node <= target < arena.nodes.count()
     @make_room(done, if is_young { arena.nodes.links_of(target).size } else { 0 })
     from = Source {
       first_young: @first_node,
-      first_copy: first,
+      first_copy: first + u32(done.count),
       link_starts: arena.nodes.link_starts,
       entries: arena.node_pool.entries,
       leaves: arena.leaves,
     }
 
-    edit contents = @contents[@node_count..]
+    edit contents = @contents[@node_count + done.count..]
     before = done.at
-    if done.end == done.at + 1 {
-      done = copy_list(
+    if is_young and done.end == done.at + 1 {
+      stretch = copy_list(
         from,
         edit arena.nodes.contents,
         edit arena.nodes.links,
         edit contents,
-        edit @links,
-        edit @forwarding_positions,
-        done,
+        edit @links[done.at..],
       )
+      if stretch.count > 0 {
+        @forwarding_stretches.push(stretch)
+        done = Progress {
+          ..done,
+          at: done.at + stretch.count,
+          end: done.end + stretch.count,
+          count: done.count + stretch.count,
+        }
+
+        continue
+      }
     }
 
     done = copy_small_nodes(
@@ -119,7 +141,7 @@ fn Copier.copy_cluster(edit self, edit arena: Arena, edit found: Found, start: S
       edit arena.nodes.links,
       edit contents,
       edit @links,
-      edit @forwarding_positions,
+      edit @forwarding_positions[done.position_count..],
       edit found.is_leaf_reached,
       done,
     )
@@ -135,12 +157,13 @@ fn Copier.copy_cluster(edit self, edit arena: Arena, edit found: Found, start: S
 
   @node_count += done.count
   @links_end = done.end
+  done.position_count
 }
 
 // Makes room for one more node with that many links, and for a stretch of small ones after it.
 inline fn Copier.make_room(edit self, done: Progress, link_count: Size) {
   grow_past(edit @contents, @node_count + done.count)
-  grow_past(edit @forwarding_positions, done.count)
+  grow_past(edit @forwarding_positions, done.position_count)
   grow_past(edit @links, done.end + link_count + most_small_links)
 }
 
@@ -158,7 +181,7 @@ fn Copier.copy_any_node(
   number = @first_node + u32(@node_count + done.count)
   entry = replace(edit arena.nodes.contents[node], moved)
   @contents[@node_count + done.count] = entry
-  @forwarding_positions[done.count] = arena.nodes.link_starts[node]
+  @forwarding_positions[done.position_count] = arena.nodes.link_starts[node]
   @links[done.at] = number
 
   edit links = arena.nodes.links_of(node)
@@ -174,10 +197,15 @@ fn Copier.copy_any_node(
   }
 
   links[0] = number
-  Progress { at: done.at, end: done.end + links.size, count: done.count + 1 }
+  Progress {
+    at: done.at,
+    end: done.end + links.size,
+    count: done.count + 1,
+    position_count: done.position_count + 1,
+  }
 }
 
-// What the hot loops only read.
+// What the hot loops only read. `first_copy` is the number for the next node that's copied.
 type Source {
   first_young: u32,
   first_copy: u32,
@@ -203,7 +231,7 @@ fn copy_small_nodes(
 
   hint.no_inline()
   room = min(contents.size, forwarding_positions.size)
-  var at: Size = done.at, end: Size = done.end, count: Size = done.count
+  var at: Size = done.at, end: Size = done.end, count: Size = 0
   while at < end {
     target = links[at]
     if target >= from_contents.size {
@@ -254,34 +282,28 @@ fn copy_small_nodes(
     at += 1
   }
 
-  Progress { at, end, count }
+  Progress { at, end, count: done.count + count, position_count: done.position_count + count }
 }
 
 // Copies nodes that have one link each. Each read would wait for the one before, so this expects
 // the nodes and their links to be evenly spaced, as they are in a list that was built in one go.
+// The first of `links` has to be to a young node.
 fn copy_list(
   from: Source,
   edit from_contents: [u32],
   edit from_links: [u32],
   edit contents: [u32],
   edit links: [u32],
-  edit forwarding_positions: [u32],
-  done: Progress,
-) -> Progress {
+) -> Stretch {
   require from.link_starts.size == from_contents.size + 1
 
   hint.no_inline()
-  room = min(min(contents.size, forwarding_positions.size) - done.count, links.size - done.end)
-  edit new_contents = contents[done.count..][..room]
-  edit positions = forwarding_positions[done.count..][..room]
-  edit new_links = links[done.at..][..room + 1]
-  var node = new_links[0], next = node, count: Size = 0
-  var number = from.first_copy + u32(done.count), last_entry = moved
-  if not from.first_young <= node < from_contents.size { return done }
-
-  var start = from.link_starts[node]
-  step = from_links[start] -% node
-  link_step = (from.link_starts.get(node +% step) else start) -% start
+  room = min(contents.size, links.size - 1)
+  var node = links[0], next = node, count: Size = 0, last_entry = moved
+  first_start = from.link_starts[node]
+  step = from_links[first_start] -% node
+  link_step = (from.link_starts.get(node +% step) else first_start) -% first_start
+  var start = first_start
   while count < room and from.first_young <= node < from_contents.size {
     entry = from_contents[node]
     if entry == moved or from.link_starts[node] != start { break }
@@ -290,20 +312,19 @@ fn copy_list(
       last_entry = entry
     }
 
+    number = from.first_copy +% u32.wrap(count)
     next = replace(edit from_links[start], number)
     from_contents[node] = moved
-    new_links[count] = number
-    new_contents[count] = entry
-    positions[count] = start
+    links[count] = number
+    contents[count] = entry
     count += 1
-    number +%= 1
     if next -% node != step { break }
     node +%= step
     start +%= link_step
   }
 
-  new_links[count] = next
-  Progress { at: done.at + count, end: done.end + count, count: done.count + count }
+  links[count] = next
+  Stretch { start: first_start, step: link_step, count: u32(count) }
 }
 
 // Counts the young nodes that were left behind, and then puts the copies in their place.
@@ -316,6 +337,7 @@ pub fn Copier.finish(take self, edit arena: Arena, edit garbage: [Usage]) -> Lis
   }
 
   @forwarding_positions = []
+  @forwarding_stretches = []
   arena.nodes.replace_from(
     @first_node,
     @contents[..@node_count],
