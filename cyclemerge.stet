@@ -74,8 +74,8 @@ pub type ObjectHeap {
   // A Ref that has gone stale never comes back to life.
   claim every pub method { @epoch >= old @epoch }
 
-  // What's immutable stays so. A collection renumbers the objects, so that's left to the tests.
-  claim every pub method except [collect] {
+  // What's immutable stays so. The calls that change the pools' entries are left to the tests.
+  claim every pub method except [add, add_draft, freeze, collect] {
     every object: Ref {
       if (old self).has(object) and not (old self).is_writable(object) { not @is_writable(object) }
     }
@@ -85,8 +85,8 @@ pub fn ObjectHeap.new() -> ObjectHeap { ObjectHeap { kinds: Map(), arena: Arena.
 
 // Returns the type of that name, and creates it if it's new.
 pub fn ObjectHeap.define(edit self, name: Str, kind: Kind) -> Type fails Refusal {
-  tested claim if fails { identical(self, old self) }
-  tested claim if succeeds { @kinds.get(name) == kind }
+  claim if fails { identical(self, old self) }
+  claim if succeeds { @kinds.get(name) == kind }
 
   if @kinds.position(name) is some(index) {
     if @kinds.value_at(index) != kind { fail :kind_conflict }
@@ -102,9 +102,9 @@ pub fn ObjectHeap.define(edit self, name: Str, kind: Kind) -> Type fails Refusal
 // Adds an object with a copy of these bytes and links. A link that's none points at nothing.
 pub inline fn ObjectHeap.add(edit self, of: Type, bytes: [u8], links: [Ref?] = []) -> Ref
     fails Refusal {
-  tested claim if fails { identical(self, old self) }
-  tested claim if succeeds { @has(result) and not (old self).has(result) }
-  tested claim if succeeds {
+  claim if fails { identical(self, old self) }
+  claim if succeeds { @has(result) and not (old self).has(result) }
+  claim if succeeds {
     every link in links {
       if link is some(target) { (old self).has(target) }
     }
@@ -125,7 +125,7 @@ pub inline fn ObjectHeap.add(edit self, of: Type, bytes: [u8], links: [Ref?] = [
 // Until it's frozen, it can be written and is never merged.
 pub fn ObjectHeap.add_draft(edit self, of: Type, bytes: [u8], link_count: Size) -> Ref
     fails Refusal {
-  tested claim if succeeds { @is_writable(result) } else { identical(self, old self) }
+  claim if succeeds { @is_writable(result) } else { identical(self, old self) }
 
   if of.index >= @kinds.size { fail :unknown_type }
   @check_room(link_count)
@@ -141,11 +141,7 @@ pub fn ObjectHeap.add_draft(edit self, of: Type, bytes: [u8], link_count: Size) 
 
 // Makes a draft immutable for good. It does nothing to an object that's immutable already.
 pub fn ObjectHeap.freeze(edit self, object: Ref) fails Refusal {
-  tested claim if succeeds {
-    @has(object) and not @is_writable(object)
-  } else {
-    identical(self, old self)
-  }
+  claim if succeeds { @has(object) and not @is_writable(object) } else { identical(self, old self) }
 
   kind = @kind_of(@type_of(object))
   if kind == :mutable { fail :mutable_type }
@@ -154,8 +150,8 @@ pub fn ObjectHeap.freeze(edit self, object: Ref) fails Refusal {
 
 // Points one link of a draft or a mutable object at the target, or at nothing.
 pub inline fn ObjectHeap.set_link(edit self, object: Ref, slot: Int, target: Ref?) fails Refusal {
-  tested claim if fails { identical(self, old self) }
-  tested claim succeeds
+  claim if fails { identical(self, old self) }
+  claim succeeds
     == ((old self).is_writable(object)
       and (target is none or (target is some(other) and (old self).has(other)))
       and 0 <= slot < (old @arena).links_of(object.index).size)
@@ -168,8 +164,8 @@ pub inline fn ObjectHeap.set_link(edit self, object: Ref, slot: Int, target: Ref
 
 // Overwrites some bytes of a draft or a mutable object, starting at position `at`.
 pub fn ObjectHeap.set_bytes(edit self, object: Ref, at: Int, bytes: [u8]) fails Refusal {
-  tested claim if fails { identical(self, old self) }
-  tested claim succeeds
+  claim if fails { identical(self, old self) }
+  claim succeeds
     == ((old self).is_writable(object)
       and 0 <= at <= (old @arena).bytes_of(object.index).size - bytes.size)
 
@@ -182,10 +178,10 @@ pub fn ObjectHeap.set_bytes(edit self, object: Ref, at: Int, bytes: [u8]) fails 
 // Frees what the roots don't lead to, merges the values that no sequence of reads can tell apart,
 // and compacts the rest. The roots are updated in place, and every other Ref goes stale.
 pub fn ObjectHeap.collect(edit self, edit roots: [Ref]) -> ignorable Report fails Refusal {
-  tested claim fails == (old roots).any(root => not (old self).has(root))
-  tested claim if fails { identical(self, old self) and roots == old roots }
-  tested claim if succeeds { @epoch > old @epoch }
-  tested claim if succeeds {
+  claim fails == (old roots).any(root => not (old self).has(root))
+  claim if fails { identical(self, old self) and roots == old roots }
+  claim if succeeds { @epoch > old @epoch }
+  claim if succeeds {
     every object: Ref {
       if (old self).has(object) { not @has(object) }
     }
@@ -211,7 +207,7 @@ pub fn ObjectHeap.collect(edit self, edit roots: [Ref]) -> ignorable Report fail
 
 // Whether this heap accepts the reference.
 pub inline fn ObjectHeap.has(self, object: Ref) -> Bool {
-  tested claim if result { object.epoch == @epoch }
+  claim if result { object.epoch == @epoch }
 
   object.epoch == @epoch and @arena.has(object.index)
 }
@@ -222,7 +218,7 @@ pub inline fn ObjectHeap.is_writable(self, object: Ref) -> Bool {
 }
 
 pub fn ObjectHeap.type_of(self, object: Ref) -> Type fails Refusal {
-  tested claim succeeds == @has(object)
+  claim succeeds == @has(object)
 
   Type { index: @arena.entry_of(@index_of(object)).type_index }
 }
@@ -233,20 +229,20 @@ pub fn ObjectHeap.type_name(self, of: Type) -> Str fails Refusal {
 }
 
 pub inline fn ObjectHeap.bytes(self, object: Ref) -> [u8] fails Refusal {
-  tested claim succeeds == @has(object)
+  claim succeeds == @has(object)
 
   @arena.bytes_of(@index_of(object))
 }
 
 pub inline fn ObjectHeap.link_count(self, object: Ref) -> Size fails Refusal {
-  tested claim succeeds == @has(object)
+  claim succeeds == @has(object)
 
   @arena.links_of(@index_of(object)).size
 }
 
 // Follows a link, or returns none if it points at nothing.
 pub inline fn ObjectHeap.link(self, object: Ref, slot: Int) -> Ref? fails Refusal {
-  tested claim succeeds == (@has(object) and 0 <= slot < @arena.links_of(object.index).size)
+  claim succeeds == (@has(object) and 0 <= slot < @arena.links_of(object.index).size)
 
   index = @arena.links_of(@index_of(object)).get(slot) else fail :out_of_range
   if index == null { none } else { Ref { index, epoch: @epoch } }

@@ -176,3 +176,34 @@ test "objects that break a repeated order keep their own contents" {
     heap.set_bytes(draft, 0, "b")
   }
 }
+
+// This stands in for the claim on ObjectHeap, in the calls that it leaves out. Each step adds a
+// value, adds a draft, or freezes some object, and all their contents are equal but for having a
+// link.
+test "no add or freeze makes an immutable object writable" (
+  steps: List<(u8, Bool)>,
+  is_forgetful: Bool,
+) {
+  var heap = if is_forgetful { forgetful_heap() } else { ObjectHeap.new() }
+  var objects = List<Ref>(), is_draft = List<Bool>()
+  text = heap.define("text", :value)
+  for (choice, has_link) in steps {
+    links = List<Ref?>.filled(Int(has_link), none)
+    if choice % 3 == 0 and not objects.is_empty() {
+      picked = Int(choice / 3) % objects.size
+      heap.freeze(objects[picked])
+      is_draft[picked] = false
+    } else {
+      is_draft.push(choice % 3 == 1)
+      objects.push(
+        if choice % 3 == 1 {
+          heap.add_draft(text, "a", links.size)
+        } else {
+          heap.add(text, "a", links)
+        }
+      )
+    }
+
+    expect objects.map(object => heap.is_writable(object)) == is_draft
+  }
+}
