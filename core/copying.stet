@@ -5,7 +5,6 @@
 // the list of their links is also the queue of what's left to copy. That also gives two copies of a
 // structure the same layout, so the second is easy to leave out.
 
-import hint
 import ./arena { Arena }
 import ./clusters { Cluster, Original, Originals, Space }
 import ./nodes { leaf_at, no_index, null, position_of }
@@ -229,7 +228,6 @@ fn copy_small_nodes(
 ) -> Progress {
   require is_leaf_reached.size == from.leaves.size, from.link_starts.size == from_contents.size + 1
 
-  hint.no_inline()
   room = min(contents.size, forwarding_positions.size)
   var at: Size = done.at, end: Size = done.end, count: Size = 0
   while at < end {
@@ -297,7 +295,6 @@ fn copy_list(
 ) -> Stretch {
   require from.link_starts.size == from_contents.size + 1
 
-  hint.no_inline()
   room = min(contents.size, links.size - 1)
   var node = links[0], next = node, count: Size = 0, last_entry = moved
   first_start = from.link_starts[node]

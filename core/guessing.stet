@@ -4,7 +4,6 @@
 // A structure that's loaded again tends to add its leaves in the same order. So this finds an
 // earlier place in the list of leaves that had the same last two, and follows along from there.
 
-import hint
 import ./hashing
 import ./pool { Pool }
 
@@ -57,7 +56,6 @@ fn Guesser.find_place(
   type_index: u32,
   bytes: [u8],
 ) -> u32 {
-  hint.no_inline()
   known_count = pool.count()
   entry = pool.share(type_index, bytes, 0)
   if entry >= known_count { return entry }

@@ -1,7 +1,6 @@
 // Finds what's reachable. The old nodes are marked where they are, and the young ones are copied
 // out from among their garbage, to follow the old.
 
-import hint
 import ./arena { Arena }
 import ./clusters { Cluster, Original }
 import ./copying { Copier, Found, Link }
@@ -126,7 +125,6 @@ inline fn OldMarker.note(self, arena: Arena, edit found: Found, link: u32, posit
 // Old nodes are still in breadth-first order, so what one leads to is often a run that starts with
 // it. This marks that run for as long as it grows, and seals it if nothing else is linked to.
 fn OldMarker.mark_run(edit self, arena: Arena, edit found: Found, first: u32) {
-  hint.no_inline()
   var node = first, end = first + 1, is_closed = true
   while node < end and @fates[node] == :dropped and is_shareable(arena, node) {
     @fates[node] = :distinct

@@ -4,7 +4,6 @@
 // once a collection has looked for repeats. Any other object has an entry of its own. So the number
 // of an object's entry is also its first group in that collection.
 
-import hint
 import ./census { Census }
 import ./hashing
 import ./savings { Usage, size_of }
@@ -74,7 +73,6 @@ pub inline fn Pool.tally_all(self, objects_with: fn(Int) -> Int, edit by_type: [
 
 // Returns a shareable entry that has these contents, and adds it if the table knows of none.
 pub fn Pool.share(edit self, type_index: u32, bytes: [u8], link_count: u32) -> u32 {
-  hint.no_inline()
   hash = hashing.of_contents(type_index, link_count, bytes)
   known = @find(type_index, link_count, bytes, hash)
   if known != vacant { return known }

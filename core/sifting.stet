@@ -1,7 +1,6 @@
 // Two quick forms of refinement, which only look for the nodes that end up in a group of their own.
 // Neither merges anything, and a node that they miss is left for refinement.stet to decide.
 
-import hint
 import ./arena { Arena }
 import ./census { Census }
 import ./hashing
@@ -66,10 +65,7 @@ simd fn Counts.new(arena: Arena, fates: [Fate]) -> Counts {
   each_run(fates, :undecided, (run_start, run_end) => {
     for entry in nodes.contents[run_start..run_end] {
       // A branch is quicker here, where a long list would keep storing to one place.
-      if uses[entry] < 2 {
-        hint.cold_path()
-        uses[entry] += 1
-      }
+      if uses[entry] < 2 { uses[entry] += 1 }
     }
 
     for start in run_start..run_end by block_size {
