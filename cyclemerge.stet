@@ -193,10 +193,13 @@ pub fn ObjectHeap.collect(edit self, edit roots: [Ref]) -> ignorable Report fail
   var targets = roots.map(root => root.index)
   @arena.group_by_contents()
   var marks = marking.mark(edit @arena, edit targets)
+
+  // The first steps settle the easy nodes, and refinement decides all that are left.
   var merges = recall.merge_known(edit @arena, edit marks)
   ages.reopen(@arena, edit marks)
   sifting.sift(@arena, edit marks.fates)
   refinement.decide(@arena.nodes, edit marks.fates, edit merges)
+
   recall.learn(edit @arena, marks)
   compaction.compact(edit @arena, marks, merges, edit targets)
 

@@ -1,6 +1,5 @@
-// The old nodes, which an earlier collection kept, all differ from each other, and an immutable one
-// only leads to others that are old. So they need refining again only if a young node may equal
-// one.
+// The old nodes, which the last collection kept, all differ from each other, and an immutable one
+// only leads to others that are old. So they need refining only if a young node may equal one.
 
 import ./arena { Arena }
 import ./fates { each_run }
@@ -24,8 +23,8 @@ pub fn reopen(arena: Arena, edit marks: Marks) {
   }
 }
 
-// Says for each young node whether it's known to need no old one. It doesn't if it's decided, or if
-// it leads to something that no old node has.
+// Says for each young node whether it's safe to refine without the old ones. It is if it's decided
+// already, or if it leads to something that no old node has.
 fn find_novel(arena: Arena, marks: Marks) -> List<Bool> {
   old_count = arena.old.node_count
   var is_novel = marks.fates[old_count..].map(fate => fate != :undecided)

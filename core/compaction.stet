@@ -1,8 +1,8 @@
 // Slides together the nodes and entries that are kept, and redirects the links to them.
 
 import ./arena { Arena }
-import ./guessing { Guesser }
 import ./fates { Fate, each_run, next_with, next_without }
+import ./guessing { Guesser }
 import ./marking { Marks }
 import ./nodes { Nodes, leaf_at }
 import ./refinement { Merge }

@@ -17,7 +17,7 @@ const moved = no_index
 // A link that's still to be followed. Its position is where it'll be once the copies are in place.
 pub data Link { position: u32, target: u32 }
 
-// What copying has come across, and left for later.
+// What marking has come across, and left for later.
 pub data Found {
   is_leaf_reached: List<Bool>,
   old_nodes: List<u32> = [],

@@ -1,7 +1,7 @@
 // Sorts the undecided nodes into their first groups, by all that's known about them so far.
 
-import ./hashing
 import ./fates { Fate }
+import ./hashing
 import ./nodes { Nodes, no_index }
 
 // Groups are numbered from 0, and none is empty.

@@ -19,9 +19,35 @@ pub data Marks {
 
 // Afterward, a link or a root gives a leaf's entry in place of its position.
 pub fn mark(edit arena: Arena, edit roots: [u32]) -> Marks {
-  old_count = arena.old.node_count
   var copier = Copier.new(arena)
   var found = Found { is_leaf_reached: List.filled(arena.leaves.size, false) }
+  var fates = follow_roots(edit arena, edit roots, edit copier, edit found)
+  var unreachable = tally_garbage(arena, fates, found.is_leaf_reached)
+
+  // The lists of leaves are freed before the copies are put in place.
+  is_old_leaf_reached = copy found.is_leaf_reached[..arena.old.leaf_count]
+  found.is_leaf_reached = []
+  arena.leaves = [0]
+  originals = copier.finish(edit arena, edit unreachable)
+  fates.grow_to(arena.nodes.count(), :undecided)
+  for node in found.unmergeable { fates[node] = :distinct }
+
+  var is_leaf_used = copy is_old_leaf_reached
+  is_leaf_used.grow_to(arena.leaf_pool.count(), false)
+  note_leaves(roots, edit is_leaf_used)
+  note_leaves(arena.nodes.links_in(arena.old.node_count, fates.size), edit is_leaf_used)
+  note_leaves(found.new_targets, edit is_leaf_used)
+  Marks { fates, is_leaf_used, is_old_leaf_reached, originals, unreachable }
+}
+
+// Follows all that the roots lead to, and returns the fates of the old nodes.
+fn follow_roots(
+  edit arena: Arena,
+  edit roots: [u32],
+  edit copier: Copier,
+  edit found: Found,
+) -> List<Fate> {
+  old_count = arena.old.node_count
   var marker = OldMarker {
     fates: List.filled(old_count, Fate.dropped),
     sealings: arena.old.seals.by_node(old_count),
@@ -46,33 +72,23 @@ pub fn mark(edit arena: Arena, edit roots: [u32]) -> Marks {
   var fates = take marker.fates
   edit is_old_reached = found.is_leaf_reached[..arena.old.leaf_count]
   arena.old.seals.finish_marking(arena.nodes, marker.newly_sealed, edit fates, edit is_old_reached)
+  fates
+}
 
-  var unreachable = List.filled(arena.usage.size, Usage {})
-  each_run(fates, :dropped, (start, end) => {
-    for entry in arena.nodes.contents[start..end] {
-      arena.node_pool.tally(entry, 1, edit unreachable)
-    }
+// Counts the old nodes and the leaves that weren't reached.
+fn tally_garbage(arena: Arena, old_fates: [Fate], is_leaf_reached: [Bool]) -> List<Usage> {
+  var garbage = List.filled(arena.usage.size, Usage {})
+  each_run(old_fates, :dropped, (start, end) => {
+    for entry in arena.nodes.contents[start..end] { arena.node_pool.tally(entry, 1, edit garbage) }
   })
 
   var position = 0
-  while found.is_leaf_reached[position + 1..].find(false) is some(gap) {
+  while is_leaf_reached[position + 1..].find(false) is some(gap) {
     position += 1 + gap
-    arena.leaf_pool.tally(arena.leaves[position], 1, edit unreachable)
+    arena.leaf_pool.tally(arena.leaves[position], 1, edit garbage)
   }
 
-  arena.leaves = [0]
-  is_old_leaf_reached = copy found.is_leaf_reached[..arena.old.leaf_count]
-  found.is_leaf_reached = []
-  originals = copier.finish(edit arena, edit unreachable)
-  fates.grow_to(arena.nodes.count(), :undecided)
-  for node in found.unmergeable { fates[node] = :distinct }
-
-  var is_leaf_used = copy is_old_leaf_reached
-  is_leaf_used.grow_to(arena.leaf_pool.count(), false)
-  note_leaves(roots, edit is_leaf_used)
-  note_leaves(arena.nodes.links_in(old_count, fates.size), edit is_leaf_used)
-  note_leaves(found.new_targets, edit is_leaf_used)
-  Marks { fates, is_leaf_used, is_old_leaf_reached, originals, unreachable }
+  garbage
 }
 
 // Roots may be far apart, and each takes a series of cache misses. This starts one step of that
@@ -83,10 +99,9 @@ inline fn prefetch_roots(nodes: Nodes, soon: u32, later: u32) {
   if nodes.link_starts.get(soon) is some(start) { nodes.links.prefetch(start) }
 }
 
-// A link to a node sets the first item, which is no leaf's.
 fn note_leaves(links: [u32], edit is_used: [Bool]) {
   for link in links {
-    is_used[if position_of(link) < is_used.size { position_of(link) } else { 0 }] = true
+    if position_of(link) < is_used.size { is_used[position_of(link)] = true }
   }
 }
 

@@ -7,8 +7,8 @@
 // part. So an object is in at most log2(n) + 1 splitters, and m links take O(m log n) time, where
 // comparing all the groups over and over would take a round for each object of a chain.
 
-import ./grouping { Candidates, Grouping }
 import ./fates { Fate }
+import ./grouping { Candidates, Grouping }
 import ./nodes { Nodes, no_index }
 import ./partition { Partition }
 

@@ -5,7 +5,7 @@ import unicode
 // The size that an object is counted at, whether or not its contents are stored only once.
 pub fn size_of(byte_count: Size, link_count: Size) -> Int { 17 + byte_count + 4 * link_count }
 
-// A number of objects, and the bytes of heap that they take.
+// A number of objects, and the bytes that they're counted at.
 pub data Usage { objects: Int = 0, bytes: Int = 0 }
 
 // Each object that the heap had is counted in exactly one of the three.

@@ -3,8 +3,8 @@
 
 import ./arena { Arena }
 import ./census { Census }
-import ./hashing
 import ./fates { Fate, each_run }
+import ./hashing
 import ./nodes { Nodes }
 
 pub fn sift(arena: Arena, edit fates: [Fate]) {
