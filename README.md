@@ -47,34 +47,44 @@ An object has a type, some bytes, and some links, each of which points at an obj
 | `set_link(object, slot, target)`, `set_bytes(object, at, bytes)` | Writes to a draft or a mutable object. |
 | `type_of`, `bytes`, `link_count`, `link(object, slot)`, `is_writable`, `has` | Reads an object. `type_name` names a type. |
 | `collect(edit roots)` | Collects, and returns a `Report` with each type's kept, merged and unreachable objects and bytes. |
-| `object_count()`, `size_in_bytes()` | Measures the heap. An object takes 17 bytes, 4 for each link, and its own bytes. |
+| `object_count()`, `size_in_bytes()` | Measures the heap. Here and in a report, an object counts as 17 bytes, 4 for each link, and its own bytes. That's not the memory in use, which is less wherever contents repeat. |
 
 A call that can't be done fails with a `Refusal`. Put every Ref that you still need in the roots, since any other is refused after a collection. Use a Ref or a Type only with the heap that made it, as one from another heap isn't always noticed. A heap holds about 4 billion objects, and as many links.
 
 ## Speed
-A collection marks what's reachable, groups it by type and contents with a hash table, and splits the groups by Hopcroft's partition refinement. For n objects and m links, that takes O(n + m log n) time besides hashing and moving the bytes. Nothing recurses. On the benchmark's heaps, it needs roughly 40 to 60 bytes of scratch memory for each object.
+Equal contents are stored once, as they're added. An object whose contents repeat then takes 4 bytes if it has no links, and otherwise 8, and 4 for each link. Each different content, and each draft or other object that can't be merged, takes 24 more and its own bytes.
 
-| Heap | Objects before | After | Time on one core |
-|-|-:|-:|-:|
-| 16,528 circular forms, of 100 designs | 4.0 million | 23,303 | 0.3 s |
-| Two equal chains | 4.0 million | 2.0 million | 0.2 s |
-| Two equal chains | 100 million | 50 million | 5 s |
-| Texts that all differ | 4.0 million | 4.0 million | 0.6 s |
-| Two loops that spell a Fibonacci word, the method's worst case | 2.7 million | 1.3 million | 0.8 s |
-| Two tangled copies of a random graph | 4.0 million | 2.0 million | 1.6 s |
+A collection marks what's reachable, groups it by type and contents, and splits the groups by Hopcroft's partition refinement. For n objects and m links, that takes O(n + m log n) time besides hashing and moving the bytes. Nothing recurses, and it all runs on one core. A few steps keep most objects out of the slow part:
 
-To time your own machine, build bench/main.stet in the same way as the demo, and run it.
+| Step | Where |
+|-|-|
+| An exact copy of a structure is left out as soon as it's been marked. | core/copying.stet, core/clusters.stet |
+| Two quick forms of refinement single out the objects that can't merge. | core/sifting.stet |
+| What the last collection kept is refined again only if something new may equal it. Freezing a draft that has been through a collection gives that up once. | core/ages.stet, core/recall.stet |
+| A structure that can't change and links to nothing else but leaves isn't read again to mark it. | core/seals.stet |
+
+| Heap | Objects before | After | To build | To collect | Peak memory |
+|-|-:|-:|-:|-:|-:|
+| A service's 100,000 forms, of 500 designs | 24.9 million | 844,281 | 0.4 s | 0.13 s | 303 MB |
+| The same, each time that 1,000 are replaced | 1.1 million | 844,000 | 15 ms, with its collection | | |
+| Two equal chains and two equal loops | 40 million | 20 million | 0.2 s | 0.2 s | 742 MB |
+| Two equal chains that hang from one value | 4.0 million | 2.0 million | 0.02 s | 0.2 s | 221 MB |
+| Texts that all differ | 4.0 million | 4.0 million | 0.2 s | 0.2 s | 351 MB |
+| Two loops that spell a Fibonacci word, the method's worst case | 2.7 million | 1.3 million | 0.04 s | 0.3 s | 86 MB |
+| Two tangled copies of a random graph, all added as drafts | 4.0 million | 2.0 million | 1.1 s | 1.4 s | 348 MB |
+
+To time your own machine, build bench/main.stet in the same way as the demo. Run it with `100000 service` or `40000000 chains_and_rings` for the first rows, and with no arguments for the rest.
 
 ## What's proved, and what's tested
 Proved, for calls that return:
 - A call that's refused changes nothing.
-- A write is accepted exactly when its object is a draft or mutable, its position is inside the object, and any Ref that it stores is current. No call other than `collect` makes an immutable object writable. That `collect` doesn't is only tested.
+- A write is accepted exactly when its object is a draft or mutable, its position is inside the object, and any Ref that it stores is current. No write makes an immutable object writable, and nor does `define`. That `add`, `add_draft`, `freeze` and `collect` don't is only tested.
 - A collection is refused exactly when one of its roots is stale. After it, every earlier Ref is refused for good, by every read and write.
 
-The collector's answers are only tested, against a plain version that never merges and compares objects by trying every sequence of reads. The tests cover every graph of a few tiny sizes, random graphs, and random series of calls, and check that:
+That an object reads back as it was added is only tested. So are the collector's answers, against a plain version that never merges and compares objects by trying every sequence of reads. The tests cover every graph of a few tiny sizes, random graphs, long lists, designs that come and go over several collections, and random series of calls, and check that:
 - Every read gives the same value after a collection, and a write changes only its own object.
 - Mutable objects, drafts and those whose identity matters are never merged or split.
 - Nothing unreachable and no two indistinguishable values remain, and a second pass saves nothing.
 - The report matches what the heap lost.
 
-test/large.stet checks the object counts, the savings and the time on eight shapes of heap, most with two million objects. The collector's indexes and sums are checked at run time where the compiler couldn't prove them.
+test/large.stet checks the object counts, the savings and the time on ten shapes of heap, most with two million objects, and the counts over the whole of the service's load. The collector's indexes and sums are checked at run time where the compiler couldn't prove them.

@@ -254,8 +254,8 @@ pub inline fn ObjectHeap.link(self, object: Ref, slot: Int) -> Ref? fails Refusa
 // The number of objects, whether or not they're reachable.
 pub fn ObjectHeap.object_count(self) -> Int { @arena.count() - 1 }
 
-// The bytes that those objects are counted at: 17 each, 4 for each link, and their own bytes. They
-// usually take less, since equal contents are only stored once.
+// The bytes that those objects are counted at: 17 each, 4 for each link, and their own bytes.
+// That's not the memory in use, since equal contents are only stored once.
 pub fn ObjectHeap.size_in_bytes(self) -> Int { @arena.total_size }
 
 inline fn ObjectHeap.check_room(self, link_count: Size) fails Refusal {
