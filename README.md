@@ -76,7 +76,7 @@ A collection marks what's reachable, groups it by type and contents, and splits 
 To time your own machine, build bench/main.stet in the same way as the demo. Run it with `100000 service` or `40000000 chains_and_rings` for the first rows, and with no arguments for the rest.
 
 ## What's proved, and what's tested
-Proved, for calls that return:
+Proved, for calls that return, and assuming that `is_writable` returns:
 - A call that's refused changes nothing.
 - A write is accepted exactly when its object is a draft or mutable, its position is inside the object, and any Ref that it stores is current. No write makes an immutable object writable, and nor does `define`. That `add`, `add_draft`, `freeze` and `collect` don't is only tested.
 - A collection is refused exactly when one of its roots is stale. After it, every earlier Ref is refused for good, by every read and write.
