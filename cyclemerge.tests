@@ -8,6 +8,8 @@ pub fn forgetful_heap() -> ObjectHeap {
   heap
 }
 
+pub fn expect_true_old(heap: ObjectHeap) { arena.expect_true_old(heap.arena) }
+
 test "an object reads back as it was added" {
   var heap = ObjectHeap.new()
   text = heap.define("text", :value)

@@ -42,7 +42,7 @@ test "every graph of five values with one link each" { check_all_graphs(5, 1, [:
 
 // With few different contents, most nodes can only be told apart by following links.
 fn random_graph(edit rng: Rng, size: Int) -> List<Node> {
-  most_links = rng.between(1, 4)
+  most_links = if rng.below(5) == 0 { rng.between(5, 18) } else { rng.between(1, 4) }
   rarity = rng.between(4, 40)
   List.filled_by(size, _ => Node {
     of: if rng.below(rarity) == 0 { NodeType.all[rng.below(4)] } else { :pair },
@@ -162,7 +162,7 @@ test "the same designs come and go, over several collections" (seed: u64, is_for
     }
 
     rng.shuffle(edit history.starts)
-    history.collect()
+    for _ in 0..rng.between(1, 2) { history.collect() }
   }
 }
 

@@ -101,7 +101,9 @@ pub fn expect_exact_collection(
 ) {
   before = Usage { objects: heap.object_count(), bytes: heap.size_in_bytes() }
   reachable = expect_same_reads(nodes, starts, heap, roots)
+  cyclemerge.expect_true_old(heap)
   report = heap.collect(edit roots)
+  cyclemerge.expect_true_old(heap)
   objects = expect_same_reads(nodes, starts, heap, roots)
   expect heap.object_count() == Set.of(objects.values()).size
   for i, a in objects {
@@ -115,9 +117,12 @@ pub fn expect_exact_collection(
   expect total.merged.objects + total.unreachable.objects == before.objects - heap.object_count()
   expect report.saved_bytes() == before.bytes - heap.size_in_bytes()
 
-  expect heap.collect(edit roots).saved_bytes() == 0
-  expect heap.size_in_bytes() == total.kept.bytes
-  _ = expect_same_reads(nodes, starts, heap, roots)
+  // The second pass is on a copy, so that the next collection can start from what the first left.
+  var again = copy heap, roots_again = copy roots
+  expect again.collect(edit roots_again).saved_bytes() == 0
+  cyclemerge.expect_true_old(again)
+  expect again.size_in_bytes() == total.kept.bytes
+  _ = expect_same_reads(nodes, starts, again, roots_again)
 }
 
 // `before` and `after` have the object that stood for each reachable node.
