@@ -11,7 +11,10 @@ import ./refinement { Merge }
 // Drops each cluster that reads the same as the old node that's remembered for it, and redirects
 // the young nodes' links to those.
 pub fn merge_known(edit arena: Arena, edit marks: Marks) -> List<Merge> {
+  known_count = arena.old.memories.size
   arena.old.memories.retain((_, node) => marks.fates[node] != :dropped)
+  if arena.old.memories.size < known_count { arena.old.memories.shrink_to_fit() }
+
   var merges = List<Merge>()
   if arena.old.memories.is_empty() { return merges }
 

@@ -73,6 +73,8 @@ pub fn Seals.renumber(edit self, leaf_numbers: [u32], number_of: fn(u32) -> u32)
   }
 
   @leaf_uses.truncate((@leaf_uses.find_last_where(count => count > 0) else 0) + 1)
+  @leaf_uses.shrink_to_fit()
+  @clusters.shrink_to_fit()
 }
 
 inline fn each_leaf(nodes: Nodes, cluster: Cluster, visit: fn(u32)) {

@@ -1,0 +1,44 @@
+// Checks that a collection gives spare room back. Nothing says how much a list holds, so this keeps
+// many heaps that were large and are now small, under a limit on the memory that they take
+// together.
+import cyclemerge { ObjectHeap, Ref }
+import tasks
+
+const heap_count = 200
+const design_count = 5000
+
+// One heap at its largest takes under 3 MB. If each kept as much as one word for each design that
+// it has lost, they'd go over this.
+const memory_limit = 4 << 20
+
+// A loop of four values, with a label that only the forms of that design have.
+fn add_form(edit heap: ObjectHeap, design: Int) -> Ref {
+  node = heap.define("node", :value)
+  form = heap.add_draft(node, "form {design}", 1)
+  var next = heap.add(node, "", [form, heap.add(node, "label {design}")])
+  for _ in 0..2 { next = heap.add(node, "", [next]) }
+  heap.set_link(form, 0, next)
+  heap.freeze(form)
+  form
+}
+
+// The forms are lost before their first collection, or once they're old and remembered, or once
+// they're sealed too. The newest is kept.
+fn shrunken_heap(collections_before: Int) -> ObjectHeap {
+  var heap = ObjectHeap.new()
+  var roots = List.filled_by(2 * design_count, number => add_form(edit heap, number / 2))
+  for _ in 0..collections_before { heap.collect(edit roots) }
+  heap.collect(edit roots[roots.size - 1..])
+  heap
+}
+
+fn main() {
+  for collections_before in 0..3 {
+    count = tasks.isolated(limits: tasks.Limits { memory: memory_limit }, () => {
+      heaps = List.filled_by(heap_count, _ => shrunken_heap(collections_before))
+      heaps.sum(heap => heap.object_count())
+    })
+
+    if count != 5 * heap_count { panic("the heaps were left with {count} objects") }
+  }
+}
