@@ -14,7 +14,7 @@ type Types { owner: Type, form: Type, section: Type, field: Type, text: Type }
 pub type Service {
   pub readonly heap: ObjectHeap,
   types: Types,
-  owners: List<Ref>,
+  pub readonly owners: List<Ref>,
   questions: List<Question>,
   designs: List<Design>,
   rng: Rng,
