@@ -11,7 +11,7 @@ import ./savings { Usage }
 // Also redirects the roots, and counts the arena's usage afresh.
 pub fn compact(edit arena: Arena, marks: Marks, merges: [Merge], edit roots: [u32]) {
   count_uses(edit arena, marks.fates)
-  leaf_numbers = arena.leaf_pool.compact(entry => marks.is_leaf_used[entry])
+  leaf_numbers = arena.leaf_pool.compact(marks.is_leaf_used)
   if leaf_numbers.size > arena.leaf_pool.count() or marks.fates.has(:dropped) {
     forwarding = Forwarding.new(leaf_numbers, marks.fates, merges)
     slide(edit arena.nodes, marks.fates, forwarding)
@@ -50,7 +50,7 @@ fn count_uses(edit arena: Arena, fates: [Fate]) {
 fn drop_unused_entries(edit arena: Arena) {
   edit uses = arena.old.entry_uses
   first_unused = uses.find(0) else return
-  numbers = arena.node_pool.compact(entry => uses[entry] > 0)
+  numbers = arena.node_pool.compact(uses.map(count => count > 0))
   uses.retain(count => count > 0)
   uses.shrink_to_fit()
   if first_unused < uses.size {

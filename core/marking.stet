@@ -34,6 +34,7 @@ pub fn mark(edit arena: Arena, edit roots: [u32]) -> Marks {
 
   var is_leaf_used = copy is_old_leaf_reached
   is_leaf_used.grow_to(arena.leaf_pool.count(), false)
+  is_leaf_used[0] = true
   note_leaves(roots, edit is_leaf_used)
   note_leaves(arena.nodes.links_in(arena.old.node_count, fates.size), edit is_leaf_used)
   note_leaves(found.new_targets, edit is_leaf_used)

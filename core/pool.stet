@@ -6,6 +6,7 @@
 
 import ./census { Census }
 import ./hashing
+import ./ranks { rank }
 import ./savings { Usage, size_of }
 
 // Only a shareable object can be merged. A read-only one is immutable too, but its identity
@@ -14,6 +15,9 @@ pub type State = shareable | read_only | writable
 
 // An entry's bytes start where those of the entry before it end.
 pub data Entry { type_index: u32, link_count: u32, hash: u32, state: State, bytes_end: Size }
+
+// What an entry stands for.
+pub spec data Contents { type_index: u32, link_count: u32, state: State, bytes: List<u8> }
 
 // Entry 0 is never shared, so its number can mean that there's no entry.
 const vacant: u32 = 0
@@ -36,11 +40,52 @@ pub type Pool {
   forgotten: u32 = 0,
   may_repeat: Bool = false,  // Whether the table has lacked any shareable entry.
 } where entries.size > vacant
+  claim @entries[vacant].state == :read_only and @entries[vacant].link_count == 0
+  claim @entries[vacant].bytes_end == 0 and @entries[@entries.size - 1].bytes_end == @bytes.size
+
+  // No two entries' bytes overlap.
+  claim every later in 0..@entries.size {
+    every entry in 0..later { @entries[entry].bytes_end <= @entries[later].bytes_end }
+  }
+
+pub spec fn Pool.contents(self, entry: Int) -> Contents { read_entry(@entries, @bytes, entry) }
+
+spec fn read_entry(entries: [Entry], bytes: [u8], number: Int) -> Contents {
+  opaque
+
+  claim if entries.get(number) is some(entry) {
+    result.type_index == entry.type_index
+      and result.link_count == entry.link_count
+      and result.state == entry.state
+  }
+
+  Entry { type_index, link_count, state, bytes_end, .. } = entries.get(number)
+    else return Contents { type_index: 0, link_count: 0, state: :read_only, bytes: [] }
+  start = if number > 0 { entries[number - 1].bytes_end } else { 0 }
+  Contents {
+    type_index,
+    link_count,
+    state,
+    bytes: if start <= bytes_end <= bytes.size { bytes[start..bytes_end] } else { [] },
+  }
+}
+
+// Whether the pool has that entry, with these contents.
+pub spec fn Pool.has(self, entry: Int, contents: Contents) -> Bool {
+  vacant < entry < @entries.size and @contents(entry) == contents
+}
+
+// Whether every earlier entry is as it was.
+pub spec fn Pool.extends(self, earlier: Pool) -> Bool {
+  @entries.size >= earlier.entries.size
+    and every entry in 0..earlier.entries.size { @contents(entry) == earlier.contents(entry) }
+}
 
 // The table stays small enough for a cache, since an add can't overlap its miss with the next
 // one's.
 pub fn Pool.new(max_slots: Size = 1 << 19) -> Pool {
   require max_slots >= min_slots, max_slots.is_power_of_two()
+  claim result.count() == 1
 
   Pool {
     entries: [Entry { type_index: 0, link_count: 0, hash: 0, state: :read_only, bytes_end: 0 }],
@@ -73,6 +118,9 @@ pub inline fn Pool.tally_all(self, objects_with: fn(Int) -> Int, edit by_type: [
 
 // Returns a shareable entry that has these contents, and adds it if the table knows of none.
 pub fn Pool.share(edit self, type_index: u32, bytes: [u8], link_count: u32) -> u32 {
+  claim @has(result, Contents { type_index, link_count, state: :shareable, bytes })
+  claim @extends(old self) and @count() <= old @count() + 1
+
   hash = hashing.of_contents(type_index, link_count, bytes)
   known = @find(type_index, link_count, bytes, hash)
   if known != vacant { return known }
@@ -85,12 +133,23 @@ pub fn Pool.share(edit self, type_index: u32, bytes: [u8], link_count: u32) -> u
 // Adds an entry for one object that can't be merged.
 pub fn Pool.add_own(edit self, type_index: u32, state: State, bytes: [u8], link_count: u32) -> u32 {
   require state != :shareable
+  claim @has(result, Contents { type_index, link_count, state, bytes })
+  claim @extends(old self) and result == old @count() and @count() == result + 1
 
   @push(type_index, state, bytes, link_count, 0)
 }
 
 // Makes a draft's entry immutable, and returns the entry that the object uses from now on.
 pub fn Pool.freeze(edit self, entry: u32, state: State) -> u32 {
+  proved require vacant < entry < @count() and @contents(entry).state == :writable
+  proved require state != :writable
+  claim @has(result, Contents { ..(old self).contents(entry), state })
+  claim state == :shareable or result == entry
+  claim @count() <= old @count()
+  claim every other in 0..old @count() {
+    other == entry or (other < @count() and @contents(other) == (old self).contents(other))
+  }
+
   Entry { type_index, link_count, .. } = @entries[entry]
   @entries[entry].state = :read_only
   if state != :shareable { return entry }
@@ -115,6 +174,10 @@ pub fn Pool.freeze(edit self, entry: u32, state: State) -> u32 {
 
 // Returns the first entry that's equal to each, or none if no two shareable entries are equal.
 pub fn Pool.find_repeats(self) -> List<u32>? {
+  claim if result is some(firsts) {
+    firsts.size == @count() and every entry in 0..@count() { @can_stand_for(firsts[entry], entry) }
+  }
+
   if not @may_repeat { return none }
 
   var hashes = Census.new(@count())
@@ -125,6 +188,17 @@ pub fn Pool.find_repeats(self) -> List<u32>? {
   var firsts = List.filled_by(@count(), number => u32(number)), seen = Map<Key, u32>()
   var has_repeats = false
   for number, entry in @entries {
+    invariant firsts.size == @count()
+    invariant every earlier in 0..@count() { @can_stand_for(firsts[earlier], earlier) }
+    invariant every key, first in seen {
+      @has(first, Contents {
+        type_index: key.type_index,
+        link_count: key.link_count,
+        state: :shareable,
+        bytes: key.bytes,
+      })
+    }
+
     if @entries.get(number + 16) is some(later) { hashes.prefetch(later.hash) }
     if entry.state != :shareable or hashes.is_single(entry.hash) { continue }
     key = Key {
@@ -140,26 +214,78 @@ pub fn Pool.find_repeats(self) -> List<u32>? {
   if has_repeats { firsts } else { none }
 }
 
+pub spec fn Pool.can_stand_for(self, first: Int, entry: Int) -> Bool {
+  first == entry or (@contents(entry).state == :shareable and @has(first, @contents(entry)))
+}
+
 // Drops the entries that aren't in use, and returns the new number of each that is. No two of those
 // may be equal.
-pub fn Pool.compact(edit self, is_used: fn(Int) -> Bool) -> List<u32> {
+pub fn Pool.compact(edit self, is_used: [Bool]) -> List<u32> {
+  proved require is_used.size == @count() and is_used[vacant]
+  claim result.size == is_used.size and @count() == rank(is_used, is_used.size)
+  claim every entry in 0..is_used.size {
+    if is_used[entry] {
+      result[entry] == rank(is_used, entry)
+        and @contents(result[entry]) == (old self).contents(entry)
+    } else {
+      result[entry] == vacant
+    }
+  }
+
   var numbers = List.filled(@count(), vacant), kept = 1, start = 0, bytes_end = 0
   for number in 1..@count() {
+    invariant kept == rank(is_used, number) and 1 <= kept <= number and 0 <= bytes_end <= start
+    invariant start == (old @entries)[number - 1].bytes_end
+      and @entries[kept - 1].bytes_end == bytes_end
+    invariant numbers.size == is_used.size
+      and @entries.size == is_used.size
+      and @bytes.size == old @bytes.size
+    invariant @entries[vacant] == (old @entries)[vacant]
+    invariant every later in number..is_used.size { @entries[later] == (old @entries)[later] }
+    invariant every at in start..@bytes.size { @bytes[at] == (old @bytes)[at] }
+    invariant every later in 0..kept {
+      every earlier in 0..later { @entries[earlier].bytes_end <= @entries[later].bytes_end }
+    }
+
+    invariant every earlier in 0..is_used.size {
+      numbers[earlier]
+        == if earlier < number and is_used[earlier] { rank(is_used, earlier) } else { 0 }
+    }
+
+    invariant every earlier in 0..number {
+      if is_used[earlier] {
+        numbers[earlier] < kept
+          and read_entry(@entries, @bytes, numbers[earlier]) == (old self).contents(earlier)
+      }
+    }
+
     entry = @entries[number]
-    if is_used(number) {
+    if is_used[number] {
+      spec (entries_before, bytes_before) = (@entries, @bytes)
       @bytes.copy_items(start, bytes_end, entry.bytes_end - start)
       bytes_end += entry.bytes_end - start
       @entries[kept] = Entry { ..entry, bytes_end }
       numbers[number] = u32(kept)
+      prove read_entry(@entries, @bytes, kept) == (old self).contents(number)
+      prove every earlier in 0..kept {
+        read_entry(@entries, @bytes, earlier) == read_entry(entries_before, bytes_before, earlier)
+      }
+
       kept += 1
     }
 
     start = entry.bytes_end
   }
 
-  if kept < @count() {
-    @entries.truncate(kept)
-    @bytes.truncate(bytes_end)
+  spec (entries_before, bytes_before) = (@entries, @bytes)
+  has_dropped = kept < @entries.size
+  @entries.truncate(kept)
+  @bytes.truncate(bytes_end)
+  prove every entry in 0..kept {
+    @contents(entry) == read_entry(entries_before, bytes_before, entry)
+  }
+
+  if has_dropped {
     @may_repeat = false
     @rebuild_table()
   }
@@ -170,6 +296,9 @@ pub fn Pool.compact(edit self, is_used: fn(Int) -> Bool) -> List<u32> {
 }
 
 inline fn Pool.find(self, type_index: u32, link_count: u32, bytes: [u8], hash: u32) -> u32 {
+  claim result == vacant
+    or @has(result, Contents { type_index, link_count, state: :shareable, bytes })
+
   mask = @mask()
   for probe in 0..max_probes {
     slot = @slots[(hash +% u32(probe)) & mask]
@@ -186,6 +315,8 @@ inline fn Pool.mask(self) -> u32 { u32.wrap(@slots.size - 1) }
 
 // Whether the entry is a shareable one with these contents.
 pub inline fn Pool.holds(self, number: u32, type_index: u32, link_count: u32, bytes: [u8]) -> Bool {
+  claim result == @has(number, Contents { type_index, link_count, state: :shareable, bytes })
+
   if number == vacant { return false }
   entry = @entries[number]
   start = @entries[Int(number) - 1].bytes_end
@@ -199,6 +330,7 @@ pub inline fn Pool.holds(self, number: u32, type_index: u32, link_count: u32, by
 // A text's size is hard to predict, so this compares overlapping blocks and doesn't loop over it.
 inline fn are_equal(a: [u8], b: [u8]) -> Bool {
   require a.size == b.size
+  claim result == (a == b)
 
   if a.size < 16 {
     if a.size == 0 { return true }
@@ -210,9 +342,19 @@ inline fn are_equal(a: [u8], b: [u8]) -> Bool {
   if a.size > 96 { return a == b }
   var differences = [u8(0); 16]
   for block in 0..6 {
+    invariant (every k in 0..16 { differences[k] == 0 })
+      == (a.first_items(16 * block) == b.first_items(16 * block))
+
     at = min(16 * block, a.size - 16)
+    spec before = differences
     for k in 0..16 { differences[k] |= a[at + k] ^ b[at + k] }
+    prove every k in 0..16 {
+      (differences[k] == 0) == (before[k] == 0 and a[at + k] == b[at + k])
+    }
   }
+
+  prove ((differences.load_le64(0) | differences.load_le64(8)) == 0)
+    == every k in 0..16 { differences[k] == 0 }
 
   (differences.load_le64(0) | differences.load_le64(8)) == 0
 }
@@ -225,6 +367,9 @@ fn Pool.push(
   link_count: u32,
   hash: u32,
 ) -> u32 {
+  claim @has(result, Contents { type_index, link_count, state, bytes })
+  claim @extends(old self) and result == old @count() and @count() == result + 1
+
   @bytes.extend(bytes)
   @entries.push(Entry { type_index, link_count, hash, state, bytes_end: @bytes.size })
   u32(@count() - 1)
@@ -232,11 +377,15 @@ fn Pool.push(
 
 // Lets `find` see an entry that has just become shareable.
 fn Pool.index(edit self, entry: u32) {
+  claim @entries == old @entries and @bytes == old @bytes
+
   if entry <= @forgotten { return }
   if entry - @forgotten > @slots.size / 2 { @rebuild_table() } else { @place(entry) }
 }
 
 fn Pool.rebuild_table(edit self) {
+  claim @entries == old @entries and @bytes == old @bytes
+
   var size = min_slots
   while size < min(3 * @count(), @max_slots) { size *= 2 }
   @slots.clear()

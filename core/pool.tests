@@ -1,13 +1,13 @@
 import ./hashing
 
-type Contents {
+type Outline {
   type_index: u32 where it <= 1,
   link_count: u32 where it <= 1,
   size: u8 where it <= 40,
 }
 
 test "entries are shared exactly when they're shareable and equal" (
-  objects: List<(Contents, State, Bool)>,
+  objects: List<(Outline, State, Bool)>,
 ) {
   var pool = Pool.new()
   entries = objects.map(((contents, state, starts_as_draft)) => {
@@ -61,7 +61,8 @@ test "texts that the table loses are found to repeat, before and after a compact
   firsts = try pool.find_repeats()
   expect again != entries and again.map(entry => firsts[entry]) == entries
 
-  numbers = pool.compact(entry => entry != 1 and firsts[entry] == entry)
+  numbers =
+    pool.compact(List.filled_by(pool.count(), entry => entry != 1 and firsts[entry] == entry))
   later = texts.map(text => pool.share(0, text, 0))
   later_firsts = try pool.find_repeats()
   for i, text in texts {
