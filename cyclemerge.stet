@@ -4,11 +4,11 @@
 pub module
 
 import ./core/ages
-import ./core/arena { Arena, has_room }
+import ./core/arena { Arena, Object, has_room }
 import ./core/compaction
 import ./core/marking
 import ./core/nodes { null }
-import ./core/pool { State }
+import ./core/pool { Contents, State }
 import ./core/recall
 import ./core/refinement
 import ./core/savings
@@ -71,15 +71,44 @@ pub type ObjectHeap {
   arena: Arena,
   epoch: Int,  // The number of collections so far.
 }
+  claim @arena.is_sound()
+
   // A Ref that has gone stale never comes back to life.
   claim every pub method { @epoch >= old @epoch }
 
-  // What's immutable stays so. The calls that change the pools' entries are left to the tests.
-  claim every pub method except [add, add_draft, freeze, collect] {
+  // What's immutable stays so.
+  claim every pub method {
     every object: Ref {
       if (old self).has(object) and not (old self).is_writable(object) { not @is_writable(object) }
     }
   }
+
+  // Nothing that's added, frozen or written shows up in an immutable object.
+  claim every pub method except [collect] {
+    every object: Ref {
+      if (old self).has(object) and not (old self).is_writable(object) {
+        @has(object) and @object(object) == (old self).object(object)
+      }
+    }
+  }
+
+// All that can be read from an object. Each read claims to return its own part of this.
+spec fn ObjectHeap.object(self, object: Ref) -> Object { @arena.object(object.index) }
+
+// Whether every object of the earlier heap is as it was, apart from one that may have changed.
+spec fn ObjectHeap.keeps_objects(self, earlier: ObjectHeap, changed: Ref?) -> Bool {
+  @epoch == earlier.epoch and @arena.keeps_objects(earlier.arena, changed?.index else null)
+}
+
+// Whether that's the state that a finished object of that kind should be in.
+spec fn suits(state: State, kind: Kind) -> Bool {
+  (state == :shareable) == (kind == :value) and (state == :writable) == (kind == :mutable)
+}
+
+spec fn ObjectHeap.is_of_kind(self, object: Ref) -> Bool {
+  contents = @object(object).contents
+  contents.type_index < @kinds.size and suits(contents.state, @kinds.value_at(contents.type_index))
+}
 
 pub fn ObjectHeap.new() -> ObjectHeap { ObjectHeap { kinds: Map(), arena: Arena.new(), epoch: 0 } }
 
@@ -87,6 +116,12 @@ pub fn ObjectHeap.new() -> ObjectHeap { ObjectHeap { kinds: Map(), arena: Arena.
 pub fn ObjectHeap.define(edit self, name: Str, kind: Kind) -> Type fails Refusal {
   claim if fails { identical(self, old self) }
   claim if succeeds { @kinds.get(name) == kind }
+  claim if succeeds {
+    @type_name(result) == name and @kinds.value_at(result.index) == kind
+  }
+
+  claim (old @kinds).entry_list().is_prefix_of(@kinds.entry_list())
+  claim @keeps_objects(old self, none)
 
   if @kinds.position(name) is some(index) {
     if @kinds.value_at(index) != kind { fail :kind_conflict }
@@ -110,6 +145,23 @@ pub inline fn ObjectHeap.add(edit self, of: Type, bytes: [u8], links: [Ref?] = [
     }
   }
 
+  claim succeeds
+    == (of.index < @kinds.size
+      and links.all(link => (old self).can_link_to(link))
+      and has_room(old @arena.count(), old @arena.nodes.links.size, links.size))
+
+  // It reads back as it was added, and no other object changes.
+  claim if succeeds {
+    @type_of(result) == of and @bytes(result) == bytes and @is_of_kind(result)
+  }
+
+  claim if succeeds { @link_count(result) == links.size }
+  claim if succeeds {
+    every slot, link in links { @link(result, slot) == link }
+  }
+
+  claim @keeps_objects(old self, none)
+
   state = finished_state(@kind_of(of))
   if not links.all(link => @can_link_to(link)) { fail :stale_ref }
 
@@ -126,6 +178,19 @@ pub inline fn ObjectHeap.add(edit self, of: Type, bytes: [u8], links: [Ref?] = [
 pub fn ObjectHeap.add_draft(edit self, of: Type, bytes: [u8], link_count: Size) -> Ref
     fails Refusal {
   claim if succeeds { @is_writable(result) } else { identical(self, old self) }
+  claim succeeds
+    == (of.index < @kinds.size
+      and has_room(old @arena.count(), old @arena.nodes.links.size, link_count))
+  claim if succeeds {
+    not (old self).has(result) and @type_of(result) == of and @bytes(result) == bytes
+  }
+
+  claim if succeeds { @link_count(result) == link_count }
+  claim if succeeds {
+    every slot in 0..link_count { @link(result, slot) is none }
+  }
+
+  claim @keeps_objects(old self, none)
 
   if of.index >= @kinds.size { fail :unknown_type }
   @check_room(link_count)
@@ -142,6 +207,17 @@ pub fn ObjectHeap.add_draft(edit self, of: Type, bytes: [u8], link_count: Size) 
 // Makes a draft immutable for good. It does nothing to an object that's immutable already.
 pub fn ObjectHeap.freeze(edit self, object: Ref) fails Refusal {
   claim if succeeds { @has(object) and not @is_writable(object) } else { identical(self, old self) }
+  claim if (old self).is_writable(object) and succeeds { @is_of_kind(object) }
+  claim if fails :mutable_type {
+    @kinds.value_at(@object(object).contents.type_index) == :mutable
+  }
+
+  // Only its state changes.
+  spec before = (old self).object(object)
+  claim @object(object).contents
+    == Contents { ..before.contents, state: @object(object).contents.state }
+  claim @object(object).links == before.links
+  claim @keeps_objects(old self, object)
 
   kind = @kind_of(@type_of(object))
   if kind == :mutable { fail :mutable_type }
@@ -156,6 +232,15 @@ pub inline fn ObjectHeap.set_link(edit self, object: Ref, slot: Int, target: Ref
       and (target is none or (target is some(other) and (old self).has(other)))
       and 0 <= slot < (old @arena).links_of(object.index).size)
 
+  // It changes that link of that object, and nothing else.
+  spec before = (old self).object(object)
+  claim if succeeds {
+    @object(object)
+      == Object { ..before, links: before.links.with_item_at(slot, target?.index else null) }
+  }
+
+  claim @keeps_objects(old self, object)
+
   @check_writable(object)
   if not @can_link_to(target) { fail :stale_ref }
   edit link = @arena.links_of(object.index).get(slot) else fail :out_of_range
@@ -168,6 +253,20 @@ pub fn ObjectHeap.set_bytes(edit self, object: Ref, at: Int, bytes: [u8]) fails 
   claim succeeds
     == ((old self).is_writable(object)
       and 0 <= at <= (old @arena).bytes_of(object.index).size - bytes.size)
+
+  // It changes those bytes of that object, and nothing else.
+  spec before = (old self).object(object)
+  claim if succeeds {
+    @object(object) == Object {
+      ..before,
+      contents: Contents {
+        ..before.contents,
+        bytes: before.contents.bytes[..at] + bytes + before.contents.bytes[at + bytes.size..],
+      },
+    }
+  }
+
+  claim @keeps_objects(old self, object)
 
   @check_writable(object)
   edit contents = @arena.bytes_of(object.index)
@@ -217,11 +316,16 @@ pub inline fn ObjectHeap.has(self, object: Ref) -> Bool {
 
 // Whether the reference is to a draft or a mutable object.
 pub inline fn ObjectHeap.is_writable(self, object: Ref) -> Bool {
+  claim never panics
+  claim result == (@has(object) and @object(object).contents.state == :writable)
+
   @has(object) and @arena.entry_of(object.index).state == :writable
 }
 
 pub fn ObjectHeap.type_of(self, object: Ref) -> Type fails Refusal {
   claim succeeds == @has(object)
+  claim if succeeds { result.index == @object(object).contents.type_index }
+  claim never panics
 
   Type { index: @arena.entry_of(@index_of(object)).type_index }
 }
@@ -233,12 +337,16 @@ pub fn ObjectHeap.type_name(self, of: Type) -> Str fails Refusal {
 
 pub inline fn ObjectHeap.bytes(self, object: Ref) -> [u8] fails Refusal {
   claim succeeds == @has(object)
+  claim if succeeds { result == @object(object).contents.bytes }
+  claim never panics
 
   @arena.bytes_of(@index_of(object))
 }
 
 pub inline fn ObjectHeap.link_count(self, object: Ref) -> Size fails Refusal {
   claim succeeds == @has(object)
+  claim if succeeds { result == @object(object).links.size }
+  claim never panics
 
   @arena.links_of(@index_of(object)).size
 }
@@ -246,6 +354,9 @@ pub inline fn ObjectHeap.link_count(self, object: Ref) -> Size fails Refusal {
 // Follows a link, or returns none if it points at nothing.
 pub inline fn ObjectHeap.link(self, object: Ref, slot: Int) -> Ref? fails Refusal {
   claim succeeds == (@has(object) and 0 <= slot < @arena.links_of(object.index).size)
+  claim if succeeds { (result?.index else null) == @object(object).links[slot] }
+  claim if succeeds { @can_link_to(result) }
+  claim never panics
 
   index = @arena.links_of(@index_of(object)).get(slot) else fail :out_of_range
   if index == null { none } else { Ref { index, epoch: @epoch } }

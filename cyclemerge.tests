@@ -179,9 +179,8 @@ test "objects that break a repeated order keep their own contents" {
   }
 }
 
-// This stands in for the claim on ObjectHeap, in the calls that it leaves out. Each step adds a
-// value, adds a draft, or freezes some object, and all their contents are equal but for having a
-// link.
+// Each step adds a value, adds a draft, or freezes some object, and all their contents are equal
+// but for having a link.
 test "no add or freeze makes an immutable object writable" (
   steps: List<(u8, Bool)>,
   is_forgetful: Bool,

@@ -1,9 +1,11 @@
 // The memory that objects live in. Those with links are nodes, and are numbered up from 0. The rest
 // are leaves, which are numbered down from the largest u32, and need only their entry in a pool.
 
+part soundness
+
 import ./guessing { Guesser }
-import ./nodes { Nodes, leaf_at, null, position_of }
-import ./pool { Entry, Pool, State }
+import ./nodes { Nodes, leaf_at, no_index, null, position_of }
+import ./pool { Contents, Entry, Pool, State }
 import ./savings { Usage, size_of }
 import ./seals { Seals }
 
@@ -33,6 +35,8 @@ pub data Arena {
 } where leaves.size > 0
 
 pub fn Arena.new() -> Arena {
+  claim result.is_sound()
+
   Arena {
     nodes: Nodes.new(),
     node_pool: Pool.new(),
@@ -85,6 +89,21 @@ pub inline fn Arena.add(
   link_count: Size,
   push_links: fn(edit List<u32>),
 ) -> u32 {
+  proved require @is_sound() and has_room(@count(), @nodes.links.size, link_count)
+  spec start = old @nodes.links.size
+  claim if @nodes.links.size == start + link_count
+      and (old @nodes.links).is_prefix_of(@nodes.links)
+      and (every link in @nodes.links[start..] { link == null or (old self).has(link) }) {
+    @is_sound()
+      and @keeps_objects(old self, null)
+      and @has(result)
+      and not (old self).has(result)
+      and @object(result) == Object {
+        contents: Contents { type_index, link_count: u32(link_count), state, bytes },
+        links: @nodes.links[start..],
+      }
+  }
+
   size = size_of(bytes.size, link_count)
   @usage[type_index].add(Usage { objects: 1, bytes: size })
   @total_size += size
@@ -110,6 +129,12 @@ pub inline fn Arena.add(
 }
 
 pub fn Arena.freeze(edit self, object: u32, state: State) {
+  proved require @is_sound() and @has(object) and @object(object).contents.state == :writable
+  proved require state != :writable
+  claim @is_sound() and @keeps_objects(old self, object)
+  claim @object(object).contents == Contents { ..(old self).object(object).contents, state }
+  claim @object(object).links == (old self).object(object).links
+
   // Freezing an old draft can make other old objects equal, so they all count as young again.
   if object < @old.node_count or position_of(object) < @old.leaf_count { @old = Old {} }
 
@@ -120,13 +145,17 @@ pub fn Arena.freeze(edit self, object: u32, state: State) {
   }
 }
 
-// Gives all the shareable objects that have equal contents the same entry.
+// Gives all the shareable objects that have equal contents the same entry. An old object's entry is
+// the first with its contents already.
 pub fn Arena.group_by_contents(edit self) {
+  proved require @is_sound()
+  claim @is_sound() and @keeps_objects(old self, null)
+
   if @node_pool.find_repeats() is some(firsts) {
-    for edit entry in @nodes.contents { entry = firsts[entry] }
+    for edit entry in @nodes.contents[@old.node_count..] { entry = firsts[entry] }
   }
 
   if @leaf_pool.find_repeats() is some(firsts) {
-    for edit entry in @leaves { entry = firsts[entry] }
+    for edit entry in @leaves[@old.leaf_count..] { entry = firsts[entry] }
   }
 }

@@ -3,6 +3,7 @@
 
 import ./hashing
 import ./nodes { Nodes }
+import ./pool { Pool }
 
 // A run of nodes that marking copied together. The first leads to all the others.
 pub data Cluster { first: u32, size: u32 }
@@ -12,6 +13,11 @@ pub inline fn Cluster.has(self, object: u32) -> Bool { object -% @first < @size 
 pub fn Cluster.contents(self, nodes: Nodes) -> [u32] { nodes.contents[@first..@first + @size] }
 
 pub fn Cluster.links(self, nodes: Nodes) -> [u32] { nodes.links_in(@first, @first + @size) }
+
+pub spec fn Cluster.is_shareable(self, contents: [u32], pool: Pool) -> Bool {
+  @first < @first + @size <= contents.size
+    and every node in @first..@first + @size { pool.contents(contents[node]).state == :shareable }
+}
 
 pub data Original { cluster: Cluster, links_start: u32, has_copies: Bool = false }
 

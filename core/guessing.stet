@@ -5,7 +5,7 @@
 // earlier place in the list of leaves that had the same last two, and follows along from there.
 
 import ./hashing
-import ./pool { Pool }
+import ./pool { Contents, Pool }
 
 const most_pairs = 1 << 15
 
@@ -25,6 +25,9 @@ pub inline fn Guesser.share_node(
   bytes: [u8],
   link_count: u32,
 ) -> u32 {
+  claim pool.has(result, Contents { type_index, link_count, state: :shareable, bytes })
+  claim pool.extends(old pool)
+
   if not pool.holds(@last_node_entry, type_index, link_count, bytes) {
     @last_node_entry = pool.share(type_index, bytes, link_count)
   }
@@ -40,6 +43,9 @@ pub inline fn Guesser.share_leaf(
   type_index: u32,
   bytes: [u8],
 ) -> u32 {
+  claim pool.has(result, Contents { type_index, link_count: 0, state: :shareable, bytes })
+  claim pool.extends(old pool) and pool.count() <= old pool.count() + 1
+
   position = @next_leaf
   @next_leaf += 1
   if leaves.get(position) is some(guess) and pool.holds(guess, type_index, 0, bytes) {

@@ -1,7 +1,7 @@
 // The objects that have links. A node is a number, and its links are a run in one long list, so no
 // node has an allocation of its own.
 
-import ./pool { Entry }
+import ./pool { Entry, Pool }
 
 // Node 0 is the target of every empty link. It has no bytes and no links, and never moves, so most
 // loops over links need no special case for it.
@@ -22,6 +22,29 @@ pub data Nodes {
   links: List<u32>,
   most_words: Size = 0,
 } where contents.size > null
+
+// Each node has an entry of the pool, and a run of as many links as that says.
+pub spec fn Nodes.is_laid_out(self, pool: Pool) -> Bool {
+  @link_starts.size == @contents.size + 1
+    and @contents[null] == 0
+    and @link_starts[null] == 0
+    and @link_starts[@contents.size] == @links.size
+    and (every node in 0..@contents.size {
+      @contents[node] < pool.entries.size
+        and @link_starts[node + 1] == @link_starts[node] + pool.entries[@contents[node]].link_count
+        and (node == null or @link_starts[node] < @link_starts[node + 1])
+    })
+    and every later in 0..@link_starts.size {
+      every node in 0..later { @link_starts[node] <= @link_starts[later] }
+    }
+}
+
+// This is `links_of` for claims, which have to have a value for any lists at all.
+pub spec fn Nodes.targets(self, node: Int) -> [u32] {
+  if not 0 <= node < @link_starts.size - 1 { return [] }
+  (start, end) = (@link_starts[node], @link_starts[node + 1])
+  if start <= end <= @links.size { @links[start..end] } else { [] }
+}
 
 pub fn Nodes.new() -> Nodes { Nodes { contents: [0], link_starts: [0, 0], links: [] } }
 

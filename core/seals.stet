@@ -4,6 +4,7 @@
 import ./clusters { Cluster }
 import ./fates { Fate }
 import ./nodes { Nodes, position_of }
+import ./pool { Pool }
 
 // A smaller cluster is about as quick to read as to look after.
 const min_size = 4
@@ -14,6 +15,11 @@ pub type Sealing = unsealed | first | inside
 pub type Seals {
   clusters: List<Cluster> = [],
   leaf_uses: List<u32> = [],  // How many of their links go to each old leaf.
+}
+
+// Only shareable nodes are sealed, so marking never skips a link that may have been written.
+pub spec fn Seals.are_shareable(self, old_contents: [u32], pool: Pool) -> Bool {
+  every cluster in @clusters { cluster.is_shareable(old_contents, pool) }
 }
 
 pub fn Seals.new() -> Seals { Seals {} }

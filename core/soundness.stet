@@ -1,0 +1,71 @@
+// What an arena's lists stand for, and what's true of them between calls. Only claims use this.
+
+part of arena
+
+// All that can be read from one object.
+pub spec data Object { contents: Contents, links: List<u32> }
+
+pub spec fn Arena.object(self, number: u32) -> Object {
+  if number < @nodes.contents.size {
+    Object { contents: @node_pool.contents(@nodes.contents[number]), links: @nodes.targets(number) }
+  } else {
+    Object { contents: @leaf_pool.contents(@leaves.get(position_of(number)) else 0), links: [] }
+  }
+}
+
+// Whether every object of the earlier arena is as it was, apart from that one.
+pub spec fn Arena.keeps_objects(self, earlier: Arena, changed: u32) -> Bool {
+  every number: u32 {
+    if earlier.has(number) {
+      @has(number) and (number == changed or @object(number) == earlier.object(number))
+    }
+  }
+}
+
+pub spec fn Arena.is_sound(self) -> Bool {
+  @nodes.is_laid_out(@node_pool)
+    and are_leaves(@leaves, @leaf_pool)
+    and @leaf_pool.entries.size <= @leaves.size
+    and @nodes.contents.size + @leaves.size <= no_index
+    and (every link in @nodes.links { link == null or @has(link) })
+    and shares_only_shareable(@nodes.contents, @node_pool)
+    and shares_only_shareable(@leaves, @leaf_pool)
+    and @has_true_old()
+}
+
+spec fn are_leaves(leaves: [u32], pool: Pool) -> Bool {
+  leaves.get(0) == 0 and every position in 1..leaves.size {
+    0 < leaves[position] < pool.entries.size and pool.entries[leaves[position]].link_count == 0
+  }
+}
+
+// An object that can be written, or whose identity matters, has its entry to itself.
+pub spec fn shares_only_shareable(entries: [u32], pool: Pool) -> Bool {
+  every a in 0..entries.size {
+    every b in 0..entries.size {
+      if a != b and entries[a] == entries[b] { pool.contents(entries[a]).state == :shareable }
+    }
+  }
+}
+
+// What the next collection takes for granted about what the last one kept.
+spec fn Arena.has_true_old(self) -> Bool {
+  0 < @old.node_count <= @nodes.contents.size
+    and 0 < @old.leaf_count <= @leaves.size
+    and (every position in 0..@old.leaf_count { @leaves[position] == position })
+    and (every node in 0..@old.node_count {
+      @node_pool.contents(@nodes.contents[node]).state == :writable
+        or every link in @nodes.targets(node) { @old.has(link) }
+    })
+    and counts_uses(@old.entry_uses, @nodes.contents[..@old.node_count])
+    and @old.seals.are_shareable(@nodes.contents[..@old.node_count], @node_pool)
+}
+
+pub spec fn Old.has(self, object: u32) -> Bool {
+  object < @node_count or position_of(object) < @leaf_count
+}
+
+pub spec fn counts_uses(uses: [u32], entries: [u32]) -> Bool {
+  (every entry in entries { entry < uses.size })
+    and every entry in 0..uses.size { uses[entry] == entries.count(each => each == entry) }
+}
