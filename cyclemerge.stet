@@ -300,7 +300,7 @@ pub fn ObjectHeap.collect(edit self, edit roots: [Ref]) -> ignorable Report fail
   refinement.decide(@arena.nodes, edit marks.fates, edit merges)
 
   recall.learn(edit @arena, marks)
-  compaction.compact(edit @arena, marks, merges, edit targets)
+  _ = compaction.compact(edit @arena, marks, merges, edit targets)
 
   @epoch += 1
   for i, index in targets { roots[i] = Ref { index, epoch: @epoch } }

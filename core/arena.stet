@@ -139,7 +139,10 @@ pub fn Arena.freeze(edit self, object: u32, state: State) {
   if object < @old.node_count or position_of(object) < @old.leaf_count { @old = Old {} }
 
   if @is_node(object) {
+    proof young_draft_has_young_entry(self, object)
     @nodes.contents[object] = @node_pool.freeze(@nodes.contents[object], state)
+    prove @nodes.contents[..@old.node_count] == (old @nodes.contents)[..@old.node_count]
+    prove @has_true_counts_and_seals()
   } else {
     @leaves[position_of(object)] = @leaf_pool.freeze(@leaves[position_of(object)], state)
   }

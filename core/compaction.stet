@@ -1,103 +1,478 @@
 // Slides together the nodes and entries that are kept, and redirects the links to them.
+//
+// Nothing is proved about which nodes the earlier steps drop or merge. So this checks, as it goes,
+// that each merge joins nodes that read the same, and that nothing which is linked to was dropped.
 
-import ./arena { Arena }
-import ./fates { Fate, each_run, next_with, next_without }
+part proofs/compaction
+
+import ./arena { Arena, Object, counts_uses, has_no_links, shares_only_shareable }
+import ./clusters { Cluster }
+import ./fates { Fate, each_run, kept_of, next_with, next_without }
 import ./guessing { Guesser }
 import ./marking { Marks }
-import ./nodes { Nodes, leaf_at }
+import ./nodes { Nodes, leaf_at, no_index, null, position_of }
+import ./pool { Pool }
+import ./ranks { origin, rank }
 import ./refinement { Merge }
+import ./renumbering { Renumbering }
 import ./savings { Usage }
 
+// Whether each object that was kept or merged reads as it did, by its new number.
+pub spec fn is_compaction(
+  before: Arena,
+  fates: [Fate],
+  after: Arena,
+  numbers: Renumbering,
+) -> Bool {
+  numbers.nodes.size == before.nodes.contents.size
+    and numbers.leaves.size == before.leaf_pool.entries.size
+    and numbers.of(null) == null
+    and (every node in 0..before.old.node_count {
+      fates.get(node) != :dropped or numbers.of(node) == no_index
+    })
+    and (every object: u32 {
+      object == null or has_followed(before, after, numbers, object)
+    })
+    and every a: u32 {
+      every b: u32 {
+        if a != b and numbers.of(a) == numbers.of(b) and numbers.of(a) != no_index {
+          before.marked_object(a).contents.state == :shareable
+        }
+      }
+    }
+}
+
+spec fn has_followed(before: Arena, after: Arena, numbers: Renumbering, object: u32) -> Bool {
+  number = numbers.of(object)
+  number == no_index
+    or (after.has(number) and numbers.turns(before.marked_object(object), after.object(number)))
+}
+
 // Also redirects the roots, and counts the arena's usage afresh.
-pub fn compact(edit arena: Arena, marks: Marks, merges: [Merge], edit roots: [u32]) {
-  count_uses(edit arena, marks.fates)
+pub fn compact(
+  edit arena: Arena,
+  marks: Marks,
+  merges: [Merge],
+  edit roots: [u32],
+) -> ProofOnly<Renumbering> {
+  proved require marks.fit(arena) and not marks.fates.has(:undecided)
+  proved require every root in roots { arena.has_marked(root) }
+  claim arena.is_sound() and is_compaction(old arena, marks.fates, arena, result)
+  claim result.redirects(old roots, roots)
+  claim every merge in merges { result.of(merge.node) == result.of(merge.into) }
+
+  count_uses(
+    edit arena.old.entry_uses,
+    arena.node_pool.count(),
+    arena.nodes.contents,
+    arena.old.node_count,
+    marks.fates,
+  )
   leaf_numbers = arena.leaf_pool.compact(marks.is_leaf_used)
-  if leaf_numbers.size > arena.leaf_pool.count() or marks.fates.has(:dropped) {
+  spec is_kept = kept_of(marks.fates)
+  spec var numbers = Renumbering.unchanged(marks.fates.size, leaf_numbers.size)
+  if leaf_numbers.size > arena.leaf_pool.count()
+      or marks.fates.has(:dropped)
+      or not merges.is_empty() {
     forwarding = Forwarding.new(leaf_numbers, marks.fates, merges)
+    spec numbers = forwarding.renumbering()
+    for at, merge in merges {
+      invariant every earlier in merges[..at] {
+        is_sound_merge(old arena, marks.fates, numbers, earlier)
+      }
+
+      if not can_merge(arena, marks.fates, forwarding, merge) {
+        panic("nodes that differ were about to be merged")
+      }
+    }
+
+    prove every node in 0..marks.fates.size {
+      is_placed(old arena, marks.fates, numbers, u32(node))
+    }
+
     slide(edit arena.nodes, marks.fates, forwarding)
-    for edit root in roots { root = forwarding.of(root) }
+    for at, edit root in roots {
+      invariant numbers.redirects((old roots)[..at], roots[..at])
+        and roots[at..] == (old roots)[at..]
+
+      root = forwarding.of_kept(root)
+    }
+
     for _, edit node in arena.old.memories { node = forwarding.of(node) }
-    arena.old.seals.renumber(leaf_numbers, node => forwarding.of(node))
+    arena.old.seals.renumber(marks.fates, forwarding.numbers[forwarding.leaf_count..], leaf_numbers)
+    prove every at, cluster in old arena.old.seals.clusters {
+      arena.old.seals.clusters[at].is_shareable(arena.nodes.contents, arena.node_pool)
+    } by {
+      seal_follows(
+        (old arena).nodes.contents,
+        marks.fates,
+        arena.nodes.contents,
+        arena.node_pool,
+        cluster,
+        arena.old.seals.clusters[at],
+      )
+    }
+  } else {
+    proof ranks.in_run(is_kept, 0, is_kept.size, true)
+    prove every entry in 0..leaf_numbers.size {
+      marks.is_leaf_used[entry] and leaf_numbers[entry] == entry
+    }
   }
 
-  drop_unused_entries(edit arena)
+  prove has_slid(old arena, marks, arena.nodes, numbers)
+  proof counts_kept((old arena).nodes.contents, marks.fates, arena.nodes.contents, marks.fates.size)
+  prove arena.old.seals.are_shareable(arena.nodes.contents, arena.node_pool)
+  proof slid_nodes_are_sound(old arena, marks, arena.nodes, numbers)
+  spec slid = arena.nodes
+  drop_unused_entries(edit arena.node_pool, edit arena.old.entry_uses, edit arena.nodes.contents)
   arena.leaves = List.filled_by(arena.leaf_pool.count(), entry => u32(entry))
   arena.old.node_count = u32(arena.nodes.count())
   arena.old.leaf_count = u32(arena.leaves.size)
   arena.guesser = Guesser.new()
+  prove every entry in 0..arena.leaves.size {
+    arena.leaf_pool.contents(entry)
+      == (old arena).leaf_pool.contents(origin(marks.is_leaf_used, entry))
+  }
+
+  prove arena.nodes.is_laid_out(arena.node_pool)
+  prove has_no_links(arena.leaf_pool)
+  prove arena.is_sound()
+  proof objects_follow(old arena, marks, slid, numbers, arena)
+  proof only_shareable_merge(old arena, marks, slid, numbers)
 
   arena.usage.fill(Usage {})
   arena.leaf_pool.tally_all(_ => 1, edit arena.usage)
   arena.node_pool.tally_all(entry => arena.old.entry_uses[entry], edit arena.usage)
   arena.total_size = arena.usage.sum(usage => usage.bytes)
+  proof_only(numbers)
 }
 
 // Counts the nodes that will have each entry, by looking only at what has changed.
-fn count_uses(edit arena: Arena, fates: [Fate]) {
-  old_count = arena.old.node_count
-  edit uses = arena.old.entry_uses
-  uses.grow_to(arena.node_pool.count(), 0)
+fn count_uses(
+  edit uses: List<u32>,
+  entry_count: Size,
+  contents: [u32],
+  old_count: Size,
+  fates: [Fate],
+) {
+  proved require fates.size == contents.size
+    and old_count <= contents.size
+    and not fates.has(:undecided)
+  proved require counts_uses(uses, contents[..old_count]) and uses.size <= entry_count
+  claim uses.size == entry_count
+  claim every entry in 0..uses.size {
+    uses[entry] == kept_uses(contents, fates, contents.size, entry)
+  }
+
+  uses.grow_to(entry_count, 0)
+  spec var done = 0
   each_run(fates[..old_count], :dropped, (start, end) => {
-    for entry in arena.nodes.contents[start..end] { uses[entry] -= 1 }
+    invariant uses.size == entry_count
+      and 0 <= done <= start <= old_count
+      and every node in done..start { fates[node] != :dropped }
+    invariant every entry in 0..uses.size {
+      uses[entry]
+        == kept_uses(contents, fates, done, entry) + uses_in(contents, done, old_count, entry)
+    }
+
+    proof in_run(contents, fates, done, start, old_count)
+    proof in_run(contents, fates, start, end, old_count)
+    spec before = uses
+    for at, entry in contents[start..end] {
+      invariant uses.size == entry_count and every each in 0..uses.size {
+        uses[each] == before[each] - uses_in(contents, start, start + at, each)
+      }
+
+      uses[entry] -= 1
+    }
+
+    spec done = end
   })
 
-  young = arena.nodes.contents[old_count..]
+  proof in_run(contents, fates, done, old_count, old_count)
+  spec done = old_count
   each_run(fates[old_count..], :distinct, (start, end) => {
-    for entry in young[start..end] { uses[entry] += 1 }
+    invariant uses.size == entry_count
+      and old_count <= done <= old_count + start <= fates.size
+      and every node in done..old_count + start { fates[node] == :dropped }
+    invariant every entry in 0..uses.size { uses[entry] == kept_uses(contents, fates, done, entry) }
+
+    proof in_run(contents, fates, done, old_count + start, fates.size)
+    proof in_run(contents, fates, old_count + start, old_count + end, fates.size)
+    spec before = uses
+    for at, entry in contents[old_count + start..old_count + end] {
+      invariant uses.size == entry_count and every each in 0..uses.size {
+        uses[each]
+          == before[each] + uses_in(contents, old_count + start, old_count + start + at, each)
+      }
+
+      uses[entry] += 1
+    }
+
+    spec done = old_count + end
   })
+
+  proof in_run(contents, fates, done, fates.size, fates.size)
 }
 
-fn drop_unused_entries(edit arena: Arena) {
-  edit uses = arena.old.entry_uses
+fn drop_unused_entries(edit pool: Pool, edit uses: List<u32>, edit contents: [u32]) {
+  proved require uses.size == pool.count()
+    and counts_uses(uses, contents)
+    and contents.get(null) == 0
+  claim uses.size == pool.count() and counts_uses(uses, contents) and contents[null] == 0
+  claim not uses.has(0)
+  claim every node in 0..contents.size {
+    pool.contents(contents[node]) == (old pool).contents((old contents)[node])
+  }
+
+  claim every a in 0..contents.size {
+    every b in 0..contents.size {
+      (contents[a] == contents[b]) == ((old contents)[a] == (old contents)[b])
+    }
+  }
+
   first_unused = uses.find(0) else return
-  numbers = arena.node_pool.compact(uses.map(count => count > 0))
+  is_used = uses.map(count => count > 0)
+  prove every entry in contents { is_used[entry] }
+  numbers = pool.compact(is_used)
   uses.retain(count => count > 0)
   uses.shrink_to_fit()
+  proof retains(old uses, is_used, is_used.size)
+  prove rank(is_used, first_unused) == first_unused
   if first_unused < uses.size {
-    for edit entry in arena.nodes.contents { entry = numbers[entry] }
+    for edit entry in contents { entry = numbers[entry] }
+  }
+
+  prove every node in 0..contents.size { contents[node] == rank(is_used, (old contents)[node]) }
+  prove every entry in 0..uses.size { uses[entry] == contents.count(each => each == entry) } by {
+    counts_follow(old contents, contents, origin(is_used, entry), entry)
   }
 }
 
-// Each object's new number. The leaves' numbers are just below the nodes' if they're allowed to
-// wrap, so one table serves both, with no branch.
-type Forwarding { numbers: List<u32>, leaf_count: u32 }
+// Each object's new number, or `no_index` for garbage. The leaves' numbers are just below the
+// nodes' if they're allowed to wrap, so one table serves both, with no branch.
+type Forwarding { numbers: List<u32>, leaf_count: u32 } where leaf_count <= numbers.size
+
+spec fn Forwarding.renumbering(self) -> Renumbering {
+  Renumbering { nodes: @numbers[@leaf_count..], leaves: @numbers[..@leaf_count].reversed() }
+}
 
 fn Forwarding.new(leaf_numbers: [u32], fates: [Fate], merges: [Merge]) -> Forwarding {
-  var numbers = List.filled(leaf_numbers.size + fates.size, u32(0)), next: u32 = 0
-  for entry, number in leaf_numbers { numbers[leaf_numbers.size - 1 - entry] = leaf_at(number) }
+  proved require not fates.has(:undecided) and leaf_numbers.size + fates.size <= no_index
+  claim result.leaf_count == leaf_numbers.size
+    and result.numbers.size == leaf_numbers.size + fates.size
+  claim every entry in 0..leaf_numbers.size {
+    result.renumbering().leaves[entry] == leaf_at(leaf_numbers[entry])
+  }
+
+  claim every node in 0..fates.size {
+    merges.any(merge => merge.node == node)
+      or result.renumbering().nodes[node]
+        == if fates[node] == :dropped { no_index } else { rank(kept_of(fates), node) }
+  }
+
+  var numbers = List.filled(leaf_numbers.size + fates.size, no_index), next: u32 = 0
+  for entry, number in leaf_numbers {
+    invariant numbers.size == leaf_numbers.size + fates.size
+    invariant every at in 0..numbers.size {
+      numbers[at]
+        == if leaf_numbers.size - entry <= at < leaf_numbers.size {
+          leaf_at(leaf_numbers[leaf_numbers.size - 1 - at])
+        } else {
+          no_index
+        }
+    }
+
+    numbers[leaf_numbers.size - 1 - entry] = leaf_at(number)
+  }
 
   edit of_nodes = numbers[leaf_numbers.size..]
+  spec var done = 0
   each_run(fates, :distinct, (start, end) => {
+    invariant 0 <= done <= start <= fates.size
+      and next == rank(kept_of(fates), done)
+      and every node in done..start { fates[node] == :dropped }
+    invariant every node in 0..fates.size {
+      of_nodes[node]
+        == if node >= done or fates[node] == :dropped {
+          no_index
+        } else {
+          rank(kept_of(fates), node)
+        }
+    }
+
+    proof ranks.in_run(kept_of(fates), done, start, false)
+    proof ranks.in_run(kept_of(fates), start, end, true)
     for offset, edit number in of_nodes[start..end] { number = next +% u32.wrap(offset) }
     next += u32(end - start)
+    spec done = end
   })
 
-  for merge in merges { of_nodes[merge.node] = of_nodes[merge.into] }
+  spec unmerged = of_nodes
+  for at, merge in merges {
+    invariant every node in 0..fates.size {
+      merges[..at].any(each => each.node == node) or of_nodes[node] == unmerged[node]
+    }
+
+    of_nodes[merge.node] = of_nodes[merge.into]
+  }
+
   Forwarding { numbers, leaf_count: u32(leaf_numbers.size) }
 }
 
-inline fn Forwarding.of(self, object: u32) -> u32 { @numbers[object +% @leaf_count] }
+inline fn Forwarding.of(self, object: u32) -> u32 {
+  claim if @numbers.size <= no_index { result == @renumbering().of(object) }
+
+  @numbers[object +% @leaf_count]
+}
+
+// Whether a young node reads the same as the kept one that it's merged into, once all the merges
+// are made. No two old nodes are equal, and an unmergeable node's entry is its own.
+inline fn can_merge(arena: Arena, fates: [Fate], forwarding: Forwarding, merge: Merge) -> Bool {
+  proved require forwarding.numbers.size <= no_index
+  claim if result {
+    is_sound_merge(arena, fates, forwarding.renumbering(), merge)
+  }
+
+  Merge { node, into } = merge
+  if node < arena.old.node_count
+      or fates[node] != :dropped
+      or fates[into] == :dropped
+      or forwarding.of(node) != forwarding.of(into)
+      or arena.nodes.contents[node] != arena.nodes.contents[into] {
+    return false
+  }
+
+  links = arena.nodes.links_of(node)
+  others = arena.nodes.links_of(into)
+  if links.size != others.size { return false }
+  for slot, link in links {
+    if forwarding.of(link) != forwarding.of(others[slot]) { return false }
+  }
+
+  true
+}
 
 // Moves a run of kept nodes at a time. Everything moves down, so no write reaches a place that's
 // still to be read.
 fn slide(edit nodes: Nodes, fates: [Fate], forwarding: Forwarding) {
-  var kept = 0, links_end: u32 = 0, start = 0
-  while start < fates.size {
-    end = next_with(fates, start, :dropped)
-    links_start = nodes.link_starts[start]
-    link_count = nodes.link_starts[end] - links_start
-    edit links = nodes.links[links_end..links_start + link_count]
-    distance = links.size - link_count
-    for at in distance..links.size { links[at - distance] = forwarding.of(links[at]) }
-
-    nodes.contents.copy_items(start, kept, end - start)
-    nodes.link_starts.copy_items(start, kept, end - start)
-    for edit at in nodes.link_starts[kept..kept + end - start] { at -%= u32(distance) }
-    kept += end - start
-    links_end += link_count
-    start = next_without(fates, end, :dropped)
+  proved require nodes.has_runs() and fates.size == nodes.count() and fates[null] != :dropped
+  proved require forwarding.numbers.size <= no_index
+  claim nodes.has_runs() and nodes.count() == rank(kept_of(fates), fates.size)
+  claim every node in 0..fates.size {
+    fates[node] == :dropped
+      or has_moved(old nodes, node, nodes, rank(kept_of(fates), node), forwarding.renumbering())
   }
 
-  nodes.link_starts[kept] = links_end
+  var kept: Size = 0, start: Size = 0
+  while start < fates.size {
+    decreases fates.size - start
+    invariant start <= fates.size
+      and kept == rank(kept_of(fates), start)
+      and (start == fates.size or fates[start] != :dropped)
+    invariant start == 0 or kept > 0
+    invariant nodes.contents.size == fates.size
+      and nodes.link_starts.size == fates.size + 1
+      and nodes.links.size == old nodes.links.size
+    invariant nodes.link_starts[null] == 0
+      and nodes.link_starts[kept] <= (old nodes.link_starts)[start]
+    invariant every later in 0..kept + 1 {
+      every node in 0..later { nodes.link_starts[node] <= nodes.link_starts[later] }
+    }
+
+    invariant every node in start..fates.size { nodes.contents[node] == (old nodes.contents)[node] }
+    invariant start == fates.size or every node in start..fates.size + 1 {
+      nodes.link_starts[node] == (old nodes.link_starts)[node]
+    }
+
+    invariant every at in Int((old nodes.link_starts)[start])..nodes.links.size {
+      nodes.links[at] == (old nodes.links)[at]
+    }
+
+    invariant every node in 0..start {
+      fates[node] == :dropped
+        or has_moved(old nodes, node, nodes, rank(kept_of(fates), node), forwarding.renumbering())
+    }
+
+    end = next_with(fates, start, :dropped)
+    spec before = nodes
+    move_run(edit nodes, start, end, kept, forwarding)
+    proof ranks.in_run(kept_of(fates), start, end, true)
+    prove every node in 0..kept {
+      nodes.targets(node) == before.targets(node) and nodes.contents[node] == before.contents[node]
+    }
+
+    prove every node in start..end {
+      has_moved(old nodes, node, nodes, kept + node - start, forwarding.renumbering())
+    }
+
+    kept += end - start
+    start = next_without(fates, end, :dropped)
+    proof ranks.in_run(kept_of(fates), end, start, false)
+  }
+
+  spec before = nodes
   nodes.truncate(kept)
+  prove every node in 0..kept {
+    nodes.targets(node) == before.targets(node) and nodes.contents[node] == before.contents[node]
+  }
+}
+
+inline fn move_run(edit nodes: Nodes, start: Size, end: Size, to: Size, forwarding: Forwarding) {
+  proved require to <= start < end < nodes.link_starts.size
+    and nodes.link_starts[to] <= nodes.link_starts[start]
+  proved require every node in start..end + 1 {
+    nodes.link_starts[start] <= nodes.link_starts[node]
+  }
+
+  proved require forwarding.numbers.size <= no_index
+  spec starts = old nodes.link_starts
+  spec gap = starts[start] - starts[to]
+  claim nodes.contents.size == old nodes.contents.size
+    and nodes.link_starts.size == starts.size
+    and nodes.links.size == old nodes.links.size
+  claim every node in 0..nodes.contents.size {
+    nodes.contents[node]
+      == (old nodes.contents)[if to <= node < to + end - start { node + start - to } else { node }]
+  }
+
+  claim every node in 0..starts.size {
+    nodes.link_starts[node]
+      == if to <= node <= to + end - start { starts[node + start - to] - gap } else { starts[node] }
+  }
+
+  claim every at in 0..nodes.links.size {
+    if starts[to] <= at < starts[end] - gap {
+      nodes.links[at] == forwarding.renumbering().of((old nodes.links)[at + gap])
+        and nodes.links[at] != no_index
+    } else {
+      nodes.links[at] == (old nodes.links)[at]
+    }
+  }
+
+  distance = nodes.link_starts[start] - nodes.link_starts[to]
+  edit links = nodes.links[nodes.link_starts[to]..nodes.link_starts[end]]
+  spec unmoved = links
+  for at in Int(distance)..links.size {
+    invariant every each in 0..links.size {
+      if each < at - distance {
+        links[each] == forwarding.renumbering().of(unmoved[each + distance])
+          and links[each] != no_index
+      } else {
+        links[each] == unmoved[each]
+      }
+    }
+
+    links[at - distance] = forwarding.of_kept(links[at])
+  }
+
+  nodes.contents.copy_items(start, to, end - start)
+  nodes.link_starts.copy_items(start + 1, to + 1, end - start)
+  for edit at in nodes.link_starts[to + 1..][..end - start] { at -%= distance }
+}
+
+inline fn Forwarding.of_kept(self, object: u32) -> u32 {
+  number = @of(object)
+  if number == no_index { panic("an object that's linked to was dropped") }
+  number
 }

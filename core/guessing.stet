@@ -44,7 +44,9 @@ pub inline fn Guesser.share_leaf(
   bytes: [u8],
 ) -> u32 {
   claim pool.has(result, Contents { type_index, link_count: 0, state: :shareable, bytes })
-  claim pool.extends(old pool) and pool.count() <= old pool.count() + 1
+  claim pool.extends(old pool)
+    and pool.count() == max(old pool.count(), result + 1)
+    and result <= old pool.count()
 
   position = @next_leaf
   @next_leaf += 1

@@ -1,11 +1,11 @@
 // Finds what's reachable. The old nodes are marked where they are, and the young ones are copied
 // out from among their garbage, to follow the old.
 
-import ./arena { Arena }
+import ./arena { Arena, has_no_links, shares_only_shareable }
 import ./clusters { Cluster, Original }
 import ./copying { Copier, Found, Link }
 import ./fates { Fate, each_run }
-import ./nodes { Nodes, null, position_of }
+import ./nodes { Nodes, no_index, null, position_of }
 import ./savings { Usage }
 import ./seals { Sealing }
 
@@ -15,6 +15,24 @@ pub data Marks {
   is_old_leaf_reached: List<Bool>,
   originals: List<Original>,
   unreachable: List<Usage>,
+}
+
+// What's true of an arena from the end of marking until it's compacted.
+pub spec fn Marks.fit(self, arena: Arena) -> Bool {
+  nodes = arena.nodes
+  nodes.is_laid_out(arena.node_pool)
+    and shares_only_shareable(nodes.contents, arena.node_pool)
+    and @fates.size == nodes.contents.size
+    and @fates[null] != :dropped
+    and @is_leaf_used.size == arena.leaf_pool.entries.size
+    and @is_leaf_used[0]
+    and has_no_links(arena.leaf_pool)
+    and @fates.size + @is_leaf_used.size <= no_index
+    and arena.has_true_counts_and_seals()
+    and every node in 0..@fates.size {
+      @fates[node] == :dropped
+        or every link in nodes.targets(node) { link == null or arena.has_marked(link) }
+    }
 }
 
 // Afterward, a link or a root gives a leaf's entry in place of its position.

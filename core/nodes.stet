@@ -23,20 +23,23 @@ pub data Nodes {
   most_words: Size = 0,
 } where contents.size > null
 
-// Each node has an entry of the pool, and a run of as many links as that says.
-pub spec fn Nodes.is_laid_out(self, pool: Pool) -> Bool {
+// The nodes' runs of links follow each other, and fill the list.
+pub spec fn Nodes.has_runs(self) -> Bool {
   @link_starts.size == @contents.size + 1
-    and @contents[null] == 0
     and @link_starts[null] == 0
     and @link_starts[@contents.size] == @links.size
-    and (every node in 0..@contents.size {
-      @contents[node] < pool.entries.size
-        and @link_starts[node + 1] == @link_starts[node] + pool.entries[@contents[node]].link_count
-        and (node == null or @link_starts[node] < @link_starts[node + 1])
-    })
     and every later in 0..@link_starts.size {
       every node in 0..later { @link_starts[node] <= @link_starts[later] }
     }
+}
+
+// Each node has an entry of the pool, and a run of as many links as that says.
+pub spec fn Nodes.is_laid_out(self, pool: Pool) -> Bool {
+  @has_runs() and @contents[null] == 0 and every node in 0..@contents.size {
+    @contents[node] < pool.entries.size
+      and @link_starts[node + 1] == @link_starts[node] + pool.entries[@contents[node]].link_count
+      and (node == null or @link_starts[node] < @link_starts[node + 1])
+  }
 }
 
 // This is `links_of` for claims, which have to have a value for any lists at all.
@@ -44,6 +47,22 @@ pub spec fn Nodes.targets(self, node: Int) -> [u32] {
   if not 0 <= node < @link_starts.size - 1 { return [] }
   (start, end) = (@link_starts[node], @link_starts[node + 1])
   if start <= end <= @links.size { @links[start..end] } else { [] }
+}
+
+// The node before `end` whose run has that position.
+pub spec fn Nodes.owner(self, position: Int, end: Int) -> Int {
+  decreases end
+  claim if @has_runs() and 0 <= end <= @contents.size and 0 <= position < @link_starts[end] {
+    0 <= result < end
+      and @link_starts[result] <= position < @link_starts[result + 1]
+      and @targets(result)[position - @link_starts[result]] == @links[position]
+  }
+
+  if end <= 0 or (@link_starts.get(end - 1) else 0) <= position {
+    end - 1
+  } else {
+    @owner(position, end - 1)
+  }
 }
 
 pub fn Nodes.new() -> Nodes { Nodes { contents: [0], link_starts: [0, 0], links: [] } }

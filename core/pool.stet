@@ -119,7 +119,7 @@ pub inline fn Pool.tally_all(self, objects_with: fn(Int) -> Int, edit by_type: [
 // Returns a shareable entry that has these contents, and adds it if the table knows of none.
 pub fn Pool.share(edit self, type_index: u32, bytes: [u8], link_count: u32) -> u32 {
   claim @has(result, Contents { type_index, link_count, state: :shareable, bytes })
-  claim @extends(old self) and @count() <= old @count() + 1
+  claim @extends(old self) and @count() == max(old @count(), result + 1) and result <= old @count()
 
   hash = hashing.of_contents(type_index, link_count, bytes)
   known = @find(type_index, link_count, bytes, hash)
@@ -145,7 +145,8 @@ pub fn Pool.freeze(edit self, entry: u32, state: State) -> u32 {
   proved require state != :writable
   claim @has(result, Contents { ..(old self).contents(entry), state })
   claim state == :shareable or result == entry
-  claim @count() <= old @count()
+  claim @count() == old @count() or @count() == entry
+  claim entry == @count() or @contents(entry).link_count == (old self).contents(entry).link_count
   claim every other in 0..old @count() {
     other == entry or (other < @count() and @contents(other) == (old self).contents(other))
   }

@@ -42,3 +42,10 @@ pub proof fn keeps_order(is_kept: [Bool], earlier: Int, later: Int) {
   claim rank(is_kept, later) - rank(is_kept, earlier)
     <= later - earlier - Int(is_kept.get(earlier) != true)
 }
+
+pub proof fn in_run(is_kept: [Bool], start: Int, end: Int, are_kept: Bool) {
+  require 0 <= start <= end <= is_kept.size, every at in start..end { is_kept[at] == are_kept }
+  claim every at in start..end + 1 {
+    rank(is_kept, at) == rank(is_kept, start) + if are_kept { at - start } else { 0 }
+  }
+}

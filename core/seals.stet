@@ -13,7 +13,7 @@ pub type Sealing = unsealed | first | inside
 
 // The clusters don't overlap.
 pub type Seals {
-  clusters: List<Cluster> = [],
+  pub readonly clusters: List<Cluster> = [],
   leaf_uses: List<u32> = [],  // How many of their links go to each old leaf.
 }
 
@@ -71,8 +71,24 @@ pub fn Seals.finish_marking(
 }
 
 // Follows a compaction, which keeps every node and leaf of a sealed cluster.
-pub fn Seals.renumber(edit self, leaf_numbers: [u32], number_of: fn(u32) -> u32) {
-  for edit cluster in @clusters { cluster.first = number_of(cluster.first) }
+pub fn Seals.renumber(edit self, fates: [Fate], node_numbers: [u32], leaf_numbers: [u32]) {
+  claim @clusters.size == old @clusters.size
+  claim every at, was in old @clusters { has_moved(was, @clusters[at], fates, node_numbers) }
+
+  for at, edit cluster in @clusters {
+    invariant @clusters.size == old @clusters.size
+    invariant every each, was in old @clusters {
+      if each < at {
+        has_moved(was, @clusters[each], fates, node_numbers)
+      } else {
+        @clusters[each] == was
+      }
+    }
+
+    if fates[cluster.first..][..cluster.size].has(:dropped) { panic("a sealed node was dropped") }
+    cluster.first = node_numbers[cluster.first]
+  }
+
   for leaf in 1..@leaf_uses.size {
     count = replace(edit @leaf_uses[leaf], 0)
     if count > 0 { @leaf_uses[leaf_numbers[leaf]] = count }
@@ -81,6 +97,12 @@ pub fn Seals.renumber(edit self, leaf_numbers: [u32], number_of: fn(u32) -> u32)
   @leaf_uses.truncate((@leaf_uses.find_last_where(count => count > 0) else 0) + 1)
   @leaf_uses.shrink_to_fit()
   @clusters.shrink_to_fit()
+}
+
+spec fn has_moved(was: Cluster, now: Cluster, fates: [Fate], node_numbers: [u32]) -> Bool {
+  now.size == was.size
+    and node_numbers.get(was.first) == now.first
+    and every node in was.first..was.first + was.size { fates.get(node) != :dropped }
 }
 
 inline fn each_leaf(nodes: Nodes, cluster: Cluster, visit: fn(u32)) {

@@ -13,6 +13,16 @@ pub spec fn Arena.object(self, number: u32) -> Object {
   }
 }
 
+// From marking until compaction, a leaf is known by its entry and not by its position.
+pub spec fn Arena.marked_object(self, number: u32) -> Object {
+  if number < @nodes.contents.size { return @object(number) }
+  Object { contents: @leaf_pool.contents(position_of(number)), links: [] }
+}
+
+pub spec fn Arena.has_marked(self, number: u32) -> Bool {
+  null < number < @nodes.contents.size or 0 < position_of(number) < @leaf_pool.entries.size
+}
+
 // Whether every object of the earlier arena is as it was, apart from that one.
 pub spec fn Arena.keeps_objects(self, earlier: Arena, changed: u32) -> Bool {
   every number: u32 {
@@ -34,9 +44,13 @@ pub spec fn Arena.is_sound(self) -> Bool {
 }
 
 spec fn are_leaves(leaves: [u32], pool: Pool) -> Bool {
-  leaves.get(0) == 0 and every position in 1..leaves.size {
-    0 < leaves[position] < pool.entries.size and pool.entries[leaves[position]].link_count == 0
-  }
+  leaves.get(0) == 0
+    and has_no_links(pool)
+    and every position in 1..leaves.size { 0 < leaves[position] < pool.entries.size }
+}
+
+pub spec fn has_no_links(pool: Pool) -> Bool {
+  every entry in 0..pool.entries.size { pool.contents(entry).link_count == 0 }
 }
 
 // An object that can be written, or whose identity matters, has its entry to itself.
@@ -50,13 +64,19 @@ pub spec fn shares_only_shareable(entries: [u32], pool: Pool) -> Bool {
 
 // What the next collection takes for granted about what the last one kept.
 spec fn Arena.has_true_old(self) -> Bool {
-  0 < @old.node_count <= @nodes.contents.size
+  @has_true_counts_and_seals()
+    and not @old.entry_uses.has(0)
     and 0 < @old.leaf_count <= @leaves.size
     and (every position in 0..@old.leaf_count { @leaves[position] == position })
     and (every node in 0..@old.node_count {
       @node_pool.contents(@nodes.contents[node]).state == :writable
         or every link in @nodes.targets(node) { @old.has(link) }
     })
+}
+
+pub spec fn Arena.has_true_counts_and_seals(self) -> Bool {
+  0 < @old.node_count <= @nodes.contents.size
+    and @old.entry_uses.size <= @node_pool.entries.size
     and counts_uses(@old.entry_uses, @nodes.contents[..@old.node_count])
     and @old.seals.are_shareable(@nodes.contents[..@old.node_count], @node_pool)
 }
@@ -68,4 +88,19 @@ pub spec fn Old.has(self, object: u32) -> Bool {
 pub spec fn counts_uses(uses: [u32], entries: [u32]) -> Bool {
   (every entry in entries { entry < uses.size })
     and every entry in 0..uses.size { uses[entry] == entries.count(each => each == entry) }
+}
+
+proof fn young_draft_has_young_entry(arena: Arena, node: u32) {
+  require arena.has_true_counts_and_seals(),
+    not arena.old.entry_uses.has(0),
+    shares_only_shareable(arena.nodes.contents, arena.node_pool)
+  require arena.old.node_count <= node < arena.nodes.contents.size
+
+  spec entry = arena.nodes.contents[node]
+
+  require arena.node_pool.contents(entry).state == :writable
+
+  claim entry >= arena.old.entry_uses.size
+
+  prove arena.nodes.contents[..arena.old.node_count].count(each => each == entry) == 0
 }
