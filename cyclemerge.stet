@@ -3,16 +3,11 @@
 
 pub module
 
-import ./core/ages
 import ./core/arena { Arena, Object, has_room }
-import ./core/compaction
-import ./core/marking
+import ./core/collection { keeps_identities, reads_the_same }
 import ./core/nodes { null }
 import ./core/pool { Contents, State }
-import ./core/recall
-import ./core/refinement
 import ./core/savings
-import ./core/sifting
 
 pub type Report = savings.Report
 pub type TypeReport = savings.TypeReport
@@ -286,25 +281,38 @@ pub fn ObjectHeap.collect(edit self, edit roots: [Ref]) -> ignorable Report fail
     }
   }
 
+  // Every sequence of reads from the roots gives what it did, so nothing immutable becomes
+  // writable.
+  claim if succeeds {
+    every i, root in roots {
+      @has(root) and reads_the_same(old @arena, (old roots)[i].index, @arena, root.index)
+    }
+  }
+
+  // No object is split in two, and only immutable values are merged.
+  claim if succeeds {
+    every i, root in roots {
+      every j, other in roots {
+        keeps_identities(
+          old @arena,
+          (old roots)[i].index,
+          (old roots)[j].index,
+          @arena,
+          root.index,
+          other.index,
+        )
+      }
+    }
+  }
+
   if roots.any(root => not @has(root)) { fail :stale_ref }
 
   before = copy @arena.usage
   var targets = roots.map(root => root.index)
-  @arena.group_by_contents()
-  var marks = marking.mark(edit @arena, edit targets)
-
-  // The first steps settle the easy nodes, and refinement decides all that are left.
-  var merges = recall.merge_known(edit @arena, edit marks)
-  ages.reopen(@arena, edit marks)
-  sifting.sift(@arena, edit marks.fates)
-  refinement.decide(@arena.nodes, edit marks.fates, edit merges)
-
-  recall.learn(edit @arena, marks)
-  _ = compaction.compact(edit @arena, marks, merges, edit targets)
-
+  unreachable = collection.collect(edit @arena, edit targets)
   @epoch += 1
   for i, index in targets { roots[i] = Ref { index, epoch: @epoch } }
-  savings.report(@kinds.keys(), before, marks.unreachable, @arena.usage)
+  savings.report(@kinds.keys(), before, unreachable, @arena.usage)
 }
 
 // Whether this heap accepts the reference.

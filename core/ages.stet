@@ -4,10 +4,16 @@
 import ./arena { Arena }
 import ./fates { each_run }
 import ./marking { Marks }
-import ./nodes { position_of }
+import ./nodes { null, position_of }
 
 // Makes undecided each old node that an undecided young one could be equal to.
 pub fn reopen(arena: Arena, edit marks: Marks) {
+  proved require marks.fit(arena)
+  claim marks.fates.size == old marks.fates.size and marks.fates[null] == (old marks.fates)[null]
+  claim every node in 0..marks.fates.size {
+    (marks.fates[node] == :dropped) == ((old marks.fates)[node] == :dropped)
+  }
+
   old_count = arena.old.node_count
   if old_count == 1 { return }
 

@@ -28,12 +28,36 @@ fn Space.contents_of(self, cluster: Cluster) -> [u32] {
   @contents[cluster.first - @first_node..][..cluster.size]
 }
 
+// Whether the cluster has the original's contents, and its links, with those inside it moved along.
+pub spec fn Space.repeats(self, cluster: Cluster, links: [u32], earlier: Original) -> Bool {
+  original = earlier.cluster
+  original.size == cluster.size
+    and (every offset in 0..Int(cluster.size) {
+      @contents.get(cluster.first - @first_node + offset)
+        == @contents.get(original.first - @first_node + offset)
+    })
+    and every at in 0..links.size {
+      @links.get(earlier.links_start + at) is some(link)
+        and links[at] == original.shifted(link, cluster.first -% original.first)
+    }
+}
+
+pub spec fn Cluster.shifted(self, link: u32, distance: u32) -> u32 {
+  if link -% @first < @size { link +% distance } else { link }
+}
+
 // The clusters that have been seen, by their hashes.
 pub type Originals { by_hash: Map<u32, Original> }
 
 pub fn Originals.new() -> Originals { Originals { by_hash: Map() } }
 
-// Returns the first node of an earlier cluster that matches this one, node for node, or else
+pub spec fn Originals.has(self, cluster: Cluster, links_start: u32) -> Bool {
+  any _, original in @by_hash {
+    original.cluster == cluster and original.links_start == links_start
+  }
+}
+
+// Returns an earlier cluster that matches this one, node for node, or else
 // remembers this one.
 pub fn Originals.find_or_add(
   edit self,
@@ -41,13 +65,27 @@ pub fn Originals.find_or_add(
   cluster: Cluster,
   links_start: u32,
   link_count: u32,
-) -> u32? {
+) -> Original? {
+  claim if result is some(found) {
+    (old self).has(found.cluster, found.links_start)
+      and space.repeats(cluster, space.links[links_start..][..link_count], found)
+  }
+
+  claim every other: Cluster {
+    every start: u32 {
+      if @has(other, start) {
+        (old self).has(other, start)
+          or (result is none and other == cluster and start == links_start)
+      }
+    }
+  }
+
   links = space.links[links_start..][..link_count]
   hash = hash_of(cluster, space.contents_of(cluster), links)
   edit original = @by_hash.get_or_insert(hash, Original { cluster, links_start })
   if original.cluster != cluster and is_copy(space, cluster, links, original) {
     original.has_copies = true
-    return original.cluster.first
+    return original
   }
 
   original = Original { cluster, links_start }
@@ -77,6 +115,8 @@ simd fn hash_of(cluster: Cluster, contents: [u32], links: [u32]) -> u32 {
 
 // An unmergeable node has contents of its own, so a cluster that has one is never a copy.
 simd fn is_copy(space: Space, cluster: Cluster, links: [u32], earlier: Original) -> Bool {
+  claim if result { space.repeats(cluster, links, earlier) }
+
   original = earlier.cluster
   if space.contents_of(cluster) != space.contents_of(original) { return false }
 
@@ -84,7 +124,14 @@ simd fn is_copy(space: Space, cluster: Cluster, links: [u32], earlier: Original)
   distance = cluster.first - original.first
   var differences: u32 = 0
   for at, link in original_links {
-    differences |= links[at] ^ (if original.has(link) { link +% distance } else { link })
+    invariant (differences == 0) == every done in 0..at {
+      links[done] == original.shifted(original_links[done], distance)
+    }
+
+    expected = if original.has(link) { link +% distance } else { link }
+    prove ((differences | (links[at] ^ expected)) == 0)
+      == (differences == 0 and links[at] == expected) by bits
+    differences |= links[at] ^ expected
   }
 
   differences == 0

@@ -42,7 +42,7 @@ pub spec fn is_compaction(
     }
 }
 
-spec fn has_followed(before: Arena, after: Arena, numbers: Renumbering, object: u32) -> Bool {
+pub spec fn has_followed(before: Arena, after: Arena, numbers: Renumbering, object: u32) -> Bool {
   number = numbers.of(object)
   number == no_index
     or (after.has(number) and numbers.turns(before.marked_object(object), after.object(number)))

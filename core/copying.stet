@@ -5,8 +5,11 @@
 // the list of their links is also the queue of what's left to copy. That also gives two copies of a
 // structure the same layout, so the second is easy to leave out.
 
+part proofs/copying
+
 import ./arena { Arena }
 import ./clusters { Cluster, Original, Originals, Space }
+import ./journal { Graph, Journal, Task, are_lowered }
 import ./nodes { leaf_at, no_index, null, position_of }
 import ./pool { Entry }
 import ./savings { Usage }
@@ -40,53 +43,156 @@ pub type Copier {
   // copy.
   forwarding_positions: List<u32> = [],
   forwarding_stretches: List<Stretch> = [],
+  pub readonly task: ProofOnly<Task>,
 }
 
 // Evenly spaced positions. The step wraps around if they go down.
 type Stretch { start: u32, step: u32, count: u32 }
 
+inline fn Stretch.position(self, index: Int) -> u32 { @start +% u32.wrap(index) *% @step }
+
 pub fn Copier.new(arena: Arena) -> Copier {
+  require arena.node_pool.count() <= moved
+  proved require arena.is_sound()
+  claim result.fits(arena) and result.awaits([]) and result.task.journal.graph == graph_of(arena)
+
   first_node = arena.old.node_count
-  Copier { first_node, links_offset: Int(arena.nodes.link_starts[first_node]) - 1 }
+  spec blank = Journal.new(graph_of(arena))
+  prove graph_of(arena).is_sound()
+  Copier {
+    first_node,
+    links_offset: Int(arena.nodes.link_starts[first_node]) - 1,
+    task: proof_only(
+      Task { before: blank, target: null, old_links: [], earlier_links: [], journal: blank }
+    ),
+  }
 }
 
 // Copies the cluster that starts at the target, if there is one, and returns its new number.
 pub fn Copier.follow(edit self, edit arena: Arena, edit found: Found, target: u32) -> u32 {
+  proved require @fits(arena)
+  spec before = old @task.journal
+  claim @fits(arena) and @task.journal.keeps(before) and @task.journal.redirects(target, result)
+  claim @old_links(arena) == (old self).old_links(old arena)
+  claim every at in 1..old @links_end { @links[at] == (old @links)[at] }
+  claim found.has_deferred(old found, @task.journal, old @links_end)
+  claim if (old self).awaits(old found.links) { @awaits(found.links) }
+
   (first, links_start) = (@node_count, @links_end)
 
   // The link before the cluster's is borrowed, so that the target is treated like any other.
   borrowed = replace(edit @links[links_start - 1], target)
+  @task = proof_only(
+    Task {
+      before,
+      target,
+      old_links: @old_links(arena),
+      earlier_links: @links[..links_start - 1],
+      journal: before,
+    }
+  )
+  proof journal.start_task(@task, arena.nodes.contents, arena.nodes.links, @links)
   position_count = @copy_cluster(edit arena, edit found, links_start - 1)
+  proof journal.finish_task(@task, arena.nodes.contents, arena.nodes.links, @links)
   number = replace(edit @links[links_start - 1], borrowed)
+  spec after = @task.journal
+  prove every at in 1..links_start { @links[at] == (old @links)[at] }
+  prove before.has_redirected(@links)
+  prove after.has_redirected(@links)
+  prove @has_true_originals(before)
+  prove @fits(arena)
   if @node_count == first or arena.node_pool.entries[@contents[first]].state != :shareable {
     return number
   }
 
+  prove after.is_copy(first) and number == @first_node + first
   cluster = Cluster { first: number, size: u32(@node_count - first) }
   space = Space { first_node: @first_node, contents: @contents, links: @links }
   original = @originals.find_or_add(space, cluster, u32(links_start), u32(@links_end - links_start))
     else return number
-  distance = number - original
-  edit from_links = arena.nodes.links[..]
-  for at in @forwarding_positions[..position_count] { from_links[at] -= distance }
-  for stretch in @forwarding_stretches {
-    for k in 0..stretch.count {
-      from_links[stretch.start +% u32.wrap(k) *% stretch.step] -= distance
-    }
+  distance = number - original.cluster.first
+  proof repeat_is_found(before, after, space, cluster, original)
+  proof journal.dropping_is_true(before, after, first - distance, @links)
+  spec unlowered = arena.nodes.links
+  lower_forwarding(
+    edit arena.nodes.links,
+    @forwarding_positions[..position_count],
+    @forwarding_stretches,
+    distance,
+  )
+  proof journal.dropping_forwards(
+    before, after, distance, arena.nodes.contents, unlowered, arena.nodes.links,
+  )
+  (@node_count, @links_end) = (first, links_start)
+  @task = proof_only(Task { ..@task, journal: after.without_copies(before, distance) })
+  prove every node in 0..arena.nodes.contents.size {
+    @task.journal.forwards_node(arena.nodes.contents, arena.nodes.links, node)
   }
 
-  (@node_count, @links_end) = (first, links_start)
-  original
+  prove @task.journal.has_redirected(@links)
+  prove @has_true_originals(@task.journal)
+  prove @has_copies()
+  original.cluster.first
+}
+
+// Makes the nodes of a cluster that's been left out forward to those of its original.
+inline fn lower_forwarding(
+  edit links: [u32],
+  positions: [u32],
+  stretches: [Stretch],
+  distance: u32,
+) {
+  claim are_lowered(old links, links, positions + all_positions(stretches), distance)
+
+  for done, at in positions {
+    invariant are_lowered(old links, links, positions[..done], distance)
+
+    links[at] -= distance
+  }
+
+  for done, stretch in stretches {
+    invariant are_lowered(old links, links, positions + all_positions(stretches[..done]), distance)
+
+    for k in 0..stretch.count {
+      invariant are_lowered(
+        old links,
+        links,
+        positions + all_positions(stretches[..done]) + stretch.positions()[..k],
+        distance,
+      )
+
+      links[stretch.position(k)] -= distance
+    }
+  }
 }
 
 pub fn Copier.follow_link(edit self, edit arena: Arena, edit found: Found, link: Link) {
+  proved require @fits(arena) and @awaits(found.links + [link])
+  spec old_links = (old self).old_links(old arena)
+  claim @fits(arena) and @awaits(found.links) and @task.journal.keeps(old @task.journal)
+  claim found.has_deferred(old found, @task.journal, old @links_end)
+  claim @old_links(arena).size == old_links.size
+  claim every at, now in @old_links(arena) {
+    if at == link.position {
+      @task.journal.redirects(link.target, now)
+    } else {
+      now == old_links[at]
+    }
+  }
+
   number = @follow(edit arena, edit found, link.target)
   index = link.position - @links_offset
+  spec from_links = arena.nodes.links
   if index > 0 {
     @links[index] = number
   } else {
     arena.nodes.links[link.position] = number
     found.new_targets.push(number)
+    prove every node in 0..arena.nodes.contents.size {
+      @task.journal.forwards_node(arena.nodes.contents, arena.nodes.links, node)
+    } by {
+      prove @task.journal.forwards_node(arena.nodes.contents, from_links, node)
+    }
   }
 }
 
@@ -96,13 +202,49 @@ type Progress { at: Size, end: Size, count: Size, position_count: Size }
 // Gives each link from `start` on its new target. A link to a leaf gets the leaf's entry in place
 // of its position, so equal leaves are already one. Returns how many forwarding positions it noted.
 fn Copier.copy_cluster(edit self, edit arena: Arena, edit found: Found, start: Size) -> Size {
+  proved require @is_for(arena) and @has_copies() and @task.journal == @task.before
+  proved require @task.is_at(arena.nodes.contents, arena.nodes.links, @links, start, start + 1)
+  spec copied = old @node_count
+  claim @is_for(arena) and @has_copies() and @task.continues(old @task)
+  claim @task.is_at(arena.nodes.contents, arena.nodes.links, @links, @links_end, @links_end)
+  claim found.has_deferred(old found, @task.journal, start + 1)
+  claim result <= @forwarding_positions.size
+    and lists_each(
+      @forwarding_positions[..result],
+      @forwarding_stretches,
+      @task.journal.positions_from(copied),
+    )
+
   @forwarding_stretches.clear()
   first = @first_node + u32(@node_count)
   var done = Progress { at: start, end: start + 1, count: 0, position_count: 0 }
   while done.at < done.end {
+    invariant @is_for(arena)
+      and @task.continues(old @task)
+      and @task.journal.sources.size == copied + done.count
+    invariant @task.is_at(arena.nodes.contents, arena.nodes.links, @links, done.at, done.end)
+    invariant @task.journal.entries_from(0).is_prefix_of(@contents)
+    invariant found.has_deferred(old found, @task.journal, start + 1)
+    invariant done.position_count <= @forwarding_positions.size
+      and lists_each(
+        @forwarding_positions[..done.position_count],
+        @forwarding_stretches,
+        @task.journal.positions_from(copied),
+      )
+
+    proof journal.next_link(
+      @task, arena.nodes.contents, arena.nodes.links, @links, done.at, done.end,
+    )
     target = @links[done.at]
     is_young = @first_node <= target < arena.nodes.count()
+    spec (shorter, positions_before) = (@links, @forwarding_positions[..done.position_count])
     @make_room(done, if is_young { arena.nodes.links_of(target).size } else { 0 })
+    proof journal.room_step(
+      @task, arena.nodes.contents, arena.nodes.links, shorter, done.at, done.end, @links,
+    )
+    spec (earlier, stretches_before) = (@task.journal, @forwarding_stretches)
+    prove earlier.entries_from(0).is_prefix_of(@contents)
+      and @forwarding_positions[..done.position_count] == positions_before
     from = Source {
       first_young: @first_node,
       first_copy: first + u32(done.count),
@@ -119,9 +261,18 @@ fn Copier.copy_cluster(edit self, edit arena: Arena, edit found: Found, start: S
         edit arena.nodes.contents,
         edit arena.nodes.links,
         edit contents,
-        edit @links[done.at..],
+        edit @links,
+        done.at,
+        edit @task,
       )
+      proof journal.lists_grow(earlier, @task.journal, copied)
       if stretch.count > 0 {
+        proof stretch_is_listed(
+          positions_before,
+          stretches_before,
+          earlier.positions_from(copied),
+          stretch,
+        )
         @forwarding_stretches.push(stretch)
         done = Progress {
           ..done,
@@ -143,11 +294,24 @@ fn Copier.copy_cluster(edit self, edit arena: Arena, edit found: Found, start: S
       edit @forwarding_positions[done.position_count..],
       edit found.is_leaf_reached,
       done,
+      edit @task,
     )
+    proof journal.lists_grow(earlier, @task.journal, copied)
+    prove @forwarding_positions[..done.position_count]
+      == positions_before + @task.journal.positions_from(earlier.sources.size)
     if done.at > before { continue }
+    proof journal.next_link(
+      @task, arena.nodes.contents, arena.nodes.links, @links, done.at, done.end,
+    )
     if is_young {
       done = @copy_any_node(edit arena, edit found, done)
+      proof journal.lists_grow(earlier, @task.journal, copied)
+      prove @forwarding_positions[..done.position_count]
+        == positions_before + @task.journal.positions_from(earlier.sources.size)
     } else {
+      proof journal.redirect_step(
+        @task, arena.nodes.contents, arena.nodes.links, @links, done.at, done.end, target,
+      )
       found.old_nodes.push(target)
     }
 
@@ -176,6 +340,22 @@ fn Copier.copy_any_node(
   edit found: Found,
   done: Progress,
 ) -> Progress {
+  proved require @is_for(arena)
+    and @task.is_at(arena.nodes.contents, arena.nodes.links, @links, done.at, done.end)
+  proved require done.at < done.end <= @links.size and not @task.journal.knows(@links[done.at])
+  proved require @task.journal.sources.size == @node_count + done.count
+  spec copied = old @task.journal.sources.size
+  claim @task.continues(old @task) and @task.journal.sources.size == copied + 1
+  claim @task.is_at(arena.nodes.contents, arena.nodes.links, @links, result.at + 1, result.end)
+  claim result.count == done.count + 1 and result.position_count == done.position_count + 1
+  claim @contents == (old @contents).with_item_at(copied, @task.journal.entries_from(copied)[0])
+  claim @forwarding_positions == (old @forwarding_positions).with_item_at(
+    done.position_count,
+    @task.journal.positions_from(copied)[0],
+  )
+  claim found.has_deferred(old found, @task.journal, done.end)
+
+  proof journal.next_link(@task, arena.nodes.contents, arena.nodes.links, @links, done.at, done.end)
   node = @links[done.at]
   number = @first_node + u32(@node_count + done.count)
   entry = replace(edit arena.nodes.contents[node], moved)
@@ -191,11 +371,44 @@ fn Copier.copy_any_node(
     found.unmergeable.push(number)
     copies.fill(null)
     for slot, target in links {
+      invariant found.links.size == old found.links.size + slot
+        and (old found.links).is_prefix_of(found.links)
+      invariant every each in 0..slot {
+        link = found.links[old found.links.size + each]
+        link.position == @links_offset + done.end + each and link.target == links[each]
+      }
+
       found.links.push(Link { position: u32(@links_offset + done.end + slot), target })
     }
   }
 
   links[0] = number
+  proof journal.copy_step(
+    @task,
+    old arena.nodes.contents,
+    old arena.nodes.links,
+    old @links,
+    done.at,
+    done.end,
+    @links,
+  )
+  prove @task.journal.graph.nodes.targets(node) == (old arena).nodes.targets(node) by {
+    journal.links_are_intact(
+      @task,
+      old arena.nodes.contents,
+      old arena.nodes.links,
+      old @links,
+      done.at,
+      done.end,
+    )
+  }
+
+  @task = proof_only(@task.with_copy(node))
+  prove every at in done.end..@task.journal.targets.size {
+    not @task.journal.is_deferred[at]
+      or found.links[old found.links.size + at - done.end].position == @links_offset + at
+  }
+
   Progress {
     at: done.at,
     end: done.end + links.size,
@@ -225,12 +438,47 @@ fn copy_small_nodes(
   edit forwarding_positions: [u32],
   edit is_leaf_reached: [Bool],
   done: Progress,
+  edit task: ProofOnly<Task>,
 ) -> Progress {
   require is_leaf_reached.size == from.leaves.size, from.link_starts.size == from_contents.size + 1
+  proved require from.is_for(task.journal)
+    and task.is_at(from_contents, from_links, links, done.at, done.end)
+  spec first = old task.journal.sources.size
+  claim task.continues(old task)
+    and task.is_at(from_contents, from_links, links, result.at, result.end)
+  claim task.journal.defers_none_from(done.end)
+  claim task.journal.sources.size - first == result.count - done.count
+    and result.count - done.count == result.position_count - done.position_count
+  claim task.journal.entries_from(first).is_prefix_of(contents)
+  claim task.journal.positions_from(first).is_prefix_of(forwarding_positions)
+
+  // If it gets nowhere, the next link is to an old node or to one that hasn't been copied.
+  claim if result.at <= done.at < done.end {
+    result == done
+      and links == old links
+      and (links[done.at] < from.first_young or not task.journal.knows(links[done.at]))
+  }
 
   room = min(contents.size, forwarding_positions.size)
   var at: Size = done.at, end: Size = done.end, count: Size = 0
   while at < end {
+    decreases (from_contents.size - count, end - at)
+    invariant task.continues(old task) and task.is_at(from_contents, from_links, links, at, end)
+    invariant task.journal.sources.size == first + count
+      and count <= room
+      and task.journal.defers_none_from(done.end)
+    invariant every each in 0..count {
+      contents[each] == task.journal.graph.entry(task.journal.sources[first + each])
+        and forwarding_positions[each]
+          == task.journal.graph.start(task.journal.sources[first + each])
+    }
+
+    invariant at > done.at
+      or (at == done.at and end == done.end and count == 0 and links == old links)
+
+    proof journal.next_link(task, from_contents, from_links, links, at, end)
+    spec (contents_before, from_before, links_before, count_before) =
+      (from_contents, from_links, links, count)
     target = links[at]
     if target >= from_contents.size {
       links[at] = leaf_at(from.leaves[position_of(target)])
@@ -269,12 +517,18 @@ fn copy_small_nodes(
       from_contents[target] = moved
       from_links[start] = number
       links[at] = number
+      proof journal.copy_step(task, contents_before, from_before, links_before, at, end, links)
+      task = proof_only(task.with_copy(target))
       contents[count] = entry
       forwarding_positions[count] = u32(start)
       count += 1
       end += size
     } else if target != null {
       break
+    }
+
+    proof if count == count_before {
+      journal.redirect_step(task, from_contents, from_links, links_before, at, end, links[at])
     }
 
     at += 1
@@ -285,16 +539,28 @@ fn copy_small_nodes(
 
 // Copies nodes that have one link each. Each read would wait for the one before, so this expects
 // the nodes and their links to be evenly spaced, as they are in a list that was built in one go.
-// The first of `links` has to be to a young node.
+// The link at `at` has to be the last in the queue, and to a young node.
 fn copy_list(
   from: Source,
   edit from_contents: [u32],
   edit from_links: [u32],
   edit contents: [u32],
-  edit links: [u32],
+  edit queue: [u32],
+  at: Size,
+  edit task: ProofOnly<Task>,
 ) -> Stretch {
   require from.link_starts.size == from_contents.size + 1
+  proved require from.is_for(task.journal)
+    and task.is_at(from_contents, from_links, queue, at, at + 1)
+  spec first = old task.journal.sources.size
+  claim task.continues(old task)
+    and task.is_at(from_contents, from_links, queue, at + result.count, at + result.count + 1)
+  claim task.journal.defers_none_from(at + 1) and task.journal.sources.size == first + result.count
+  claim task.journal.entries_from(first).is_prefix_of(contents)
+  claim task.journal.positions_from(first) == result.positions()
+  claim result.count > 0 or queue == old queue
 
+  edit links = queue[at..]
   room = min(contents.size, links.size - 1)
   var node = links[0], next = node, count: Size = 0, last_entry = moved
   first_start = from.link_starts[node]
@@ -302,6 +568,41 @@ fn copy_list(
   link_step = (from.link_starts.get(node +% step) else first_start) -% first_start
   var start = first_start
   while count < room and from.first_young <= node < from_contents.size {
+    decreases room - count
+    invariant count <= room
+      and next == node
+      and start == Stretch { start: first_start, step: link_step, count: 0 }.position(count)
+    invariant task.continues(old task)
+      and task.is_at(
+        from_contents,
+        from_links,
+        (old queue)[..at] + links.with_item_at(count, next),
+        at + count,
+        at + count + 1,
+      )
+    invariant task.journal.sources.size == first + count and task.journal.defers_none_from(at + 1)
+    invariant every each in 0..count {
+      contents[each] == task.journal.graph.entry(task.journal.sources[first + each])
+        and Stretch { start: first_start, step: link_step, count: 0 }.position(each)
+          == task.journal.graph.start(task.journal.sources[first + each])
+    }
+
+    invariant last_entry == moved
+      or (from.entries.get(last_entry) is some(last)
+        and last.link_count == 1
+        and last.state == :shareable)
+    invariant count > 0 or links.with_item_at(0, next) == (old queue)[at..]
+
+    spec (contents_before, from_before, queue_before) =
+      (from_contents, from_links, (old queue)[..at] + links.with_item_at(count, next))
+    proof journal.next_link(
+      task,
+      from_contents,
+      from_links,
+      queue_before,
+      at + count,
+      at + count + 1,
+    )
     entry = from_contents[node]
     if entry == moved or from.link_starts[node] != start { break }
     if entry != last_entry {
@@ -314,6 +615,16 @@ fn copy_list(
     from_contents[node] = moved
     links[count] = number
     contents[count] = entry
+    proof journal.copy_step(
+      task,
+      contents_before,
+      from_before,
+      queue_before,
+      at + count,
+      at + count + 1,
+      (old queue)[..at] + links.with_item_at(count + 1, next),
+    )
+    task = proof_only(task.with_copy(node))
     count += 1
     if next -% node != step { break }
     node +%= step
@@ -326,6 +637,17 @@ fn copy_list(
 
 // Counts the young nodes that were left behind, and then puts the copies in their place.
 pub fn Copier.finish(take self, edit arena: Arena, edit garbage: [Usage]) -> List<Original> {
+  proved require @fits_nodes(arena) and @awaits([])
+  claim (old @task.journal).is_in_place(arena.nodes)
+    and (old self).old_links(old arena).is_prefix_of(arena.nodes.links)
+
+  spec copies = @task.journal
+  prove every node in 0..Int(@first_node) {
+    arena.nodes.contents[node] == copies.graph.entry(node)
+  } by {
+    prove copies.forwards_node(arena.nodes.contents, arena.nodes.links, node)
+  }
+
   for block in arena.nodes.contents[@first_node..].chunks(256) {
     if all_moved(block) { continue }
     for entry in block {
@@ -341,6 +663,12 @@ pub fn Copier.finish(take self, edit arena: Arena, edit garbage: [Usage]) -> Lis
     @links[1..@links_end],
     arena.node_pool.entries,
   )
+  prove every index in 0..@node_count + 1 {
+    arena.nodes.link_starts[@first_node + index] == @links_offset + copies.starts[index]
+  } by {
+    prove index == 0 or copies.is_copy(index - 1)
+  }
+
   @originals.list()
 }
 

@@ -14,6 +14,12 @@ pub spec fn kept_of(fates: [Fate]) -> [Bool] {
   fates.map(fate => fate != :dropped)
 }
 
+// Whether only the undecided nodes' fates have changed.
+pub spec fn keeps_decided(before: [Fate], after: [Fate]) -> Bool {
+  after.size == before.size
+    and every node in 0..before.size { before[node] == :undecided or after[node] == before[node] }
+}
+
 // Visits the start and the end of each run of nodes that have this fate.
 pub inline fn each_run(fates: [Fate], fate: Fate, visit: fn(Int, Int)) {
   var start = next_with(fates, 0, fate)

@@ -11,9 +11,19 @@ pub data Grouping { group_of: List<u32>, count: Size }
 pub type Candidates { pub readonly nodes: List<u32>, first: Size, positions: List<u32> }
 
 pub fn Candidates.new(fates: [Fate]) -> Candidates {
+  claim every node in result.nodes { fates.get(node) == :undecided }
+  claim every node in 0..fates.size {
+    fates[node] != :undecided or result.nodes.any(each => each == node)
+  }
+
   first = fates.find(:undecided) else fates.size
   var nodes = List<u32>(), positions = List.filled(fates.size - first, no_index)
   for offset, fate in fates[first..] {
+    invariant every node in nodes { fates.get(node) == :undecided }
+    invariant every node in 0..first + offset {
+      fates[node] != :undecided or nodes.any(each => each == node)
+    }
+
     if fate != :undecided { continue }
     positions[offset] = u32(nodes.size)
     nodes.push(u32(first + offset))

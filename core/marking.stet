@@ -1,11 +1,15 @@
 // Finds what's reachable. The old nodes are marked where they are, and the young ones are copied
 // out from among their garbage, to follow the old.
 
+part proofs/marking
+
 import ./arena { Arena, has_no_links, shares_only_shareable }
 import ./clusters { Cluster, Original }
-import ./copying { Copier, Found, Link }
+import ./copying { Copier, Found, Link, graph_of }
 import ./fates { Fate, each_run }
+import ./journal { Graph, Journal }
 import ./nodes { Nodes, no_index, null, position_of }
+import ./renumbering { Renumbering }
 import ./savings { Usage }
 import ./seals { Sealing }
 
@@ -15,6 +19,7 @@ pub data Marks {
   is_old_leaf_reached: List<Bool>,
   originals: List<Original>,
   unreachable: List<Usage>,
+  numbers: ProofOnly<Renumbering>,
 }
 
 // What's true of an arena from the end of marking until it's compacted.
@@ -23,7 +28,7 @@ pub spec fn Marks.fit(self, arena: Arena) -> Bool {
   nodes.is_laid_out(arena.node_pool)
     and shares_only_shareable(nodes.contents, arena.node_pool)
     and @fates.size == nodes.contents.size
-    and @fates[null] != :dropped
+    and @fates[null] == :distinct
     and @is_leaf_used.size == arena.leaf_pool.entries.size
     and @is_leaf_used[0]
     and has_no_links(arena.leaf_pool)
@@ -35,8 +40,43 @@ pub spec fn Marks.fit(self, arena: Arena) -> Bool {
     }
 }
 
+// Whether each object that has a new number reads as it did, unless it's an old node that's
+// garbage.
+pub spec fn is_marking(before: Arena, marks: Marks, after: Arena) -> Bool {
+  numbers = marks.numbers
+  numbers.nodes.size == before.nodes.contents.size
+    and numbers.of(null) == null
+    and (every node in Int(after.old.node_count)..marks.fates.size {
+      marks.fates[node] != :dropped
+    })
+    and (every object: u32 { object == null or has_followed(before, marks, after, object) })
+    and every a: u32 {
+      every b: u32 {
+        a == b
+          or numbers.of(a) != numbers.of(b)
+          or not before.has(a)
+          or not before.has(b)
+          or numbers.of(a) == no_index
+          or before.object(a).contents.state == :shareable
+      }
+    }
+}
+
+pub spec fn has_followed(before: Arena, marks: Marks, after: Arena, object: u32) -> Bool {
+  number = marks.numbers.of(object)
+  number == no_index
+    or (before.has(object)
+      and after.has_marked(number)
+      and (marks.fates.get(number) == :dropped
+        or marks.numbers.turns(before.object(object), after.marked_object(number))))
+}
+
 // Afterward, a link or a root gives a leaf's entry in place of its position.
 pub fn mark(edit arena: Arena, edit roots: [u32]) -> Marks {
+  proved require arena.is_sound() and every root in roots { arena.has(root) }
+  claim result.fit(arena) and is_marking(old arena, result, arena)
+  claim result.numbers.redirects(old roots, roots)
+
   var copier = Copier.new(arena)
   var found = Found { is_leaf_reached: List.filled(arena.leaves.size, false) }
   var fates = follow_roots(edit arena, edit roots, edit copier, edit found)
@@ -46,9 +86,16 @@ pub fn mark(edit arena: Arena, edit roots: [u32]) -> Marks {
   is_old_leaf_reached = copy found.is_leaf_reached[..arena.old.leaf_count]
   found.is_leaf_reached = []
   arena.leaves = [0]
+  spec (journal, old_fates, old_links) = (copier.task.journal, fates, copier.old_links(arena))
   originals = copier.finish(edit arena, edit unreachable)
   fates.grow_to(arena.nodes.count(), :undecided)
-  for node in found.unmergeable { fates[node] = :distinct }
+  for node in found.unmergeable {
+    invariant fates.size == arena.nodes.count() and every each in 0..fates.size {
+      (fates[each] == :dropped) == (old_fates.get(each) == :dropped)
+    }
+
+    fates[node] = :distinct
+  }
 
   var is_leaf_used = copy is_old_leaf_reached
   is_leaf_used.grow_to(arena.leaf_pool.count(), false)
@@ -56,7 +103,27 @@ pub fn mark(edit arena: Arena, edit roots: [u32]) -> Marks {
   note_leaves(roots, edit is_leaf_used)
   note_leaves(arena.nodes.links_in(arena.old.node_count, fates.size), edit is_leaf_used)
   note_leaves(found.new_targets, edit is_leaf_used)
-  Marks { fates, is_leaf_used, is_old_leaf_reached, originals, unreachable }
+  marks = Marks {
+    fates,
+    is_leaf_used,
+    is_old_leaf_reached,
+    originals,
+    unreachable,
+    numbers: proof_only(journal.numbers),
+  }
+
+  prove has_marked_old(journal, old_fates, old_links, [])
+  prove is_finished(old arena, journal, marks.fates, arena) by {
+    old_links_are_redirected(old arena, journal, old_fates, old_links)
+  }
+
+  proof nodes_are_laid_out(old arena, journal, marks.fates, arena)
+  proof objects_follow(old arena, journal, marks, arena)
+  proof only_shareable_merge(old arena, journal)
+  prove arena.nodes.contents[..arena.old.node_count]
+    == (old arena).nodes.contents[..arena.old.node_count]
+  prove marks.fit(arena)
+  marks
 }
 
 // Follows all that the roots lead to, and returns the fates of the old nodes.
@@ -66,6 +133,18 @@ fn follow_roots(
   edit copier: Copier,
   edit found: Found,
 ) -> List<Fate> {
+  proved require arena.is_sound() and copier.task.journal.graph == graph_of(arena)
+  proved require copier.fits(arena)
+    and copier.awaits([])
+    and found.links == []
+    and found.unmergeable == []
+  spec graph = graph_of(old arena)
+  claim copier.task.journal.graph == graph and copier.fits(arena) and copier.awaits([])
+  claim has_marked_old(copier.task.journal, result, copier.old_links(arena), [])
+  claim every i in 0..roots.size { copier.task.journal.redirects((old roots)[i], roots[i]) }
+  claim every node in found.unmergeable { node >= graph.first_young }
+  claim every cluster in arena.old.seals.clusters { is_shareable_run(graph, cluster) }
+
   old_count = arena.old.node_count
   var marker = OldMarker {
     fates: List.filled(old_count, Fate.dropped),
@@ -74,23 +153,64 @@ fn follow_roots(
 
   marker.fates[null] = :distinct
   for i in 0..roots.size {
+    invariant found.links == [] and is_under_way(graph, arena, marker, copier, found)
+    invariant every each in 0..roots.size {
+      if each < i {
+        copier.task.journal.redirects((old roots)[each], roots[each])
+      } else {
+        roots[each] == (old roots)[each]
+      }
+    }
+
     if i + 16 < roots.size { prefetch_roots(arena.nodes, roots[i + 8], roots[i + 16]) }
+    spec earlier = copier.task.journal
     edit root = roots[i]
     if root < old_count {
-      marker.visit(arena, edit found, root)
+      marker.visit(arena, edit found, root, proof_only(copier))
     } else {
       root = copier.follow(edit arena, edit found, root)
     }
 
+    spec with_root = copier.task.journal
     loop {
-      while found.old_nodes.pop() is some(node) { marker.visit(arena, edit found, node) }
-      copier.follow_link(edit arena, edit found, found.links.pop() else break)
+      invariant copier.task.journal.keeps(with_root)
+        and is_under_way(graph, arena, marker, copier, found)
+
+      while found.old_nodes.pop() is some(node) {
+        invariant is_under_way(graph, arena, marker, copier, found)
+
+        marker.visit(arena, edit found, node, proof_only(copier))
+      }
+
+      spec (journal, old_links, pending) =
+        (copier.task.journal, copier.old_links(arena), found.links)
+      link = found.links.pop() else break
+      prove pending == found.links + [link]
+      spec left = found.links
+      copier.follow_link(edit arena, edit found, link)
+      proof link_is_followed(
+        journal,
+        marker.fates,
+        old_links,
+        left,
+        link,
+        copier.task.journal,
+        copier.old_links(arena),
+        found.links,
+      )
     }
   }
 
+  spec unsealed = marker.fates
   var fates = take marker.fates
   edit is_old_reached = found.is_leaf_reached[..arena.old.leaf_count]
   arena.old.seals.finish_marking(arena.nodes, marker.newly_sealed, edit fates, edit is_old_reached)
+  prove every node in 0..fates.size {
+    fates[node] == unsealed[node] or graph.is_shareable(node)
+  } by {
+    prove seals.is_marked_if_sealed(old arena.old.seals.clusters, unsealed, fates, node)
+  }
+
   fates
 }
 
@@ -119,6 +239,8 @@ inline fn prefetch_roots(nodes: Nodes, soon: u32, later: u32) {
 }
 
 fn note_leaves(links: [u32], edit is_used: [Bool]) {
+  claim if (old is_used).get(0) == true { is_used[0] }
+
   for link in links {
     if position_of(link) < is_used.size { is_used[position_of(link)] = true }
   }
@@ -127,17 +249,50 @@ fn note_leaves(links: [u32], edit is_used: [Bool]) {
 // An old node is distinct once its links have been looked at, or if it starts a sealed cluster.
 type OldMarker { fates: List<Fate>, sealings: List<Sealing>, newly_sealed: List<Cluster> = [] }
 
-inline fn OldMarker.visit(edit self, arena: Arena, edit found: Found, node: u32) {
+inline fn OldMarker.visit(
+  edit self,
+  arena: Arena,
+  edit found: Found,
+  node: u32,
+  copier: ProofOnly<Copier>,
+) {
+  spec graph = copier.task.journal.graph
+  proved require is_under_way(graph, arena, self, copier, found)
+  claim is_under_way(graph, arena, self, copier, found)
+
+  prove every each in 0..@fates.size { arena.nodes.contents[each] == graph.entry(each) } by {
+    prove copier.task.journal.forwards_node(arena.nodes.contents, arena.nodes.links, each)
+  }
+
   if @fates[node] != :dropped { return }
   if @sealings[node] == :first {
     @fates[node] = :distinct
   } else if is_shareable(arena, node) {
-    @mark_run(arena, edit found, node)
+    @mark_run(arena, edit found, node, proof_only(graph))
   } else {
     @fates[node] = :distinct
     for slot, link in arena.nodes.links_of(node) {
+      invariant has_noted(
+        graph,
+        arena,
+        old found.links,
+        found.links,
+        graph.start(node),
+        graph.start(node) + slot,
+      )
+
       @note(arena, edit found, link, arena.nodes.link_starts[node] + u32(slot))
     }
+
+    proof node_is_noted(
+      arena,
+      copier.task.journal,
+      old @fates,
+      copier.old_links(arena),
+      old found.links,
+      found.links,
+      node,
+    )
   }
 }
 
@@ -158,9 +313,28 @@ inline fn OldMarker.note(self, arena: Arena, edit found: Found, link: u32, posit
 
 // Old nodes are still in breadth-first order, so what one leads to is often a run that starts with
 // it. This marks that run for as long as it grows, and seals it if nothing else is linked to.
-fn OldMarker.mark_run(edit self, arena: Arena, edit found: Found, first: u32) {
+fn OldMarker.mark_run(
+  edit self,
+  arena: Arena,
+  edit found: Found,
+  first: u32,
+  graph: ProofOnly<Graph>,
+) {
+  proved require @has_true_seals(graph) and graph.entries == arena.node_pool.entries
+  proved require every node in 0..@fates.size {
+    arena.nodes.contents.get(node) == graph.entry(node)
+  }
+
+  claim @has_true_seals(graph) and marks_only_shareable(graph, old @fates, @fates)
+
   var node = first, end = first + 1, is_closed = true
   while node < end and @fates[node] == :dropped and is_shareable(arena, node) {
+    decreases @fates.size - node
+    invariant first <= node <= end
+      and first < end
+      and marks_only_shareable(graph, old @fates, @fates)
+    invariant every each in first..node { each < @fates.size and graph.is_shareable(each) }
+
     @fates[node] = :distinct
     for link in arena.nodes.links_of(node) {
       if link >= @fates.size {

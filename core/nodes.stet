@@ -91,6 +91,9 @@ pub inline fn Nodes.finish(edit self, entry: u32) -> u32 {
 // waits until a quarter of it is spare, besides the words that the caller is about to fill.
 pub fn Nodes.truncate(edit self, count: Size, room_wanted: Size = 0) {
   require null < count <= @count()
+  claim @contents == (old @contents)[..count]
+    and @link_starts == (old @link_starts).first_items(count + 1)
+  claim @links == (old @links).first_items((old @link_starts)[count])
 
   @most_words = max(@most_words, @size_in_words())
   @links.truncate(@link_starts[count])
@@ -107,6 +110,15 @@ pub fn Nodes.truncate(edit self, count: Size, room_wanted: Size = 0) {
 // Replaces the nodes from `start` on. The entries say how many of the links each new node has.
 pub fn Nodes.replace_from(edit self, start: Size, contents: [u32], links: [u32], entries: [Entry]) {
   require null < start <= @count()
+  proved require @has_runs()
+  claim @contents == (old @contents)[..start] + contents
+  claim @links == (old @links)[..(old @link_starts)[start]] + links
+  claim @link_starts.size == @contents.size + 1
+    and (old @link_starts)[..start + 1].is_prefix_of(@link_starts)
+  claim every node in start..@contents.size {
+    entries.get(@contents[node]) is some(entry)
+      and @link_starts[node + 1] == @link_starts[node] + entry.link_count
+  }
 
   @truncate(start, room_wanted: 2 * contents.size + links.size)
   var end = u32(@links.size)
@@ -115,6 +127,13 @@ pub fn Nodes.replace_from(edit self, start: Size, contents: [u32], links: [u32],
   @link_starts.grow_by(contents.size, 0)
   edit ends = @link_starts[start + 1..][..contents.size]
   for node, entry in contents {
+    invariant end == if node == 0 { (old @link_starts)[start] } else { ends[node - 1] }
+    invariant every done in 0..node {
+      entries.get(contents[done]) is some(known)
+        and ends[done]
+          == known.link_count + if done == 0 { (old @link_starts)[start] } else { ends[done - 1] }
+    }
+
     end += entries[entry].link_count
     ends[node] = end
   }

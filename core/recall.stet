@@ -11,6 +11,12 @@ import ./refinement { Merge }
 // Drops each cluster that reads the same as the old node that's remembered for it, and redirects
 // the young nodes' links to those.
 pub fn merge_known(edit arena: Arena, edit marks: Marks) -> List<Merge> {
+  proved require marks.fit(arena)
+  claim marks.fit(arena) and follows_merges(old arena.nodes.links, arena.nodes.links, result)
+  claim every node in 0..marks.fates.size {
+    (old marks.fates)[node] != :dropped or marks.fates[node] == :dropped
+  }
+
   known_count = arena.old.memories.size
   arena.old.memories.retain((_, node) => marks.fates[node] != :dropped)
   if arena.old.memories.size < known_count { arena.old.memories.shrink_to_fit() }
@@ -20,16 +26,44 @@ pub fn merge_known(edit arena: Arena, edit marks: Marks) -> List<Merge> {
 
   var twins = Twins.new(arena)
   for original in marks.originals {
+    invariant twins.first_young == arena.old.node_count and twins.are_in(merges, marks.fates.size)
+    invariant marks.fates.size == old marks.fates.size and marks.fates[null] == :distinct
+    invariant every node in 0..marks.fates.size {
+      (old marks.fates)[node] != :dropped or marks.fates[node] == :dropped
+    }
+
+    spec earlier = twins
     cluster = original.cluster
     guess = arena.old.memories.get(fingerprint(arena, cluster)) else continue
+    prove guess < marks.fates.size
     if not twins.pair_up(arena, cluster, guess) {
       twins.forget(cluster)
+      prove every offset, twin in twins.nodes { twin == null or twin == earlier.nodes[offset] }
+      prove twins.are_in(merges, marks.fates.size)
       continue
     }
 
     for node in cluster.first..cluster.first + cluster.size {
+      invariant earlier.are_in(merges, marks.fates.size)
+      invariant every done in cluster.first..node {
+        merges.has(Merge { node: done, into: twins.of(done) })
+      }
+
+      invariant marks.fates.size == old marks.fates.size and marks.fates[null] == :distinct
+      invariant every each in 0..marks.fates.size {
+        (old marks.fates)[each] != :dropped or marks.fates[each] == :dropped
+      }
+
       marks.fates[node] = :dropped
       merges.push(Merge { node, into: twins.of(node) })
+    }
+
+    prove every offset, twin in twins.nodes { twins.is_in(offset, merges, marks.fates.size) } by {
+      prove earlier.is_in(offset, merges, marks.fates.size)
+      prove twin == null or twin == earlier.nodes[offset] or merges.has(Merge {
+        node: u32(twins.first_young + offset),
+        into: twins.of(u32(twins.first_young + offset)),
+      })
     }
   }
 
@@ -37,7 +71,24 @@ pub fn merge_known(edit arena: Arena, edit marks: Marks) -> List<Merge> {
     link = twins.of(link)
   }
 
+  prove follows_merges(old arena.nodes.links, arena.nodes.links, merges)
+  prove every node in 0..marks.fates.size {
+    marks.fates[node] == :dropped
+      or every link in arena.nodes.targets(node) { link == null or arena.has_marked(link) }
+  } by {
+    prove every slot, link in arena.nodes.targets(node) {
+      link == (old arena).nodes.targets(node)[slot] or link < marks.fates.size
+    }
+  }
+
   merges
+}
+
+// Whether each link is as it was, or goes to what its target is merged into.
+pub spec fn follows_merges(before: [u32], after: [u32], merges: [Merge]) -> Bool {
+  after.size == before.size and every at in 0..before.size {
+    after[at] == before[at] or merges.has(Merge { node: before[at], into: after[at] })
+  }
 }
 
 // Call this once every node's fate is decided, and before they're renumbered.
@@ -85,6 +136,18 @@ fn Twins.new(arena: Arena) -> Twins {
   }
 }
 
+spec fn Twins.are_in(self, merges: [Merge], node_count: Int) -> Bool {
+  @first_young + @nodes.size == node_count
+    and every offset in 0..@nodes.size { @is_in(offset, merges, node_count) }
+}
+
+spec fn Twins.is_in(self, offset: Int, merges: [Merge], node_count: Int) -> Bool {
+  twin = @nodes.get(offset) else null
+  twin == null
+    or (twin < node_count
+      and merges.any(merge => merge.node == @first_young + offset and merge.into == twin))
+}
+
 // An object that has no twin stands for itself.
 inline fn Twins.of(self, object: u32) -> u32 {
   twin = @nodes.get(object -% @first_young) else null
@@ -94,6 +157,14 @@ inline fn Twins.of(self, object: u32) -> u32 {
 // Reads the cluster and the old node side by side, and says whether they're the same. Several of
 // the cluster's nodes may have one twin.
 fn Twins.pair_up(edit self, arena: Arena, cluster: Cluster, guess: u32) -> Bool {
+  require cluster.size > 0
+  claim cluster.first >= @first_young and @nodes.size == old @nodes.size
+  claim every offset, twin in @nodes {
+    twin == (old @nodes)[offset]
+      or (cluster.first <= @first_young + offset < cluster.first + cluster.size
+        and (twin == guess or twin < @first_young))
+  }
+
   nodes = arena.nodes
   @nodes[cluster.first - @first_young] = guess
   for node in cluster.first..cluster.first + cluster.size {

@@ -7,7 +7,7 @@
 // part. So an object is in at most log2(n) + 1 splitters, and m links take O(m log n) time, where
 // comparing all the groups over and over would take a round for each object of a chain.
 
-import ./fates { Fate }
+import ./fates { Fate, keeps_decided }
 import ./grouping { Candidates, Grouping }
 import ./nodes { Nodes, no_index }
 import ./partition { Partition }
@@ -17,10 +17,16 @@ pub data Merge { node: u32, into: u32 }
 
 // Decides the fate of each node that's undecided. The first of each group is kept.
 pub fn decide(nodes: Nodes, edit fates: [Fate], edit merges: List<Merge>) {
+  claim keeps_decided(old fates, fates) and not fates.has(:undecided)
+  claim (old merges).is_prefix_of(merges)
+
   candidates = Candidates.new(fates)
   groups = refine(nodes, candidates, grouping.by_contents(nodes, candidates))
   var leaders = List.filled(groups.count, no_index)
   for position, node in candidates.nodes {
+    invariant keeps_decided(old fates, fates) and (old merges).is_prefix_of(merges)
+    invariant every done in 0..position { fates[candidates.nodes[done]] != :undecided }
+
     edit leader = leaders[groups.group_of[position]]
     if leader == no_index {
       leader = node

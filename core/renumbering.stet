@@ -17,6 +17,20 @@ pub spec fn Renumbering.of(self, object: u32) -> u32 {
   if object < @nodes.size { @nodes[object] } else { @leaves.get(position_of(object)) else no_index }
 }
 
+// One step, and then the next.
+pub spec fn Renumbering.then(self, next: Renumbering) -> Renumbering {
+  opaque
+
+  claim every object: u32 {
+    result.of(object) == if @of(object) == no_index { no_index } else { next.of(@of(object)) }
+  }
+
+  Renumbering {
+    nodes: @nodes.map(number => if number == no_index { no_index } else { next.of(number) }),
+    leaves: @leaves.map(number => if number == no_index { no_index } else { next.of(number) }),
+  }
+}
+
 // Whether `after` has the same contents as `before`, and links to what its targets became.
 pub spec fn Renumbering.turns(self, before: Object, after: Object) -> Bool {
   after.contents == before.contents and @redirects(before.links, after.links)

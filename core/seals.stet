@@ -26,8 +26,18 @@ pub fn Seals.new() -> Seals { Seals {} }
 
 // Says of each old node whether it's in a sealed cluster.
 pub fn Seals.by_node(self, old_count: Size) -> List<Sealing> {
+  claim result.size == old_count
+  claim every node in 0..old_count {
+    result[node] != :first or @clusters.any(cluster => cluster.first == node)
+  }
+
   var sealings = List.filled(old_count, Sealing.unsealed)
   for cluster in @clusters {
+    invariant sealings.size == old_count
+    invariant every node in 0..old_count {
+      sealings[node] != :first or @clusters.any(each => each.first == node)
+    }
+
     sealings[cluster.first..][..cluster.size].fill(:inside)
     sealings[cluster.first] = :first
   }
@@ -49,9 +59,16 @@ pub fn Seals.finish_marking(
   edit fates: [Fate],
   edit is_old_leaf_reached: [Bool],
 ) {
+  claim every cluster in @clusters { (old @clusters).has(cluster) or newly_sealed.has(cluster) }
+  claim every node in 0..fates.size { is_marked_if_sealed(old @clusters, old fates, fates, node) }
+
   edit leaf_uses = @leaf_uses
   leaf_uses.grow_to(is_old_leaf_reached.size, 0)
   @clusters.retain(cluster => {
+    invariant every node in 0..fates.size {
+      is_marked_if_sealed(old @clusters, old fates, fates, node)
+    }
+
     is_reached = fates[cluster.first] != :dropped
     if is_reached {
       fates[cluster.first..][..cluster.size].fill(:distinct)
@@ -68,6 +85,17 @@ pub fn Seals.finish_marking(
 
   @clusters.extend(newly_sealed)
   for leaf, count in leaf_uses { is_old_leaf_reached[leaf] |= count > 0 }
+}
+
+pub spec fn is_marked_if_sealed(
+  clusters: [Cluster],
+  before: [Fate],
+  after: [Fate],
+  node: Int,
+) -> Bool {
+  after.get(node) == before.get(node)
+    or (after.get(node) == :distinct
+      and clusters.any(cluster => cluster.first <= node < cluster.first + cluster.size))
 }
 
 // Follows a compaction, which keeps every node and leaf of a sealed cluster.

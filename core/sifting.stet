@@ -3,19 +3,28 @@
 
 import ./arena { Arena }
 import ./census { Census }
-import ./fates { Fate, each_run }
+import ./fates { Fate, each_run, keeps_decided }
 import ./hashing
 import ./nodes { Nodes }
 
 pub fn sift(arena: Arena, edit fates: [Fate]) {
+  claim only_singles_out(old fates, fates)
+
   by_sole_links(arena, edit fates)
   if by_hashes(arena.nodes, edit fates) { by_sole_links(arena, edit fates) }
+}
+
+pub spec fn only_singles_out(before: [Fate], after: [Fate]) -> Bool {
+  keeps_decided(before, after)
+    and every node in 0..before.size { after[node] != :dropped or before[node] == :dropped }
 }
 
 // A node is distinct if no other has its contents, or if no other links to some distinct object
 // that it links to. That spreads back along a whole chain in one sweep, since marking numbers each
 // node before the next. A loop can need a second sweep.
 simd fn by_sole_links(arena: Arena, edit fates: [Fate]) {
+  claim only_singles_out(old fates, fates)
+
   first = fates.find(:undecided) else return
   nodes = arena.nodes
   leaf_count = u32(arena.leaf_pool.count())
@@ -99,9 +108,15 @@ inline fn is_list(nodes: Nodes, start: Int, end: Int) -> Bool {
 
 inline fn are_all<T: Equal + Plain>(items: [T], wanted: T) -> Bool {
   require items.size == block_size
+  claim result == items.all(item => item == wanted)
 
   var others: u8 = 0
-  for k in 0..block_size { others |= u8(items[k] != wanted) }
+  for k in 0..block_size {
+    invariant others <= 1 and (others == 0) == items[..k].all(item => item == wanted)
+
+    others |= u8(items[k] != wanted)
+  }
+
   others == 0
 }
 
@@ -109,6 +124,8 @@ inline fn are_all<T: Equal + Plain>(items: [T], wanted: T) -> Bool {
 // have equal hashes. Each round has to single out half as many again, so there are O(log n).
 // Returns whether any node was decided.
 fn by_hashes(nodes: Nodes, edit fates: [Fate]) -> Bool {
+  claim only_singles_out(old fates, fates)
+
   first = u32(fates.find(:undecided) else return false)
   span = u32(fates.size) - first
   var hashes = List.filled_by(span, offset => {

@@ -1,0 +1,98 @@
+// The steps of a collection, and what they add up to.
+
+part proofs/collection
+
+import ./ages
+import ./arena { Arena }
+import ./compaction
+import ./marking { Marks }
+import ./nodes { no_index, null }
+import ./recall
+import ./refinement { Merge }
+import ./renumbering { Renumbering }
+import ./savings { Usage }
+import ./sifting
+
+// Updates the roots, and returns how much of each type was unreachable.
+pub fn collect(edit arena: Arena, edit roots: [u32]) -> List<Usage> {
+  proved require arena.is_sound() and every root in roots { arena.has(root) }
+  claim arena.is_sound() and every root in roots { arena.has(root) }
+  claim every i in 0..roots.size { reads_the_same(old arena, (old roots)[i], arena, roots[i]) }
+  claim every i in 0..roots.size {
+    every j in 0..roots.size {
+      keeps_identities(old arena, (old roots)[i], (old roots)[j], arena, roots[i], roots[j])
+    }
+  }
+
+  arena.group_by_contents()
+  spec grouped = arena
+  var marks = marking.mark(edit arena, edit roots)
+  spec (marked, first_marks, marked_roots) = (arena, marks, roots)
+
+  // The first steps settle the easy nodes, and refinement decides all that are left.
+  var merges = recall.merge_known(edit arena, edit marks)
+  ages.reopen(arena, edit marks)
+  sifting.sift(arena, edit marks.fates)
+  refinement.decide(arena.nodes, edit marks.fates, edit merges)
+
+  recall.learn(edit arena, marks)
+  spec decided = arena
+  prove every i in 0..roots.size { arena.has_marked(roots[i]) } by {
+    prove grouped.has((old roots)[i])
+  }
+
+  numbers = compaction.compact(edit arena, marks, merges, edit roots)
+
+  proof merges_can_be_undone(marked, first_marks, decided, marks, merges, arena, numbers)
+  proof steps_add_up(grouped, first_marks, marked, arena, numbers)
+  spec whole = first_marks.numbers.then(numbers)
+  proof grouping_changes_nothing(old arena, grouped, arena, whole)
+  prove whole.redirects(old roots, roots)
+  proof reads_follow(old arena, old roots, arena, roots, whole)
+  take marks.unreachable
+}
+
+// Where following these slots, one after another, leads. That's null at an empty link, and none if
+// a read along the way is refused.
+pub spec fn follow(arena: Arena, start: u32, slots: [Int]) -> u32? {
+  last = slots.last() else return start
+  arena.object(try follow(arena, start, slots[..slots.size - 1])).links.get(last)
+}
+
+// Whether every sequence of reads from the root gives what it did before, or is refused as it was.
+pub spec fn reads_the_same(before: Arena, old_root: u32, after: Arena, root: u32) -> Bool {
+  opaque
+
+  every slots: List<Int> {
+    match (follow(before, old_root, slots), follow(after, root, slots)) {
+      (some(was), some(now)) => (was == null) == (now == null)
+        and (was == null
+          or (after.object(now).contents == before.object(was).contents
+            and after.object(now).links.size == before.object(was).links.size))
+      (none, none) => true
+      else => false
+    }
+  }
+}
+
+// Whether any two ways to one object still lead to one, and only shareable objects have become one.
+pub spec fn keeps_identities(
+  before: Arena,
+  old_root: u32,
+  old_other: u32,
+  after: Arena,
+  root: u32,
+  other: u32,
+) -> Bool {
+  opaque
+
+  every slots: List<Int> {
+    every other_slots: List<Int> {
+      was = follow(before, old_root, slots)
+      were_one = was == follow(before, old_other, other_slots)
+      are_one = follow(after, root, slots) == follow(after, other, other_slots)
+      are_one == were_one
+        or (are_one and was is some(object) and before.object(object).contents.state == :shareable)
+    }
+  }
+}

@@ -1,0 +1,681 @@
+// What copying has done so far, in plain terms. Only claims use this: the real copier overwrites
+// the nodes as it goes, and keeps none of it.
+
+import ./nodes { Nodes, no_index, null, position_of }
+import ./pool { Entry }
+import ./renumbering { Renumbering }
+
+// The objects as they were when marking began.
+pub spec data Graph { nodes: Nodes, entries: List<Entry>, leaves: List<u32>, first_young: u32 }
+
+pub spec fn Graph.is_sound(self) -> Bool {
+  @nodes.has_runs()
+    and null < @first_young <= @nodes.contents.size
+    and @nodes.contents.size + @leaves.size <= no_index
+    and @entries.size <= no_index
+    and (every entry in @leaves { entry < @leaves.size })
+    and (every a in 0..@nodes.contents.size {
+      every b in 0..@nodes.contents.size { a == b or @entry(a) != @entry(b) or @is_shareable(a) }
+    })
+    and every node in 0..@nodes.contents.size {
+      @nodes.contents[node] < @entries.size
+        and @end(node) == @start(node) + @entries[@nodes.contents[node]].link_count
+        and (node == null or @start(node) < @end(node))
+    }
+}
+
+pub spec fn Graph.is_young(self, object: Int) -> Bool {
+  @first_young <= object < @nodes.contents.size
+}
+
+pub spec fn Graph.start(self, node: Int) -> Int { @nodes.link_starts.get(node) else 0 }
+pub spec fn Graph.end(self, node: Int) -> Int { @start(node + 1) }
+pub spec fn Graph.link(self, position: Int) -> u32 { @nodes.links.get(position) else null }
+pub spec fn Graph.entry(self, node: Int) -> u32 { @nodes.contents.get(node) else 0 }
+
+pub spec fn Graph.is_shareable(self, node: Int) -> Bool {
+  @entries.get(@entry(node)) is some(entry) and entry.state == :shareable
+}
+
+pub spec data Journal {
+  graph: Graph,
+  numbers: Renumbering,
+  sources: List<u32>,       // The node that each copy was made from.
+  starts: List<Int>,        // Where each copy's links start, and where the last one's end.
+  targets: List<u32>,       // What each of those links pointed at in the graph.
+  is_deferred: List<Bool>,  // Whether each is an unmergeable node's, and so is followed later.
+}
+
+// An old node keeps its number, and a leaf gets that of its entry.
+pub spec fn Journal.new(graph: Graph) -> Journal {
+  opaque
+
+  claim if graph.is_sound() { result.is_true() }
+  claim result.graph == graph and result.sources.size == 0 and result.targets.size == 1
+  claim every node in 0..graph.nodes.contents.size {
+    not graph.is_young(node) or result.numbers.nodes.get(node) == no_index
+  }
+
+  nodes = range_list(0, graph.nodes.contents.size)
+    .map(node => if node < graph.first_young { u32.wrap(node) } else { no_index })
+  numbers = Renumbering { nodes, leaves: graph.leaves.map(entry => ~entry) }
+  Journal { graph, numbers, sources: [], starts: [1], targets: [null], is_deferred: [false] }
+}
+
+// Whether the object has its new number.
+pub spec fn Journal.knows(self, object: u32) -> Bool {
+  not @graph.is_young(object) or @numbers.of(object) != no_index
+}
+
+pub spec fn Journal.redirects(self, target: u32, link: u32) -> Bool {
+  @knows(target) and link == @numbers.of(target)
+}
+
+pub spec fn Journal.is_true(self) -> Bool {
+  @graph.is_sound()
+    and @numbers.nodes.size == @graph.nodes.contents.size
+    and @numbers.leaves.size == @graph.leaves.size
+    and (every position, entry in @graph.leaves { @numbers.leaves[position] == no_index - entry })
+    and (every node in 0..@graph.first_young { @numbers.nodes[node] == node })
+    and @graph.first_young + @sources.size <= @numbers.nodes.size
+    and @starts.size == @sources.size + 1
+    and @starts[0] == 1
+    and @starts[@sources.size] == @targets.size
+    and @is_deferred.size == @targets.size
+    and (every later in 0..@starts.size {
+      every earlier in 0..later { @starts[earlier] < @starts[later] }
+    })
+    and (every index in 0..@sources.size { @is_copy(index) })
+    and every node in Int(@graph.first_young)..@numbers.nodes.size {
+      @numbers.nodes[node] == no_index or @has_copy(node)
+    }
+}
+
+pub spec fn Journal.is_copy(self, index: Int) -> Bool {
+  source = @sources.get(index) else return false
+  start = @starts.get(index) else return false
+  end = @starts.get(index + 1) else return false
+  @graph.is_young(source)
+    and @numbers.of(source) == @graph.first_young + index
+    and end - start == @graph.end(source) - @graph.start(source)
+    and every at in start..end {
+      @targets.get(at) == @graph.link(@graph.start(source) + at - start)
+        and @is_deferred.get(at) == not @graph.is_shareable(source)
+    }
+}
+
+// Whether the node's new number is that of its own copy, or of a copy of a node that reads the
+// same.
+pub spec fn Journal.has_copy(self, node: Int) -> Bool {
+  number = @numbers.nodes.get(node) else return false
+  source = @sources.get(number - @graph.first_young) else return false
+  source == node
+    or (@graph.entry(source) == @graph.entry(node)
+      and @graph.is_shareable(node)
+      and every at in @graph.start(node)..@graph.end(node) {
+        @are_merged(@graph.link(at), @graph.link(@graph.start(source) + at - @graph.start(node)))
+      })
+}
+
+pub spec fn Journal.are_merged(self, a: u32, b: u32) -> Bool {
+  @knows(a) and @knows(b) and @numbers.of(a) == @numbers.of(b)
+}
+
+// Whether nothing that the earlier journal said has changed, and each node that has got its number
+// since then is one of the later copies.
+pub spec fn Journal.extends(self, earlier: Journal) -> Bool {
+  @keeps(earlier) and every node: u32 {
+    earlier.knows(node)
+      or not @knows(node)
+      or (@numbers.of(node) >= @graph.first_young + earlier.sources.size
+        and @sources.get(@numbers.of(node) - @graph.first_young) == node)
+  }
+}
+
+pub spec fn Journal.keeps(self, earlier: Journal) -> Bool {
+  @graph == earlier.graph
+    and earlier.sources.is_prefix_of(@sources)
+    and earlier.starts.is_prefix_of(@starts)
+    and earlier.targets.is_prefix_of(@targets)
+    and earlier.is_deferred.is_prefix_of(@is_deferred)
+    and every object: u32 {
+      not earlier.knows(object) or @numbers.of(object) == earlier.numbers.of(object)
+    }
+}
+
+pub spec fn Journal.with_copy(self, node: u32) -> Journal {
+  links = @graph.nodes.targets(node)
+  number = u32.wrap(@graph.first_young + @sources.size)
+  nodes = if node < @numbers.nodes.size {
+    @numbers.nodes.with_item_at(node, number)
+  } else {
+    @numbers.nodes
+  }
+
+  Journal {
+    graph: @graph,
+    numbers: Renumbering { ..@numbers, nodes },
+    sources: @sources + [node],
+    starts: @starts + [@targets.size + links.size],
+    targets: @targets + links,
+    is_deferred: @is_deferred + links.map(_ => not @graph.is_shareable(node)),
+  }
+}
+
+pub proof fn copying_is_true(journal: Journal, node: u32) {
+  require journal.is_true(), not journal.knows(node)
+
+  spec after = journal.with_copy(node)
+  claim after.is_true() and after.extends(journal)
+
+  spec all = journal.sources + [node]
+  prove every index in 0..journal.sources.size {
+    journal.numbers.of(all[index]) == journal.graph.first_young + index
+      and journal.graph.is_young(all[index])
+  }
+
+  pigeonhole_in_range(
+    all,
+    source => Int(source),
+    journal.graph.first_young,
+    journal.numbers.nodes.size,
+  )
+  prove after.extends(journal)
+  prove every index in 0..journal.sources.size { after.is_copy(index) } by {
+    prove journal.is_copy(index)
+  }
+
+  prove after.is_copy(journal.sources.size)
+  prove every other in Int(journal.graph.first_young)..journal.numbers.nodes.size {
+    journal.numbers.nodes[other] == no_index or after.has_copy(other)
+  }
+}
+
+// Whether these are the real nodes' lists. One that has been copied has `no_index` for its
+// contents, and its new number for its first link.
+pub spec fn Journal.forwards(self, contents: [u32], links: [u32]) -> Bool {
+  contents.size == @graph.nodes.contents.size
+    and links.size == @graph.nodes.links.size
+    and (every node in 0..contents.size { @forwards_node(contents, links, node) })
+}
+
+pub spec fn Journal.forwards_node(self, contents: [u32], links: [u32], node: Int) -> Bool {
+  if not @graph.is_young(node) { return contents.get(node) == @graph.entry(node) }
+  number = @numbers.nodes.get(node) else no_index
+  if number != no_index {
+    return contents.get(node) == no_index and links.get(@graph.start(node)) == number
+  }
+
+  contents.get(node) == @graph.entry(node)
+    and every at in @graph.start(node)..@graph.end(node) { links.get(at) == @graph.link(at) }
+}
+
+// The cluster that's being copied: the journal from before it, the link that led to it, and the
+// links that it has to leave alone, which are the old nodes' and the earlier copies'.
+pub spec data Task {
+  before: Journal,
+  target: u32,
+  old_links: List<u32>,
+  earlier_links: List<u32>,
+  journal: Journal,
+}
+
+// Whether this is the same task, once more nodes have been copied.
+pub spec fn Task.continues(self, earlier: Task) -> Bool {
+  self == Task { ..earlier, journal: @journal } and @journal.keeps(earlier.journal)
+}
+
+// The entry of each copy from that one on.
+pub spec fn Journal.entries_from(self, first: Int) -> [u32] {
+  @sources[max(0, min(first, @sources.size))..].map(source => @graph.entry(source))
+}
+
+// Where each of those copies' numbers was left, in the graph's links.
+pub spec fn Journal.positions_from(self, first: Int) -> [u32] {
+  @sources[max(0, min(first, @sources.size))..].map(source => u32(@graph.start(source)))
+}
+
+pub spec fn Journal.defers_none_from(self, start: Int) -> Bool {
+  every position in max(start, 0)..@is_deferred.size { not @is_deferred[position] }
+}
+
+// Whether these are the cluster's links, of which those before `at` have been redirected. The link
+// that led to the cluster comes just before them.
+pub spec fn Task.has_queue(self, links: [u32], at: Int, end: Int) -> Bool {
+  (first, start) = (@before.sources.size, @before.targets.size - 1)
+  0 <= start <= at <= end <= links.size
+    and end == @journal.targets.size
+    and end > start
+    and (@journal.sources.size > first or end == start + 1)
+    and @earlier_links == links[..start]
+    and (@journal.sources.get(first) else @target) == @target
+    and @has_link(links[start], @target, start < at)
+    and every position in start + 1..end {
+      @journal.is_deferred.get(position) == true
+        or @has_link(links[position], @journal.targets[position], position < at)
+    }
+}
+
+pub spec fn Task.has_link(self, link: u32, target: u32, is_done: Bool) -> Bool {
+  if is_done { @journal.redirects(target, link) } else { link == target }
+}
+
+pub spec fn Task.is_at(
+  self,
+  contents: [u32],
+  from_links: [u32],
+  links: [u32],
+  at: Int,
+  end: Int,
+) -> Bool {
+  opaque
+  @journal.is_true()
+    and @journal.extends(@before)
+    and @journal.forwards(contents, from_links)
+    and @old_links.size == @journal.graph.start(@journal.graph.first_young)
+    and @old_links.is_prefix_of(from_links)
+    and @has_queue(links, at, end)
+}
+
+pub spec fn Task.with_copy(self, node: u32) -> Task {
+  Task { ..self, journal: @journal.with_copy(node) }
+}
+
+// What the real lists say about the next link of the queue.
+pub proof fn next_link(
+  task: Task,
+  contents: [u32],
+  from_links: [u32],
+  links: [u32],
+  at: Int,
+  end: Int,
+) {
+  require task.is_at(contents, from_links, links, at, end)
+
+  spec journal = task.journal
+  spec graph = journal.graph
+  claim graph.is_sound()
+    and contents.size == graph.nodes.contents.size
+    and from_links.size == graph.nodes.links.size
+  claim 0 <= task.before.targets.size - 1 <= at <= end <= links.size and end == journal.targets.size
+  claim graph.first_young + journal.sources.size <= contents.size
+  claim journal.is_deferred.size == end and journal.keeps(task.before)
+  claim if at < end {
+    target = links[at]
+    if target >= contents.size {
+      every entry: u32 {
+        graph.leaves.get(no_index - target) != entry or journal.redirects(target, no_index - entry)
+      }
+    } else if contents[target] == no_index {
+      graph.is_young(target) and journal.redirects(target, from_links[graph.start(target)])
+    } else if target < graph.first_young {
+      journal.redirects(target, target)
+    } else {
+      not journal.knows(target) and contents[target] == graph.entry(target)
+    }
+  }
+}
+
+pub proof fn room_step(
+  task: Task,
+  contents: [u32],
+  from_links: [u32],
+  links: [u32],
+  at: Int,
+  end: Int,
+  longer: [u32],
+) {
+  require task.is_at(contents, from_links, links, at, end), links.is_prefix_of(longer)
+  claim task.is_at(contents, from_links, longer, at, end)
+}
+
+pub proof fn redirect_step(
+  task: Task,
+  contents: [u32],
+  from_links: [u32],
+  links: [u32],
+  at: Int,
+  end: Int,
+  link: u32,
+) {
+  require task.is_at(contents, from_links, links, at, end),
+    0 <= at < end <= links.size,
+    task.journal.redirects(links[at], link)
+  claim task.is_at(contents, from_links, links.with_item_at(at, link), at + 1, end)
+}
+
+pub proof fn copy_step(
+  task: Task,
+  contents: [u32],
+  from_links: [u32],
+  links: [u32],
+  at: Int,
+  end: Int,
+  after: [u32],
+) {
+  require task.is_at(contents, from_links, links, at, end), 0 <= at < end <= links.size
+
+  spec graph = task.journal.graph
+  spec node = links[at]
+  spec start = graph.start(node)
+  spec size = graph.end(node) - start
+  spec number = u32.wrap(graph.first_young + task.journal.sources.size)
+
+  require not task.journal.knows(node),
+    node < contents.size,
+    0 <= start < start + size <= from_links.size
+  require end + size <= after.size,
+    after[at] == number,
+    every position in 0..end { position == at or after[position] == links[position] }
+  require not graph.is_shareable(node)
+    or every position in end..end + size { after[position] == from_links[start + position - end] }
+
+  claim task.with_copy(node).is_at(
+    contents.with_item_at(node, no_index),
+    from_links.with_item_at(start, number),
+    after,
+    at + 1,
+    end + size,
+  )
+
+  copying_is_true(task.journal, node)
+  spec journal = task.journal.with_copy(node)
+  prove journal.extends(task.before)
+  prove task.journal.forwards_node(contents, from_links, node)
+  prove every other in 0..contents.size {
+    journal.forwards_node(
+      contents.with_item_at(node, no_index),
+      from_links.with_item_at(start, number),
+      other,
+    )
+  } by {
+    prove task.journal.forwards_node(contents, from_links, other)
+  }
+
+  prove task.with_copy(node).has_queue(after, at + 1, end + size)
+}
+
+// Whether each of these links of the copies has been redirected, unless it's left for later.
+pub spec fn Journal.has_redirected(self, links: [u32]) -> Bool {
+  @targets.size <= links.size and every at in 1..@targets.size {
+    @is_deferred.get(at) == true or @redirects(@targets[at], links[at])
+  }
+}
+
+// Forgets the copies since `before`. Their nodes get the numbers of copies that far back.
+pub spec fn Journal.without_copies(self, before: Journal, distance: u32) -> Journal {
+  first = @graph.first_young + before.sources.size
+  nodes = @numbers.nodes.map(number => if first <= number < no_index {
+    number -% distance
+  } else {
+    number
+  })
+
+  Journal { ..before, numbers: Renumbering { ..@numbers, nodes } }
+}
+
+// Whether the copies since `before` repeat those that start at index `original`.
+pub spec fn Journal.repeats(self, before: Journal, original: Int, links: [u32]) -> Bool {
+  first = before.sources.size
+  size = @sources.size - first
+  start = before.targets.size
+  original_start = before.starts.get(original) else return false
+  low = @graph.first_young + original
+  0 < size
+    and original + size <= first
+    and (every offset in 0..size {
+      @graph.entry(@sources[original + offset]) == @graph.entry(@sources[first + offset])
+    })
+    and every at in start..@targets.size {
+      links.get(original_start + at - start) is some(link)
+        and links.get(at) is some(repeat)
+        and repeat == if low <= link < low + size { link + first - original } else { link }
+    }
+}
+
+pub proof fn repeats_line_up(
+  before: Journal,
+  after: Journal,
+  original: Int,
+  links: [u32],
+  count: Int,
+) {
+  require before.is_true(),
+    after.is_true(),
+    after.keeps(before),
+    after.repeats(before, original, links)
+
+  spec first = before.sources.size
+
+  require 0 <= count <= after.sources.size - first
+  decreases count
+
+  claim after.starts[first + count] - after.starts[first]
+    == after.starts[original + count] - after.starts[original]
+  claim every at in after.starts[first]..after.starts[first + count] { not after.is_deferred[at] }
+
+  if count > 0 {
+    repeats_line_up(before, after, original, links, count - 1)
+    prove after.is_copy(first + count - 1) and after.is_copy(original + count - 1)
+    prove after.graph.is_shareable(after.sources[first + count - 1])
+  }
+}
+
+proof fn repeat_has_copy(
+  before: Journal,
+  after: Journal,
+  original: Int,
+  links: [u32],
+  offset: Int,
+) {
+  require before.is_true(),
+    after.is_true(),
+    after.extends(before),
+    after.repeats(before, original, links)
+  require before.has_redirected(links), after.has_redirected(links)
+
+  spec first = before.sources.size
+
+  require 0 <= offset < after.sources.size - first
+
+  spec dropped = after.without_copies(before, u32(first - original))
+  claim dropped.has_copy(after.sources[first + offset])
+
+  spec graph = after.graph
+  spec (node, source) = (after.sources[first + offset], after.sources[original + offset])
+  repeats_line_up(before, after, original, links, offset)
+  prove after.is_copy(first + offset) and before.is_copy(original + offset)
+  prove graph.entry(node) == graph.entry(source)
+    and graph.is_shareable(node)
+    and graph.is_shareable(source)
+  prove dropped.numbers.nodes[node] == graph.first_young + original + offset
+  prove every at in graph.start(node)..graph.end(node) {
+    dropped.are_merged(graph.link(at), graph.link(graph.start(source) + at - graph.start(node)))
+  } by {
+    spec slot = at - graph.start(node)
+    spec (ours, theirs) =
+      (after.starts[first + offset] + slot, before.starts[original + offset] + slot)
+    spec (target, other) = (graph.link(at), graph.link(graph.start(source) + slot))
+    prove after.redirects(target, links[ours])
+    prove before.redirects(other, links[theirs])
+    prove theirs == before.starts[original] + ours - before.targets.size
+    prove links[theirs] < graph.first_young + first or links[theirs] >= graph.nodes.contents.size
+    prove dropped.redirects(other, links[theirs])
+    prove dropped.redirects(target, links[theirs])
+  }
+}
+
+pub proof fn dropping_is_true(before: Journal, after: Journal, original: Int, links: [u32]) {
+  require before.is_true(),
+    after.is_true(),
+    after.extends(before),
+    after.repeats(before, original, links)
+  require before.has_redirected(links), after.has_redirected(links)
+
+  spec first = before.sources.size
+  spec dropped = after.without_copies(before, u32(first - original))
+  claim dropped.is_true() and dropped.keeps(before) and after.defers_none_from(before.targets.size)
+
+  repeats_line_up(before, after, original, links, after.sources.size - first)
+  prove every node in Int(before.graph.first_young)..before.numbers.nodes.size {
+    before.numbers.nodes[node] == no_index
+      or before.numbers.nodes[node] < before.graph.first_young + first
+  }
+
+  prove dropped.keeps(before)
+  prove every index in 0..first { dropped.is_copy(index) } by { prove before.is_copy(index) }
+  prove every node in Int(before.graph.first_young)..before.numbers.nodes.size {
+    if before.numbers.nodes[node] != no_index { dropped.has_copy(node) }
+  } by {
+    prove before.has_copy(node)
+  }
+
+  prove every node in Int(before.graph.first_young)..before.numbers.nodes.size {
+    if before.numbers.nodes[node] == no_index and dropped.numbers.nodes[node] != no_index {
+      dropped.has_copy(node)
+    }
+  } by {
+    prove after.knows(u32(node)) and not before.knows(u32(node))
+    repeat_has_copy(
+      before,
+      after,
+      original,
+      links,
+      after.numbers.nodes[node] - before.graph.first_young - first,
+    )
+  }
+}
+
+// Whether each link has been lowered by the distance as often as its position is listed.
+pub spec fn are_lowered(before: [u32], after: [u32], positions: [u32], distance: u32) -> Bool {
+  after.size == before.size and every at in 0..before.size {
+    after[at] == before[at] - distance * positions.count(position => position == at)
+  }
+}
+
+proof fn positions_are_distinct(journal: Journal, first: Size, end: Size, node: Int, at: Int) {
+  require journal.is_true(), first <= end <= journal.sources.size
+  require 0 <= node < journal.graph.nodes.contents.size,
+    journal.graph.start(node) <= at < journal.graph.end(node)
+  decreases end
+
+  spec index = journal.numbers.nodes[node] - journal.graph.first_young
+  claim journal.positions_from(first)[..end - first].count(position => position == at) == Int(
+    first <= index < end and journal.sources[index] == node and at == journal.graph.start(node)
+  )
+
+  if end > first {
+    positions_are_distinct(journal, first, end - 1, node, at)
+    prove journal.is_copy(end - 1)
+  }
+}
+
+pub proof fn dropping_forwards(
+  before: Journal,
+  after: Journal,
+  distance: u32,
+  contents: [u32],
+  links: [u32],
+  lowered: [u32],
+) {
+  require before.is_true(), after.is_true(), after.extends(before), after.forwards(contents, links)
+  require are_lowered(links, lowered, after.positions_from(before.sources.size), distance)
+
+  spec graph = after.graph
+  spec first = before.sources.size
+  spec dropped = after.without_copies(before, distance)
+  claim dropped.forwards(contents, lowered)
+  claim every at in 0..graph.start(graph.first_young) { lowered[at] == links[at] }
+
+  prove every node in 0..contents.size { dropped.forwards_node(contents, lowered, node) } by {
+    prove after.forwards_node(contents, links, node)
+    prove every at in graph.start(node)..graph.end(node) {
+      lowered[at]
+        == if before.knows(u32(node)) or not after.knows(u32(node)) or at != graph.start(node) {
+          links[at]
+        } else {
+          links[at] - distance
+        }
+    } by {
+      positions_are_distinct(after, first, after.sources.size, node, at)
+    }
+  }
+
+  prove every position in after.positions_from(first) { position >= graph.start(graph.first_young) }
+}
+
+pub proof fn start_task(task: Task, contents: [u32], from_links: [u32], links: [u32]) {
+  spec journal = task.before
+  spec start = journal.targets.size - 1
+
+  require task.journal == journal, journal.is_true(), journal.forwards(contents, from_links)
+  require 0 <= start < links.size, links[start] == task.target, task.earlier_links == links[..start]
+  require task.old_links.size == journal.graph.start(journal.graph.first_young),
+    task.old_links.is_prefix_of(from_links)
+
+  claim task.is_at(contents, from_links, links, start, start + 1)
+}
+
+pub proof fn finish_task(task: Task, contents: [u32], from_links: [u32], links: [u32]) {
+  spec end = task.journal.targets.size
+
+  require task.is_at(contents, from_links, links, end, end)
+
+  claim task.journal.is_true()
+    and task.journal.extends(task.before)
+    and task.journal.forwards(contents, from_links)
+  claim task.old_links.is_prefix_of(from_links) and task.has_queue(links, end, end)
+}
+
+pub proof fn links_are_intact(
+  task: Task,
+  contents: [u32],
+  from_links: [u32],
+  links: [u32],
+  at: Int,
+  end: Int,
+) {
+  require task.is_at(contents, from_links, links, at, end),
+    0 <= at < end <= links.size,
+    not task.journal.knows(links[at])
+
+  spec graph = task.journal.graph
+  claim every position in graph.start(links[at])..graph.end(links[at]) {
+    from_links.get(position) == graph.link(position)
+  }
+
+  prove task.journal.forwards_node(contents, from_links, links[at])
+}
+
+pub proof fn lists_grow(earlier: Journal, later: Journal, first: Size) {
+  require later.keeps(earlier), first <= earlier.sources.size
+  claim later.positions_from(first)
+    == earlier.positions_from(first) + later.positions_from(earlier.sources.size)
+  claim later.entries_from(0) == earlier.entries_from(0) + later.entries_from(earlier.sources.size)
+}
+
+// Whether the copies follow the old nodes, with all their links redirected.
+pub spec fn Journal.is_in_place(self, nodes: Nodes) -> Bool {
+  first = Int(@graph.first_young)
+  offset = @graph.start(first) - 1
+  nodes.contents.size == first + @sources.size
+    and nodes.link_starts.size == nodes.contents.size + 1
+    and nodes.links.size == offset + @targets.size
+    and (every node in 0..nodes.contents.size {
+      nodes.contents[node] == @graph.entry(@source_of(node))
+    })
+    and (every node in 0..nodes.link_starts.size {
+      nodes.link_starts[node]
+        == if node < first {
+          @graph.start(node)
+        } else {
+          offset + (@starts.get(node - first) else 0)
+        }
+    })
+    and every at in 1..@targets.size { @redirects(@targets[at], nodes.links[offset + at]) }
+}
+
+// The node of the graph that a new number stands for.
+pub spec fn Journal.source_of(self, number: Int) -> Int {
+  if @sources.get(number - @graph.first_young) is some(source) { source } else { number }
+}

@@ -1,0 +1,213 @@
+part of collection
+
+// Whether each object that has a new number reads as it did, and only shareable ones share a
+// number.
+spec fn is_collection(before: Arena, after: Arena, numbers: Renumbering) -> Bool {
+  numbers.of(null) == null
+    and not after.has(null)
+    and before.object(null).links == []
+    and after.object(null).links == []
+    and (every object: u32 {
+      object == null or has_followed(before, after, numbers, object)
+    })
+    and every a: u32 {
+      every b: u32 {
+        a == b
+          or numbers.of(a) != numbers.of(b)
+          or numbers.of(a) == no_index
+          or before.object(a).contents.state == :shareable
+      }
+    }
+}
+
+spec fn has_followed(before: Arena, after: Arena, numbers: Renumbering, object: u32) -> Bool {
+  number = numbers.of(object)
+  number == no_index
+    or (before.has(object)
+      and after.has(number)
+      and numbers.turns(before.object(object), after.object(number)))
+}
+
+// A link that was redirected ahead of compaction ends up where it would have anyway.
+proof fn merges_can_be_undone(
+  marked: Arena,
+  first_marks: Marks,
+  decided: Arena,
+  marks: Marks,
+  merges: [Merge],
+  after: Arena,
+  numbers: Renumbering,
+) {
+  require first_marks.fit(marked), compaction.is_compaction(decided, marks.fates, after, numbers)
+  require decided.nodes.contents == marked.nodes.contents,
+    decided.nodes.link_starts == marked.nodes.link_starts
+  require decided.node_pool == marked.node_pool,
+    decided.leaf_pool == marked.leaf_pool,
+    decided.old.node_count == marked.old.node_count
+  require recall.follows_merges(marked.nodes.links, decided.nodes.links, merges)
+  require every merge in merges { numbers.of(merge.node) == numbers.of(merge.into) }
+  require every node in 0..first_marks.fates.size {
+    first_marks.fates[node] != :dropped or marks.fates.get(node) == :dropped
+  }
+
+  claim compaction.is_compaction(marked, first_marks.fates, after, numbers)
+
+  prove every at in 0..marked.nodes.links.size {
+    numbers.of(marked.nodes.links[at]) == numbers.of(decided.nodes.links[at])
+  }
+
+  prove every object: u32 {
+    object == null or compaction.has_followed(marked, after, numbers, object)
+  } by {
+    prove object == null or compaction.has_followed(decided, after, numbers, object)
+    prove marked.marked_object(object).links.size == decided.marked_object(object).links.size
+    prove every slot, link in marked.marked_object(object).links {
+      numbers.of(link) == numbers.of(decided.marked_object(object).links[slot])
+    }
+  }
+}
+
+proof fn steps_add_up(
+  before: Arena,
+  marks: Marks,
+  marked: Arena,
+  after: Arena,
+  numbers: Renumbering,
+) {
+  require before.is_sound(), after.is_sound(), marks.fit(marked)
+  require marking.is_marking(before, marks, marked),
+    compaction.is_compaction(marked, marks.fates, after, numbers)
+
+  spec whole = marks.numbers.then(numbers)
+  claim is_collection(before, after, whole)
+
+  prove every object: u32 {
+    if object != null and whole.of(object) != no_index {
+      has_followed(before, after, whole, object)
+    }
+  } by {
+    spec middle = marks.numbers.of(object)
+    prove marking.has_followed(before, marks, marked, object)
+    prove compaction.has_followed(marked, after, numbers, middle)
+    prove marks.fates.get(middle) != :dropped
+    prove marks.numbers.turns(before.object(object), marked.marked_object(middle))
+  }
+
+  prove every a: u32 {
+    every b: u32 {
+      a == b
+        or whole.of(a) != whole.of(b)
+        or whole.of(a) == no_index
+        or before.object(a).contents.state == :shareable
+    }
+  } by {
+    if a != null and whole.of(a) != no_index {
+      prove marking.has_followed(before, marks, marked, a)
+      prove marks.fates.get(marks.numbers.of(a)) != :dropped
+      prove marked.marked_object(marks.numbers.of(a)).contents == before.object(a).contents
+    }
+  }
+}
+
+proof fn grouping_changes_nothing(
+  before: Arena,
+  grouped: Arena,
+  after: Arena,
+  numbers: Renumbering,
+) {
+  require before.is_sound(),
+    grouped.keeps_objects(before, null),
+    is_collection(grouped, after, numbers)
+  require grouped.nodes.contents.size == before.nodes.contents.size,
+    grouped.leaves.size == before.leaves.size
+  claim is_collection(before, after, numbers)
+
+  prove every object: u32 {
+    object == null or has_followed(before, after, numbers, object)
+  } by {
+    prove object == null or has_followed(grouped, after, numbers, object)
+  }
+}
+
+proof fn one_read_follows(
+  before: Arena,
+  after: Arena,
+  numbers: Renumbering,
+  start: u32,
+  slots: [Int],
+) {
+  require is_collection(before, after, numbers), numbers.of(start) != no_index
+  decreases slots.size
+  claim match follow(before, start, slots) {
+    some(was) =>
+      numbers.of(was) != no_index and follow(after, numbers.of(start), slots) == numbers.of(was)
+    none => follow(after, numbers.of(start), slots) is none
+  }
+
+  if slots.size > 0 {
+    one_read_follows(before, after, numbers, start, slots[..slots.size - 1])
+  }
+}
+
+proof fn reads_follow(
+  before: Arena,
+  old_roots: [u32],
+  after: Arena,
+  roots: [u32],
+  numbers: Renumbering,
+) {
+  require is_collection(before, after, numbers), numbers.redirects(old_roots, roots)
+  claim every i in 0..roots.size { reads_the_same(before, old_roots[i], after, roots[i]) } by {
+    root_reads_the_same(before, after, numbers, old_roots[i])
+  }
+
+  claim every i in 0..roots.size {
+    every j in 0..roots.size {
+      keeps_identities(before, old_roots[i], old_roots[j], after, roots[i], roots[j])
+    }
+  } by {
+    roots_keep_identities(before, after, numbers, old_roots[i], old_roots[j])
+  }
+}
+
+spec fn all_follow(before: Arena, after: Arena, numbers: Renumbering, start: u32) -> Bool {
+  every slots: List<Int> {
+    match follow(before, start, slots) {
+      some(was) =>
+        numbers.of(was) != no_index and follow(after, numbers.of(start), slots) == numbers.of(was)
+      none => follow(after, numbers.of(start), slots) is none
+    }
+  }
+}
+
+proof fn root_reads_the_same(before: Arena, after: Arena, numbers: Renumbering, root: u32) {
+  require is_collection(before, after, numbers), numbers.of(root) != no_index
+  claim reads_the_same(before, root, after, numbers.of(root))
+    and all_follow(before, after, numbers, root)
+
+  prove every slots: List<Int> {
+    match follow(before, root, slots) {
+      some(was) =>
+        numbers.of(was) != no_index and follow(after, numbers.of(root), slots) == numbers.of(was)
+      none => follow(after, numbers.of(root), slots) is none
+    }
+  } by {
+    one_read_follows(before, after, numbers, root, slots)
+  }
+}
+
+proof fn roots_keep_identities(
+  before: Arena,
+  after: Arena,
+  numbers: Renumbering,
+  root: u32,
+  other: u32,
+) {
+  require is_collection(before, after, numbers),
+    numbers.of(root) != no_index,
+    numbers.of(other) != no_index
+  claim keeps_identities(before, root, other, after, numbers.of(root), numbers.of(other))
+
+  root_reads_the_same(before, after, numbers, root)
+  root_reads_the_same(before, after, numbers, other)
+}
