@@ -68,60 +68,8 @@ pub fn compact(
     arena.old.node_count,
     marks.fates,
   )
-  leaf_numbers = arena.leaf_pool.compact(marks.is_leaf_used)
-  spec is_kept = kept_of(marks.fates)
-  spec var numbers = Renumbering.unchanged(marks.fates.size, leaf_numbers.size)
-  if leaf_numbers.size > arena.leaf_pool.count()
-      or marks.fates.has(:dropped)
-      or not merges.is_empty() {
-    forwarding = Forwarding.new(leaf_numbers, marks.fates, merges)
-    spec numbers = forwarding.renumbering()
-    for at, merge in merges {
-      invariant every earlier in merges[..at] {
-        is_sound_merge(old arena, marks.fates, numbers, earlier)
-      }
-
-      if not can_merge(arena, marks.fates, forwarding, merge) {
-        panic("nodes that differ were about to be merged")
-      }
-    }
-
-    prove every node in 0..marks.fates.size {
-      is_placed(old arena, marks.fates, numbers, u32(node))
-    }
-
-    slide(edit arena.nodes, marks.fates, forwarding)
-    for at, edit root in roots {
-      invariant numbers.redirects((old roots)[..at], roots[..at])
-        and roots[at..] == (old roots)[at..]
-
-      root = forwarding.of_kept(root)
-    }
-
-    for _, edit node in arena.old.memories { node = forwarding.of(node) }
-    arena.old.seals.renumber(marks.fates, forwarding.numbers[forwarding.leaf_count..], leaf_numbers)
-    prove every at, cluster in old arena.old.seals.clusters {
-      arena.old.seals.clusters[at].is_shareable(arena.nodes.contents, arena.node_pool)
-    } by {
-      seal_follows(
-        (old arena).nodes.contents,
-        marks.fates,
-        arena.nodes.contents,
-        arena.node_pool,
-        cluster,
-        arena.old.seals.clusters[at],
-      )
-    }
-  } else {
-    proof ranks.in_run(is_kept, 0, is_kept.size, true)
-    prove every entry in 0..leaf_numbers.size {
-      marks.is_leaf_used[entry] and leaf_numbers[entry] == entry
-    }
-  }
-
-  prove has_slid(old arena, marks, arena.nodes, numbers)
+  numbers = drop_objects(edit arena, marks, merges, edit roots)
   proof counts_kept((old arena).nodes.contents, marks.fates, arena.nodes.contents, marks.fates.size)
-  prove arena.old.seals.are_shareable(arena.nodes.contents, arena.node_pool)
   proof slid_nodes_are_sound(old arena, marks, arena.nodes, numbers)
   spec slid = arena.nodes
   drop_unused_entries(edit arena.node_pool, edit arena.old.entry_uses, edit arena.nodes.contents)
@@ -144,6 +92,61 @@ pub fn compact(
   arena.leaf_pool.tally_all(_ => 1, edit arena.usage)
   arena.node_pool.tally_all(entry => arena.old.entry_uses[entry], edit arena.usage)
   arena.total_size = arena.usage.sum(usage => usage.bytes)
+  numbers
+}
+
+fn drop_objects(
+  edit arena: Arena,
+  marks: Marks,
+  merges: [Merge],
+  edit roots: [u32],
+) -> ProofOnly<Renumbering> {
+  proved require marks.fits_objects(arena) and not marks.fates.has(:undecided)
+  proved require arena.old.seals.are_shareable(arena.nodes.contents, arena.node_pool)
+  proved require every root in roots { arena.has_marked(root) }
+  spec is_used = marks.is_leaf_used
+  claim has_slid(old arena, marks, arena.nodes, result) and result.redirects(old roots, roots)
+  claim every merge in merges { result.of(merge.node) == result.of(merge.into) }
+  claim arena.old.seals.are_shareable(arena.nodes.contents, arena.node_pool)
+  claim arena.leaf_pool.count() == rank(is_used, is_used.size)
+  claim every entry in 0..is_used.size {
+    not is_used[entry]
+      or arena.leaf_pool.contents(rank(is_used, entry)) == (old arena.leaf_pool).contents(entry)
+  }
+
+  leaf_numbers = arena.leaf_pool.compact(marks.is_leaf_used)
+  if leaf_numbers.size == arena.leaf_pool.count()
+      and not marks.fates.has(:dropped)
+      and merges.is_empty() {
+    proof ranks.in_run(kept_of(marks.fates), 0, marks.fates.size, true)
+    prove every entry in 0..leaf_numbers.size { is_used[entry] and leaf_numbers[entry] == entry }
+    return proof_only(Renumbering.unchanged(marks.fates.size, leaf_numbers.size))
+  }
+
+  forwarding = Forwarding.new(leaf_numbers, marks.fates, merges)
+  spec numbers = forwarding.renumbering()
+  if not are_sound(merges, arena, marks.fates, forwarding) {
+    panic("nodes that differ were merged")
+  }
+
+  prove every node in 0..marks.fates.size { is_placed(old arena, marks.fates, numbers, u32(node)) }
+
+  slide(edit arena.nodes, marks.fates, forwarding)
+  for at, edit root in roots {
+    invariant numbers.redirects((old roots)[..at], roots[..at]) and roots[at..] == (old roots)[at..]
+
+    root = forwarding.of_kept(root)
+  }
+
+  for _, edit node in arena.old.memories { node = forwarding.of(node) }
+  arena.old.seals.renumber(marks.fates, forwarding.numbers[forwarding.leaf_count..], leaf_numbers)
+  spec (before, after) = (old arena.nodes.contents, arena.nodes.contents)
+  prove every at, cluster in old arena.old.seals.clusters {
+    arena.old.seals.clusters[at].is_shareable(after, arena.node_pool)
+  } by {
+    seal_follows(before, marks.fates, after, arena.node_pool, cluster, arena.old.seals.clusters[at])
+  }
+
   proof_only(numbers)
 }
 
@@ -326,31 +329,48 @@ inline fn Forwarding.of(self, object: u32) -> u32 {
   @numbers[object +% @leaf_count]
 }
 
-// Whether a young node reads the same as the kept one that it's merged into, once all the merges
-// are made. No two old nodes are equal, and an unmergeable node's entry is its own.
-inline fn can_merge(arena: Arena, fates: [Fate], forwarding: Forwarding, merge: Merge) -> Bool {
+// Whether each merge is of a young node, which reads the same as the kept one that it's merged into
+// once all of them are made. No two old nodes are equal, and an unmergeable node's entry is its
+// own.
+fn are_sound(merges: [Merge], arena: Arena, fates: [Fate], forwarding: Forwarding) -> Bool {
   proved require forwarding.numbers.size <= no_index
+  spec numbers = forwarding.renumbering()
   claim if result {
-    is_sound_merge(arena, fates, forwarding.renumbering(), merge)
+    every merge in merges { is_sound_merge(arena, fates, numbers, merge) }
   }
 
-  Merge { node, into } = merge
-  if node < arena.old.node_count
-      or fates[node] != :dropped
-      or fates[into] == :dropped
-      or forwarding.of(node) != forwarding.of(into)
-      or arena.nodes.contents[node] != arena.nodes.contents[into] {
-    return false
-  }
+  for at, merge in merges {
+    invariant every earlier in merges[..at] { is_sound_merge(arena, fates, numbers, earlier) }
 
-  links = arena.nodes.links_of(node)
-  others = arena.nodes.links_of(into)
-  if links.size != others.size { return false }
-  for slot, link in links {
-    if forwarding.of(link) != forwarding.of(others[slot]) { return false }
+    if at + 24 < merges.size {
+      prefetch_merges(arena.nodes, forwarding, merges[at + 12], merges[at + 24])
+    }
+
+    Merge { node, into } = merge
+    (links, others) = (arena.nodes.links_of(node), arena.nodes.links_of(into))
+    if node < arena.old.node_count
+        or fates[node] != :dropped
+        or fates[into] == :dropped
+        or forwarding.of(node) != forwarding.of(into)
+        or arena.nodes.contents[node] != arena.nodes.contents[into]
+        or links.size != others.size {
+      return false
+    }
+
+    for slot, link in links {
+      if forwarding.of(link) != forwarding.of(others[slot]) { return false }
+    }
   }
 
   true
+}
+
+// The kept nodes may be anywhere, and each takes a series of cache misses.
+inline fn prefetch_merges(nodes: Nodes, forwarding: Forwarding, soon: Merge, later: Merge) {
+  nodes.contents.prefetch(later.into)
+  nodes.link_starts.prefetch(later.into)
+  forwarding.numbers.prefetch(later.into +% forwarding.leaf_count)
+  nodes.links.prefetch(nodes.link_starts[soon.into])
 }
 
 // Moves a run of kept nodes at a time. Everything moves down, so no write reaches a place that's

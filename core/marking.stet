@@ -24,6 +24,10 @@ pub data Marks {
 
 // What's true of an arena from the end of marking until it's compacted.
 pub spec fn Marks.fit(self, arena: Arena) -> Bool {
+  @fits_objects(arena) and arena.has_true_counts_and_seals()
+}
+
+pub spec fn Marks.fits_objects(self, arena: Arena) -> Bool {
   nodes = arena.nodes
   nodes.is_laid_out(arena.node_pool)
     and shares_only_shareable(nodes.contents, arena.node_pool)
@@ -33,7 +37,7 @@ pub spec fn Marks.fit(self, arena: Arena) -> Bool {
     and @is_leaf_used[0]
     and has_no_links(arena.leaf_pool)
     and @fates.size + @is_leaf_used.size <= no_index
-    and arena.has_true_counts_and_seals()
+    and arena.old.node_count > null
     and every node in 0..@fates.size {
       @fates[node] == :dropped
         or every link in nodes.targets(node) { link == null or arena.has_marked(link) }
