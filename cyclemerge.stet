@@ -5,6 +5,7 @@ pub module
 
 import ./core/arena { Arena, Object, has_room }
 import ./core/collection { keeps_identities, reads_the_same }
+import ./core/measures { Measure }
 import ./core/nodes { null }
 import ./core/pool { Contents, State }
 import ./core/savings
@@ -66,7 +67,7 @@ pub type ObjectHeap {
   arena: Arena,
   epoch: Int,  // The number of collections so far.
 }
-  claim @arena.is_sound()
+  claim @arena.is_sound() and @arena.has_true_usage() and @arena.usage.size == @kinds.size
 
   // A Ref that has gone stale never comes back to life.
   claim every pub method { @epoch >= old @epoch }
@@ -217,6 +218,7 @@ pub fn ObjectHeap.freeze(edit self, object: Ref) fails Refusal {
   kind = @kind_of(@type_of(object))
   if kind == :mutable { fail :mutable_type }
   if @is_writable(object) { @arena.freeze(object.index, finished_state(kind)) }
+  proof arena.usage_is_unchanged(old @arena, @arena)
 }
 
 // Points one link of a draft or a mutable object at the target, or at nothing.
@@ -267,6 +269,7 @@ pub fn ObjectHeap.set_bytes(edit self, object: Ref, at: Int, bytes: [u8]) fails 
   edit contents = @arena.bytes_of(object.index)
   if not 0 <= at <= contents.size - bytes.size { fail :out_of_range }
   contents[at..at + bytes.size].copy_from(bytes)
+  proof arena.usage_is_unchanged(old @arena, @arena)
 }
 
 // Frees what the roots don't lead to, merges the values that no sequence of reads can tell apart,
@@ -302,6 +305,17 @@ pub fn ObjectHeap.collect(edit self, edit roots: [Ref]) -> ignorable Report fail
           other.index,
         )
       }
+    }
+  }
+
+  // Each type's row has what's left as kept, and all that the type lost as merged or unreachable.
+  claim if succeeds { result.types.map(row => row.name) == @kinds.keys() }
+  claim if succeeds {
+    every measure: Measure {
+      measure.of_types(result.types.map(row => row.kept)) == @arena.measured(measure)
+        and measure.of_types(result.types.map(row => row.merged))
+            + measure.of_types(result.types.map(row => row.unreachable))
+          == (old @arena).measured(measure) - @arena.measured(measure)
     }
   }
 
@@ -371,11 +385,19 @@ pub inline fn ObjectHeap.link(self, object: Ref, slot: Int) -> Ref? fails Refusa
 }
 
 // The number of objects, whether or not they're reachable.
-pub fn ObjectHeap.object_count(self) -> Int { @arena.count() - 1 }
+pub fn ObjectHeap.object_count(self) -> Int {
+  claim result == @arena.measured(Measure { type_index: none, counts_bytes: false })
+
+  @arena.count() - 1
+}
 
 // The bytes that those objects are counted at: 17 each, 4 for each link, and their own bytes.
 // That's not the memory in use, since equal contents are only stored once.
-pub fn ObjectHeap.size_in_bytes(self) -> Int { @arena.total_size }
+pub fn ObjectHeap.size_in_bytes(self) -> Int {
+  claim result == @arena.measured(Measure { type_index: none, counts_bytes: true })
+
+  @arena.total_size
+}
 
 inline fn ObjectHeap.check_room(self, link_count: Size) fails Refusal {
   if not has_room(@arena.count(), @arena.nodes.links.size, link_count) { fail :full }

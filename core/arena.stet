@@ -4,6 +4,7 @@
 part soundness
 
 import ./guessing { Guesser }
+import ./measures { Measure }
 import ./nodes { Nodes, leaf_at, no_index, null, position_of }
 import ./pool { Contents, Entry, Pool, State }
 import ./savings { Usage, size_of }
@@ -95,6 +96,7 @@ pub inline fn Arena.add(
       and (old @nodes.links).is_prefix_of(@nodes.links)
       and (every link in @nodes.links[start..] { link == null or (old self).has(link) }) {
     @is_sound()
+      and (@has_true_usage() or not (old self).has_true_usage())
       and @keeps_objects(old self, null)
       and @has(result)
       and not (old self).has(result)
@@ -107,6 +109,11 @@ pub inline fn Arena.add(
   size = size_of(bytes.size, link_count)
   @usage[type_index].add(Usage { objects: 1, bytes: size })
   @total_size += size
+  spec contents = Contents { type_index, link_count: u32(link_count), state, bytes }
+  prove every measure: Measure {
+    measure.of_types(@usage) == measure.of_types(old @usage) + measure.of_object(contents)
+  }
+
   if link_count == 0 {
     entry = if state == :shareable {
       @guesser.share_leaf(edit @leaf_pool, @leaves, type_index, bytes)
@@ -115,6 +122,7 @@ pub inline fn Arena.add(
     }
 
     @leaves.push(entry)
+    proof measures.are_unchanged(old @leaf_pool, old @leaves, @leaf_pool, @leaves, old @leaves.size)
     return leaf_at(u32(@leaves.size - 1))
   }
 
@@ -125,7 +133,15 @@ pub inline fn Arena.add(
     @node_pool.add_own(type_index, state, bytes, u32(link_count))
   }
 
-  @nodes.finish(entry)
+  node = @nodes.finish(entry)
+  proof measures.are_unchanged(
+    old @node_pool,
+    old @nodes.contents,
+    @node_pool,
+    @nodes.contents,
+    node,
+  )
+  node
 }
 
 pub fn Arena.freeze(edit self, object: u32, state: State) {
@@ -161,4 +177,35 @@ pub fn Arena.group_by_contents(edit self) {
   if @leaf_pool.find_repeats() is some(firsts) {
     for edit entry in @leaves[@old.leaf_count..] { entry = firsts[entry] }
   }
+}
+
+// Counts the usage afresh, once a collection has made every object old.
+pub fn Arena.count_usage(edit self) {
+  proved require @is_sound() and @is_all_old()
+  claim @has_true_usage()
+
+  @usage.fill(Usage {})
+  prove every measure: Measure { measure.of_types(@usage) == 0 }
+  for entry in 1..@leaves.size {
+    invariant every measure: Measure {
+      measure.of_types(@usage) == measure.of_objects(@leaf_pool, @leaves, entry)
+    }
+
+    @leaf_pool.tally(u32(entry), 1, edit @usage)
+  }
+
+  spec (of_leaves, entries) = (@usage, @nodes.contents)
+  prove entries[..@old.node_count] == entries
+  for entry in 1..@old.entry_uses.size {
+    invariant every measure: Measure {
+      measure.of_types(@usage)
+        == measure.of_types(of_leaves)
+          + measure.of_entries(@node_pool, entries, entries.size, entry)
+    }
+
+    @node_pool.tally(u32(entry), @old.entry_uses[entry], edit @usage)
+    proof measures.next_entry(@node_pool, entries, entries.size, entry)
+  }
+
+  @total_size = @usage.sum(usage => usage.bytes)
 }

@@ -17,6 +17,7 @@ import ./sifting
 pub fn collect(edit arena: Arena, edit roots: [u32]) -> List<Usage> {
   proved require arena.is_sound() and every root in roots { arena.has(root) }
   claim arena.is_sound() and every root in roots { arena.has(root) }
+  claim arena.has_true_usage() and arena.usage.size == old arena.usage.size
   claim every i in 0..roots.size { reads_the_same(old arena, (old roots)[i], arena, roots[i]) }
   claim every i in 0..roots.size {
     every j in 0..roots.size {
@@ -43,6 +44,9 @@ pub fn collect(edit arena: Arena, edit roots: [u32]) -> List<Usage> {
 
   numbers = compaction.compact(edit arena, marks, merges, edit roots)
 
+  spec compacted = arena
+  arena.count_usage()
+  prove every object: u32 { arena.object(object) == compacted.object(object) }
   proof merges_can_be_undone(marked, first_marks, decided, marks, merges, arena, numbers)
   proof steps_add_up(grouped, first_marks, marked, arena, numbers)
   spec whole = first_marks.numbers.then(numbers)

@@ -15,7 +15,6 @@ import ./pool { Pool }
 import ./ranks { origin, rank }
 import ./refinement { Merge }
 import ./renumbering { Renumbering }
-import ./savings { Usage }
 
 // Whether each object that was kept or merged reads as it did, by its new number.
 pub spec fn is_compaction(
@@ -48,7 +47,7 @@ pub spec fn has_followed(before: Arena, after: Arena, numbers: Renumbering, obje
     or (after.has(number) and numbers.turns(before.marked_object(object), after.object(number)))
 }
 
-// Also redirects the roots, and counts the arena's usage afresh.
+// Also redirects the roots.
 pub fn compact(
   edit arena: Arena,
   marks: Marks,
@@ -58,7 +57,7 @@ pub fn compact(
   proved require marks.fit(arena) and not marks.fates.has(:undecided)
   proved require every root in roots { arena.has_marked(root) }
   claim arena.is_sound() and is_compaction(old arena, marks.fates, arena, result)
-  claim result.redirects(old roots, roots)
+  claim result.redirects(old roots, roots) and arena.is_all_old()
   claim every merge in merges { result.of(merge.node) == result.of(merge.into) }
 
   count_uses(
@@ -87,11 +86,6 @@ pub fn compact(
   prove arena.is_sound()
   proof objects_follow(old arena, marks, slid, numbers, arena)
   proof only_shareable_merge(old arena, marks, slid, numbers)
-
-  arena.usage.fill(Usage {})
-  arena.leaf_pool.tally_all(_ => 1, edit arena.usage)
-  arena.node_pool.tally_all(entry => arena.old.entry_uses[entry], edit arena.usage)
-  arena.total_size = arena.usage.sum(usage => usage.bytes)
   numbers
 }
 

@@ -6,6 +6,7 @@
 
 import ./census { Census }
 import ./hashing
+import ./measures { Measure }
 import ./ranks { rank }
 import ./savings { Usage, size_of }
 
@@ -104,16 +105,16 @@ pub fn Pool.bytes_of(self, entry: u32) -> edit [u8] {
 
 // Counts that many objects with these contents toward their type's usage.
 pub inline fn Pool.tally(self, entry: u32, objects: Int, edit by_type: [Usage]) {
+  claim every measure: Measure {
+    measure.of_types(by_type)
+      == measure.of_types(old by_type) + objects * measure.of_object(@contents(entry))
+  }
+
   Entry { type_index, link_count, .. } = @entries[entry]
   by_type[type_index].add(Usage {
     objects,
     bytes: objects * size_of(@bytes_of(entry).size, link_count),
   })
-}
-
-// Does that for every entry.
-pub inline fn Pool.tally_all(self, objects_with: fn(Int) -> Int, edit by_type: [Usage]) {
-  for entry in 1..@count() { @tally(u32(entry), objects_with(entry), edit by_type) }
 }
 
 // Returns a shareable entry that has these contents, and adds it if the table knows of none.

@@ -1,6 +1,7 @@
 // Counts what a collection saves, for each type.
 
 import unicode
+import ./measures { Measure }
 
 // The size that an object is counted at, whether or not its contents are stored only once.
 pub fn size_of(byte_count: Size, link_count: Size) -> Int { 17 + byte_count + 4 * link_count }
@@ -23,8 +24,16 @@ pub data Report { types: List<TypeReport> }
 
 // The sums over all types.
 pub fn Report.total(self) -> TypeReport {
+  claim result.kept.is_sum_of(@types.map(row => row.kept))
+  claim result.merged.is_sum_of(@types.map(row => row.merged))
+  claim result.unreachable.is_sum_of(@types.map(row => row.unreachable))
+
   var total = TypeReport { name: "total" }
-  for row in @types {
+  for at, row in @types {
+    invariant total.kept.is_sum_of(@types[..at].map(each => each.kept))
+    invariant total.merged.is_sum_of(@types[..at].map(each => each.merged))
+    invariant total.unreachable.is_sum_of(@types[..at].map(each => each.unreachable))
+
     total.kept.add(row.kept)
     total.merged.add(row.merged)
     total.unreachable.add(row.unreachable)
@@ -33,7 +42,11 @@ pub fn Report.total(self) -> TypeReport {
   total
 }
 
-pub fn Report.saved_bytes(self) -> Int { @total().saved_bytes() }
+pub fn Report.saved_bytes(self) -> Int {
+  claim result == @types.sum(row => row.merged.bytes + row.unreachable.bytes)
+
+  @total().saved_bytes()
+}
 
 // A table, with the largest savings first.
 Report is Shown {
@@ -54,6 +67,10 @@ fn TypeReport.cells(self) -> List<Text> {
   cells
 }
 
+spec fn Usage.is_sum_of(self, parts: [Usage]) -> Bool {
+  @objects == parts.sum(part => part.objects) and @bytes == parts.sum(part => part.bytes)
+}
+
 internal fn Usage.add(edit self, other: Usage) {
   @objects += other.objects
   @bytes += other.bytes
@@ -61,6 +78,14 @@ internal fn Usage.add(edit self, other: Usage) {
 
 // Each list has an item for each type. What's neither kept nor unreachable was merged.
 pub fn report(names: [Text], before: [Usage], unreachable: [Usage], kept: [Usage]) -> Report {
+  proved require before.size == names.size and kept.size == names.size
+  claim result.types.map(row => row.name) == names and result.types.map(row => row.kept) == kept
+  claim every measure: Measure {
+    measure.of_types(result.types.map(row => row.merged))
+        + measure.of_types(result.types.map(row => row.unreachable))
+      == measure.of_types(before) - measure.of_types(kept)
+  }
+
   types = List.filled_by(names.size, i => TypeReport {
     name: names[i],
     kept: kept[i],

@@ -104,3 +104,63 @@ proof fn young_draft_has_young_entry(arena: Arena, node: u32) {
 
   prove arena.nodes.contents[..arena.old.node_count].count(each => each == entry) == 0
 }
+
+pub spec fn Arena.is_all_old(self) -> Bool {
+  @old.node_count == @nodes.contents.size
+    and @old.leaf_count == @leaves.size
+    and @leaves.size == @leaf_pool.entries.size
+}
+
+// Adds up all the objects, one by one.
+pub spec fn Arena.measured(self, measure: Measure) -> Int {
+  measure.of_objects(@node_pool, @nodes.contents, @nodes.contents.size)
+    + measure.of_objects(@leaf_pool, @leaves, @leaves.size)
+}
+
+// Whether the running totals are what the objects add up to.
+pub spec fn Arena.has_true_usage(self) -> Bool {
+  @total_size == @measured(Measure { type_index: none, counts_bytes: true })
+    and every measure: Measure { measure.of_types(@usage) == @measured(measure) }
+}
+
+// Writing and freezing leave each object its type and its size.
+pub proof fn usage_is_unchanged(before: Arena, after: Arena) {
+  require before.is_sound(),
+    after.nodes.contents.size == before.nodes.contents.size,
+    after.leaves.size == before.leaves.size
+  require every number: u32 {
+    not before.has(number)
+      or measures.count_alike(before.object(number).contents, after.object(number).contents)
+  }
+
+  claim every measure: Measure { after.measured(measure) == before.measured(measure) }
+
+  prove every node in 1..before.nodes.contents.size {
+    measures.count_alike(
+      before.node_pool.contents(before.nodes.contents[node]),
+      after.node_pool.contents(after.nodes.contents[node]),
+    )
+  } by {
+    prove measures.count_alike(before.object(u32(node)).contents, after.object(u32(node)).contents)
+  }
+
+  prove every at in 1..before.leaves.size {
+    measures.count_alike(
+      before.leaf_pool.contents(before.leaves[at]),
+      after.leaf_pool.contents(after.leaves[at]),
+    )
+  } by {
+    prove measures.count_alike(
+      before.object(leaf_at(u32(at))).contents,
+      after.object(leaf_at(u32(at))).contents,
+    )
+  }
+
+  measures.are_unchanged(
+    before.node_pool, before.nodes.contents, after.node_pool, after.nodes.contents,
+    before.nodes.contents.size,
+  )
+  measures.are_unchanged(
+    before.leaf_pool, before.leaves, after.leaf_pool, after.leaves, before.leaves.size,
+  )
+}
