@@ -3,7 +3,7 @@
 
 pub module
 
-import ./core/arena { Arena, Object, has_room }
+import ./core/arena { Arena, Object, count_one, has_room }
 import ./core/collection { keeps_identities, reads_the_same }
 import ./core/measures { Measure }
 import ./core/nodes { null }
@@ -118,6 +118,7 @@ pub fn ObjectHeap.define(edit self, name: Str, kind: Kind) -> Type fails Refusal
 
   claim (old @kinds).entry_list().is_prefix_of(@kinds.entry_list())
   claim @keeps_objects(old self, none)
+  claim never panics
 
   if @kinds.position(name) is some(index) {
     if @kinds.value_at(index) != kind { fail :kind_conflict }
@@ -157,6 +158,7 @@ pub inline fn ObjectHeap.add(edit self, of: Type, bytes: [u8], links: [Ref?] = [
   }
 
   claim @keeps_objects(old self, none)
+  claim never panics except [count_one]
 
   state = finished_state(@kind_of(of))
   if not links.all(link => @can_link_to(link)) { fail :stale_ref }
@@ -187,6 +189,7 @@ pub fn ObjectHeap.add_draft(edit self, of: Type, bytes: [u8], link_count: Size) 
   }
 
   claim @keeps_objects(old self, none)
+  claim never panics except [count_one]
 
   if of.index >= @kinds.size { fail :unknown_type }
   @check_room(link_count)
@@ -214,6 +217,7 @@ pub fn ObjectHeap.freeze(edit self, object: Ref) fails Refusal {
     == Contents { ..before.contents, state: @object(object).contents.state }
   claim @object(object).links == before.links
   claim @keeps_objects(old self, object)
+  claim never panics
 
   kind = @kind_of(@type_of(object))
   if kind == :mutable { fail :mutable_type }
@@ -237,6 +241,7 @@ pub inline fn ObjectHeap.set_link(edit self, object: Ref, slot: Int, target: Ref
   }
 
   claim @keeps_objects(old self, object)
+  claim never panics
 
   @check_writable(object)
   if not @can_link_to(target) { fail :stale_ref }
@@ -264,6 +269,7 @@ pub fn ObjectHeap.set_bytes(edit self, object: Ref, at: Int, bytes: [u8]) fails 
   }
 
   claim @keeps_objects(old self, object)
+  claim never panics
 
   @check_writable(object)
   edit contents = @arena.bytes_of(object.index)

@@ -106,9 +106,7 @@ pub inline fn Arena.add(
       }
   }
 
-  size = size_of(bytes.size, link_count)
-  @usage[type_index].add(Usage { objects: 1, bytes: size })
-  @total_size += size
+  count_one(edit @usage[type_index], edit @total_size, size_of(bytes.size, link_count))
   spec contents = Contents { type_index, link_count: u32(link_count), state, bytes }
   prove every measure: Measure {
     measure.of_types(@usage) == measure.of_types(old @usage) + measure.of_object(contents)
@@ -142,6 +140,12 @@ pub inline fn Arena.add(
     node,
   )
   node
+}
+
+// The sums would overflow only if the objects were counted at 2^63 bytes.
+pub inline fn count_one(edit usage: Usage, edit total_size: Int, size: Int) {
+  usage = Usage { objects: usage.objects + 1, bytes: usage.bytes + size }
+  total_size += size
 }
 
 pub fn Arena.freeze(edit self, object: u32, state: State) {

@@ -83,6 +83,7 @@ pub fn compact(
 
   prove arena.nodes.is_laid_out(arena.node_pool)
   prove has_no_links(arena.leaf_pool)
+  proof entries_are_few(arena.old.entry_uses, arena.nodes.contents, arena.old.entry_uses.size)
   prove arena.is_sound()
   proof objects_follow(old arena, marks, slid, numbers, arena)
   proof only_shareable_merge(old arena, marks, slid, numbers)

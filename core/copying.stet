@@ -52,7 +52,6 @@ type Stretch { start: u32, step: u32, count: u32 }
 inline fn Stretch.position(self, index: Int) -> u32 { @start +% u32.wrap(index) *% @step }
 
 pub fn Copier.new(arena: Arena) -> Copier {
-  require arena.node_pool.count() <= moved
   proved require arena.is_sound()
   claim result.fits(arena) and result.awaits([]) and result.task.journal.graph == graph_of(arena)
 

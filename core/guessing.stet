@@ -13,6 +13,13 @@ pub type Guesser {
   last_node_entry: u32 = 0,
   next_leaf: Size = 0,    // The position of the leaf that the next one is expected to equal.
   pairs: List<u32> = [],  // Where each pair of entries last ended, by the pair's hash.
+} where pairs.size <= most_pairs
+
+// A guess may be wrong, but it's never of an entry that the pool could lose before a collection.
+pub spec fn Guesser.fits(self, node_pool: Pool, leaf_count: Int) -> Bool {
+  (@last_node_entry == 0 or node_pool.contents(@last_node_entry).state == :shareable)
+    and @last_node_entry < node_pool.entries.size
+    and @next_leaf <= (1 << 32) + leaf_count
 }
 
 pub fn Guesser.new() -> Guesser { Guesser {} }
@@ -25,8 +32,10 @@ pub inline fn Guesser.share_node(
   bytes: [u8],
   link_count: u32,
 ) -> u32 {
+  proved require pool.count() < 0xffff_ffff
+  claim @last_node_entry == result
   claim pool.has(result, Contents { type_index, link_count, state: :shareable, bytes })
-  claim pool.extends(old pool)
+  claim pool.extends(old pool) and pool.count() <= old pool.count() + 1
 
   if not pool.holds(@last_node_entry, type_index, link_count, bytes) {
     @last_node_entry = pool.share(type_index, bytes, link_count)
@@ -43,6 +52,8 @@ pub inline fn Guesser.share_leaf(
   type_index: u32,
   bytes: [u8],
 ) -> u32 {
+  proved require pool.count() < 0xffff_ffff
+  claim @next_leaf <= max(old @next_leaf + 1, 1 << 32)
   claim pool.has(result, Contents { type_index, link_count: 0, state: :shareable, bytes })
   claim pool.extends(old pool)
     and pool.count() == max(old pool.count(), result + 1)
@@ -64,6 +75,8 @@ fn Guesser.find_place(
   type_index: u32,
   bytes: [u8],
 ) -> u32 {
+  proved require pool.count() < 0xffff_ffff
+
   known_count = pool.count()
   entry = pool.share(type_index, bytes, 0)
   if entry >= known_count { return entry }

@@ -81,6 +81,7 @@ pub fn mark(edit arena: Arena, edit roots: [u32]) -> Marks {
   claim result.fit(arena) and is_marking(old arena, result, arena)
   claim result.numbers.redirects(old roots, roots)
 
+  prove arena.leaves[arena.old.leaf_count - 1] < arena.leaf_pool.entries.size
   var copier = Copier.new(arena)
   var found = Found { is_leaf_reached: List.filled(arena.leaves.size, false) }
   var fates = follow_roots(edit arena, edit roots, edit copier, edit found)
@@ -94,6 +95,7 @@ pub fn mark(edit arena: Arena, edit roots: [u32]) -> Marks {
   originals = copier.finish(edit arena, edit unreachable)
   fates.grow_to(arena.nodes.count(), :undecided)
   for node in found.unmergeable {
+    invariant fates.get(null) == :distinct
     invariant fates.size == arena.nodes.count() and every each in 0..fates.size {
       (fates[each] == :dropped) == (old_fates.get(each) == :dropped)
     }
@@ -126,6 +128,14 @@ pub fn mark(edit arena: Arena, edit roots: [u32]) -> Marks {
   proof only_shareable_merge(old arena, journal)
   prove arena.nodes.contents[..arena.old.node_count]
     == (old arena).nodes.contents[..arena.old.node_count]
+  prove marks.is_leaf_used.size == arena.leaf_pool.entries.size and marks.is_leaf_used[0]
+  prove marks.fates[null] == :distinct
+  prove marks.fates.size + marks.is_leaf_used.size <= no_index
+  prove marks.fits_objects(arena)
+  prove every cluster in arena.old.seals.clusters {
+    cluster.is_shareable(arena.nodes.contents[..arena.old.node_count], arena.node_pool)
+  }
+
   prove marks.fit(arena)
   marks
 }

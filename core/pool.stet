@@ -44,12 +44,25 @@ pub type Pool {
   claim @entries[vacant].state == :read_only and @entries[vacant].link_count == 0
   claim @entries[vacant].bytes_end == 0 and @entries[@entries.size - 1].bytes_end == @bytes.size
 
+  claim @entries.size <= 0xffff_ffff and @forgotten < 0xffff_ffff
+
+  // Each slot of the table is vacant, or has a shareable entry.
+  claim min_slots <= @slots.size <= 1 << 31 and @slots.size.is_power_of_two()
+  claim min_slots <= @max_slots <= 1 << 31 and @max_slots.is_power_of_two()
+  claim every slot in @slots {
+    slot == vacant or is_shareable(@entries, @forgotten + (slot & u32.wrap(@slots.size - 1)))
+  }
+
   // No two entries' bytes overlap.
   claim every later in 0..@entries.size {
     every entry in 0..later { @entries[entry].bytes_end <= @entries[later].bytes_end }
   }
 
 pub spec fn Pool.contents(self, entry: Int) -> Contents { read_entry(@entries, @bytes, entry) }
+
+spec fn is_shareable(entries: [Entry], number: Int) -> Bool {
+  entries.get(number) is some(entry) and entry.state == :shareable
+}
 
 spec fn read_entry(entries: [Entry], bytes: [u8], number: Int) -> Contents {
   opaque
@@ -85,7 +98,7 @@ pub spec fn Pool.extends(self, earlier: Pool) -> Bool {
 // The table stays small enough for a cache, since an add can't overlap its miss with the next
 // one's.
 pub fn Pool.new(max_slots: Size = 1 << 19) -> Pool {
-  require max_slots >= min_slots, max_slots.is_power_of_two()
+  require min_slots <= max_slots <= 1 << 31, max_slots.is_power_of_two()
   claim result.count() == 1
 
   Pool {
@@ -119,6 +132,7 @@ pub inline fn Pool.tally(self, entry: u32, objects: Int, edit by_type: [Usage]) 
 
 // Returns a shareable entry that has these contents, and adds it if the table knows of none.
 pub fn Pool.share(edit self, type_index: u32, bytes: [u8], link_count: u32) -> u32 {
+  proved require @count() < 0xffff_ffff
   claim @has(result, Contents { type_index, link_count, state: :shareable, bytes })
   claim @extends(old self) and @count() == max(old @count(), result + 1) and result <= old @count()
 
@@ -134,6 +148,7 @@ pub fn Pool.share(edit self, type_index: u32, bytes: [u8], link_count: u32) -> u
 // Adds an entry for one object that can't be merged.
 pub fn Pool.add_own(edit self, type_index: u32, state: State, bytes: [u8], link_count: u32) -> u32 {
   require state != :shareable
+  proved require @count() < 0xffff_ffff
   claim @has(result, Contents { type_index, link_count, state, bytes })
   claim @extends(old self) and result == old @count() and @count() == result + 1
 
@@ -242,6 +257,7 @@ pub fn Pool.compact(edit self, is_used: [Bool]) -> List<u32> {
     invariant numbers.size == is_used.size
       and @entries.size == is_used.size
       and @bytes.size == old @bytes.size
+    invariant kept < number or (@entries == old @entries and bytes_end == start)
     invariant @entries[vacant] == (old @entries)[vacant]
     invariant every later in number..is_used.size { @entries[later] == (old @entries)[later] }
     invariant every at in start..@bytes.size { @bytes[at] == (old @bytes)[at] }
@@ -288,6 +304,8 @@ pub fn Pool.compact(edit self, is_used: [Bool]) -> List<u32> {
   }
 
   if has_dropped {
+    @slots.truncate(min_slots)
+    @slots.fill(vacant)
     @may_repeat = false
     @rebuild_table()
   }
@@ -369,6 +387,7 @@ fn Pool.push(
   link_count: u32,
   hash: u32,
 ) -> u32 {
+  proved require @count() < 0xffff_ffff
   claim @has(result, Contents { type_index, link_count, state, bytes })
   claim @extends(old self) and result == old @count() and @count() == result + 1
 
@@ -379,7 +398,9 @@ fn Pool.push(
 
 // Lets `find` see an entry that has just become shareable.
 fn Pool.index(edit self, entry: u32) {
+  proved require is_shareable(@entries, entry)
   claim @entries == old @entries and @bytes == old @bytes
+  claim never panics
 
   if entry <= @forgotten { return }
   if entry - @forgotten > @slots.size / 2 { @rebuild_table() } else { @place(entry) }
@@ -387,9 +408,15 @@ fn Pool.index(edit self, entry: u32) {
 
 fn Pool.rebuild_table(edit self) {
   claim @entries == old @entries and @bytes == old @bytes
+  claim never panics
 
   var size = min_slots
-  while size < min(3 * @count(), @max_slots) { size *= 2 }
+  while size < min(3 * @count(), @max_slots) {
+    invariant min_slots <= size <= @max_slots and size.is_power_of_two()
+
+    size *= 2
+  }
+
   @slots.clear()
   @slots.grow_to(size, vacant)
   @slots.shrink_to_fit()
@@ -401,15 +428,25 @@ fn Pool.rebuild_table(edit self) {
 }
 
 fn Pool.place(edit self, number: u32) {
+  proved require is_shareable(@entries, number) and 0 < number - @forgotten < @slots.size
+  claim @slots.size == old @slots.size
+  claim never panics
+
   hash = @entries[number].hash
   mask = @mask()
   for probe in 0..max_probes {
     edit slot = @slots[(hash +% u32(probe)) & mask]
     if slot == vacant {
+      proof keeps_distance(hash, mask, number - @forgotten)
       slot = (hash & ~mask) | (number - @forgotten)
       return
     }
   }
 
   @may_repeat = true
+}
+
+proof fn keeps_distance(hash: u32, mask: u32, distance: u32) {
+  require (mask +% 1).is_power_of_two(), distance <= mask
+  claim (((hash & ~mask) | distance) & mask) == distance by bits
 }

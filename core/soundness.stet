@@ -35,7 +35,9 @@ pub spec fn Arena.keeps_objects(self, earlier: Arena, changed: u32) -> Bool {
 pub spec fn Arena.is_sound(self) -> Bool {
   @nodes.is_laid_out(@node_pool)
     and are_leaves(@leaves, @leaf_pool)
+    and @node_pool.entries.size <= @nodes.contents.size
     and @leaf_pool.entries.size <= @leaves.size
+    and @guesser.fits(@node_pool, @leaves.size)
     and @nodes.contents.size + @leaves.size <= no_index
     and (every link in @nodes.links { link == null or @has(link) })
     and shares_only_shareable(@nodes.contents, @node_pool)

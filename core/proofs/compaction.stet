@@ -270,3 +270,23 @@ proof fn only_shareable_merge(before: Arena, marks: Marks, slid: Nodes, numbers:
       or slid.contents.get(numbers.of(u32(node))) == before.nodes.contents[node]
   }
 }
+
+proof fn entries_are_few(uses: [u32], contents: [u32], limit: Int) {
+  require counts_uses(uses, contents), not uses.has(0), 0 <= limit <= uses.size
+  decreases limit
+  claim limit <= contents.count(entry => entry < limit) <= contents.size
+
+  if limit > 0 {
+    entries_are_few(uses, contents, limit - 1)
+    prove uses[limit - 1] > 0
+    one_more_entry(contents, limit - 1)
+  }
+}
+
+proof fn one_more_entry(contents: [u32], last: Int) {
+  decreases contents.size
+  claim contents.count(entry => entry < last + 1)
+    == contents.count(entry => entry < last) + contents.count(each => each == last)
+
+  if contents.size > 0 { one_more_entry(contents[..contents.size - 1], last) }
+}
