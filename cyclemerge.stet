@@ -325,6 +325,8 @@ pub fn ObjectHeap.collect(edit self, edit roots: [Ref]) -> ignorable Report fail
     }
   }
 
+  claim terminates
+
   if roots.any(root => not @has(root)) { fail :stale_ref }
 
   before = copy @arena.usage

@@ -168,6 +168,8 @@ inline fn lower_forwarding(
 pub fn Copier.follow_link(edit self, edit arena: Arena, edit found: Found, link: Link) {
   proved require @fits(arena) and @awaits(found.links + [link])
   spec old_links = (old self).old_links(old arena)
+  claim found.links.size == old found.links.size
+    or @task.journal.sources.size > old @task.journal.sources.size
   claim @fits(arena) and @awaits(found.links) and @task.journal.keeps(old @task.journal)
   claim found.has_deferred(old found, @task.journal, old @links_end)
   claim @old_links(arena).size == old_links.size
@@ -180,6 +182,8 @@ pub fn Copier.follow_link(edit self, edit arena: Arena, edit found: Found, link:
   }
 
   number = @follow(edit arena, edit found, link.target)
+  prove found.links.size == old found.links.size
+    or is_deferred(@task.journal, found.links[old found.links.size], old @links_end)
   index = link.position - @links_offset
   spec from_links = arena.nodes.links
   if index > 0 {
@@ -218,6 +222,7 @@ fn Copier.copy_cluster(edit self, edit arena: Arena, edit found: Found, start: S
   first = @first_node + u32(@node_count)
   var done = Progress { at: start, end: start + 1, count: 0, position_count: 0 }
   while done.at < done.end {
+    decreases (arena.nodes.contents.size - @node_count - done.count, done.end - done.at)
     invariant @is_for(arena)
       and @task.continues(old @task)
       and @task.journal.sources.size == copied + done.count
@@ -446,6 +451,7 @@ fn copy_small_nodes(
   claim task.continues(old task)
     and task.is_at(from_contents, from_links, links, result.at, result.end)
   claim task.journal.defers_none_from(done.end)
+  claim result.count > done.count or result.end == done.end
   claim task.journal.sources.size - first == result.count - done.count
     and result.count - done.count == result.position_count - done.position_count
   claim task.journal.entries_from(first).is_prefix_of(contents)
@@ -472,6 +478,7 @@ fn copy_small_nodes(
           == task.journal.graph.start(task.journal.sources[first + each])
     }
 
+    invariant count > 0 or end == done.end
     invariant at > done.at
       or (at == done.at and end == done.end and count == 0 and links == old links)
 

@@ -40,6 +40,8 @@ pub inline fn Candidates.position_of(self, object: u32) -> u32 {
 // Two candidates are together if they have the same contents, and in each slot either the same
 // link or two links to candidates.
 pub fn by_contents(nodes: Nodes, candidates: Candidates) -> Grouping {
+  claim terminates
+
   var group_of = List<u32>(), leaders = List<u32>(), groups = Map<u64, u32>()
   group_of.reserve_exact(candidates.nodes.size)
   for node in candidates.nodes {
@@ -50,15 +52,22 @@ pub fn by_contents(nodes: Nodes, candidates: Candidates) -> Grouping {
 
     var hash = u64(nodes.contents[node])
     for link in nodes.links_of(node) { hash = hashing.mix(hash, u64(known_part(candidates, link))) }
+    hash >>= 1
     loop {
+      decreases groups.keys().count(key => key >= hash)
+
+      spec keys = groups.keys()
       group = groups.get_or_insert(hash, u32(leaders.size))
-      if group == leaders.size { leaders.push(node) }
-      if look_alike(nodes, candidates, node, leaders[group]) {
+      is_new = group == leaders.size
+      if is_new { leaders.push(node) }
+      if is_new or look_alike(nodes, candidates, node, leaders[group]) {
         group_of.push(group)
         break
       }
 
-      hash +%= 1
+      prove groups.keys() == keys and keys.has(hash)
+      proof one_key_fewer(keys, hash)
+      hash += 1
     }
   }
 
@@ -77,4 +86,12 @@ inline fn look_alike(nodes: Nodes, candidates: Candidates, a: u32, b: u32) -> Bo
 
 inline fn known_part(candidates: Candidates, link: u32) -> u32 {
   if candidates.position_of(link) == no_index { link } else { no_index }
+}
+
+proof fn one_key_fewer(keys: [u64], hash: Int) {
+  decreases keys.size
+  claim keys.count(key => key >= hash + 1) + Int(keys.any(key => key == hash))
+    <= keys.count(key => key >= hash)
+
+  if keys.size > 0 { one_key_fewer(keys[..keys.size - 1], hash) }
 }

@@ -187,10 +187,17 @@ fn follow_roots(
 
     spec with_root = copier.task.journal
     loop {
+      spec copy_count = copier.task.journal.sources.size
+
+      decreases (unmarked(marker.fates), arena.nodes.contents.size - copy_count, found.links.size)
       invariant copier.task.journal.keeps(with_root)
         and is_under_way(graph, arena, marker, copier, found)
 
+      spec (were_unmarked, were_pending) = (unmarked(marker.fates), found.links)
       while found.old_nodes.pop() is some(node) {
+        decreases (unmarked(marker.fates), found.old_nodes.size)
+        invariant unmarked(marker.fates) < were_unmarked
+          or (unmarked(marker.fates) == were_unmarked and found.links == were_pending)
         invariant is_under_way(graph, arena, marker, copier, found)
 
         marker.visit(arena, edit found, node, proof_only(copier))
@@ -273,6 +280,7 @@ inline fn OldMarker.visit(
   spec graph = copier.task.journal.graph
   proved require is_under_way(graph, arena, self, copier, found)
   claim is_under_way(graph, arena, self, copier, found)
+  claim unmarked(@fates) < unmarked(old @fates) or (@fates == old @fates and found == old found)
 
   prove every each in 0..@fates.size { arena.nodes.contents[each] == graph.entry(each) } by {
     prove copier.task.journal.forwards_node(arena.nodes.contents, arena.nodes.links, each)
@@ -340,10 +348,15 @@ fn OldMarker.mark_run(
   }
 
   claim @has_true_seals(graph) and marks_only_shareable(graph, old @fates, @fates)
+  claim if (old @fates).get(first) == :dropped and graph.is_shareable(first) {
+    unmarked(@fates) < unmarked(old @fates)
+  }
 
   var node = first, end = first + 1, is_closed = true
   while node < end and @fates[node] == :dropped and is_shareable(arena, node) {
     decreases @fates.size - node
+    invariant unmarked(@fates) == unmarked(old @fates) - (node - first)
+      and (node > first or @fates == old @fates)
     invariant first <= node <= end
       and first < end
       and marks_only_shareable(graph, old @fates, @fates)
@@ -364,7 +377,7 @@ fn OldMarker.mark_run(
     node += 1
   }
 
-  for unmarked in node..end { found.old_nodes.push(unmarked) }
+  for left in node..end { found.old_nodes.push(left) }
   cluster = Cluster { first, size: end - first }
   if is_closed and node == end and seals.is_worth_sealing(cluster, @sealings) {
     @newly_sealed.push(cluster)

@@ -13,6 +13,18 @@ pub type Partition {
   spans: List<Span>,    // Where each group is.
   touched: List<u32>,   // The groups that have a picked member.
 }
+  claim every group in @touched { group < @spans.size }
+  claim every group, span in @spans {
+    span.start <= span.picked_end
+      and @touched.count(each => each == group) == Int(span.start < span.picked_end)
+  }
+
+// How many groups there would be if each were split as far as it can be.
+pub spec fn Partition.most_groups(self) -> Int {
+  claim result >= @spans.size
+
+  @spans.sum(span => max(span.end - span.start, 1))
+}
 
 pub fn Partition.new(take groups: Grouping) -> Partition {
   var spans = List.filled(groups.count, Span { start: 0, picked_end: 0, end: 0 })
@@ -48,6 +60,8 @@ pub fn Partition.prefetch(self, object: u32) { @places.prefetch(object) }
 
 // Picks an object for the next split. It mustn't have been picked since the last one.
 pub fn Partition.pick(edit self, object: u32) {
+  claim @most_groups() == (old self).most_groups()
+
   Place { group, position } = @places[object]
   edit span = @spans[group]
   if span.end - span.start == 1 { return }
@@ -64,6 +78,8 @@ pub fn Partition.pick(edit self, object: u32) {
 // Splits each group into its picked members and the rest, unless either is empty. The smaller part
 // becomes a new group, which takes the next number, and the larger keeps the old number.
 pub fn Partition.split(edit self) {
+  claim @most_groups() == (old self).most_groups()
+
   while @touched.pop() is some(group) {
     Span { start, picked_end: middle, end } = @spans[group]
     if middle == end {

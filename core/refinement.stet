@@ -49,12 +49,22 @@ fn refine(nodes: Nodes, candidates: Candidates, take groups: Grouping) -> Groupi
   // The groups take turns in the order of their numbers, so each new one joins the end of the line.
   // The first needs no turn, since a link that's into no other group has to be into that one.
   var splitter = 1
+  spec most_groups = partition.most_groups()
   while splitter < partition.group_count() {
+    decreases partition.most_groups() - splitter
+    invariant partition.most_groups() == most_groups
+
     prefetch_later_turns(partition, backlinks, splitter)
 
     // The links are gathered before any split, since the splitter itself may be split.
     backlinks.gather(partition.members_of(splitter), edit by_slot)
-    while by_slot.remove_slot(source => partition.pick(source)) { partition.split() }
+    while by_slot.remove_slot(source => partition.pick(source)) {
+      decreases by_slot.slots_in_use.size
+      invariant partition.most_groups() == most_groups
+
+      partition.split()
+    }
+
     splitter += 1
   }
 
@@ -132,6 +142,11 @@ type Entry { source: u32, next: u32 }
 // A linked list of sources for each slot. Only the slots in use are ever visited, so one very wide
 // object doesn't slow down every turn.
 type SlotLists { heads: List<u32>, entries: List<Entry>, slots_in_use: List<u32> }
+  // A list only leads back to earlier entries, so it ends.
+  claim every at, entry in @entries { entry.next == no_index or entry.next < at }
+  claim every slot, head in @heads {
+    head == no_index or (head < @entries.size and @slots_in_use.any(used => used == slot))
+  }
 
 fn SlotLists.new(slot_count: Size) -> SlotLists {
   SlotLists { heads: List.filled(slot_count, no_index), entries: [], slots_in_use: [] }
@@ -148,6 +163,8 @@ fn SlotLists.remove_slot(edit self, visit: fn(u32)) -> Bool {
   slot = @slots_in_use.pop() else return false
   var at = replace(edit @heads[slot], no_index)
   while at != no_index {
+    decreases if at == no_index { 0 } else { at + 1 }
+
     visit(@entries[at].source)
     at = @entries[at].next
   }

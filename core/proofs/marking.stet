@@ -261,3 +261,5 @@ proof fn only_shareable_merge(before: Arena, journal: Journal) {
     }
   }
 }
+
+spec fn unmarked(fates: [Fate]) -> Int { fates.count(fate => fate == :dropped) }
