@@ -4,6 +4,7 @@
 pub module
 
 import ./core/arena { Arena, Object, count_one, has_room }
+import ./core/audit { has_true_shortcuts, is_minimal }
 import ./core/collection { keeps_identities, reads_the_same }
 import ./core/measures { Measure }
 import ./core/nodes { null }
@@ -106,7 +107,11 @@ spec fn ObjectHeap.is_of_kind(self, object: Ref) -> Bool {
   contents.type_index < @kinds.size and suits(contents.state, @kinds.value_at(contents.type_index))
 }
 
-pub fn ObjectHeap.new() -> ObjectHeap { ObjectHeap { kinds: Map(), arena: Arena.new(), epoch: 0 } }
+pub fn ObjectHeap.new() -> ObjectHeap {
+  claim result.object_count() == 0
+
+  ObjectHeap { kinds: Map(), arena: Arena.new(), epoch: 0 }
+}
 
 // Returns the type of that name, and creates it if it's new.
 pub fn ObjectHeap.define(edit self, name: Str, kind: Kind) -> Type fails Refusal {
@@ -323,6 +328,11 @@ pub fn ObjectHeap.collect(edit self, edit roots: [Ref]) -> ignorable Report fail
             + measure.of_types(result.types.map(row => row.unreachable))
           == (old @arena).measured(measure) - @arena.measured(measure)
     }
+  }
+
+  // Nothing is left for a second collection to save, and its shortcuts can trust what they find.
+  tested claim if succeeds {
+    has_true_shortcuts(@arena) and is_minimal(@arena, roots.map(root => root.index))
   }
 
   claim terminates

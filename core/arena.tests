@@ -1,3 +1,5 @@
+import ./audit
+
 // A test can't afford to fill an arena, so the limits are tried on their own.
 test has_room {
   max_count - 1, 0, 0 => true
@@ -21,6 +23,5 @@ pub fn expect_true_old(arena: Arena) {
   }
 
   expect uses == arena.old.entry_uses and not uses.has(0)
-  for _, node in arena.old.memories { expect null < node < node_count }
-  seals.expect_true_seals(arena.old.seals, arena.nodes, arena.node_pool, node_count)
+  expect audit.has_true_shortcuts(arena)
 }

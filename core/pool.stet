@@ -315,6 +315,30 @@ pub fn Pool.compact(edit self, is_used: [Bool]) -> List<u32> {
   numbers
 }
 
+// Whether each shareable entry has its true hash, and is the one that the table finds, unless the
+// pool knows that there may be repeats. The first `old_count` never repeat. This is for audit.stet.
+pub fn Pool.has_true_table(self, old_count: Size) -> Bool {
+  var seen = Set<Key>()
+  for number, entry in @entries {
+    if entry.state != :shareable { continue }
+    key = Key {
+      type_index: entry.type_index,
+      link_count: entry.link_count,
+      bytes: @bytes_of(u32(number)),
+    }
+
+    if entry.hash != hashing.of_contents(key.type_index, key.link_count, key.bytes) { return false }
+    if not @may_repeat and @find(key.type_index, key.link_count, key.bytes, entry.hash) != number {
+      return false
+    }
+
+    if number < old_count and seen.has(key) { return false }
+    seen.add(key)
+  }
+
+  @may_repeat or @forgotten == 0
+}
+
 inline fn Pool.find(self, type_index: u32, link_count: u32, bytes: [u8], hash: u32) -> u32 {
   claim result == vacant
     or @has(result, Contents { type_index, link_count, state: :shareable, bytes })

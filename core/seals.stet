@@ -3,7 +3,7 @@
 
 import ./clusters { Cluster }
 import ./fates { Fate }
-import ./nodes { Nodes, position_of }
+import ./nodes { Nodes, null, position_of }
 import ./pool { Pool }
 
 // A smaller cluster is about as quick to read as to look after.
@@ -137,4 +137,28 @@ inline fn each_leaf(nodes: Nodes, cluster: Cluster, visit: fn(u32)) {
   for link in cluster.links(nodes) {
     if link >= nodes.count() { visit(position_of(link)) }
   }
+}
+
+// Works out afresh all that the seals say of their nodes' links, for audit.stet.
+pub fn Seals.are_true(self, nodes: Nodes) -> Bool {
+  var sealed = Set<u32>(), leaf_uses = Map<Int, Int>()
+  for cluster in @clusters {
+    var led_to = Set.of([cluster.first])
+    for node in cluster.first..cluster.first + cluster.size {
+      if sealed.has(node) or not led_to.has(node) { return false }
+      sealed.add(node)
+      for link in nodes.links_of(node) {
+        if link >= nodes.count() {
+          leaf_uses.increment(position_of(link))
+        } else if link != null and not cluster.has(link) {
+          return false
+        }
+
+        led_to.add(link)
+      }
+    }
+  }
+
+  leaf_uses.all((leaf, count) => @leaf_uses.get(leaf) == u32(count))
+    and @leaf_uses.count(count => count > 0) == leaf_uses.size
 }

@@ -1,0 +1,58 @@
+// Slow, plain checks that a collection leaves nothing to save, and of what its shortcuts take for
+// granted. Only tested claims and tests call these. The proofs need none of it, so a slip here
+// costs savings or panics, and never changes a read.
+
+import ./arena { Arena }
+import ./nodes { leaf_at, null }
+
+// Whether the roots lead to every object, and no two objects read the same.
+pub fn is_minimal(arena: Arena, roots: [u32]) -> Bool {
+  var reached = Set.of([null]), pending = copy roots
+  while pending.pop() is some(object) {
+    if not reached.has(object) { pending.extend(arena.links_of(object)) }
+    reached.add(object)
+  }
+
+  reached.size == arena.count() and all_differ(arena, reached.keys())
+}
+
+// Whether all that one collection leaves for the next is true, beyond what `is_sound` says.
+pub fn has_true_shortcuts(arena: Arena) -> Bool {
+  var old_objects = List.filled_by(arena.old.node_count, node => u32(node))
+  for position in 1..arena.old.leaf_count { old_objects.push(leaf_at(position)) }
+
+  all_differ(arena, old_objects)
+    and arena.old.memories.all((_, node) => null < node < arena.old.node_count)
+    and arena.old.seals.are_true(arena.nodes)
+    and arena.node_pool.has_true_table(arena.old.entry_uses.size)
+    and arena.leaf_pool.has_true_table(arena.old.leaf_count)
+}
+
+// Groups the objects by their contents, and then splits the groups by those of their targets, over
+// and over. The shareable ones have to link only to others in the list.
+fn all_differ(arena: Arena, objects: [u32]) -> Bool {
+  var by_contents = Map<(u32, List<u8>, u32?), Int>(), groups = Map<u32, Int>()
+  for object in objects {
+    entry = arena.entry_of(object)
+    bytes = if object == null { [] } else { copy arena.bytes_of(object) }
+    identity = if entry.state == :shareable { none } else { some(object) }
+    groups[object] =
+      by_contents.get_or_insert((entry.type_index, bytes, identity), by_contents.size)
+  }
+
+  var group_count = by_contents.size
+  while group_count < objects.size {
+    decreases objects.size - group_count
+
+    var by_targets = Map<(Int, List<Int?>), Int>(), split = Map<u32, Int>()
+    for object in objects {
+      targets = arena.links_of(object).map(target => groups.get(target))
+      split[object] = by_targets.get_or_insert((groups[object], targets), by_targets.size)
+    }
+
+    if by_targets.size <= group_count { return false }
+    (groups, group_count) = (split, by_targets.size)
+  }
+
+  true
+}
