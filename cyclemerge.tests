@@ -10,6 +10,14 @@ pub fn forgetful_heap() -> ObjectHeap {
 
 pub fn expect_true_old(heap: ObjectHeap) { arena.expect_true_old(heap.arena) }
 
+// The tested claim on `collect` says the same, but it's skipped on a call where it takes too long.
+pub fn collect_and_audit(edit heap: ObjectHeap, edit roots: [Ref]) fails Refusal {
+  expect_true_old(heap)
+  heap.collect(edit roots)
+  expect_true_old(heap)
+  expect is_minimal(heap.arena, roots.map(root => root.index))
+}
+
 test "an object reads back as it was added" {
   var heap = ObjectHeap.new()
   text = heap.define("text", :value)
@@ -206,5 +214,25 @@ test "no add or freeze makes an immutable object writable" (
     }
 
     expect objects.map(object => heap.is_writable(object)) == is_draft
+  }
+}
+
+// Each spelling is two objects that link to each other in some pattern, and all read the same.
+test "the memories of one node's many spellings don't pile up" {
+  var heap = ObjectHeap.new(), roots = List<Ref>()
+  node = heap.define("node", :value)
+  for pattern in 1..32 {
+    pair = List.filled_by(2, _ => heap.add_draft(node, "", 5))
+    for object in pair {
+      for slot in 0..5 { heap.set_link(object, slot, pair[(pattern >> slot) & 1]) }
+      heap.freeze(object)
+    }
+
+    roots.push(pair[0])
+    heap.collect(edit roots)
+    expect heap.object_count() == 1
+
+    // They're limited by the four nodes that a collection sees, and it adds one.
+    if pattern > 1 { expect 1 <= heap.arena.old.memories.size <= 5 }
   }
 }

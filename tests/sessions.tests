@@ -83,8 +83,9 @@ fn Session.run(edit self, step: Step) {
   }
 }
 
-test "the heap reads like one that's never collected" (steps: List<Step>) {
-  var session = Session { nodes: [], starts: [], heap: ObjectHeap.new(), roots: [] }
+test "the heap reads like one that's never collected" (steps: List<Step>, is_forgetful: Bool) {
+  heap = if is_forgetful { cyclemerge.forgetful_heap() } else { ObjectHeap.new() }
+  var session = Session { nodes: [], starts: [], heap, roots: [] }
   session.run(:add_draft(:pair, 0, 2))
   for step in steps {
     session.run(step)
