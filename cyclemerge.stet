@@ -73,6 +73,9 @@ pub type ObjectHeap {
   // A Ref that has gone stale never comes back to life.
   claim every pub method { @epoch >= old @epoch }
 
+  // A type keeps its number, its name and its kind.
+  claim every pub method { (old @kinds).entry_list().is_prefix_of(@kinds.entry_list()) }
+
   // What's immutable stays so.
   claim every pub method {
     every object: Ref {
@@ -102,9 +105,13 @@ spec fn suits(state: State, kind: Kind) -> Bool {
   (state == :shareable) == (kind == :value) and (state == :writable) == (kind == :mutable)
 }
 
+spec fn ObjectHeap.kind_of_object(self, object: Ref) -> Kind? {
+  index = @object(object).contents.type_index
+  if index < @kinds.size { @kinds.value_at(index) } else { none }
+}
+
 spec fn ObjectHeap.is_of_kind(self, object: Ref) -> Bool {
-  contents = @object(object).contents
-  contents.type_index < @kinds.size and suits(contents.state, @kinds.value_at(contents.type_index))
+  @kind_of_object(object) is some(kind) and suits(@object(object).contents.state, kind)
 }
 
 pub fn ObjectHeap.new() -> ObjectHeap {
@@ -121,7 +128,8 @@ pub fn ObjectHeap.define(edit self, name: Str, kind: Kind) -> Type fails Refusal
     @type_name(result) == name and @kinds.value_at(result.index) == kind
   }
 
-  claim (old @kinds).entry_list().is_prefix_of(@kinds.entry_list())
+  claim succeeds
+    == if (old @kinds).get(name) is some(known) { known == kind } else { old @kinds.size < 1 << 32 }
   claim @keeps_objects(old self, none)
   claim never panics
 
@@ -212,9 +220,7 @@ pub fn ObjectHeap.add_draft(edit self, of: Type, bytes: [u8], link_count: Size) 
 pub fn ObjectHeap.freeze(edit self, object: Ref) fails Refusal {
   claim if succeeds { @has(object) and not @is_writable(object) } else { identical(self, old self) }
   claim if (old self).is_writable(object) and succeeds { @is_of_kind(object) }
-  claim if fails :mutable_type {
-    @kinds.value_at(@object(object).contents.type_index) == :mutable
-  }
+  claim succeeds == ((old self).has(object) and @kind_of_object(object) is some(:value | :identity))
 
   // Only its state changes.
   spec before = (old self).object(object)
