@@ -104,7 +104,10 @@ proof fn young_draft_has_young_entry(arena: Arena, node: u32) {
 
   claim entry >= arena.old.entry_uses.size
 
-  prove arena.nodes.contents[..arena.old.node_count].count(each => each == entry) == 0
+  spec (uses, old_entries) = (arena.old.entry_uses, arena.nodes.contents[..arena.old.node_count])
+  prove old_entries.count(each => each == entry) == 0
+  prove if entry < uses.size { uses[entry] == old_entries.count(each => each == entry) }
+  prove if entry < uses.size { uses[entry] != 0 }
 }
 
 pub spec fn Arena.is_all_old(self) -> Bool {
