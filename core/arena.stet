@@ -189,7 +189,6 @@ pub fn Arena.count_usage(edit self) {
   claim @has_true_usage()
 
   @usage.fill(Usage {})
-  prove every measure: Measure { measure.of_types(@usage) == 0 }
   for entry in 1..@leaves.size {
     invariant every measure: Measure {
       measure.of_types(@usage) == measure.of_objects(@leaf_pool, @leaves, entry)

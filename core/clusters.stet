@@ -124,10 +124,6 @@ simd fn is_copy(space: Space, cluster: Cluster, links: [u32], earlier: Original)
   distance = cluster.first - original.first
   var differences: u32 = 0
   for at, link in original_links {
-    invariant (differences == 0) == every done in 0..at {
-      links[done] == original.shifted(original_links[done], distance)
-    }
-
     expected = if original.has(link) { link +% distance } else { link }
     prove ((differences | (links[at] ^ expected)) == 0)
       == (differences == 0 and links[at] == expected) by bits

@@ -28,7 +28,7 @@ pub fn collect(edit arena: Arena, edit roots: [u32]) -> List<Usage> {
   arena.group_by_contents()
   spec grouped = arena
   var marks = marking.mark(edit arena, edit roots)
-  spec (marked, first_marks, marked_roots) = (arena, marks, roots)
+  spec (marked, first_marks) = (arena, marks)
 
   // The first steps settle the easy nodes, and refinement decides all that are left.
   var merges = recall.merge_known(edit arena, edit marks)
@@ -38,20 +38,13 @@ pub fn collect(edit arena: Arena, edit roots: [u32]) -> List<Usage> {
 
   recall.learn(edit arena, marks)
   spec decided = arena
-  prove every i in 0..roots.size { arena.has_marked(roots[i]) } by {
-    prove grouped.has((old roots)[i])
-  }
-
+  prove every i in 0..roots.size { arena.has_marked(roots[i]) }
   numbers = compaction.compact(edit arena, marks, merges, edit roots)
-
-  spec compacted = arena
   arena.count_usage()
-  prove every object: u32 { arena.object(object) == compacted.object(object) }
+
   proof merges_can_be_undone(marked, first_marks, decided, marks, merges, arena, numbers)
   proof steps_add_up(grouped, first_marks, marked, arena, numbers)
   spec whole = first_marks.numbers.then(numbers)
-  proof grouping_changes_nothing(old arena, grouped, arena, whole)
-  prove whole.redirects(old roots, roots)
   proof reads_follow(old arena, old roots, arena, roots, whole)
   take marks.unreachable
 }

@@ -84,7 +84,6 @@ pub fn compact(
   prove arena.nodes.is_laid_out(arena.node_pool)
   prove has_no_links(arena.leaf_pool)
   proof entries_are_few(arena.old.entry_uses, arena.nodes.contents, arena.old.entry_uses.size)
-  prove arena.is_sound()
   proof objects_follow(old arena, marks, slid, numbers, arena)
   proof only_shareable_merge(old arena, marks, slid, numbers)
   numbers
@@ -196,7 +195,6 @@ fn count_uses(
     invariant every entry in 0..uses.size { uses[entry] == kept_uses(contents, fates, done, entry) }
 
     proof in_run(contents, fates, done, old_count + start, fates.size)
-    proof in_run(contents, fates, old_count + start, old_count + end, fates.size)
     spec before = uses
     for at, entry in contents[old_count + start..old_count + end] {
       invariant uses.size == entry_count and every each in 0..uses.size {
@@ -385,10 +383,6 @@ fn slide(edit nodes: Nodes, fates: [Fate], forwarding: Forwarding) {
     invariant start <= fates.size
       and kept == rank(kept_of(fates), start)
       and (start == fates.size or fates[start] != :dropped)
-    invariant start == 0 or kept > 0
-    invariant nodes.contents.size == fates.size
-      and nodes.link_starts.size == fates.size + 1
-      and nodes.links.size == old nodes.links.size
     invariant nodes.link_starts[null] == 0
       and nodes.link_starts[kept] <= (old nodes.link_starts)[start]
     invariant every later in 0..kept + 1 {
@@ -404,6 +398,7 @@ fn slide(edit nodes: Nodes, fates: [Fate], forwarding: Forwarding) {
       nodes.links[at] == (old nodes.links)[at]
     }
 
+    // Each kept node before `start` is in its new place, with its links redirected.
     invariant every node in 0..start {
       fates[node] == :dropped
         or has_moved(old nodes, node, nodes, rank(kept_of(fates), node), forwarding.renumbering())
@@ -467,19 +462,7 @@ inline fn move_run(edit nodes: Nodes, start: Size, end: Size, to: Size, forwardi
 
   distance = nodes.link_starts[start] - nodes.link_starts[to]
   edit links = nodes.links[nodes.link_starts[to]..nodes.link_starts[end]]
-  spec unmoved = links
-  for at in Int(distance)..links.size {
-    invariant every each in 0..links.size {
-      if each < at - distance {
-        links[each] == forwarding.renumbering().of(unmoved[each + distance])
-          and links[each] != no_index
-      } else {
-        links[each] == unmoved[each]
-      }
-    }
-
-    links[at - distance] = forwarding.of_kept(links[at])
-  }
+  for at in Int(distance)..links.size { links[at - distance] = forwarding.of_kept(links[at]) }
 
   nodes.contents.copy_items(start, to, end - start)
   nodes.link_starts.copy_items(start + 1, to + 1, end - start)

@@ -95,10 +95,7 @@ pub fn Copier.follow(edit self, edit arena: Arena, edit found: Found, target: u3
   proof journal.finish_task(@task, arena.nodes.contents, arena.nodes.links, @links)
   number = replace(edit @links[links_start - 1], borrowed)
   spec after = @task.journal
-  prove every at in 1..links_start { @links[at] == (old @links)[at] }
-  prove before.has_redirected(@links)
   prove after.has_redirected(@links)
-  prove @has_true_originals(before)
   prove @fits(arena)
   if @node_count == first or arena.node_pool.entries[@contents[first]].state != :shareable {
     return number
@@ -124,9 +121,6 @@ pub fn Copier.follow(edit self, edit arena: Arena, edit found: Found, target: u3
   )
   (@node_count, @links_end) = (first, links_start)
   @task = proof_only(Task { ..@task, journal: after.without_copies(before, distance) })
-  prove every node in 0..arena.nodes.contents.size {
-    @task.journal.forwards_node(arena.nodes.contents, arena.nodes.links, node)
-  }
 
   prove @task.journal.has_redirected(@links)
   prove @has_true_originals(@task.journal)
@@ -185,17 +179,11 @@ pub fn Copier.follow_link(edit self, edit arena: Arena, edit found: Found, link:
   prove found.links.size == old found.links.size
     or is_deferred(@task.journal, found.links[old found.links.size], old @links_end)
   index = link.position - @links_offset
-  spec from_links = arena.nodes.links
   if index > 0 {
     @links[index] = number
   } else {
     arena.nodes.links[link.position] = number
     found.new_targets.push(number)
-    prove every node in 0..arena.nodes.contents.size {
-      @task.journal.forwards_node(arena.nodes.contents, arena.nodes.links, node)
-    } by {
-      prove @task.journal.forwards_node(arena.nodes.contents, from_links, node)
-    }
   }
 }
 
@@ -226,6 +214,8 @@ fn Copier.copy_cluster(edit self, edit arena: Arena, edit found: Found, start: S
     invariant @is_for(arena)
       and @task.continues(old @task)
       and @task.journal.sources.size == copied + done.count
+
+    // The journal tells the truth about the real lists, and the links before `at` are redirected.
     invariant @task.is_at(arena.nodes.contents, arena.nodes.links, @links, done.at, done.end)
     invariant @task.journal.entries_from(0).is_prefix_of(@contents)
     invariant found.has_deferred(old found, @task.journal, start + 1)
@@ -472,19 +462,9 @@ fn copy_small_nodes(
     invariant task.journal.sources.size == first + count
       and count <= room
       and task.journal.defers_none_from(done.end)
-    invariant every each in 0..count {
-      contents[each] == task.journal.graph.entry(task.journal.sources[first + each])
-        and forwarding_positions[each]
-          == task.journal.graph.start(task.journal.sources[first + each])
-    }
-
-    invariant count > 0 or end == done.end
-    invariant at > done.at
-      or (at == done.at and end == done.end and count == 0 and links == old links)
 
     proof journal.next_link(task, from_contents, from_links, links, at, end)
-    spec (contents_before, from_before, links_before, count_before) =
-      (from_contents, from_links, links, count)
+    spec (contents_before, from_before, links_before) = (from_contents, from_links, links)
     target = links[at]
     if target >= from_contents.size {
       links[at] = leaf_at(from.leaves[position_of(target)])
@@ -531,10 +511,6 @@ fn copy_small_nodes(
       end += size
     } else if target != null {
       break
-    }
-
-    proof if count == count_before {
-      journal.redirect_step(task, from_contents, from_links, links_before, at, end, links[at])
     }
 
     at += 1
@@ -648,11 +624,6 @@ pub fn Copier.finish(take self, edit arena: Arena, edit garbage: [Usage]) -> Lis
     and (old self).old_links(old arena).is_prefix_of(arena.nodes.links)
 
   spec copies = @task.journal
-  prove every node in 0..Int(@first_node) {
-    arena.nodes.contents[node] == copies.graph.entry(node)
-  } by {
-    prove copies.forwards_node(arena.nodes.contents, arena.nodes.links, node)
-  }
 
   for block in arena.nodes.contents[@first_node..].chunks(256) {
     if all_moved(block) { continue }

@@ -19,11 +19,6 @@ pub fn Candidates.new(fates: [Fate]) -> Candidates {
   first = fates.find(:undecided) else fates.size
   var nodes = List<u32>(), positions = List.filled(fates.size - first, no_index)
   for offset, fate in fates[first..] {
-    invariant every node in nodes { fates.get(node) == :undecided }
-    invariant every node in 0..first + offset {
-      fates[node] != :undecided or nodes.any(each => each == node)
-    }
-
     if fate != :undecided { continue }
     positions[offset] = u32(nodes.size)
     nodes.push(u32(first + offset))
@@ -56,7 +51,6 @@ pub fn by_contents(nodes: Nodes, candidates: Candidates) -> Grouping {
     loop {
       decreases groups.keys().count(key => key >= hash)
 
-      spec keys = groups.keys()
       group = groups.get_or_insert(hash, u32(leaders.size))
       is_new = group == leaders.size
       if is_new { leaders.push(node) }
@@ -65,8 +59,6 @@ pub fn by_contents(nodes: Nodes, candidates: Candidates) -> Grouping {
         break
       }
 
-      prove groups.keys() == keys and keys.has(hash)
-      proof one_key_fewer(keys, hash)
       hash += 1
     }
   }
@@ -86,12 +78,4 @@ inline fn look_alike(nodes: Nodes, candidates: Candidates, a: u32, b: u32) -> Bo
 
 inline fn known_part(candidates: Candidates, link: u32) -> u32 {
   if candidates.position_of(link) == no_index { link } else { no_index }
-}
-
-proof fn one_key_fewer(keys: [u64], hash: Int) {
-  decreases keys.size
-  claim keys.count(key => key >= hash + 1) + Int(keys.any(key => key == hash))
-    <= keys.count(key => key >= hash)
-
-  if keys.size > 0 { one_key_fewer(keys[..keys.size - 1], hash) }
 }

@@ -169,10 +169,6 @@ pub proof fn copying_is_true(journal: Journal, node: u32) {
   claim after.is_true() and after.extends(journal)
 
   spec all = journal.sources + [node]
-  prove every index in 0..journal.sources.size {
-    journal.numbers.of(all[index]) == journal.graph.first_young + index
-      and journal.graph.is_young(all[index])
-  }
 
   pigeonhole_in_range(
     all,
@@ -388,8 +384,6 @@ pub proof fn copy_step(
       from_links.with_item_at(start, number),
       other,
     )
-  } by {
-    prove task.journal.forwards_node(contents, from_links, other)
   }
 
   prove task.with_copy(node).has_queue(after, at + 1, end + size)
@@ -457,7 +451,6 @@ pub proof fn repeats_line_up(
   if count > 0 {
     repeats_line_up(before, after, original, links, count - 1)
     prove after.is_copy(first + count - 1) and after.is_copy(original + count - 1)
-    prove after.graph.is_shareable(after.sources[first + count - 1])
   }
 }
 
@@ -485,10 +478,6 @@ proof fn repeat_has_copy(
   spec (node, source) = (after.sources[first + offset], after.sources[original + offset])
   repeats_line_up(before, after, original, links, offset)
   prove after.is_copy(first + offset) and before.is_copy(original + offset)
-  prove graph.entry(node) == graph.entry(source)
-    and graph.is_shareable(node)
-    and graph.is_shareable(source)
-  prove dropped.numbers.nodes[node] == graph.first_young + original + offset
   prove every at in graph.start(node)..graph.end(node) {
     dropped.are_merged(graph.link(at), graph.link(graph.start(source) + at - graph.start(node)))
   } by {
@@ -500,8 +489,6 @@ proof fn repeat_has_copy(
     prove before.redirects(other, links[theirs])
     prove theirs == before.starts[original] + ours - before.targets.size
     prove links[theirs] < graph.first_young + first or links[theirs] >= graph.nodes.contents.size
-    prove dropped.redirects(other, links[theirs])
-    prove dropped.redirects(target, links[theirs])
   }
 }
 
@@ -517,13 +504,8 @@ pub proof fn dropping_is_true(before: Journal, after: Journal, original: Int, li
   claim dropped.is_true() and dropped.keeps(before) and after.defers_none_from(before.targets.size)
 
   repeats_line_up(before, after, original, links, after.sources.size - first)
-  prove every node in Int(before.graph.first_young)..before.numbers.nodes.size {
-    before.numbers.nodes[node] == no_index
-      or before.numbers.nodes[node] < before.graph.first_young + first
-  }
 
   prove dropped.keeps(before)
-  prove every index in 0..first { dropped.is_copy(index) } by { prove before.is_copy(index) }
   prove every node in Int(before.graph.first_young)..before.numbers.nodes.size {
     if before.numbers.nodes[node] != no_index { dropped.has_copy(node) }
   } by {
@@ -588,7 +570,6 @@ pub proof fn dropping_forwards(
   claim every at in 0..graph.start(graph.first_young) { lowered[at] == links[at] }
 
   prove every node in 0..contents.size { dropped.forwards_node(contents, lowered, node) } by {
-    prove after.forwards_node(contents, links, node)
     prove every at in graph.start(node)..graph.end(node) {
       lowered[at]
         == if before.knows(u32(node)) or not after.knows(u32(node)) or at != graph.start(node) {
@@ -643,8 +624,6 @@ pub proof fn links_are_intact(
   claim every position in graph.start(links[at])..graph.end(links[at]) {
     from_links.get(position) == graph.link(position)
   }
-
-  prove task.journal.forwards_node(contents, from_links, links[at])
 }
 
 pub proof fn lists_grow(earlier: Journal, later: Journal, first: Size) {

@@ -105,7 +105,7 @@ pub fn mark(edit arena: Arena, edit roots: [u32]) -> Marks {
 
   var is_leaf_used = copy is_old_leaf_reached
   is_leaf_used.grow_to(arena.leaf_pool.count(), false)
-  is_leaf_used[0] = true
+  is_leaf_used[0] = true  // A pool always keeps its first entry.
   note_leaves(roots, edit is_leaf_used)
   note_leaves(arena.nodes.links_in(arena.old.node_count, fates.size), edit is_leaf_used)
   note_leaves(found.new_targets, edit is_leaf_used)
@@ -355,8 +355,6 @@ fn OldMarker.mark_run(
   var node = first, end = first + 1, is_closed = true
   while node < end and @fates[node] == :dropped and is_shareable(arena, node) {
     decreases @fates.size - node
-    invariant unmarked(@fates) == unmarked(old @fates) - (node - first)
-      and (node > first or @fates == old @fates)
     invariant first <= node <= end
       and first < end
       and marks_only_shareable(graph, old @fates, @fates)

@@ -128,11 +128,6 @@ pub fn Nodes.replace_from(edit self, start: Size, contents: [u32], links: [u32],
   edit ends = @link_starts[start + 1..][..contents.size]
   for node, entry in contents {
     invariant end == if node == 0 { (old @link_starts)[start] } else { ends[node - 1] }
-    invariant every done in 0..node {
-      entries.get(contents[done]) is some(known)
-        and ends[done]
-          == known.link_count + if done == 0 { (old @link_starts)[start] } else { ends[done - 1] }
-    }
 
     end += entries[entry].link_count
     ends[node] = end

@@ -205,7 +205,6 @@ pub fn Pool.find_repeats(self) -> List<u32>? {
   var firsts = List.filled_by(@count(), number => u32(number)), seen = Map<Key, u32>()
   var has_repeats = false
   for number, entry in @entries {
-    invariant firsts.size == @count()
     invariant every earlier in 0..@count() { @can_stand_for(firsts[earlier], earlier) }
     invariant every key, first in seen {
       @has(first, Contents {

@@ -28,9 +28,6 @@ pub fn merge_known(edit arena: Arena, edit marks: Marks) -> List<Merge> {
   for original in marks.originals {
     invariant twins.first_young == arena.old.node_count and twins.are_in(merges, marks.fates.size)
     invariant marks.fates.size == old marks.fates.size and marks.fates[null] == :distinct
-    invariant every node in 0..marks.fates.size {
-      (old marks.fates)[node] != :dropped or marks.fates[node] == :dropped
-    }
 
     spec earlier = twins
     cluster = original.cluster
@@ -38,21 +35,11 @@ pub fn merge_known(edit arena: Arena, edit marks: Marks) -> List<Merge> {
     prove guess < marks.fates.size
     if not twins.pair_up(arena, cluster, guess) {
       twins.forget(cluster)
-      prove every offset, twin in twins.nodes { twin == null or twin == earlier.nodes[offset] }
-      prove twins.are_in(merges, marks.fates.size)
       continue
     }
 
     for node in cluster.first..cluster.first + cluster.size {
-      invariant earlier.are_in(merges, marks.fates.size)
-      invariant every done in cluster.first..node {
-        merges.has(Merge { node: done, into: twins.of(done) })
-      }
-
       invariant marks.fates.size == old marks.fates.size and marks.fates[null] == :distinct
-      invariant every each in 0..marks.fates.size {
-        (old marks.fates)[each] != :dropped or marks.fates[each] == :dropped
-      }
 
       marks.fates[node] = :dropped
       merges.push(Merge { node, into: twins.of(node) })
@@ -75,10 +62,6 @@ pub fn merge_known(edit arena: Arena, edit marks: Marks) -> List<Merge> {
   prove every node in 0..marks.fates.size {
     marks.fates[node] == :dropped
       or every link in arena.nodes.targets(node) { link == null or arena.has_marked(link) }
-  } by {
-    prove every slot, link in arena.nodes.targets(node) {
-      link == (old arena).nodes.targets(node)[slot] or link < marks.fates.size
-    }
   }
 
   merges

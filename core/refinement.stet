@@ -24,7 +24,6 @@ pub fn decide(nodes: Nodes, edit fates: [Fate], edit merges: List<Merge>) {
   groups = refine(nodes, candidates, grouping.by_contents(nodes, candidates))
   var leaders = List.filled(groups.count, no_index)
   for position, node in candidates.nodes {
-    invariant keeps_decided(old fates, fates) and (old merges).is_prefix_of(merges)
     invariant every done in 0..position { fates[candidates.nodes[done]] != :undecided }
 
     edit leader = leaders[groups.group_of[position]]

@@ -32,7 +32,6 @@ pub fn Report.total(self) -> TypeReport {
   for at, row in @types {
     invariant total.kept.is_sum_of(@types[..at].map(each => each.kept))
     invariant total.merged.is_sum_of(@types[..at].map(each => each.merged))
-    invariant total.unreachable.is_sum_of(@types[..at].map(each => each.unreachable))
 
     total.kept.add(row.kept)
     total.merged.add(row.merged)

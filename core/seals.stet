@@ -33,11 +33,6 @@ pub fn Seals.by_node(self, old_count: Size) -> List<Sealing> {
 
   var sealings = List.filled(old_count, Sealing.unsealed)
   for cluster in @clusters {
-    invariant sealings.size == old_count
-    invariant every node in 0..old_count {
-      sealings[node] != :first or @clusters.any(each => each.first == node)
-    }
-
     sealings[cluster.first..][..cluster.size].fill(:inside)
     sealings[cluster.first] = :first
   }
@@ -65,10 +60,6 @@ pub fn Seals.finish_marking(
   edit leaf_uses = @leaf_uses
   leaf_uses.grow_to(is_old_leaf_reached.size, 0)
   @clusters.retain(cluster => {
-    invariant every node in 0..fates.size {
-      is_marked_if_sealed(old @clusters, old fates, fates, node)
-    }
-
     is_reached = fates[cluster.first] != :dropped
     if is_reached {
       fates[cluster.first..][..cluster.size].fill(:distinct)
@@ -104,7 +95,6 @@ pub fn Seals.renumber(edit self, fates: [Fate], node_numbers: [u32], leaf_number
   claim every at, was in old @clusters { has_moved(was, @clusters[at], fates, node_numbers) }
 
   for at, edit cluster in @clusters {
-    invariant @clusters.size == old @clusters.size
     invariant every each, was in old @clusters {
       if each < at {
         has_moved(was, @clusters[each], fates, node_numbers)

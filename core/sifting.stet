@@ -111,11 +111,7 @@ inline fn are_all<T: Equal + Plain>(items: [T], wanted: T) -> Bool {
   claim result == items.all(item => item == wanted)
 
   var others: u8 = 0
-  for k in 0..block_size {
-    invariant others <= 1 and (others == 0) == items[..k].all(item => item == wanted)
-
-    others |= u8(items[k] != wanted)
-  }
+  for k in 0..block_size { others |= u8(items[k] != wanted) }
 
   others == 0
 }

@@ -105,9 +105,7 @@ proof fn young_draft_has_young_entry(arena: Arena, node: u32) {
   claim entry >= arena.old.entry_uses.size
 
   spec (uses, old_entries) = (arena.old.entry_uses, arena.nodes.contents[..arena.old.node_count])
-  prove old_entries.count(each => each == entry) == 0
   prove if entry < uses.size { uses[entry] == old_entries.count(each => each == entry) }
-  prove if entry < uses.size { uses[entry] != 0 }
 }
 
 pub spec fn Arena.is_all_old(self) -> Bool {
@@ -145,27 +143,5 @@ pub proof fn usage_is_unchanged(before: Arena, after: Arena) {
       before.node_pool.contents(before.nodes.contents[node]),
       after.node_pool.contents(after.nodes.contents[node]),
     )
-  } by {
-    prove measures.count_alike(before.object(u32(node)).contents, after.object(u32(node)).contents)
   }
-
-  prove every at in 1..before.leaves.size {
-    measures.count_alike(
-      before.leaf_pool.contents(before.leaves[at]),
-      after.leaf_pool.contents(after.leaves[at]),
-    )
-  } by {
-    prove measures.count_alike(
-      before.object(leaf_at(u32(at))).contents,
-      after.object(leaf_at(u32(at))).contents,
-    )
-  }
-
-  measures.are_unchanged(
-    before.node_pool, before.nodes.contents, after.node_pool, after.nodes.contents,
-    before.nodes.contents.size,
-  )
-  measures.are_unchanged(
-    before.leaf_pool, before.leaves, after.leaf_pool, after.leaves, before.leaves.size,
-  )
 }

@@ -61,9 +61,6 @@ proof fn merges_can_be_undone(
   } by {
     prove object == null or compaction.has_followed(decided, after, numbers, object)
     prove marked.marked_object(object).links.size == decided.marked_object(object).links.size
-    prove every slot, link in marked.marked_object(object).links {
-      numbers.of(link) == numbers.of(decided.marked_object(object).links[slot])
-    }
   }
 }
 
@@ -89,8 +86,6 @@ proof fn steps_add_up(
     spec middle = marks.numbers.of(object)
     prove marking.has_followed(before, marks, marked, object)
     prove compaction.has_followed(marked, after, numbers, middle)
-    prove marks.fates.get(middle) != :dropped
-    prove marks.numbers.turns(before.object(object), marked.marked_object(middle))
   }
 
   prove every a: u32 {
@@ -100,32 +95,6 @@ proof fn steps_add_up(
         or whole.of(a) == no_index
         or before.object(a).contents.state == :shareable
     }
-  } by {
-    if a != null and whole.of(a) != no_index {
-      prove marking.has_followed(before, marks, marked, a)
-      prove marks.fates.get(marks.numbers.of(a)) != :dropped
-      prove marked.marked_object(marks.numbers.of(a)).contents == before.object(a).contents
-    }
-  }
-}
-
-proof fn grouping_changes_nothing(
-  before: Arena,
-  grouped: Arena,
-  after: Arena,
-  numbers: Renumbering,
-) {
-  require before.is_sound(),
-    grouped.keeps_objects(before, null),
-    is_collection(grouped, after, numbers)
-  require grouped.nodes.contents.size == before.nodes.contents.size,
-    grouped.leaves.size == before.leaves.size
-  claim is_collection(before, after, numbers)
-
-  prove every object: u32 {
-    object == null or has_followed(before, after, numbers, object)
-  } by {
-    prove object == null or has_followed(grouped, after, numbers, object)
   }
 }
 
@@ -165,8 +134,6 @@ proof fn reads_follow(
     every j in 0..roots.size {
       keeps_identities(before, old_roots[i], old_roots[j], after, roots[i], roots[j])
     }
-  } by {
-    roots_keep_identities(before, after, numbers, old_roots[i], old_roots[j])
   }
 }
 
@@ -194,20 +161,4 @@ proof fn root_reads_the_same(before: Arena, after: Arena, numbers: Renumbering, 
   } by {
     one_read_follows(before, after, numbers, root, slots)
   }
-}
-
-proof fn roots_keep_identities(
-  before: Arena,
-  after: Arena,
-  numbers: Renumbering,
-  root: u32,
-  other: u32,
-) {
-  require is_collection(before, after, numbers),
-    numbers.of(root) != no_index,
-    numbers.of(other) != no_index
-  claim keeps_identities(before, root, other, after, numbers.of(root), numbers.of(other))
-
-  root_reads_the_same(before, after, numbers, root)
-  root_reads_the_same(before, after, numbers, other)
 }

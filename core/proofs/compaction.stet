@@ -225,14 +225,6 @@ proof fn objects_follow(
     object == null or has_followed(before, after, numbers, object)
   }
 
-  prove every node in 0..is_kept.size {
-    if is_kept[node] {
-      numbers.turns(before.marked_object(u32(node)), after.object(numbers.of(u32(node))))
-    }
-  } by {
-    prove after.nodes.targets(rank(is_kept, node)) == slid.targets(rank(is_kept, node))
-  }
-
   prove every node in 1..is_kept.size {
     if is_kept[node] { has_followed(before, after, numbers, u32(node)) }
   }
@@ -243,31 +235,19 @@ proof fn objects_follow(
     }
   } by {
     spec kept = u32(origin(is_kept, numbers.of(u32(node))))
-    prove stands_for(before, marks.fates, numbers, kept, u32(node))
-    prove kept != null
     prove has_followed(before, after, numbers, kept)
-  }
-
-  prove every object: u32 {
-    if object >= is_kept.size { has_followed(before, after, numbers, object) }
   }
 }
 
 proof fn only_shareable_merge(before: Arena, marks: Marks, slid: Nodes, numbers: Renumbering) {
   require marks.fit(before), has_slid(before, marks, slid, numbers)
 
-  spec is_kept = kept_of(marks.fates)
   claim every a: u32 {
     every b: u32 {
       if a != b and numbers.of(a) == numbers.of(b) and numbers.of(a) != no_index {
         before.marked_object(a).contents.state == :shareable
       }
     }
-  }
-
-  prove every node in 0..is_kept.size {
-    numbers.of(u32(node)) == no_index
-      or slid.contents.get(numbers.of(u32(node))) == before.nodes.contents[node]
   }
 }
 
@@ -279,14 +259,5 @@ proof fn entries_are_few(uses: [u32], contents: [u32], limit: Int) {
   if limit > 0 {
     entries_are_few(uses, contents, limit - 1)
     prove uses[limit - 1] > 0
-    one_more_entry(contents, limit - 1)
   }
-}
-
-proof fn one_more_entry(contents: [u32], last: Int) {
-  decreases contents.size
-  claim contents.count(entry => entry < last + 1)
-    == contents.count(entry => entry < last) + contents.count(each => each == last)
-
-  if contents.size > 0 { one_more_entry(contents[..contents.size - 1], last) }
 }

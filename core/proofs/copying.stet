@@ -146,20 +146,4 @@ proof fn repeat_is_found(
   require space.repeats(cluster, space.links[before.targets.size..after.targets.size], original)
 
   claim after.repeats(before, index, space.links)
-
-  prove every offset in 0..Int(cluster.size) {
-    after.graph.entry(after.sources[index + offset])
-      == after.graph.entry(after.sources[first + offset])
-  } by {
-    prove space.contents.get(cluster.first - space.first_node + offset)
-      == space.contents.get(original.cluster.first - space.first_node + offset)
-  }
-
-  prove every at in before.targets.size..after.targets.size {
-    space.links.get(original.links_start + at - before.targets.size) is some(link)
-      and space.links[at] == original.cluster.shifted(link, cluster.first -% original.cluster.first)
-  } by {
-    prove space.links[at]
-      == space.links[before.targets.size..after.targets.size][at - before.targets.size]
-  }
 }

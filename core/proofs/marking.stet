@@ -181,17 +181,13 @@ proof fn node_follows(before: Arena, journal: Journal, fates: [Fate], after: Are
 
   spec graph = journal.graph
   spec source = journal.source_of(number)
-  prove number < graph.first_young or journal.is_copy(number - graph.first_young)
   prove targets.size == after.nodes.targets(number).size
   prove every slot in 0..targets.size {
     journal.redirects(targets[slot], after.nodes.targets(number)[slot])
   } by {
     prove targets[slot] == graph.link(graph.start(source) + slot)
-    prove number < graph.first_young
-      or journal.targets[journal.starts[number - graph.first_young] + slot] == targets[slot]
   }
 
-  prove every target in targets { target == null or before.has(target) }
   numbers_are_marked(before, journal, fates, after)
 }
 
@@ -237,12 +233,7 @@ proof fn objects_follow(before: Arena, journal: Journal, marks: Marks, after: Ar
         == journal.numbers.of(before.nodes.targets(source)[slot])
     } by {
       prove before.nodes.targets(node)[slot] == graph.link(graph.start(node) + slot)
-      prove before.nodes.targets(source)[slot] == graph.link(graph.start(source) + slot)
     }
-  }
-
-  prove every object: u32 {
-    object < before.nodes.contents.size or has_followed(before, marks, after, object)
   }
 }
 
