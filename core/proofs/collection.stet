@@ -1,3 +1,5 @@
+// That the steps of a collection add up to one renumbering, which every sequence of reads follows.
+
 part of collection
 
 // Whether each object that has a new number reads as it did, and only shareable ones share a
@@ -98,6 +100,7 @@ proof fn steps_add_up(
   }
 }
 
+// This is the induction on the number of reads.
 proof fn one_read_follows(
   before: Arena,
   after: Arena,

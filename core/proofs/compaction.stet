@@ -1,3 +1,5 @@
+// That sliding keeps each object, the counts of uses and the seals.
+
 part of compaction
 
 // How many of the nodes from `start` up to `end` have that entry.
@@ -20,6 +22,7 @@ spec fn kept_uses(contents: [u32], fates: [Fate], end: Int, entry: Int) -> Int {
     + Int(contents[end - 1] == entry and fates[end - 1] != :dropped)
 }
 
+// Across a run of nodes that are all kept or all dropped, the kept uses grow by all or by none.
 proof fn in_run(contents: [u32], fates: [Fate], start: Int, end: Int, limit: Int) {
   require 0 <= start <= end <= limit <= contents.size, contents.size == fates.size
   require every node in start..end { (fates[node] == :dropped) == (fates[start] == :dropped) }
@@ -194,6 +197,8 @@ proof fn seal_follows(
   }
 }
 
+// A kept node has moved, a merged one reads as the node that stands for it, and a leaf has no
+// links.
 proof fn objects_follow(
   before: Arena,
   marks: Marks,
@@ -251,6 +256,7 @@ proof fn only_shareable_merge(before: Arena, marks: Marks, slid: Nodes, numbers:
   }
 }
 
+// If every entry is in use, there are no more entries than nodes.
 proof fn entries_are_few(uses: [u32], contents: [u32], limit: Int) {
   require counts_uses(uses, contents), not uses.has(0), 0 <= limit <= uses.size
   decreases limit

@@ -1,3 +1,5 @@
+// How the copier's own lists stand to the journal.
+
 part of copying
 
 pub spec fn graph_of(arena: Arena) -> Graph {

@@ -1,3 +1,5 @@
+// That marking redirects the old nodes' links too, and leaves an arena that reads as it did.
+
 part of marking
 
 spec fn is_shareable_run(graph: Graph, cluster: Cluster) -> Bool {
@@ -118,6 +120,7 @@ proof fn link_is_followed(
   claim has_marked_old(later, fates, later_links, pending)
 }
 
+// A shareable old node links only to old objects, whose numbers stay the same.
 proof fn old_links_are_redirected(before: Arena, journal: Journal, fates: [Fate], links: [u32]) {
   spec graph = journal.graph
 
@@ -169,6 +172,7 @@ proof fn nodes_are_laid_out(before: Arena, journal: Journal, fates: [Fate], afte
   }
 }
 
+// A node that's kept links to what its source's targets became.
 proof fn node_follows(before: Arena, journal: Journal, fates: [Fate], after: Arena, number: Int) {
   require is_finished(before, journal, fates, after),
     0 <= number < fates.size,
