@@ -76,15 +76,29 @@ A collection marks what's reachable, groups it by type and contents, and splits 
 To time your own machine, build bench/main.stet in the same way as the demo. Run it with `100000 service` or `40000000 chains_and_rings` for the first rows, and with no arguments for the rest.
 
 ## What's proved, and what's tested
-Proved, for calls that return, and assuming that `is_writable` returns:
+The claims that a user relies on are in cyclemerge.stet. They're about calls that return, and none covers running out of memory.
+
+**Proved of adding, reading and writing:**
+- An object reads back as it was added. Adding, freezing or writing changes no other object, and nothing immutable changes or becomes writable.
+- A write changes just the link or the bytes that it names. It's accepted exactly when its object is a draft or mutable, its position is inside the object, and any Ref that it stores is current.
+- An add is accepted exactly when its type is known, its Refs are current and the heap isn't full. When it's full is only tested.
 - A call that's refused changes nothing.
-- A write is accepted exactly when its object is a draft or mutable, its position is inside the object, and any Ref that it stores is current. No write makes an immutable object writable, and nor does `define`. That `add`, `add_draft`, `freeze` and `collect` don't is only tested.
-- A collection is refused exactly when one of its roots is stale. After it, every earlier Ref is refused for good, by every read and write.
+- `object_count` and `size_in_bytes` are what the objects add up to.
+- `define`, `add`, `add_draft`, `freeze`, the two writes and the reads of an object never panic, unless the heap's counted size reaches 2^63 bytes.
 
-That an object reads back as it was added is only tested. So are the collector's answers, against a plain version that never merges and compares objects by trying every sequence of reads. The tests cover every graph of a few tiny sizes, random graphs, long lists, designs that come and go over several collections, and random series of calls, and check that:
-- Every read gives the same value after a collection, and a write changes only its own object.
-- Mutable objects, drafts and those whose identity matters are never merged or split.
-- Nothing unreachable and no two indistinguishable values remain, and a second pass saves nothing.
-- The report matches what the heap lost.
+**Proved of a collection:**
+- Every sequence of reads from the roots gives the same types, bytes and empty links as before, and finds the same objects writable.
+- No object is split in two, and only immutable values are merged.
+- Each type's row of the report has what's left as kept, and its merged and unreachable add up to what the type lost. How that's divided between the two is only tested, and so is the printed table.
+- It's refused exactly when one of its roots is stale. After it, every earlier Ref is refused for good.
+- It ends, though the proof doesn't say how soon.
 
-test/large.stet checks the object counts, the savings and the time on ten shapes of heap, most with two million objects, and the counts over the whole of the service's load. The collector's indexes and sums are checked at run time where the compiler couldn't prove them.
+**Checked on every collection.** The first two of those rest partly on checks. Storing contents, copying and compaction are proved. Which nodes refinement merges, and which old objects marking keeps, are not. So compaction checks that each merge joins objects that read the same, and that nothing which is linked to was dropped. A bug there would panic, and couldn't change a read. The collector's indexes and sums are checked at run time too, so that `collect` never panics is only tested.
+
+**Only tested:**
+- Nothing unreachable and no two indistinguishable values remain, and a second pass saves nothing. This is a tested claim, whose checks are in core/audit.stet. Those also work out afresh what one collection leaves for the next: the seals, the memories, the pools' tables, and that the old objects all differ. The counts of uses are proved, as is that an immutable old object links only to old ones.
+- The collector's answers match a plain version that never merges, and compares objects by trying every sequence of reads. The tests cover every graph of a few tiny sizes, random graphs, long lists, designs that come and go over several collections, and random series of calls. Others aim at one shortcut each, such as structures that differ only past what's hashed.
+- Long chains and loops are collected quickly. test/large.stet checks the time, the counts and the savings on ten shapes of heap, most with two million objects, and reads each back. It also checks the counts over the service's load, and reads that back after five of its collections.
+- A collection gives spare room back (test/room.stet).
+
+The proofs' terms are in core/soundness.stet, journal.stet, measures.stet, ranks.stet and renumbering.stet, and most of their lemmas are in core/proofs/. None of that is built into a program. To read a module without its proofs, run `stet doc core/copying.stet --code`.
