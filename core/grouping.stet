@@ -1,5 +1,6 @@
 // Sorts the undecided nodes into their first groups, by all that's known about them so far.
 
+import cost
 import ./fates { Fate }
 import ./hashing
 import ./nodes { Nodes, no_index }
@@ -32,10 +33,16 @@ pub inline fn Candidates.position_of(self, object: u32) -> u32 {
   @positions.get(Int(object) - @first) else no_index
 }
 
+// How many of these nodes there are, plus how many links they have.
+spec fn words_in(nodes: Nodes, members: [u32]) -> Int {
+  members.sum(node => 1 + nodes.targets(node).size)
+}
+
 // Two candidates are together if they have the same contents, and in each slot either the same
 // link or two links to candidates.
 pub fn by_contents(nodes: Nodes, candidates: Candidates) -> Grouping {
-  claim terminates
+  // No choice of links can make it slow.
+  claim cost.steps() <= 100 * (1 + words_in(nodes, candidates.nodes))
 
   var group_of = List<u32>(), leaders = List<u32>(), groups = Map<u64, u32>()
   group_of.reserve_exact(candidates.nodes.size)
