@@ -2,7 +2,6 @@
 
 import cost
 import ./fates { Fate }
-import ./hashing
 import ./nodes { Nodes, no_index }
 
 // Groups are numbered from 0, and none is empty.
@@ -44,45 +43,26 @@ pub fn by_contents(nodes: Nodes, candidates: Candidates) -> Grouping {
   // No choice of links can make it slow.
   claim cost.steps() <= 100 * (1 + words_in(nodes, candidates.nodes))
 
-  var group_of = List<u32>(), leaders = List<u32>(), groups = Map<u64, u32>()
+  // Unlike those of hashing.stet, a Map's hash has a secret key.
+  var group_of = List<u32>(), groups = Map<List<u32>, u32>(), key = List<u32>()
   group_of.reserve_exact(candidates.nodes.size)
-  for node in candidates.nodes {
-    if group_of.last() is some(last) and look_alike(nodes, candidates, node, leaders[last]) {
+  for at, node in candidates.nodes {
+    invariant cost.steps()
+      <= 50 * (1 + candidates.nodes.size + words_in(nodes, candidates.nodes[..at]))
+
+    key.clear()
+    key.push(nodes.contents[node])
+    for link in nodes.links_of(node) {
+      key.push(if candidates.position_of(link) == no_index { link } else { no_index })
+    }
+
+    // Neighbors are often alike, and comparing with one is quicker than hashing.
+    if group_of.last() is some(last) and groups.key_at(last) == key {
       group_of.push(last)
-      continue
-    }
-
-    var hash = u64(nodes.contents[node])
-    for link in nodes.links_of(node) { hash = hashing.mix(hash, u64(known_part(candidates, link))) }
-    hash >>= 1
-    loop {
-      decreases groups.keys().count(key => key >= hash)
-
-      group = groups.get_or_insert(hash, u32(leaders.size))
-      is_new = group == leaders.size
-      if is_new { leaders.push(node) }
-      if is_new or look_alike(nodes, candidates, node, leaders[group]) {
-        group_of.push(group)
-        break
-      }
-
-      hash += 1
+    } else {
+      group_of.push(groups.get_or_insert(key, u32(groups.size)))
     }
   }
 
-  Grouping { group_of, count: leaders.size }
-}
-
-inline fn look_alike(nodes: Nodes, candidates: Candidates, a: u32, b: u32) -> Bool {
-  if nodes.contents[a] != nodes.contents[b] { return false }
-  others = nodes.links_of(b)
-  for slot, link in nodes.links_of(a) {
-    if known_part(candidates, link) != known_part(candidates, others[slot]) { return false }
-  }
-
-  true
-}
-
-inline fn known_part(candidates: Candidates, link: u32) -> u32 {
-  if candidates.position_of(link) == no_index { link } else { no_index }
+  Grouping { group_of, count: groups.size }
 }

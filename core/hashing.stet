@@ -1,9 +1,11 @@
-// Fast hashes. Whatever they match is compared in full, so a collision only costs time.
+// Fast hashes. Whatever they match is compared in full, so a collision only costs time. They have
+// no secret key, so anyone can make them collide, and a search by one has to give up after a few
+// tries.
 
 // These are the fractional parts of the square roots of the first primes, made odd.
 const keys: [u64; 3] = [0x6a09_e667_f3bc_c909, 0xbb67_ae85_84ca_a73b, 0x3c6e_f372_fe94_f82b]
 
-pub inline fn mix(a: u64, b: u64) -> u64 {
+inline fn mix(a: u64, b: u64) -> u64 {
   x = a ^ keys[0]
   y = b ^ keys[1]
   (x *% y) ^ x.mul_high(y)
