@@ -32,6 +32,20 @@ fn shrunken_heap(collections_before: Int) -> ObjectHeap {
   heap
 }
 
+// Drafts that repeat a value and are frozen newest first, as nested ones are, leave no garbage in a
+// pool. An earlier draft that's frozen meanwhile makes the pool's table grow to suit them.
+fn heap_that_had_drafts(link_count: Size) -> ObjectHeap {
+  var heap = ObjectHeap.new()
+  node = heap.define("node", :value)
+  var roots = List.filled_by(10, number => heap.add_draft(node, "{number}", link_count))
+  for root in roots[..9] { heap.freeze(root) }
+  drafts = List.filled_by(design_count, _ => heap.add_draft(node, "0", link_count))
+  heap.freeze(roots[9])
+  for draft in reverse drafts { heap.freeze(draft) }
+  heap.collect(edit roots)
+  heap
+}
+
 fn main() {
   for collections_before in 0..3 {
     count = tasks.isolated(limits: tasks.Limits { memory: memory_limit }, () => {
@@ -40,5 +54,14 @@ fn main() {
     })
 
     if count != 5 * heap_count { panic("the heaps were left with {count} objects") }
+  }
+
+  for link_count in 0..2 {
+    count = tasks.isolated(limits: tasks.Limits { memory: memory_limit }, () => {
+      heaps = List.filled_by(heap_count, _ => heap_that_had_drafts(link_count))
+      heaps.sum(heap => heap.object_count())
+    })
+
+    if count != 10 * heap_count { panic("the heaps were left with {count} objects") }
   }
 }
