@@ -40,6 +40,8 @@ pub fn collect(edit arena: Arena, edit roots: [u32]) -> List<Usage> {
   spec decided = arena
   prove every i in 0..roots.size { arena.has_marked(roots[i]) }
   numbers = compaction.compact(edit arena, marks, merges, edit roots)
+  arena.node_pool.give_room_back()
+  arena.leaf_pool.give_room_back()
   arena.count_usage()
 
   proof merges_can_be_undone(marked, first_marks, decided, marks, merges, arena, numbers)

@@ -309,9 +309,18 @@ pub fn Pool.compact(edit self, is_used: [Bool]) -> List<u32> {
     @rebuild_table()
   }
 
+  numbers
+}
+
+// Frees the spare room. There can be much even if `compact` has nothing to drop, since freezing a
+// draft may have removed its entry already.
+pub fn Pool.give_room_back(edit self) {
+  claim @entries == old @entries and @bytes == old @bytes
+
+  // A table that's just been built has fewer than six slots for each entry.
+  if @slots.size > max(min_slots, 6 * @count()) { @rebuild_table() }
   @entries.shrink_to_fit()
   @bytes.shrink_to_fit()
-  numbers
 }
 
 // Whether each shareable entry has its true hash, and is the one that the table finds, unless the
