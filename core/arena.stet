@@ -78,6 +78,9 @@ pub inline fn Arena.links_of(self, object: u32) -> edit [u32] {
 }
 
 pub fn has_room(object_count: Size, link_count: Size, new_links: Size) -> Bool {
+  // The README's promise. The claims on the adds call this function, so they can't vouch for it.
+  claim if object_count <= 4_000_000_000 and link_count + new_links <= 4_000_000_000 { result }
+
   object_count < max_count and link_count + new_links <= max_count
 }
 
