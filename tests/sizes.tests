@@ -47,3 +47,21 @@ test "structures that differ only past what's hashed stay apart" {
   expect roots.map(root => ending_of(heap, root)) == [Ending.usual, :usual, odd, :usual, odd]
   expect Set.of(roots).size == 2
 }
+
+// The fields can only be told apart by their forms. One list holds all the forms, so that none is
+// left out as a copy before refinement.
+test "equal fields are split by their forms, however many point back at one" {
+  var heap = ObjectHeap.new()
+  node = heap.define("node", :value)
+  width = each(33, 65, 300)
+  forms: List<Ref?> = ["a", "b", "c", "a", "b", "c"].map(title => {
+    form = heap.add_draft(node, title, width)
+    for slot in 0..width { heap.set_link(form, slot, heap.add(node, "field", [form])) }
+    heap.freeze(form)
+    some(form)
+  })
+
+  var roots = [heap.add(node, "list", forms)]
+  cyclemerge.collect_and_audit(edit heap, edit roots)
+  expect heap.object_count() == 1 + 3 * 2
+}
