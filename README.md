@@ -49,12 +49,12 @@ An object has a type, some bytes, and some links, each of which points at an obj
 | `collect(edit roots)` | Collects, and returns a `Report` with each type's kept, merged and unreachable objects and bytes. |
 | `object_count()`, `size_in_bytes()` | Measures the heap. Here and in a report, an object counts as 17 bytes, 4 for each link, and its own bytes. That's not the memory in use, which is less wherever contents repeat. |
 
-A call that can't be done fails with a `Refusal`. Put every Ref that you still need in the roots, since any other is refused after a collection. Use a Ref or a Type only with the heap that made it, as one from another heap isn't always noticed. A heap holds about 4 billion objects, and as many links.
+A call that can't be done fails with a `Refusal`. Put every Ref that you still need in the roots, since any other is refused after a collection. Use a Ref or a Type only with the heap that made it, or with a copy of that heap that was made afterward. Any other heap may accept it, and read or write some other object. That includes an earlier copy that you've gone back to. A heap holds about 4 billion objects, and as many links.
 
 ## Speed
-Equal contents are stored once, as they're added. An object whose contents repeat then takes 4 bytes if it has no links, and otherwise 8, and 4 for each link. Each different content, and each draft or other object that can't be merged, takes 24 more and its own bytes.
+Equal contents are stored once. That's usually done as they're added, but a repeat may wait for the next collection if it was a draft, or if the heap has more than about 250,000 different contents. An object whose contents repeat then takes 4 bytes if it has no links, and otherwise 8, and 4 for each link. Each different content, and each draft or other object that can't be merged, takes 24 more and its own bytes.
 
-A collection marks what's reachable, groups it by type and contents, and splits the groups by Hopcroft's partition refinement. For n objects and m links, that takes O(n + m log n) time besides hashing and moving the bytes. Nothing recurses, and it all runs on one core. A few steps keep most objects out of the slow part:
+A collection marks what's reachable, groups it by type and contents, and splits the groups by Hopcroft's partition refinement. For n objects and m links, that takes O(n + m log n) time besides hashing and moving the bytes, even if the bytes and links were chosen to collide. Nothing recurses, and it all runs on one core. A few steps keep most objects out of the slow part:
 
 | Step | Where |
 |-|-|
@@ -81,8 +81,8 @@ The claims that a user relies on are in cyclemerge.stet. They're about calls tha
 **Proved of adding, reading and writing:**
 - An object reads back as it was added. Adding, freezing or writing changes no other object, and nothing immutable changes or becomes writable.
 - A write changes just the link or the bytes that it names. It's accepted exactly when its object is a draft or mutable, its position is inside the object, and any Ref that it stores is current.
-- An add is accepted exactly when its type is known, its Refs are current and the heap isn't full. When it's full is only tested.
-- A call that's refused changes nothing.
+- An add is accepted exactly when its type is known, its Refs are current and the heap isn't full. It isn't full before it has 4 billion objects or links.
+- A call that's refused changes nothing. Which `Refusal` it gives is only tested.
 - `object_count` and `size_in_bytes` are what the objects add up to.
 - `define`, `add`, `add_draft`, `freeze`, the two writes and the reads of an object never panic, unless the heap's counted size reaches 2^63 bytes.
 
@@ -91,14 +91,15 @@ The claims that a user relies on are in cyclemerge.stet. They're about calls tha
 - No object is split in two, and only immutable values are merged.
 - Each type's row of the report has what's left as kept, and its merged and unreachable add up to what the type lost. How that's divided between the two is only tested, and so is the printed table.
 - It's refused exactly when one of its roots is stale. After it, every earlier Ref is refused for good.
-- It ends, though the proof doesn't say how soon.
+- It ends. How soon is only proved of one step: sorting the nodes into their first groups takes time in proportion to their links, given that a `Map`'s calls cost the size of their keys.
 
-**Checked on every collection.** The first two of those rest partly on checks. Storing contents, copying and compaction are proved. Which nodes refinement merges, and which old objects marking keeps, are not. So compaction checks that each merge joins objects that read the same, and that nothing which is linked to was dropped. A bug there would panic, and couldn't change a read. The collector's indexes and sums are checked at run time too, so that `collect` never panics is only tested.
+**Checked on every collection.** The first two of those rest partly on checks. Storing contents, copying and compaction are proved. Which nodes refinement merges, and which old objects marking keeps, are not. So compaction checks that each merge joins objects that read the same, and that nothing which is linked to was dropped. A bug there could panic or miss a saving, but couldn't change a read. The collector's indexes and sums are checked at run time too, so that `collect` never panics is only tested.
 
 **Only tested:**
 - Nothing unreachable and no two indistinguishable values remain, and a second pass saves nothing. This is a tested claim, whose checks are in core/audit.stet. Those also work out afresh what one collection leaves for the next: the seals, the memories, the pools' tables, and that the old objects all differ. The counts of uses are proved, as is that an immutable old object links only to old ones.
 - The collector's answers match a plain version that never merges, and compares objects by trying every sequence of reads. The tests cover every graph of a few tiny sizes, random graphs, long lists, designs that come and go over several collections, and random series of calls. Others aim at one shortcut each, such as structures that differ only past what's hashed.
 - Long chains and loops are collected quickly. test/large.stet checks the time, the counts and the savings on ten shapes of heap, most with two million objects, and reads each back. It also checks the counts over the service's load, and reads that back after five of its collections.
-- A collection gives spare room back (test/room.stet).
+- Bytes and links that are chosen to collide don't stall it (test/flood.stet).
+- A collection gives spare room back (test/room.stet), after drawn series of calls too (test/held_memory.stet).
 
 The proofs' terms are in core/soundness.stet, journal.stet, measures.stet, ranks.stet and renumbering.stet, and most of their lemmas are in core/proofs/. None of that is built into a program. To read a module without its proofs, run `stet doc core/copying.stet --code`.
