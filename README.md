@@ -91,7 +91,7 @@ The claims that a user relies on are in cyclemerge.stet. They're about calls tha
 - No object is split in two, and only immutable values are merged.
 - Each type's row of the report has what's left as kept, and its merged and unreachable add up to what the type lost. How that's divided between the two is only tested, and so is the printed table.
 - It's refused exactly when one of its roots is stale. After it, every earlier Ref is refused for good.
-- It ends. How soon is only proved of one step: sorting the nodes into their first groups takes time in proportion to their links, given that a `Map`'s calls cost the size of their keys.
+- It ends, though the proof doesn't say how soon.
 
 **Checked on every collection.** The first two of those rest partly on checks. Storing contents, copying and compaction are proved. Which nodes refinement merges, and which old objects marking keeps, are not. So compaction checks that each merge joins objects that read the same, and that nothing which is linked to was dropped. A bug there could panic or miss a saving, but couldn't change a read. The collector's indexes and sums are checked at run time too, so that `collect` never panics is only tested.
 

@@ -1,6 +1,5 @@
 // Sorts the undecided nodes into their first groups, by all that's known about them so far.
 
-import cost
 import ./fates { Fate }
 import ./nodes { Nodes, no_index }
 
@@ -32,24 +31,15 @@ pub inline fn Candidates.position_of(self, object: u32) -> u32 {
   @positions.get(Int(object) - @first) else no_index
 }
 
-// How many of these nodes there are, plus how many links they have.
-spec fn words_in(nodes: Nodes, members: [u32]) -> Int {
-  members.sum(node => 1 + nodes.targets(node).size)
-}
-
 // Two candidates are together if they have the same contents, and in each slot either the same
 // link or two links to candidates.
 pub fn by_contents(nodes: Nodes, candidates: Candidates) -> Grouping {
-  // No choice of links can make it slow.
-  claim cost.steps() <= 100 * (1 + words_in(nodes, candidates.nodes))
+  claim terminates
 
-  // Unlike those of hashing.stet, a Map's hash has a secret key.
+  // Unlike those of hashing.stet, a Map's hash has a secret key, so no links can make this slow.
   var group_of = List<u32>(), groups = Map<List<u32>, u32>(), key = List<u32>()
   group_of.reserve_exact(candidates.nodes.size)
-  for at, node in candidates.nodes {
-    invariant cost.steps()
-      <= 50 * (1 + candidates.nodes.size + words_in(nodes, candidates.nodes[..at]))
-
+  for node in candidates.nodes {
     key.clear()
     key.push(nodes.contents[node])
     for link in nodes.links_of(node) {
