@@ -7,7 +7,7 @@ Add it with `stet add PATH/TO/cyclemerge local/cyclemerge`. Then:
 import local/cyclemerge { ObjectHeap, Ref }
 
 fn main() {
-  var heap = ObjectHeap.new(), forms = List<Ref>()
+  var heap = ObjectHeap.new(1), forms = List<Ref>()
   form_type = heap.define("form", :value)
   field_type = heap.define("field", :value)
   for _ in 0..1000 {

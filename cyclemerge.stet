@@ -64,11 +64,15 @@ Refusal is Shown {
 
 // Each object has a type, some bytes and some links, and keeps the sizes that it was added with.
 pub type ObjectHeap {
+  id: u32,
   kinds: Map<Text, Kind>,  // A type's index is its position here.
   arena: Arena,
   epoch: Int,  // The number of collections so far.
 }
   claim @arena.is_sound() and @arena.has_true_usage() and @arena.usage.size == @kinds.size
+
+  // A heap keeps the id that it was made with.
+  claim every pub method { @id == old @id }
 
   // A Ref that has gone stale never comes back to life.
   claim every pub method { @epoch >= old @epoch }
@@ -114,10 +118,11 @@ spec fn ObjectHeap.is_of_kind(self, object: Ref) -> Bool {
   @kind_of_object(object) is some(kind) and suits(@object(object).contents.state, kind)
 }
 
-pub fn ObjectHeap.new() -> ObjectHeap {
-  claim result.object_count() == 0
+// Give each heap an id that no other has had. A copy of a heap keeps its id.
+pub fn ObjectHeap.new(id: u32) -> ObjectHeap {
+  claim result.id == id and result.object_count() == 0
 
-  ObjectHeap { kinds: Map(), arena: Arena.new(), epoch: 0 }
+  ObjectHeap { id, kinds: Map(), arena: Arena.new(), epoch: 0 }
 }
 
 // Returns the type of that name, and creates it if it's new.

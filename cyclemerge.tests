@@ -2,7 +2,7 @@ import ./core/pool { Pool }
 
 // Its tables lose track of contents after a few objects, as a real heap's do after very many.
 pub fn forgetful_heap() -> ObjectHeap {
-  var heap = ObjectHeap.new()
+  var heap = ObjectHeap.new(1)
   heap.arena.node_pool = Pool.new(16)
   heap.arena.leaf_pool = Pool.new(16)
   heap
@@ -19,7 +19,7 @@ pub fn collect_and_audit(edit heap: ObjectHeap, edit roots: [Ref]) fails Refusal
 }
 
 test "an object reads back as it was added" {
-  var heap = ObjectHeap.new()
+  var heap = ObjectHeap.new(1)
   text = heap.define("text", :value)
   field = heap.define("field", :value)
   label = heap.add(text, "Name")
@@ -34,15 +34,15 @@ test "an object reads back as it was added" {
 }
 
 test "a name always means one type of one kind" {
-  var heap = ObjectHeap.new()
+  var heap = ObjectHeap.new(1)
   text = heap.define("text", :value)
   expect heap.define("session", :identity) != text
   expect heap.define("text", :value) == text
   expect heap.define("text", each(Kind.identity, :mutable)) fails :kind_conflict
 }
 
-test "a type or an object that the heap doesn't have is refused" {
-  var other = ObjectHeap.new(), heap = ObjectHeap.new()
+test "a type or an object that the heap doesn't have is refused, even if it has the heap's id" {
+  var other = ObjectHeap.new(1), heap = ObjectHeap.new(1)
   foreign_type = other.define("text", :value)
   foreign = other.add(foreign_type, "a")
   expect heap.add(foreign_type, "a") fails :unknown_type
@@ -56,7 +56,7 @@ test "a type or an object that the heap doesn't have is refused" {
 }
 
 test "a draft closes a loop, and refuses writes once it's frozen" {
-  var heap = ObjectHeap.new()
+  var heap = ObjectHeap.new(1)
   node = heap.define("node", each(Kind.value, :identity))
   parent = heap.add_draft(node, "p", 1)
   child = heap.add(node, "c", [parent])
@@ -72,7 +72,7 @@ test "a draft closes a loop, and refuses writes once it's frozen" {
 }
 
 test "a mutable object can be written within its bounds, and can't be frozen" {
-  var heap = ObjectHeap.new()
+  var heap = ObjectHeap.new(1)
   cell = heap.define("cell", :mutable)
   first = heap.add(cell, "abc", [none])
   second = heap.add(cell, "def", [first])
@@ -89,12 +89,12 @@ test "a mutable object can be written within its bounds, and can't be frozen" {
 }
 
 test "a draft with more links than can be numbered is refused" {
-  var heap = ObjectHeap.new()
+  var heap = ObjectHeap.new(1)
   expect heap.add_draft(heap.define("list", :value), "", 1 << 32) fails :full
 }
 
 test "a collection frees an unreachable loop, and keeps what the roots lead to" {
-  var heap = ObjectHeap.new()
+  var heap = ObjectHeap.new(1)
   node = heap.define("node", :mutable)
   lost = heap.add(node, "lost", [none])
   leaf = heap.add(node, "leaf")
@@ -109,7 +109,7 @@ test "a collection frees an unreachable loop, and keeps what the roots lead to" 
 }
 
 test "with no roots, a collection leaves an empty heap that can be used again" {
-  var heap = ObjectHeap.new(), roots = List<Ref>()
+  var heap = ObjectHeap.new(1), roots = List<Ref>()
   text = heap.define("text", :value)
   for _ in 0..each(0, 3) { _ = heap.add(text, "a", [none]) }
   heap.collect(edit roots)
@@ -118,7 +118,7 @@ test "with no roots, a collection leaves an empty heap that can be used again" {
 }
 
 test "every call refuses a reference from before a collection" {
-  var heap = ObjectHeap.new()
+  var heap = ObjectHeap.new(1)
   cell = heap.define("cell", :mutable)
   stale = heap.add(cell, "a", [none])
   var roots = [heap.add(cell, "b", [none])]
@@ -142,7 +142,7 @@ test "every call refuses a reference from before a collection" {
 }
 
 test "the report says what became of each type's objects" {
-  var heap = ObjectHeap.new()
+  var heap = ObjectHeap.new(1)
   _ = heap.define("unused", :identity)
   field = heap.define("field", :value)
   text = heap.define("text", :value)
@@ -169,7 +169,7 @@ test "the report says what became of each type's objects" {
 
 // The heap guesses each object's contents from the order of those before it.
 test "objects that break a repeated order keep their own contents" {
-  var heap = ObjectHeap.new()
+  var heap = ObjectHeap.new(1)
   text = heap.define("text", :value)
   code = heap.define("code", :value)
   links = List<Ref?>.filled(each(0, 1), none)
@@ -193,7 +193,7 @@ test "no add or freeze makes an immutable object writable" (
   steps: List<(u8, Bool)>,
   is_forgetful: Bool,
 ) {
-  var heap = if is_forgetful { forgetful_heap() } else { ObjectHeap.new() }
+  var heap = if is_forgetful { forgetful_heap() } else { ObjectHeap.new(1) }
   var objects = List<Ref>(), is_draft = List<Bool>()
   text = heap.define("text", :value)
   for (choice, has_link) in steps {
@@ -219,7 +219,7 @@ test "no add or freeze makes an immutable object writable" (
 
 // Each spelling is two objects that link to each other in some pattern, and all read the same.
 test "the memories of one node's many spellings don't pile up" {
-  var heap = ObjectHeap.new(), roots = List<Ref>()
+  var heap = ObjectHeap.new(1), roots = List<Ref>()
   node = heap.define("node", :value)
   for pattern in 1..32 {
     pair = List.filled_by(2, _ => heap.add_draft(node, "", 5))

@@ -22,7 +22,7 @@ pub type Service {
 }
 
 pub fn Service.new(design_count: Size) -> Service {
-  var heap = ObjectHeap.new(), rng = random.new(1)
+  var heap = ObjectHeap.new(1), rng = random.new(1)
   types = Types {
     owner: heap.define("owner", :mutable),
     form: heap.define("form", :value),

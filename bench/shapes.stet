@@ -21,7 +21,7 @@ pub data Workload { heap: ObjectHeap, roots: List<Ref>, expected_count: Int }
 pub fn build(shape: Shape, size: Int) -> Workload {
   require size >= 100
 
-  var heap = ObjectHeap.new(), roots = List<Ref>()
+  var heap = ObjectHeap.new(1), roots = List<Ref>()
   node = heap.define("node", :value)
   half = size / 2
   expected_count = match shape {
@@ -64,7 +64,7 @@ pub fn build(shape: Shape, size: Int) -> Workload {
 
 // Two equal loops of three objects.
 pub fn tiny() -> Workload {
-  var heap = ObjectHeap.new(), roots = List<Ref>()
+  var heap = ObjectHeap.new(1), roots = List<Ref>()
   expected_count = add_twin_rings(edit heap, edit roots, heap.define("node", :value), "abc")
   Workload { heap, roots, expected_count }
 }

@@ -23,7 +23,7 @@ fn last_label(heap: ObjectHeap, form: Ref) -> Text {
 }
 
 fn main() {
-  var heap = ObjectHeap.new(), offices = List<Ref>()
+  var heap = ObjectHeap.new(1), offices = List<Ref>()
   office = heap.define("office", :mutable)
   for number in 0..3000 {
     form =

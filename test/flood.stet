@@ -60,7 +60,7 @@ type Choice = texts | links
 // Flipping a bit of the chosen words stops them colliding. The second round meets what the first
 // one's collection remembered.
 fn time(chosen: Choice, flip: u64) -> Duration {
-  var heap = ObjectHeap.new(), roots = List<Ref>()
+  var heap = ObjectHeap.new(1), roots = List<Ref>()
   start = Clock.monotonic()
   for _ in 0..2 {
     expected = match chosen {

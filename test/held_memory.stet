@@ -51,7 +51,7 @@ fn add_burst(edit heap: ObjectHeap, edit rng: Rng, link_count: Size) -> List<Ref
 
 // A few objects are kept throughout, and a few bursts come and go.
 fn heap_with_history(seed: u64) -> ObjectHeap {
-  var heap = ObjectHeap.new(), rng = random.new(seed), passing = List<Ref>()
+  var heap = ObjectHeap.new(1), rng = random.new(seed), passing = List<Ref>()
   value = heap.define("value", :value)
   links = List<Ref?>.filled(rng.below(3), none)
   var kept = List.filled_by(rng.below(20), number => heap.add(value, "{number}", links))

@@ -25,7 +25,7 @@ fn add_form(edit heap: ObjectHeap, design: Int) -> Ref {
 // The forms are lost before their first collection, or once they're old and remembered, or once
 // they're sealed too. The newest is kept.
 fn shrunken_heap(collections_before: Int) -> ObjectHeap {
-  var heap = ObjectHeap.new()
+  var heap = ObjectHeap.new(1)
   var roots = List.filled_by(2 * design_count, number => add_form(edit heap, number / 2))
   for _ in 0..collections_before { heap.collect(edit roots) }
   heap.collect(edit roots[roots.size - 1..])
@@ -35,7 +35,7 @@ fn shrunken_heap(collections_before: Int) -> ObjectHeap {
 // Drafts that repeat a value and are frozen newest first, as nested ones are, leave no garbage in a
 // pool. An earlier draft that's frozen meanwhile makes the pool's table grow to suit them.
 fn heap_that_had_drafts(link_count: Size) -> ObjectHeap {
-  var heap = ObjectHeap.new()
+  var heap = ObjectHeap.new(1)
   node = heap.define("node", :value)
   var roots = List.filled_by(10, number => heap.add_draft(node, "{number}", link_count))
   for root in roots[..9] { heap.freeze(root) }

@@ -5,7 +5,7 @@ import random { Rng }
 import ./plain { Node, NodeType, expect_exact_collection, expect_same_reads, load, load_from }
 
 fn check_graph(nodes: [Node], starts: [Int]) {
-  var heap = ObjectHeap.new()
+  var heap = ObjectHeap.new(1)
   refs = load(edit heap, nodes)
   var roots = starts.map(i => refs[i])
   expect_exact_collection(nodes, starts, edit heap, edit roots)
@@ -148,7 +148,7 @@ test "the same designs come and go, over several collections" (seed: u64, is_for
     else => tangled_copies(edit rng, random_graph(edit rng, rng.between(1, 4)), 2)
   })
 
-  heap = if is_forgetful { cyclemerge.forgetful_heap() } else { ObjectHeap.new() }
+  heap = if is_forgetful { cyclemerge.forgetful_heap() } else { ObjectHeap.new(1) }
   var history = History { rng: random.new(seed +% 1), heap }
   for _ in 0..5 {
     for _ in 0..rng.between(1, 4) {

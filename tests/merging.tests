@@ -14,7 +14,7 @@ fn add_ring(edit heap: ObjectHeap, letters: Str, kind: Kind = :value) -> Ref {
 }
 
 fn objects_left_of_rings(rings: [Str], kind: Kind = :value) -> Int {
-  var heap = ObjectHeap.new()
+  var heap = ObjectHeap.new(1)
   var roots = rings.map(letters => add_ring(edit heap, letters, kind))
   heap.collect(edit roots)
   heap.object_count()
@@ -32,7 +32,7 @@ test objects_left_of_rings {
 }
 
 test "a chain that leads into a loop of the same values folds into it" {
-  var heap = ObjectHeap.new()
+  var heap = ObjectHeap.new(1)
   ring = add_ring(edit heap, "ab")
   var roots = [heap.add(heap.type_of(ring), "b", [ring])]
   heap.collect(edit roots)
@@ -41,7 +41,7 @@ test "a chain that leads into a loop of the same values folds into it" {
 }
 
 test "values differ by type, bytes, number of links, and which slot has a link" {
-  var heap = ObjectHeap.new()
+  var heap = ObjectHeap.new(1)
   a = heap.define("a", :value)
   b = heap.define("b", :value)
   var roots = List<Ref>()
@@ -64,7 +64,7 @@ test "values differ by type, bytes, number of links, and which slot has a link" 
 }
 
 test "values merge over the same unmergeable object, and not over an equal one" {
-  var heap = ObjectHeap.new()
+  var heap = ObjectHeap.new(1)
   cell = heap.define("cell", each(Kind.mutable, :identity))
   holder = heap.define("holder", :value)
   first = heap.add(cell, "0")
@@ -76,7 +76,7 @@ test "values merge over the same unmergeable object, and not over an equal one" 
 }
 
 test "a mutable object's links are redirected, and it can still be written" {
-  var heap = ObjectHeap.new()
+  var heap = ObjectHeap.new(1)
   cell = heap.define("cell", :mutable)
   var roots = ["ab", "abab"].map(letters => heap.add(cell, "0", [add_ring(edit heap, letters)]))
   heap.collect(edit roots)
@@ -87,7 +87,7 @@ test "a mutable object's links are redirected, and it can still be written" {
 }
 
 test "a draft stays a draft, and is merged only after it's frozen" {
-  var heap = ObjectHeap.new()
+  var heap = ObjectHeap.new(1)
   text = heap.define("text", :value)
   var roots = [heap.add_draft(text, "a", 0), heap.add(text, "a")]
   heap.collect(edit roots)

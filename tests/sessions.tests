@@ -84,7 +84,7 @@ fn Session.run(edit self, step: Step) {
 }
 
 test "the heap reads like one that's never collected" (steps: List<Step>, is_forgetful: Bool) {
-  heap = if is_forgetful { cyclemerge.forgetful_heap() } else { ObjectHeap.new() }
+  heap = if is_forgetful { cyclemerge.forgetful_heap() } else { ObjectHeap.new(1) }
   var session = Session { nodes: [], starts: [], heap, roots: [] }
   session.run(:add_draft(:pair, 0, 2))
   for step in steps {

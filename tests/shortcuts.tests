@@ -17,7 +17,7 @@ fn add_chain(edit heap: ObjectHeap, size: Int, end: Ref?) -> List<Ref> {
 
 // Sifting takes a list 32 nodes at a time, so this tries each place in a block.
 test "a branch that repeats part of a long list is merged, wherever it joins" {
-  var heap = ObjectHeap.new()
+  var heap = ObjectHeap.new(1)
   list = add_chain(edit heap, 110, heap.add(heap.define("end", :value), ""))
   branch = add_chain(edit heap, each(1, 35), list[each(0..70)])
   var roots = [list[109], branch[branch.size - 1]]
@@ -29,7 +29,7 @@ test "a branch that repeats part of a long list is merged, wherever it joins" {
 test "lists that run side by side, or join each other anywhere" (seed: u64) {
   var rng = random.new(seed)
   for _ in 0..10 {
-    var heap = ObjectHeap.new(), nodes = List<Ref>(), heads = List<Ref?>()
+    var heap = ObjectHeap.new(1), nodes = List<Ref>(), heads = List<Ref?>()
     for _ in 0..rng.between(2, 4) {
       end: Ref? = match rng.below(3) {
         0 => heap.add(heap.define("end", :identity), "")
@@ -49,7 +49,7 @@ test "lists that run side by side, or join each other anywhere" (seed: u64) {
 
 // Sifting counts the uses of contents, and the links to an object, in one byte each.
 test "257 equal values are merged" {
-  var heap = ObjectHeap.new()
+  var heap = ObjectHeap.new(1)
   node = heap.define("node", :value)
   label = heap.add(node, "label")
   items = List<Ref?>.filled_by(257, _ => heap.add(node, "item", [label]))
@@ -76,7 +76,7 @@ test "contents that the table has forgotten are merged, however many there are" 
 }
 
 test "a leaf is kept if only an old mutable object links to it" {
-  var heap = ObjectHeap.new()
+  var heap = ObjectHeap.new(1)
   var roots = [heap.add(heap.define("cell", :mutable), "", [none])]
   heap.collect(edit roots)
   heap.set_link(roots[0], 0, heap.add(heap.define("text", :value), "new"))
@@ -85,7 +85,7 @@ test "a leaf is kept if only an old mutable object links to it" {
 }
 
 test "a sealed list is reached from before its start, from its start and from its middle" {
-  var heap = ObjectHeap.new()
+  var heap = ObjectHeap.new(1)
   chain = add_chain(edit heap, 8, heap.add(heap.define("end", :value), ""))
   var roots = [chain[7], chain[5], chain[2]]
   heap.collect(edit roots)

@@ -38,7 +38,7 @@ fn ending_of(heap: ObjectHeap, start: Ref) -> Ending? {
 test "structures that differ only past what's hashed stay apart" {
   is_chain = each(true, false)
   odd = each(Ending.other_bytes, :other_link)
-  var heap = ObjectHeap.new()
+  var heap = ObjectHeap.new(1)
   var roots = List.filled_by(2, _ => add_long(edit heap, is_chain, :usual))
   if each(false, true) { heap.collect(edit roots) }
 
@@ -51,7 +51,7 @@ test "structures that differ only past what's hashed stay apart" {
 // The fields can only be told apart by their forms. One list holds all the forms, so that none is
 // left out as a copy before refinement.
 test "equal fields are split by their forms, however many point back at one" {
-  var heap = ObjectHeap.new()
+  var heap = ObjectHeap.new(1)
   node = heap.define("node", :value)
   width = each(33, 65, 300)
   forms: List<Ref?> = ["a", "b", "c", "a", "b", "c"].map(title => {
