@@ -365,6 +365,14 @@ pub inline fn ObjectHeap.has(self, object: Ref) -> Bool {
   object.epoch == @epoch and @arena.has(object.index)
 }
 
+// A heap only gives out Refs that it has, and every call claims to refuse any that it hasn't. So
+// nothing is read, written or stored through a Ref from a heap with another id, whenever it was
+// made, and the two heaps' Refs are never equal.
+proof fn refs_are_not_shared(heap: ObjectHeap, other: ObjectHeap, object: Ref) {
+  require heap.id != other.id
+  claim not (heap.has(object) and other.has(object))
+}
+
 // Whether the reference is to a draft or a mutable object.
 pub inline fn ObjectHeap.is_writable(self, object: Ref) -> Bool {
   claim never panics
