@@ -32,9 +32,9 @@ pub type Type { index: u32 }
 
 Type is Equal
 
-// Refers to an object until the next collection, after which it's refused. Use it only with the
-// heap that it came from.
-pub type Ref { index: u32, epoch: Int }
+// Refers to an object until the next collection, after which it's refused. A heap with another id
+// always refuses it.
+pub type Ref { index: u32, heap_id: u32, epoch: Int }
 
 Ref is Equal
 
@@ -186,7 +186,7 @@ pub inline fn ObjectHeap.add(edit self, of: Type, bytes: [u8], links: [Ref?] = [
     for link in links { targets.push(link?.index else null) }
   })
 
-  Ref { index, epoch: @epoch }
+  @ref_to(index)
 }
 
 // Adds an object whose links point at nothing yet, which is how a loop of immutable objects starts.
@@ -218,7 +218,7 @@ pub fn ObjectHeap.add_draft(edit self, of: Type, bytes: [u8], link_count: Size) 
     link_count,
     (edit targets) => targets.grow_by(link_count, null),
   )
-  Ref { index, epoch: @epoch }
+  @ref_to(index)
 }
 
 // Makes a draft immutable for good. It does nothing to an object that's immutable already.
@@ -354,7 +354,7 @@ pub fn ObjectHeap.collect(edit self, edit roots: [Ref]) -> ignorable Report fail
   var targets = roots.map(root => root.index)
   unreachable = collection.collect(edit @arena, edit targets)
   @epoch += 1
-  for i, index in targets { roots[i] = Ref { index, epoch: @epoch } }
+  for i, index in targets { roots[i] = @ref_to(index) }
   savings.report(@kinds.keys(), before, unreachable, @arena.usage)
 }
 
@@ -362,13 +362,13 @@ pub fn ObjectHeap.collect(edit self, edit roots: [Ref]) -> ignorable Report fail
 pub inline fn ObjectHeap.has(self, object: Ref) -> Bool {
   claim if result { object.epoch == @epoch }
 
-  object.epoch == @epoch and @arena.has(object.index)
+  object.heap_id == @id and object.epoch == @epoch and @arena.has(object.index)
 }
 
 // A heap only gives out Refs that it has, and every call claims to refuse any that it hasn't. So
 // nothing is read, written or stored through a Ref from a heap with another id, whenever it was
 // made, and the two heaps' Refs are never equal.
-proof fn refs_are_not_shared(heap: ObjectHeap, other: ObjectHeap, object: Ref) {
+pub proof fn refs_are_not_shared(heap: ObjectHeap, other: ObjectHeap, object: Ref) {
   require heap.id != other.id
   claim not (heap.has(object) and other.has(object))
 }
@@ -418,7 +418,7 @@ pub inline fn ObjectHeap.link(self, object: Ref, slot: Int) -> Ref? fails Refusa
   claim never panics
 
   index = @arena.links_of(@index_of(object)).get(slot) else fail :out_of_range
-  if index == null { none } else { Ref { index, epoch: @epoch } }
+  if index == null { none } else { @ref_to(index) }
 }
 
 // The number of objects, whether or not they're reachable.
@@ -435,6 +435,8 @@ pub fn ObjectHeap.size_in_bytes(self) -> Int {
 
   @arena.total_size
 }
+
+inline fn ObjectHeap.ref_to(self, index: u32) -> Ref { Ref { index, heap_id: @id, epoch: @epoch } }
 
 inline fn ObjectHeap.check_room(self, link_count: Size) fails Refusal {
   if not has_room(@arena.count(), @arena.nodes.links.size, link_count) { fail :full }
