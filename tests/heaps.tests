@@ -46,6 +46,27 @@ test "another heap's Ref can't be a link or a root" {
   expect roots == [own, foreign]
 }
 
+test "another heap's Type is refused" {
+  var first = ObjectHeap.new(1), second = ObjectHeap.new(2)
+  ticket = first.define("ticket", :identity)
+  _ = second.define("label", :value)
+
+  expect second.add(ticket, "7") fails :unknown_type
+  expect second.add_draft(ticket, "7", 0) fails :unknown_type
+  expect second.type_name(ticket) fails :unknown_type
+  expect second.object_count() == 0
+}
+
+test "two heaps' Types differ even if they were defined alike" {
+  var first = ObjectHeap.new(1), second = ObjectHeap.new(2)
+  (one, other) = (first.define("label", :value), second.define("label", :value))
+
+  expect one != other
+  expect first.add(other, "") fails :unknown_type
+  expect second.add(one, "") fails :unknown_type
+  expect first.type_of(first.add(one, "")) == one and second.type_of(second.add(other, "")) == other
+}
+
 test "a copy of a heap takes the original's Refs and Types" {
   var heap = ObjectHeap.new(7)
   text = heap.define("text", :value)
