@@ -128,7 +128,7 @@ pub fn ObjectHeap.new(id: u32) -> ObjectHeap {
 // Returns the type of that name, and creates it if it's new.
 pub fn ObjectHeap.define(edit self, name: Str, kind: Kind) -> Type fails Refusal {
   claim if fails { identical(self, old self) }
-  claim if succeeds { @kinds.get(name) == kind }
+  claim if succeeds { @has_type(result) and @kinds.get(name) == kind }
   claim if succeeds {
     @type_name(result) == name and @kinds.value_at(result.index) == kind
   }
@@ -161,7 +161,7 @@ pub inline fn ObjectHeap.add(edit self, of: Type, bytes: [u8], links: [Ref?] = [
   }
 
   claim succeeds
-    == (of.index < @kinds.size
+    == (@has_type(of)
       and links.all(link => (old self).can_link_to(link))
       and has_room(old @arena.count(), old @arena.nodes.links.size, links.size))
 
@@ -195,8 +195,7 @@ pub fn ObjectHeap.add_draft(edit self, of: Type, bytes: [u8], link_count: Size) 
     fails Refusal {
   claim if succeeds { @is_writable(result) } else { identical(self, old self) }
   claim succeeds
-    == (of.index < @kinds.size
-      and has_room(old @arena.count(), old @arena.nodes.links.size, link_count))
+    == (@has_type(of) and has_room(old @arena.count(), old @arena.nodes.links.size, link_count))
   claim if succeeds {
     not (old self).has(result) and @type_of(result) == of and @bytes(result) == bytes
   }
@@ -209,7 +208,7 @@ pub fn ObjectHeap.add_draft(edit self, of: Type, bytes: [u8], link_count: Size) 
   claim @keeps_objects(old self, none)
   claim never panics except [count_one]
 
-  if of.index >= @kinds.size { fail :unknown_type }
+  if not @has_type(of) { fail :unknown_type }
   @check_room(link_count)
   index = @arena.add(
     of.index,
@@ -373,6 +372,12 @@ pub proof fn refs_are_not_shared(heap: ObjectHeap, other: ObjectHeap, object: Re
   claim not (heap.has(object) and other.has(object))
 }
 
+// The same goes for Types.
+pub proof fn types_are_not_shared(heap: ObjectHeap, other: ObjectHeap, of: Type) {
+  require heap.id != other.id
+  claim not (heap.has_type(of) and other.has_type(of))
+}
+
 // Whether the reference is to a draft or a mutable object.
 pub inline fn ObjectHeap.is_writable(self, object: Ref) -> Bool {
   claim never panics
@@ -390,7 +395,9 @@ pub fn ObjectHeap.type_of(self, object: Ref) -> Type fails Refusal {
 }
 
 pub fn ObjectHeap.type_name(self, of: Type) -> Str fails Refusal {
-  if of.index >= @kinds.size { fail :unknown_type }
+  claim succeeds == @has_type(of)
+
+  if not @has_type(of) { fail :unknown_type }
   @kinds.key_at(of.index)
 }
 
@@ -442,8 +449,10 @@ inline fn ObjectHeap.check_room(self, link_count: Size) fails Refusal {
   if not has_room(@arena.count(), @arena.nodes.links.size, link_count) { fail :full }
 }
 
+inline fn ObjectHeap.has_type(self, of: Type) -> Bool { of.index < @kinds.size }
+
 inline fn ObjectHeap.kind_of(self, of: Type) -> Kind fails Refusal {
-  if of.index >= @kinds.size { fail :unknown_type }
+  if not @has_type(of) { fail :unknown_type }
   @kinds.value_at(of.index)
 }
 
