@@ -1,7 +1,6 @@
 # Notes
 
 ## Open questions about the spec
-- **Should a heap refuse a Ref or a Type from another heap?** The spec doesn't say, and today it can't tell. If two heaps have been collected equally often, a Ref from one reads and writes whichever object of the other has the same number. So does a Ref that was made after a copy, once the program goes back to that copy. To refuse the first, `ObjectHeap.new` would need an id from its caller, or the right to use `Random`. To refuse the second too, a heap could no longer be copied.
 - **Do two immutable objects merge if they point at different mutable objects that are equal right now?** Reads alone can't tell them apart, but a write followed by a read can. They aren't merged, which is the safer reading. The same goes for links to different objects whose identity matters.
 - **Who says that identity matters?** The spec doesn't say. The caller declares it for a whole type, before any object of that type exists, since it would be too late to ask once an object had been merged.
 - **How does an immutable loop get built?** The spec doesn't say. One object starts as a draft, which can be written until it's frozen. A draft counts as mutable, so it's never merged, and a collection doesn't freeze it.
@@ -15,6 +14,7 @@
 5. A reference from before a collection is refused, and never reads some other object.
 6. The savings reported for each type are exactly the objects that the heap lost, and their counted sizes.
 7. A very long chain or loop is collected quickly, and doesn't overflow the stack. No choice of bytes or links makes a collection take quadratic time.
+8. A heap never reads, writes or stores anything through a Ref or a Type from a heap with another id.
 
 ## Other rules
 - Bytes are compared exactly, so two floats merge only if their bits are the same.

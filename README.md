@@ -7,7 +7,7 @@ Add it with `stet add PATH/TO/cyclemerge local/cyclemerge`. Then:
 import local/cyclemerge { ObjectHeap, Ref }
 
 fn main() {
-  var heap = ObjectHeap.new(1), forms = List<Ref>()
+  var heap = ObjectHeap.new(1), forms = List<Ref>()  // Each heap needs its own id.
   form_type = heap.define("form", :value)
   field_type = heap.define("field", :value)
   for _ in 0..1000 {
@@ -49,7 +49,24 @@ An object has a type, some bytes, and some links, each of which points at an obj
 | `collect(edit roots)` | Collects, and returns a `Report` with each type's kept, merged and unreachable objects and bytes. |
 | `object_count()`, `size_in_bytes()` | Measures the heap. Here and in a report, an object counts as 17 bytes, 4 for each link, and its own bytes. That's not the memory in use, which is less wherever contents repeat. |
 
-A call that can't be done fails with a `Refusal`. Put every Ref that you still need in the roots, since any other is refused after a collection. Use a Ref or a Type only with the heap that made it, or with a copy of that heap that was made afterward. Any other heap may accept it, and read or write some other object. That includes an earlier copy that you've gone back to. A heap holds about 4 billion objects, and as many links.
+A call that can't be done fails with a `Refusal`. Put every Ref that you still need in the roots, since any other is refused after a collection. A heap holds about 4 billion objects, and as many links.
+
+### More than one heap
+`ObjectHeap.new` takes an id, which is any `u32`. A heap treats a Ref from a heap with another id as stale, and refuses such a Type as `unknown_type`. So give each heap an id that no other has had, even one that it replaces. Take them all from one counter:
+
+```stet
+type HeapMaker { next_id: u32 = 0 }
+
+fn HeapMaker.make(edit self) -> ObjectHeap {
+  id = @next_id
+  @next_id += 1
+  ObjectHeap.new(id)
+}
+```
+
+If your heaps can't share a counter, use `ObjectHeap.new(u32(Random.below(1 << 32)))`. Any two then have a chance of 1 in 4 billion of getting the same id.
+
+Heaps with one id can't be told apart, and a copy of a heap keeps its id. Among those, use a Ref or a Type only with the heap that made it, or with a copy of that heap that was made afterward. Any other may accept it, and read or write some other object. That includes an earlier copy that you've gone back to.
 
 ## Speed
 Equal contents are stored once. That's usually done as they're added, but a repeat may wait for the next collection if it was a draft, or if the heap has more than about 250,000 different contents. An object whose contents repeat then takes 4 bytes if it has no links, and otherwise 8, and 4 for each link. Each different content, and each draft or other object that can't be merged, takes 24 more and its own bytes.
@@ -82,6 +99,7 @@ The claims that a user relies on are in cyclemerge.stet. They're about calls tha
 - An object reads back as it was added. Adding, freezing or writing changes no other object, and nothing immutable changes or becomes writable.
 - A write changes just the link or the bytes that it names. It's accepted exactly when its object is a draft or mutable, its position is inside the object, and any Ref that it stores is current.
 - An add is accepted exactly when its type is known, its Refs are current and the heap isn't full. It isn't full before it has 4 billion objects or links.
+- Every call refuses a Ref or a Type from a heap with another id, and two such heaps' Refs and Types are never equal.
 - A call that's refused changes nothing. Which `Refusal` it gives is only tested.
 - `object_count` and `size_in_bytes` are what the objects add up to.
 - `define`, `add`, `add_draft`, `freeze`, the two writes and the reads of an object never panic, unless the heap's counted size reaches 2^63 bytes.

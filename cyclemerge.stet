@@ -27,8 +27,8 @@ table finished_state(kind: Kind) -> State {
   :mutable  => :writable
 }
 
-// A type of object, from `define`. Use it only with the heap that it came from.
-pub type Type { index: u32 }
+// A type of object, from `define`. A heap with another id refuses it.
+pub type Type { index: u32, heap_id: u32 }
 
 Type is Equal
 
@@ -140,13 +140,13 @@ pub fn ObjectHeap.define(edit self, name: Str, kind: Kind) -> Type fails Refusal
 
   if @kinds.position(name) is some(index) {
     if @kinds.value_at(index) != kind { fail :kind_conflict }
-    return Type { index: u32(index) }
+    return Type { index: u32(index), heap_id: @id }
   }
 
   index = u32.of(@kinds.size) else fail :full
   @kinds[name] = kind
   @arena.usage.push(Usage {})
-  Type { index }
+  Type { index, heap_id: @id }
 }
 
 // Adds an object with a copy of these bytes and links. A link that's none points at nothing.
@@ -372,7 +372,7 @@ pub proof fn refs_are_not_shared(heap: ObjectHeap, other: ObjectHeap, object: Re
   claim not (heap.has(object) and other.has(object))
 }
 
-// The same goes for Types.
+// The same goes for Types, whose ids `define` and `type_of` claim to take from their heap.
 pub proof fn types_are_not_shared(heap: ObjectHeap, other: ObjectHeap, of: Type) {
   require heap.id != other.id
   claim not (heap.has_type(of) and other.has_type(of))
@@ -388,10 +388,13 @@ pub inline fn ObjectHeap.is_writable(self, object: Ref) -> Bool {
 
 pub fn ObjectHeap.type_of(self, object: Ref) -> Type fails Refusal {
   claim succeeds == @has(object)
-  claim if succeeds { result.index == @object(object).contents.type_index }
+  claim if succeeds {
+    result == Type { index: @object(object).contents.type_index, heap_id: @id }
+  }
+
   claim never panics
 
-  Type { index: @arena.entry_of(@index_of(object)).type_index }
+  Type { index: @arena.entry_of(@index_of(object)).type_index, heap_id: @id }
 }
 
 pub fn ObjectHeap.type_name(self, of: Type) -> Str fails Refusal {
@@ -449,7 +452,9 @@ inline fn ObjectHeap.check_room(self, link_count: Size) fails Refusal {
   if not has_room(@arena.count(), @arena.nodes.links.size, link_count) { fail :full }
 }
 
-inline fn ObjectHeap.has_type(self, of: Type) -> Bool { of.index < @kinds.size }
+inline fn ObjectHeap.has_type(self, of: Type) -> Bool {
+  of.heap_id == @id and of.index < @kinds.size
+}
 
 inline fn ObjectHeap.kind_of(self, of: Type) -> Kind fails Refusal {
   if not @has_type(of) { fail :unknown_type }
