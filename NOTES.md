@@ -1,10 +1,7 @@
 # Notes
 
 ## Open questions about the spec
-- **Do two immutable objects merge if they point at different mutable objects that are equal right now?** Reads alone can't tell them apart, but a write followed by a read can. They aren't merged, which is the safer reading. The same goes for links to different objects whose identity matters.
-- **Who says that identity matters?** The spec doesn't say. The caller declares it for a whole type, before any object of that type exists, since it would be too late to ask once an object had been merged.
-- **How does an immutable loop get built?** The spec doesn't say. One object starts as a draft, which can be written until it's frozen. A draft counts as mutable, so it's never merged, and a collection doesn't freeze it.
-- **Should sizes and savings count the memory that's really in use?** Equal contents are stored once, so an object whose contents repeat takes less than it's counted at, and any other takes up to 15 bytes more. The tuning ticket had to keep every answer, so `size_in_bytes` and the report still count 17 bytes for an object, 4 for each link, and its own bytes.
+None.
 
 ## Rules that must always hold
 1. Every sequence of reads from my roots gives the same values after a collection as before it.
@@ -15,12 +12,20 @@
 6. The savings reported for each type are exactly the objects that the heap lost, and their counted sizes.
 7. A very long chain or loop is collected quickly, and doesn't overflow the stack. No choice of bytes or links makes a collection take quadratic time.
 8. A heap never reads, writes or stores anything through a Ref or a Type from a heap with another id.
+9. The memory that a report gives is what the heap's own measure says, before and after.
+10. Trimming changes no read, no write and no later collection's counts.
 
 ## Other rules
+- Two immutable objects aren't merged if they point at different mutable objects, even ones that are equal right now, since a write and then a read could tell them apart. The same goes for links to different objects whose identity matters.
+- The caller says that identity matters for a whole type, before any object of that type exists.
+- An immutable loop starts with a draft, which can be written until it's frozen. A draft counts as mutable, so it's never merged, and a collection doesn't freeze it.
 - Bytes are compared exactly, so two floats merge only if their bits are the same.
 - Two types never share objects, even if those have the same bytes and links.
 - Defining a name again with another kind is refused, and so is freezing an object of a mutable type. Freezing an immutable object does nothing.
 - An object keeps the number of bytes and links that it was added with.
 - An unreachable object is reported as unreachable, even if it's equal to one that was kept.
 - The report has a row for every type, even an unused one. Its table lists the largest savings first, with ties in the order that the types were defined.
-- The reported bytes count objects, and leave out the heap's tables and the spare room in its lists. A collection gives that room back, but keeps the room for links and their objects until those take less than three quarters of the most that they took since it last did.
+- That a second collection saves nothing is about objects and counted sizes. The memory in use may rise in a collection, or change in a second one.
+- The memory in use counts a hash table with its empty slots, and the contents of a repeat that's still waiting for a collection.
+- A collection gives spare room back, but keeps the room for links and their objects until those take less than three quarters of the most that they took since it last did, or since the last trim.
+- Trimming never raises the memory in use. After it, a heap of over 1 MB really holds within a fifth of that measure.
