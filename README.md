@@ -48,6 +48,7 @@ An object has a type, some bytes, and some links, each of which points at an obj
 | `type_of`, `bytes`, `link_count`, `link(object, slot)`, `is_writable`, `has` | Reads an object. `type_name` names a type. |
 | `collect(edit roots)` | Collects, and returns a `Report` with each type's kept, merged and unreachable objects and bytes. |
 | `object_count()`, `size_in_bytes()` | Measures the heap. Here and in a report, an object counts as 17 bytes, 4 for each link, and its own bytes. That's not the memory in use, which is less wherever contents repeat. |
+| `memory_in_use()` | The bytes that the heap's objects, types and tables really take, with whatever is stored once counted once. It leaves out spare room and a collection's working memory. Its time grows with the types, and not with the objects. |
 
 A call that can't be done fails with a `Refusal`. Put every Ref that you still need in the roots, since any other is refused after a collection. A heap holds about 4 billion objects, and as many links.
 

@@ -6,6 +6,7 @@ pub module
 import ./core/arena { Arena, Object, count_one, has_room }
 import ./core/audit { has_true_shortcuts, is_minimal }
 import ./core/collection { keeps_identities, reads_the_same }
+import ./core/footprint
 import ./core/measures { Measure }
 import ./core/nodes { null }
 import ./core/pool { Contents, State }
@@ -439,11 +440,22 @@ pub fn ObjectHeap.object_count(self) -> Int {
 }
 
 // The bytes that those objects are counted at: 17 each, 4 for each link, and their own bytes.
-// That's not the memory in use, since equal contents are only stored once.
+// For what they really take, see `memory_in_use`.
 pub fn ObjectHeap.size_in_bytes(self) -> Int {
   claim result == @arena.measured(Measure { type_index: none, counts_bytes: true })
 
   @arena.total_size
+}
+
+// The bytes that the heap's objects, types and tables take, with whatever is stored once counted
+// once. That leaves out spare room, and a collection's working memory. It looks at each type, but
+// at no object.
+pub fn ObjectHeap.memory_in_use(self) -> Int { @arena.memory_in_use() + memory_of_types(@kinds) }
+
+fn memory_of_types(kinds: Map<Text, Kind>) -> Int {
+  var total = 0
+  for name, _ in kinds { total += footprint.of_type(name.size) }
+  total
 }
 
 inline fn ObjectHeap.ref_to(self, index: u32) -> Ref { Ref { index, heap_id: @id, epoch: @epoch } }

@@ -3,6 +3,7 @@
 
 part soundness
 
+import ./footprint
 import ./guessing { Guesser }
 import ./measures { Measure }
 import ./nodes { Nodes, leaf_at, no_index, null, position_of }
@@ -50,6 +51,19 @@ pub fn Arena.new() -> Arena {
 
 // The number of objects, including null.
 pub fn Arena.count(self) -> Int { @nodes.count() + @leaves.size - 1 }
+
+// The bytes that all its lists and tables take, without their spare room.
+pub fn Arena.memory_in_use(self) -> Int {
+  @nodes.memory_in_use()
+    + @node_pool.memory_in_use()
+    + footprint.word * @leaves.size
+    + @leaf_pool.memory_in_use()
+    + footprint.usage * @usage.size
+    + @guesser.memory_in_use()
+    + footprint.word * @old.entry_uses.size
+    + @old.seals.memory_in_use()
+    + footprint.memory * @old.memories.size
+}
 
 pub fn Arena.is_node(self, object: u32) -> Bool { object < @nodes.count() }
 

@@ -4,6 +4,7 @@
 // A structure that's loaded again tends to add its leaves in the same order. So this finds an
 // earlier place in the list of leaves that had the same last two, and follows along from there.
 
+import ./footprint
 import ./hashing
 import ./pool { Contents, Pool }
 
@@ -23,6 +24,8 @@ pub spec fn Guesser.fits(self, node_pool: Pool, leaf_count: Int) -> Bool {
 }
 
 pub fn Guesser.new() -> Guesser { Guesser {} }
+
+pub fn Guesser.memory_in_use(self) -> Int { footprint.word * @pairs.size }
 
 // Returns the entry for a shareable node. Those of a list or a table usually repeat the last one's.
 pub inline fn Guesser.share_node(

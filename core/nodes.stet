@@ -1,6 +1,7 @@
 // The objects that have links. A node is a number, and its links are a run in one long list, so no
 // node has an allocation of its own.
 
+import ./footprint
 import ./pool { Entry, Pool }
 
 // Node 0 is the target of every empty link. It has no bytes and no links, and never moves, so most
@@ -69,6 +70,10 @@ pub fn Nodes.new() -> Nodes { Nodes { contents: [0], link_starts: [0, 0], links:
 
 // The number of nodes, including null.
 pub fn Nodes.count(self) -> Size { @contents.size }
+
+pub fn Nodes.memory_in_use(self) -> Int {
+  footprint.word * (@contents.size + @link_starts.size + @links.size)
+}
 
 pub inline fn Nodes.links_of(self, node: Int) -> edit [u32] {
   @links[@link_starts[node]..@link_starts[node + 1]]

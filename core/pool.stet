@@ -5,6 +5,7 @@
 // of an object's entry is also its first group in that collection.
 
 import ./census { Census }
+import ./footprint
 import ./hashing
 import ./measures { Measure }
 import ./ranks { rank }
@@ -110,6 +111,10 @@ pub fn Pool.new(max_slots: Size = 1 << 19) -> Pool {
 }
 
 pub fn Pool.count(self) -> Size { @entries.size }
+
+pub fn Pool.memory_in_use(self) -> Int {
+  footprint.entry * @entries.size + @bytes.size + footprint.word * @slots.size
+}
 
 // Only a writable entry's bytes may be changed.
 pub fn Pool.bytes_of(self, entry: u32) -> edit [u8] {

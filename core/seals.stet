@@ -3,6 +3,7 @@
 
 import ./clusters { Cluster }
 import ./fates { Fate }
+import ./footprint
 import ./nodes { Nodes, null, position_of }
 import ./pool { Pool }
 
@@ -23,6 +24,10 @@ pub spec fn Seals.are_shareable(self, old_contents: [u32], pool: Pool) -> Bool {
 }
 
 pub fn Seals.new() -> Seals { Seals {} }
+
+pub fn Seals.memory_in_use(self) -> Int {
+  footprint.cluster * @clusters.size + footprint.word * @leaf_uses.size
+}
 
 // Says of each old node whether it's in a sealed cluster.
 pub fn Seals.by_node(self, old_count: Size) -> List<Sealing> {
