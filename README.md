@@ -26,6 +26,7 @@ type   kept  merged  unreachable  bytes kept  bytes saved
 form      1     999            0          28       27,972
 field     1     999            0          25       24,975
 total     2   1,998            0          53       52,947
+memory in use: 24,423 bytes before, 487 after
 ```
 
 demo/main.stet is a longer example, with mutable objects and reads. Build it with `stet build demo/main.stet -o tmp/demo`.
@@ -46,8 +47,8 @@ An object has a type, some bytes, and some links, each of which points at an obj
 | `add_draft(type, bytes, link_count)`, `freeze(object)` | Adds an object whose links you set later, and then makes it immutable. A draft that's never frozen is never merged. |
 | `set_link(object, slot, target)`, `set_bytes(object, at, bytes)` | Writes to a draft or a mutable object. |
 | `type_of`, `bytes`, `link_count`, `link(object, slot)`, `is_writable`, `has` | Reads an object. `type_name` names a type. |
-| `collect(edit roots)` | Collects, and returns a `Report` with each type's kept, merged and unreachable objects and bytes. |
-| `object_count()`, `size_in_bytes()` | Measures the heap. Here and in a report, an object counts as 17 bytes, 4 for each link, and its own bytes. That's not the memory in use, which is less wherever contents repeat. |
+| `collect(edit roots)` | Collects, and returns a `Report` with each type's kept, merged and unreachable objects and counted bytes. Its `memory_before` and `memory_after` are `memory_in_use()` just before and just after. |
+| `object_count()`, `size_in_bytes()` | Measures the heap. Here and in a report's rows, an object counts as 17 bytes, 4 for each link, and its own bytes. That's not the memory in use, which is less wherever contents repeat. |
 | `memory_in_use()` | The bytes that the heap's objects, types and tables really take, with whatever is stored once counted once. It leaves out spare room and a collection's working memory. Its time grows with the types, and not with the objects. |
 
 A call that can't be done fails with a `Refusal`. Put every Ref that you still need in the roots, since any other is refused after a collection. A heap holds about 4 billion objects, and as many links.

@@ -341,6 +341,10 @@ pub fn ObjectHeap.collect(edit self, edit roots: [Ref]) -> ignorable Report fail
     }
   }
 
+  claim if succeeds {
+    result.memory_before == (old self).memory_in_use() and result.memory_after == @memory_in_use()
+  }
+
   // Nothing is left for a second collection to save, and its shortcuts can trust what they find.
   tested claim if succeeds {
     has_true_shortcuts(@arena) and is_minimal(@arena, roots.map(root => root.index))
@@ -350,12 +354,14 @@ pub fn ObjectHeap.collect(edit self, edit roots: [Ref]) -> ignorable Report fail
 
   if roots.any(root => not @has(root)) { fail :stale_ref }
 
+  memory_before = @memory_in_use()
   before = copy @arena.usage
   var targets = roots.map(root => root.index)
   unreachable = collection.collect(edit @arena, edit targets)
   @epoch += 1
   for i, index in targets { roots[i] = @ref_to(index) }
-  savings.report(@kinds.keys(), before, unreachable, @arena.usage)
+  types = savings.by_type(@kinds.keys(), before, unreachable, @arena.usage)
+  Report { types, memory_before, memory_after: @memory_in_use() }
 }
 
 // Whether this heap accepts the reference.

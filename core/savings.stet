@@ -19,8 +19,11 @@ pub data TypeReport {
 
 pub fn TypeReport.saved_bytes(self) -> Int { @merged.bytes + @unreachable.bytes }
 
-// Has a row for every type, in the order that they were defined.
-pub data Report { types: List<TypeReport> }
+pub data Report {
+  types: List<TypeReport>,  // A row for every type, in the order that they were defined.
+  memory_before: Int,  // The heap's `memory_in_use`, just before the collection and just after it.
+  memory_after: Int,
+}
 
 // The sums over all types.
 pub fn Report.total(self) -> TypeReport {
@@ -47,7 +50,7 @@ pub fn Report.saved_bytes(self) -> Int {
   @total().saved_bytes()
 }
 
-// A table, with the largest savings first.
+// A table, with the largest savings first, and then the memory in use.
 Report is Shown {
   fn text(self) -> Text {
     var rows: List<List<Text>> = [
@@ -55,7 +58,9 @@ Report is Shown {
     ]
     for row in @types.sorted_by(row => -row.saved_bytes()) { rows.push(row.cells()) }
     rows.push(@total().cells())
+    (before, after) = (@memory_before.with_commas(), @memory_after.with_commas())
     unicode.format_table(rows, [:left, :right, :right, :right, :right, :right])
+      + "memory in use: {before} bytes before, {after} after\n"
   }
 }
 
@@ -76,16 +81,21 @@ internal fn Usage.add(edit self, other: Usage) {
 }
 
 // Each list has an item for each type. What's neither kept nor unreachable was merged.
-pub fn report(names: [Text], before: [Usage], unreachable: [Usage], kept: [Usage]) -> Report {
+pub fn by_type(
+  names: [Text],
+  before: [Usage],
+  unreachable: [Usage],
+  kept: [Usage],
+) -> List<TypeReport> {
   proved require before.size == names.size and kept.size == names.size
-  claim result.types.map(row => row.name) == names and result.types.map(row => row.kept) == kept
+  claim result.map(row => row.name) == names and result.map(row => row.kept) == kept
   claim every measure: Measure {
-    measure.of_types(result.types.map(row => row.merged))
-        + measure.of_types(result.types.map(row => row.unreachable))
+    measure.of_types(result.map(row => row.merged))
+        + measure.of_types(result.map(row => row.unreachable))
       == measure.of_types(before) - measure.of_types(kept)
   }
 
-  types = List.filled_by(names.size, i => TypeReport {
+  List.filled_by(names.size, i => TypeReport {
     name: names[i],
     kept: kept[i],
     merged: Usage {
@@ -94,6 +104,4 @@ pub fn report(names: [Text], before: [Usage], unreachable: [Usage], kept: [Usage
     },
     unreachable: unreachable[i],
   })
-
-  Report { types }
 }

@@ -22,7 +22,12 @@ fn check_equal_values() {
   total = report.total()
   check(total.kept.objects == 1 and total.merged.objects == 99_999, "equal values merge")
   check(report.saved_bytes() == 101_698_983, "the counted bytes are saved")
-  check(heap.memory_in_use() < before, "merging saves memory")
+
+  after = heap.memory_in_use()
+  check(after < before, "merging saves memory")
+  check(report.memory_before == before and report.memory_after == after, "the report has both")
+  line = "memory in use: {before.with_commas()} bytes before, {after.with_commas()} after"
+  check("{report}".lines().last() == line, "the printed report ends with both")
 }
 
 fn check_different_values() {

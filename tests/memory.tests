@@ -1,6 +1,6 @@
 // The memory that a heap says it's using. test/footprint.stet has the large heaps.
 
-import cyclemerge { Kind, ObjectHeap, Ref }
+import cyclemerge { Kind, ObjectHeap, Ref, Report }
 
 // What one more object takes, in a heap that has three with the same contents.
 fn memory_of_another(kind: Kind, size: Size, link_count: Size) -> Int {
@@ -29,4 +29,9 @@ test "a type takes memory for its name, once" {
   empty = heap.memory_in_use()
   for _ in 0..10 { _ = heap.define("x".repeat(10_000), :value) }
   expect 10_000 < heap.memory_in_use() - empty < 10_500
+}
+
+test "the printed report's last line gives the memory in use" {
+  report = Report { types: [], memory_before: 1234, memory_after: 567 }
+  expect "{report}".ends_with("\nmemory in use: 1,234 bytes before, 567 after\n")
 }

@@ -102,7 +102,9 @@ pub fn expect_exact_collection(
   before = Usage { objects: heap.object_count(), bytes: heap.size_in_bytes() }
   reachable = expect_same_reads(nodes, starts, heap, roots)
   cyclemerge.expect_true_old(heap)
+  memory_before = heap.memory_in_use()
   report = heap.collect(edit roots)
+  expect report.memory_before == memory_before and report.memory_after == heap.memory_in_use()
   cyclemerge.expect_true_old(heap)
   objects = expect_same_reads(nodes, starts, heap, roots)
   expect heap.object_count() == Set.of(objects.values()).size
