@@ -50,6 +50,7 @@ An object has a type, some bytes, and some links, each of which points at an obj
 | `collect(edit roots)` | Collects, and returns a `Report` with each type's kept, merged and unreachable objects and counted bytes. Its `memory_before` and `memory_after` are `memory_in_use()` just before and just after. |
 | `object_count()`, `size_in_bytes()` | Measures the heap. Here and in a report's rows, an object counts as 17 bytes, 4 for each link, and its own bytes. That's not the memory in use, which is less wherever contents repeat. |
 | `memory_in_use()` | The bytes that the heap's objects, types and tables really take, with whatever is stored once counted once. It leaves out spare room and a collection's working memory. Its time grows with the types, and not with the objects. |
+| `trim()` | Gives all spare room back, some of which a collection keeps for speed. It frees and merges no object, and no Ref goes stale. Afterward, a heap of over 1 MB really holds within a fifth of its `memory_in_use()`. |
 
 A call that can't be done fails with a `Refusal`. Put every Ref that you still need in the roots, since any other is refused after a collection. A heap holds about 4 billion objects, and as many links.
 

@@ -364,6 +364,22 @@ pub fn ObjectHeap.collect(edit self, edit roots: [Ref]) -> ignorable Report fail
   Report { types, memory_before, memory_after: @memory_in_use() }
 }
 
+// Gives all spare room back. It isn't a collection: it frees and merges no object, and no Ref goes
+// stale.
+pub fn ObjectHeap.trim(edit self) {
+  // Every call's claims are in these terms, so it reads and accepts just what it did before.
+  claim @keeps_objects(old self, none) and @kinds.entry_list() == (old @kinds).entry_list()
+  claim every object: Ref { @has(object) == (old self).has(object) }
+  claim @arena.count() == old @arena.count() and @arena.nodes.links == old @arena.nodes.links
+  claim @arena.usage == old @arena.usage
+
+  claim @memory_in_use() <= (old self).memory_in_use()
+  claim never panics
+
+  @kinds.shrink_to_fit()
+  @arena.give_room_back()
+}
+
 // Whether this heap accepts the reference.
 pub inline fn ObjectHeap.has(self, object: Ref) -> Bool {
   claim if result { object.epoch == @epoch }
@@ -459,6 +475,8 @@ pub fn ObjectHeap.size_in_bytes(self) -> Int {
 pub fn ObjectHeap.memory_in_use(self) -> Int { @arena.memory_in_use() + memory_of_types(@kinds) }
 
 fn memory_of_types(kinds: Map<Text, Kind>) -> Int {
+  claim result == kinds.entry_list().sum(entry => footprint.of_type(entry.key.size))
+
   var total = 0
   for name, _ in kinds { total += footprint.of_type(name.size) }
   total

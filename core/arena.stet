@@ -200,6 +200,22 @@ pub fn Arena.group_by_contents(edit self) {
   }
 }
 
+// Frees the spare room of every list and table. The guesser's is made at its full size.
+pub fn Arena.give_room_back(edit self) {
+  proved require @is_sound()
+  claim @is_sound() and @keeps_objects(old self, null)
+  claim @memory_in_use() <= (old self).memory_in_use()
+
+  @nodes.give_room_back()
+  @node_pool.give_room_back()
+  @leaves.shrink_to_fit()
+  @leaf_pool.give_room_back()
+  @usage.shrink_to_fit()
+  @old.entry_uses.shrink_to_fit()
+  @old.seals.give_room_back()
+  @old.memories.shrink_to_fit()
+}
+
 // Counts the usage afresh, once a collection has made every object old.
 pub fn Arena.count_usage(edit self) {
   proved require @is_sound() and @is_all_old()

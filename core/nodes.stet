@@ -104,12 +104,14 @@ pub fn Nodes.truncate(edit self, count: Size, room_wanted: Size = 0) {
   @links.truncate(@link_starts[count])
   @link_starts.truncate(count + 1)
   @contents.truncate(count)
-  if 4 * (@size_in_words() + room_wanted) < 3 * @most_words {
-    @links.shrink_to_fit()
-    @link_starts.shrink_to_fit()
-    @contents.shrink_to_fit()
-    @most_words = 0
-  }
+  if 4 * (@size_in_words() + room_wanted) < 3 * @most_words { @give_room_back() }
+}
+
+pub fn Nodes.give_room_back(edit self) {
+  @links.shrink_to_fit()
+  @link_starts.shrink_to_fit()
+  @contents.shrink_to_fit()
+  @most_words = 0
 }
 
 // Replaces the nodes from `start` on. The entries say how many of the links each new node has.

@@ -321,6 +321,7 @@ pub fn Pool.compact(edit self, is_used: [Bool]) -> List<u32> {
 // draft may have removed its entry already.
 pub fn Pool.give_room_back(edit self) {
   claim @entries == old @entries and @bytes == old @bytes
+  claim @slots.size <= old @slots.size
 
   // A table that's just been built has fewer than six slots for each entry.
   if @slots.size > max(min_slots, 6 * @count()) { @rebuild_table() }

@@ -118,6 +118,10 @@ pub fn Seals.renumber(edit self, fates: [Fate], node_numbers: [u32], leaf_number
   }
 
   @leaf_uses.truncate((@leaf_uses.find_last_where(count => count > 0) else 0) + 1)
+  @give_room_back()
+}
+
+pub fn Seals.give_room_back(edit self) {
   @leaf_uses.shrink_to_fit()
   @clusters.shrink_to_fit()
 }

@@ -1,6 +1,6 @@
 // Compares the heap with the plain version, as calls and collections take turns.
 
-import cyclemerge { ObjectHeap, Ref }
+import cyclemerge { ObjectHeap, Ref, Report }
 import ./plain { Node, NodeType, expect_exact_collection, expect_same_reads }
 
 // Few values, so that objects are often equal.
@@ -18,9 +18,17 @@ type Step =
   | freeze(u8)
   | drop_root(u8)
   | collect
+  | trim
 
 // `starts` and `roots` are the same objects, in the plain version and in the heap.
 type Session { nodes: List<Node>, starts: List<Int>, heap: ObjectHeap, roots: List<Ref> }
+
+fn Session.new(is_forgetful: Bool) -> Session {
+  heap = if is_forgetful { cyclemerge.forgetful_heap() } else { ObjectHeap.new(1) }
+  var session = Session { nodes: [], starts: [], heap, roots: [] }
+  session.run(:add_draft(:pair, 0, 2))
+  session
+}
 
 fn Session.start(self, pick: u8) -> Int { @starts[Int(pick) % @starts.size] }
 fn Session.root(self, pick: u8) -> Ref { @roots[Int(pick) % @roots.size] }
@@ -80,17 +88,32 @@ fn Session.run(edit self, step: Step) {
       @roots.remove(Int(pick) % @roots.size)
     }
     :collect => expect_exact_collection(@nodes, @starts, edit @heap, edit @roots)
+    :trim => @heap.trim()
   }
 }
 
 test "the heap reads like one that's never collected" (steps: List<Step>, is_forgetful: Bool) {
-  heap = if is_forgetful { cyclemerge.forgetful_heap() } else { ObjectHeap.new(1) }
-  var session = Session { nodes: [], starts: [], heap, roots: [] }
-  session.run(:add_draft(:pair, 0, 2))
+  var session = Session.new(is_forgetful)
   for step in steps {
     session.run(step)
     _ = expect_same_reads(session.nodes, session.starts, session.heap, session.roots)
   }
 
   session.run(:collect)
+}
+
+// The plain version can't say how much was unreachable, but a heap that's never trimmed can.
+test "trimming changes no later collection's counts" (steps: List<Step>, is_forgetful: Bool) {
+  var trimmed = Session.new(is_forgetful), untrimmed = Session.new(is_forgetful)
+  for step in steps {
+    if step != :trim { untrimmed.run(step) }
+    trimmed.run(step)
+    trimmed.heap.trim()
+    expect trimmed.next_report().types == untrimmed.next_report().types
+  }
+}
+
+fn Session.next_report(self) -> Report {
+  var heap = copy @heap, roots = copy @roots
+  heap.collect(edit roots)
 }
