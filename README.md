@@ -26,7 +26,7 @@ type   kept  merged  unreachable  bytes kept  bytes saved
 form      1     999            0          28       27,972
 field     1     999            0          25       24,975
 total     2   1,998            0          53       52,947
-memory in use: 24,423 bytes before, 487 after
+memory in use: 24,431 bytes before, 499 after
 ```
 
 demo/main.stet is a longer example, with mutable objects and reads. Build it with `stet build demo/main.stet -o tmp/demo`.

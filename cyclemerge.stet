@@ -472,7 +472,9 @@ pub fn ObjectHeap.size_in_bytes(self) -> Int {
 // The bytes that the heap's objects, types and tables take, with whatever is stored once counted
 // once. That leaves out spare room, and a collection's working memory. It looks at each type, but
 // at no object.
-pub fn ObjectHeap.memory_in_use(self) -> Int { @arena.memory_in_use() + memory_of_types(@kinds) }
+pub fn ObjectHeap.memory_in_use(self) -> Int {
+  @arena.memory_in_use() + memory_of_types(@kinds) + footprint.of_table(@kinds.size)
+}
 
 fn memory_of_types(kinds: Map<Text, Kind>) -> Int {
   claim result == kinds.entry_list().sum(entry => footprint.of_type(entry.key.size))

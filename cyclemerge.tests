@@ -164,7 +164,7 @@ test "the report says what became of each type's objects" {
     "field      1       2            1          21           67",
     "unused     0       0            0           0            0",
     "total      2       4            2       1,021        3,067",
-    "memory in use: 1,571 bytes before, 1,531 after",
+    "memory in use: 1,599 bytes before, 1,563 after",
   ]
 }
 

@@ -63,6 +63,7 @@ pub fn Arena.memory_in_use(self) -> Int {
     + footprint.word * @old.entry_uses.size
     + @old.seals.memory_in_use()
     + footprint.memory * @old.memories.size
+    + footprint.of_table(@old.memories.size)
 }
 
 pub fn Arena.is_node(self, object: u32) -> Bool { object < @nodes.count() }

@@ -1,14 +1,21 @@
 // What things take in memory, in bytes. A package can't ask the runtime, so these are what a
-// native 64-bit build was measured to take.
+// native 64-bit build was measured to take. test/trimmed.stet checks that they still hold.
 
 pub const word = 4  // A u32.
 pub const cluster = 8
 pub const usage = 16
 pub const entry = 24
 
-// An item of a Map has its key, its value and its hash, and 8 to 16 bytes of the Map's table.
-pub const memory = 16 + 12
-const type_item = 40 + 12
+// An item of a Map has its key, its value and its hash.
+pub const memory = 16
+const type_item = 40
+
+// A Map's table has a power of two slots. It's at most half full, or a quarter while it's small.
+pub fn of_table(item_count: Size) -> Int {
+  if item_count == 0 { return 0 }
+  least_slots = max(2 * item_count, min(4 * item_count, 1 << 16))
+  word << (least_slots - 1).bit_width()
+}
 
 // What a type takes in the heap's Map, with its name.
 pub fn of_type(name_size: Size) -> Int { type_item + name_size.round_up(block_step(name_size)) }

@@ -11,7 +11,7 @@ test "the offices end up sharing two forms" {
     "form        2   2,498          500          72      107,928",
     "office  2,500       0          500      62,500       12,500",
     "total   2,512  17,488        4,000      62,811      544,689",
-    "memory in use: 360,768 bytes before, 143,628 after",
+    "memory in use: 360,784 bytes before, 143,652 after",
     "Office 0 asks for a Postcode.",
     "Office 1 asks for a ZIP.",
     "Office 2 asks for a Postcode.",
