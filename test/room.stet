@@ -33,14 +33,13 @@ fn shrunken_heap(collections_before: Int) -> ObjectHeap {
 }
 
 // Drafts that repeat a value and are frozen newest first, as nested ones are, leave no garbage in a
-// pool. An earlier draft that's frozen meanwhile makes the pool's table grow to suit them.
+// pool. Earlier drafts that are frozen meanwhile make the pool's table grow to suit them.
 fn heap_that_had_drafts(link_count: Size) -> ObjectHeap {
   var heap = ObjectHeap.new(1)
   node = heap.define("node", :value)
   var roots = List.filled_by(10, number => heap.add_draft(node, "{number}", link_count))
-  for root in roots[..9] { heap.freeze(root) }
   drafts = List.filled_by(design_count, _ => heap.add_draft(node, "0", link_count))
-  heap.freeze(roots[9])
+  for root in roots { heap.freeze(root) }
   for draft in reverse drafts { heap.freeze(draft) }
   heap.collect(edit roots)
   heap
