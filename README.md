@@ -50,7 +50,7 @@ An object has a type, some bytes, and some links, each of which points at an obj
 | `collect(edit roots)` | Collects, and returns a `Report` with each type's kept, merged and unreachable objects and counted bytes. Its `memory_before` and `memory_after` are `memory_in_use()` just before and just after. |
 | `object_count()`, `size_in_bytes()` | Measures the heap. Here and in a report's rows, an object counts as 17 bytes, 4 for each link, and its own bytes. That's not the memory in use, which is less wherever contents repeat. |
 | `memory_in_use()` | The bytes that the heap's objects, types and tables really take, with whatever is stored once counted once. It leaves out spare room and a collection's working memory. Its time grows with the types, and not with the objects. |
-| `trim()` | Gives all spare room back, some of which a collection keeps for speed. It frees and merges no object, and no Ref goes stale. Afterward, a heap of over 1 MB really holds within a fifth of its `memory_in_use()`. |
+| `trim()` | Gives all spare room back, some of which a collection keeps for speed. It frees and merges no object, and no Ref goes stale. Afterward, a heap of over 1 MB really holds within a fifth of its `memory_in_use()`, though the runtime may take a few seconds to pass what was freed on to the system. It moves each list, and holds that one twice meanwhile. |
 
 A call that can't be done fails with a `Refusal`. Put every Ref that you still need in the roots, since any other is refused after a collection. A heap holds about 4 billion objects, and as many links.
 
@@ -105,12 +105,14 @@ The claims that a user relies on are in cyclemerge.stet. They're about calls tha
 - Every call refuses a Ref or a Type from a heap with another id, and two such heaps' Refs and Types are never equal.
 - A call that's refused changes nothing. Which `Refusal` it gives is only tested.
 - `object_count` and `size_in_bytes` are what the objects add up to.
-- `define`, `add`, `add_draft`, `freeze`, the two writes and the reads of an object never panic, unless the heap's counted size reaches 2^63 bytes.
+- `define`, `add`, `add_draft`, `freeze`, `trim`, the two writes and the reads of an object never panic, unless the heap's counted size reaches 2^63 bytes.
+- `trim` leaves every object and type as it was, and the same Refs current, so it changes no read or write. It never raises `memory_in_use()`.
 
 **Proved of a collection:**
 - Every sequence of reads from the roots gives the same types, bytes and empty links as before, and finds the same objects writable.
 - No object is split in two, and only immutable values are merged.
 - Each type's row of the report has what's left as kept, and its merged and unreachable add up to what the type lost. How that's divided between the two is only tested, and so is the printed table.
+- The report's two figures for memory are what `memory_in_use()` gives before and after. That this is what the heap really takes is only tested.
 - It's refused exactly when one of its roots is stale. After it, every earlier Ref is refused for good.
 - It ends, though the proof doesn't say how soon.
 
@@ -122,5 +124,7 @@ The claims that a user relies on are in cyclemerge.stet. They're about calls tha
 - Long chains and loops are collected quickly. test/large.stet checks the time, the counts and the savings on ten shapes of heap, most with two million objects, and reads each back. It also checks the counts over the service's load, and reads that back after five of its collections.
 - Bytes and links that are chosen to collide don't stall it (test/flood.stet).
 - A collection gives spare room back (test/room.stet), after drawn series of calls too (test/held_memory.stet).
+- `memory_in_use()` counts repeats once, and is quick on a large heap (test/footprint.stet). A trimmed heap holds what it says, and no spare room, by the runtime's own count (test/trimmed.stet). Its sizes are those of a native 64-bit build.
+- Trimming changes no later collection's counts, in drawn series of calls.
 
 The proofs' terms are in core/soundness.stet, journal.stet, measures.stet, ranks.stet and renumbering.stet, and most of their lemmas are in core/proofs/. None of that is built into a program. To read a module without its proofs, run `stet doc core/copying.stet --code`.
