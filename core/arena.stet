@@ -62,7 +62,7 @@ pub fn Arena.memory_in_use(self) -> Int {
     + @guesser.memory_in_use()
     + footprint.word * @old.entry_uses.size
     + @old.seals.memory_in_use()
-    + footprint.memory * @old.memories.size
+    + footprint.memory_item * @old.memories.size
     + footprint.of_table(@old.memories.size)
 }
 
