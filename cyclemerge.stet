@@ -7,11 +7,13 @@ import ./core/arena { Arena, Object, count_one, has_room }
 import ./core/audit { has_true_shortcuts, is_minimal }
 import ./core/collection { keeps_identities, reads_the_same }
 import ./core/footprint
+import ./core/handles { Handles }
 import ./core/measures { Measure }
 import ./core/nodes { null }
 import ./core/pool { Contents, State }
 import ./core/savings
 
+pub type Handle = handles.Handle
 pub type Report = savings.Report
 pub type TypeReport = savings.TypeReport
 pub type Usage = savings.Usage
@@ -48,6 +50,7 @@ pub type Refusal =
   | immutable
   | mutable_type
   | full
+  | stale_handle
 
 Refusal is Shown {
   fn text(self) -> Text {
@@ -59,6 +62,7 @@ Refusal is Shown {
       :immutable => "the object is immutable"
       :mutable_type => "an object of a mutable type can't be frozen"
       :full => "the heap has no numbers left for more objects, links or types"
+      :stale_handle => "the handle has been released, or is from another heap"
     }
   }
 }
@@ -68,6 +72,7 @@ pub type ObjectHeap {
   id: u32,
   kinds: Map<Text, Kind>,  // A type's index is its position here.
   arena: Arena,
+  handles: Handles,
   epoch: Int,  // The number of collections so far.
 }
   claim @arena.is_sound() and @arena.has_true_usage() and @arena.usage.size == @kinds.size
@@ -123,7 +128,7 @@ spec fn ObjectHeap.is_of_kind(self, object: Ref) -> Bool {
 pub fn ObjectHeap.new(id: u32) -> ObjectHeap {
   claim result.id == id and result.object_count() == 0
 
-  ObjectHeap { id, kinds: Map(), arena: Arena.new(), epoch: 0 }
+  ObjectHeap { id, kinds: Map(), arena: Arena.new(), handles: Handles.new(id), epoch: 0 }
 }
 
 // Returns the type of that name, and creates it if it's new.
@@ -294,8 +299,27 @@ pub fn ObjectHeap.set_bytes(edit self, object: Ref, at: Int, bytes: [u8]) fails 
   proof arena.usage_is_unchanged(old @arena, @arena)
 }
 
-// Frees what the roots don't lead to, merges the values that no sequence of reads can tell apart,
-// and compacts the rest. The roots are updated in place, and every other Ref goes stale.
+// Makes a handle that keeps the object alive, as a root does.
+pub fn ObjectHeap.hold(edit self, object: Ref) -> Handle fails Refusal {
+  @handles.add(@index_of(object))
+}
+
+// Returns the current Ref of the handle's object.
+pub fn ObjectHeap.resolve(self, handle: Handle) -> Ref? fails Refusal {
+  @ref_to(@handles.get(handle) else fail :stale_handle)
+}
+
+// Ends a handle. That frees no object until the next collection.
+pub fn ObjectHeap.release(edit self, handle: Handle) fails Refusal {
+  if not @handles.remove(handle) { fail :stale_handle }
+}
+
+// The number of handles that haven't been released.
+pub fn ObjectHeap.handle_count(self) -> Int { @handles.count() }
+
+// Frees what the roots and handles don't lead to, merges the values that no sequence of reads can
+// tell apart, and compacts the rest. The roots are updated in place, and every other Ref goes
+// stale.
 pub fn ObjectHeap.collect(edit self, edit roots: [Ref]) -> ignorable Report fails Refusal {
   claim fails == (old roots).any(root => not (old self).has(root))
   claim if fails { identical(self, old self) and roots == old roots }
@@ -347,7 +371,8 @@ pub fn ObjectHeap.collect(edit self, edit roots: [Ref]) -> ignorable Report fail
 
   // Nothing is left for a second collection to save, and its shortcuts can trust what they find.
   tested claim if succeeds {
-    has_true_shortcuts(@arena) and is_minimal(@arena, roots.map(root => root.index))
+    has_true_shortcuts(@arena)
+      and is_minimal(@arena, roots.map(root => root.index) + @handles.list())
   }
 
   claim terminates
@@ -357,9 +382,12 @@ pub fn ObjectHeap.collect(edit self, edit roots: [Ref]) -> ignorable Report fail
   memory_before = @memory_in_use()
   before = copy @arena.usage
   var targets = roots.map(root => root.index)
+  targets.append(@handles.list())
   unreachable = collection.collect(edit @arena, edit targets)
   @epoch += 1
-  for i, index in targets { roots[i] = @ref_to(index) }
+  for i, edit root in roots { root = @ref_to(targets[i]) }
+  @handles.update(targets[roots.size..])
+  @handles.give_room_back()
   types = savings.by_type(@kinds.keys(), before, unreachable, @arena.usage)
   Report { types, memory_before, memory_after: @memory_in_use() }
 }
@@ -378,6 +406,7 @@ pub fn ObjectHeap.trim(edit self) {
 
   @kinds.shrink_to_fit()
   @arena.give_room_back()
+  @handles.give_room_back()
 }
 
 // Whether this heap accepts the reference.
@@ -469,11 +498,14 @@ pub fn ObjectHeap.size_in_bytes(self) -> Int {
   @arena.total_size
 }
 
-// The bytes that the heap's objects, types and tables take, with whatever is stored once counted
-// once. That leaves out spare room, and a collection's working memory. It looks at each type, but
-// at no object.
+// The bytes that the heap's objects, types, handles and tables take, with whatever is stored once
+// counted once. That leaves out spare room, and a collection's working memory. It looks at each
+// type, but at no object.
 pub fn ObjectHeap.memory_in_use(self) -> Int {
-  @arena.memory_in_use() + memory_of_types(@kinds) + footprint.of_table(@kinds.size)
+  @arena.memory_in_use()
+    + @handles.memory_in_use()
+    + memory_of_types(@kinds)
+    + footprint.of_table(@kinds.size)
 }
 
 fn memory_of_types(kinds: Map<Text, Kind>) -> Int {
