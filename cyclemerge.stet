@@ -12,6 +12,7 @@ import ./core/measures { Measure }
 import ./core/nodes { null }
 import ./core/pool { Contents, State }
 import ./core/savings
+import ./core/ties { Tie }
 
 pub type Handle = handles.Handle
 pub type Report = savings.Report
@@ -301,20 +302,28 @@ pub fn ObjectHeap.set_bytes(edit self, object: Ref, at: Int, bytes: [u8]) fails 
 
 // Makes a handle that keeps the object alive, as a root does.
 pub fn ObjectHeap.hold(edit self, object: Ref) -> Handle fails Refusal {
-  @handles.add(@index_of(object))
+  @handles.add(Tie { object: @index_of(object), owner: null })
 }
 
-// Returns the current Ref of the handle's object.
+// Makes a handle that keeps nothing alive. The collection that finds the object unreachable empties
+// it.
+pub fn ObjectHeap.watch(edit self, object: Ref) -> Handle fails Refusal {
+  index = @index_of(object)
+  @handles.add(Tie { object: index, owner: index })
+}
+
+// Returns the current Ref of the handle's object, or none if the handle is empty.
 pub fn ObjectHeap.resolve(self, handle: Handle) -> Ref? fails Refusal {
-  @ref_to(@handles.get(handle) else fail :stale_handle)
+  tie = @handles.get(handle) else fail :stale_handle
+  if tie.object == null { none } else { @ref_to(tie.object) }
 }
 
-// Ends a handle. That frees no object until the next collection.
+// Ends a handle, whether or not it's empty. That frees no object until the next collection.
 pub fn ObjectHeap.release(edit self, handle: Handle) fails Refusal {
   if not @handles.remove(handle) { fail :stale_handle }
 }
 
-// The number of handles that haven't been released.
+// The number of handles that haven't been released, including the empty ones.
 pub fn ObjectHeap.handle_count(self) -> Int { @handles.count() }
 
 // Frees what the roots and handles don't lead to, merges the values that no sequence of reads can
@@ -372,7 +381,7 @@ pub fn ObjectHeap.collect(edit self, edit roots: [Ref]) -> ignorable Report fail
   // Nothing is left for a second collection to save, and its shortcuts can trust what they find.
   tested claim if succeeds {
     has_true_shortcuts(@arena)
-      and is_minimal(@arena, roots.map(root => root.index) + @handles.list())
+      and is_minimal(@arena, roots.map(root => root.index), @handles.list())
   }
 
   claim terminates
@@ -381,15 +390,15 @@ pub fn ObjectHeap.collect(edit self, edit roots: [Ref]) -> ignorable Report fail
 
   memory_before = @memory_in_use()
   before = copy @arena.usage
-  var targets = roots.map(root => root.index)
-  targets.append(@handles.list())
-  unreachable = collection.collect(edit @arena, edit targets)
+  var targets = roots.map(root => root.index), ties = @handles.list()
+  targets.append(ties.held_objects())
+  unreachable = collection.collect(edit @arena, edit targets, edit ties)
   @epoch += 1
   for i, edit root in roots { root = @ref_to(targets[i]) }
-  @handles.update(targets[roots.size..])
+  emptied = @handles.update(ties)
   @handles.give_room_back()
   types = savings.by_type(@kinds.keys(), before, unreachable, @arena.usage)
-  Report { types, memory_before, memory_after: @memory_in_use() }
+  Report { types, memory_before, memory_after: @memory_in_use(), emptied }
 }
 
 // Gives all spare room back. It isn't a collection: it frees and merges no object, and no Ref goes

@@ -15,7 +15,7 @@ pub fn collect_and_audit(edit heap: ObjectHeap, edit roots: [Ref]) fails Refusal
   expect_true_old(heap)
   heap.collect(edit roots)
   expect_true_old(heap)
-  expect is_minimal(heap.arena, roots.map(root => root.index) + heap.handles.list())
+  expect is_minimal(heap.arena, roots.map(root => root.index), heap.handles.list())
 }
 
 test "an object reads back as it was added" {

@@ -4,16 +4,27 @@
 
 import ./arena { Arena }
 import ./nodes { leaf_at, null }
+import ./ties { Ties }
 
-// Whether the roots lead to every object, and no two objects read the same.
-pub fn is_minimal(arena: Arena, roots: [u32]) -> Bool {
-  var reached = Set.of([null]), pending = copy roots
+// Whether every object is reachable, and no two objects read the same.
+pub fn is_minimal(arena: Arena, roots: [u32], ties: Ties) -> Bool {
+  reached = reachable(arena, roots, ties)
+  reached.size == arena.count() and all_differ(arena, reached.keys())
+}
+
+// Null, and all that links lead to from a root or from an object whose owner is one of these.
+fn reachable(arena: Arena, roots: [u32], ties: Ties) -> Set<u32> {
+  var reached = Set<u32>(), pending = [null] + roots
   while pending.pop() is some(object) {
-    if not reached.has(object) { pending.extend(arena.links_of(object)) }
+    if reached.has(object) { continue }
     reached.add(object)
+    pending.extend(arena.links_of(object))
+    for at, owner in ties.owners {
+      if owner == object { pending.push(ties.objects[at]) }
+    }
   }
 
-  reached.size == arena.count() and all_differ(arena, reached.keys())
+  reached
 }
 
 // Whether all that one collection leaves for the next is true, beyond what `is_sound` says.

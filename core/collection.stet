@@ -12,9 +12,11 @@ import ./refinement { Merge }
 import ./renumbering { Renumbering }
 import ./savings { Usage }
 import ./sifting
+import ./ties { Ties }
 
-// Updates the roots, and returns how much of each type was unreachable.
-pub fn collect(edit arena: Arena, edit roots: [u32]) -> List<Usage> {
+// Updates the roots and the ties, and returns how much of each type was unreachable. The roots have
+// to include the held objects.
+pub fn collect(edit arena: Arena, edit roots: [u32], edit ties: Ties) -> List<Usage> {
   proved require arena.is_sound() and every root in roots { arena.has(root) }
   claim arena.is_sound() and every root in roots { arena.has(root) }
   claim arena.has_true_usage() and arena.usage.size == old arena.usage.size
@@ -27,7 +29,7 @@ pub fn collect(edit arena: Arena, edit roots: [u32]) -> List<Usage> {
 
   arena.group_by_contents()
   spec grouped = arena
-  var marks = marking.mark(edit arena, edit roots)
+  var marks = marking.mark(edit arena, edit roots, edit ties)
   spec (marked, first_marks) = (arena, marks)
 
   // The first steps settle the easy nodes, and refinement decides all that are left.
@@ -39,7 +41,7 @@ pub fn collect(edit arena: Arena, edit roots: [u32]) -> List<Usage> {
   recall.learn(edit arena, marks)
   spec decided = arena
   prove every i in 0..roots.size { arena.has_marked(roots[i]) }
-  numbers = compaction.compact(edit arena, marks, merges, edit roots)
+  numbers = compaction.compact(edit arena, marks, merges, edit roots, edit ties)
   arena.node_pool.give_room_back()
   arena.leaf_pool.give_room_back()
   arena.count_usage()

@@ -15,6 +15,7 @@ import ./pool { Pool }
 import ./ranks { origin, rank }
 import ./refinement { Merge }
 import ./renumbering { Renumbering }
+import ./ties { Ties }
 
 // Whether each object that was kept or merged reads as it did, by its new number.
 pub spec fn is_compaction(
@@ -47,12 +48,13 @@ pub spec fn has_followed(before: Arena, after: Arena, numbers: Renumbering, obje
     or (after.has(number) and numbers.turns(before.marked_object(object), after.object(number)))
 }
 
-// Also redirects the roots.
+// Also redirects the roots and the ties.
 pub fn compact(
   edit arena: Arena,
   marks: Marks,
   merges: [Merge],
   edit roots: [u32],
+  edit ties: Ties,
 ) -> ProofOnly<Renumbering> {
   proved require marks.fit(arena) and not marks.fates.has(:undecided)
   proved require every root in roots { arena.has_marked(root) }
@@ -67,7 +69,7 @@ pub fn compact(
     arena.old.node_count,
     marks.fates,
   )
-  numbers = drop_objects(edit arena, marks, merges, edit roots)
+  numbers = drop_objects(edit arena, marks, merges, edit roots, edit ties)
   proof counts_kept((old arena).nodes.contents, marks.fates, arena.nodes.contents, marks.fates.size)
   proof slid_nodes_are_sound(old arena, marks, arena.nodes, numbers)
   spec slid = arena.nodes
@@ -94,6 +96,7 @@ fn drop_objects(
   marks: Marks,
   merges: [Merge],
   edit roots: [u32],
+  edit ties: Ties,
 ) -> ProofOnly<Renumbering> {
   proved require marks.fits_objects(arena) and not marks.fates.has(:undecided)
   proved require arena.old.seals.are_shareable(arena.nodes.contents, arena.node_pool)
@@ -126,12 +129,9 @@ fn drop_objects(
   prove every node in 0..marks.fates.size { is_placed(old arena, marks.fates, numbers, u32(node)) }
 
   slide(edit arena.nodes, marks.fates, forwarding)
-  for at, edit root in roots {
-    invariant numbers.redirects((old roots)[..at], roots[..at]) and roots[at..] == (old roots)[at..]
-
-    root = forwarding.of_kept(root)
-  }
-
+  forwarding.redirect(edit roots)
+  forwarding.redirect(edit ties.objects)
+  forwarding.redirect(edit ties.owners)
   for _, edit node in arena.old.memories { node = forwarding.of(node) }
   arena.old.seals.renumber(marks.fates, forwarding.numbers[forwarding.leaf_count..], leaf_numbers)
   spec (before, after) = (old arena.nodes.contents, arena.nodes.contents)
@@ -467,6 +467,13 @@ inline fn move_run(edit nodes: Nodes, start: Size, end: Size, to: Size, forwardi
   nodes.contents.copy_items(start, to, end - start)
   nodes.link_starts.copy_items(start + 1, to + 1, end - start)
   for edit at in nodes.link_starts[to + 1..][..end - start] { at -%= distance }
+}
+
+fn Forwarding.redirect(self, edit objects: [u32]) {
+  proved require @numbers.size <= no_index
+  claim @renumbering().redirects(old objects, objects)
+
+  for edit object in objects { object = @of_kept(object) }
 }
 
 inline fn Forwarding.of_kept(self, object: u32) -> u32 {

@@ -128,6 +128,9 @@ pub fn Copier.follow(edit self, edit arena: Arena, edit found: Found, target: u3
   original.cluster.first
 }
 
+// Whether a young node has been copied, or left out as part of a copy of an earlier cluster.
+pub inline fn is_moved(arena: Arena, node: u32) -> Bool { arena.nodes.contents[node] == moved }
+
 // Makes the nodes of a cluster that's been left out forward to those of its original.
 inline fn lower_forwarding(
   edit links: [u32],

@@ -12,6 +12,7 @@ import ./nodes { Nodes, no_index, null, position_of }
 import ./renumbering { Renumbering }
 import ./savings { Usage }
 import ./seals { Sealing }
+import ./ties { Ties }
 
 pub data Marks {
   fates: List<Fate>,
@@ -75,8 +76,8 @@ pub spec fn has_followed(before: Arena, marks: Marks, after: Arena, object: u32)
         or marks.numbers.turns(before.object(object), after.marked_object(number))))
 }
 
-// Afterward, a link or a root gives a leaf's entry in place of its position.
-pub fn mark(edit arena: Arena, edit roots: [u32]) -> Marks {
+// Afterward, a link, a root or a tie gives a leaf's entry in place of its position.
+pub fn mark(edit arena: Arena, edit roots: [u32], edit ties: Ties) -> Marks {
   proved require arena.is_sound() and every root in roots { arena.has(root) }
   claim result.fit(arena) and is_marking(old arena, result, arena)
   claim result.numbers.redirects(old roots, roots)
@@ -84,7 +85,16 @@ pub fn mark(edit arena: Arena, edit roots: [u32]) -> Marks {
   prove arena.leaves[arena.old.leaf_count - 1] < arena.leaf_pool.entries.size
   var copier = Copier.new(arena)
   var found = Found { is_leaf_reached: List.filled(arena.leaves.size, false) }
-  var fates = follow_roots(edit arena, edit roots, edit copier, edit found)
+  var fates = List.filled(arena.old.node_count, Fate.dropped)
+  fates[null] = :distinct
+  follow_roots(edit arena, edit roots, edit copier, edit found, edit fates)
+  if ties.count() > 0 {
+    // This can't wait until the ties are redirected, which gives equal objects one number.
+    ties.empty_lost(object => is_marked(arena, fates, found, object))
+    follow_roots(edit arena, edit ties.objects, edit copier, edit found, edit fates)
+    follow_roots(edit arena, edit ties.owners, edit copier, edit found, edit fates)
+  }
+
   var unreachable = tally_garbage(arena, fates, found.is_leaf_reached)
 
   // The lists of leaves are freed before the copies are put in place.
@@ -107,6 +117,7 @@ pub fn mark(edit arena: Arena, edit roots: [u32]) -> Marks {
   is_leaf_used.grow_to(arena.leaf_pool.count(), false)
   is_leaf_used[0] = true  // A pool always keeps its first entry.
   note_leaves(roots, edit is_leaf_used)
+  note_leaves(ties.objects, edit is_leaf_used)
   note_leaves(arena.nodes.links_in(arena.old.node_count, fates.size), edit is_leaf_used)
   note_leaves(found.new_targets, edit is_leaf_used)
   marks = Marks {
@@ -140,34 +151,29 @@ pub fn mark(edit arena: Arena, edit roots: [u32]) -> Marks {
   marks
 }
 
-// Follows all that the roots lead to, and returns the fates of the old nodes.
+// Follows all that the roots lead to. The fates are those of the old nodes.
 fn follow_roots(
   edit arena: Arena,
   edit roots: [u32],
   edit copier: Copier,
   edit found: Found,
-) -> List<Fate> {
-  proved require arena.is_sound() and copier.task.journal.graph == graph_of(arena)
-  proved require copier.fits(arena)
-    and copier.awaits([])
-    and found.links == []
-    and found.unmergeable == []
-  spec graph = graph_of(old arena)
-  claim copier.task.journal.graph == graph and copier.fits(arena) and copier.awaits([])
-  claim has_marked_old(copier.task.journal, result, copier.old_links(arena), [])
+  edit fates: List<Fate>,
+) {
+  proved require is_between_roots(arena, fates, copier, found)
+  spec graph = old copier.task.journal.graph
+  claim is_between_roots(arena, fates, copier, found)
+  claim copier.task.journal.keeps(old copier.task.journal)
   claim every i in 0..roots.size { copier.task.journal.redirects((old roots)[i], roots[i]) }
-  claim every node in found.unmergeable { node >= graph.first_young }
-  claim every cluster in arena.old.seals.clusters { is_shareable_run(graph, cluster) }
 
   old_count = arena.old.node_count
   var marker = OldMarker {
-    fates: List.filled(old_count, Fate.dropped),
+    fates: replace(edit fates, []),
     sealings: arena.old.seals.by_node(old_count),
   }
 
-  marker.fates[null] = :distinct
   for i in 0..roots.size {
     invariant found.links == [] and is_under_way(graph, arena, marker, copier, found)
+    invariant copier.task.journal.keeps(old copier.task.journal)
     invariant every each in 0..roots.size {
       if each < i {
         copier.task.journal.redirects((old roots)[each], roots[each])
@@ -223,7 +229,7 @@ fn follow_roots(
   }
 
   spec unsealed = marker.fates
-  var fates = take marker.fates
+  fates = take marker.fates
   edit is_old_reached = found.is_leaf_reached[..arena.old.leaf_count]
   arena.old.seals.finish_marking(arena.nodes, marker.newly_sealed, edit fates, edit is_old_reached)
   prove every node in 0..fates.size {
@@ -231,8 +237,13 @@ fn follow_roots(
   } by {
     prove seals.is_marked_if_sealed(old arena.old.seals.clusters, unsealed, fates, node)
   }
+}
 
-  fates
+// Whether the roots that have been followed so far lead to the object.
+inline fn is_marked(arena: Arena, old_fates: [Fate], found: Found, object: u32) -> Bool {
+  if old_fates.get(object) is some(fate) { return fate != :dropped }
+  if arena.is_node(object) { return copying.is_moved(arena, object) }
+  found.is_leaf_reached[position_of(object)]
 }
 
 // Counts the old nodes and the leaves that weren't reached.

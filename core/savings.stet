@@ -1,6 +1,7 @@
 // Counts what a collection saves, for each type.
 
 import unicode
+import ./handles { Handle }
 import ./measures { Measure }
 
 // The size that an object is counted at, whether or not its contents are stored only once.
@@ -23,6 +24,7 @@ pub data Report {
   types: List<TypeReport>,  // A row for every type, in the order that they were defined.
   memory_before: Int,  // The heap's `memory_in_use`, just before the collection and just after it.
   memory_after: Int,
+  emptied: List<Handle> = [],  // The handles that it emptied, in the order that they were made.
 }
 
 // The sums over all types.

@@ -84,6 +84,7 @@ test "no handle is made from a stale Ref" {
   stale = each(earlier, other.add(other.define("text", :value), "a"))
 
   expect heap.hold(stale) fails :stale_ref
+  expect heap.watch(stale) fails :stale_ref
   expect heap.handle_count() == 1
 }
 
@@ -111,4 +112,97 @@ test "a handle is in the memory in use until it's released, and in no count of o
 
   heap.release(held)
   expect heap.memory_in_use() == before
+}
+
+test "the collection that finds a watched object unreachable empties the watch, and lists it" {
+  var heap = ObjectHeap.new(1)
+  text = heap.define("text", :value)
+  (a, b, _) = (heap.add(text, "a"), heap.add(text, "b"), heap.add(text, "c"))
+  (held, watched) = (heap.hold(a), heap.watch(b))
+
+  first = collect(edit heap)
+  expect counts(first) == (1, 0, 2) and first.saved_bytes() == 36 and first.emptied == [watched]
+  expect heap.bytes(object_of(heap, held)) == "a".bytes and not heap.has(a)
+  expect heap.resolve(watched) is none
+  expect heap.object_count() == 1 and heap.size_in_bytes() == 18 and heap.handle_count() == 2
+  expect "{first}" == "{Report { ..first, emptied: [] }}"
+
+  second = collect(edit heap)
+  expect second.saved_bytes() == 0 and second.emptied == [] and heap.resolve(watched) is none
+
+  heap.release(held)
+  expect heap.object_count() == 1
+  expect collect(edit heap).emptied == [] and heap.object_count() == 0
+
+  heap.release(watched)
+  expect heap.handle_count() == 0
+}
+
+// Returns the form and the field of the README's loop.
+fn add_form(edit heap: ObjectHeap) -> (Ref, Ref) {
+  form = heap.add_draft(heap.define("form", :value), "Address", 1)
+  field = heap.add(heap.define("field", :value), "Town", [form])
+  heap.set_link(form, 0, field)
+  heap.freeze(form)
+  (form, field)
+}
+
+test "a watch follows a merge, but is emptied if only an equal value is reachable" {
+  var heap = ObjectHeap.new(1)
+  is_loop = each(true, false)
+  copies = List.filled_by(3, _ => if is_loop {
+    add_form(edit heap)
+  } else {
+    value = heap.add(heap.define("text", :value), "a")
+    (value, value)
+  })
+
+  watches = copies.map(((_, field)) => heap.watch(field))
+  held = heap.hold(copies[1].0)
+  var roots = [copies[0].0]
+  report = heap.collect(edit roots)
+  for row in report.types {
+    expect (row.kept.objects, row.merged.objects, row.unreachable.objects) == (1, 1, 1)
+  }
+
+  expect report.emptied == [watches[2]] and watches[0] != watches[1]
+  if each(false, true) {
+    heap.release(held)
+    expect heap.collect(edit roots).emptied == []
+  }
+
+  kept = if is_loop { heap.link(roots[0], 0) } else { roots[0] }
+  expect watches.map(watch => heap.resolve(watch)) == [kept, kept, none]
+}
+
+test "an old value's watch is emptied even if a new one that's equal is kept" {
+  var heap = ObjectHeap.new(1)
+  (text, links) = (heap.define("text", :value), List<Ref?>.filled(each(0, 1), none))
+  var roots = [heap.add(text, "a", links)]
+  watched = heap.watch(roots[0])
+  heap.collect(edit roots)
+
+  roots[0] = heap.add(text, "a", links)
+  expect heap.collect(edit roots).emptied == [watched]
+}
+
+test "emptied handles are listed in the order that they were made, whatever was released" {
+  var heap = ObjectHeap.new(1)
+  object = heap.add(heap.define("text", :value), "a")
+  var watches = List.filled_by(6, _ => heap.watch(object))
+  for _ in 0..2 { heap.release(watches.remove(each(0..5))) }
+  watches.push(heap.watch(object))
+  expect collect(edit heap).emptied == watches
+}
+
+test "a refused collection empties no handle" {
+  var heap = ObjectHeap.new(1)
+  text = heap.define("text", :value)
+  var roots = [heap.add(text, "stale")]
+  collect(edit heap)
+  object = heap.add(text, "a")
+  watched = heap.watch(object)
+
+  expect heap.collect(edit roots) fails :stale_ref
+  expect heap.resolve(watched) == object
 }

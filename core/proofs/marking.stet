@@ -57,6 +57,19 @@ spec fn is_under_way(
     and every position in 0..arena.old.leaf_count { graph.leaves.get(position) == position }
 }
 
+// What's true before and after each list of roots is followed.
+spec fn is_between_roots(arena: Arena, fates: [Fate], copier: Copier, found: Found) -> Bool {
+  graph = copier.task.journal.graph
+  graph.first_young == arena.old.node_count
+    and copier.fits(arena)
+    and copier.awaits([])
+    and found.links == []
+    and has_marked_old(copier.task.journal, fates, copier.old_links(arena), [])
+    and (every cluster in arena.old.seals.clusters { is_shareable_run(graph, cluster) })
+    and (every node in found.unmergeable { node >= graph.first_young })
+    and every position in 0..arena.old.leaf_count { graph.leaves.get(position) == position }
+}
+
 // Whether just those of the links from `start` up to `end` that are to young objects were added.
 spec fn has_noted(
   graph: Graph,
