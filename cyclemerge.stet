@@ -312,6 +312,12 @@ pub fn ObjectHeap.watch(edit self, object: Ref) -> Handle fails Refusal {
   @handles.add(Tie { object: index, owner: index })
 }
 
+// Makes a handle that keeps the object alive while the owner is reachable, and doesn't keep the
+// owner alive. The collection that finds the owner unreachable empties it.
+pub fn ObjectHeap.attach(edit self, object: Ref, owner: Ref) -> Handle fails Refusal {
+  @handles.add(Tie { object: @index_of(object), owner: @index_of(owner) })
+}
+
 // Returns the current Ref of the handle's object, or none if the handle is empty.
 pub fn ObjectHeap.resolve(self, handle: Handle) -> Ref? fails Refusal {
   tie = @handles.get(handle) else fail :stale_handle

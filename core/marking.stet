@@ -90,7 +90,7 @@ pub fn mark(edit arena: Arena, edit roots: [u32], edit ties: Ties) -> Marks {
   follow_roots(edit arena, edit roots, edit copier, edit found, edit fates)
   if ties.count() > 0 {
     // This can't wait until the ties are redirected, which gives equal objects one number.
-    ties.empty_lost(object => is_marked(arena, fates, found, object))
+    ties.empty_lost(arena, object => is_marked(arena, fates, found, object))
     follow_roots(edit arena, edit ties.objects, edit copier, edit found, edit fates)
     follow_roots(edit arena, edit ties.owners, edit copier, edit found, edit fates)
   }

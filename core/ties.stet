@@ -1,8 +1,9 @@
-// What a handle is to the collector: an object, and an owner whose loss empties the handle.
+// What a handle is to the collector: an object that's kept alive while an owner is reachable.
 //
 // A hold's owner is null, which is never lost, and a watched object is its own owner. An empty
 // handle has null for both.
 
+import ./arena { Arena }
 import ./nodes { null }
 
 pub data Tie { object: u32, owner: u32 }
@@ -25,8 +26,65 @@ pub fn Ties.held_objects(self) -> List<u32> {
 
 // Empties the ties whose owners are unreachable. `is_marked` says what the roots and the held
 // objects lead to.
-pub fn Ties.empty_lost(edit self, is_marked: fn(u32) -> Bool) {
+pub fn Ties.empty_lost(edit self, arena: Arena, is_marked: fn(u32) -> Bool) {
+  search = @search(arena, is_marked)
   for at in 0..@count() {
-    if not is_marked(@owners[at]) { (@objects[at], @owners[at]) = (null, null) }
+    owner = @owners[at]
+    if owner != null and not is_marked(owner) and search.status(owner) != :reached {
+      (@objects[at], @owners[at]) = (null, null)
+    }
   }
 }
+
+// Finds the objects that only attachments keep alive. The marker can't, since it doesn't say which
+// objects it has just reached, and looking at every owner again after each would be quadratic. This
+// never reads an object that's marked, whose links may have been overwritten.
+fn Ties.search(self, arena: Arena, is_marked: fn(u32) -> Bool) -> Search {
+  var search = Search.new(arena), pending = List<u32>(), waiting = List<Tie>()
+  for at in 0..@count() {
+    tie = @at(at)
+    if tie.object == tie.owner or is_marked(tie.object) { continue }
+    if is_marked(tie.owner) {
+      pending.push(tie.object)
+    } else {
+      waiting.push(tie)
+      search.status(tie.owner) = :awaited
+    }
+  }
+
+  waiting.sort_by_int(tie => tie.owner)
+  while pending.pop() is some(object) {
+    decreases (search.statuses.count(status => status != :reached), pending.size)
+
+    if is_marked(object) { continue }
+    status = replace(edit search.status(object), :reached)
+    if status == :reached { continue }
+
+    pending.extend(arena.links_of(object))
+    if status == :awaited {
+      for tie in waiting[waiting.partition_point(each => each.owner < object)..] {
+        if tie.owner != object { break }
+        pending.push(tie.object)
+      }
+    }
+  }
+
+  search
+}
+
+type Status =
+  | unreached
+  | awaited  // It's unreached, and owns an object that's waiting for it.
+  | reached
+
+// The leaves' numbers are just below the nodes' if they're allowed to wrap, so one list has both.
+type Search { statuses: List<Status>, leaf_count: u32 }
+
+fn Search.new(arena: Arena) -> Search {
+  Search {
+    statuses: List.filled(arena.leaves.size + arena.nodes.count(), Status.unreached),
+    leaf_count: u32(arena.leaves.size),
+  }
+}
+
+inline fn Search.status(self, object: u32) -> edit Status { @statuses[object +% @leaf_count] }

@@ -78,13 +78,15 @@ test "another heap's handle is refused" {
 test "no handle is made from a stale Ref" {
   var heap = ObjectHeap.new(1), other = ObjectHeap.new(2)
   earlier = heap.add(heap.define("text", :value), "a")
-  _ = heap.hold(earlier)
+  held = heap.hold(earlier)
   collect(edit heap)
   collect(edit other)
   stale = each(earlier, other.add(other.define("text", :value), "a"))
 
   expect heap.hold(stale) fails :stale_ref
   expect heap.watch(stale) fails :stale_ref
+  expect heap.attach(stale, owner: object_of(heap, held)) fails :stale_ref
+  expect heap.attach(object_of(heap, held), owner: stale) fails :stale_ref
   expect heap.handle_count() == 1
 }
 
@@ -205,4 +207,66 @@ test "a refused collection empties no handle" {
 
   expect heap.collect(edit roots) fails :stale_ref
   expect heap.resolve(watched) == object
+}
+
+test "an attachment keeps its object while its owner is reachable, and doesn't keep the owner" {
+  var heap = ObjectHeap.new(1)
+  form = heap.add(heap.define("form", :value), "form")
+  layout = heap.add(heap.define("layout", :mutable), "a", [form])
+  (attached, watched) = (heap.attach(layout, owner: form), heap.watch(layout))
+
+  var roots = [form]
+  expect counts(heap.collect(edit roots)) == (2, 0, 0)
+  kept = object_of(heap, attached)
+  expect heap.resolve(watched) == kept and heap.link(kept, 0) == roots[0]
+  heap.set_bytes(kept, 0, "b")
+  expect heap.bytes(object_of(heap, watched)) == "b".bytes
+
+  if each(false, true) {
+    report = collect(edit heap)
+    expect counts(report) == (0, 0, 2) and report.emptied == [attached, watched]
+  } else {
+    heap.set_link(kept, 0, none)
+    roots[0] = kept
+    expect heap.collect(edit roots).emptied == [attached]
+    expect heap.resolve(attached) is none and heap.resolve(watched) == roots[0]
+  }
+}
+
+test "owners that merge keep all their attachments" {
+  var heap = ObjectHeap.new(1)
+  (text, cell) = (heap.define("text", :value), heap.define("cell", :mutable))
+  links = List<Ref?>.filled(each(0, 1), none)
+  var roots = List.filled_by(2, _ => heap.add(text, "a", links))
+  p = heap.attach(heap.add(cell, "p"), owner: roots[0])
+  q = heap.attach(heap.add(cell, "q"), owner: roots[1])
+
+  expect counts(heap.collect(edit roots)) == (3, 1, 0)
+  expect counts(heap.collect(edit roots[..1])) == (3, 0, 0)
+  expect heap.bytes(object_of(heap, p)) == "p".bytes and heap.bytes(object_of(heap, q)) == "q".bytes
+  expect collect(edit heap).emptied == [p, q] and heap.object_count() == 0
+}
+
+test "an unreachable owner loses its attachments even if an equal value is kept" {
+  var heap = ObjectHeap.new(1)
+  (text, links) = (heap.define("text", :value), List<Ref?>.filled(each(0, 1), none))
+  var roots = [heap.add(text, "a", links)]
+  attached = heap.attach(heap.add(text, "b"), owner: heap.add(text, "a", links))
+  expect heap.collect(edit roots).emptied == [attached] and heap.object_count() == 1
+}
+
+test "objects that only keep each other alive, by links or attachments, are unreachable" {
+  var heap = ObjectHeap.new(1)
+  cell = heap.define("cell", :mutable)
+  third = heap.add(cell, "3")
+  (first, second) = (heap.add(cell, "1"), heap.add(cell, "2", [third]))
+  handles = [
+    heap.attach(first, owner: third),
+    heap.attach(second, owner: first),
+    heap.attach(second, owner: second),
+  ]
+
+  var roots = [each(first, second, third)]
+  for _ in 0..each(0..3) { expect counts(heap.collect(edit roots)) == (3, 0, 0) }
+  expect collect(edit heap).emptied == handles and heap.object_count() == 0
 }
