@@ -2,7 +2,9 @@
 
 import cyclemerge { ObjectHeap, Ref }
 import random { Rng }
-import ./plain { Node, NodeType, expect_exact_collection, expect_same_reads, load, load_from }
+import ./plain {
+  Node, NodeType, PlainHandle, Purpose, expect_exact_collection, expect_same_reads, load, load_from,
+}
 
 fn check_graph(nodes: [Node], starts: [Int]) {
   var heap = ObjectHeap.new(1)
@@ -81,6 +83,7 @@ type History {
   nodes: List<Node> = [],
   starts: List<Int> = [],
   objects: Map<Int, Ref> = Map(),
+  handles: List<PlainHandle> = [],
 }
 
 fn History.any_node(edit self) -> Int { @objects.key_at(@rng.below(@objects.size)) }
@@ -140,14 +143,17 @@ fn random_form(edit rng: Rng) -> List<Node> {
   nodes
 }
 
-test "the same designs come and go, over several collections" (seed: u64, is_forgetful: Bool) {
-  var rng = random.new(seed)
-  designs = List.filled_by(3, _ => match rng.below(3) {
+fn random_design(edit rng: Rng) -> List<Node> {
+  match rng.below(3) {
     0 => random_form(edit rng)
     1 => random_graph(edit rng, rng.between(1, 8))
     else => tangled_copies(edit rng, random_graph(edit rng, rng.between(1, 4)), 2)
-  })
+  }
+}
 
+test "the same designs come and go, over several collections" (seed: u64, is_forgetful: Bool) {
+  var rng = random.new(seed)
+  designs = List.filled_by(3, _ => random_design(edit rng))
   heap = if is_forgetful { cyclemerge.forgetful_heap() } else { ObjectHeap.new(1) }
   var history = History { rng: random.new(seed +% 1), heap }
   for _ in 0..5 {
@@ -163,6 +169,49 @@ test "the same designs come and go, over several collections" (seed: u64, is_for
 
     rng.shuffle(edit history.starts)
     for _ in 0..rng.between(1, 2) { history.collect() }
+  }
+}
+
+fn History.make_handle(edit self, node: Int) {
+  purpose: Purpose = match @rng.below(8) {
+    0 => :hold
+    1 | 2 => :watch
+    else => :attach(@any_node())
+  }
+
+  @handles.push(plain.make_handle(edit @heap, purpose, node, i => @objects[i]))
+}
+
+fn History.collect_with_handles(edit self) {
+  var roots = @starts.map(i => @objects[i])
+  plain.expect_exact_collection_with_handles(@nodes, @starts, edit @heap, edit roots, edit @handles)
+  plain.merge(edit @nodes, edit @starts, edit @handles)
+  @objects = expect_same_reads(@nodes, @starts, @heap, roots, @handles)
+}
+
+// Marking skips a copy of a design, and one that's sealed, so the handles go anywhere inside them.
+test "handles into designs that come and go" (seed: u64, is_forgetful: Bool) {
+  var rng = random.new(seed)
+  designs = List.filled_by(3, _ => random_design(edit rng))
+  heap = if is_forgetful { cyclemerge.forgetful_heap() } else { ObjectHeap.new(1) }
+  var history = History { rng: random.new(seed +% 1), heap }
+  for _ in 0..6 {
+    for _ in 0..rng.between(1, 3) {
+      first = history.add(designs[rng.below(designs.size)])
+      if rng.below(2) == 0 { history.starts.push(first) } else { history.make_handle(first) }
+    }
+
+    for _ in 0..rng.below(5) { history.make_handle(history.any_node()) }
+    for _ in 0..rng.below(4) { history.write_anywhere() }
+    while history.starts.size > 3 or (rng.below(3) == 0 and not history.starts.is_empty()) {
+      history.starts.swap_remove(rng.below(history.starts.size))
+    }
+
+    while history.handles.size > 10 {
+      history.heap.release(history.handles.remove(rng.below(history.handles.size)).handle)
+    }
+
+    for _ in 0..rng.between(1, 2) { history.collect_with_handles() }
   }
 }
 

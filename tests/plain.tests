@@ -1,7 +1,8 @@
-// A plain version of the heap's rules, written from the spec's words. Its graph is never collected
-// or merged, and it compares two objects by trying every sequence of reads.
+// A plain version of the heap's rules, written from the spec's words. Its graph is never collected,
+// and it compares two objects by trying every sequence of reads. Only the tests of handles merge
+// it.
 
-import cyclemerge { Kind, ObjectHeap, Ref, Report, Usage }
+import cyclemerge { Handle, Kind, ObjectHeap, Ref, Report, Usage }
 
 pub table NodeType | kind: Kind {
   text             | :value
@@ -38,6 +39,88 @@ pub fn indistinguishable(nodes: [Node], first: Int, second: Int) -> Bool {
   true
 }
 
+pub type Purpose = hold | watch | attach(owner: Int)
+
+// An unreleased handle, whose node is none once it's empty.
+pub data PlainHandle { handle: Handle, purpose: Purpose, node: Int? }
+
+// Makes a handle for a node. `object_of` gives the object that stands for any node.
+pub fn make_handle(
+  edit heap: ObjectHeap,
+  purpose: Purpose,
+  node: Int,
+  object_of: fn(Int) -> Ref,
+) -> PlainHandle {
+  handle = match purpose {
+    :hold => heap.hold(object_of(node))
+    :watch => heap.watch(object_of(node))
+    :attach(owner) => heap.attach(object_of(node), object_of(owner))
+  }
+
+  PlainHandle { handle, purpose, node }
+}
+
+// What links lead to from a root, a held node, or a node that's attached to a reachable owner.
+fn reachable_nodes(nodes: [Node], starts: [Int], handles: [PlainHandle]) -> Set<Int> {
+  var reached = Set.of(starts)
+  loop {
+    known = reached.keys()
+    for i in known { reached.extend(nodes[i].links.filter_map(link => link)) }
+    for plain in handles {
+      node = plain.node else continue
+      match plain.purpose {
+        :hold => reached.add(node)
+        :watch => {}
+        :attach(owner) => if reached.has(owner) { reached.add(node) }
+      }
+    }
+
+    if reached.size == known.size { return reached }
+  }
+}
+
+// Empties the handles that have lost their watched node or their owner, and returns them.
+fn empty_lost(nodes: [Node], starts: [Int], edit handles: [PlainHandle]) -> List<Handle> {
+  reached = reachable_nodes(nodes, starts, handles)
+  var emptied = List<Handle>()
+  for edit plain in handles {
+    node = plain.node else continue
+    is_lost = match plain.purpose {
+      :hold => false
+      :watch => not reached.has(node)
+      :attach(owner) => not reached.has(owner)
+    }
+
+    if is_lost {
+      plain.node = none
+      emptied.push(plain.handle)
+    }
+  }
+
+  emptied
+}
+
+// Follows a collection, by putting one reachable node in the place of all that are equal to it.
+// Reads can't tell that it has happened, but it decides when a later collection empties a handle.
+pub fn merge(edit nodes: [Node], edit starts: [Int], edit handles: [PlainHandle]) {
+  reached = reachable_nodes(nodes, starts, handles).keys()
+  kept = Map.of(reached, i => (i, first_equal(nodes, reached, i)))
+  for i in reached {
+    for edit link in nodes[i].links { link = link.map(target => kept[target]) }
+  }
+
+  for edit start in starts { start = kept[start] }
+  for edit plain in handles {
+    node = plain.node else continue
+    plain.node = kept[node]
+    if plain.purpose is :attach(owner) { plain.purpose = :attach(kept[owner]) }
+  }
+}
+
+fn first_equal(nodes: [Node], candidates: [Int], i: Int) -> Int {
+  candidates.first_where(j => indistinguishable(nodes, i, j)) else panic("a node equals itself")
+}
+
 // Adds the nodes to the heap, and returns a reference to each.
 pub fn load(edit heap: ObjectHeap, nodes: [Node]) -> List<Ref> {
   var objects = Map<Int, Ref>()
@@ -62,15 +145,22 @@ pub fn load_from(edit heap: ObjectHeap, nodes: [Node], first: Int, edit objects:
   }
 }
 
-// Reads everything that the roots lead to, in both the nodes and the heap, and expects the same
-// values. Returns the object that stands for each reachable node.
+// Reads everything that the roots and the handles lead to, in both the nodes and the heap, and
+// expects the same values. Returns the object that stands for each of those nodes.
 pub fn expect_same_reads(
   nodes: [Node],
   starts: [Int],
   heap: ObjectHeap,
   roots: [Ref],
+  handles: [PlainHandle] = [],
 ) -> Map<Int, Ref> {
   var objects = Map<Int, Ref>(), pending = List.filled_by(starts.size, i => (starts[i], roots[i]))
+  for plain in handles {
+    if plain.node is some(node) {
+      pending.push((node, heap.resolve(plain.handle) else panic("a handle was emptied")))
+    }
+  }
+
   while pending.pop() is some((i, object)) {
     if objects.get(i) is some(known) {
       expect object == known  // No object was split in two.
@@ -99,14 +189,32 @@ pub fn expect_exact_collection(
   edit heap: ObjectHeap,
   edit roots: [Ref],
 ) {
+  var handles = List<PlainHandle>()
+  expect_exact_collection_with_handles(nodes, starts, edit heap, edit roots, edit handles)
+}
+
+// The handles are in the order that they were made.
+pub fn expect_exact_collection_with_handles(
+  nodes: [Node],
+  starts: [Int],
+  edit heap: ObjectHeap,
+  edit roots: [Ref],
+  edit handles: [PlainHandle],
+) {
   before = Usage { objects: heap.object_count(), bytes: heap.size_in_bytes() }
-  reachable = expect_same_reads(nodes, starts, heap, roots)
+  emptied = empty_lost(nodes, starts, edit handles)
+  reachable = expect_same_reads(nodes, starts, heap, roots, handles)
   cyclemerge.expect_true_old(heap)
   memory_before = heap.memory_in_use()
   report = heap.collect(edit roots)
   expect report.memory_before == memory_before and report.memory_after == heap.memory_in_use()
   cyclemerge.expect_true_old(heap)
-  objects = expect_same_reads(nodes, starts, heap, roots)
+  expect report.emptied == emptied and heap.handle_count() == handles.size
+  for plain in handles {
+    expect (heap.resolve(plain.handle) is none) == (plain.node is none)
+  }
+
+  objects = expect_same_reads(nodes, starts, heap, roots, handles)
   expect heap.object_count() == Set.of(objects.values()).size
   for i, a in objects {
     for j, b in objects {
@@ -121,10 +229,11 @@ pub fn expect_exact_collection(
 
   // The second pass is on a copy, so that the next collection can start from what the first left.
   var again = copy heap, roots_again = copy roots
-  expect again.collect(edit roots_again).saved_bytes() == 0
+  second = again.collect(edit roots_again)
+  expect second.saved_bytes() == 0 and second.emptied == []
   cyclemerge.expect_true_old(again)
   expect again.size_in_bytes() == total.kept.bytes
-  _ = expect_same_reads(nodes, starts, again, roots_again)
+  _ = expect_same_reads(nodes, starts, again, roots_again, handles)
 }
 
 // `before` and `after` have the object that stood for each reachable node.

@@ -1,7 +1,7 @@
 // Compares the heap with the plain version, as calls and collections take turns.
 
-import cyclemerge { ObjectHeap, Ref, Report }
-import ./plain { Node, NodeType, expect_exact_collection, expect_same_reads }
+import cyclemerge { Handle, ObjectHeap, Ref, Report }
+import ./plain { Node, NodeType, PlainHandle, Purpose, expect_exact_collection, expect_same_reads }
 
 // Few values, so that objects are often equal.
 type Bit = u8 where it <= 1
@@ -116,4 +116,76 @@ test "trimming changes no later collection's counts" (steps: List<Step>, is_forg
 fn Session.next_report(self) -> Report {
   var heap = copy @heap, roots = copy @roots
   heap.collect(edit roots)
+}
+
+// A u8 picks one of the roots, or one of the handles for `resolve` and `release`.
+type HandleStep =
+  | other(Step)
+  | hold(u8)
+  | watch(u8)
+  | attach(u8, u8)
+  | resolve(u8)
+  | release(u8)
+  | keep_one_root(u8)
+  | collect
+
+type HandleSession { base: Session, handles: List<PlainHandle> = [], released: List<Handle> = [] }
+
+fn HandleSession.make(edit self, purpose: Purpose, pick: u8) {
+  objects = Map.of_pairs(List.filled_by(@base.roots.size, i => (@base.starts[i], @base.roots[i])))
+  made = plain.make_handle(edit @base.heap, purpose, @base.start(pick), node => objects[node])
+  expect not @released.has(made.handle) and @handles.all(other => other.handle != made.handle)
+  @handles.push(made)
+}
+
+fn HandleSession.run(edit self, step: HandleStep) {
+  match step {
+    :collect | :other(:collect) => {
+      edit base = @base
+      plain.expect_exact_collection_with_handles(
+        base.nodes,
+        base.starts,
+        edit base.heap,
+        edit base.roots,
+        edit @handles,
+      )
+      plain.merge(edit base.nodes, edit base.starts, edit @handles)
+    }
+    :other(other) => @base.run(other)
+    :hold(pick) => @make(:hold, pick)
+    :watch(pick) => @make(:watch, pick)
+    :attach(pick, owner) => @make(:attach(@base.start(owner)), pick)
+    :resolve(pick) => if not @handles.is_empty() {
+      picked = @handles[Int(pick) % @handles.size]
+      object = @base.heap.resolve(picked.handle)
+      expect (object is none) == (picked.node is none)
+      if picked.node is some(node) and object is some(root) {
+        @base.starts.push(node)
+        @base.roots.push(root)
+      }
+    }
+    :release(pick) => if not @handles.is_empty() {
+      handle = @handles.remove(Int(pick) % @handles.size).handle
+      @base.heap.release(handle)
+      @released.push(handle)
+    }
+    :keep_one_root(pick) => {
+      (start, root) = (@base.start(pick), @base.root(pick))
+      (@base.starts, @base.roots) = ([start], [root])
+    }
+  }
+}
+
+// Each pair has a step on objects too, so that the handles have something to refer to.
+test "handles act as the plain version's do" (steps: List<(Step, HandleStep)>, is_forgetful: Bool) {
+  var session = HandleSession { base: Session.new(is_forgetful) }
+  for (step, handle_step) in steps {
+    session.run(:other(step))
+    session.run(handle_step)
+    Session { nodes, starts, heap, roots } = session.base
+    _ = expect_same_reads(nodes, starts, heap, roots, session.handles)
+    for handle in session.released { expect heap.resolve(handle) fails :stale_handle }
+  }
+
+  session.run(:collect)
 }
