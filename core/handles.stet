@@ -58,4 +58,9 @@ pub fn Handles.memory_in_use(self) -> Int {
   footprint.handle_item * @ties.size + footprint.of_table(@ties.size)
 }
 
-pub fn Handles.give_room_back(edit self) { @ties.shrink_to_fit() }
+pub fn Handles.give_room_back(edit self) {
+  // A table that shrinks keeps room for one more item. At these sizes that would double it, and put
+  // the measure out by over a fifth, so the Map is built again.
+  if @ties.size.is_power_of_two() { @ties = @ties.filter((_, _) => true) }
+  @ties.shrink_to_fit()
+}

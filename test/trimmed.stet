@@ -81,6 +81,15 @@ fn heap_of_types(count: Size, name_size: Size) -> ObjectHeap {
   heap
 }
 
+// Every third handle is released, and the table may have grown to suit those too.
+fn heap_of_handles(count: Size) -> ObjectHeap {
+  var heap = ObjectHeap.new(1)
+  object = heap.add(heap.define("text", :value), "a")
+  handles = List.filled_by(count + count / 2, _ => heap.watch(object))
+  for number in 0..count / 2 { heap.release(handles[3 * number]) }
+  heap
+}
+
 fn add_loop(edit heap: ObjectHeap, size: Size, design: Int) -> Ref {
   node = heap.define("node", :value)
   first = heap.add_draft(node, "", 2)
@@ -152,6 +161,10 @@ fn main() {
         has_many_types: true,
       )
     }
+  }
+
+  for count in [8192, 8193, 32_768, 32_769, 524_288, 524_289] {
+    _ = check("{count} handles", () => heap_of_handles(count))
   }
 
   for size in [1, 2, 4] {
