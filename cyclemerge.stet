@@ -4,12 +4,12 @@
 pub module
 
 import ./core/arena { Arena, Object, count_one, has_room }
-import ./core/audit { has_true_shortcuts, is_minimal }
+import ./core/audit { has_lost_exactly, has_true_shortcuts, is_minimal }
 import ./core/collection { keeps_identities, reads_the_same }
 import ./core/footprint
 import ./core/handles { Handles }
 import ./core/measures { Measure }
-import ./core/nodes { null }
+import ./core/nodes { no_index, null }
 import ./core/pool { Contents, State }
 import ./core/savings
 import ./core/ties { Tie }
@@ -77,6 +77,7 @@ pub type ObjectHeap {
   epoch: Int,  // The number of collections so far.
 }
   claim @arena.is_sound() and @arena.has_true_usage() and @arena.usage.size == @kinds.size
+  claim @handles.heap_id == @id and @handles.are_in(@arena)
 
   // A heap keeps the id that it was made with.
   claim every pub method { @id == old @id }
@@ -103,12 +104,64 @@ pub type ObjectHeap {
     }
   }
 
+  // Adding, freezing, writing and trimming change no handle.
+  claim every pub method except [hold, watch, attach, release, collect] {
+    @handles.are_unchanged(old @handles)
+  }
+
+  // A handle is never made twice, so a released one stays released. An empty one stays empty.
+  claim every pub method {
+    every handle: Handle {
+      if (old @handles).has_made(handle) {
+        @handles.has_made(handle)
+          and ((old self).has_handle(handle) or not @has_handle(handle))
+          and ((old self).tie(handle).object != null or @tie(handle).object == null)
+      }
+    }
+  }
+
 // All that can be read from an object. Each read claims to return its own part of this.
 spec fn ObjectHeap.object(self, object: Ref) -> Object { @arena.object(object.index) }
 
 // Whether every object of the earlier heap is as it was, apart from one that may have changed.
 spec fn ObjectHeap.keeps_objects(self, earlier: ObjectHeap, changed: Ref?) -> Bool {
   @epoch == earlier.epoch and @arena.keeps_objects(earlier.arena, changed?.index else null)
+}
+
+// Whether this heap made the handle, and it hasn't been released.
+spec fn ObjectHeap.has_handle(self, handle: Handle) -> Bool { @handles.get(handle) is not none }
+
+// The handle's object and its owner, as core/ties.stet explains.
+spec fn ObjectHeap.tie(self, handle: Handle) -> Tie { @handles.tie(handle) }
+
+// Whether the heap is the earlier one, with one more handle that it had never made.
+spec fn ObjectHeap.adds_handle(self, earlier: ObjectHeap, handle: Handle, tie: Tie) -> Bool {
+  not earlier.handles.has_made(handle)
+    and @handles.has_made(handle)
+    and @handles.get(handle) == tie
+    and @handle_count() == earlier.handle_count() + 1
+    and @changes_only(earlier, handle)
+}
+
+spec fn ObjectHeap.changes_only(self, earlier: ObjectHeap, handle: Handle) -> Bool {
+  @epoch == earlier.epoch
+    and identical(@arena, earlier.arena)
+    and identical(@kinds, earlier.kinds)
+    and every other: Handle {
+      other == handle or @handles.get(other) == earlier.handles.get(other)
+    }
+}
+
+// What a collection redirects, besides links.
+spec type Start = root(Int) | object_of(Handle) | owner_of(Handle)
+
+// This is null if there's no such object.
+spec fn ObjectHeap.index_at(self, roots: [Ref], start: Start) -> u32 {
+  match start {
+    :root(i) => roots.get(i)?.index else null
+    :object_of(handle) => @tie(handle).object
+    :owner_of(handle) => @tie(handle).owner
+  }
 }
 
 // Whether that's the state that a finished object of that kind should be in.
@@ -302,12 +355,24 @@ pub fn ObjectHeap.set_bytes(edit self, object: Ref, at: Int, bytes: [u8]) fails 
 
 // Makes a handle that keeps the object alive, as a root does.
 pub fn ObjectHeap.hold(edit self, object: Ref) -> Handle fails Refusal {
+  claim succeeds == (old self).has(object)
+  claim if fails { identical(self, old self) }
+  claim if succeeds {
+    @adds_handle(old self, result, Tie { object: object.index, owner: null })
+  }
+
   @handles.add(Tie { object: @index_of(object), owner: null })
 }
 
 // Makes a handle that keeps nothing alive. The collection that finds the object unreachable empties
 // it.
 pub fn ObjectHeap.watch(edit self, object: Ref) -> Handle fails Refusal {
+  claim succeeds == (old self).has(object)
+  claim if fails { identical(self, old self) }
+  claim if succeeds {
+    @adds_handle(old self, result, Tie { object: object.index, owner: object.index })
+  }
+
   index = @index_of(object)
   @handles.add(Tie { object: index, owner: index })
 }
@@ -315,17 +380,36 @@ pub fn ObjectHeap.watch(edit self, object: Ref) -> Handle fails Refusal {
 // Makes a handle that keeps the object alive while the owner is reachable, and doesn't keep the
 // owner alive. The collection that finds the owner unreachable empties it.
 pub fn ObjectHeap.attach(edit self, object: Ref, owner: Ref) -> Handle fails Refusal {
+  claim succeeds == ((old self).has(object) and (old self).has(owner))
+  claim if fails { identical(self, old self) }
+  claim if succeeds {
+    @adds_handle(old self, result, Tie { object: object.index, owner: owner.index })
+  }
+
   @handles.add(Tie { object: @index_of(object), owner: @index_of(owner) })
 }
 
 // Returns the current Ref of the handle's object, or none if the handle is empty.
 pub fn ObjectHeap.resolve(self, handle: Handle) -> Ref? fails Refusal {
+  claim succeeds == @has_handle(handle)
+  claim if succeeds {
+    (result?.index else null) == @tie(handle).object and @can_link_to(result)
+  }
+
+  claim never panics
+
   tie = @handles.get(handle) else fail :stale_handle
   if tie.object == null { none } else { @ref_to(tie.object) }
 }
 
 // Ends a handle, whether or not it's empty. That frees no object until the next collection.
 pub fn ObjectHeap.release(edit self, handle: Handle) fails Refusal {
+  claim succeeds == (old self).has_handle(handle)
+  claim if fails { identical(self, old self) }
+  claim not @has_handle(handle) and @changes_only(old self, handle)
+  claim if succeeds { @handle_count() == (old self).handle_count() - 1 }
+  claim never panics
+
   if not @handles.remove(handle) { fail :stale_handle }
 }
 
@@ -369,6 +453,44 @@ pub fn ObjectHeap.collect(edit self, edit roots: [Ref]) -> ignorable Report fail
     }
   }
 
+  // Both of those hold from a handle's object and its owner too, unless the handle is now empty. So
+  // each is the object that it was, or a value that this was merged with.
+  claim if succeeds {
+    every start: Start {
+      (was, now) = ((old self).index_at(old roots, start), @index_at(roots, start))
+      now == null or (was != null and reads_the_same(old @arena, was, @arena, now))
+    }
+  }
+
+  claim if succeeds {
+    every start: Start {
+      every other: Start {
+        (was, now) = ((old self).index_at(old roots, start), @index_at(roots, start))
+        (other_was, other_now) = ((old self).index_at(old roots, other), @index_at(roots, other))
+        now == null
+          or other_now == null
+          or keeps_identities(old @arena, was, other_was, @arena, now, other_now)
+      }
+    }
+  }
+
+  // No handle is made or released. A hold is never emptied, and nothing else becomes a hold.
+  claim @handle_count() == (old self).handle_count()
+  claim every handle: Handle {
+    (was, now) = ((old self).tie(handle), @tie(handle))
+    @has_handle(handle) == (old self).has_handle(handle)
+      and (was.object != null and was.owner == null) == (now.object != null and now.owner == null)
+  }
+
+  // The report lists just the handles that were emptied, once each, in the order that they were
+  // made.
+  claim if succeeds {
+    handles.are_oldest_first(result.emptied) and every handle: Handle {
+      result.emptied.has(handle)
+        == ((old self).tie(handle).object != null and @tie(handle).object == null)
+    }
+  }
+
   // Each type's row has what's left as kept, and all that the type lost as merged or unreachable.
   claim if succeeds { result.types.map(row => row.name) == @kinds.keys() }
   claim if succeeds {
@@ -390,6 +512,17 @@ pub fn ObjectHeap.collect(edit self, edit roots: [Ref]) -> ignorable Report fail
       and is_minimal(@arena, roots.map(root => root.index), @handles.list())
   }
 
+  // Just the unreachable objects are freed, and just the handles that they own are emptied.
+  tested claim if succeeds {
+    has_lost_exactly(
+      old @arena,
+      (old roots).map(root => root.index),
+      (old @handles).list(),
+      @handles.list(),
+      result.total().unreachable.objects,
+    )
+  }
+
   claim terminates
 
   if roots.any(root => not @has(root)) { fail :stale_ref }
@@ -398,11 +531,16 @@ pub fn ObjectHeap.collect(edit self, edit roots: [Ref]) -> ignorable Report fail
   before = copy @arena.usage
   var targets = roots.map(root => root.index), ties = @handles.list()
   targets.append(ties.held_objects())
-  unreachable = collection.collect(edit @arena, edit targets, edit ties)
+  (unreachable, numbers) = collection.collect(edit @arena, edit targets, edit ties)
+  emptied = @handles.update(ties, proof_only(numbers))
+  @handles.give_room_back()
   @epoch += 1
   for i, edit root in roots { root = @ref_to(targets[i]) }
-  emptied = @handles.update(ties)
-  @handles.give_room_back()
+  prove every start: Start {
+    now = @index_at(roots, start)
+    now == null or (now != no_index and now == numbers.of((old self).index_at(old roots, start)))
+  }
+
   types = savings.by_type(@kinds.keys(), before, unreachable, @arena.usage)
   Report { types, memory_before, memory_after: @memory_in_use(), emptied }
 }
@@ -443,6 +581,13 @@ pub proof fn refs_are_not_shared(heap: ObjectHeap, other: ObjectHeap, object: Re
 pub proof fn types_are_not_shared(heap: ObjectHeap, other: ObjectHeap, of: Type) {
   require heap.id != other.id
   claim not (heap.has_type(of) and other.has_type(of))
+}
+
+// The same goes for handles, which the calls that make them claim to take from their heap.
+pub proof fn handles_are_not_shared(heap: ObjectHeap, other: ObjectHeap, handle: Handle) {
+  require heap.id != other.id
+  claim not (heap.handles.has_made(handle) and other.handles.has_made(handle))
+  claim not (heap.handles.has_made(handle) and other.has_handle(handle))
 }
 
 // Whether the reference is to a draft or a mutable object.

@@ -12,6 +12,24 @@ pub fn is_minimal(arena: Arena, roots: [u32], ties: Ties) -> Bool {
   reached.size == arena.count() and all_differ(arena, reached.keys())
 }
 
+// Whether a collection of that arena emptied just the ties whose owners were unreachable, and found
+// just that many objects unreachable.
+pub fn has_lost_exactly(
+  arena: Arena,
+  roots: [u32],
+  before: Ties,
+  after: Ties,
+  unreachable_count: Int,
+) -> Bool {
+  reached = reachable(arena, roots, before)
+  for at, object in before.objects {
+    is_kept = object != null and reached.has(before.owners[at])
+    if (after.objects[at] != null) != is_kept { return false }
+  }
+
+  unreachable_count == arena.count() - reached.size
+}
+
 // Null, and all that links lead to from a root or from an object whose owner is one of these.
 fn reachable(arena: Arena, roots: [u32], ties: Ties) -> Set<u32> {
   var reached = Set<u32>(), pending = [null] + roots

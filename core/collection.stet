@@ -16,16 +16,16 @@ import ./ties { Ties }
 
 // Updates the roots and the ties, and returns how much of each type was unreachable. The roots have
 // to include the held objects.
-pub fn collect(edit arena: Arena, edit roots: [u32], edit ties: Ties) -> List<Usage> {
+pub fn collect(
+  edit arena: Arena,
+  edit roots: [u32],
+  edit ties: Ties,
+) -> (List<Usage>, ProofOnly<Renumbering>) {
   proved require arena.is_sound() and every root in roots { arena.has(root) }
-  claim arena.is_sound() and every root in roots { arena.has(root) }
-  claim arena.has_true_usage() and arena.usage.size == old arena.usage.size
-  claim every i in 0..roots.size { reads_the_same(old arena, (old roots)[i], arena, roots[i]) }
-  claim every i in 0..roots.size {
-    every j in 0..roots.size {
-      keeps_identities(old arena, (old roots)[i], (old roots)[j], arena, roots[i], roots[j])
-    }
-  }
+  proved require every at in 0..ties.count() { ties.at(at).is_in(arena) }
+  claim arena.is_sound() and arena.has_true_usage() and arena.usage.size == old arena.usage.size
+  claim result.1.redirects(old roots, roots) and result.1.carries_all(old ties, ties)
+  claim keeps_reads(old arena, arena, result.1)
 
   arena.group_by_contents()
   spec grouped = arena
@@ -49,8 +49,26 @@ pub fn collect(edit arena: Arena, edit roots: [u32], edit ties: Ties) -> List<Us
   proof merges_can_be_undone(marked, first_marks, decided, marks, merges, arena, numbers)
   proof steps_add_up(grouped, first_marks, marked, arena, numbers)
   spec whole = first_marks.numbers.then(numbers)
-  proof reads_follow(old arena, old roots, arena, roots, whole)
-  take marks.unreachable
+  proof reads_follow(old arena, arena, whole)
+  (take marks.unreachable, proof_only(whole))
+}
+
+// Whether reads can start from any object that has a new number, and give what they did.
+pub spec fn keeps_reads(before: Arena, after: Arena, numbers: Renumbering) -> Bool {
+  numbers.of(null) == null
+    and (every start: u32 {
+      start == null
+        or numbers.of(start) == no_index
+        or (after.has(numbers.of(start))
+          and reads_the_same(before, start, after, numbers.of(start)))
+    })
+    and every start: u32 {
+      every other: u32 {
+        numbers.of(start) == no_index
+          or numbers.of(other) == no_index
+          or keeps_identities(before, start, other, after, numbers.of(start), numbers.of(other))
+      }
+    }
 }
 
 // Where following these slots, one after another, leads. That's null at an empty link, and none if

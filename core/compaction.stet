@@ -48,6 +48,16 @@ pub spec fn has_followed(before: Arena, after: Arena, numbers: Renumbering, obje
     or (after.has(number) and numbers.turns(before.marked_object(object), after.object(number)))
 }
 
+spec fn are_marked(ties: Ties, arena: Arena) -> Bool {
+  (every object in ties.objects { object == null or arena.has_marked(object) })
+    and every owner in ties.owners { owner == null or arena.has_marked(owner) }
+}
+
+spec fn redirects_ties(numbers: Renumbering, before: Ties, after: Ties) -> Bool {
+  numbers.redirects(before.objects, after.objects)
+    and numbers.redirects(before.owners, after.owners)
+}
+
 // Also redirects the roots and the ties.
 pub fn compact(
   edit arena: Arena,
@@ -57,9 +67,10 @@ pub fn compact(
   edit ties: Ties,
 ) -> ProofOnly<Renumbering> {
   proved require marks.fit(arena) and not marks.fates.has(:undecided)
-  proved require every root in roots { arena.has_marked(root) }
+  proved require (every root in roots { arena.has_marked(root) }) and are_marked(ties, arena)
   claim arena.is_sound() and is_compaction(old arena, marks.fates, arena, result)
   claim result.redirects(old roots, roots) and arena.is_all_old()
+  claim redirects_ties(result, old ties, ties)
   claim every merge in merges { result.of(merge.node) == result.of(merge.into) }
 
   count_uses(
@@ -100,9 +111,10 @@ fn drop_objects(
 ) -> ProofOnly<Renumbering> {
   proved require marks.fits_objects(arena) and not marks.fates.has(:undecided)
   proved require arena.old.seals.are_shareable(arena.nodes.contents, arena.node_pool)
-  proved require every root in roots { arena.has_marked(root) }
+  proved require (every root in roots { arena.has_marked(root) }) and are_marked(ties, arena)
   spec is_used = marks.is_leaf_used
   claim has_slid(old arena, marks, arena.nodes, result) and result.redirects(old roots, roots)
+  claim redirects_ties(result, old ties, ties)
   claim every merge in merges { result.of(merge.node) == result.of(merge.into) }
   claim arena.old.seals.are_shareable(arena.nodes.contents, arena.node_pool)
   claim arena.leaf_pool.count() == rank(is_used, is_used.size)

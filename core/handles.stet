@@ -1,7 +1,9 @@
 // A heap's unreleased handles, and what each one is tied to.
 
+import ./arena { Arena }
 import ./footprint
 import ./nodes { null }
+import ./renumbering { Renumbering }
 import ./ties { Tie, Ties }
 
 // Refers to an object through any number of collections, until it's released.
@@ -9,8 +11,43 @@ pub type Handle { number: Int, heap_id: u32 }
 
 Handle is Equal
 
+pub spec fn are_oldest_first(handles: [Handle]) -> Bool {
+  every at in 1..handles.size { handles[at - 1].number < handles[at].number }
+}
+
 // A handle's number is how many were made before it, so no number is used twice.
-pub type Handles { heap_id: u32, made_count: Int = 0, ties: Map<Int, Tie> = Map() }
+pub type Handles { pub readonly heap_id: u32, made_count: Int = 0, ties: Map<Int, Tie> = Map() }
+  claim every number, _ in @ties { number < @made_count }
+
+// Whether the handle was ever made here, even if it has been released since.
+pub spec fn Handles.has_made(self, handle: Handle) -> Bool {
+  handle.heap_id == @heap_id and handle.number < @made_count
+}
+
+pub spec fn Handles.tie(self, handle: Handle) -> Tie { @get(handle) else ties.empty }
+
+pub spec fn Handles.are_in(self, arena: Arena) -> Bool {
+  every handle: Handle { @tie(handle).is_in(arena) }
+}
+
+pub spec fn Handles.are_unchanged(self, earlier: Handles) -> Bool {
+  @are_the_same_handles(earlier) and every handle: Handle { @tie(handle) == earlier.tie(handle) }
+}
+
+// Whether each handle's object and owner have their new numbers, unless it has been emptied.
+pub spec fn Handles.follow(self, earlier: Handles, numbers: Renumbering) -> Bool {
+  @are_the_same_handles(earlier) and every handle: Handle {
+    @get(handle) is none or numbers.carries(earlier.tie(handle), @tie(handle))
+  }
+}
+
+// Whether none has been made or released.
+pub spec fn Handles.are_the_same_handles(self, earlier: Handles) -> Bool {
+  @heap_id == earlier.heap_id
+    and @made_count == earlier.made_count
+    and @ties.size == earlier.ties.size
+    and every handle: Handle { (@get(handle) is none) == (earlier.get(handle) is none) }
+}
 
 pub fn Handles.new(heap_id: u32) -> Handles { Handles { heap_id } }
 
@@ -34,14 +71,36 @@ pub fn Handles.remove(edit self, handle: Handle) -> Bool {
 }
 
 pub fn Handles.list(self) -> Ties {
+  claim result.count() == @ties.size
+  claim every at in 0..@ties.size { result.at(at) == @ties.value_at(at) }
+  claim every at in 0..@ties.size {
+    result.at(at) == @tie(Handle { number: @ties.key_at(at), heap_id: @heap_id })
+  }
+
   Ties { objects: @ties.map((_, tie) => tie.object), owners: @ties.map((_, tie) => tie.owner) }
 }
 
-// Takes what a collection has made of `list`, and returns the handles that it emptied, oldest
-// first.
-pub fn Handles.update(edit self, ties: Ties) -> List<Handle> {
+// Takes what a collection has made of `list`, and returns the handles that it emptied.
+pub fn Handles.update(edit self, ties: Ties, numbers: ProofOnly<Renumbering>) -> List<Handle> {
+  proved require ties.count() == @ties.size
+  proved require every at in 0..@ties.size { numbers.carries(@ties.value_at(at), ties.at(at)) }
+  claim @follow(old self, numbers) and are_oldest_first(result)
+  claim every handle: Handle {
+    result.has(handle) == ((old self).tie(handle).object != null and @tie(handle).object == null)
+  }
+
   var emptied = List<Handle>()
   for at in 0..@ties.size {
+    invariant @ties.keys() == (old @ties).keys()
+    invariant every each in 0..@ties.size {
+      @ties.value_at(each) == if each < at { ties.at(each) } else { (old @ties).value_at(each) }
+    }
+
+    invariant emptied.all_distinct(handle => handle.number)
+    invariant every handle: Handle {
+      emptied.has(handle) == ((old self).tie(handle).object != null and @tie(handle).object == null)
+    }
+
     if ties.objects[at] == null and @ties.value_at(at).object != null {
       emptied.push(Handle { number: @ties.key_at(at), heap_id: @heap_id })
     }
@@ -50,7 +109,9 @@ pub fn Handles.update(edit self, ties: Ties) -> List<Handle> {
   }
 
   // A release moves the last tie into its place, so the Map isn't in order.
+  spec unsorted = emptied
   emptied.sort_by_int(handle => handle.number)
+  proof permutation_distinct(emptied, unsorted, handle => handle.number)
   emptied
 }
 
@@ -59,6 +120,8 @@ pub fn Handles.memory_in_use(self) -> Int {
 }
 
 pub fn Handles.give_room_back(edit self) {
+  claim @are_unchanged(old self)
+
   // A table that shrinks keeps room for one more item. At these sizes that would double it, and put
   // the measure out by over a fifth, so the Map is built again.
   if @ties.size.is_power_of_two() { @ties = @ties.filter((_, _) => true) }

@@ -79,8 +79,9 @@ pub spec fn has_followed(before: Arena, marks: Marks, after: Arena, object: u32)
 // Afterward, a link, a root or a tie gives a leaf's entry in place of its position.
 pub fn mark(edit arena: Arena, edit roots: [u32], edit ties: Ties) -> Marks {
   proved require arena.is_sound() and every root in roots { arena.has(root) }
+  proved require every at in 0..ties.count() { ties.at(at).is_in(arena) }
   claim result.fit(arena) and is_marking(old arena, result, arena)
-  claim result.numbers.redirects(old roots, roots)
+  claim result.numbers.redirects(old roots, roots) and result.numbers.carries_all(old ties, ties)
 
   prove arena.leaves[arena.old.leaf_count - 1] < arena.leaf_pool.entries.size
   var copier = Copier.new(arena)

@@ -2,6 +2,7 @@
 
 import ./arena { Arena, Object }
 import ./nodes { no_index, null, position_of }
+import ./ties { Tie, Ties }
 
 // The new number of each node and of each leaf, or `no_index` for one that wasn't kept.
 pub spec data Renumbering { nodes: List<u32>, leaves: List<u32> }
@@ -40,4 +41,18 @@ pub spec fn Renumbering.redirects(self, before: [u32], after: [u32]) -> Bool {
   after.size == before.size and every slot in 0..before.size {
     after[slot] == @of(before[slot]) and after[slot] != no_index
   }
+}
+
+// Whether the tie has what its object and its owner became, or else had an owner and is now empty.
+pub spec fn Renumbering.carries(self, before: Tie, after: Tie) -> Bool {
+  (after == ties.empty and before.owner != null)
+    or (after.object == @of(before.object)
+      and after.owner == @of(before.owner)
+      and after.object != no_index
+      and after.owner != no_index)
+}
+
+pub spec fn Renumbering.carries_all(self, before: Ties, after: Ties) -> Bool {
+  after.count() == before.count()
+    and every at in 0..before.count() { @carries(before.at(at), after.at(at)) }
 }

@@ -8,6 +8,12 @@ import ./nodes { null }
 
 pub data Tie { object: u32, owner: u32 }
 
+pub const empty = Tie { object: null, owner: null }
+
+pub spec fn Tie.is_in(self, arena: Arena) -> Bool {
+  self == empty or (arena.has(@object) and (@owner == null or arena.has(@owner)))
+}
+
 // A collection redirects each of these lists as it does the roots.
 pub data Ties { objects: List<u32>, owners: List<u32> } where objects.size == owners.size
 
@@ -16,6 +22,8 @@ pub fn Ties.count(self) -> Size { @objects.size }
 pub fn Ties.at(self, index: Int) -> Tie { Tie { object: @objects[index], owner: @owners[index] } }
 
 pub fn Ties.held_objects(self) -> List<u32> {
+  claim every object in result { object != null and @objects.has(object) }
+
   var held = List<u32>()
   for at, object in @objects {
     if @owners[at] == null and object != null { held.push(object) }
@@ -27,6 +35,11 @@ pub fn Ties.held_objects(self) -> List<u32> {
 // Empties the ties whose owners are unreachable. `is_marked` says what the roots and the held
 // objects lead to.
 pub fn Ties.empty_lost(edit self, arena: Arena, is_marked: fn(u32) -> Bool) {
+  claim @count() == old @count()
+  claim every at in 0..@count() {
+    @at(at) == (old self).at(at) or (@at(at) == empty and (old @owners)[at] != null)
+  }
+
   search = @search(arena, is_marked)
   for at in 0..@count() {
     owner = @owners[at]

@@ -121,22 +121,17 @@ proof fn one_read_follows(
   }
 }
 
-proof fn reads_follow(
-  before: Arena,
-  old_roots: [u32],
-  after: Arena,
-  roots: [u32],
-  numbers: Renumbering,
-) {
-  require is_collection(before, after, numbers), numbers.redirects(old_roots, roots)
-  claim every i in 0..roots.size { reads_the_same(before, old_roots[i], after, roots[i]) } by {
-    root_reads_the_same(before, after, numbers, old_roots[i])
-  }
+proof fn reads_follow(before: Arena, after: Arena, numbers: Renumbering) {
+  require is_collection(before, after, numbers)
+  claim keeps_reads(before, after, numbers)
 
-  claim every i in 0..roots.size {
-    every j in 0..roots.size {
-      keeps_identities(before, old_roots[i], old_roots[j], after, roots[i], roots[j])
+  prove every start: u32 {
+    if numbers.of(start) != no_index {
+      reads_the_same(before, start, after, numbers.of(start))
+        and all_follow(before, after, numbers, start)
     }
+  } by {
+    root_reads_the_same(before, after, numbers, start)
   }
 }
 
