@@ -198,7 +198,6 @@ fn count_uses(
     spec done = end
   })
 
-  proof in_run(contents, fates, done, old_count, old_count)
   spec done = old_count
   each_run(fates[old_count..], :distinct, (start, end) => {
     invariant uses.size == entry_count

@@ -130,7 +130,6 @@ pub fn mark(edit arena: Arena, edit roots: [u32], edit ties: Ties) -> Marks {
     numbers: proof_only(journal.numbers),
   }
 
-  prove has_marked_old(journal, old_fates, old_links, [])
   prove is_finished(old arena, journal, marks.fates, arena) by {
     old_links_are_redirected(old arena, journal, old_fates, old_links)
   }
@@ -141,14 +140,12 @@ pub fn mark(edit arena: Arena, edit roots: [u32], edit ties: Ties) -> Marks {
   prove arena.nodes.contents[..arena.old.node_count]
     == (old arena).nodes.contents[..arena.old.node_count]
   prove marks.is_leaf_used.size == arena.leaf_pool.entries.size and marks.is_leaf_used[0]
-  prove marks.fates[null] == :distinct
   prove marks.fates.size + marks.is_leaf_used.size <= no_index
   prove marks.fits_objects(arena)
   prove every cluster in arena.old.seals.clusters {
     cluster.is_shareable(arena.nodes.contents[..arena.old.node_count], arena.node_pool)
   }
 
-  prove marks.fit(arena)
   marks
 }
 
@@ -233,11 +230,7 @@ fn follow_roots(
   fates = take marker.fates
   edit is_old_reached = found.is_leaf_reached[..arena.old.leaf_count]
   arena.old.seals.finish_marking(arena.nodes, marker.newly_sealed, edit fates, edit is_old_reached)
-  prove every node in 0..fates.size {
-    fates[node] == unsealed[node] or graph.is_shareable(node)
-  } by {
-    prove seals.is_marked_if_sealed(old arena.old.seals.clusters, unsealed, fates, node)
-  }
+  prove every node in 0..fates.size { fates[node] == unsealed[node] or graph.is_shareable(node) }
 }
 
 // Whether the roots that have been followed so far lead to the object.

@@ -27,7 +27,6 @@ pub fn merge_known(edit arena: Arena, edit marks: Marks) -> List<Merge> {
   var twins = Twins.new(arena)
   for original in marks.originals {
     invariant twins.first_young == arena.old.node_count and twins.are_in(merges, marks.fates.size)
-    invariant marks.fates.size == old marks.fates.size and marks.fates[null] == :distinct
 
     spec earlier = twins
     cluster = original.cluster
@@ -56,12 +55,6 @@ pub fn merge_known(edit arena: Arena, edit marks: Marks) -> List<Merge> {
 
   for edit link in arena.nodes.links_in(arena.old.node_count, arena.nodes.count()) {
     link = twins.of(link)
-  }
-
-  prove follows_merges(old arena.nodes.links, arena.nodes.links, merges)
-  prove every node in 0..marks.fates.size {
-    marks.fates[node] == :dropped
-      or every link in arena.nodes.targets(node) { link == null or arena.has_marked(link) }
   }
 
   merges

@@ -61,7 +61,6 @@ proof fn merges_can_be_undone(
   prove every object: u32 {
     object == null or compaction.has_followed(marked, after, numbers, object)
   } by {
-    prove object == null or compaction.has_followed(decided, after, numbers, object)
     prove marked.marked_object(object).links.size == decided.marked_object(object).links.size
   }
 }

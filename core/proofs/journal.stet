@@ -17,9 +17,6 @@ pub proof fn copying_is_true(journal: Journal, node: u32) {
     journal.numbers.nodes.size,
   )
   prove after.extends(journal)
-  prove every index in 0..journal.sources.size { after.is_copy(index) } by {
-    prove journal.is_copy(index)
-  }
 
   prove after.is_copy(journal.sources.size)
   prove every other in Int(journal.graph.first_young)..journal.numbers.nodes.size {

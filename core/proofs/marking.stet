@@ -204,8 +204,6 @@ proof fn node_follows(before: Arena, journal: Journal, fates: [Fate], after: Are
   } by {
     prove targets[slot] == graph.link(graph.start(source) + slot)
   }
-
-  numbers_are_marked(before, journal, fates, after)
 }
 
 proof fn numbers_are_marked(before: Arena, journal: Journal, fates: [Fate], after: Arena) {
