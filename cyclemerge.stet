@@ -180,7 +180,7 @@ spec fn ObjectHeap.is_of_kind(self, object: Ref) -> Bool {
 
 // Give each heap an id that no other has had. A copy of a heap keeps its id.
 pub fn ObjectHeap.new(id: u32) -> ObjectHeap {
-  claim result.id == id and result.object_count() == 0
+  claim result.id == id and result.object_count() == 0 and result.handle_count() == 0
 
   ObjectHeap { id, kinds: Map(), arena: Arena.new(), handles: Handles.new(id), epoch: 0 }
 }
@@ -530,7 +530,7 @@ pub fn ObjectHeap.collect(edit self, edit roots: [Ref]) -> ignorable Report fail
   memory_before = @memory_in_use()
   before = copy @arena.usage
   var targets = roots.map(root => root.index), ties = @handles.list()
-  targets.append(ties.held_objects())
+  targets.append(ties.held_objects())  // As roots, they're spared the slower search of the ties.
   (unreachable, numbers) = collection.collect(edit @arena, edit targets, edit ties)
   emptied = @handles.update(ties, proof_only(numbers))
   @handles.give_room_back()

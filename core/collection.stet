@@ -14,8 +14,8 @@ import ./savings { Usage }
 import ./sifting
 import ./ties { Ties }
 
-// Updates the roots and the ties, and returns how much of each type was unreachable. The roots have
-// to include the held objects.
+// Updates the roots and the ties, and returns how much of each type was unreachable, and what
+// became of each object.
 pub fn collect(
   edit arena: Arena,
   edit roots: [u32],

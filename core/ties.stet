@@ -32,8 +32,7 @@ pub fn Ties.held_objects(self) -> List<u32> {
   held
 }
 
-// Empties the ties whose owners are unreachable. `is_marked` says what the roots and the held
-// objects lead to.
+// Empties the ties whose owners are unreachable. `is_marked` says what the roots lead to.
 pub fn Ties.empty_lost(edit self, arena: Arena, is_marked: fn(u32) -> Bool) {
   claim @count() == old @count()
   claim every at in 0..@count() {
