@@ -47,15 +47,76 @@ An object has a type, some bytes, and some links, each of which points at an obj
 | `add_draft(type, bytes, link_count)`, `freeze(object)` | Adds an object whose links you set later, and then makes it immutable. A draft that's never frozen is never merged. |
 | `set_link(object, slot, target)`, `set_bytes(object, at, bytes)` | Writes to a draft or a mutable object. |
 | `type_of`, `bytes`, `link_count`, `link(object, slot)`, `is_writable`, `has` | Reads an object. `type_name` names a type. |
-| `collect(edit roots)` | Collects, and returns a `Report` with each type's kept, merged and unreachable objects and counted bytes. Its `memory_before` and `memory_after` are `memory_in_use()` just before and just after. |
+| `collect(edit roots)` | Collects, and returns a `Report` with each type's kept, merged and unreachable objects and counted bytes. Its `memory_before` and `memory_after` are `memory_in_use()` just before and just after, and `emptied` lists the handles that it emptied. |
+| `hold`, `watch`, `attach`, `resolve`, `release`, `handle_count` | Make and use handles, as below. |
 | `object_count()`, `size_in_bytes()` | Measures the heap. Here and in a report's rows, an object counts as 17 bytes, 4 for each link, and its own bytes. That's not the memory in use, which is less wherever contents repeat. |
-| `memory_in_use()` | The bytes that the heap's objects, types and tables really take, with whatever is stored once counted once. It leaves out spare room and a collection's working memory. Its time grows with the types, and not with the objects. |
-| `trim()` | Gives all spare room back, some of which a collection keeps for speed. It frees and merges no object, and no Ref goes stale. Afterward, a heap of over 1 MB really holds within a fifth of its `memory_in_use()`, though the runtime may take a few seconds to pass what was freed on to the system. It moves each list, and holds that one twice meanwhile. |
+| `memory_in_use()` | The bytes that the heap's objects, types, handles and tables really take, with whatever is stored once counted once. It leaves out spare room and a collection's working memory. Its time grows with the types, and not with the objects. |
+| `trim()` | Gives all spare room back, some of which a collection keeps for speed. It frees and merges no object, changes no handle, and no Ref goes stale. Afterward, a heap of over 1 MB really holds within a fifth of its `memory_in_use()`, though the runtime may take a few seconds to pass what was freed on to the system. It moves each list, and holds that one twice meanwhile. |
 
-A call that can't be done fails with a `Refusal`. Put every Ref that you still need in the roots, since any other is refused after a collection. A heap holds about 4 billion objects, and as many links.
+A call that can't be done fails with a `Refusal`. Put every Ref that you still need in the roots, or make a handle from it, since any other is refused after a collection. A heap holds about 4 billion objects, and as many links.
+
+### Handles
+A `Handle` stays good through any number of collections, and can be compared and used as a key. Each of these calls makes a new one, for any object, even a draft.
+
+| Call | Keeps the object alive | Is emptied by the collection that finds |
+|-|-|-|
+| `hold(object)` | Always, as a root does | It's never emptied |
+| `watch(object)` | Never | The object unreachable |
+| `attach(object, owner)` | While the owner is reachable. It doesn't keep the owner alive | The owner unreachable, even if the object survives |
+
+`resolve(handle)` gives the object's current Ref, or none once the handle is empty. `release(handle)` ends a handle, after which it's refused as `stale_handle`. Release the empty ones too: until then they're in `handle_count()` and the memory in use. A report's `emptied` lists the handles that its collection emptied, in the order that they were made.
+
+Reachability is settled before merging, so an unreachable value's watch is emptied even if an equal value is kept. If a handle's object or owner is merged, the value that's kept takes its place. So once two equal forms have merged, what was attached to either stays for as long as one is in use.
+
+This cache, which is demo/layouts.stet, drops a form's layout when the form goes:
+
+```stet
+import local/cyclemerge { Handle, ObjectHeap, Ref, Report }
+
+type LayoutCache { by_name: Map<Text, Handle> = Map(), names: Map<Handle, Text> = Map() }
+
+// Each edition of a form has its own name.
+fn LayoutCache.layout(edit self, edit heap: ObjectHeap, name: Str, form: Ref) -> Ref {
+  if @by_name.get(name) is some(known) {
+    return heap.resolve(known) else panic("emptied handles are dropped after each collection")
+  }
+
+  layout = heap.add(heap.define("layout", :mutable), "two columns", [form])
+  handle = heap.attach(layout, owner: form)
+  @by_name[name] = handle
+  @names[handle] = name
+  layout
+}
+
+// Call this after each collection. The report may list other parts' handles too.
+fn LayoutCache.drop_emptied(edit self, edit heap: ObjectHeap, report: Report) {
+  for handle in report.emptied {
+    name = @names.swap_remove(handle) else continue
+    @by_name.swap_remove(name)
+    heap.release(handle)
+  }
+}
+
+fn main() {
+  var heap = ObjectHeap.new(1), cache = LayoutCache {}, forms = List<Ref>()
+  for name in ["Address", "Payment"] {
+    form = heap.add(heap.define("form", :value), name)
+    _ = cache.layout(edit heap, name, form)
+    forms.push(form)
+  }
+
+  _ = forms.pop()  // The payment form goes out of use.
+  report = heap.collect(edit forms)
+  cache.drop_emptied(edit heap, report)
+  Console.print("{heap.object_count()} objects, and a layout for {cache.by_name.keys().join(", ")}")
+}
+```
+```text
+2 objects, and a layout for Address
+```
 
 ### More than one heap
-`ObjectHeap.new` takes an id, which is any `u32`. A heap treats a Ref from a heap with another id as stale, and refuses such a Type as `unknown_type`. So give each heap an id that no other has had, even one that it replaces. Take them all from one counter:
+`ObjectHeap.new` takes an id, which is any `u32`. A heap treats a Ref from a heap with another id as stale, and refuses such a Type as `unknown_type` and such a handle as `stale_handle`. So give each heap an id that no other has had, even one that it replaces. Take them all from one counter:
 
 ```stet
 type HeapMaker { next_id: u32 = 0 }
@@ -69,7 +130,7 @@ fn HeapMaker.make(edit self) -> ObjectHeap {
 
 If your heaps can't share a counter, use `ObjectHeap.new(u32(Random.below(1 << 32)))`. Any two then have a chance of 1 in 4 billion of getting the same id.
 
-Heaps with one id can't be told apart, and a copy of a heap keeps its id. Among those, use a Ref or a Type only with the heap that made it, or with a copy of that heap that was made afterward. Any other may accept it, and read or write some other object. That includes an earlier copy that you've gone back to.
+Heaps with one id can't be told apart, and a copy of a heap keeps its id. It has the same handles, and from then on each heap changes only its own. Among heaps with one id, use a Ref, a Type or a handle only with the heap that made it, or with a copy of that heap that was made afterward. Any other may accept it, and read or write some other object. That includes an earlier copy that you've gone back to.
 
 ## Speed
 Equal contents are stored once. That's usually done as they're added, but a repeat may wait for the next collection if it was a draft, or if the heap has more than about 250,000 different contents. An object whose contents repeat then takes 4 bytes if it has no links, and otherwise 8, and 4 for each link. Each different content, and each draft or other object that can't be merged, takes 24 more and its own bytes.
@@ -82,6 +143,8 @@ A collection marks what's reachable, groups it by type and contents, and splits 
 | Two quick forms of refinement single out the objects that can't merge. | core/sifting.stet |
 | What the last collection kept is refined again only if something new may equal it. Freezing a draft that has been through a collection gives that up once. | core/ages.stet, core/recall.stet |
 | A structure that can't change and links to nothing else but leaves isn't read again to mark it. | core/seals.stet |
+
+A handle takes 32 to 40 bytes once there are many, and making, resolving or releasing one is a lookup in a hash table. With h handles in any arrangement, a collection takes O(n + m + h log h) more time at most. It reads an object twice if only attachments keep it alive (core/ties.stet), so prefer a root or a hold for most of a heap. A million objects that are attached to each other in a ring are collected in about 0.25 s.
 
 | Heap | Objects before | After | To build | To collect | Peak memory |
 |-|-:|-:|-:|-:|-:|
@@ -102,15 +165,21 @@ The claims that a user relies on are in cyclemerge.stet. They're about calls tha
 - An object reads back as it was added. Adding, freezing or writing changes no other object, and nothing immutable changes or becomes writable.
 - A write changes just the link or the bytes that it names. It's accepted exactly when its object is a draft or mutable, its position is inside the object, and any Ref that it stores is current.
 - An add is accepted exactly when its type is known, its Refs are current and the heap isn't full. It isn't full before it has 4 billion objects or links.
-- Every call refuses a Ref or a Type from a heap with another id, and two such heaps' Refs and Types are never equal.
+- Every call refuses a Ref, a Type or a handle from a heap with another id, and two such heaps' Refs, Types and handles are never equal.
 - A call that's refused changes nothing. Which `Refusal` it gives is only tested.
 - `object_count` and `size_in_bytes` are what the objects add up to.
 - `define`, `add`, `add_draft`, `freeze`, `trim`, the two writes and the reads of an object never panic, unless the heap's counted size reaches 2^63 bytes.
 - `trim` leaves every object and type as it was, and the same Refs current, so it changes no read or write. It never raises `memory_in_use()`.
 
+**Proved of handles:**
+- Making one is accepted exactly when its Refs are current. The handle differs from every earlier one, and resolves to that object.
+- Resolving and releasing are accepted exactly when the heap made the handle and it hasn't been released, and they never panic. A released handle is refused for good, and an empty one stays empty.
+- Making or releasing one changes no object and no other handle, and changes `handle_count` by one. No other call changes that count, and only a collection changes what a handle gives.
+
 **Proved of a collection:**
-- Every sequence of reads from the roots gives the same types, bytes and empty links as before, and finds the same objects writable.
-- No object is split in two, and only immutable values are merged.
+- Every sequence of reads from the roots, or from a handle that isn't emptied, gives the same types, bytes and empty links as before, and finds the same objects writable.
+- No object is split in two, and only immutable values are merged. So a handle that isn't emptied has the object and the owner that it had, or values that those were merged with.
+- A hold is never emptied, and the report lists exactly the handles that were, once each and in the order that they were made. That the right ones are emptied is only tested.
 - Each type's row of the report has what's left as kept, and its merged and unreachable add up to what the type lost. How that's divided between the two is only tested, and so is the printed table.
 - The report's two figures for memory are what `memory_in_use()` gives before and after. That this is what the heap really takes is only tested.
 - It's refused exactly when one of its roots is stale. After it, every earlier Ref is refused for good.
@@ -119,9 +188,11 @@ The claims that a user relies on are in cyclemerge.stet. They're about calls tha
 **Checked on every collection.** The first two of those rest partly on checks. Storing contents, copying and compaction are proved. Which nodes refinement merges, and which old objects marking keeps, are not. So compaction checks that each merge joins objects that read the same, and that nothing which is linked to was dropped. A bug there could panic or miss a saving, but couldn't change a read. The collector's indexes and sums are checked at run time too, so that `collect` never panics is only tested.
 
 **Only tested:**
-- Nothing unreachable and no two indistinguishable values remain, and a second pass saves nothing. This is a tested claim, whose checks are in core/audit.stet. Those also work out afresh what one collection leaves for the next: the seals, the memories, the pools' tables, and that the old objects all differ. The counts of uses are proved, as is that an immutable old object links only to old ones.
-- The collector's answers match a plain version that never merges, and compares objects by trying every sequence of reads. The tests cover every graph of a few tiny sizes, random graphs, long lists, designs that come and go over several collections, and random series of calls. Others aim at one shortcut each, such as structures that differ only past what's hashed.
+- Nothing unreachable and no two indistinguishable values remain, and a second pass saves nothing and empties nothing. This is a tested claim, whose checks are in core/audit.stet. Those also work out afresh what one collection leaves for the next: the seals, the memories, the pools' tables, and that the old objects all differ. The counts of uses are proved, as is that an immutable old object links only to old ones.
+- A collection frees exactly what's unreachable, and empties exactly the handles that lost their watched object or their owner. This is a tested claim too.
+- The collector's answers match a plain version that never frees anything, and compares objects by trying every sequence of reads. The tests cover every graph of a few tiny sizes, random graphs, long lists, designs that come and go over several collections, and random series of calls. The last two are run with handles too. Others aim at one shortcut each, such as structures that differ only past what's hashed.
 - Long chains and loops are collected quickly. test/large.stet checks the time, the counts and the savings on ten shapes of heap, most with two million objects, and reads each back. It also checks the counts over the service's load, and reads that back after five of its collections.
+- A million attachments are collected quickly in four arrangements, calls on millions of handles are quick, and released handles don't pile up (test/many_handles.stet).
 - Bytes and links that are chosen to collide don't stall it (test/flood.stet).
 - A collection gives spare room back (test/room.stet), after drawn series of calls too (test/held_memory.stet).
 - `memory_in_use()` counts repeats once, and is quick on a large heap (test/footprint.stet). A trimmed heap holds what it says, and no spare room, by the runtime's own count (test/trimmed.stet). Its sizes are those of a native 64-bit build.
