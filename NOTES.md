@@ -1,13 +1,14 @@
 # Notes
 
 ## Open questions about the spec
-None.
+1. **Should a value that a collection has merged be reopened?** The ticket lets any finished value be. But a merged one stands for several of my objects, so correcting one form's label would change every form that had an equal label, against rule 4. I kept the rule: such a value is refused as `merged`, and any other can be reopened, whether or not it has been through a collection. If you want to correct all the forms at once, rule 4 needs an exception, and I'd give that its own call.
+2. **Should the memory in use count the record of which objects were merged?** That refusal needs a bit for each object, even if nothing is ever reopened. The ticket says that such a heap gives the same answers as before, so I left it out. It's about 1% of the measure at most.
 
 ## Rules that must always hold
 1. Every sequence of reads from my roots, or from a handle that isn't emptied, gives the same values after a collection as before it.
 2. A mutable object, or one whose identity matters, is never merged with another or split in two.
 3. Nothing unreachable is left, and no two other objects that can't be told apart, so a second collection with the same roots and handles saves exactly nothing, and empties no handle.
-4. A write never shows up in an object that I didn't write to: anything that may be shared refuses writes.
+4. A write never shows up in an object that I didn't write to: anything that may be shared refuses writes, and can't be reopened.
 5. A reference from before a collection is refused, and never reads some other object.
 6. The savings reported for each type are exactly the objects that the heap lost, and their counted sizes.
 7. A very long chain or loop is collected quickly, and doesn't overflow the stack. No choice of bytes, links or attachments makes a collection take quadratic time.
@@ -16,11 +17,16 @@ None.
 10. Trimming changes no read, no write, no handle and no later collection's counts.
 11. A handle only ever gives the object that it was made for, or a value that this was merged with. An empty one stays empty, and a released one is refused for good.
 12. A collection keeps exactly what links lead to from a root, a held object, or an object that's attached to a reachable owner. It empties and lists exactly the handles that lost their watched object or their owner.
+13. Reopening, by itself, changes no object's bytes or links and no handle, and makes no Ref stale.
+14. A finished object refuses writes until I reopen it, and again once I freeze it.
 
 ## Other rules
 - Two immutable objects aren't merged if they point at different mutable objects, even ones that are equal right now, since a write and then a read could tell them apart. The same goes for links to different objects whose identity matters.
 - The caller says that identity matters for a whole type, before any object of that type exists.
 - An immutable loop starts with a draft, which can be written until it's frozen. A draft counts as mutable, so it's never merged, and a collection doesn't freeze it.
+- A reopened object is a draft like any other, with the type and the counted size that it had. Nothing that it links to, or that links to it, is reopened with it.
+- A value counts as merged once a collection has made it one with another reachable object, and from then on, even if just one link to it is left. Being equal to another object, or to one that was unreachable, doesn't count.
+- Reopening a value copies its contents, and those that it had wait for the next collection. Until then they're in the memory in use, and may count as an object toward the heap's limit, so reopening a value can be refused as `full`.
 - Bytes are compared exactly, so two floats merge only if their bits are the same.
 - Two types never share objects, even if those have the same bytes and links.
 - Defining a name again with another kind is refused, and so is freezing an object of a mutable type. Freezing an immutable object does nothing.
