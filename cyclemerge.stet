@@ -4,7 +4,7 @@
 pub module
 
 import ./core/arena { Arena, Object, count_one, has_room }
-import ./core/audit { has_lost_exactly, has_true_shortcuts, is_minimal }
+import ./core/audit { has_lost_exactly, has_true_merged, has_true_shortcuts, is_minimal }
 import ./core/collection { keeps_identities, reads_the_same }
 import ./core/footprint
 import ./core/handles { Handles }
@@ -520,6 +520,16 @@ pub fn ObjectHeap.collect(edit self, edit roots: [Ref]) -> ignorable Report fail
       (old @handles).list(),
       @handles.list(),
       result.total().unreachable.objects,
+    )
+  }
+
+  // An object is recorded as merged exactly when it stands for more than one that was added.
+  tested claim if succeeds {
+    has_true_merged(
+      old @arena,
+      (old roots).map(root => root.index) + (old @handles).list().objects,
+      @arena,
+      roots.map(root => root.index) + @handles.list().objects,
     )
   }
 

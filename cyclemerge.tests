@@ -10,10 +10,12 @@ pub fn forgetful_heap() -> ObjectHeap {
 
 pub fn expect_true_old(heap: ObjectHeap) { arena.expect_true_old(heap.arena) }
 
-// The tested claim on `collect` says the same, but it's skipped on a call where it takes too long.
+// The tested claims on `collect` say the same, but they're skipped on a call that takes too long.
 pub fn collect_and_audit(edit heap: ObjectHeap, edit roots: [Ref]) fails Refusal {
   expect_true_old(heap)
+  (before, old_starts) = (copy heap.arena, roots.map(root => root.index))
   heap.collect(edit roots)
+  expect has_true_merged(before, old_starts, heap.arena, roots.map(root => root.index))
   expect_true_old(heap)
   expect is_minimal(heap.arena, roots.map(root => root.index), heap.handles.list())
 }

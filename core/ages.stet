@@ -7,7 +7,7 @@ import ./marking { Marks }
 import ./nodes { null, position_of }
 
 // Makes undecided each old node that an undecided young one could be equal to.
-pub fn reopen(arena: Arena, edit marks: Marks) {
+pub fn reconsider(arena: Arena, edit marks: Marks) {
   proved require marks.fit(arena)
   claim marks.fates.size == old marks.fates.size and marks.fates[null] == (old marks.fates)[null]
   claim every node in 0..marks.fates.size {

@@ -6,6 +6,7 @@ part soundness
 import ./footprint
 import ./guessing { Guesser }
 import ./measures { Measure }
+import ./merged { Merged }
 import ./nodes { Nodes, leaf_at, no_index, null, position_of }
 import ./pool { Contents, Entry, Pool, State }
 import ./savings { Usage, size_of }
@@ -34,6 +35,7 @@ pub data Arena {
   total_size: Int,
   guesser: Guesser = Guesser.new(),
   old: Old = Old {},
+  merged: Merged = Merged {},
 } where leaves.size > 0
 
 pub fn Arena.new() -> Arena {
@@ -52,7 +54,8 @@ pub fn Arena.new() -> Arena {
 // The number of objects, including null.
 pub fn Arena.count(self) -> Int { @nodes.count() + @leaves.size - 1 }
 
-// The bytes that all its lists and tables take, without their spare room.
+// The bytes that all its lists and tables take, without their spare room. NOTES.md says why this
+// leaves out `merged`.
 pub fn Arena.memory_in_use(self) -> Int {
   @nodes.memory_in_use()
     + @node_pool.memory_in_use()

@@ -1,6 +1,6 @@
 // Slow, plain checks that a collection leaves nothing to save, and of what its shortcuts take for
-// granted. Only tested claims and tests call these. The proofs need none of it, so a slip here
-// costs savings or panics, and never changes a read.
+// granted. Only tested claims and tests call these. The proofs need none of it, so a slip in what
+// these check never changes a read. It costs savings, panics, or lets the wrong values be reopened.
 
 import ./arena { Arena }
 import ./nodes { leaf_at, null }
@@ -28,6 +28,28 @@ pub fn has_lost_exactly(
   }
 
   unreachable_count == arena.count() - reached.size
+}
+
+// Whether a collection left just those objects recorded as merged that had been, or that took the
+// place of more than one. The starts are the roots and the ties' objects, before it and after it.
+pub fn has_true_merged(before: Arena, old_starts: [u32], after: Arena, starts: [u32]) -> Bool {
+  var sources = Map<u32, Set<u32>>()
+  var pending = List.filled_by(starts.size, i => (old_starts[i], starts[i]))
+  while pending.pop() is some((was, now)) {
+    if now == null or (sources.get(now)?.has(was) else false) { continue }
+    sources.get_or_insert(now, Set()).add(was)
+    for slot, link in before.links_of(was) { pending.push((link, after.links_of(now)[slot])) }
+  }
+
+  var merged_count = 0
+  for now, were in sources {
+    is_merged = were.size > 1 or were.any(was => before.merged.has(was))
+    if after.merged.has(now) != is_merged { return false }
+    merged_count += Int(is_merged)
+  }
+
+  // A spare bit would be taken for that of the next object to be added.
+  merged_count == after.merged.nodes.count() + after.merged.leaves.count()
 }
 
 // Null, and all that links lead to from a root or from an object whose owner is one of these.

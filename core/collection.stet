@@ -34,11 +34,12 @@ pub fn collect(
 
   // The first steps settle the easy nodes, and refinement decides all that are left.
   var merges = recall.merge_known(edit arena, edit marks)
-  ages.reopen(arena, edit marks)
+  ages.reconsider(arena, edit marks)
   sifting.sift(arena, edit marks.fates)
   refinement.decide(arena.nodes, edit marks.fates, edit merges)
 
   recall.learn(edit arena, marks)
+  arena.merged.merge_nodes(merges, marks.fates)
   spec decided = arena
   prove every i in 0..roots.size { arena.has_marked(roots[i]) }
   numbers = compaction.compact(edit arena, marks, merges, edit roots, edit ties)

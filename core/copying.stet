@@ -7,6 +7,7 @@
 
 part proofs/copying
 
+import bitset { BitSet }
 import ./arena { Arena }
 import ./clusters { Cluster, Original, Originals, Space }
 import ./journal { Graph, Journal, Task, are_lowered }
@@ -26,7 +27,7 @@ pub data Found {
   old_nodes: List<u32> = [],
   links: List<Link> = [],  // Those of unmergeable nodes, each of which may start a cluster.
   unmergeable: List<u32> = [],
-  new_targets: List<u32> = [],  // The young objects that old ones link to, by their new numbers.
+  merged: BitSet = BitSet.new(),  // The nodes of each cluster that a copy was left out for.
 }
 
 // The lists are longer than what's been copied, so that the hot loops needn't grow them.
@@ -106,6 +107,7 @@ pub fn Copier.follow(edit self, edit arena: Arena, edit found: Found, target: u3
   space = Space { first_node: @first_node, contents: @contents, links: @links }
   original = @originals.find_or_add(space, cluster, u32(links_start), u32(@links_end - links_start))
     else return number
+  _ = found.merged.add_range(original.cluster.first, original.cluster.first + cluster.size)
   distance = number - original.cluster.first
   proof repeat_is_found(before, after, space, cluster, original)
   proof journal.dropping_is_true(before, after, first - distance, @links)
@@ -182,12 +184,7 @@ pub fn Copier.follow_link(edit self, edit arena: Arena, edit found: Found, link:
   prove found.links.size == old found.links.size
     or is_deferred(@task.journal, found.links[old found.links.size], old @links_end)
   index = link.position - @links_offset
-  if index > 0 {
-    @links[index] = number
-  } else {
-    arena.nodes.links[link.position] = number
-    found.new_targets.push(number)
-  }
+  if index > 0 { @links[index] = number } else { arena.nodes.links[link.position] = number }
 }
 
 // How far a cluster has been copied. The links from `at` up to `end` still have their old targets.

@@ -3,6 +3,7 @@
 
 part proofs/marking
 
+import bitset { BitSet }
 import ./arena { Arena, has_no_links, shares_only_shareable }
 import ./clusters { Cluster, Original }
 import ./copying { Copier, Found, Link, graph_of }
@@ -97,6 +98,9 @@ pub fn mark(edit arena: Arena, edit roots: [u32], edit ties: Ties) -> Marks {
   }
 
   var unreachable = tally_garbage(arena, fates, found.is_leaf_reached)
+  is_leaf_used =
+    arena.merged.merge_leaves(arena.leaves, found.is_leaf_reached, arena.leaf_pool.count())
+  arena.merged.nodes = follow_merged(arena, take found.merged)
 
   // The lists of leaves are freed before the copies are put in place.
   is_old_leaf_reached = copy found.is_leaf_reached[..arena.old.leaf_count]
@@ -114,13 +118,6 @@ pub fn mark(edit arena: Arena, edit roots: [u32], edit ties: Ties) -> Marks {
     fates[node] = :distinct
   }
 
-  var is_leaf_used = copy is_old_leaf_reached
-  is_leaf_used.grow_to(arena.leaf_pool.count(), false)
-  is_leaf_used[0] = true  // A pool always keeps its first entry.
-  note_leaves(roots, edit is_leaf_used)
-  note_leaves(ties.objects, edit is_leaf_used)
-  note_leaves(arena.nodes.links_in(arena.old.node_count, fates.size), edit is_leaf_used)
-  note_leaves(found.new_targets, edit is_leaf_used)
   marks = Marks {
     fates,
     is_leaf_used,
@@ -264,12 +261,18 @@ inline fn prefetch_roots(nodes: Nodes, soon: u32, later: u32) {
   if nodes.link_starts.get(soon) is some(start) { nodes.links.prefetch(start) }
 }
 
-fn note_leaves(links: [u32], edit is_used: [Bool]) {
-  claim if (old is_used).get(0) == true { is_used[0] }
-
-  for link in links {
-    if position_of(link) < is_used.size { is_used[position_of(link)] = true }
+// Adds the nodes that earlier collections merged, by their new numbers. They're all old, and keep
+// their numbers, unless every object has been made young again.
+fn follow_merged(arena: Arena, take merged: BitSet) -> BitSet {
+  if arena.old.node_count > 1 {
+    merged.add_all(arena.merged.nodes)
+  } else {
+    arena.merged.nodes.each_in(0, arena.nodes.count(), node => {
+      if copying.is_moved(arena, u32(node)) { merged.add(arena.nodes.links_of(node)[0]) }
+    })
   }
+
+  merged
 }
 
 // An old node is distinct once its links have been looked at, or if it starts a sealed cluster.
