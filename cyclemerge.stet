@@ -52,6 +52,7 @@ pub type Refusal =
   | mutable_type
   | full
   | stale_handle
+  | merged
 
 Refusal is Shown {
   fn text(self) -> Text {
@@ -64,6 +65,7 @@ Refusal is Shown {
       :mutable_type => "an object of a mutable type can't be frozen"
       :full => "the heap has no numbers left for more objects, links or types"
       :stale_handle => "the handle has been released, or is from another heap"
+      :merged => "the value has been merged with others, which a write would change too"
     }
   }
 }
@@ -88,15 +90,15 @@ pub type ObjectHeap {
   // A type keeps its number, its name and its kind.
   claim every pub method { (old @kinds).entry_list().is_prefix_of(@kinds.entry_list()) }
 
-  // What's immutable stays so.
-  claim every pub method {
+  // What's immutable stays so, until it's reopened.
+  claim every pub method except [reopen] {
     every object: Ref {
       if (old self).has(object) and not (old self).is_writable(object) { not @is_writable(object) }
     }
   }
 
   // Nothing that's added, frozen or written shows up in an immutable object.
-  claim every pub method except [collect] {
+  claim every pub method except [reopen, collect] {
     every object: Ref {
       if (old self).has(object) and not (old self).is_writable(object) {
         @has(object) and @object(object) == (old self).object(object)
@@ -104,7 +106,10 @@ pub type ObjectHeap {
     }
   }
 
-  // Adding, freezing, writing and trimming change no handle.
+  // Only a collection changes which objects count as merged.
+  claim every pub method except [collect] { identical(@arena.merged, old @arena.merged) }
+
+  // Adding, freezing, reopening, writing and trimming change no handle.
   claim every pub method except [hold, watch, attach, release, collect] {
     @handles.are_unchanged(old @handles)
   }
@@ -223,7 +228,7 @@ pub inline fn ObjectHeap.add(edit self, of: Type, bytes: [u8], links: [Ref?] = [
   claim succeeds
     == (@has_type(of)
       and links.all(link => (old self).can_link_to(link))
-      and has_room(old @arena.count(), old @arena.nodes.links.size, links.size))
+      and has_room(old @arena.numbers_used(), old @arena.nodes.links.size, links.size))
 
   // It reads back as it was added, and no other object changes.
   claim if succeeds {
@@ -255,7 +260,8 @@ pub fn ObjectHeap.add_draft(edit self, of: Type, bytes: [u8], link_count: Size) 
     fails Refusal {
   claim if succeeds { @is_writable(result) } else { identical(self, old self) }
   claim succeeds
-    == (@has_type(of) and has_room(old @arena.count(), old @arena.nodes.links.size, link_count))
+    == (@has_type(of)
+      and has_room(old @arena.numbers_used(), old @arena.nodes.links.size, link_count))
   claim if succeeds {
     not (old self).has(result) and @type_of(result) == of and @bytes(result) == bytes
   }
@@ -280,7 +286,7 @@ pub fn ObjectHeap.add_draft(edit self, of: Type, bytes: [u8], link_count: Size) 
   @ref_to(index)
 }
 
-// Makes a draft immutable for good. It does nothing to an object that's immutable already.
+// Makes a draft immutable. It does nothing to an object that's immutable already.
 pub fn ObjectHeap.freeze(edit self, object: Ref) fails Refusal {
   claim if succeeds { @has(object) and not @is_writable(object) } else { identical(self, old self) }
   claim if (old self).is_writable(object) and succeeds { @is_of_kind(object) }
@@ -297,6 +303,43 @@ pub fn ObjectHeap.freeze(edit self, object: Ref) fails Refusal {
   kind = @kind_of(@type_of(object))
   if kind == :mutable { fail :mutable_type }
   if @is_writable(object) { @arena.freeze(object.index, finished_state(kind)) }
+  proof arena.usage_is_unchanged(old @arena, @arena)
+}
+
+// Makes a finished object a draft again, so that it can be corrected in place. It does nothing to a
+// draft or a mutable object. A value that a collection has merged is refused, since it stands for
+// other objects too.
+pub fn ObjectHeap.reopen(edit self, object: Ref) fails Refusal {
+  spec before = (old self).object(object)
+  claim if succeeds { @is_writable(object) }
+  claim if fails or (old self).is_writable(object) { identical(self, old self) }
+  claim succeeds
+    == ((old self).has(object)
+      and (before.contents.state != :shareable
+        or (not (old @arena).merged.has(object.index)
+          and has_room(old @arena.numbers_used(), old @arena.nodes.links.size, 0))))
+
+  // Only its state changes.
+  claim @object(object).contents
+    == Contents { ..before.contents, state: @object(object).contents.state }
+  claim @object(object).links == before.links
+  claim @keeps_objects(old self, object)
+  claim every other: Ref { @has(other) == (old self).has(other) }
+  claim @object_count() == (old self).object_count()
+    and @size_in_bytes() == (old self).size_in_bytes()
+  claim never panics
+
+  index = @index_of(object)
+  match @arena.entry_of(index).state {
+    :writable => return
+    :read_only => {}
+    :shareable => {
+      if @arena.merged.has(index) { fail :merged }
+      @check_room(0)
+    }
+  }
+
+  @arena.reopen(index)
   proof arena.usage_is_unchanged(old @arena, @arena)
 }
 
@@ -689,7 +732,7 @@ fn memory_of_types(kinds: Map<Text, Kind>) -> Int {
 inline fn ObjectHeap.ref_to(self, index: u32) -> Ref { Ref { index, heap_id: @id, epoch: @epoch } }
 
 inline fn ObjectHeap.check_room(self, link_count: Size) fails Refusal {
-  if not has_room(@arena.count(), @arena.nodes.links.size, link_count) { fail :full }
+  if not has_room(@arena.numbers_used(), @arena.nodes.links.size, link_count) { fail :full }
 }
 
 inline fn ObjectHeap.has_type(self, of: Type) -> Bool {

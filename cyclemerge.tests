@@ -239,3 +239,17 @@ test "the memories of one node's many spellings don't pile up" {
     if pattern > 1 { expect 1 <= heap.arena.old.memories.size <= 5 }
   }
 }
+
+// A test can't afford to make billions of corrections, so it says that they've been made.
+test "the contents that corrections leave behind count toward the limit, until a collection" {
+  var heap = ObjectHeap.new(1)
+  text = heap.define("text", :value)
+  var roots = [heap.add(text, "a"), heap.add(heap.define("token", :identity), "a")]
+  heap.arena.extra_entries = arena.max_count - heap.arena.count()
+
+  expect heap.reopen(roots[0]) fails :full
+  expect heap.add(text, "b") fails :full
+  heap.reopen(roots[1])  // Its contents are its own, so it needs no room.
+  heap.collect(edit roots)
+  heap.reopen(roots[0])
+}

@@ -25,6 +25,10 @@ pub data Old {
   memories: Map<u32, u32> = Map(),  // The node for each fingerprint, as recall.stet explains.
 }
 
+pub fn Old.has(self, object: u32) -> Bool {
+  object < @node_count or position_of(object) < @leaf_count
+}
+
 pub data Arena {
   nodes: Nodes,
   node_pool: Pool,
@@ -36,6 +40,9 @@ pub data Arena {
   guesser: Guesser = Guesser.new(),
   old: Old = Old {},
   merged: Merged = Merged {},
+  // The most that either pool's entries have outnumbered its objects by, since the last collection.
+  // That takes reopening a value, which leaves its entry behind.
+  extra_entries: Size = 0,
 } where leaves.size > 0
 
 pub fn Arena.new() -> Arena {
@@ -53,6 +60,10 @@ pub fn Arena.new() -> Arena {
 
 // The number of objects, including null.
 pub fn Arena.count(self) -> Int { @nodes.count() + @leaves.size - 1 }
+
+// What counts toward `max_count`. A collection numbers the leaves by their entries, so those need
+// room too.
+pub fn Arena.numbers_used(self) -> Int { @count() + @extra_entries }
 
 // The bytes that all its lists and tables take, without their spare room. NOTES.md says why this
 // leaves out `merged`.
@@ -111,7 +122,7 @@ pub inline fn Arena.add(
   link_count: Size,
   push_links: fn(edit List<u32>),
 ) -> u32 {
-  proved require @is_sound() and has_room(@count(), @nodes.links.size, link_count)
+  proved require @is_sound() and has_room(@numbers_used(), @nodes.links.size, link_count)
   spec start = old @nodes.links.size
   claim if @nodes.links.size == start + link_count
       and (old @nodes.links).is_prefix_of(@nodes.links)
@@ -177,7 +188,7 @@ pub fn Arena.freeze(edit self, object: u32, state: State) {
   claim @object(object).links == (old self).object(object).links
 
   // Freezing an old draft can make other old objects equal, so they all count as young again.
-  if object < @old.node_count or position_of(object) < @old.leaf_count { @old = Old {} }
+  if @old.has(object) { @old = Old {} }
 
   if @is_node(object) {
     proof young_draft_has_young_entry(self, object)
@@ -186,6 +197,27 @@ pub fn Arena.freeze(edit self, object: u32, state: State) {
     prove @has_true_counts_and_seals()
   } else {
     @leaves[position_of(object)] = @leaf_pool.freeze(@leaves[position_of(object)], state)
+  }
+}
+
+// Makes an immutable object a draft again.
+pub fn Arena.reopen(edit self, object: u32) {
+  spec before = (old self).object(object)
+  proved require @is_sound() and @has(object) and before.contents.state != :writable
+  proved require before.contents.state != :shareable or @numbers_used() < max_count
+  claim @is_sound() and @keeps_objects(old self, object)
+  claim @object(object).contents == Contents { ..before.contents, state: :writable }
+  claim @object(object).links == before.links
+
+  // What's known of the old objects takes it for granted that the immutable ones stay as they are.
+  if @old.has(object) { @old = Old {} }
+
+  if @is_node(object) {
+    @nodes.contents[object] = @node_pool.reopen(@nodes.contents[object])
+    @extra_entries = max(@extra_entries, @node_pool.count() - @nodes.count())
+  } else {
+    @leaves[position_of(object)] = @leaf_pool.reopen(@leaves[position_of(object)])
+    @extra_entries = max(@extra_entries, @leaf_pool.count() - @leaves.size)
   }
 }
 

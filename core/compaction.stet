@@ -89,6 +89,7 @@ pub fn compact(
   arena.old.node_count = u32(arena.nodes.count())
   arena.old.leaf_count = u32(arena.leaves.size)
   arena.guesser = Guesser.new()
+  arena.extra_entries = 0
   prove every entry in 0..arena.leaves.size {
     arena.leaf_pool.contents(entry)
       == (old arena).leaf_pool.contents(origin(marks.is_leaf_used, entry))

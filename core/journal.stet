@@ -15,7 +15,7 @@ pub spec fn Graph.is_sound(self) -> Bool {
     and null < @first_young <= @nodes.contents.size
     and @nodes.contents.size + @leaves.size <= no_index
     and @entries.size <= no_index
-    and (every entry in @leaves { entry < @leaves.size })
+    and (every entry in @leaves { @nodes.contents.size + entry < no_index })
     and (every a in 0..@nodes.contents.size {
       every b in 0..@nodes.contents.size { a == b or @entry(a) != @entry(b) or @is_shareable(a) }
     })

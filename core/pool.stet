@@ -160,6 +160,28 @@ pub fn Pool.add_own(edit self, type_index: u32, state: State, bytes: [u8], link_
   @push(type_index, state, bytes, link_count, 0)
 }
 
+// Returns a writable entry with the same contents, for one object that has this entry. Others may
+// have a shareable one too, so that's copied.
+pub fn Pool.reopen(edit self, entry: u32) -> u32 {
+  proved require vacant < entry < @count()
+  spec before = (old self).contents(entry)
+  proved require before.state != :shareable or @count() < 0xffff_ffff
+  claim @has(result, Contents { ..before, state: :writable })
+  claim result == if before.state == :shareable { old @count() } else { entry }
+  claim @count() == max(old @count(), result + 1)
+  claim every other in 0..old @count() {
+    other == result or @contents(other) == (old self).contents(other)
+  }
+
+  Entry { type_index, link_count, state, .. } = @entries[entry]
+  if state == :shareable {
+    return @add_own(type_index, :writable, copy @bytes_of(entry), link_count)
+  }
+
+  @entries[entry].state = :writable
+  entry
+}
+
 // Makes a draft's entry immutable, and returns the entry that the object uses from now on.
 pub fn Pool.freeze(edit self, entry: u32, state: State) -> u32 {
   proved require vacant < entry < @count() and @contents(entry).state == :writable

@@ -35,10 +35,10 @@ pub spec fn Arena.keeps_objects(self, earlier: Arena, changed: u32) -> Bool {
 pub spec fn Arena.is_sound(self) -> Bool {
   @nodes.is_laid_out(@node_pool)
     and are_leaves(@leaves, @leaf_pool)
-    and @node_pool.entries.size <= @nodes.contents.size
-    and @leaf_pool.entries.size <= @leaves.size
+    and @node_pool.entries.size <= @nodes.contents.size + @extra_entries
+    and @leaf_pool.entries.size <= @leaves.size + @extra_entries
     and @guesser.fits(@node_pool, @leaves.size)
-    and @nodes.contents.size + @leaves.size <= no_index
+    and @nodes.contents.size + @leaves.size + @extra_entries <= no_index
     and (every link in @nodes.links { link == null or @has(link) })
     and shares_only_shareable(@nodes.contents, @node_pool)
     and shares_only_shareable(@leaves, @leaf_pool)
@@ -83,10 +83,6 @@ pub spec fn Arena.has_true_counts_and_seals(self) -> Bool {
     and @old.seals.are_shareable(@nodes.contents[..@old.node_count], @node_pool)
 }
 
-pub spec fn Old.has(self, object: u32) -> Bool {
-  object < @node_count or position_of(object) < @leaf_count
-}
-
 pub spec fn counts_uses(uses: [u32], entries: [u32]) -> Bool {
   (every entry in entries { entry < uses.size })
     and every entry in 0..uses.size { uses[entry] == entries.count(each => each == entry) }
@@ -126,7 +122,7 @@ pub spec fn Arena.has_true_usage(self) -> Bool {
     and every measure: Measure { measure.of_types(@usage) == @measured(measure) }
 }
 
-// Writing and freezing leave each object its type and its size.
+// Writing, freezing and reopening leave each object its type and its size.
 pub proof fn usage_is_unchanged(before: Arena, after: Arena) {
   require before.is_sound(),
     after.nodes.contents.size == before.nodes.contents.size,
