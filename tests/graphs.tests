@@ -120,10 +120,35 @@ fn History.write_anywhere(edit self) {
   }
 }
 
+// The object may be left as a draft, or be frozen with or without a change.
+fn History.correct_anywhere(edit self) {
+  i = @any_node()
+  plain.reopen(edit @nodes[i], edit @heap, @objects[i])
+  if not @nodes[i].is_writable() { return }
+
+  if not @nodes[i].bytes.is_empty() and @rng.below(2) == 0 {
+    @nodes[i].bytes[0] = u8(@rng.below(3))
+    @heap.set_bytes(@objects[i], 0, @nodes[i].bytes)
+  }
+
+  if not @nodes[i].links.is_empty() and @rng.below(2) == 0 {
+    (slot, target) = (@rng.below(@nodes[i].links.size), @any_node())
+    @heap.set_link(@objects[i], slot, @objects[target])
+    @nodes[i].links[slot] = target
+  }
+
+  if @nodes[i].of != :cell and @rng.below(4) > 0 {
+    @heap.freeze(@objects[i])
+    @nodes[i].is_draft = false
+  }
+}
+
 fn History.collect(edit self) {
   var roots = @starts.map(i => @objects[i])
   expect_exact_collection(@nodes, @starts, edit @heap, edit roots)
+  plain.note_merged(edit @nodes, @starts)
   @objects = expect_same_reads(@nodes, @starts, @heap, roots)
+  plain.expect_all_but_merged_reopen(@nodes, @heap, @objects)
 }
 
 // A design's sections link back to it and its fields to their section, and some fields are equal.
@@ -187,6 +212,7 @@ fn History.collect_with_handles(edit self) {
   plain.expect_exact_collection_with_handles(@nodes, @starts, edit @heap, edit roots, edit @handles)
   plain.merge(edit @nodes, edit @starts, edit @handles)
   @objects = expect_same_reads(@nodes, @starts, @heap, roots, @handles)
+  plain.expect_all_but_merged_reopen(@nodes, @heap, @objects)
 }
 
 // Marking skips a copy of a design, and one that's sealed, so the handles go anywhere inside them.
@@ -212,6 +238,27 @@ test "handles into designs that come and go" (seed: u64, is_forgetful: Bool) {
     }
 
     for _ in 0..rng.between(1, 2) { history.collect_with_handles() }
+  }
+}
+
+// Some rounds have no correction, so that the next one can be of what's sealed or remembered.
+test "designs are corrected as they come and go" (seed: u64, is_forgetful: Bool) {
+  var rng = random.new(seed)
+  designs = List.filled_by(3, _ => random_design(edit rng))
+  heap = if is_forgetful { cyclemerge.forgetful_heap() } else { ObjectHeap.new(1) }
+  var history = History { rng: random.new(seed +% 1), heap }
+  has_handles = rng.below(2) == 0
+  for _ in 0..6 {
+    for _ in 0..rng.between(1, 2) {
+      history.starts.push(history.add(designs[rng.below(designs.size)]))
+    }
+
+    if has_handles { history.make_handle(history.any_node()) }
+    for _ in 0..[0, 0, 1, 2, 30][rng.below(5)] { history.correct_anywhere() }
+    while history.starts.size > 3 { history.starts.swap_remove(rng.below(history.starts.size)) }
+    for _ in 0..rng.between(1, 2) {
+      if has_handles { history.collect_with_handles() } else { history.collect() }
+    }
   }
 }
 

@@ -12,7 +12,13 @@ pub table NodeType | kind: Kind {
 }
 
 // A link is a position in the list of nodes.
-pub data Node { of: NodeType, bytes: List<u8>, links: List<Int?>, is_draft: Bool = false }
+pub data Node {
+  of: NodeType,
+  bytes: List<u8>,
+  links: List<Int?>,
+  is_draft: Bool = false,
+  is_merged: Bool = false,
+}
 
 pub fn Node.is_writable(self) -> Bool { @is_draft or @of.kind == :mutable }
 
@@ -100,9 +106,41 @@ fn empty_lost(nodes: [Node], starts: [Int], edit handles: [PlainHandle]) -> List
   emptied
 }
 
+// Follows a collection, by noting each node that it found equal to another. The heap has one object
+// for both from then on, so it can't write to just one, and has to refuse to reopen either.
+pub fn note_merged(edit nodes: [Node], starts: [Int], handles: [PlainHandle] = []) {
+  reached = reachable_nodes(nodes, starts, handles).keys()
+  for i in reached {
+    if reached.any(j => j != i and indistinguishable(nodes, i, j)) { nodes[i].is_merged = true }
+  }
+}
+
+// Reopens a node and the object that stands for it.
+pub fn reopen(edit node: Node, edit heap: ObjectHeap, object: Ref) {
+  if node.is_merged {
+    expect heap.reopen(object) fails :merged
+  } else {
+    sizes = (heap.object_count(), heap.size_in_bytes())
+    heap.reopen(object)
+    node.is_draft = true
+    expect (heap.object_count(), heap.size_in_bytes()) == sizes
+  }
+}
+
+// Tries each node, on a copy of the heap.
+pub fn expect_all_but_merged_reopen(nodes: [Node], heap: ObjectHeap, objects: Map<Int, Ref>) {
+  var trial = copy heap
+  for i, object in objects {
+    var node = copy nodes[i]
+    reopen(edit node, edit trial, object)
+    expect trial.is_writable(object) == node.is_writable()
+  }
+}
+
 // Follows a collection, by putting one reachable node in the place of all that are equal to it.
 // Reads can't tell that it has happened, but it decides when a later collection empties a handle.
 pub fn merge(edit nodes: [Node], edit starts: [Int], edit handles: [PlainHandle]) {
+  note_merged(edit nodes, starts, handles)
   reached = reachable_nodes(nodes, starts, handles).keys()
   kept = Map.of(reached, i => (i, first_equal(nodes, reached, i)))
   for i in reached {

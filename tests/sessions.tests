@@ -16,6 +16,8 @@ type Step =
   | set_link(u8, Slot, u8?)
   | set_byte(u8, Bit)
   | freeze(u8)
+  | reopen(u8)
+  | correct(u8, Bit)
   | drop_root(u8)
   | collect
   | trim
@@ -57,7 +59,7 @@ fn Session.run(edit self, step: Step) {
       original = @root(pick)
       links = List.filled_by(@heap.link_count(original), slot => @heap.link(original, slot))
       object = @heap.add(@heap.type_of(original), copy @heap.bytes(original), links)
-      @keep(Node { ..@nodes[@start(pick)], is_draft: false }, object)
+      @keep(Node { ..@nodes[@start(pick)], is_draft: false, is_merged: false }, object)
     }
     :set_link(pick, slot, target) => {
       i = @start(pick)
@@ -83,11 +85,22 @@ fn Session.run(edit self, step: Step) {
       @heap.freeze(@root(pick))
       @nodes[@start(pick)].is_draft = false
     }
+    :reopen(pick) => {
+      i = @start(pick)
+      object = @root(pick)
+      plain.reopen(edit @nodes[i], edit @heap, object)
+    }
+    :correct(pick, bit) => {
+      for part in [Step.reopen(pick), :set_byte(pick, bit), :freeze(pick)] { @run(part) }
+    }
     :drop_root(pick) => if @roots.size > 1 {  // One stays, for later steps to pick.
       @starts.remove(Int(pick) % @starts.size)
       @roots.remove(Int(pick) % @roots.size)
     }
-    :collect => expect_exact_collection(@nodes, @starts, edit @heap, edit @roots)
+    :collect => {
+      expect_exact_collection(@nodes, @starts, edit @heap, edit @roots)
+      plain.note_merged(edit @nodes, @starts)
+    }
     :trim => @heap.trim()
   }
 }
