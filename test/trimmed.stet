@@ -17,6 +17,7 @@ fn check<E: Copy>(
   name: Str,
   make: fn() -> ObjectHeap fails E,
   has_many_types: Bool = false,
+  uncounted: Int = 0,
 ) -> Int {
   tasks.isolated(limits: limits, () => {
     start = memory_left()
@@ -32,7 +33,7 @@ fn check<E: Copy>(
     }
 
     // Only what names take is an estimate, so even a small table that's left out shows up here.
-    if not has_many_types and (held - measured).abs() > page_slack(held) {
+    if not has_many_types and (held - measured - uncounted).abs() > page_slack(held) {
       panic("the measure is out by more than a few pages")
     }
 
@@ -182,6 +183,14 @@ fn main() {
       })
     }
   }
+
+  // The measure leaves out the bit that says an object was merged. These objects are the smallest
+  // that there are, and there are enough for their bits to show.
+  _ = check("two million merged nodes", () => {
+    var work = shapes.build(:twin_chains, 4_000_000)
+    work.heap.collect(edit work.roots)
+    take work.heap
+  }, uncounted: 2_000_000 / 8)
 
   for seed in 0..100 {
     _ = check("history {seed}", () => heap_with_history(u64(seed)))

@@ -1,0 +1,91 @@
+// Corrects objects in large heaps. A reopening that looked through the heap would need hours.
+import cyclemerge { Kind, ObjectHeap, Ref }
+import random
+import ../bench/service { Service }
+
+const count = 2_000_000
+const time_limit = 30s
+
+fn check(is_true: Bool, what: Str) {
+  if not is_true { panic("it isn't true that {what}") }
+}
+
+fn follow(heap: ObjectHeap, object: Ref, slot: Int) -> Ref {
+  heap.link(object, slot) else panic("a link was lost")
+}
+
+fn correct(edit heap: ObjectHeap, object: Ref, bytes: [u8]) {
+  heap.reopen(object)
+  heap.set_bytes(object, 0, bytes)
+  heap.freeze(object)
+}
+
+// The objects all differ, and are corrected in a random order into pairs that are equal.
+fn check_every_object(kind: Kind, link_count: Size) {
+  var heap = ObjectHeap.new(1), rng = random.new(7)
+  (of, links) = (heap.define("object", kind), List<Ref?>.filled(link_count, none))
+  var roots = List.filled_by(count, number => heap.add(of, u32(number).le_bytes(), links))
+  for _ in 0..2 { heap.collect(edit roots) }
+
+  var order = List.filled_by(count, number => number)
+  rng.shuffle(edit order)
+  start = Clock.monotonic()
+  for done, number in order {
+    correct(edit heap, roots[number], u32(number / 2).le_bytes())
+    if done % 1000 == 0 {
+      check(Clock.monotonic() - start < time_limit, "correcting is quick")
+    }
+  }
+
+  Console.print("{kind}, with {link_count} links: {(Clock.monotonic() - start).ms()} ms")
+  merged = heap.collect(edit roots).total().merged.objects
+  check(merged == if kind == :value { count / 2 } else { 0 }, "just the equal values merge")
+  for number, root in roots {
+    check(heap.bytes(root).le32(0) == u32(number / 2), "each is corrected")
+  }
+}
+
+// One form in ten has a label of its own. Every other label is merged, and has to be refused.
+fn check_service() {
+  var forms = Service.new(500)
+  forms.load(100_000)
+  for _ in 0..2 { _ = forms.collect() }
+
+  var heap = copy forms.heap, owners = copy forms.owners, corrected = 0
+  each_label(forms.heap, owners, label => {
+    is_own = forms.heap.bytes(label).starts_with("A question for form")
+    correct(edit heap, label, "O") catch e {
+      check(e == :merged and not is_own, "only a merged label is refused")
+      return
+    }
+
+    check(is_own, "a merged label is refused")
+    corrected += 1
+  })
+
+  start = Clock.monotonic()
+  saved = heap.collect(edit owners).saved_bytes()
+  Console.print("{corrected} labels, collected in {(Clock.monotonic() - start).ms()} ms")
+
+  var seen = 0
+  each_label(heap, owners, label => { seen += Int(heap.bytes(label).starts_with("O")) })
+  check(saved == 0 and corrected > 9000 and seen == corrected, "each shows in just its own form")
+}
+
+fn each_label<E>(heap: ObjectHeap, owners: [Ref], visit: fn(Ref) fails E) {
+  for owner in owners {
+    form = follow(heap, owner, 0)
+    for s in 0..heap.link_count(form) {
+      section = follow(heap, form, s)
+      for f in 1..heap.link_count(section) { visit(follow(heap, follow(heap, section, f), 1)) }
+    }
+  }
+}
+
+fn main() {
+  for kind in [Kind.value, :identity] {
+    for link_count in 0..2 { check_every_object(kind, link_count) }
+  }
+
+  check_service()
+}
