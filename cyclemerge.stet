@@ -109,6 +109,10 @@ pub type ObjectHeap {
   // Only a collection changes which objects count as merged.
   claim every pub method except [collect] { identical(@arena.merged, old @arena.merged) }
 
+  // Only reopening uses up numbers that aren't an object's, and it takes one at most.
+  claim every pub method except [reopen] { @arena.extra_entries <= old @arena.extra_entries }
+  claim every pub method { @arena.extra_entries <= old @arena.extra_entries + 1 }
+
   // Adding, freezing, reopening, writing and trimming change no handle.
   claim every pub method except [hold, watch, attach, release, collect] {
     @handles.are_unchanged(old @handles)
@@ -186,6 +190,7 @@ spec fn ObjectHeap.is_of_kind(self, object: Ref) -> Bool {
 // Give each heap an id that no other has had. A copy of a heap keeps its id.
 pub fn ObjectHeap.new(id: u32) -> ObjectHeap {
   claim result.id == id and result.object_count() == 0 and result.handle_count() == 0
+  claim result.arena.extra_entries == 0 and every index: u32 { not result.arena.merged.has(index) }
 
   ObjectHeap { id, kinds: Map(), arena: Arena.new(), handles: Handles.new(id), epoch: 0 }
 }
@@ -465,7 +470,7 @@ pub fn ObjectHeap.handle_count(self) -> Int { @handles.count() }
 pub fn ObjectHeap.collect(edit self, edit roots: [Ref]) -> ignorable Report fails Refusal {
   claim fails == (old roots).any(root => not (old self).has(root))
   claim if fails { identical(self, old self) and roots == old roots }
-  claim if succeeds { @epoch > old @epoch }
+  claim if succeeds { @epoch > old @epoch and @arena.extra_entries == 0 }
   claim if succeeds {
     every object: Ref {
       if (old self).has(object) { not @has(object) }
@@ -589,6 +594,10 @@ pub fn ObjectHeap.collect(edit self, edit roots: [Ref]) -> ignorable Report fail
   @handles.give_room_back()
   @epoch += 1
   for i, edit root in roots { root = @ref_to(targets[i]) }
+  prove every i, root in roots {
+    root.index != no_index and root.index == numbers.of((old roots)[i].index)
+  }
+
   prove every start: Start {
     now = @index_at(roots, start)
     now == null or (now != no_index and now == numbers.of((old self).index_at(old roots, start)))
