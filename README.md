@@ -45,15 +45,44 @@ An object has a type, some bytes, and some links, each of which points at an obj
 | `define(name, kind)` | Returns the type of that name, and creates it if it's new. |
 | `add(type, bytes, links)` | Adds a finished object. |
 | `add_draft(type, bytes, link_count)`, `freeze(object)` | Adds an object whose links you set later, and then makes it immutable. A draft that's never frozen is never merged. |
+| `reopen(object)` | Makes a finished object a draft again, as below. |
 | `set_link(object, slot, target)`, `set_bytes(object, at, bytes)` | Writes to a draft or a mutable object. |
 | `type_of`, `bytes`, `link_count`, `link(object, slot)`, `is_writable`, `has` | Reads an object. `type_name` names a type. |
 | `collect(edit roots)` | Collects, and returns a `Report` with each type's kept, merged and unreachable objects and counted bytes. Its `memory_before` and `memory_after` are `memory_in_use()` just before and just after, and `emptied` lists the handles that it emptied. |
 | `hold`, `watch`, `attach`, `resolve`, `release`, `handle_count` | Make and use handles, as below. |
 | `object_count()`, `size_in_bytes()` | Measures the heap. Here and in a report's rows, an object counts as 17 bytes, 4 for each link, and its own bytes. That's not the memory in use, which is less wherever contents repeat. |
-| `memory_in_use()` | The bytes that the heap's objects, types, handles and tables really take, with whatever is stored once counted once. It leaves out spare room and a collection's working memory. Its time grows with the types, and not with the objects. |
+| `memory_in_use()` | The bytes that the heap's objects, types, handles and tables really take, with whatever is stored once counted once. It leaves out spare room, a collection's working memory, and a bit for each object that says whether it was merged, which is about 1% at most. Its time grows with the types, and not with the objects. |
 | `trim()` | Gives all spare room back, some of which a collection keeps for speed. It frees and merges no object, changes no handle, and no Ref goes stale. Afterward, a heap of over 1 MB really holds within a fifth of its `memory_in_use()`, though the runtime may take a few seconds to pass what was freed on to the system. It moves each list, and holds that one twice meanwhile. |
 
-A call that can't be done fails with a `Refusal`. Put every Ref that you still need in the roots, or make a handle from it, since any other is refused after a collection. A heap holds about 4 billion objects, and as many links.
+A call that can't be done fails with a `Refusal`. Put every Ref that you still need in the roots, or make a handle from it, since any other is refused after a collection. A heap holds about 4 billion objects, and as many links. Each time that a value is reopened may count as one more object, until the next collection.
+
+### Correcting an object
+`reopen` makes a finished value, or a finished object whose identity matters, a draft again. Write to it, and then freeze it. It's corrected in place, so its Ref stays good, and its handles and the links to it lead to the correction. Reopening a draft or a mutable object does nothing. This is demo/correction.stet:
+
+```stet
+import local/cyclemerge { ObjectHeap }
+
+fn main() {
+  var heap = ObjectHeap.new(1)
+  label = heap.add(heap.define("text", :value), "Twon")
+  form = heap.add_draft(heap.define("form", :value), "Address", 1)
+  field = heap.add(heap.define("field", :value), "", [form, label])
+  heap.set_link(form, 0, field)
+  heap.freeze(form)
+
+  heap.reopen(label)  // The field and the form stay finished.
+  heap.set_bytes(label, 1, "ow")
+  heap.freeze(label)
+
+  linked = heap.link(field, 1) else panic("the field has a label")
+  Console.print("The field asks for a {heap.bytes(linked).utf8_lossy()}.")
+}
+```
+```text
+The field asks for a Town.
+```
+
+**A value that a collection has merged is refused as `merged`.** It stands for several of your objects, so correcting it for one form would change the others too. Any other value can be reopened, even if it has been through a collection or has equals that are still waiting for one. To replace a merged label, reopen the nearest object above it that isn't merged, and link that to a new one. If some objects must always be open to correction, make their type `:identity`.
 
 ### Handles
 A `Handle` stays good through any number of collections, and can be compared and used as a key. Each of these calls makes a new one, for any object, even a draft.
@@ -141,8 +170,10 @@ A collection marks what's reachable, groups it by type and contents, and splits 
 |-|-|
 | An exact copy of a structure is left out as soon as it's been marked. | core/copying.stet, core/clusters.stet |
 | Two quick forms of refinement single out the objects that can't merge. | core/sifting.stet |
-| What the last collection kept is refined again only if something new may equal it. Freezing a draft that has been through a collection gives that up once. | core/ages.stet, core/recall.stet |
+| What the last collection kept is refined again only if something new may equal it. Reopening or freezing an object that has been through a collection gives that up once. | core/ages.stet, core/recall.stet |
 | A structure that can't change and links to nothing else but leaves isn't read again to mark it. | core/seals.stet |
+
+Reopening copies a value's bytes, and looks at no other object. If the object has been through a collection, the next one looks at the whole heap again, however many were corrected. For the service below, that takes about four times as long as its usual one.
 
 A handle takes 32 to 40 bytes once there are many, and making, resolving or releasing one is a lookup in a hash table. With h handles in any arrangement, a collection takes O(n + m + h log h) more time at most. It reads an object twice if only attachments keep it alive (core/ties.stet), so prefer a root or a hold for most of a heap. A million objects that are attached to each other in a ring are collected in about 0.25 s.
 
@@ -162,13 +193,15 @@ To time your own machine, build bench/main.stet in the same way as the demo. Run
 The claims that a user relies on are in cyclemerge.stet. They're about calls that return, and none covers running out of memory.
 
 **Proved of adding, reading and writing:**
-- An object reads back as it was added. Adding, freezing or writing changes no other object, and nothing immutable changes or becomes writable.
+- An object reads back as it was added. Adding, freezing or writing changes no other object, and nothing immutable changes, or becomes writable unless it's reopened.
 - A write changes just the link or the bytes that it names. It's accepted exactly when its object is a draft or mutable, its position is inside the object, and any Ref that it stores is current.
-- An add is accepted exactly when its type is known, its Refs are current and the heap isn't full. It isn't full before it has 4 billion objects or links.
+- An add is accepted exactly when its type is known, its Refs are current and the heap isn't full. It isn't full before it has 4 billion objects or links, counting at most one more object for each reopening since the last collection.
+- Reopening makes just that object writable. It changes no object's type, bytes or links, no handle, and neither the object count nor the counted size, and no Ref goes stale.
+- Reopening is accepted exactly when the Ref is current, except that a finished value is refused if it's recorded as merged or the heap is full. Only a collection changes that record, and that it records the right objects is only tested.
 - Every call refuses a Ref, a Type or a handle from a heap with another id, and two such heaps' Refs, Types and handles are never equal.
 - A call that's refused changes nothing. Which `Refusal` it gives is only tested.
 - `object_count` and `size_in_bytes` are what the objects add up to.
-- `define`, `add`, `add_draft`, `freeze`, `trim`, the two writes and the reads of an object never panic, unless the heap's counted size reaches 2^63 bytes.
+- `define`, `add`, `add_draft`, `freeze`, `reopen`, `trim`, the two writes and the reads of an object never panic, unless the heap's counted size reaches 2^63 bytes.
 - `trim` leaves every object and type as it was, and the same Refs current, so it changes no read or write. It never raises `memory_in_use()`.
 
 **Proved of handles:**
@@ -190,9 +223,11 @@ The claims that a user relies on are in cyclemerge.stet. They're about calls tha
 **Only tested:**
 - Nothing unreachable and no two indistinguishable values remain, and a second pass saves nothing and empties nothing. This is a tested claim, whose checks are in core/audit.stet. Those also work out afresh what one collection leaves for the next: the seals, the memories, the pools' tables, and that the old objects all differ. The counts of uses are proved, as is that an immutable old object links only to old ones.
 - A collection frees exactly what's unreachable, and empties exactly the handles that lost their watched object or their owner. This is a tested claim too.
-- The collector's answers match a plain version that never frees anything, and compares objects by trying every sequence of reads. The tests cover every graph of a few tiny sizes, random graphs, long lists, designs that come and go over several collections, and random series of calls. The last two are run with handles too. Others aim at one shortcut each, such as structures that differ only past what's hashed.
+- A collection records exactly the objects that stand for more than one, so a correction never shows in another object. This is a tested claim as well.
+- The collector's answers match a plain version that never frees anything, and compares objects by trying every sequence of reads. The tests cover every graph of a few tiny sizes, random graphs, long lists, designs that come and go over several collections, and random series of calls. The last two are run with handles and corrections too. Others aim at one shortcut each, such as structures that differ only past what's hashed.
 - Long chains and loops are collected quickly. test/large.stet checks the time, the counts and the savings on ten shapes of heap, most with two million objects, and reads each back. It also checks the counts over the service's load, and reads that back after five of its collections.
 - A million attachments are collected quickly in four arrangements, calls on millions of handles are quick, and released handles don't pile up (test/many_handles.stet).
+- Two million objects are corrected quickly, and just the service's unmerged labels can be (test/corrections.stet).
 - Bytes and links that are chosen to collide don't stall it (test/flood.stet).
 - A collection gives spare room back (test/room.stet), after drawn series of calls too (test/held_memory.stet).
 - `memory_in_use()` counts repeats once, and is quick on a large heap (test/footprint.stet). A trimmed heap holds what it says, and no spare room, by the runtime's own count (test/trimmed.stet). Its sizes are those of a native 64-bit build.
