@@ -84,7 +84,6 @@ pub fn mark(edit arena: Arena, edit roots: [u32], edit ties: Ties) -> Marks {
   claim result.fit(arena) and is_marking(old arena, result, arena)
   claim result.numbers.redirects(old roots, roots) and result.numbers.carries_all(old ties, ties)
 
-  prove arena.leaves[arena.old.leaf_count - 1] < arena.leaf_pool.entries.size
   var copier = Copier.new(arena)
   var found = Found { is_leaf_reached: List.filled(arena.leaves.size, false) }
   var fates = List.filled(arena.old.node_count, Fate.dropped)
@@ -136,9 +135,6 @@ pub fn mark(edit arena: Arena, edit roots: [u32], edit ties: Ties) -> Marks {
   proof only_shareable_merge(old arena, journal)
   prove arena.nodes.contents[..arena.old.node_count]
     == (old arena).nodes.contents[..arena.old.node_count]
-  prove marks.is_leaf_used.size == arena.leaf_pool.entries.size and marks.is_leaf_used[0]
-  prove marks.fates.size + marks.is_leaf_used.size <= no_index
-  prove marks.fits_objects(arena)
   prove every cluster in arena.old.seals.clusters {
     cluster.is_shareable(arena.nodes.contents[..arena.old.node_count], arena.node_pool)
   }

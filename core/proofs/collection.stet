@@ -84,6 +84,7 @@ proof fn steps_add_up(
       has_followed(before, after, whole, object)
     }
   } by {
+    // The object is followed through marking, and what it became through compaction.
     spec middle = marks.numbers.of(object)
     prove marking.has_followed(before, marks, marked, object)
     prove compaction.has_followed(marked, after, numbers, middle)

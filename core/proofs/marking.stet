@@ -147,12 +147,6 @@ proof fn old_links_are_redirected(before: Arena, journal: Journal, fates: [Fate]
       journal.redirects(graph.link(at), links[at])
     }
   }
-
-  prove every node in 0..fates.size {
-    not graph.is_shareable(node) or every at in graph.start(node)..graph.end(node) {
-      before.old.has(before.nodes.targets(node)[at - graph.start(node)])
-    }
-  }
 }
 
 spec fn is_finished(before: Arena, journal: Journal, fates: [Fate], after: Arena) -> Bool {
