@@ -25,10 +25,6 @@ pub data Old {
   memories: Map<u32, u32> = Map(),  // The node for each fingerprint, as recall.stet explains.
 }
 
-pub fn Old.has(self, object: u32) -> Bool {
-  object < @node_count or position_of(object) < @leaf_count
-}
-
 pub data Arena {
   nodes: Nodes,
   node_pool: Pool,
@@ -81,6 +77,10 @@ pub fn Arena.memory_in_use(self) -> Int {
 }
 
 pub fn Arena.is_node(self, object: u32) -> Bool { object < @nodes.count() }
+
+fn Arena.is_old(self, object: u32) -> Bool {
+  object < @old.node_count or position_of(object) < @old.leaf_count
+}
 
 pub inline fn Arena.has(self, object: u32) -> Bool {
   null < object < @nodes.count() or 0 < position_of(object) < @leaves.size
@@ -188,7 +188,7 @@ pub fn Arena.freeze(edit self, object: u32, state: State) {
   claim @object(object).links == (old self).object(object).links
 
   // Freezing an old draft can make other old objects equal, so they all count as young again.
-  if @old.has(object) { @old = Old {} }
+  if @is_old(object) { @old = Old {} }
 
   if @is_node(object) {
     proof young_draft_has_young_entry(self, object)
@@ -210,7 +210,7 @@ pub fn Arena.reopen(edit self, object: u32) {
   claim @object(object).links == before.links
 
   // What's known of the old objects takes it for granted that the immutable ones stay as they are.
-  if @old.has(object) { @old = Old {} }
+  if @is_old(object) { @old = Old {} }
 
   if @is_node(object) {
     @nodes.contents[object] = @node_pool.reopen(@nodes.contents[object])

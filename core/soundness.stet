@@ -83,6 +83,10 @@ pub spec fn Arena.has_true_counts_and_seals(self) -> Bool {
     and @old.seals.are_shareable(@nodes.contents[..@old.node_count], @node_pool)
 }
 
+pub spec fn Old.has(self, object: u32) -> Bool {
+  object < @node_count or position_of(object) < @leaf_count
+}
+
 pub spec fn counts_uses(uses: [u32], entries: [u32]) -> Bool {
   (every entry in entries { entry < uses.size })
     and every entry in 0..uses.size { uses[entry] == entries.count(each => each == entry) }
