@@ -193,11 +193,11 @@ To time your own machine, build bench/main.stet in the same way as the demo. Run
 The claims that a user relies on are in cyclemerge.stet. They're about calls that return, and none covers running out of memory.
 
 **Proved of adding, reading and writing:**
-- An object reads back as it was added. Adding, freezing or writing changes no other object, and nothing immutable changes, or becomes writable unless it's reopened.
+- An object reads back as it was added. Adding, freezing or writing changes no other object. An immutable object stays as it is, and refuses writes, until it's reopened.
 - A write changes just the link or the bytes that it names. It's accepted exactly when its object is a draft or mutable, its position is inside the object, and any Ref that it stores is current.
 - An add is accepted exactly when its type is known, its Refs are current and the heap isn't full. It isn't full before it has 4 billion objects or links, counting at most one more object for each reopening since the last collection.
 - Reopening makes just that object writable. It changes no object's type, bytes or links, no handle, and neither the object count nor the counted size, and no Ref goes stale.
-- Reopening is accepted exactly when the Ref is current, except that a finished value is refused if it's recorded as merged or the heap is full. Only a collection changes that record, and that it records the right objects is only tested.
+- Reopening is accepted exactly when the Ref is current, except that a finished value is refused if it's recorded as merged or the heap is full. Only a collection changes that record. Whether the record is right is only tested, so it isn't proved that correcting one form leaves its former equals alone.
 - Every call refuses a Ref, a Type or a handle from a heap with another id, and two such heaps' Refs, Types and handles are never equal.
 - A call that's refused changes nothing. Which `Refusal` it gives is only tested.
 - `object_count` and `size_in_bytes` are what the objects add up to.
@@ -212,16 +212,16 @@ The claims that a user relies on are in cyclemerge.stet. They're about calls tha
 **Proved of a collection:**
 - Every sequence of reads from the roots, or from a handle that isn't emptied, gives the same types, bytes and empty links as before, and finds the same objects writable.
 - No object is split in two, and only immutable values are merged. So a handle that isn't emptied has the object and the owner that it had, or values that those were merged with.
-- A hold is never emptied, and the report lists exactly the handles that were, once each and in the order that they were made. That the right ones are emptied is only tested.
+- A hold is never emptied, and the report lists exactly the handles that were, once each and in the order that they were made. Which watches and attachments are emptied is only tested, so it isn't proved that an attachment keeps its object alive.
 - Each type's row of the report has what's left as kept, and its merged and unreachable add up to what the type lost. How that's divided between the two is only tested, and so is the printed table.
-- The report's two figures for memory are what `memory_in_use()` gives before and after. That this is what the heap really takes is only tested.
+- The report's two figures for memory are what `memory_in_use()` gives before and after. How close that is to what the heap really takes is only tested.
 - It's refused exactly when one of its roots is stale. After it, every earlier Ref is refused for good.
 - It ends, though the proof doesn't say how soon.
 
-**Checked on every collection.** The first two of those rest partly on checks. Storing contents, copying and compaction are proved. Which nodes refinement merges, and which old objects marking keeps, are not. So compaction checks that each merge joins objects that read the same, and that nothing which is linked to was dropped. A bug there could panic or miss a saving, but couldn't change a read. The collector's indexes and sums are checked at run time too, so that `collect` never panics is only tested.
+**Checked on every collection.** The first two rules of a collection rest partly on checks that run each time. Choosing which objects to merge or drop isn't all proved. So a collection checks that each merge joins objects that read the same, and that it drops nothing that a kept object links to, and it panics if either is false. A bug in that choice could cause a panic or miss a saving, but couldn't change a read. There's no proof that `collect` never panics: that's only tested.
 
 **Only tested:**
-- Nothing unreachable and no two indistinguishable values remain, and a second pass saves nothing and empties nothing. This is a tested claim, whose checks are in core/audit.stet. Those also work out afresh what one collection leaves for the next: the seals, the memories, the pools' tables, and that the old objects all differ. The counts of uses are proved, as is that an immutable old object links only to old ones.
+- Nothing unreachable and no two indistinguishable values remain, and a second pass saves nothing and empties nothing. This is a tested claim, which means that it's checked after each collection in a test. Its checks are in core/audit.stet, and also cover the shortcuts that one collection leaves for the next.
 - A collection frees exactly what's unreachable, and empties exactly the handles that lost their watched object or their owner. This is a tested claim too.
 - A collection records exactly the objects that stand for more than one, so a correction never shows in another object. This is a tested claim as well.
 - The collector's answers match a plain version that never frees anything, and compares objects by trying every sequence of reads. The tests cover every graph of a few tiny sizes, random graphs, long lists, designs that come and go over several collections, and random series of calls. The last two are run with handles and corrections too. Others aim at one shortcut each, such as structures that differ only past what's hashed.
