@@ -45,6 +45,42 @@ fn check_every_object(kind: Kind, link_count: Size) {
   }
 }
 
+// Writes an 8 at each of the first 1,000 positions of a value of 1 MB, a correction at a time.
+fn check_one_value_often() {
+  var heap = ObjectHeap.new(1)
+  var roots = [heap.add(heap.define("text", :value), List.filled(1_000_000, u8(7)))]
+  for at in 0..1000 {
+    heap.reopen(roots[0])
+    check(heap.memory_in_use() <= 2_100_000, "a value's corrections cost one copy")
+    heap.set_bytes(roots[0], at, [8])
+    heap.freeze(roots[0])
+    check(heap.memory_in_use() <= 2_100_000, "a value's corrections cost one copy")
+    check(heap.size_in_bytes() == 1_000_017, "a correction keeps the counted size")
+  }
+
+  expected = List.filled(1000, u8(8)) + List.filled(999_000, u8(7))
+  check(heap.bytes(roots[0]) == expected, "it has every correction")
+  heap.collect(edit roots)
+  check(heap.memory_in_use() < 1_100_000, "a collection frees the extra copy")
+}
+
+// The first value is frozen while the second is still open.
+fn check_two_values_often(is_written: Bool) {
+  var heap = ObjectHeap.new(1)
+  text = heap.define("text", :value)
+  values = List.filled_by(2, byte => heap.add(text, List.filled(1_000_000, u8(byte))))
+  for at in 0..1000 {
+    for value in values {
+      heap.reopen(value)
+      if is_written { heap.set_bytes(value, at, [8]) }
+    }
+
+    check(heap.memory_in_use() <= 4_100_000, "two values' corrections cost two copies")
+    for value in values { heap.freeze(value) }
+    check(heap.memory_in_use() <= 4_100_000, "two values' corrections cost two copies")
+  }
+}
+
 // One form in ten has a label of its own. Every other label is merged, and has to be refused.
 fn check_service() {
   var forms = Service.new(500)
@@ -83,6 +119,8 @@ fn each_label<E>(heap: ObjectHeap, owners: [Ref], visit: fn(Ref) fails E) {
 }
 
 fn main() {
+  check_one_value_often()
+  for is_written in [true, false] { check_two_values_often(is_written) }
   for kind in [Kind.value, :identity] {
     for link_count in 0..2 { check_every_object(kind, link_count) }
   }

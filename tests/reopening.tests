@@ -146,6 +146,20 @@ test "a correction doesn't show in equal values, whose contents are stored with 
   expect heap.object_count() == 2
 }
 
+test "a second correction doesn't show in a value that equaled the first, and they still merge" {
+  var heap = ObjectHeap.new(1)
+  text = heap.define("text", :value)
+  first = heap.add(text, "Twon")
+  correct(edit heap, first, "Town")
+  var roots = [first, heap.add(text, "Town")]
+  correct(edit heap, first, "G")
+  expect roots.map(root => heap.bytes(root).utf8_lossy()) == ["Gown", "Town"]
+
+  correct(edit heap, first, "Town")
+  report = heap.collect(edit roots)
+  expect counts(report) == (1, 1) and report.saved_bytes() == 21
+}
+
 test "a merged value is refused, so that correcting one form never changes another" {
   var heap = ObjectHeap.new(1)
   var forms = [add_form(edit heap, "Town")].list()
