@@ -19,6 +19,7 @@
 12. A collection keeps exactly what links lead to from a root, a held object, or an object that's attached to a reachable owner. It empties and lists exactly the handles that lost their watched object or their owner.
 13. Reopening, by itself, changes no object's bytes or links and no handle, and makes no Ref stale.
 14. A finished object refuses writes until I reopen it, and again once I freeze it.
+15. Between two collections, a value's corrections cost one extra copy at most, besides any for its equals. A collection still merges it with those.
 
 ## Other rules
 - Two immutable objects aren't merged if they point at different mutable objects, even ones that are equal right now, since a write and then a read could tell them apart. The same goes for links to different objects whose identity matters.
@@ -26,7 +27,7 @@
 - An immutable loop starts with a draft, which can be written until it's frozen. A draft counts as mutable, so it's never merged, and a collection doesn't freeze it.
 - A reopened object is a draft like any other, with the type and the counted size that it had. Nothing that it links to, or that links to it, is reopened with it.
 - A value counts as merged once a collection has made it one with another reachable object, and from then on, even if just one link to it is left. Being equal to another object, or to one that was unreachable, doesn't count.
-- Reopening a value copies its contents, and those that it had wait for the next collection. Until then they're in the memory in use, and may count as an object toward the heap's limit, so reopening a value can be refused as `full`.
+- The contents that a value had before its corrections wait for the next collection. Until then they're in the memory in use, and may count as an object toward the heap's limit. A full heap refuses to reopen any value as `full`, even one that has its copy already.
 - Bytes are compared exactly, so two floats merge only if their bits are the same.
 - Two types never share objects, even if those have the same bytes and links.
 - Defining a name again with another kind is refused, and so is freezing an object of a mutable type. Freezing an immutable object does nothing.

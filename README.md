@@ -54,7 +54,7 @@ An object has a type, some bytes, and some links, each of which points at an obj
 | `memory_in_use()` | The bytes that the heap's objects, types, handles and tables really take, with whatever is stored once counted once. It leaves out spare room, a collection's working memory, and a bit for each object that says whether it was merged, which is about 1% at most. Its time grows with the types, and not with the objects. |
 | `trim()` | Gives all spare room back, some of which a collection keeps for speed. It frees and merges no object, changes no handle, and no Ref goes stale. Afterward, a heap of over 1 MB really holds within a fifth of its `memory_in_use()`, though the runtime may take a few seconds to pass what was freed on to the system. It moves each list, and holds that one twice meanwhile. |
 
-A call that can't be done fails with a `Refusal`. Put every Ref that you still need in the roots, or make a handle from it, since any other is refused after a collection. A heap holds about 4 billion objects, and as many links. Each time that a value is reopened may count as one more object, until the next collection.
+A call that can't be done fails with a `Refusal`. Put every Ref that you still need in the roots, or make a handle from it, since any other is refused after a collection. A heap holds about 4 billion objects, and as many links. Each value that's been reopened may count as one more object, until the next collection.
 
 ### Correcting an object
 `reopen` makes a finished value, or a finished object whose identity matters, a draft again. Write to it, and then freeze it. It's corrected in place, so its Ref stays good, and its handles and the links to it lead to the correction. Reopening a draft or a mutable object does nothing. This is demo/correction.stet:
@@ -173,7 +173,9 @@ A collection marks what's reachable, groups it by type and contents, and splits 
 | What the last collection kept is refined again only if something new may equal it. Reopening or freezing an object that has been through a collection gives that up once. | core/ages.stet, core/recall.stet |
 | A structure that can't change and links to nothing else but leaves isn't read again to mark it. | core/seals.stet |
 
-Reopening copies a value's bytes, and looks at no other object. If the object has been through a collection, the next one looks at the whole heap again, however many were corrected. For the service below, that takes about four times as long as its usual one.
+Between two collections, a value's corrections cost one extra copy of its contents at most, however many there are. That's in `memory_in_use()`, and not in the counted size. A corrected value may be stored apart from its equals until the next collection, which merges them.
+
+Reopening looks at no other object. If the object has been through a collection, the next one looks at the whole heap again, however many were corrected. For the service below, that takes about four times as long as its usual one.
 
 A handle takes 32 to 40 bytes once there are many, and making, resolving or releasing one is a lookup in a hash table. With h handles in any arrangement, a collection takes O(n + m + h log h) more time at most. It reads an object twice if only attachments keep it alive (core/ties.stet), so prefer a root or a hold for most of a heap. A million objects that are attached to each other in a ring are collected in about 0.25 s.
 

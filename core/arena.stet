@@ -37,7 +37,7 @@ pub data Arena {
   old: Old = Old {},
   merged: Merged = Merged {},
   // The most that either pool's entries have outnumbered its objects by, since the last collection.
-  // That takes reopening a value, which leaves its entry behind.
+  // That takes a value's first reopening, which leaves its entry behind.
   extra_entries: Size = 0,
 } where leaves.size > 0
 
@@ -225,8 +225,10 @@ pub fn Arena.reopen(edit self, object: u32) {
 // the first with its contents already.
 pub fn Arena.group_by_contents(edit self) {
   proved require @is_sound()
-  claim @is_sound() and @keeps_objects(old self, null)
+  claim @is_sound() and @keeps_objects(old self, null) and not @has_corrections()
 
+  @node_pool.end_corrections()
+  @leaf_pool.end_corrections()
   if @node_pool.find_repeats() is some(firsts) {
     for edit entry in @nodes.contents[@old.node_count..] { entry = firsts[entry] }
   }

@@ -67,6 +67,7 @@ pub fn compact(
   edit ties: Ties,
 ) -> ProofOnly<Renumbering> {
   proved require marks.fit(arena) and not marks.fates.has(:undecided)
+  proved require not arena.has_corrections()
   proved require (every root in roots { arena.has_marked(root) }) and are_marked(ties, arena)
   claim arena.is_sound() and is_compaction(old arena, marks.fates, arena, result)
   claim result.redirects(old roots, roots) and arena.is_all_old()

@@ -20,6 +20,7 @@ pub type Guesser {
 pub spec fn Guesser.fits(self, node_pool: Pool, leaf_count: Int) -> Bool {
   (@last_node_entry == 0 or node_pool.contents(@last_node_entry).state == :shareable)
     and @last_node_entry < node_pool.entries.size
+    and not node_pool.is_correction(@last_node_entry)
     and @next_leaf <= (1 << 32) + leaf_count
 }
 
@@ -37,7 +38,7 @@ pub inline fn Guesser.share_node(
 ) -> u32 {
   proved require pool.count() < 0xffff_ffff
   claim @last_node_entry == result
-  claim pool.has(result, Contents { type_index, link_count, state: :shareable, bytes })
+  claim pool.offers(result, Contents { type_index, link_count, state: :shareable, bytes })
   claim pool.extends(old pool) and pool.count() <= old pool.count() + 1
 
   if not pool.holds(@last_node_entry, type_index, link_count, bytes) {
@@ -57,7 +58,7 @@ pub inline fn Guesser.share_leaf(
 ) -> u32 {
   proved require pool.count() < 0xffff_ffff
   claim @next_leaf <= max(old @next_leaf + 1, 1 << 32)
-  claim pool.has(result, Contents { type_index, link_count: 0, state: :shareable, bytes })
+  claim pool.offers(result, Contents { type_index, link_count: 0, state: :shareable, bytes })
   claim pool.extends(old pool)
     and pool.count() == max(old pool.count(), result + 1)
     and result <= old pool.count()

@@ -3,6 +3,9 @@
 // Shareable objects with equal contents usually get one entry as they're added, and always have one
 // once a collection has looked for repeats. Any other object has an entry of its own. So the number
 // of an object's entry is also its first group in that collection.
+//
+// A value that's reopened gets a copy of its entry, which is called a correction. Nothing shares
+// that until the next collection, even once it's frozen, so it can be reopened again in place.
 
 import ./census { Census }
 import ./footprint
@@ -16,7 +19,17 @@ import ./savings { Usage, size_of }
 pub type State = shareable | read_only | writable
 
 // An entry's bytes start where those of the entry before it end.
-pub data Entry { type_index: u32, link_count: u32, hash: u32, state: State, bytes_end: Size }
+pub data Entry {
+  type_index: u32,
+  link_count: u32,
+  hash: u32,
+  state: State,
+  is_correction: Bool = false,
+  bytes_end: Size,
+}
+
+// Whether another object with these contents may be given this entry.
+inline fn Entry.is_offered(self) -> Bool { @state == :shareable and not @is_correction }
 
 // What an entry stands for.
 pub spec data Contents { type_index: u32, link_count: u32, state: State, bytes: List<u8> }
@@ -35,23 +48,27 @@ pub type Pool {
   pub readonly entries: List<Entry>,
   bytes: List<u8>,
 
-  // A hash table of the shareable entries after `forgotten`, whose size is a power of two. A slot
-  // has an entry's distance from there, and the bits that this doesn't need hold those of the hash.
+  // A hash table of the offered entries after `forgotten`, whose size is a power of two. A slot has
+  // an entry's distance from there, and the bits that this doesn't need hold those of the hash.
   slots: List<u32>,
   max_slots: Size,
   forgotten: u32 = 0,
-  may_repeat: Bool = false,  // Whether the table has lacked any shareable entry.
+  may_repeat: Bool = false,  // Whether the table has lacked any offered entry.
+  pub readonly has_corrections: Bool = false,
 } where entries.size > vacant
   claim @entries[vacant].state == :read_only and @entries[vacant].link_count == 0
+  claim not @entries[vacant].is_correction
   claim @entries[vacant].bytes_end == 0 and @entries[@entries.size - 1].bytes_end == @bytes.size
 
   claim @entries.size <= 0xffff_ffff and @forgotten < 0xffff_ffff
 
-  // Each slot of the table is vacant, or has a shareable entry.
+  claim @has_corrections or every entry in @entries { not entry.is_correction }
+
+  // Each slot of the table is vacant, or has an offered entry.
   claim min_slots <= @slots.size <= 1 << 31 and @slots.size.is_power_of_two()
   claim min_slots <= @max_slots <= 1 << 31 and @max_slots.is_power_of_two()
   claim every slot in @slots {
-    slot == vacant or is_shareable(@entries, @forgotten + (slot & u32.wrap(@slots.size - 1)))
+    slot == vacant or is_offered(@entries, @forgotten + (slot & u32.wrap(@slots.size - 1)))
   }
 
   // No two entries' bytes overlap.
@@ -61,8 +78,12 @@ pub type Pool {
 
 pub spec fn Pool.contents(self, entry: Int) -> Contents { read_entry(@entries, @bytes, entry) }
 
-spec fn is_shareable(entries: [Entry], number: Int) -> Bool {
-  entries.get(number) is some(entry) and entry.state == :shareable
+pub spec fn Pool.is_correction(self, number: Int) -> Bool {
+  @entries.get(number) is some(entry) and entry.is_correction
+}
+
+spec fn is_offered(entries: [Entry], number: Int) -> Bool {
+  entries.get(number) is some(entry) and entry.state == :shareable and not entry.is_correction
 }
 
 spec fn read_entry(entries: [Entry], bytes: [u8], number: Int) -> Contents {
@@ -90,10 +111,20 @@ pub spec fn Pool.has(self, entry: Int, contents: Contents) -> Bool {
   vacant < entry < @entries.size and @contents(entry) == contents
 }
 
+// The same, for an entry that other objects may be given.
+pub spec fn Pool.offers(self, entry: Int, contents: Contents) -> Bool {
+  @has(entry, contents) and not @is_correction(entry)
+}
+
 // Whether every earlier entry is as it was.
 pub spec fn Pool.extends(self, earlier: Pool) -> Bool {
   @entries.size >= earlier.entries.size
-    and every entry in 0..earlier.entries.size { @contents(entry) == earlier.contents(entry) }
+    and every entry in 0..earlier.entries.size { @keeps(earlier, entry) }
+}
+
+pub spec fn Pool.keeps(self, earlier: Pool, entry: Int) -> Bool {
+  @contents(entry) == earlier.contents(entry)
+    and @is_correction(entry) == earlier.is_correction(entry)
 }
 
 // The table stays small enough for a cache, since an add can't overlap its miss with the next
@@ -138,7 +169,7 @@ pub inline fn Pool.tally(self, entry: u32, objects: Int, edit by_type: [Usage]) 
 // Returns a shareable entry that has these contents, and adds it if the table knows of none.
 pub fn Pool.share(edit self, type_index: u32, bytes: [u8], link_count: u32) -> u32 {
   proved require @count() < 0xffff_ffff
-  claim @has(result, Contents { type_index, link_count, state: :shareable, bytes })
+  claim @offers(result, Contents { type_index, link_count, state: :shareable, bytes })
   claim @extends(old self) and @count() == max(old @count(), result + 1) and result <= old @count()
 
   hash = hashing.of_contents(type_index, link_count, bytes)
@@ -161,25 +192,26 @@ pub fn Pool.add_own(edit self, type_index: u32, state: State, bytes: [u8], link_
 }
 
 // Returns a writable entry with the same contents, for one object that has this entry. Others may
-// have a shareable one too, so that's copied.
+// have an offered one too, so that's copied.
 pub fn Pool.reopen(edit self, entry: u32) -> u32 {
   proved require vacant < entry < @count()
   spec before = (old self).contents(entry)
   proved require before.state != :shareable or @count() < 0xffff_ffff
   claim @has(result, Contents { ..before, state: :writable })
-  claim result == if before.state == :shareable { old @count() } else { entry }
+  claim result == if is_offered(old @entries, entry) { old @count() } else { entry }
   claim @count() == max(old @count(), result + 1)
-  claim every other in 0..old @count() {
-    other == result or @contents(other) == (old self).contents(other)
+  claim every other in 0..old @count() { other == result or @keeps(old self, other) }
+
+  if not @entries[entry].is_offered() {
+    @entries[entry].state = :writable
+    return entry
   }
 
-  Entry { type_index, link_count, state, .. } = @entries[entry]
-  if state == :shareable {
-    return @add_own(type_index, :writable, copy @bytes_of(entry), link_count)
-  }
-
-  @entries[entry].state = :writable
-  entry
+  Entry { type_index, link_count, .. } = @entries[entry]
+  correction = @add_own(type_index, :writable, copy @bytes_of(entry), link_count)
+  @has_corrections = true
+  @entries[correction].is_correction = true
+  correction
 }
 
 // Makes a draft's entry immutable, and returns the entry that the object uses from now on.
@@ -187,28 +219,31 @@ pub fn Pool.freeze(edit self, entry: u32, state: State) -> u32 {
   proved require vacant < entry < @count() and @contents(entry).state == :writable
   proved require state != :writable
   claim @has(result, Contents { ..(old self).contents(entry), state })
-  claim state == :shareable or result == entry
+  claim result == entry or (state == :shareable and not @is_correction(result))
   claim @count() == old @count() or @count() == entry
   claim entry == @count() or @contents(entry).link_count == (old self).contents(entry).link_count
   claim every other in 0..old @count() {
-    other == entry or (other < @count() and @contents(other) == (old self).contents(other))
+    other == entry or (other < @count() and @keeps(old self, other))
   }
 
-  Entry { type_index, link_count, .. } = @entries[entry]
+  Entry { type_index, link_count, is_correction, .. } = @entries[entry]
   @entries[entry].state = :read_only
   if state != :shareable { return entry }
 
   hash = hashing.of_contents(type_index, link_count, @bytes_of(entry))
   known = @find(type_index, link_count, @bytes_of(entry), hash)
-  if known == vacant {
+  is_last = entry == @count() - 1
+
+  // A correction is never left behind, since the next reopening would make another.
+  if known == vacant or (is_correction and not is_last) {
     @entries[entry].state = :shareable
     @entries[entry].hash = hash
-    @index(entry)
+    if not is_correction { @index(entry) }
     return entry
   }
 
   // The newest draft is usually frozen first. Any other's entry waits for the next collection.
-  if entry == @count() - 1 {
+  if is_last {
     @entries.pop()
     @bytes.truncate(@entries[Int(entry) - 1].bytes_end)
   }
@@ -216,8 +251,30 @@ pub fn Pool.freeze(edit self, entry: u32, state: State) -> u32 {
   known
 }
 
+// Makes the corrections entries like any other, so that a collection can merge them.
+pub fn Pool.end_corrections(edit self) {
+  claim not @has_corrections and @count() == old @count()
+  claim every entry in 0..@count() { @contents(entry) == (old self).contents(entry) }
+
+  if not @has_corrections { return }
+  for number in 1..u32(@count()) {
+    Entry { type_index, link_count, hash, state, is_correction, .. } = @entries[number]
+    if not is_correction { continue }
+    @entries[number].is_correction = false
+    if state != :shareable { continue }
+    if @find(type_index, link_count, @bytes_of(number), hash) == vacant {
+      @index(number)
+    } else {
+      @may_repeat = true
+    }
+  }
+
+  @has_corrections = false
+}
+
 // Returns the first entry that's equal to each, or none if no two shareable entries are equal.
 pub fn Pool.find_repeats(self) -> List<u32>? {
+  proved require not @has_corrections
   claim if result is some(firsts) {
     firsts.size == @count() and every entry in 0..@count() { @can_stand_for(firsts[entry], entry) }
   }
@@ -351,8 +408,9 @@ pub fn Pool.give_room_back(edit self) {
   @bytes.shrink_to_fit()
 }
 
-// Whether each shareable entry has its true hash, and is the one that the table finds, unless the
-// pool knows that there may be repeats. The first `old_count` never repeat. This is for audit.stet.
+// Whether each shareable entry has its true hash, and each offered one is what the table finds,
+// unless the pool knows that there may be repeats. The first `old_count` never repeat. This is for
+// audit.stet.
 pub fn Pool.has_true_table(self, old_count: Size) -> Bool {
   var seen = Set<Key>()
   for number, entry in @entries {
@@ -364,6 +422,7 @@ pub fn Pool.has_true_table(self, old_count: Size) -> Bool {
     }
 
     if entry.hash != hashing.of_contents(key.type_index, key.link_count, key.bytes) { return false }
+    if entry.is_correction { continue }
     if not @may_repeat and @find(key.type_index, key.link_count, key.bytes, entry.hash) != number {
       return false
     }
@@ -377,7 +436,7 @@ pub fn Pool.has_true_table(self, old_count: Size) -> Bool {
 
 inline fn Pool.find(self, type_index: u32, link_count: u32, bytes: [u8], hash: u32) -> u32 {
   claim result == vacant
-    or @has(result, Contents { type_index, link_count, state: :shareable, bytes })
+    or @offers(result, Contents { type_index, link_count, state: :shareable, bytes })
 
   mask = @mask()
   for probe in 0..max_probes {
@@ -393,9 +452,9 @@ inline fn Pool.find(self, type_index: u32, link_count: u32, bytes: [u8], hash: u
 
 inline fn Pool.mask(self) -> u32 { u32.wrap(@slots.size - 1) }
 
-// Whether the entry is a shareable one with these contents.
+// Whether the entry is an offered one with these contents.
 pub inline fn Pool.holds(self, number: u32, type_index: u32, link_count: u32, bytes: [u8]) -> Bool {
-  claim result == @has(number, Contents { type_index, link_count, state: :shareable, bytes })
+  claim result == @offers(number, Contents { type_index, link_count, state: :shareable, bytes })
 
   if number == vacant { return false }
   entry = @entries[number]
@@ -403,7 +462,7 @@ pub inline fn Pool.holds(self, number: u32, type_index: u32, link_count: u32, by
   entry.bytes_end - start == bytes.size
     and entry.type_index == type_index
     and entry.link_count == link_count
-    and entry.state == :shareable
+    and entry.is_offered()
     and are_equal(bytes, @bytes[start..start + bytes.size])
 }
 
@@ -448,7 +507,7 @@ fn Pool.push(
   hash: u32,
 ) -> u32 {
   proved require @count() < 0xffff_ffff
-  claim @has(result, Contents { type_index, link_count, state, bytes })
+  claim @offers(result, Contents { type_index, link_count, state, bytes })
   claim @extends(old self) and result == old @count() and @count() == result + 1
 
   @bytes.extend(bytes)
@@ -456,9 +515,9 @@ fn Pool.push(
   u32(@count() - 1)
 }
 
-// Lets `find` see an entry that has just become shareable.
+// Lets `find` see an entry that has just become offered.
 fn Pool.index(edit self, entry: u32) {
-  proved require is_shareable(@entries, entry)
+  proved require is_offered(@entries, entry)
   claim @entries == old @entries and @bytes == old @bytes
   claim never panics
 
@@ -483,12 +542,12 @@ fn Pool.rebuild_table(edit self) {
   @forgotten = u32(if @count() <= size / 2 { 0 } else { @count() - size / 8 })
   @may_repeat |= @forgotten > 0
   for number in @forgotten + 1..@count() {
-    if @entries[number].state == :shareable { @place(u32(number)) }
+    if @entries[number].is_offered() { @place(u32(number)) }
   }
 }
 
 fn Pool.place(edit self, number: u32) {
-  proved require is_shareable(@entries, number) and 0 < number - @forgotten < @slots.size
+  proved require is_offered(@entries, number) and 0 < number - @forgotten < @slots.size
   claim @slots.size == old @slots.size
   claim never panics
 

@@ -42,6 +42,8 @@ pub spec fn Arena.is_sound(self) -> Bool {
     and (every link in @nodes.links { link == null or @has(link) })
     and shares_only_shareable(@nodes.contents, @node_pool)
     and shares_only_shareable(@leaves, @leaf_pool)
+    and shares_no_correction(@nodes.contents, @node_pool)
+    and shares_no_correction(@leaves, @leaf_pool)
     and @has_true_old()
 }
 
@@ -62,6 +64,19 @@ pub spec fn shares_only_shareable(entries: [u32], pool: Pool) -> Bool {
       if a != b and entries[a] == entries[b] { pool.contents(entries[a]).state == :shareable }
     }
   }
+}
+
+// So does a value that has been corrected since the last collection.
+spec fn shares_no_correction(entries: [u32], pool: Pool) -> Bool {
+  every a in 0..entries.size {
+    every b in 0..entries.size {
+      if a != b and entries[a] == entries[b] { not pool.is_correction(entries[a]) }
+    }
+  }
+}
+
+pub spec fn Arena.has_corrections(self) -> Bool {
+  @node_pool.has_corrections or @leaf_pool.has_corrections
 }
 
 // What the next collection takes for granted about what the last one kept.
