@@ -1,5 +1,5 @@
 // Checks `memory_in_use` on large heaps.
-import cyclemerge { ObjectHeap, Ref }
+import cyclemerge { Kind, ObjectHeap, Ref }
 
 fn check(is_true: Bool, what: Str) {
   if not is_true { panic("it isn't true that {what}") }
@@ -40,6 +40,38 @@ fn check_different_values() {
   }
 }
 
+// The heap has 12,001 different contents, and 2 million objects that can't be merged.
+fn check_repeats_among(kind: Kind) {
+  var heap = ObjectHeap.new(1)
+  (text, answer) = (heap.define("text", :value), heap.define("answer", kind))
+  for i in 0..2_000_000 {
+    _ = heap.add(text, (i % 10_000).zero_pad(1000))
+    _ = heap.add(answer, "")
+    if i % 1000 == 0 { _ = heap.add(text, "new {i}") }
+  }
+
+  check(heap.memory_in_use() < 80_000_000, "repeats among other objects are stored once")
+}
+
+type Filler = mutable | drafts | collected
+
+fn check_repeat_after(filler: Filler, count: Size) {
+  var heap = ObjectHeap.new(1)
+  (text, cell) = (heap.define("text", :value), heap.define("cell", :mutable))
+  large = List.filled(1_000_000, u8(7))
+  var roots = [heap.add(text, large)].list()
+  for _ in 0..count {
+    roots.push(if filler == :drafts { heap.add_draft(text, "", 0) } else { heap.add(cell, "") })
+  }
+
+  roots.push(heap.add(text, "new"))
+  if filler == :collected { heap.collect(edit roots) }
+
+  before = heap.memory_in_use()
+  _ = heap.add(text, large)
+  check(heap.memory_in_use() - before < 500_000, "a repeat after other objects is stored once")
+}
+
 // A measure that looked at each object would need many minutes for this.
 fn check_time() {
   var heap = ObjectHeap.new(1), measured = 0
@@ -55,5 +87,10 @@ fn check_time() {
 fn main() {
   check_equal_values()
   check_different_values()
+  for kind in [Kind.mutable, :identity] { check_repeats_among(kind) }
+  for filler in Filler.all {
+    for count in [270_000, 2_000_000] { check_repeat_after(filler, count) }
+  }
+
   check_time()
 }
