@@ -3,16 +3,18 @@
 import cyclemerge { Kind, ObjectHeap, Ref, collect_and_audit }
 
 // Each object has this many bytes, which is more than all else in one of these heaps.
-const copy_size = 16_000
+const copy_size = 32_000
 
-// An object's first byte, and whether it has a link. There are few, so that they're often equal.
-type Letter = u8 where it <= 3
+// An object's first byte, and whether it has a link. There are few, so that they're often equal,
+// and so that even a forgetful heap is within its limit of eight different contents.
+type Letter = u8 where it <= 7
 type Contents { letter: Letter, has_link: Bool }
 
 // Each u8 picks one of the objects.
 type Step =
   | add(Kind, Contents)
   | add_draft(Contents)
+  | add_many(Kind, Contents)
   | reopen(u8)
   | write(u8, Letter)
   | freeze(u8)
@@ -57,6 +59,10 @@ fn Budget.run(edit self, step: Step) {
       object = @heap.add_draft(of, contents.bytes(), Int(contents.has_link))
       @keep(Tracked { object, kind: :value, contents, stage: :draft })
     }
+    // If they're of a type of value, they're drafts.
+    :add_many(kind, contents) => for _ in 0..5 {
+      @run(if kind == :value { :add_draft(contents) } else { :add(kind, contents) })
+    }
     :reopen(pick) => {
       edit picked = @objects[Int(pick) % @objects.size]
       if picked.stage != :finished { return }
@@ -97,8 +103,12 @@ fn Budget.collect(edit self) {
   }
 }
 
-test "a heap stores no more copies than it's allowed, and none is wrongly shared" (steps: Steps) {
-  var budget = Budget { heap: ObjectHeap.new(1) }
+test "a heap stores no more copies than it's allowed, and none is wrongly shared" (
+  steps: Steps,
+  is_forgetful: Bool,
+) {
+  heap = if is_forgetful { cyclemerge.forgetful_heap() } else { ObjectHeap.new(1) }
+  var budget = Budget { heap }
   budget.run(:add(:value, Contents { letter: 0, has_link: false }))
   for step in steps {
     budget.run(step)
