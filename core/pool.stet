@@ -52,7 +52,11 @@ pub type Pool {
   // an entry's distance from there, and the bits that this doesn't need hold those of the hash.
   slots: List<u32>,
   max_slots: Size,
-  forgotten: u32 = 0,
+  // The size that the table would have if it had no limit. Distances are kept to half of this, and
+  // entries that aren't offered add to those, though they take no slot.
+  span: Size = min_slots,
+  listed_count: Size = 0,    // How many entries the table has been given.
+  forgotten: u32 = 0,        // This is 0 until it's been given more than it can hold.
   may_repeat: Bool = false,  // Whether the table has lacked any offered entry.
   pub readonly has_corrections: Bool = false,
 } where entries.size > vacant
@@ -67,8 +71,9 @@ pub type Pool {
   // Each slot of the table is vacant, or has an offered entry.
   claim min_slots <= @slots.size <= 1 << 31 and @slots.size.is_power_of_two()
   claim min_slots <= @max_slots <= 1 << 31 and @max_slots.is_power_of_two()
+  claim @slots.size <= @span <= 1 << 34 and @span.is_power_of_two()
   claim every slot in @slots {
-    slot == vacant or is_offered(@entries, @forgotten + (slot & u32.wrap(@slots.size - 1)))
+    slot == vacant or is_offered(@entries, @forgotten + (slot & u32.wrap(@span - 1)))
   }
 
   // No two entries' bytes overlap.
@@ -389,7 +394,7 @@ pub fn Pool.compact(edit self, is_used: [Bool]) -> List<u32> {
   if has_dropped {
     @slots.truncate(min_slots)
     @slots.fill(vacant)
-    @may_repeat = false
+    (@forgotten, @may_repeat) = (0, false)
     @rebuild_table()
   }
 
@@ -438,12 +443,12 @@ inline fn Pool.find(self, type_index: u32, link_count: u32, bytes: [u8], hash: u
   claim result == vacant
     or @offers(result, Contents { type_index, link_count, state: :shareable, bytes })
 
-  mask = @mask()
+  (mask, distance_mask) = (@mask(), @distance_mask())
   for probe in 0..max_probes {
     slot = @slots[(hash +% u32(probe)) & mask]
     if slot == vacant { return vacant }
-    if (slot ^ hash) > mask { continue }
-    number = @forgotten + (slot & mask)
+    if (slot ^ hash) > distance_mask { continue }
+    number = @forgotten + (slot & distance_mask)
     if @holds(number, type_index, link_count, bytes) { return number }
   }
 
@@ -451,6 +456,7 @@ inline fn Pool.find(self, type_index: u32, link_count: u32, bytes: [u8], hash: u
 }
 
 inline fn Pool.mask(self) -> u32 { u32.wrap(@slots.size - 1) }
+inline fn Pool.distance_mask(self) -> u32 { u32.wrap(@span - 1) }
 
 // Whether the entry is an offered one with these contents.
 pub inline fn Pool.holds(self, number: u32, type_index: u32, link_count: u32, bytes: [u8]) -> Bool {
@@ -522,7 +528,11 @@ fn Pool.index(edit self, entry: u32) {
   claim never panics
 
   if entry <= @forgotten { return }
-  if entry - @forgotten > @slots.size / 2 { @rebuild_table() } else { @place(entry) }
+  if entry - @forgotten > @span / 2 or @listed_count >= @max_slots / 2 {
+    @rebuild_table()
+  } else {
+    @place(entry)
+  }
 }
 
 fn Pool.rebuild_table(edit self) {
@@ -536,28 +546,51 @@ fn Pool.rebuild_table(edit self) {
     size *= 2
   }
 
+  if @has_too_many() { @forgotten = u32(@count() - @max_slots / 8) }
+  var span = size
+  while span < 3 * (@count() - @forgotten) {
+    invariant size <= span <= 1 << 34 and span.is_power_of_two()
+
+    span *= 2
+  }
+
   @slots.clear()
   @slots.grow_to(size, vacant)
   @slots.shrink_to_fit()
-  @forgotten = u32(if @count() <= size / 2 { 0 } else { @count() - size / 8 })
+  (@span, @listed_count) = (span, 0)
   @may_repeat |= @forgotten > 0
   for number in @forgotten + 1..@count() {
     if @entries[number].is_offered() { @place(u32(number)) }
   }
 }
 
+// Whether the offered entries after `forgotten` would fill over half of the largest table.
+fn Pool.has_too_many(self) -> Bool {
+  claim if result { @count() > @max_slots / 2 }
+
+  var offered_count = 0
+  for number in @forgotten + 1..@count() {
+    offered_count += Int(@entries[number].is_offered())
+    if offered_count > @max_slots / 2 { return true }
+  }
+
+  false
+}
+
 fn Pool.place(edit self, number: u32) {
-  proved require is_offered(@entries, number) and 0 < number - @forgotten < @slots.size
+  proved require is_offered(@entries, number) and 0 < number - @forgotten < @span
+  proved require @listed_count < 1 << 32
   claim @slots.size == old @slots.size
   claim never panics
 
   hash = @entries[number].hash
-  mask = @mask()
+  (mask, distance_mask) = (@mask(), @distance_mask())
+  @listed_count += 1
   for probe in 0..max_probes {
     edit slot = @slots[(hash +% u32(probe)) & mask]
     if slot == vacant {
-      proof keeps_distance(hash, mask, number - @forgotten)
-      slot = (hash & ~mask) | (number - @forgotten)
+      proof keeps_distance(hash, distance_mask, number - @forgotten)
+      slot = (hash & ~distance_mask) | (number - @forgotten)
       return
     }
   }
@@ -566,6 +599,6 @@ fn Pool.place(edit self, number: u32) {
 }
 
 proof fn keeps_distance(hash: u32, mask: u32, distance: u32) {
-  require (mask +% 1).is_power_of_two(), distance <= mask
+  require (u64(mask) + 1).is_power_of_two(), distance <= mask
   claim (((hash & ~mask) | distance) & mask) == distance by bits
 }
