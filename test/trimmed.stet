@@ -115,6 +115,23 @@ fn heap_of_loops(size: Size, collections: Int) -> ObjectHeap {
   heap
 }
 
+// Two equal values for each of 76,800 pairs of leaves are merged and remembered, and then some are
+// lost.
+fn heap_of_pairs(root_count: Size) -> ObjectHeap {
+  var heap = ObjectHeap.new(1), roots = List<Ref>()
+  value = heap.define("value", :value)
+  leaves = List.filled_by(1000, i => heap.add(value, "{i}"))
+  for i in 0..76_800 {
+    for _ in 0..2 {
+      roots.push(heap.add(value, "", [leaves[i / 256], leaves[i % 256]]))
+    }
+  }
+
+  heap.collect(edit roots)
+  heap.collect(edit roots[..root_count])
+  heap
+}
+
 // A few bursts of objects, each of one drawn sort, with drawn collections between them.
 fn heap_with_history(seed: u64) -> ObjectHeap {
   var heap = ObjectHeap.new(1), rng = random.new(seed), roots = List<Ref>()
@@ -166,6 +183,11 @@ fn main() {
 
   for count in [8192, 8193, 32_768, 32_769, 524_288, 524_289] {
     _ = check("{count} handles", () => heap_of_handles(count))
+  }
+
+  if heap_of_pairs(132_032).object_count() != 66_274 { panic("the pairs weren't merged") }
+  for root_count in [132_030, 132_032, 132_034] {
+    _ = check("{root_count} of the pairs' roots", () => heap_of_pairs(root_count))
   }
 
   for size in [1, 2, 4] {
