@@ -42,6 +42,20 @@ fn check<E: Copy>(
   })
 }
 
+// A table is likeliest to be the wrong size just where the measure says that its size changes. So
+// this finds the largest step in the measure between two counts, and checks the heaps around it.
+fn check_step<E: Copy>(name: Str, least: Size, most: Size, make: fn(Size) -> ObjectHeap fails E) {
+  var low = least, high = most
+  while high - low > 1 {
+    middle = (low + high) / 2
+    below = make(middle).memory_in_use() - make(low).memory_in_use()
+    above = make(high).memory_in_use() - make(middle).memory_in_use()
+    if below > above { high = middle } else { low = middle }
+  }
+
+  for count in low - 2..=high + 2 { _ = check("{count} {name}", () => make(count)) }
+}
+
 // A copy's lists have no spare room. It gets a unit of its own, as the original did, since a unit's
 // first pages waste more than its later ones.
 fn held_by_copy(heap: ObjectHeap) -> Int {
@@ -115,6 +129,14 @@ fn heap_of_loops(size: Size, collections: Int) -> ObjectHeap {
   heap
 }
 
+fn heap_of_texts(count: Size) -> ObjectHeap {
+  var heap = ObjectHeap.new(1)
+  text = heap.define("text", :value)
+  var roots = List.filled_by(3 * count, number => heap.add(text, u32(number).le_bytes()))
+  heap.collect(edit roots[..count])
+  heap
+}
+
 // Two equal values for each of 76,800 pairs of leaves are merged and remembered, and then some are
 // lost.
 fn heap_of_pairs(root_count: Size) -> ObjectHeap {
@@ -183,6 +205,13 @@ fn main() {
 
   for count in [8192, 8193, 32_768, 32_769, 524_288, 524_289] {
     _ = check("{count} handles", () => heap_of_handles(count))
+  }
+
+  // Each of these has shrunk from a larger size.
+  for least in [6000, 24_000, 48_000] {
+    check_step("pairs", least, least * 3 / 2, count => heap_of_pairs(2 * count))
+    check_step("handles", least, least * 3 / 2, count => heap_of_handles(count))
+    check_step("texts", least, least * 2, count => heap_of_texts(count))
   }
 
   if heap_of_pairs(132_032).object_count() != 66_274 { panic("the pairs weren't merged") }
