@@ -20,7 +20,7 @@
 13. Reopening, by itself, changes no object's bytes or links and no handle, and makes no Ref stale.
 14. A finished object refuses writes until I reopen it, and again once I freeze it.
 15. Between two collections, a value's corrections cost one extra copy at most, besides any for its equals. A collection still merges it with those.
-16. What README.md says of memory is true of every heap: repeats are stored once within its stated limits, whatever else the heap has.
+16. What README.md says of memory is true of every heap: repeats are stored once within its stated limits, whatever else the heap has, and a trimmed heap of over 1 MB holds within a fifth of its memory in use.
 
 ## Other rules
 - Two immutable objects aren't merged if they point at different mutable objects, even ones that are equal right now, since a write and then a read could tell them apart. The same goes for links to different objects whose identity matters.
@@ -42,4 +42,4 @@
 - The memory in use counts a hash table with its empty slots, and the contents of a repeat that's still waiting for a collection.
 - A handle takes the same memory whether or not it's empty. Once it's released, that's spare room, which the next handle uses.
 - A collection gives spare room back, but keeps the room for links and their objects until those take less than three quarters of the most that they took since it last did, or since the last trim.
-- Trimming never raises the memory in use. After it, a heap of over 1 MB really holds within a fifth of that measure.
+- Trimming never raises the memory in use.

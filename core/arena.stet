@@ -251,7 +251,7 @@ pub fn Arena.give_room_back(edit self) {
   @usage.shrink_to_fit()
   @old.entry_uses.shrink_to_fit()
   @old.seals.give_room_back()
-  @old.memories.shrink_to_fit()
+  footprint.fit_table(edit @old.memories)
 }
 
 // Counts the usage afresh, once a collection has made every object old.

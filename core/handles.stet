@@ -122,8 +122,5 @@ pub fn Handles.memory_in_use(self) -> Int {
 pub fn Handles.give_room_back(edit self) {
   claim @are_unchanged(old self)
 
-  // A table that shrinks keeps room for one more item. At these sizes that would double it, and put
-  // the measure out by over a fifth, so the Map is built again.
-  if @ties.size.is_power_of_two() { @ties = @ties.filter((_, _) => true) }
-  @ties.shrink_to_fit()
+  footprint.fit_table(edit @ties)
 }

@@ -3,6 +3,7 @@
 
 import ./arena { Arena }
 import ./clusters { Cluster, Original }
+import ./footprint
 import ./hashing
 import ./marking { Marks }
 import ./nodes { null, position_of }
@@ -19,7 +20,7 @@ pub fn merge_known(edit arena: Arena, edit marks: Marks) -> List<Merge> {
 
   known_count = arena.old.memories.size
   arena.old.memories.retain((_, node) => marks.fates[node] != :dropped)
-  if arena.old.memories.size < known_count { arena.old.memories.shrink_to_fit() }
+  if arena.old.memories.size < known_count { footprint.fit_table(edit arena.old.memories) }
 
   var merges = List<Merge>()
   if arena.old.memories.is_empty() { return merges }
