@@ -72,6 +72,18 @@ fn check_repeat_after(filler: Filler, count: Size) {
   check(heap.memory_in_use() - before < 500_000, "a repeat after other objects is stored once")
 }
 
+// These texts happen to fill a long run of the table, just where "137 60732" belongs.
+fn check_unlucky_text() {
+  var heap = ObjectHeap.new(1)
+  text = heap.define("text", :value)
+  for i in 0..65_000 { _ = heap.add(text, "137 {i}") }
+  _ = heap.add(text, "137 0")  // The first repeat makes a table for guessing the next.
+
+  before = heap.memory_in_use()
+  for _ in 0..1000 { _ = heap.add(text, "137 60732") }
+  check(heap.memory_in_use() - before == 1000 * 4, "an unlucky text is stored once")
+}
+
 // A measure that looked at each object would need many minutes for this.
 fn check_time() {
   var heap = ObjectHeap.new(1), measured = 0
@@ -92,5 +104,6 @@ fn main() {
     for count in [270_000, 2_000_000] { check_repeat_after(filler, count) }
   }
 
+  check_unlucky_text()
   check_time()
 }
