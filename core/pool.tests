@@ -47,6 +47,56 @@ test "texts that differ in any one byte have their own entries and hashes" {
   expect hashes.size == 170 * 171 / 2 and pool.count() == 1 + 170 + hashes.size
 }
 
+// Texts that all want the same slot of a table of up to 1,024.
+fn colliding_texts(count: Size) -> List<Text> {
+  var texts = List<Text>(), number = 0
+  while texts.size < count {
+    number += 1
+    if hashing.of_contents(0, 0, "{number}") % 1024 == 0 { texts.push("{number}") }
+  }
+
+  texts
+}
+
+const crowd = colliding_texts(100)
+
+// Each u8 picks a text or an entry.
+type Call = share(u8) | freeze_draft(u8) | correct(u8) | add_own | drop(u8) | trim
+
+test "however their hashes collide, equal texts are given one entry" (calls: List<Call>) {
+  var pool = Pool.new(), entries = Map<Text, u32>()
+  for text in crowd[..80] { entries[text] = pool.share(0, text, 0) }
+  for call in calls {
+    match call {
+      :share(pick) | :freeze_draft(pick) => {
+        text = crowd[Int(pick) % crowd.size]
+        entry = if call is :share(_) {
+          pool.share(0, text, 0)
+        } else {
+          pool.freeze(pool.add_own(0, :writable, text, 0), :shareable)
+        }
+
+        expect entries.get_or_insert(text, entry) == entry
+      }
+      :correct(pick) => {
+        _ = pool.freeze(pool.reopen(entries.value_at(Int(pick) % entries.size)), :shareable)
+      }
+      :add_own => _ = pool.add_own(0, :writable, "", 0)
+      :drop(pick) => if entries.size > 1 {
+        entries.swap_remove(copy entries.key_at(Int(pick) % entries.size))
+        used = Set.of(entries.values() + [vacant])
+        pool.end_corrections()
+        numbers = pool.compact(List.filled_by(pool.count(), entry => used.has(u32(entry))))
+        for _, edit entry in entries { entry = numbers[entry] }
+      }
+      :trim => pool.give_room_back()
+    }
+  }
+
+  for text, entry in entries { expect pool.share(0, text, 0) == entry }
+  expect pool.has_true_table(1)
+}
+
 test "texts that the table loses are found to repeat, before and after a compaction" {
   // Either the table is too small for them, or they all want the same slot of it.
   var pool = Pool.new(each(16, 1024)), texts = List<Text>(), number = 0

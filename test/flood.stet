@@ -1,5 +1,6 @@
 // Collects heaps whose links or bytes were chosen to collide in core/hashing.stet, which has no
-// secret key. None may take much longer than one of the same shape that doesn't collide.
+// secret key. None may take much longer than one of the same shape that doesn't collide, or store
+// its repeats again.
 import cyclemerge { ObjectHeap, Ref }
 
 // Each byte picks one of a heap's first 256 leaves. Chaining `hashing.mix` over eight such links
@@ -55,6 +56,19 @@ fn add_texts(edit heap: ObjectHeap, edit roots: List<Ref>, flip: u64) -> Int {
   2 * count
 }
 
+// These texts have just one hash between them.
+fn check_stored_once() {
+  var heap = ObjectHeap.new(1), roots = List<Ref>()
+  _ = add_texts(edit heap, edit roots, 0)
+  for _ in 0..2 {
+    // A leaf, a node and its link take 16 bytes, and a table for guessing leaves takes 128 KB.
+    before = heap.memory_in_use()
+    added = add_texts(edit heap, edit roots, 0)
+    if heap.memory_in_use() - before > 16 * added + (128 << 10) { panic("repeats were stored") }
+    heap.collect(edit roots)
+  }
+}
+
 type Choice = texts | links
 
 // Flipping a bit of the chosen words stops them colliding. The second round meets what the first
@@ -76,6 +90,7 @@ fn time(chosen: Choice, flip: u64) -> Duration {
 }
 
 fn main() {
+  check_stored_once()
   for chosen in Choice.all {
     (usual, colliding) = (time(chosen, 1), time(chosen, 0))
     Console.print("{chosen}: {colliding} if they collide, and {usual} if not")
