@@ -162,7 +162,7 @@ If your heaps can't share a counter, use `ObjectHeap.new(u32(Random.below(1 << 3
 Heaps with one id can't be told apart, and a copy of a heap keeps its id. It has the same handles, and from then on each heap changes only its own. Among heaps with one id, use a Ref, a Type or a handle only with the heap that made it, or with a copy of that heap that was made afterward. Any other may accept it, and read or write some other object. That includes an earlier copy that you've gone back to.
 
 ## Speed
-Equal contents are stored once. That's usually done as they're added, but a repeat may wait for the next collection if it was a draft, or if the heap has more than about 250,000 different contents. Only finished values count toward that, including the unreachable ones and what corrected ones held before. Drafts, mutable objects and those whose identity matters never do, however many there are. An object whose contents repeat then takes 4 bytes if it has no links, and otherwise 8, and 4 for each link. Each different content, and each draft or other object that can't be merged, takes 24 more and its own bytes.
+Equal contents are stored once. That's usually done as they're added, but a repeat may wait for the next collection if it was a draft, or if the heap has more than about 250,000 different contents. Only finished values count toward that, including the unreachable ones and what corrected ones held before. Drafts, mutable objects and those whose identity matters never do, however many there are. An object whose contents repeat then takes 4 bytes if it has no links, and otherwise 8, and 4 for each link. Each different content, and each draft or other object that can't be merged, takes 24 more and its own bytes. The tables that find repeats take 4.4 MB at most, and up to 64 bytes more for each content that they have no slot for, which is rare unless the bytes were chosen to collide. A collection also keeps some records, to speed up the next. `memory_in_use()` counts all of that.
 
 A collection marks what's reachable, groups it by type and contents, and splits the groups by Hopcroft's partition refinement. For n objects and m links, that takes O(n + m log n) time besides hashing and moving the bytes, even if the bytes and links were chosen to collide. Nothing recurses, and it all runs on one core. A few steps keep most objects out of the slow part:
 

@@ -9,6 +9,7 @@ pub const entry = 24
 // An item of a Map has its key, its value and its hash.
 pub const memory_item = 16  // One of the memories in recall.stet.
 pub const handle_item = 24
+pub const crowded_item = 32  // An entry that a pool's table had no slot for.
 const type_item = 40
 
 // A Map's table has a power of two slots. It's at most half full, or a quarter while it's small.

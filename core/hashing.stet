@@ -2,6 +2,8 @@
 // no secret key, so anyone can make them collide, and a search by one has to give up after a few
 // tries.
 
+import siphash
+
 // These are the fractional parts of the square roots of the first primes, made odd.
 const keys: [u64; 3] = [0x6a09_e667_f3bc_c909, 0xbb67_ae85_84ca_a73b, 0x3c6e_f372_fe94_f82b]
 
@@ -20,6 +22,14 @@ pub inline fn of_contents(type_index: u32, link_count: u32, bytes: [u8]) -> u32 
 
   last = bytes.last_items(16)
   u32.wrap(mix(mix(last.load_le64_padded(), last.last_items(8).load_le64_padded() ^ hash), keys[2]))
+}
+
+// A slower hash, which is too long for anyone to find contents that collide.
+pub type Digest = (u64, u64)
+
+pub fn digest(type_index: u32, link_count: u32, bytes: [u8]) -> Digest {
+  first = (u64(type_index) << 32) | u64(link_count)
+  (siphash.siphash13([0; 16], first, bytes), siphash.siphash13([1; 16], first, bytes))
 }
 
 // The sum of these is a hash of a list, which vector code can work out.

@@ -9,7 +9,7 @@
 
 import ./census { Census }
 import ./footprint
-import ./hashing
+import ./hashing { Digest }
 import ./measures { Measure }
 import ./ranks { rank }
 import ./savings { Usage, size_of }
@@ -55,8 +55,10 @@ pub type Pool {
   // The size that the table would have if it had no limit. Distances are kept to half of this, and
   // entries that aren't offered add to those, though they take no slot.
   span: Size = min_slots,
-  listed_count: Size = 0,    // How many entries the table has been given.
-  forgotten: u32 = 0,        // This is 0 until it's been given more than it can hold.
+  listed_count: Size = 0,  // How many entries the table has been given.
+  forgotten: u32 = 0,      // This is 0 until it's been given more than it can hold.
+  // The entries that found all their slots taken, which is rare unless they were made to collide.
+  crowded: Map<Digest, u32> = Map(),
   may_repeat: Bool = false,  // Whether the table has lacked any offered entry.
   pub readonly has_corrections: Bool = false,
 } where entries.size > vacant
@@ -75,6 +77,8 @@ pub type Pool {
   claim every slot in @slots {
     slot == vacant or is_offered(@entries, @forgotten + (slot & u32.wrap(@span - 1)))
   }
+
+  claim every _, number in @crowded { is_offered(@entries, number) }
 
   // No two entries' bytes overlap.
   claim every later in 0..@entries.size {
@@ -149,7 +153,11 @@ pub fn Pool.new(max_slots: Size = 1 << 19) -> Pool {
 pub fn Pool.count(self) -> Size { @entries.size }
 
 pub fn Pool.memory_in_use(self) -> Int {
-  footprint.entry * @entries.size + @bytes.size + footprint.word * @slots.size
+  footprint.entry * @entries.size
+    + @bytes.size
+    + footprint.word * @slots.size
+    + footprint.crowded_item * @crowded.size
+    + footprint.of_table(@crowded.size)
 }
 
 // Only a writable entry's bytes may be changed.
@@ -394,6 +402,7 @@ pub fn Pool.compact(edit self, is_used: [Bool]) -> List<u32> {
   if has_dropped {
     @slots.truncate(min_slots)
     @slots.fill(vacant)
+    @crowded = Map()
     (@forgotten, @may_repeat) = (0, false)
     @rebuild_table()
   }
@@ -405,10 +414,17 @@ pub fn Pool.compact(edit self, is_used: [Bool]) -> List<u32> {
 // draft may have removed its entry already.
 pub fn Pool.give_room_back(edit self) {
   claim @entries == old @entries and @bytes == old @bytes
-  claim @slots.size <= old @slots.size
+  claim @memory_in_use() <= (old self).memory_in_use()
 
   // A table that's just been built has fewer than six slots for each entry.
-  if @slots.size > max(min_slots, 6 * @count()) { @rebuild_table() }
+  if @slots.size > max(min_slots, 6 * @count()) {
+    // A smaller one could crowd out so many entries that it took more memory.
+    var rebuilt = copy self
+    rebuilt.rebuild_table()
+    if rebuilt.memory_in_use() < @memory_in_use() { self = rebuilt }
+  }
+
+  footprint.fit_table(edit @crowded)
   @entries.shrink_to_fit()
   @bytes.shrink_to_fit()
 }
@@ -452,7 +468,15 @@ inline fn Pool.find(self, type_index: u32, link_count: u32, bytes: [u8], hash: u
     if @holds(number, type_index, link_count, bytes) { return number }
   }
 
-  vacant
+  @find_crowded(type_index, link_count, bytes)
+}
+
+fn Pool.find_crowded(self, type_index: u32, link_count: u32, bytes: [u8]) -> u32 {
+  claim result == vacant
+    or @offers(result, Contents { type_index, link_count, state: :shareable, bytes })
+
+  number = @crowded.get(hashing.digest(type_index, link_count, bytes)) else return vacant
+  if @holds(number, type_index, link_count, bytes) { number } else { vacant }
 }
 
 inline fn Pool.mask(self) -> u32 { u32.wrap(@slots.size - 1) }
@@ -557,6 +581,7 @@ fn Pool.rebuild_table(edit self) {
   @slots.clear()
   @slots.grow_to(size, vacant)
   @slots.shrink_to_fit()
+  @crowded = Map()
   (@span, @listed_count) = (span, 0)
   @may_repeat |= @forgotten > 0
   for number in @forgotten + 1..@count() {
@@ -583,7 +608,7 @@ fn Pool.place(edit self, number: u32) {
   claim @slots.size == old @slots.size
   claim never panics
 
-  hash = @entries[number].hash
+  Entry { type_index, link_count, hash, .. } = @entries[number]
   (mask, distance_mask) = (@mask(), @distance_mask())
   @listed_count += 1
   for probe in 0..max_probes {
@@ -595,7 +620,8 @@ fn Pool.place(edit self, number: u32) {
     }
   }
 
-  @may_repeat = true
+  digest = hashing.digest(type_index, link_count, @bytes_of(number))
+  if @crowded.put(digest, number) is not none { @may_repeat = true }
 }
 
 proof fn keeps_distance(hash: u32, mask: u32, distance: u32) {

@@ -98,13 +98,9 @@ test "however their hashes collide, equal texts are given one entry" (calls: Lis
 }
 
 test "texts that the table loses are found to repeat, before and after a compaction" {
-  // Either the table is too small for them, or they all want the same slot of it.
-  var pool = Pool.new(each(16, 1024)), texts = List<Text>(), number = 0
-  while texts.size < 2 * max_probes {
-    number += 1
-    if hashing.of_contents(0, 0, "{number}") % 1024 == 0 { texts.push("{number}") }
-  }
-
+  // The table is too small for them. The larger one is crowded too.
+  var pool = Pool.new(each(16, 256))
+  texts = colliding_texts(3 * max_probes)
   entries = texts.map(text => pool.share(0, text, 0))
   expect pool.find_repeats() is none
   again = texts.map(text => pool.share(0, text, 0))

@@ -137,6 +137,18 @@ fn heap_of_texts(count: Size) -> ObjectHeap {
   heap
 }
 
+// These all have one hash, as test/flood.stet explains, so few of them fit in the usual table.
+fn heap_of_colliding_texts(count: Size) -> ObjectHeap {
+  var heap = ObjectHeap.new(1)
+  text = heap.define("text", :value)
+  var roots = List.filled_by(count + count / 2, number => {
+    heap.add(text, concat([u64(0x6a09_e667_f3bc_c909).le_bytes(), u64(number).le_bytes()]))
+  })
+
+  heap.collect(edit roots[..count])
+  heap
+}
+
 // Two equal values for each of 76,800 pairs of leaves are merged and remembered, and then some are
 // lost.
 fn heap_of_pairs(root_count: Size) -> ObjectHeap {
@@ -213,6 +225,8 @@ fn main() {
     check_step("handles", least, least * 3 / 2, count => heap_of_handles(count))
     check_step("texts", least, least * 2, count => heap_of_texts(count))
   }
+
+  check_step("colliding texts", 24_000, 36_000, count => heap_of_colliding_texts(count))
 
   if heap_of_pairs(132_032).object_count() != 66_274 { panic("the pairs weren't merged") }
   for root_count in [132_030, 132_032, 132_034] {
