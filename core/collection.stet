@@ -25,7 +25,7 @@ pub fn collect(
   proved require every at in 0..ties.count() { ties.at(at).is_in(arena) }
   claim arena.is_sound() and arena.has_true_usage() and arena.usage.size == old arena.usage.size
   claim result.1.redirects(old roots, roots) and result.1.carries_all(old ties, ties)
-  claim keeps_reads(old arena, arena, result.1)
+  claim keeps_reads(old arena, arena, result.1) and arena.extra_entries == 0
 
   arena.group_by_contents()
   spec grouped = arena

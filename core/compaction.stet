@@ -70,7 +70,7 @@ pub fn compact(
   proved require not arena.has_corrections()
   proved require (every root in roots { arena.has_marked(root) }) and are_marked(ties, arena)
   claim arena.is_sound() and is_compaction(old arena, marks.fates, arena, result)
-  claim result.redirects(old roots, roots) and arena.is_all_old()
+  claim result.redirects(old roots, roots) and arena.is_all_old() and arena.extra_entries == 0
   claim redirects_ties(result, old ties, ties)
   claim every merge in merges { result.of(merge.node) == result.of(merge.into) }
 

@@ -570,9 +570,9 @@ fn Pool.rebuild_table(edit self) {
     size *= 2
   }
 
-  if @has_too_many() { @forgotten = u32(@count() - @max_slots / 8) }
+  forgotten = if @has_too_many() { u32(@count() - @max_slots / 8) } else { @forgotten }
   var span = size
-  while span < 3 * (@count() - @forgotten) {
+  while span < 3 * (@count() - forgotten) {
     invariant size <= span <= 1 << 34 and span.is_power_of_two()
 
     span *= 2
@@ -582,7 +582,7 @@ fn Pool.rebuild_table(edit self) {
   @slots.grow_to(size, vacant)
   @slots.shrink_to_fit()
   @crowded = Map()
-  (@span, @listed_count) = (span, 0)
+  (@span, @listed_count, @forgotten) = (span, 0, forgotten)
   @may_repeat |= @forgotten > 0
   for number in @forgotten + 1..@count() {
     if @entries[number].is_offered() { @place(u32(number)) }
