@@ -20,7 +20,7 @@
 13. Reopening, by itself, changes no object's bytes or links and no handle, and makes no Ref stale.
 14. A finished object refuses writes until I reopen it, and again once I freeze it.
 15. Between two collections, a value's corrections cost one extra copy at most, besides any for its equals. A collection still merges it with those.
-16. What README.md says of memory is true of every heap: repeats are stored once within its stated limits, whatever else the heap has, and a trimmed heap of over 1 MB holds within a fifth of its memory in use.
+16. What README.md says of memory is true of every heap: repeats are stored once within its stated limits, whatever else the heap has, a collection needs no more than its limit, and a trimmed heap of over 1 MB holds within a fifth of its memory in use. Some heap needs at least half of that limit.
 
 ## Other rules
 - Two immutable objects aren't merged if they point at different mutable objects, even ones that are equal right now, since a write and then a read could tell them apart. The same goes for links to different objects whose identity matters.

@@ -51,7 +51,7 @@ An object has a type, some bytes, and some links, each of which points at an obj
 | `collect(edit roots)` | Collects, and returns a `Report` with each type's kept, merged and unreachable objects and counted bytes. Its `memory_before` and `memory_after` are `memory_in_use()` just before and just after, and `emptied` lists the handles that it emptied. |
 | `hold`, `watch`, `attach`, `resolve`, `release`, `handle_count` | Make and use handles, as below. |
 | `object_count()`, `size_in_bytes()` | Measures the heap. Here and in a report's rows, an object counts as 17 bytes, 4 for each link, and its own bytes. That's not the memory in use, which is less wherever contents repeat. |
-| `memory_in_use()` | The bytes that the heap's objects, types, handles and tables really take, with whatever is stored once counted once. It leaves out spare room, a collection's working memory, and a bit for each object that says whether it was merged, which is about 1% at most. Its time grows with the types, and not with the objects. |
+| `memory_in_use()` | The bytes that the heap's objects, types, handles and tables really take, with whatever is stored once counted once. It leaves out spare room, a collection's working memory (see [Memory](#memory)), and a bit for each object that says whether it was merged, which is about 1% at most. Its time grows with the types, and not with the objects. |
 | `trim()` | Gives all spare room back, some of which a collection keeps for speed. It frees and merges no object, changes no handle, and no Ref goes stale. Afterward, a heap of over 1 MB really holds within a fifth of its `memory_in_use()`, though the runtime may take a few seconds to pass what was freed on to the system. It moves each list, and holds that one twice meanwhile. |
 
 A call that can't be done fails with a `Refusal`. Put every Ref that you still need in the roots, or make a handle from it, since any other is refused after a collection. A heap holds about 4 billion objects, and as many links. Each value that's been reopened may count as one more object, until the next collection.
@@ -161,9 +161,20 @@ If your heaps can't share a counter, use `ObjectHeap.new(u32(Random.below(1 << 3
 
 Heaps with one id can't be told apart, and a copy of a heap keeps its id. It has the same handles, and from then on each heap changes only its own. Among heaps with one id, use a Ref, a Type or a handle only with the heap that made it, or with a copy of that heap that was made afterward. Any other may accept it, and read or write some other object. That includes an earlier copy that you've gone back to.
 
-## Speed
+## Memory
 Equal contents are stored once. That's usually done as they're added, but a repeat may wait for the next collection if it was a draft, or if the heap has more than about 250,000 different contents. Only finished values count toward that, including the unreachable ones and what corrected ones held before. Drafts, mutable objects and those whose identity matters never do, however many there are. An object whose contents repeat then takes 4 bytes if it has no links, and otherwise 8, and 4 for each link. Each different content, and each draft or other object that can't be merged, takes 24 more and its own bytes. The tables that find repeats take 4.4 MB at most, and up to 64 bytes more for each content that they have no slot for, which is rare unless the bytes were chosen to collide. A collection also keeps some records, to speed up the next. `memory_in_use()` counts all of that.
 
+Between two collections, a value's corrections cost one extra copy of its contents at most, however many there are. That's in `memory_in_use()`, and not in the counted size. A corrected value may be stored apart from its equals until the next collection, which merges them.
+
+**A collection needs at most this many bytes,** besides what the heap holds already. `roots` is the number of roots that you pass it.
+
+```text
+10 * memory_in_use() + 32 * roots + 1 MB
+```
+
+So a heap that measures 400 MB and has one root needs up to 4,001 MB more while it's collected. Most need much less, as the table below shows. The worst that's known needs over half of the limit: it's a long chain of tiny values, with a mutable object that links to each. Call `trim` first if you need to know what the heap holds already, since `memory_in_use()` leaves out its spare room.
+
+## Speed
 A collection marks what's reachable, groups it by type and contents, and splits the groups by Hopcroft's partition refinement. For n objects and m links, that takes O(n + m log n) time besides hashing and moving the bytes, even if the bytes and links were chosen to collide. Nothing recurses, and it all runs on one core. A few steps keep most objects out of the slow part:
 
 | Step | Where |
@@ -172,8 +183,6 @@ A collection marks what's reachable, groups it by type and contents, and splits 
 | Two quick forms of refinement single out the objects that can't merge. | core/sifting.stet |
 | What the last collection kept is refined again only if something new may equal it. Reopening or freezing an object that has been through a collection gives that up once. | core/ages.stet, core/recall.stet |
 | A structure that can't change and links to nothing else but leaves isn't read again to mark it. | core/seals.stet |
-
-Between two collections, a value's corrections cost one extra copy of its contents at most, however many there are. That's in `memory_in_use()`, and not in the counted size. A corrected value may be stored apart from its equals until the next collection, which merges them.
 
 Reopening looks at no other object. If the object has been through a collection, the next one looks at the whole heap again, however many were corrected. For the service below, that takes about four times as long as its usual one.
 
