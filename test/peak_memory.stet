@@ -55,9 +55,8 @@ fn fits<E: Copy>(percent: Int, fill: fn(edit ObjectHeap, edit List<Ref>) fails E
 }
 
 fn check<E: Copy>(name: Str, fill: fn(edit ObjectHeap, edit List<Ref>) fails E) {
-  if not fits(100, fill) {
-    panic("collecting {name} needs more memory than README.md says")
-  }
+  Console.print("collecting {name}")
+  if not fits(100, fill) { panic("a collection needs more memory than README.md says") }
 }
 
 // The lists and tables have just doubled at this size, so they have the most room that they can.
