@@ -37,7 +37,7 @@ An object has a type, some bytes, and some links, each of which points at an obj
 | Kind | Can be written | Merged |
 |-|-|-|
 | `:value` | Only as a draft | Once it's immutable, with every value that reads the same |
-| `:identity` | Only as a draft | Never. Use it if you compare these objects' Refs, or use them as keys |
+| `:identity` | Only as a draft | Never. Use it if you compare these objects' Refs, or keep [something for each](#refs-as-keys) |
 | `:mutable` | Always | Never |
 
 | Call | What it does |
@@ -144,6 +144,55 @@ fn main() {
 2 objects, and a layout for Address
 ```
 
+### Refs as keys
+**A Ref serves as a key only until the next collection,** whatever its object's kind. After that the object has a new Ref, and a Map that has the old one finds nothing, with no refusal. A handle stays good, but nothing leads from an object to its handles. So keep a watch beside each entry, and key the Map afresh after each collection. Use `:identity` or `:mutable` objects, since values that merge get one Ref between them. This is demo/names.stet:
+
+```stet
+import local/cyclemerge { Handle, ObjectHeap, Ref }
+
+// The watch finds the object again once its Ref is stale.
+type Name { text: Text, watch: Handle }
+type Names { by_ref: Map<Ref, Name> = Map() }
+
+fn Names.set(edit self, edit heap: ObjectHeap, object: Ref, text: Str) {
+  name = Name { text, watch: heap.watch(object) }
+  if @by_ref.put(object, name) is some(earlier) { heap.release(earlier.watch) }
+}
+
+fn Names.get(self, object: Ref) -> Str? { @by_ref.get(object)?.text }
+
+// Call this after each collection. It keys each name by its object's new Ref, or drops it.
+fn Names.renew(edit self, edit heap: ObjectHeap) {
+  for _, name in replace(edit @by_ref, Map()) {
+    if heap.resolve(name.watch) is some(object) {
+      @by_ref[object] = name
+    } else {
+      heap.release(name.watch)
+    }
+  }
+}
+
+fn main() {
+  var heap = ObjectHeap.new(1), names = Names {}
+  desk = heap.define("desk", :identity)
+  var roots = [heap.add(desk, "Desk"), heap.add(desk, "Desk")].list()
+  names.set(edit heap, roots[0], "Ann")
+  names.set(edit heap, roots[1], "Bob")
+  roots.push(heap.add(heap.define("card", :value), "Card", [roots[1]]))
+
+  for _ in 0..2 {
+    heap.collect(edit roots)
+    names.renew(edit heap)
+    linked = heap.link(roots[2], 0) else panic("the card has a desk")
+    Console.print("The card is for {names.get(linked) else "nobody"}.")
+  }
+}
+```
+```text
+The card is for Bob.
+The card is for Bob.
+```
+
 ### More than one heap
 `ObjectHeap.new` takes an id, which is any `u32`. A heap treats a Ref from a heap with another id as stale, and refuses such a Type as `unknown_type` and such a handle as `stale_handle`. So give each heap an id that no other has had, even one that it replaces. Take them all from one counter:
 
@@ -239,7 +288,9 @@ The claims that a user relies on are in cyclemerge.stet. They're about calls tha
 - Long chains and loops are collected quickly. test/large.stet checks the time, the counts and the savings on ten shapes of heap, most with two million objects, and reads each back. It also checks the counts over the service's load, and reads that back after five of its collections.
 - A million attachments are collected quickly in four arrangements, calls on millions of handles are quick, and released handles don't pile up (test/many_handles.stet).
 - Two million objects are corrected quickly, and just the service's unmerged labels can be (test/corrections.stet).
-- Bytes and links that are chosen to collide don't stall it (test/flood.stet).
+- Bytes and links that are chosen to collide don't stall it, and their repeats are stored once (test/flood.stet).
+- A heap stores no more copies of contents than [Memory](#memory) allows, in drawn series of calls (tests/copies.tests), over a thousand corrections of 1 MB values (test/corrections.stet), and among millions of objects that can't be merged (test/footprint.stet).
+- A collection stays within its limit on memory, by the runtime's own count, on over 300 heaps, and one of them needs more than half of it (test/peak_memory.stet).
 - A collection gives spare room back (test/room.stet), after drawn series of calls too (test/held_memory.stet).
 - `memory_in_use()` counts repeats once, and is quick on a large heap (test/footprint.stet). A trimmed heap holds what it says, and no spare room, by the runtime's own count (test/trimmed.stet). Its sizes are those of a native 64-bit build.
 - Trimming changes no later collection's counts, in drawn series of calls.

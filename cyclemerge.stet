@@ -36,8 +36,8 @@ pub type Type { index: u32, heap_id: u32 }
 
 Type is Equal
 
-// Refers to an object until the next collection, after which it's refused. A heap with another id
-// always refuses it.
+// Refers to an object until the next collection, after which it's refused. So it serves as a key
+// only until then. A heap with another id always refuses it.
 pub type Ref { index: u32, heap_id: u32, epoch: Int }
 
 Ref is Equal

@@ -1,14 +1,27 @@
 // Keeps a name for each of some objects, through any number of collections.
-import cyclemerge { ObjectHeap, Ref }
+import cyclemerge { Handle, ObjectHeap, Ref }
 
-type Names { by_ref: Map<Ref, Text> = Map() }
+// The watch finds the object again once its Ref is stale.
+type Name { text: Text, watch: Handle }
+type Names { by_ref: Map<Ref, Name> = Map() }
 
-fn Names.set(edit self, edit _heap: ObjectHeap, object: Ref, text: Str) { @by_ref[object] = text }
+fn Names.set(edit self, edit heap: ObjectHeap, object: Ref, text: Str) {
+  name = Name { text, watch: heap.watch(object) }
+  if @by_ref.put(object, name) is some(earlier) { heap.release(earlier.watch) }
+}
 
-fn Names.get(self, object: Ref) -> Str? { @by_ref.get(object) }
+fn Names.get(self, object: Ref) -> Str? { @by_ref.get(object)?.text }
 
-// Call this after each collection.
-fn Names.renew(edit self, edit _heap: ObjectHeap) {}
+// Call this after each collection. It keys each name by its object's new Ref, or drops it.
+fn Names.renew(edit self, edit heap: ObjectHeap) {
+  for _, name in replace(edit @by_ref, Map()) {
+    if heap.resolve(name.watch) is some(object) {
+      @by_ref[object] = name
+    } else {
+      heap.release(name.watch)
+    }
+  }
+}
 
 fn main() {
   var heap = ObjectHeap.new(1), names = Names {}
