@@ -55,8 +55,8 @@ pub type Pool {
   // The size that the table would have if it had no limit. Distances are kept to half of this, and
   // entries that aren't offered add to those, though they take no slot.
   span: Size = min_slots,
-  listed_count: Size = 0,  // How many entries the table has been given.
-  forgotten: u32 = 0,      // This is 0 until it's been given more than it can hold.
+  offered_count: Size = 0,  // How many of the entries after `forgotten` are offered.
+  forgotten: u32 = 0,       // This is 0 until those are more than the largest table can hold.
   // The entries that found all their slots taken, which is rare unless they were made to collide.
   crowded: Map<Digest, u32> = Map(),
   may_repeat: Bool = false,  // Whether the table has lacked any offered entry.
@@ -66,7 +66,7 @@ pub type Pool {
   claim not @entries[vacant].is_correction
   claim @entries[vacant].bytes_end == 0 and @entries[@entries.size - 1].bytes_end == @bytes.size
 
-  claim @entries.size <= 0xffff_ffff and @forgotten < 0xffff_ffff
+  claim @entries.size <= 0xffff_ffff and @forgotten < 0xffff_ffff and @offered_count <= 1 << 32
 
   claim @has_corrections or every entry in @entries { not entry.is_correction }
 
@@ -274,7 +274,7 @@ pub fn Pool.end_corrections(edit self) {
     Entry { type_index, link_count, hash, state, is_correction, .. } = @entries[number]
     if not is_correction { continue }
     @entries[number].is_correction = false
-    if state != :shareable { continue }
+    if state != :shareable or number <= @forgotten { continue }
     if @find(type_index, link_count, @bytes_of(number), hash) == vacant {
       @index(number)
     } else {
@@ -403,8 +403,8 @@ pub fn Pool.compact(edit self, is_used: [Bool]) -> List<u32> {
     @slots.truncate(min_slots)
     @slots.fill(vacant)
     @crowded = Map()
-    (@forgotten, @may_repeat) = (0, false)
-    @rebuild_table()
+    (@span, @forgotten, @may_repeat) = (min_slots, 0, false)
+    @rebuild_table(@entries.count(entry => entry.is_offered()))
   }
 
   numbers
@@ -420,7 +420,7 @@ pub fn Pool.give_room_back(edit self) {
   if @slots.size > max(min_slots, 6 * @count()) {
     // A smaller one could crowd out so many entries that it took more memory.
     var rebuilt = copy self
-    rebuilt.rebuild_table()
+    rebuilt.rebuild_table(@offered_count)
     if rebuilt.memory_in_use() < @memory_in_use() { self = rebuilt }
   }
 
@@ -430,8 +430,8 @@ pub fn Pool.give_room_back(edit self) {
 }
 
 // Whether each shareable entry has its true hash, and each offered one is what the table finds,
-// unless the pool knows that there may be repeats. The first `old_count` never repeat. This is for
-// audit.stet.
+// unless the pool knows that there may be repeats. The first `old_count` never repeat, and the
+// table is at most half full. This is for audit.stet.
 pub fn Pool.has_true_table(self, old_count: Size) -> Bool {
   var seen = Set<Key>()
   for number, entry in @entries {
@@ -452,7 +452,11 @@ pub fn Pool.has_true_table(self, old_count: Size) -> Bool {
     seen.add(key)
   }
 
-  @may_repeat or @forgotten == 0
+  (@may_repeat or @forgotten == 0)
+    and (@span == @slots.size or @slots.size == @max_slots)
+    and 2 * @offered_count <= @slots.size
+    and @offered_count
+      == @entries.last_items(max(0, @count() - 1 - @forgotten)).count(entry => entry.is_offered())
 }
 
 inline fn Pool.find(self, type_index: u32, link_count: u32, bytes: [u8], hash: u32) -> u32 {
@@ -552,14 +556,16 @@ fn Pool.index(edit self, entry: u32) {
   claim never panics
 
   if entry <= @forgotten { return }
-  if entry - @forgotten > @span / 2 or @listed_count >= @max_slots / 2 {
-    @rebuild_table()
+  if entry - @forgotten > @span / 2 or @offered_count >= @max_slots / 2 {
+    @rebuild_table(@offered_count + 1)
   } else {
+    @offered_count += 1
     @place(entry)
   }
 }
 
-fn Pool.rebuild_table(edit self) {
+// The count is of the offered entries after `forgotten`, whether or not the table has them yet.
+fn Pool.rebuild_table(edit self, offered_count: Size) {
   claim @entries == old @entries and @bytes == old @bytes
   claim never panics
 
@@ -570,8 +576,10 @@ fn Pool.rebuild_table(edit self) {
     size *= 2
   }
 
-  forgotten = if @has_too_many() { u32(@count() - @max_slots / 8) } else { @forgotten }
-  var span = size
+  // If there are too many for it, the table starts again from the newest entries.
+  is_full = offered_count > @max_slots / 2
+  forgotten = if is_full { u32(max(0, @count() - @max_slots / 8)) } else { @forgotten }
+  var span = if is_full { max(size, @span) } else { size }
   while span < 3 * (@count() - forgotten) {
     invariant size <= span <= 1 << 34 and span.is_power_of_two()
 
@@ -582,35 +590,22 @@ fn Pool.rebuild_table(edit self) {
   @slots.grow_to(size, vacant)
   @slots.shrink_to_fit()
   @crowded = Map()
-  (@span, @listed_count, @forgotten) = (span, 0, forgotten)
+  (@span, @offered_count, @forgotten) = (span, 0, forgotten)
   @may_repeat |= @forgotten > 0
   for number in @forgotten + 1..@count() {
-    if @entries[number].is_offered() { @place(u32(number)) }
+    if not @entries[number].is_offered() { continue }
+    @offered_count += 1
+    @place(u32(number))
   }
 }
 
-// Whether the offered entries after `forgotten` would fill over half of the largest table.
-fn Pool.has_too_many(self) -> Bool {
-  claim if result { @count() > @max_slots / 2 }
-
-  var offered_count = 0
-  for number in @forgotten + 1..@count() {
-    offered_count += Int(@entries[number].is_offered())
-    if offered_count > @max_slots / 2 { return true }
-  }
-
-  false
-}
-
-fn Pool.place(edit self, number: u32) {
+inline fn Pool.place(edit self, number: u32) {
   proved require is_offered(@entries, number) and 0 < number - @forgotten < @span
-  proved require @listed_count < 1 << 32
   claim @slots.size == old @slots.size
   claim never panics
 
-  Entry { type_index, link_count, hash, .. } = @entries[number]
+  hash = @entries[number].hash
   (mask, distance_mask) = (@mask(), @distance_mask())
-  @listed_count += 1
   for probe in 0..max_probes {
     edit slot = @slots[(hash +% u32(probe)) & mask]
     if slot == vacant {
@@ -620,6 +615,14 @@ fn Pool.place(edit self, number: u32) {
     }
   }
 
+  @place_crowded(number)
+}
+
+fn Pool.place_crowded(edit self, number: u32) {
+  proved require is_offered(@entries, number)
+  claim never panics
+
+  Entry { type_index, link_count, .. } = @entries[number]
   digest = hashing.digest(type_index, link_count, @bytes_of(number))
   if @crowded.put(digest, number) is not none { @may_repeat = true }
 }
