@@ -1,8 +1,7 @@
 # Notes
 
 ## Open questions about the spec
-1. **Should a value that a collection has merged be reopened?** The ticket lets any finished value be. But a merged one stands for several of my objects, so correcting one form's label would change every form that had an equal label, against rule 4. I kept the rule: such a value is refused as `merged`, and any other can be reopened, whether or not it has been through a collection. If you want to correct all the forms at once, rule 4 needs an exception, and I'd give that its own call.
-2. **Should the memory in use count the record of which objects were merged?** That refusal needs a bit for each object, even if nothing is ever reopened. The ticket says that such a heap gives the same answers as before, so I left it out. It's about 1% of the measure at most.
+None.
 
 ## Rules that must always hold
 1. Every sequence of reads from my roots, or from a handle that isn't emptied, gives the same values after a collection as before it.
@@ -27,7 +26,7 @@
 - The caller says that identity matters for a whole type, before any object of that type exists.
 - An immutable loop starts with a draft, which can be written until it's frozen. A draft counts as mutable, so it's never merged, and a collection doesn't freeze it.
 - A reopened object is a draft like any other, with the type and the counted size that it had. Nothing that it links to, or that links to it, is reopened with it.
-- A value counts as merged once a collection has made it one with another reachable object, and from then on, even if just one link to it is left. Being equal to another object, or to one that was unreachable, doesn't count.
+- A value counts as merged once a collection has made it one with another reachable object, and from then on, even if just one link to it is left. Being equal to another object, or to one that was unreachable, doesn't count. There's no call to correct all its forms at once.
 - The contents that a value had before its corrections wait for the next collection. Until then they're in the memory in use, and may count as an object toward the heap's limit. A full heap refuses to reopen any value as `full`, even one that has its copy already.
 - Bytes are compared exactly, so two floats merge only if their bits are the same.
 - Two types never share objects, even if those have the same bytes and links.

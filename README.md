@@ -52,7 +52,7 @@ An object has a type, some bytes, and some links, each of which points at an obj
 | `hold`, `watch`, `attach`, `resolve`, `release`, `handle_count` | Make and use handles, as below. |
 | `object_count()`, `size_in_bytes()` | Measures the heap. Here and in a report's rows, an object counts as 17 bytes, 4 for each link, and its own bytes. That's not the memory in use, which is less wherever contents repeat. |
 | `memory_in_use()` | The bytes that the heap's objects, types, handles and tables really take, with whatever is stored once counted once. It leaves out spare room, a collection's working memory (see [Memory](#memory)), and a bit for each object that says whether it was merged, which is about 1% at most. Its time grows with the types, and not with the objects. |
-| `trim()` | Gives all spare room back, some of which a collection keeps for speed. It frees and merges no object, changes no handle, and no Ref goes stale. Afterward, a heap of over 1 MB really holds within a fifth of its `memory_in_use()`, though the runtime may take a few seconds to pass what was freed on to the system. It moves each list, and holds that one twice meanwhile. |
+| `trim()` | Gives all spare room back, some of which a collection keeps for speed. It frees and merges no object, changes no handle, and no Ref goes stale. Afterward, a heap of over 1 MB really holds within a fifth of its `memory_in_use()`, though the runtime may take a few seconds to pass what was freed on to the system. It moves the heap's lists, and holds some of them twice meanwhile. |
 
 A call that can't be done fails with a `Refusal`. Put every Ref that you still need in the roots, or make a handle from it, since any other is refused after a collection. A heap holds about 4 billion objects, and as many links. Each value that's been reopened may count as one more object, until the next collection.
 

@@ -61,7 +61,7 @@ pub fn Arena.count(self) -> Int { @nodes.count() + @leaves.size - 1 }
 // room too.
 pub fn Arena.numbers_used(self) -> Int { @count() + @extra_entries }
 
-// The bytes that all its lists and tables take, without their spare room. NOTES.md says why this
+// The bytes that all its lists and tables take, without their spare room. As README.md says, this
 // leaves out `merged`.
 pub fn Arena.memory_in_use(self) -> Int {
   @nodes.memory_in_use()
