@@ -211,7 +211,9 @@ If your heaps can't share a counter, use `ObjectHeap.new(u32(Random.below(1 << 3
 Heaps with one id can't be told apart, and a copy of a heap keeps its id. It has the same handles, and from then on each heap changes only its own. Among heaps with one id, use a Ref, a Type or a handle only with the heap that made it, or with a copy of that heap that was made afterward. Any other may accept it, and read or write some other object. That includes an earlier copy that you've gone back to.
 
 ## Memory
-Equal contents are stored once. That's usually done as they're added, but a repeat may wait for the next collection if it was a draft, or if the heap has more than about 250,000 different contents. Only finished values count toward that, including the unreachable ones and what corrected ones held before. Drafts, mutable objects and those whose identity matters never do, however many there are. An object whose contents repeat then takes 4 bytes if it has no links, and otherwise 8, and 4 for each link. Each different content, and each draft or other object that can't be merged, takes 24 more and its own bytes. The tables that find repeats take 4.4 MB at most, and up to 64 bytes more for each content that they have no slot for, which is rare unless the bytes were chosen to collide. A collection also keeps some records, to speed up the next. `memory_in_use()` counts all of that.
+Equal contents are stored once. That's usually done as they're added, but a repeat may wait for the next collection if it was a draft, or if the heap has more than about 250,000 different contents. Only finished values count toward that, including the unreachable ones and what corrected ones held before. Drafts, mutable objects and those whose identity matters never do, however many there are.
+
+An object whose contents are stored already takes 4 bytes if it has no links, and otherwise 8, and 4 for each link. Each different content, and each draft or other object that can't be merged, takes 24 more and its own bytes. The tables that find repeats take 4.4 MB at most, and up to 64 bytes more for each content that they have no slot for, which is rare unless the bytes were chosen to collide. A collection also keeps some records, to speed up the next. `memory_in_use()` counts all of that.
 
 Between two collections, a value's corrections cost one extra copy of its contents at most, however many there are. That's in `memory_in_use()`, and not in the counted size. A corrected value may be stored apart from its equals until the next collection, which merges them.
 
@@ -221,7 +223,7 @@ Between two collections, a value's corrections cost one extra copy of its conten
 10 * memory_in_use() + 32 * roots + 1 MB
 ```
 
-So a heap that measures 400 MB and has one root needs up to 4,001 MB more while it's collected. Most need much less, as the table below shows. The worst that's known needs over half of the limit: it's a long chain of tiny values, with a mutable object that links to each. Call `trim` first if you need to know what the heap holds already, since `memory_in_use()` leaves out its spare room.
+So a heap that measures 400 MB and has one root needs up to 4,001 MB more while it's collected. Most need less than four times their measure. The worst that's known needs over half of the limit: it's a long chain of tiny values, with a mutable object that links to each. Call `trim` first if you need to know what the heap holds already, since `memory_in_use()` leaves out its spare room.
 
 ## Speed
 A collection marks what's reachable, groups it by type and contents, and splits the groups by Hopcroft's partition refinement. For n objects and m links, that takes O(n + m log n) time besides hashing and moving the bytes, even if the bytes and links were chosen to collide. Nothing recurses, and it all runs on one core. A few steps keep most objects out of the slow part:
@@ -233,7 +235,7 @@ A collection marks what's reachable, groups it by type and contents, and splits 
 | What the last collection kept is refined again only if something new may equal it. Reopening or freezing an object that has been through a collection gives that up once. | core/ages.stet, core/recall.stet |
 | A structure that can't change and links to nothing else but leaves isn't read again to mark it. | core/seals.stet |
 
-Reopening looks at no other object. If the object has been through a collection, the next one looks at the whole heap again, however many were corrected. For the service below, that takes about four times as long as its usual one.
+A value's first reopening copies its bytes, and looks at no other object. The next collection then looks for that value's equals. If the object has been through a collection, the next one looks at the whole heap again, however many were corrected. For the service below, that takes about four times as long as its usual one.
 
 A handle takes 32 to 40 bytes once there are many, and making, resolving or releasing one is a lookup in a hash table. With h handles in any arrangement, a collection takes O(n + m + h log h) more time at most. It reads an object twice if only attachments keep it alive (core/ties.stet), so prefer a root or a hold for most of a heap. A million objects that are attached to each other in a ring are collected in about 0.25 s.
 
