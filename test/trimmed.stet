@@ -46,11 +46,15 @@ fn check<E: Copy>(
 // this finds the largest step in the measure between two counts, and checks the heaps around it.
 fn check_step<E: Copy>(name: Str, least: Size, most: Size, make: fn(Size) -> ObjectHeap fails E) {
   var low = least, high = most
+  var at_low = make(low).memory_in_use(), at_high = make(high).memory_in_use()
   while high - low > 1 {
     middle = (low + high) / 2
-    below = make(middle).memory_in_use() - make(low).memory_in_use()
-    above = make(high).memory_in_use() - make(middle).memory_in_use()
-    if below > above { high = middle } else { low = middle }
+    at_middle = make(middle).memory_in_use()
+    if at_middle - at_low > at_high - at_middle {
+      (high, at_high) = (middle, at_middle)
+    } else {
+      (low, at_low) = (middle, at_middle)
+    }
   }
 
   for count in low - 2..=high + 2 { _ = check("{count} {name}", () => make(count)) }
