@@ -1,10 +1,14 @@
 import ./core/pool { Pool }
 
-// Its tables lose track of contents after a few objects, as a real heap's do after very many.
-pub fn forgetful_heap() -> ObjectHeap {
+// A forgetful heap's tables lose track of contents after a few objects, as a real heap's do after
+// very many.
+pub fn new_heap(is_forgetful: Bool) -> ObjectHeap {
   var heap = ObjectHeap.new(1)
-  heap.arena.node_pool = Pool.new(16)
-  heap.arena.leaf_pool = Pool.new(16)
+  if is_forgetful {
+    heap.arena.node_pool = Pool.new(16)
+    heap.arena.leaf_pool = Pool.new(16)
+  }
+
   heap
 }
 
@@ -196,7 +200,7 @@ test "no add or freeze makes an immutable object writable" (
   steps: List<(u8, Bool)>,
   is_forgetful: Bool,
 ) {
-  var heap = if is_forgetful { forgetful_heap() } else { ObjectHeap.new(1) }
+  var heap = new_heap(is_forgetful)
   var objects = List<Ref>(), is_draft = List<Bool>()
   text = heap.define("text", :value)
   for (choice, has_link) in steps {

@@ -1,6 +1,7 @@
 // A service that keeps many forms in one heap, and replaces a few of them now and then.
 import cyclemerge { ObjectHeap, Ref, Report, Type }
 import random { Rng }
+import ../support/objects { follow }
 
 const question_count = 5000
 
@@ -85,10 +86,6 @@ pub fn Service.read_labels(self) -> Int {
   }
 
   sum
-}
-
-fn follow(heap: ObjectHeap, object: Ref, slot: Int) -> Ref {
-  heap.link(object, slot) else panic("a form has no empty links")
 }
 
 // One form in ten has a label that no other has.

@@ -2,22 +2,13 @@
 import cyclemerge { Kind, ObjectHeap, Ref }
 import random
 import ../bench/service { Service }
+import ../support/objects { correct, follow }
 
 const count = 2_000_000
 const time_limit = 30s
 
 fn check(is_true: Bool, what: Str) {
   if not is_true { panic("it isn't true that {what}") }
-}
-
-fn follow(heap: ObjectHeap, object: Ref, slot: Int) -> Ref {
-  heap.link(object, slot) else panic("a link was lost")
-}
-
-fn correct(edit heap: ObjectHeap, object: Ref, bytes: [u8]) {
-  heap.reopen(object)
-  heap.set_bytes(object, 0, bytes)
-  heap.freeze(object)
 }
 
 // The objects all differ, and are corrected in a random order into pairs that are equal.

@@ -107,8 +107,7 @@ test "a heap stores no more copies than it's allowed, and none is wrongly shared
   steps: Steps,
   is_forgetful: Bool,
 ) {
-  heap = if is_forgetful { cyclemerge.forgetful_heap() } else { ObjectHeap.new(1) }
-  var budget = Budget { heap }
+  var budget = Budget { heap: cyclemerge.new_heap(is_forgetful) }
   budget.run(:add(:value, Contents { letter: 0, has_link: false }))
   for step in steps {
     budget.run(step)

@@ -179,7 +179,7 @@ fn random_design(edit rng: Rng) -> List<Node> {
 test "the same designs come and go, over several collections" (seed: u64, is_forgetful: Bool) {
   var rng = random.new(seed)
   designs = List.filled_by(3, _ => random_design(edit rng))
-  heap = if is_forgetful { cyclemerge.forgetful_heap() } else { ObjectHeap.new(1) }
+  heap = cyclemerge.new_heap(is_forgetful)
   var history = History { rng: random.new(seed +% 1), heap }
   for _ in 0..5 {
     for _ in 0..rng.between(1, 4) {
@@ -219,7 +219,7 @@ fn History.collect_with_handles(edit self) {
 test "handles into designs that come and go" (seed: u64, is_forgetful: Bool) {
   var rng = random.new(seed)
   designs = List.filled_by(3, _ => random_design(edit rng))
-  heap = if is_forgetful { cyclemerge.forgetful_heap() } else { ObjectHeap.new(1) }
+  heap = cyclemerge.new_heap(is_forgetful)
   var history = History { rng: random.new(seed +% 1), heap }
   for _ in 0..6 {
     for _ in 0..rng.between(1, 3) {
@@ -245,7 +245,7 @@ test "handles into designs that come and go" (seed: u64, is_forgetful: Bool) {
 test "designs are corrected as they come and go" (seed: u64, is_forgetful: Bool) {
   var rng = random.new(seed)
   designs = List.filled_by(3, _ => random_design(edit rng))
-  heap = if is_forgetful { cyclemerge.forgetful_heap() } else { ObjectHeap.new(1) }
+  heap = cyclemerge.new_heap(is_forgetful)
   var history = History { rng: random.new(seed +% 1), heap }
   has_handles = rng.below(2) == 0
   for _ in 0..6 {

@@ -1,16 +1,12 @@
 // Handles that are held, watched and attached. test/many_handles.stet has the large heaps.
 
 import cyclemerge { Handle, ObjectHeap, Ref, Report }
+import ../support/objects { follow }
+import ./helpers { add_form, counts }
 
 fn collect(edit heap: ObjectHeap) -> ignorable Report {
   var roots = List<Ref>()
   heap.collect(edit roots)
-}
-
-// The objects of all types that were kept, merged and unreachable.
-fn counts(report: Report) -> (Int, Int, Int) {
-  total = report.total()
-  (total.kept.objects, total.merged.objects, total.unreachable.objects)
 }
 
 fn object_of(heap: ObjectHeap, handle: Handle) -> Ref {
@@ -140,20 +136,12 @@ test "the collection that finds a watched object unreachable empties the watch, 
   expect heap.handle_count() == 0
 }
 
-// Returns the form and the field of the README's loop.
-fn add_form(edit heap: ObjectHeap) -> (Ref, Ref) {
-  form = heap.add_draft(heap.define("form", :value), "Address", 1)
-  field = heap.add(heap.define("field", :value), "Town", [form])
-  heap.set_link(form, 0, field)
-  heap.freeze(form)
-  (form, field)
-}
-
 test "a watch follows a merge, but is emptied if only an equal value is reachable" {
   var heap = ObjectHeap.new(1)
   is_loop = each(true, false)
   copies = List.filled_by(3, _ => if is_loop {
-    add_form(edit heap)
+    form = add_form(edit heap)
+    (form, follow(heap, form, 0))
   } else {
     value = heap.add(heap.define("text", :value), "a")
     (value, value)

@@ -1,29 +1,8 @@
 // Reopening a finished object, to correct it.
 
-import cyclemerge { Kind, ObjectHeap, Ref, Report, collect_and_audit }
-
-// The README's loop of a form and a field. Returns the form.
-fn add_form(edit heap: ObjectHeap, label: Str, title: Str = "Address") -> Ref {
-  form = heap.add_draft(heap.define("form", :value), title, 1)
-  heap.set_link(form, 0, heap.add(heap.define("field", :value), label, [form]))
-  heap.freeze(form)
-  form
-}
-
-fn follow(heap: ObjectHeap, object: Ref) -> Ref {
-  heap.link(object, 0) else panic("the link is empty")
-}
-
-fn correct(edit heap: ObjectHeap, object: Ref, bytes: Str) {
-  heap.reopen(object)
-  heap.set_bytes(object, 0, bytes)
-  heap.freeze(object)
-}
-
-// The objects of all types that were kept and merged.
-fn counts(report: Report) -> (Int, Int) {
-  (report.total().kept.objects, report.total().merged.objects)
-}
+import cyclemerge { Kind, ObjectHeap, Ref, collect_and_audit }
+import ../support/objects { correct, follow }
+import ./helpers { add_form, counts }
 
 fn sizes(heap: ObjectHeap) -> (Int, Int) { (heap.object_count(), heap.size_in_bytes()) }
 
@@ -42,7 +21,7 @@ test "a value is corrected in place" {
   expect sizes(heap) == (2, 42)
   heap.freeze(label)
 
-  for object in [label, try heap.resolve(watched), follow(heap, holder)] {
+  for object in [label, try heap.resolve(watched), follow(heap, holder, 0)] {
     expect heap.bytes(object) == "Town".bytes and heap.type_of(object) == text
   }
 
@@ -54,7 +33,7 @@ test "a corrected loop merges with one that it now equals" {
   var heap = ObjectHeap.new(1)
   var forms = [add_form(edit heap, "Town"), add_form(edit heap, "Twon")]
   for _ in 0..each(0..4) { heap.collect(edit forms) }
-  correct(edit heap, follow(heap, forms[1]), "Town")
+  correct(edit heap, follow(heap, forms[1], 0), "Town")
 
   report = heap.collect(edit forms)
   expect report.types.map(row => (row.kept.objects, row.merged.objects)) == [(1, 1), (1, 1)]
@@ -64,12 +43,13 @@ test "a corrected loop merges with one that it now equals" {
 test "a reopened value isn't merged until it's frozen" {
   var heap = ObjectHeap.new(1)
   var forms = List.filled_by(2, _ => add_form(edit heap, "Town"))
-  heap.reopen(follow(heap, forms[1]))
-  expect counts(heap.collect(edit forms)) == (4, 0)
-  expect heap.is_writable(follow(heap, forms[1])) and not heap.is_writable(follow(heap, forms[0]))
+  heap.reopen(follow(heap, forms[1], 0))
+  expect counts(heap.collect(edit forms)) == (4, 0, 0)
+  expect heap.is_writable(follow(heap, forms[1], 0))
+    and not heap.is_writable(follow(heap, forms[0], 0))
 
-  heap.freeze(follow(heap, forms[1]))
-  expect counts(heap.collect(edit forms)) == (2, 2)
+  heap.freeze(follow(heap, forms[1], 0))
+  expect counts(heap.collect(edit forms)) == (2, 2, 0)
 }
 
 test "an old object can be pointed at a new one" {
@@ -79,14 +59,14 @@ test "an old object can be pointed at a new one" {
   var roots = [heap.add(text, "Card", [heap.add(desk_type, "Desk", [none])])]
   for _ in 0..2 { heap.collect(edit roots) }
 
-  desk = follow(heap, roots[0])
+  desk = follow(heap, roots[0], 0)
   heap.reopen(desk)
   heap.set_link(desk, 0, heap.add(text, "Ann"))
   heap.freeze(desk)
 
   report = heap.collect(edit roots)
-  expect counts(report) == (3, 0) and report.saved_bytes() == 0
-  expect heap.bytes(follow(heap, follow(heap, roots[0]))) == "Ann".bytes
+  expect counts(report) == (3, 0, 0) and report.saved_bytes() == 0
+  expect heap.bytes(follow(heap, follow(heap, roots[0], 0), 0)) == "Ann".bytes
 }
 
 test "a value can be reopened again, and keeps its sizes" {
@@ -157,7 +137,7 @@ test "a second correction doesn't show in a value that equaled the first, and th
 
   correct(edit heap, first, "Town")
   report = heap.collect(edit roots)
-  expect counts(report) == (1, 1) and report.saved_bytes() == 21
+  expect counts(report) == (1, 1, 0) and report.saved_bytes() == 21
 }
 
 test "a merged value is refused, so that correcting one form never changes another" {
@@ -171,14 +151,14 @@ test "a merged value is refused, so that correcting one form never changes anoth
   for _ in 0..2 {
     before = heap.memory_in_use()
     expect heap.reopen(forms[0]) fails :merged
-    expect heap.reopen(follow(heap, forms[1])) fails :merged
-    expect heap.set_bytes(follow(heap, forms[1]), 0, "City") fails :immutable
+    expect heap.reopen(follow(heap, forms[1], 0)) fails :merged
+    expect heap.set_bytes(follow(heap, forms[1], 0), 0, "City") fails :immutable
     expect heap.memory_in_use() == before
 
     // This field has the same contents, but it's in another form, so it was never merged.
-    correct(edit heap, follow(heap, forms[2]), "City")
+    correct(edit heap, follow(heap, forms[2], 0), "City")
     collect_and_audit(edit heap, edit forms)
-    labels = forms.map(form => heap.bytes(follow(heap, form)).utf8_lossy())
+    labels = forms.map(form => heap.bytes(follow(heap, form, 0)).utf8_lossy())
     expect labels == ["Town", "Town", "City"]
   }
 }
@@ -196,7 +176,7 @@ test "a value isn't merged by being reached twice, or by equaling garbage or a n
   collect_and_audit(edit heap, edit roots)
   newer = heap.add(text, "a", links)
   correct(edit heap, roots[0], "b")
-  expect heap.bytes(follow(heap, roots[3])) == "b".bytes and heap.bytes(newer) == "a".bytes
+  expect heap.bytes(follow(heap, roots[3], 0)) == "b".bytes and heap.bytes(newer) == "a".bytes
 }
 
 test "the contents that corrections leave behind are freed by the next collection" {

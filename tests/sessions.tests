@@ -26,7 +26,7 @@ type Step =
 type Session { nodes: List<Node>, starts: List<Int>, heap: ObjectHeap, roots: List<Ref> }
 
 fn Session.new(is_forgetful: Bool) -> Session {
-  heap = if is_forgetful { cyclemerge.forgetful_heap() } else { ObjectHeap.new(1) }
+  heap = cyclemerge.new_heap(is_forgetful)
   var session = Session { nodes: [], starts: [], heap, roots: [] }
   session.run(:add_draft(:pair, 0, 2))
   session

@@ -1,7 +1,7 @@
 // Heaps that are built to trip up one of the collector's shortcuts. The reads are proved, so these
 // look for a saving that was missed, or a shortcut's state that has gone wrong.
 
-import cyclemerge { ObjectHeap, Ref, collect_and_audit, forgetful_heap }
+import cyclemerge { ObjectHeap, Ref, collect_and_audit, new_heap }
 import random
 
 // Adds that many equal values, each of which links to the one before, and returns them all.
@@ -59,7 +59,7 @@ test "257 equal values are merged" {
 }
 
 test "contents that the table has forgotten are merged, however many there are" {
-  var heap = forgetful_heap(), roots = List<Ref>()
+  var heap = new_heap(is_forgetful: true), roots = List<Ref>()
   text = heap.define("text", :value)
   count = each(1..30)
   link_count = each(0, 1)
