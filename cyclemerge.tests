@@ -94,6 +94,17 @@ test "a mutable object can be written within its bounds, and can't be frozen" {
   expect heap.link(first, 0) == second and heap.link(second, 0) is none
 }
 
+test "a write of no bytes has to be within the object, and is refused once it's frozen" {
+  var heap = ObjectHeap.new(1)
+  draft = heap.add_draft(heap.define("text", :value), "abc", 0)
+  expect heap.set_bytes(draft, 3, "") succeeds
+  expect heap.set_bytes(draft, 4, "") fails :out_of_range
+
+  heap.freeze(draft)
+  expect heap.set_bytes(draft, each(3, 4), "") fails :immutable
+  expect heap.bytes(draft) == "abc".bytes
+}
+
 test "a draft with more links than can be numbered is refused" {
   var heap = ObjectHeap.new(1)
   expect heap.add_draft(heap.define("list", :value), "", 1 << 32) fails :full
@@ -171,6 +182,21 @@ test "the report says what became of each type's objects" {
     "unused     0       0            0           0            0",
     "total      2       4            2       1,021        3,067",
     "memory in use: 1,599 bytes before, 1,563 after",
+  ]
+}
+
+test "types that save as much are listed in the order that they were defined" {
+  var heap = ObjectHeap.new(1), roots = List<Ref>()
+  for (name, bytes) in [("zone", "a"), ("area", "b"), ("map", "cd")] {
+    _ = heap.add(heap.define(name, :value), bytes)
+  }
+
+  expect "{heap.collect(edit roots)}".lines()[..5] == [
+    "type   kept  merged  unreachable  bytes kept  bytes saved",
+    "map       0       0            1           0           19",
+    "zone      0       0            1           0           18",
+    "area      0       0            1           0           18",
+    "total     0       0            3           0           55",
   ]
 }
 

@@ -235,6 +235,30 @@ test "owners that merge keep all their attachments" {
   expect collect(edit heap).emptied == [p, q] and heap.object_count() == 0
 }
 
+type Owner = form | office
+
+// Loads a form 1,000 times, and attaches a layout each time. Each collection sees the latest owner
+// and the one before. Returns how many objects are left, and how many handles were emptied.
+fn after_many_loads(owner: Owner) -> (Int, Int) {
+  var heap = ObjectHeap.new(1), owners = List<Ref>(), emptied = 0
+  (office, layout) = (heap.define("office", :identity), heap.define("layout", :mutable))
+  for _ in 0..1000 {
+    form = add_form(edit heap)
+    latest = if owner == :form { form } else { heap.add(office, "", [form]) }
+    _ = heap.attach(heap.add(layout, ""), owner: latest)
+    owners = owners.last_items(1) + [latest]
+    emptied += heap.collect(edit owners).emptied.size
+  }
+
+  emptied += heap.collect(edit owners[1..]).emptied.size
+  (heap.object_count(), emptied)
+}
+
+test "what's attached on each load piles up on a value, but not on an owner that never merges" {
+  expect after_many_loads(:form) == (1002, 0)
+  expect after_many_loads(:office) == (4, 999)
+}
+
 test "an unreachable owner loses its attachments even if an equal value is kept" {
   var heap = ObjectHeap.new(1)
   (text, links) = (heap.define("text", :value), List<Ref?>.filled(each(0, 1), none))

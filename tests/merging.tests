@@ -1,6 +1,7 @@
 // Examples of what's merged and what isn't, written as a user of the package would write them.
 
 import cyclemerge { Kind, ObjectHeap, Ref }
+import ./helpers { counts }
 
 // Adds a loop with one object for each letter, and returns the first.
 fn add_ring(edit heap: ObjectHeap, letters: Str, kind: Kind = :value) -> Ref {
@@ -61,6 +62,16 @@ test "values differ by type, bytes, number of links, and which slot has a link" 
 
   heap.collect(edit roots)
   expect heap.object_count() == 8 and roots[..8] == roots[8..]
+}
+
+test "floats merge only if their bits are the same" {
+  var heap = ObjectHeap.new(1)
+  float = heap.define("float", :value)
+  (zero, negative_zero, nan) = (u64(0), u64(1) << 63, u64(0x7ff8_0000_0000_0000))
+  var roots = [zero, negative_zero, nan, nan].map(bits => heap.add(float, bits.le_bytes()))
+  report = heap.collect(edit roots)
+  expect counts(report) == (3, 1, 0) and report.saved_bytes() == 25
+  expect roots[0] != roots[1] and roots[2] == roots[3]
 }
 
 test "values merge over the same unmergeable object, and not over an equal one" {

@@ -191,3 +191,40 @@ test "the contents that corrections leave behind are freed by the next collectio
   expect report.saved_bytes() == 0 and report.memory_after == before
   expect heap.bytes(roots[0]) == "099".bytes
 }
+
+test "a loop that's been merged is corrected by building it again, and linking its owner to that" {
+  var heap = ObjectHeap.new(1)
+  office = heap.define("office", :mutable)
+  var offices = List.filled_by(2, _ => heap.add(office, "", [add_form(edit heap, "Twon")]))
+  expect counts(heap.collect(edit offices)) == (4, 2, 0)
+  expect heap.reopen(follow(heap, offices[0], 0)) fails :merged
+  expect heap.reopen(field_of(heap, offices[0])) fails :merged
+
+  heap.set_link(offices[0], 0, add_form(edit heap, "Town"))
+  first = heap.collect(edit offices)
+  expect counts(first) == (6, 0, 0) and first.saved_bytes() == 0
+  expect offices.map(each => heap.bytes(field_of(heap, each)).utf8_lossy()) == ["Town", "Twon"]
+
+  heap.set_link(offices[1], 0, follow(heap, offices[0], 0))
+  second = heap.collect(edit offices)
+  expect counts(second) == (4, 0, 2) and second.saved_bytes() == 53
+  expect heap.reopen(field_of(heap, offices[1])) succeeds
+}
+
+fn field_of(heap: ObjectHeap, office: Ref) -> Ref { follow(heap, follow(heap, office, 0), 0) }
+
+test "a form that's loaded again is merged only if both copies are reachable in one collection" {
+  var heap = ObjectHeap.new(1)
+  var forms = [add_form(edit heap)].list()
+  heap.collect(edit forms)
+  forms.push(add_form(edit heap))
+
+  if each(true, false) {
+    expect counts(heap.collect(edit forms)) == (2, 2, 0)
+    heap.collect(edit forms[1..])
+    expect heap.reopen(forms[1]) fails :merged
+  } else {
+    expect counts(heap.collect(edit forms[1..])) == (2, 0, 2)
+    expect heap.reopen(forms[1]) succeeds
+  }
+}
