@@ -2,15 +2,13 @@
 
 import cyclemerge { ObjectHeap, Ref }
 import random { Rng }
-import ./plain {
-  Node, NodeType, PlainHandle, Purpose, expect_exact_collection, expect_same_reads, load, load_from,
-}
+import ./plain { Graph, Node, NodeType, Purpose, load, load_from }
 
 fn check_graph(nodes: [Node], starts: [Int]) {
   var heap = ObjectHeap.new(1)
   refs = load(edit heap, nodes)
-  var roots = starts.map(i => refs[i])
-  expect_exact_collection(nodes, starts, edit heap, edit roots)
+  var graph = Graph { nodes, starts }, roots = starts.map(i => refs[i])
+  graph.expect_exact_collection(edit heap, edit roots)
 }
 
 // Tries every way to give the nodes these types and to aim their links.
@@ -77,78 +75,74 @@ test "tangled copies of a random graph, with a few near misses" (seed: u64) {
 }
 
 // A graph that changes between collections. `objects` has the nodes that can still be reached.
-type History {
-  rng: Rng,
-  heap: ObjectHeap,
-  nodes: List<Node> = [],
-  starts: List<Int> = [],
-  objects: Map<Int, Ref> = Map(),
-  handles: List<PlainHandle> = [],
-}
+type History { rng: Rng, heap: ObjectHeap, graph: Graph, objects: Map<Int, Ref> = Map() }
 
 fn History.any_node(edit self) -> Int { @objects.key_at(@rng.below(@objects.size)) }
 
 // Adds the design, sometimes with a change, and returns its first node.
 fn History.add(edit self, design: [Node]) -> Int {
-  first = @nodes.size
+  first = @graph.nodes.size
   for node in design {
-    @nodes.push(Node { ..node, links: node.links.map(link => link.map(target => first + target)) })
+    @graph.nodes.push(Node {
+      ..node,
+      links: node.links.map(link => link.map(target => first + target)),
+    })
   }
 
   changed = first + @rng.below(design.size)
   match @rng.below(6) {
-    0 => @nodes[changed].bytes.push(u8(@rng.below(3)))
-    1 if not @objects.is_empty() and not @nodes[changed].links.is_empty() => {
-      @nodes[changed].links[0] = @any_node()
+    0 => @graph.nodes[changed].bytes.push(u8(@rng.below(3)))
+    1 if not @objects.is_empty() and not @graph.nodes[changed].links.is_empty() => {
+      @graph.nodes[changed].links[0] = @any_node()
     }
     else => {}
   }
 
-  load_from(edit @heap, @nodes, first, edit @objects)
+  load_from(edit @heap, @graph.nodes, first, edit @objects)
   first
 }
 
 fn History.write_anywhere(edit self) {
   i = @any_node()
-  if @nodes[i].is_draft and @nodes[i].of != :cell and @rng.below(4) == 0 {
+  if @graph.nodes[i].is_draft and @graph.nodes[i].of != :cell and @rng.below(4) == 0 {
     @heap.freeze(@objects[i])
-    @nodes[i].is_draft = false
-  } else if @nodes[i].is_writable() and not @nodes[i].links.is_empty() {
+    @graph.nodes[i].is_draft = false
+  } else if @graph.nodes[i].is_writable() and not @graph.nodes[i].links.is_empty() {
     target = @any_node()
     @heap.set_link(@objects[i], 0, @objects[target])
-    @nodes[i].links[0] = target
+    @graph.nodes[i].links[0] = target
   }
 }
 
 // The object may be left as a draft, or be frozen with or without a change.
 fn History.correct_anywhere(edit self) {
   i = @any_node()
-  plain.reopen(edit @nodes[i], edit @heap, @objects[i])
-  if not @nodes[i].is_writable() { return }
+  plain.reopen(edit @graph.nodes[i], edit @heap, @objects[i])
+  if not @graph.nodes[i].is_writable() { return }
 
-  if not @nodes[i].bytes.is_empty() and @rng.below(2) == 0 {
-    @nodes[i].bytes[0] = u8(@rng.below(3))
-    @heap.set_bytes(@objects[i], 0, @nodes[i].bytes)
+  if not @graph.nodes[i].bytes.is_empty() and @rng.below(2) == 0 {
+    @graph.nodes[i].bytes[0] = u8(@rng.below(3))
+    @heap.set_bytes(@objects[i], 0, @graph.nodes[i].bytes)
   }
 
-  if not @nodes[i].links.is_empty() and @rng.below(2) == 0 {
-    (slot, target) = (@rng.below(@nodes[i].links.size), @any_node())
+  if not @graph.nodes[i].links.is_empty() and @rng.below(2) == 0 {
+    (slot, target) = (@rng.below(@graph.nodes[i].links.size), @any_node())
     @heap.set_link(@objects[i], slot, @objects[target])
-    @nodes[i].links[slot] = target
+    @graph.nodes[i].links[slot] = target
   }
 
-  if @nodes[i].of != :cell and @rng.below(4) > 0 {
+  if @graph.nodes[i].of != :cell and @rng.below(4) > 0 {
     @heap.freeze(@objects[i])
-    @nodes[i].is_draft = false
+    @graph.nodes[i].is_draft = false
   }
 }
 
 fn History.collect(edit self) {
-  var roots = @starts.map(i => @objects[i])
-  expect_exact_collection(@nodes, @starts, edit @heap, edit roots)
-  plain.note_merged(edit @nodes, @starts)
-  @objects = expect_same_reads(@nodes, @starts, @heap, roots)
-  plain.expect_all_but_merged_reopen(@nodes, @heap, @objects)
+  var roots = @graph.starts.map(i => @objects[i])
+  @graph.expect_exact_collection(edit @heap, edit roots)
+  @graph.follow_collection()
+  @objects = @graph.expect_same_reads(@heap, roots)
+  plain.expect_all_but_merged_reopen(@graph.nodes, @heap, @objects)
 }
 
 // A design's sections link back to it and its fields to their section, and some fields are equal.
@@ -180,19 +174,20 @@ test "the same designs come and go, over several collections" (seed: u64, is_for
   var rng = random.new(seed)
   designs = List.filled_by(3, _ => random_design(edit rng))
   heap = cyclemerge.new_heap(is_forgetful)
-  var history = History { rng: random.new(seed +% 1), heap }
+  var history = History { rng: random.new(seed +% 1), heap, graph: Graph {} }
   for _ in 0..5 {
     for _ in 0..rng.between(1, 4) {
       first = history.add(designs[rng.below(designs.size)])
-      history.starts.push(if rng.below(4) == 0 { history.any_node() } else { first })
+      history.graph.starts.push(if rng.below(4) == 0 { history.any_node() } else { first })
     }
 
     for _ in 0..rng.below(6) { history.write_anywhere() }
-    while history.starts.size > 5 or (rng.below(3) == 0 and not history.starts.is_empty()) {
-      history.starts.swap_remove(rng.below(history.starts.size))
+    while history.graph.starts.size > 5
+        or (rng.below(3) == 0 and not history.graph.starts.is_empty()) {
+      history.graph.starts.swap_remove(rng.below(history.graph.starts.size))
     }
 
-    rng.shuffle(edit history.starts)
+    rng.shuffle(edit history.graph.starts)
     for _ in 0..rng.between(1, 2) { history.collect() }
   }
 }
@@ -204,15 +199,7 @@ fn History.make_handle(edit self, node: Int) {
     else => :attach(@any_node())
   }
 
-  @handles.push(plain.make_handle(edit @heap, purpose, node, i => @objects[i]))
-}
-
-fn History.collect_with_handles(edit self) {
-  var roots = @starts.map(i => @objects[i])
-  plain.expect_exact_collection_with_handles(@nodes, @starts, edit @heap, edit roots, edit @handles)
-  plain.merge(edit @nodes, edit @starts, edit @handles)
-  @objects = expect_same_reads(@nodes, @starts, @heap, roots, @handles)
-  plain.expect_all_but_merged_reopen(@nodes, @heap, @objects)
+  @graph.make_handle(edit @heap, purpose, node, i => @objects[i])
 }
 
 // Marking skips a copy of a design, and one that's sealed, so the handles go anywhere inside them.
@@ -220,24 +207,27 @@ test "handles into designs that come and go" (seed: u64, is_forgetful: Bool) {
   var rng = random.new(seed)
   designs = List.filled_by(3, _ => random_design(edit rng))
   heap = cyclemerge.new_heap(is_forgetful)
-  var history = History { rng: random.new(seed +% 1), heap }
+  var history = History { rng: random.new(seed +% 1), heap, graph: Graph { uses_handles: true } }
   for _ in 0..6 {
     for _ in 0..rng.between(1, 3) {
       first = history.add(designs[rng.below(designs.size)])
-      if rng.below(2) == 0 { history.starts.push(first) } else { history.make_handle(first) }
+      if rng.below(2) == 0 { history.graph.starts.push(first) } else { history.make_handle(first) }
     }
 
     for _ in 0..rng.below(5) { history.make_handle(history.any_node()) }
     for _ in 0..rng.below(4) { history.write_anywhere() }
-    while history.starts.size > 3 or (rng.below(3) == 0 and not history.starts.is_empty()) {
-      history.starts.swap_remove(rng.below(history.starts.size))
+    while history.graph.starts.size > 3
+        or (rng.below(3) == 0 and not history.graph.starts.is_empty()) {
+      history.graph.starts.swap_remove(rng.below(history.graph.starts.size))
     }
 
-    while history.handles.size > 10 {
-      history.heap.release(history.handles.remove(rng.below(history.handles.size)).handle)
+    while history.graph.handles.size > 10 {
+      history.heap.release(
+        history.graph.handles.remove(rng.below(history.graph.handles.size)).handle
+      )
     }
 
-    for _ in 0..rng.between(1, 2) { history.collect_with_handles() }
+    for _ in 0..rng.between(1, 2) { history.collect() }
   }
 }
 
@@ -246,19 +236,25 @@ test "designs are corrected as they come and go" (seed: u64, is_forgetful: Bool)
   var rng = random.new(seed)
   designs = List.filled_by(3, _ => random_design(edit rng))
   heap = cyclemerge.new_heap(is_forgetful)
-  var history = History { rng: random.new(seed +% 1), heap }
   has_handles = rng.below(2) == 0
+  var history = History {
+    rng: random.new(seed +% 1),
+    heap,
+    graph: Graph { uses_handles: has_handles },
+  }
+
   for _ in 0..6 {
     for _ in 0..rng.between(1, 2) {
-      history.starts.push(history.add(designs[rng.below(designs.size)]))
+      history.graph.starts.push(history.add(designs[rng.below(designs.size)]))
     }
 
     if has_handles { history.make_handle(history.any_node()) }
     for _ in 0..[0, 0, 1, 2, 30][rng.below(5)] { history.correct_anywhere() }
-    while history.starts.size > 3 { history.starts.swap_remove(rng.below(history.starts.size)) }
-    for _ in 0..rng.between(1, 2) {
-      if has_handles { history.collect_with_handles() } else { history.collect() }
+    while history.graph.starts.size > 3 {
+      history.graph.starts.swap_remove(rng.below(history.graph.starts.size))
     }
+
+    for _ in 0..rng.between(1, 2) { history.collect() }
   }
 }
 

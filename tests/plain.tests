@@ -1,6 +1,5 @@
 // A plain version of the heap's rules, written from the spec's words. Its graph is never collected,
-// and it compares two objects by trying every sequence of reads. Only the tests of handles merge
-// it.
+// and it compares two objects by trying every sequence of reads.
 
 import cyclemerge { Handle, Kind, ObjectHeap, Ref, Report, Usage }
 
@@ -50,29 +49,45 @@ pub type Purpose = hold | watch | attach(owner: Int)
 // An unreleased handle, whose node is none once it's empty.
 pub data PlainHandle { handle: Handle, purpose: Purpose, node: Int? }
 
+// `starts` has the nodes that stand for the heap's roots, and the handles are in the order that
+// they were made.
+pub data Graph {
+  nodes: List<Node> = [],
+  starts: List<Int> = [],
+  handles: List<PlainHandle> = [],
+
+  // A graph without handles is never merged, which shows that reads can't tell what the heap has
+  // merged. One with handles has to merge too, since that decides when a handle is emptied.
+  uses_handles: Bool = false,
+}
+
 // Makes a handle for a node. `object_of` gives the object that stands for any node.
-pub fn make_handle(
+pub fn Graph.make_handle(
+  edit self,
   edit heap: ObjectHeap,
   purpose: Purpose,
   node: Int,
   object_of: fn(Int) -> Ref,
-) -> PlainHandle {
+) {
+  require @uses_handles
+
   handle = match purpose {
     :hold => heap.hold(object_of(node))
     :watch => heap.watch(object_of(node))
     :attach(owner) => heap.attach(object_of(node), object_of(owner))
   }
 
-  PlainHandle { handle, purpose, node }
+  expect @handles.all(other => other.handle != handle)
+  @handles.push(PlainHandle { handle, purpose, node })
 }
 
 // What links lead to from a root, a held node, or a node that's attached to a reachable owner.
-fn reachable_nodes(nodes: [Node], starts: [Int], handles: [PlainHandle]) -> Set<Int> {
-  var reached = Set.of(starts)
+fn Graph.reachable(self) -> Set<Int> {
+  var reached = Set.of(@starts)
   loop {
     known = reached.keys()
-    for i in known { reached.extend(nodes[i].links.filter_map(link => link)) }
-    for plain in handles {
+    for i in known { reached.extend(@nodes[i].links.filter_map(link => link)) }
+    for plain in @handles {
       node = plain.node else continue
       match plain.purpose {
         :hold => reached.add(node)
@@ -86,10 +101,10 @@ fn reachable_nodes(nodes: [Node], starts: [Int], handles: [PlainHandle]) -> Set<
 }
 
 // Empties the handles that have lost their watched node or their owner, and returns them.
-fn empty_lost(nodes: [Node], starts: [Int], edit handles: [PlainHandle]) -> List<Handle> {
-  reached = reachable_nodes(nodes, starts, handles)
+fn Graph.empty_lost(edit self) -> List<Handle> {
+  reached = @reachable()
   var emptied = List<Handle>()
-  for edit plain in handles {
+  for edit plain in @handles {
     node = plain.node else continue
     is_lost = match plain.purpose {
       :hold => false
@@ -108,11 +123,32 @@ fn empty_lost(nodes: [Node], starts: [Int], edit handles: [PlainHandle]) -> List
 
 // Follows a collection, by noting each node that it found equal to another. The heap has one object
 // for both from then on, so it can't write to just one, and has to refuse to reopen either.
-pub fn note_merged(edit nodes: [Node], starts: [Int], handles: [PlainHandle] = []) {
-  reached = reachable_nodes(nodes, starts, handles).keys()
+pub fn Graph.follow_collection(edit self) {
+  reached = @reachable().keys()
   for i in reached {
-    if reached.any(j => j != i and indistinguishable(nodes, i, j)) { nodes[i].is_merged = true }
+    if reached.any(j => j != i and indistinguishable(@nodes, i, j)) { @nodes[i].is_merged = true }
   }
+
+  if @uses_handles { @merge(reached) }
+}
+
+// Puts one of the reached nodes in the place of all that are equal to it.
+fn Graph.merge(edit self, reached: [Int]) {
+  kept = Map.of(reached, i => (i, first_equal(@nodes, reached, i)))
+  for i in reached {
+    for edit link in @nodes[i].links { link = link.map(target => kept[target]) }
+  }
+
+  for edit start in @starts { start = kept[start] }
+  for edit plain in @handles {
+    node = plain.node else continue
+    plain.node = kept[node]
+    if plain.purpose is :attach(owner) { plain.purpose = :attach(kept[owner]) }
+  }
+}
+
+fn first_equal(nodes: [Node], candidates: [Int], i: Int) -> Int {
+  candidates.first_where(j => indistinguishable(nodes, i, j)) else panic("a node equals itself")
 }
 
 // Reopens a node and the object that stands for it.
@@ -135,28 +171,6 @@ pub fn expect_all_but_merged_reopen(nodes: [Node], heap: ObjectHeap, objects: Ma
     reopen(edit node, edit trial, object)
     expect trial.is_writable(object) == node.is_writable()
   }
-}
-
-// Follows a collection, by putting one reachable node in the place of all that are equal to it.
-// Reads can't tell that it has happened, but it decides when a later collection empties a handle.
-pub fn merge(edit nodes: [Node], edit starts: [Int], edit handles: [PlainHandle]) {
-  note_merged(edit nodes, starts, handles)
-  reached = reachable_nodes(nodes, starts, handles).keys()
-  kept = Map.of(reached, i => (i, first_equal(nodes, reached, i)))
-  for i in reached {
-    for edit link in nodes[i].links { link = link.map(target => kept[target]) }
-  }
-
-  for edit start in starts { start = kept[start] }
-  for edit plain in handles {
-    node = plain.node else continue
-    plain.node = kept[node]
-    if plain.purpose is :attach(owner) { plain.purpose = :attach(kept[owner]) }
-  }
-}
-
-fn first_equal(nodes: [Node], candidates: [Int], i: Int) -> Int {
-  candidates.first_where(j => indistinguishable(nodes, i, j)) else panic("a node equals itself")
 }
 
 // Adds the nodes to the heap, and returns a reference to each.
@@ -185,15 +199,9 @@ pub fn load_from(edit heap: ObjectHeap, nodes: [Node], first: Int, edit objects:
 
 // Reads everything that the roots and the handles lead to, in both the nodes and the heap, and
 // expects the same values. Returns the object that stands for each of those nodes.
-pub fn expect_same_reads(
-  nodes: [Node],
-  starts: [Int],
-  heap: ObjectHeap,
-  roots: [Ref],
-  handles: [PlainHandle] = [],
-) -> Map<Int, Ref> {
-  var objects = Map<Int, Ref>(), pending = List.filled_by(starts.size, i => (starts[i], roots[i]))
-  for plain in handles {
+pub fn Graph.expect_same_reads(self, heap: ObjectHeap, roots: [Ref]) -> ignorable Map<Int, Ref> {
+  var objects = Map<Int, Ref>(), pending = List.filled_by(@starts.size, i => (@starts[i], roots[i]))
+  for plain in @handles {
     if plain.node is some(node) {
       pending.push((node, heap.resolve(plain.handle) else panic("a handle was emptied")))
     }
@@ -206,7 +214,7 @@ pub fn expect_same_reads(
     }
 
     objects[i] = object
-    node = nodes[i]
+    node = @nodes[i]
     expect heap.type_name(heap.type_of(object)) == node.of.name
     expect heap.bytes(object) == node.bytes and heap.link_count(object) == node.links.size
     expect heap.is_writable(object) == node.is_writable()
@@ -221,46 +229,29 @@ pub fn expect_same_reads(
 }
 
 // Collects the heap, and expects all that the spec promises of that.
-pub fn expect_exact_collection(
-  nodes: [Node],
-  starts: [Int],
-  edit heap: ObjectHeap,
-  edit roots: [Ref],
-) {
-  var handles = List<PlainHandle>()
-  expect_exact_collection_with_handles(nodes, starts, edit heap, edit roots, edit handles)
-}
-
-// The handles are in the order that they were made.
-pub fn expect_exact_collection_with_handles(
-  nodes: [Node],
-  starts: [Int],
-  edit heap: ObjectHeap,
-  edit roots: [Ref],
-  edit handles: [PlainHandle],
-) {
+pub fn Graph.expect_exact_collection(edit self, edit heap: ObjectHeap, edit roots: [Ref]) {
   before = Usage { objects: heap.object_count(), bytes: heap.size_in_bytes() }
-  emptied = empty_lost(nodes, starts, edit handles)
-  reachable = expect_same_reads(nodes, starts, heap, roots, handles)
+  emptied = @empty_lost()
+  reachable = @expect_same_reads(heap, roots)
   cyclemerge.expect_true_old(heap)
   memory_before = heap.memory_in_use()
   report = heap.collect(edit roots)
   expect report.memory_before == memory_before and report.memory_after == heap.memory_in_use()
   cyclemerge.expect_true_old(heap)
-  expect report.emptied == emptied and heap.handle_count() == handles.size
-  for plain in handles {
+  expect report.emptied == emptied and heap.handle_count() == @handles.size
+  for plain in @handles {
     expect (heap.resolve(plain.handle) is none) == (plain.node is none)
   }
 
-  objects = expect_same_reads(nodes, starts, heap, roots, handles)
+  objects = @expect_same_reads(heap, roots)
   expect heap.object_count() == Set.of(objects.values()).size
   for i, a in objects {
     for j, b in objects {
-      if i < j { expect (a == b) == indistinguishable(nodes, i, j) }
+      if i < j { expect (a == b) == indistinguishable(@nodes, i, j) }
     }
   }
 
-  expect_true_report(nodes, reachable, objects, report)
+  expect_true_report(@nodes, reachable, objects, report)
   total = report.total()
   expect total.merged.objects + total.unreachable.objects == before.objects - heap.object_count()
   expect report.saved_bytes() == before.bytes - heap.size_in_bytes()
@@ -271,7 +262,7 @@ pub fn expect_exact_collection_with_handles(
   expect second.saved_bytes() == 0 and second.emptied == []
   cyclemerge.expect_true_old(again)
   expect again.size_in_bytes() == total.kept.bytes
-  _ = expect_same_reads(nodes, starts, again, roots_again, handles)
+  @expect_same_reads(again, roots_again)
 }
 
 // `before` and `after` have the object that stood for each reachable node.

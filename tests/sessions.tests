@@ -1,7 +1,7 @@
 // Compares the heap with the plain version, as calls and collections take turns.
 
 import cyclemerge { Handle, ObjectHeap, Ref, Report }
-import ./plain { Node, NodeType, PlainHandle, Purpose, expect_exact_collection, expect_same_reads }
+import ./plain { Graph, Node, NodeType, Purpose }
 
 // Few values, so that objects are often equal.
 type Bit = u8 where it <= 1
@@ -22,22 +22,21 @@ type Step =
   | collect
   | trim
 
-// `starts` and `roots` are the same objects, in the plain version and in the heap.
-type Session { nodes: List<Node>, starts: List<Int>, heap: ObjectHeap, roots: List<Ref> }
+// `graph.starts` and `roots` are the same objects, in the plain version and in the heap.
+type Session { graph: Graph, heap: ObjectHeap, roots: List<Ref> = [], released: List<Handle> = [] }
 
-fn Session.new(is_forgetful: Bool) -> Session {
-  heap = cyclemerge.new_heap(is_forgetful)
-  var session = Session { nodes: [], starts: [], heap, roots: [] }
+fn Session.new(is_forgetful: Bool, uses_handles: Bool = false) -> Session {
+  var session = Session { graph: Graph { uses_handles }, heap: cyclemerge.new_heap(is_forgetful) }
   session.run(:add_draft(:pair, 0, 2))
   session
 }
 
-fn Session.start(self, pick: u8) -> Int { @starts[Int(pick) % @starts.size] }
+fn Session.start(self, pick: u8) -> Int { @graph.starts[Int(pick) % @graph.starts.size] }
 fn Session.root(self, pick: u8) -> Ref { @roots[Int(pick) % @roots.size] }
 
 fn Session.keep(edit self, take node: Node, object: Ref) {
-  @starts.push(@nodes.size)
-  @nodes.push(node)
+  @graph.starts.push(@graph.nodes.size)
+  @graph.nodes.push(node)
   @roots.push(object)
 }
 
@@ -59,57 +58,57 @@ fn Session.run(edit self, step: Step) {
       original = @root(pick)
       links = List.filled_by(@heap.link_count(original), slot => @heap.link(original, slot))
       object = @heap.add(@heap.type_of(original), copy @heap.bytes(original), links)
-      @keep(Node { ..@nodes[@start(pick)], is_draft: false, is_merged: false }, object)
+      @keep(Node { ..@graph.nodes[@start(pick)], is_draft: false, is_merged: false }, object)
     }
     :set_link(pick, slot, target) => {
       i = @start(pick)
       link = target.map(some_pick => @root(some_pick))
-      if not @nodes[i].is_writable() {
+      if not @graph.nodes[i].is_writable() {
         expect @heap.set_link(@root(pick), slot, link) fails :immutable
-      } else if slot >= @nodes[i].links.size {
+      } else if slot >= @graph.nodes[i].links.size {
         expect @heap.set_link(@root(pick), slot, link) fails :out_of_range
       } else {
         @heap.set_link(@root(pick), slot, link)
-        @nodes[i].links[slot] = target.map(some_pick => @start(some_pick))
+        @graph.nodes[i].links[slot] = target.map(some_pick => @start(some_pick))
       }
     }
-    :set_byte(pick, bit) => if @nodes[@start(pick)].is_writable() {
+    :set_byte(pick, bit) => if @graph.nodes[@start(pick)].is_writable() {
       @heap.set_bytes(@root(pick), 0, [bit])
-      @nodes[@start(pick)].bytes = [bit]
+      @graph.nodes[@start(pick)].bytes = [bit]
     } else {
       expect @heap.set_bytes(@root(pick), 0, [bit]) fails :immutable
     }
-    :freeze(pick) => if @nodes[@start(pick)].of == :cell {
+    :freeze(pick) => if @graph.nodes[@start(pick)].of == :cell {
       expect @heap.freeze(@root(pick)) fails :mutable_type
     } else {
       @heap.freeze(@root(pick))
-      @nodes[@start(pick)].is_draft = false
+      @graph.nodes[@start(pick)].is_draft = false
     }
     :reopen(pick) => {
       i = @start(pick)
       object = @root(pick)
-      plain.reopen(edit @nodes[i], edit @heap, object)
+      plain.reopen(edit @graph.nodes[i], edit @heap, object)
     }
     :correct(pick, bit) => {
       for part in [Step.reopen(pick), :set_byte(pick, bit), :freeze(pick)] { @run(part) }
     }
     :drop_root(pick) => if @roots.size > 1 {  // One stays, for later steps to pick.
-      @starts.remove(Int(pick) % @starts.size)
+      @graph.starts.remove(Int(pick) % @graph.starts.size)
       @roots.remove(Int(pick) % @roots.size)
     }
     :collect => {
-      expect_exact_collection(@nodes, @starts, edit @heap, edit @roots)
-      plain.note_merged(edit @nodes, @starts)
+      @graph.expect_exact_collection(edit @heap, edit @roots)
+      @graph.follow_collection()
     }
     :trim => @heap.trim()
   }
 }
 
-test "the heap reads like one that's never collected" (steps: List<Step>, is_forgetful: Bool) {
+test "the heap reads like a graph that's never merged" (steps: List<Step>, is_forgetful: Bool) {
   var session = Session.new(is_forgetful)
   for step in steps {
     session.run(step)
-    _ = expect_same_reads(session.nodes, session.starts, session.heap, session.roots)
+    session.graph.expect_same_reads(session.heap, session.roots)
   }
 
   session.run(:collect)
@@ -142,62 +141,48 @@ type HandleStep =
   | keep_one_root(u8)
   | collect
 
-type HandleSession { base: Session, handles: List<PlainHandle> = [], released: List<Handle> = [] }
-
-fn HandleSession.make(edit self, purpose: Purpose, pick: u8) {
-  objects = Map.of_pairs(List.filled_by(@base.roots.size, i => (@base.starts[i], @base.roots[i])))
-  made = plain.make_handle(edit @base.heap, purpose, @base.start(pick), node => objects[node])
-  expect not @released.has(made.handle) and @handles.all(other => other.handle != made.handle)
-  @handles.push(made)
+fn Session.make_handle(edit self, purpose: Purpose, pick: u8) {
+  objects = Map.of_pairs(List.filled_by(@roots.size, i => (@graph.starts[i], @roots[i])))
+  @graph.make_handle(edit @heap, purpose, @start(pick), node => objects[node])
+  expect @graph.handles.all(plain => not @released.has(plain.handle))
 }
 
-fn HandleSession.run(edit self, step: HandleStep) {
+fn Session.run_on_handles(edit self, step: HandleStep) {
   match step {
-    :collect | :other(:collect) => {
-      edit base = @base
-      plain.expect_exact_collection_with_handles(
-        base.nodes,
-        base.starts,
-        edit base.heap,
-        edit base.roots,
-        edit @handles,
-      )
-      plain.merge(edit base.nodes, edit base.starts, edit @handles)
-    }
-    :other(other) => @base.run(other)
-    :hold(pick) => @make(:hold, pick)
-    :watch(pick) => @make(:watch, pick)
-    :attach(pick, owner) => @make(:attach(@base.start(owner)), pick)
-    :resolve(pick) => if not @handles.is_empty() {
-      picked = @handles[Int(pick) % @handles.size]
-      object = @base.heap.resolve(picked.handle)
+    :other(other) => @run(other)
+    :hold(pick) => @make_handle(:hold, pick)
+    :watch(pick) => @make_handle(:watch, pick)
+    :attach(pick, owner) => @make_handle(:attach(@start(owner)), pick)
+    :resolve(pick) => if not @graph.handles.is_empty() {
+      picked = @graph.handles[Int(pick) % @graph.handles.size]
+      object = @heap.resolve(picked.handle)
       expect (object is none) == (picked.node is none)
       if picked.node is some(node) and object is some(root) {
-        @base.starts.push(node)
-        @base.roots.push(root)
+        @graph.starts.push(node)
+        @roots.push(root)
       }
     }
-    :release(pick) => if not @handles.is_empty() {
-      handle = @handles.remove(Int(pick) % @handles.size).handle
-      @base.heap.release(handle)
+    :release(pick) => if not @graph.handles.is_empty() {
+      handle = @graph.handles.remove(Int(pick) % @graph.handles.size).handle
+      @heap.release(handle)
       @released.push(handle)
     }
     :keep_one_root(pick) => {
-      (start, root) = (@base.start(pick), @base.root(pick))
-      (@base.starts, @base.roots) = ([start], [root])
+      (start, root) = (@start(pick), @root(pick))
+      (@graph.starts, @roots) = ([start], [root])
     }
+    :collect => @run(:collect)
   }
 }
 
 // Each pair has a step on objects too, so that the handles have something to refer to.
 test "handles act as the plain version's do" (steps: List<(Step, HandleStep)>, is_forgetful: Bool) {
-  var session = HandleSession { base: Session.new(is_forgetful) }
+  var session = Session.new(is_forgetful, uses_handles: true)
   for (step, handle_step) in steps {
-    session.run(:other(step))
-    session.run(handle_step)
-    Session { nodes, starts, heap, roots } = session.base
-    _ = expect_same_reads(nodes, starts, heap, roots, session.handles)
-    for handle in session.released { expect heap.resolve(handle) fails :stale_handle }
+    session.run(step)
+    session.run_on_handles(handle_step)
+    session.graph.expect_same_reads(session.heap, session.roots)
+    for handle in session.released { expect session.heap.resolve(handle) fails :stale_handle }
   }
 
   session.run(:collect)
