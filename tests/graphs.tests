@@ -137,6 +137,28 @@ fn History.correct_anywhere(edit self) {
   }
 }
 
+fn History.make_handle(edit self, node: Int) {
+  purpose: Purpose = match @rng.below(8) {
+    0 => :hold
+    1 | 2 => :watch
+    else => :attach(@any_node())
+  }
+
+  @graph.make_handle(edit @heap, purpose, node, i => @objects[i])
+}
+
+// Leaves at most that many roots, in a new order, and at most ten handles.
+fn History.let_some_go(edit self, most_starts: Int) {
+  while @graph.starts.size > most_starts or (@rng.below(3) == 0 and not @graph.starts.is_empty()) {
+    @graph.starts.swap_remove(@rng.below(@graph.starts.size))
+  }
+
+  @rng.shuffle(edit @graph.starts)
+  while @graph.handles.size > 10 {
+    @heap.release(@graph.handles.remove(@rng.below(@graph.handles.size)).handle)
+  }
+}
+
 fn History.collect(edit self) {
   var roots = @graph.starts.map(i => @objects[i])
   @graph.expect_exact_collection(edit @heap, edit roots)
@@ -170,92 +192,63 @@ fn random_design(edit rng: Rng) -> List<Node> {
   }
 }
 
-test "the same designs come and go, over several collections" (seed: u64, is_forgetful: Bool) {
+// Adds three designs again and again over several collections, as earlier copies are dropped.
+fn check_designs(
+  seed: u64,
+  is_forgetful: Bool,
+  uses_handles: Bool = false,
+  corrects: Bool = false,
+) {
   var rng = random.new(seed)
   designs = List.filled_by(3, _ => random_design(edit rng))
-  heap = cyclemerge.new_heap(is_forgetful)
-  var history = History { rng: random.new(seed +% 1), heap, graph: Graph {} }
-  for _ in 0..5 {
-    for _ in 0..rng.between(1, 4) {
+  (most_added, most_starts) = (rng.between(2, 4), rng.between(3, 5))
+  var history = History {
+    rng: random.new(seed +% 1),
+    heap: cyclemerge.new_heap(is_forgetful),
+    graph: Graph { uses_handles },
+  }
+
+  for _ in 0..6 {
+    for _ in 0..rng.between(1, most_added) {
       first = history.add(designs[rng.below(designs.size)])
-      history.graph.starts.push(if rng.below(4) == 0 { history.any_node() } else { first })
+      kept = if rng.below(4) == 0 { history.any_node() } else { first }
+      if uses_handles and rng.below(2) == 0 {
+        history.make_handle(kept)
+      } else {
+        history.graph.starts.push(kept)
+      }
+    }
+
+    // Marking skips a copy of a design, and one that's sealed, so handles go anywhere inside them.
+    if uses_handles {
+      for _ in 0..rng.below(5) { history.make_handle(history.any_node()) }
     }
 
     for _ in 0..rng.below(6) { history.write_anywhere() }
-    while history.graph.starts.size > 5
-        or (rng.below(3) == 0 and not history.graph.starts.is_empty()) {
-      history.graph.starts.swap_remove(rng.below(history.graph.starts.size))
+
+    // Some rounds have no correction, so that the next one can be of what's sealed or remembered.
+    if corrects {
+      for _ in 0..[0, 0, 1, 2, 30][rng.below(5)] { history.correct_anywhere() }
     }
 
-    rng.shuffle(edit history.graph.starts)
+    history.let_some_go(most_starts)
     for _ in 0..rng.between(1, 2) { history.collect() }
   }
 }
 
-fn History.make_handle(edit self, node: Int) {
-  purpose: Purpose = match @rng.below(8) {
-    0 => :hold
-    1 | 2 => :watch
-    else => :attach(@any_node())
-  }
+// This test and the next compare the heap with a graph that's never merged.
+test "designs come and go" (seed: u64, is_forgetful: Bool) { check_designs(seed, is_forgetful) }
 
-  @graph.make_handle(edit @heap, purpose, node, i => @objects[i])
+test "designs come and go, with corrections" (seed: u64, is_forgetful: Bool) {
+  check_designs(seed, is_forgetful, corrects: true)
 }
 
-// Marking skips a copy of a design, and one that's sealed, so the handles go anywhere inside them.
-test "handles into designs that come and go" (seed: u64, is_forgetful: Bool) {
-  var rng = random.new(seed)
-  designs = List.filled_by(3, _ => random_design(edit rng))
-  heap = cyclemerge.new_heap(is_forgetful)
-  var history = History { rng: random.new(seed +% 1), heap, graph: Graph { uses_handles: true } }
-  for _ in 0..6 {
-    for _ in 0..rng.between(1, 3) {
-      first = history.add(designs[rng.below(designs.size)])
-      if rng.below(2) == 0 { history.graph.starts.push(first) } else { history.make_handle(first) }
-    }
-
-    for _ in 0..rng.below(5) { history.make_handle(history.any_node()) }
-    for _ in 0..rng.below(4) { history.write_anywhere() }
-    while history.graph.starts.size > 3
-        or (rng.below(3) == 0 and not history.graph.starts.is_empty()) {
-      history.graph.starts.swap_remove(rng.below(history.graph.starts.size))
-    }
-
-    while history.graph.handles.size > 10 {
-      history.heap.release(
-        history.graph.handles.remove(rng.below(history.graph.handles.size)).handle
-      )
-    }
-
-    for _ in 0..rng.between(1, 2) { history.collect() }
-  }
+test "designs come and go, with handles" (seed: u64, is_forgetful: Bool) {
+  check_designs(seed, is_forgetful, uses_handles: true)
 }
 
-// Some rounds have no correction, so that the next one can be of what's sealed or remembered.
-test "designs are corrected as they come and go" (seed: u64, is_forgetful: Bool) {
-  var rng = random.new(seed)
-  designs = List.filled_by(3, _ => random_design(edit rng))
-  heap = cyclemerge.new_heap(is_forgetful)
-  has_handles = rng.below(2) == 0
-  var history = History {
-    rng: random.new(seed +% 1),
-    heap,
-    graph: Graph { uses_handles: has_handles },
-  }
-
-  for _ in 0..6 {
-    for _ in 0..rng.between(1, 2) {
-      history.graph.starts.push(history.add(designs[rng.below(designs.size)]))
-    }
-
-    if has_handles { history.make_handle(history.any_node()) }
-    for _ in 0..[0, 0, 1, 2, 30][rng.below(5)] { history.correct_anywhere() }
-    while history.graph.starts.size > 3 {
-      history.graph.starts.swap_remove(rng.below(history.graph.starts.size))
-    }
-
-    for _ in 0..rng.between(1, 2) { history.collect() }
-  }
+test "designs come and go, with handles and corrections" (seed: u64, is_forgetful: Bool) {
+  check_designs(seed, is_forgetful, uses_handles: true, corrects: true)
 }
 
 // Long enough for the collector to take a list in blocks, with anything at all along the way.
