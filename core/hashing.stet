@@ -5,7 +5,7 @@
 import siphash
 
 // These are the fractional parts of the square roots of the first primes, made odd.
-const keys: [u64; 3] = [0x6a09_e667_f3bc_c909, 0xbb67_ae85_84ca_a73b, 0x3c6e_f372_fe94_f82b]
+pub const keys: [u64; 3] = [0x6a09_e667_f3bc_c909, 0xbb67_ae85_84ca_a73b, 0x3c6e_f372_fe94_f82b]
 
 inline fn mix(a: u64, b: u64) -> u64 {
   x = a ^ keys[0]

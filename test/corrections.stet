@@ -3,13 +3,10 @@ import cyclemerge { Kind, ObjectHeap, Ref }
 import random
 import ../bench/service { Service }
 import ../support/objects { correct, follow }
+import ../support/scripts { check }
 
 const count = 2_000_000
 const time_limit = 30s
-
-fn check(is_true: Bool, what: Str) {
-  if not is_true { panic("it isn't true that {what}") }
-}
 
 // The objects all differ, and are corrected in a random order into pairs that are equal.
 fn check_every_object(kind: Kind, link_count: Size) {

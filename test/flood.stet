@@ -2,9 +2,11 @@
 // secret key. None may take much longer than one of the same shape that doesn't collide, or store
 // its repeats again.
 import cyclemerge { ObjectHeap, Ref }
+import ../support/scripts { colliding_text, usual_text }
 
 // Each byte picks one of a heap's first 256 leaves. Chaining `hashing.mix` over eight such links
-// gives the same for both words of a row, whichever word each earlier row had.
+// gives the same for both words of a row, whichever word each earlier row had. A search found them,
+// so a new key needs new words. They guard against core/grouping.stet going back to that hash.
 const colliding_words: List<[u64; 2]> = [
   [0xf2ab_c795_e00a_6c99, 0x2fb9_36e1_0286_2af8],
   [0x3b83_bf2d_51bd_48a8, 0x5328_7906_f816_1842],
@@ -22,11 +24,9 @@ const colliding_words: List<[u64; 2]> = [
   [0x4e92_c769_fa45_9e52, 0xb88a_828b_ab3d_e217],
 ]
 
-// `hashing.of_contents` is the same for all texts of up to 16 bytes that start with this.
-const colliding_start: u64 = 0x6a09_e667_f3bc_c909
-
 // Adds two values for each choice of words, and a list of them all. Returns how many differ.
-fn add_links(edit heap: ObjectHeap, edit roots: List<Ref>, flip: u64) -> Int {
+fn add_links(edit heap: ObjectHeap, edit roots: List<Ref>, collide: Bool) -> Int {
+  flip = u64(not collide)  // Flipping a bit of the words stops them colliding.
   node = heap.define("node", :value)
   leaves = List.filled_by(256, byte => heap.add(node, [u8(byte)]))
   roots.extend(leaves)
@@ -45,11 +45,11 @@ fn add_links(edit heap: ObjectHeap, edit roots: List<Ref>, flip: u64) -> Int {
 }
 
 // Adds each text twice as a leaf, and twice as a node that links to the leaf.
-fn add_texts(edit heap: ObjectHeap, edit roots: List<Ref>, flip: u64) -> Int {
+fn add_texts(edit heap: ObjectHeap, edit roots: List<Ref>, collide: Bool) -> Int {
   text = heap.define("text", :value)
   count = 50_000
   for number in 0..2 * count {
-    bytes = concat([(colliding_start ^ flip).le_bytes(), u64(number % count).le_bytes()])
+    bytes = if collide { colliding_text(number % count) } else { usual_text(number % count) }
     roots.push(heap.add(text, bytes, [heap.add(text, bytes)]))
   }
 
@@ -59,11 +59,11 @@ fn add_texts(edit heap: ObjectHeap, edit roots: List<Ref>, flip: u64) -> Int {
 // These texts have just one hash between them.
 fn check_stored_once() {
   var heap = ObjectHeap.new(1), roots = List<Ref>()
-  _ = add_texts(edit heap, edit roots, 0)
+  _ = add_texts(edit heap, edit roots, collide: true)
   for _ in 0..2 {
     // A leaf, a node and its link take 16 bytes, and a table for guessing leaves takes 128 KB.
     before = heap.memory_in_use()
-    added = add_texts(edit heap, edit roots, 0)
+    added = add_texts(edit heap, edit roots, collide: true)
     if heap.memory_in_use() - before > 16 * added + (128 << 10) { panic("repeats were stored") }
     heap.collect(edit roots)
   }
@@ -71,15 +71,14 @@ fn check_stored_once() {
 
 type Choice = texts | links
 
-// Flipping a bit of the chosen words stops them colliding. The second round meets what the first
-// one's collection remembered.
-fn time(chosen: Choice, flip: u64) -> Duration {
+// The second round meets what the first one's collection remembered.
+fn time(chosen: Choice, collide: Bool) -> Duration {
   var heap = ObjectHeap.new(1), roots = List<Ref>()
   start = Clock.monotonic()
   for _ in 0..2 {
     expected = match chosen {
-      :texts => add_texts(edit heap, edit roots, flip)
-      :links => add_links(edit heap, edit roots, flip)
+      :texts => add_texts(edit heap, edit roots, collide)
+      :links => add_links(edit heap, edit roots, collide)
     }
 
     heap.collect(edit roots)
@@ -92,7 +91,7 @@ fn time(chosen: Choice, flip: u64) -> Duration {
 fn main() {
   check_stored_once()
   for chosen in Choice.all {
-    (usual, colliding) = (time(chosen, 1), time(chosen, 0))
+    (usual, colliding) = (time(chosen, collide: false), time(chosen, collide: true))
     Console.print("{chosen}: {colliding} if they collide, and {usual} if not")
 
     // A pool tries a fixed number of slots for each text, and the machine may be busy.

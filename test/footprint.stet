@@ -1,9 +1,6 @@
 // Checks `memory_in_use` on large heaps.
 import cyclemerge { Kind, ObjectHeap, Ref }
-
-fn check(is_true: Bool, what: Str) {
-  if not is_true { panic("it isn't true that {what}") }
-}
+import ../support/scripts { check }
 
 // Adds 100,000 values of 1,000 bytes, which cycle through that many different contents.
 fn add_values(edit heap: ObjectHeap, variety: Int) -> List<Ref> {

@@ -2,8 +2,8 @@
 // over, and checks the time and the memory that so many handles take.
 import cyclemerge { Handle, ObjectHeap, Ref, Report }
 import random
-import runtime
 import tasks
+import ../support/scripts { check, memory_left }
 
 const count = 1_000_000
 
@@ -16,10 +16,6 @@ type Arrangement =
   | ring_with_links  // The next one's owner is a value that each links to, and all those are equal.
   | star  // The first object owns all the others too.
   | shared_list  // Each object also links to the one before, so it leads to all that came first.
-
-fn check(is_true: Bool, what: Str) {
-  if not is_true { panic("it isn't true that {what}") }
-}
 
 // Returns the first object, and the attachments in the order that they were made.
 fn build(edit heap: ObjectHeap, arrangement: Arrangement) -> (Ref, List<Handle>) {
@@ -91,8 +87,6 @@ fn check_calls() {
 
   check(heap.handle_count() == 0, "all are released")
 }
-
-fn memory_left() -> Int { runtime.read(:memory_left) else panic("there's a limit") }
 
 // The list of handles is made first, so that it isn't in what the heap is found to hold.
 fn check_memory(gives_room_back: fn(edit ObjectHeap) fails cyclemerge.Refusal) {

@@ -1,9 +1,9 @@
 // Collects heaps with just as much memory to spare as README.md says that a collection may need.
 import cyclemerge { Kind, ObjectHeap, Ref }
 import random { Rng }
-import runtime
 import tasks
 import ../bench/shapes { Shape }
+import ../support/scripts { memory_left }
 
 const readme: [u8] = embed "../README.md"
 
@@ -38,7 +38,7 @@ fn fits<E: Copy>(percent: Int, fill: fn(edit ObjectHeap, edit List<Ref>) fails E
 
     allowed =
       limit.per_byte_in_use * heap.memory_in_use() + limit.per_root * roots.size + limit.fixed
-    left = runtime.read(:memory_left) else panic("there's a limit")
+    left = memory_left()
     var rest = List<u8>()
     rest.reserve_exact(left - allowed * percent / 100)
     heap.collect(edit roots)

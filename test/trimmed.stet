@@ -2,9 +2,9 @@
 // Between them, the heaps make each of the lists and tables large.
 import cyclemerge { Kind, ObjectHeap, Ref }
 import random
-import runtime
 import tasks
 import ../bench/shapes { Shape }
+import ../support/scripts { colliding_text, memory_left }
 
 const limits = tasks.Limits { memory: 4 << 30 }
 
@@ -75,8 +75,6 @@ fn held_by_copy(heap: ObjectHeap) -> Int {
   })
 }
 
-fn memory_left() -> Int { runtime.read(:memory_left) else panic("there's a limit") }
-
 // A collection keeps the room for these links, unless it frees over a quarter of them.
 fn heap_of_links(added: Size, kept: Size) -> ObjectHeap {
   var heap = ObjectHeap.new(1)
@@ -141,14 +139,11 @@ fn heap_of_texts(count: Size) -> ObjectHeap {
   heap
 }
 
-// These all have one hash, as test/flood.stet explains, so few of them fit in the usual table.
+// These all have one hash, so few of them fit in the usual table.
 fn heap_of_colliding_texts(count: Size) -> ObjectHeap {
   var heap = ObjectHeap.new(1)
   text = heap.define("text", :value)
-  var roots = List.filled_by(count + count / 2, number => {
-    heap.add(text, concat([u64(0x6a09_e667_f3bc_c909).le_bytes(), u64(number).le_bytes()]))
-  })
-
+  var roots = List.filled_by(count + count / 2, number => heap.add(text, colliding_text(number)))
   heap.collect(edit roots[..count])
   heap
 }
