@@ -291,10 +291,10 @@ The claims that a user relies on are in cyclemerge.stet. They're about calls tha
 - A million attachments are collected quickly in four arrangements, calls on millions of handles are quick, and released handles don't pile up (test/many_handles.stet).
 - Two million objects are corrected quickly, and just the service's unmerged labels can be (test/corrections.stet).
 - Bytes and links that are chosen to collide don't stall it, and their repeats are stored once (test/flood.stet).
-- A heap stores no more copies of contents than [Memory](#memory) allows, in drawn series of calls (tests/copies.tests), over a thousand corrections of 1 MB values (test/corrections.stet), and among millions of objects that can't be merged (test/footprint.stet).
+- A heap stores no more copies of contents than [Memory](#memory) allows, in drawn series of calls (tests/copies.tests), over a thousand corrections of 1 MB values (test/corrections.stet), and among millions of objects that can't be merged (test/measure_of_repeats.stet).
 - A collection stays within its limit on memory, by the runtime's own count, on over 300 heaps, and one of them needs more than half of it (test/peak_memory.stet).
-- A collection gives spare room back (test/room.stet), after drawn series of calls too (test/held_memory.stet).
-- `memory_in_use()` counts repeats once, and is quick on a large heap (test/footprint.stet). A trimmed heap holds what it says, and no spare room, by the runtime's own count (test/trimmed.stet). Its sizes are those of a native 64-bit build.
+- A collection gives spare room back (test/room_after_set_calls.stet), after drawn series of calls too (test/room_after_drawn_calls.stet).
+- `memory_in_use()` counts repeats once, and is quick on a large heap (test/measure_of_repeats.stet). A trimmed heap holds what it says, and no spare room, by the runtime's own count (test/measure_after_trim.stet). Its sizes are those of a native 64-bit build.
 - Trimming changes no later collection's counts, in drawn series of calls.
 
 The proofs' terms are in core/soundness.stet, journal.stet, measures.stet, ranks.stet and renumbering.stet, and most of their lemmas are in core/proofs/. None of that is built into a program. To read a module without its proofs, run `stet doc core/copying.stet --code`.

@@ -1,5 +1,6 @@
 // What things take in memory, in bytes. A package can't ask the runtime, so these are what a
-// native 64-bit build was measured to take. test/trimmed.stet checks that they still hold.
+// native 64-bit build was measured to take. test/measure_after_trim.stet checks that they still
+// hold.
 
 pub const word = 4  // A u32.
 pub const cluster = 8

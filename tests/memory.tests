@@ -1,4 +1,4 @@
-// The memory that a heap says it's using. test/footprint.stet has the large heaps.
+// The memory that a heap says it's using. test/measure_of_repeats.stet has the large heaps.
 
 import cyclemerge { Kind, ObjectHeap, Ref, Report }
 

@@ -1,6 +1,6 @@
-// Checks that a collection gives spare room back. Nothing says how much a list holds, so this keeps
-// many heaps that were large and are now small, under a limit on the memory that they take
-// together.
+// Checks that a collection gives spare room back with no trim, after calls that were chosen to grow
+// each list and table. It keeps many heaps that were large and are now small under one limit on
+// memory, so that even a little spare room in each adds up.
 import cyclemerge { ObjectHeap, Ref }
 import tasks
 

@@ -1,4 +1,5 @@
-// Checks `memory_in_use` on large heaps.
+// Checks by `memory_in_use` that large heaps store their repeats once, and that it's quick to ask.
+// This trusts that measure, which measure_after_trim.stet compares with the runtime's own count.
 import cyclemerge { Kind, ObjectHeap, Ref }
 import ../support/scripts { check }
 

@@ -1,5 +1,6 @@
-// Checks that a heap which a collection leaves with few objects holds little memory, whatever it
-// held before. It draws the calls, and then asks for nearly all the memory that a limit allows.
+// Checks that a collection gives spare room back with no trim, after calls that were drawn at
+// random. Once a heap is left with few objects, this asks for nearly all the memory that a limit
+// allows, which fails if the heap holds much.
 import cyclemerge { Kind, ObjectHeap, Ref }
 import random { Rng }
 import tasks
