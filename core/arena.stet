@@ -8,7 +8,7 @@ import ./guessing { Guesser }
 import ./measures { Measure }
 import ./merged { Merged }
 import ./nodes { Nodes, leaf_at, no_index, null, position_of }
-import ./pool { Contents, Entry, Pool, State }
+import ./pool { Contents, Entry, Key, Pool, State }
 import ./savings { Usage, size_of }
 import ./seals { Seals }
 
@@ -145,10 +145,11 @@ pub inline fn Arena.add(
   }
 
   if link_count == 0 {
+    key = Key { type_index, link_count: 0, bytes }
     entry = if state == :shareable {
-      @guesser.share_leaf(edit @leaf_pool, @leaves, type_index, bytes)
+      @guesser.share_leaf(edit @leaf_pool, @leaves, key)
     } else {
-      @leaf_pool.add_own(type_index, state, bytes, 0)
+      @leaf_pool.add_own(key, state)
     }
 
     @leaves.push(entry)
@@ -157,10 +158,11 @@ pub inline fn Arena.add(
   }
 
   push_links(edit @nodes.links)
+  key = Key { type_index, link_count: u32(link_count), bytes }
   entry = if state == :shareable {
-    @guesser.share_node(edit @node_pool, type_index, bytes, u32(link_count))
+    @guesser.share_node(edit @node_pool, key)
   } else {
-    @node_pool.add_own(type_index, state, bytes, u32(link_count))
+    @node_pool.add_own(key, state)
   }
 
   node = @nodes.finish(entry)

@@ -6,7 +6,7 @@
 
 import ./footprint
 import ./hashing
-import ./pool { Contents, Pool }
+import ./pool { Key, Pool }
 
 const most_pairs = 1 << 15
 
@@ -29,60 +29,38 @@ pub fn Guesser.new() -> Guesser { Guesser {} }
 pub fn Guesser.memory_in_use(self) -> Int { footprint.word * @pairs.size }
 
 // Returns the entry for a shareable node. Those of a list or a table usually repeat the last one's.
-pub inline fn Guesser.share_node(
-  edit self,
-  edit pool: Pool,
-  type_index: u32,
-  bytes: [u8],
-  link_count: u32,
-) -> u32 {
+pub inline fn Guesser.share_node(edit self, edit pool: Pool, key: Key) -> u32 {
   proved require pool.count() < 0xffff_ffff
   claim @last_node_entry == result
-  claim pool.offers(result, Contents { type_index, link_count, state: :shareable, bytes })
+  claim pool.offers(result, key.contents(:shareable))
   claim pool.extends(old pool) and pool.count() <= old pool.count() + 1
 
-  if not pool.holds(@last_node_entry, type_index, link_count, bytes) {
-    @last_node_entry = pool.share(type_index, bytes, link_count)
-  }
+  if not pool.holds(@last_node_entry, key) { @last_node_entry = pool.share(key) }
 
   @last_node_entry
 }
 
 // Returns the entry for a shareable leaf, which is about to be pushed onto `leaves`.
-pub inline fn Guesser.share_leaf(
-  edit self,
-  edit pool: Pool,
-  leaves: [u32],
-  type_index: u32,
-  bytes: [u8],
-) -> u32 {
+pub inline fn Guesser.share_leaf(edit self, edit pool: Pool, leaves: [u32], key: Key) -> u32 {
   proved require pool.count() < 0xffff_ffff
   claim @next_leaf <= max(old @next_leaf + 1, 1 << 32)
-  claim pool.offers(result, Contents { type_index, link_count: 0, state: :shareable, bytes })
+  claim pool.offers(result, key.contents(:shareable))
   claim pool.extends(old pool)
     and pool.count() == max(old pool.count(), result + 1)
     and result <= old pool.count()
 
   position = @next_leaf
   @next_leaf += 1
-  if leaves.get(position) is some(guess) and pool.holds(guess, type_index, 0, bytes) {
-    return guess
-  }
+  if leaves.get(position) is some(guess) and pool.holds(guess, key) { return guess }
 
-  @find_place(edit pool, leaves, type_index, bytes)
+  @find_place(edit pool, leaves, key)
 }
 
-fn Guesser.find_place(
-  edit self,
-  edit pool: Pool,
-  leaves: [u32],
-  type_index: u32,
-  bytes: [u8],
-) -> u32 {
+fn Guesser.find_place(edit self, edit pool: Pool, leaves: [u32], key: Key) -> u32 {
   proved require pool.count() < 0xffff_ffff
 
   known_count = pool.count()
-  entry = pool.share(type_index, bytes, 0)
+  entry = pool.share(key)
   if entry >= known_count { return entry }
 
   if @pairs.size < min(known_count, most_pairs) {

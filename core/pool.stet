@@ -34,6 +34,13 @@ inline fn Entry.is_offered(self) -> Bool { @state == :shareable and not @is_corr
 // What an entry stands for.
 pub spec data Contents { type_index: u32, link_count: u32, state: State, bytes: List<u8> }
 
+// The part of an object's contents that a search compares, which is all but the state.
+pub data Key { type_index: u32, link_count: u32, bytes: [u8] }
+
+pub spec fn Key.contents(self, state: State) -> Contents {
+  Contents { type_index: @type_index, link_count: @link_count, state, bytes: @bytes }
+}
+
 // Entry 0 is never shared, so its number can mean that there's no entry.
 const vacant: u32 = 0
 
@@ -41,8 +48,6 @@ const vacant: u32 = 0
 // slots keeps that from taking quadratic time.
 const max_probes = 64
 const min_slots = 16
-
-type Key { type_index: u32, link_count: u32, bytes: [u8] }
 
 pub type Pool {
   pub readonly entries: List<Entry>,
@@ -165,6 +170,11 @@ pub fn Pool.bytes_of(self, entry: u32) -> edit [u8] {
   @bytes[@entries[Int(entry) - 1].bytes_end..@entries[entry].bytes_end]
 }
 
+inline fn Pool.key_of(self, entry: u32) -> Key {
+  Entry { type_index, link_count, .. } = @entries[entry]
+  Key { type_index, link_count, bytes: @bytes_of(entry) }
+}
+
 // Counts that many objects with these contents toward their type's usage.
 pub inline fn Pool.tally(self, entry: u32, objects: Int, edit by_type: [Usage]) {
   claim every measure: Measure {
@@ -180,28 +190,28 @@ pub inline fn Pool.tally(self, entry: u32, objects: Int, edit by_type: [Usage]) 
 }
 
 // Returns a shareable entry that has these contents, and adds it if the table knows of none.
-pub fn Pool.share(edit self, type_index: u32, bytes: [u8], link_count: u32) -> u32 {
+pub fn Pool.share(edit self, key: Key) -> u32 {
   proved require @count() < 0xffff_ffff
-  claim @offers(result, Contents { type_index, link_count, state: :shareable, bytes })
+  claim @offers(result, key.contents(:shareable))
   claim @extends(old self) and @count() == max(old @count(), result + 1) and result <= old @count()
 
-  hash = hashing.of_contents(type_index, link_count, bytes)
-  known = @find(type_index, link_count, bytes, hash)
+  hash = hashing.of_contents(key)
+  known = @find(key, hash)
   if known != vacant { return known }
 
-  entry = @push(type_index, :shareable, bytes, link_count, hash)
+  entry = @push(key, :shareable, hash)
   @index(entry)
   entry
 }
 
 // Adds an entry for one object that can't be merged.
-pub fn Pool.add_own(edit self, type_index: u32, state: State, bytes: [u8], link_count: u32) -> u32 {
+pub fn Pool.add_own(edit self, key: Key, state: State) -> u32 {
   require state != :shareable
   proved require @count() < 0xffff_ffff
-  claim @has(result, Contents { type_index, link_count, state, bytes })
+  claim @has(result, key.contents(state))
   claim @extends(old self) and result == old @count() and @count() == result + 1
 
-  @push(type_index, state, bytes, link_count, 0)
+  @push(key, state, 0)
 }
 
 // Returns a writable entry with the same contents, for one object that has this entry. Others may
@@ -221,7 +231,8 @@ pub fn Pool.reopen(edit self, entry: u32) -> u32 {
   }
 
   Entry { type_index, link_count, .. } = @entries[entry]
-  correction = @add_own(type_index, :writable, copy @bytes_of(entry), link_count)
+  bytes = copy @bytes_of(entry)
+  correction = @add_own(Key { type_index, link_count, bytes }, :writable)
   @has_corrections = true
   @entries[correction].is_correction = true
   correction
@@ -239,12 +250,12 @@ pub fn Pool.freeze(edit self, entry: u32, state: State) -> u32 {
     other == entry or (other < @count() and @keeps(old self, other))
   }
 
-  Entry { type_index, link_count, is_correction, .. } = @entries[entry]
+  is_correction = @entries[entry].is_correction
   @entries[entry].state = :read_only
   if state != :shareable { return entry }
 
-  hash = hashing.of_contents(type_index, link_count, @bytes_of(entry))
-  known = @find(type_index, link_count, @bytes_of(entry), hash)
+  hash = hashing.of_contents(@key_of(entry))
+  known = @find(@key_of(entry), hash)
   is_last = entry == @count() - 1
 
   // A correction is never left behind, since the next reopening would make another.
@@ -271,15 +282,11 @@ pub fn Pool.end_corrections(edit self) {
 
   if not @has_corrections { return }
   for number in 1..u32(@count()) {
-    Entry { type_index, link_count, hash, state, is_correction, .. } = @entries[number]
+    Entry { hash, state, is_correction, .. } = @entries[number]
     if not is_correction { continue }
     @entries[number].is_correction = false
     if state != :shareable or number <= @forgotten { continue }
-    if @find(type_index, link_count, @bytes_of(number), hash) == vacant {
-      @index(number)
-    } else {
-      @may_repeat = true
-    }
+    if @find(@key_of(number), hash) == vacant { @index(number) } else { @may_repeat = true }
   }
 
   @has_corrections = false
@@ -303,23 +310,11 @@ pub fn Pool.find_repeats(self) -> List<u32>? {
   var has_repeats = false
   for number, entry in @entries {
     invariant every earlier in 0..@count() { @can_stand_for(firsts[earlier], earlier) }
-    invariant every key, first in seen {
-      @has(first, Contents {
-        type_index: key.type_index,
-        link_count: key.link_count,
-        state: :shareable,
-        bytes: key.bytes,
-      })
-    }
+    invariant every key, first in seen { @has(first, key.contents(:shareable)) }
 
     if @entries.get(number + 16) is some(later) { hashes.prefetch(later.hash) }
     if entry.state != :shareable or hashes.is_single(entry.hash) { continue }
-    key = Key {
-      type_index: entry.type_index,
-      link_count: entry.link_count,
-      bytes: @bytes_of(u32(number)),
-    }
-
+    key = @key_of(u32(number))
     firsts[number] = seen.get_or_insert(key, u32(number))
     has_repeats |= firsts[number] != number
   }
@@ -436,17 +431,10 @@ pub fn Pool.has_true_table(self, old_count: Size) -> Bool {
   var seen = Set<Key>()
   for number, entry in @entries {
     if entry.state != :shareable { continue }
-    key = Key {
-      type_index: entry.type_index,
-      link_count: entry.link_count,
-      bytes: @bytes_of(u32(number)),
-    }
-
-    if entry.hash != hashing.of_contents(key.type_index, key.link_count, key.bytes) { return false }
+    key = @key_of(u32(number))
+    if entry.hash != hashing.of_contents(key) { return false }
     if entry.is_correction { continue }
-    if not @may_repeat and @find(key.type_index, key.link_count, key.bytes, entry.hash) != number {
-      return false
-    }
+    if not @may_repeat and @find(key, entry.hash) != number { return false }
 
     if number < old_count and seen.has(key) { return false }
     seen.add(key)
@@ -459,9 +447,8 @@ pub fn Pool.has_true_table(self, old_count: Size) -> Bool {
       == @entries.last_items(max(0, @count() - 1 - @forgotten)).count(entry => entry.is_offered())
 }
 
-inline fn Pool.find(self, type_index: u32, link_count: u32, bytes: [u8], hash: u32) -> u32 {
-  claim result == vacant
-    or @offers(result, Contents { type_index, link_count, state: :shareable, bytes })
+inline fn Pool.find(self, key: Key, hash: u32) -> u32 {
+  claim result == vacant or @offers(result, key.contents(:shareable))
 
   (mask, distance_mask) = (@mask(), @distance_mask())
   for probe in 0..max_probes {
@@ -469,35 +456,34 @@ inline fn Pool.find(self, type_index: u32, link_count: u32, bytes: [u8], hash: u
     if slot == vacant { return vacant }
     if (slot ^ hash) > distance_mask { continue }
     number = @forgotten + (slot & distance_mask)
-    if @holds(number, type_index, link_count, bytes) { return number }
+    if @holds(number, key) { return number }
   }
 
-  @find_crowded(type_index, link_count, bytes)
+  @find_crowded(key)
 }
 
-fn Pool.find_crowded(self, type_index: u32, link_count: u32, bytes: [u8]) -> u32 {
-  claim result == vacant
-    or @offers(result, Contents { type_index, link_count, state: :shareable, bytes })
+fn Pool.find_crowded(self, key: Key) -> u32 {
+  claim result == vacant or @offers(result, key.contents(:shareable))
 
-  number = @crowded.get(hashing.digest(type_index, link_count, bytes)) else return vacant
-  if @holds(number, type_index, link_count, bytes) { number } else { vacant }
+  number = @crowded.get(hashing.digest(key)) else return vacant
+  if @holds(number, key) { number } else { vacant }
 }
 
 inline fn Pool.mask(self) -> u32 { u32.wrap(@slots.size - 1) }
 inline fn Pool.distance_mask(self) -> u32 { u32.wrap(@span - 1) }
 
 // Whether the entry is an offered one with these contents.
-pub inline fn Pool.holds(self, number: u32, type_index: u32, link_count: u32, bytes: [u8]) -> Bool {
-  claim result == @offers(number, Contents { type_index, link_count, state: :shareable, bytes })
+pub inline fn Pool.holds(self, number: u32, key: Key) -> Bool {
+  claim result == @offers(number, key.contents(:shareable))
 
   if number == vacant { return false }
   entry = @entries[number]
   start = @entries[Int(number) - 1].bytes_end
-  entry.bytes_end - start == bytes.size
-    and entry.type_index == type_index
-    and entry.link_count == link_count
+  entry.bytes_end - start == key.bytes.size
+    and entry.type_index == key.type_index
+    and entry.link_count == key.link_count
     and entry.is_offered()
-    and are_equal(bytes, @bytes[start..start + bytes.size])
+    and are_equal(key.bytes, @bytes[start..start + key.bytes.size])
 }
 
 // A text's size is hard to predict, so this compares overlapping blocks and doesn't loop over it.
@@ -532,18 +518,12 @@ inline fn are_equal(a: [u8], b: [u8]) -> Bool {
   (differences.load_le64(0) | differences.load_le64(8)) == 0
 }
 
-fn Pool.push(
-  edit self,
-  type_index: u32,
-  state: State,
-  bytes: [u8],
-  link_count: u32,
-  hash: u32,
-) -> u32 {
+fn Pool.push(edit self, key: Key, state: State, hash: u32) -> u32 {
   proved require @count() < 0xffff_ffff
-  claim @offers(result, Contents { type_index, link_count, state, bytes })
+  claim @offers(result, key.contents(state))
   claim @extends(old self) and result == old @count() and @count() == result + 1
 
+  Key { type_index, link_count, bytes } = key
   @bytes.extend(bytes)
   @entries.push(Entry { type_index, link_count, hash, state, bytes_end: @bytes.size })
   u32(@count() - 1)
@@ -622,8 +602,7 @@ fn Pool.place_crowded(edit self, number: u32) {
   proved require is_offered(@entries, number)
   claim never panics
 
-  Entry { type_index, link_count, .. } = @entries[number]
-  digest = hashing.digest(type_index, link_count, @bytes_of(number))
+  digest = hashing.digest(@key_of(number))
   if @crowded.put(digest, number) is not none { @may_repeat = true }
 }
 

@@ -1,5 +1,7 @@
 import ./hashing
 
+fn leaf(bytes: [u8]) -> Key { Key { type_index: 0, link_count: 0, bytes } }
+
 type Outline {
   type_index: u32 where it <= 1,
   link_count: u32 where it <= 1,
@@ -12,12 +14,13 @@ test "entries are shared exactly when they're shareable and equal" (
   var pool = Pool.new()
   entries = objects.map(((contents, state, starts_as_draft)) => {
     bytes = List.filled(contents.size, u8(0))
+    key = Key { type_index: contents.type_index, link_count: contents.link_count, bytes }
     if starts_as_draft and state != :writable {
-      pool.freeze(pool.add_own(contents.type_index, :writable, bytes, contents.link_count), state)
+      pool.freeze(pool.add_own(key, :writable), state)
     } else if state == :shareable {
-      pool.share(contents.type_index, bytes, contents.link_count)
+      pool.share(key)
     } else {
-      pool.add_own(contents.type_index, state, bytes, contents.link_count)
+      pool.add_own(key, state)
     }
   })
 
@@ -33,13 +36,13 @@ test "texts that differ in any one byte have their own entries and hashes" {
   var pool = Pool.new(), hashes = Set<u32>()
   for size in 1..=170 {
     var text = List.filled(size, u8('a'))
-    original = pool.share(0, text, 0)
+    original = pool.share(leaf(text))
     for at in 0..size {
-      expect pool.holds(original, 0, 0, text)
+      expect pool.holds(original, leaf(text))
       text[at] = 'b'
-      expect not pool.holds(original, 0, 0, text)
-      expect pool.bytes_of(pool.share(0, text, 0)) == text
-      hashes.add(hashing.of_contents(0, 0, text))
+      expect not pool.holds(original, leaf(text))
+      expect pool.bytes_of(pool.share(leaf(text))) == text
+      hashes.add(hashing.of_contents(leaf(text)))
       text[at] = 'a'
     }
   }
@@ -52,7 +55,7 @@ fn colliding_texts(count: Size) -> List<Text> {
   var texts = List<Text>(), number = 0
   while texts.size < count {
     number += 1
-    if hashing.of_contents(0, 0, "{number}") % 1024 == 0 { texts.push("{number}") }
+    if hashing.of_contents(leaf("{number}")) % 1024 == 0 { texts.push("{number}") }
   }
 
   texts
@@ -65,15 +68,15 @@ type Call = share(u8) | freeze_draft(u8) | correct(u8) | add_own | drop(u8) | tr
 
 test "however their hashes collide, equal texts are given one entry" (calls: List<Call>) {
   var pool = Pool.new(), entries = Map<Text, u32>()
-  for text in crowd[..80] { entries[text] = pool.share(0, text, 0) }
+  for text in crowd[..80] { entries[text] = pool.share(leaf(text)) }
   for call in calls {
     match call {
       :share(pick) | :freeze_draft(pick) => {
         text = crowd[Int(pick) % crowd.size]
         entry = if call is :share(_) {
-          pool.share(0, text, 0)
+          pool.share(leaf(text))
         } else {
-          pool.freeze(pool.add_own(0, :writable, text, 0), :shareable)
+          pool.freeze(pool.add_own(leaf(text), :writable), :shareable)
         }
 
         expect entries.get_or_insert(text, entry) == entry
@@ -81,7 +84,7 @@ test "however their hashes collide, equal texts are given one entry" (calls: Lis
       :correct(pick) => {
         _ = pool.freeze(pool.reopen(entries.value_at(Int(pick) % entries.size)), :shareable)
       }
-      :add_own => _ = pool.add_own(0, :writable, "", 0)
+      :add_own => _ = pool.add_own(leaf(""), :writable)
       :drop(pick) => if entries.size > 1 {
         entries.swap_remove(copy entries.key_at(Int(pick) % entries.size))
         used = Set.of(entries.values() + [vacant])
@@ -93,7 +96,7 @@ test "however their hashes collide, equal texts are given one entry" (calls: Lis
     }
   }
 
-  for text, entry in entries { expect pool.share(0, text, 0) == entry }
+  for text, entry in entries { expect pool.share(leaf(text)) == entry }
   expect pool.has_true_table(1)
 }
 
@@ -101,15 +104,15 @@ test "texts that the table loses are found to repeat, before and after a compact
   // The table is too small for them. The larger one is crowded too.
   var pool = Pool.new(each(16, 256))
   texts = colliding_texts(3 * max_probes)
-  entries = texts.map(text => pool.share(0, text, 0))
+  entries = texts.map(text => pool.share(leaf(text)))
   expect pool.find_repeats() is none
-  again = texts.map(text => pool.share(0, text, 0))
+  again = texts.map(text => pool.share(leaf(text)))
   firsts = try pool.find_repeats()
   expect again != entries and again.map(entry => firsts[entry]) == entries
 
   numbers =
     pool.compact(List.filled_by(pool.count(), entry => entry != 1 and firsts[entry] == entry))
-  later = texts.map(text => pool.share(0, text, 0))
+  later = texts.map(text => pool.share(leaf(text)))
   later_firsts = try pool.find_repeats()
   for i, text in texts {
     expect pool.bytes_of(later[i]) == text.bytes
