@@ -10,8 +10,8 @@ import ./core/footprint
 import ./core/handles { Handles }
 import ./core/measures { Measure }
 import ./core/nodes { no_index, null }
-import ./core/pool { Contents, State }
 import ./core/savings
+import ./core/store { Contents, State }
 import ./core/ties { Tie }
 
 pub type Handle = handles.Handle

@@ -8,9 +8,10 @@ import ./guessing { Guesser }
 import ./measures { Measure }
 import ./merged { Merged }
 import ./nodes { Nodes, leaf_at, no_index, null, position_of }
-import ./pool { Contents, Entry, Key, Pool, State }
+import ./pool { Pool }
 import ./savings { Usage, size_of }
 import ./seals { Seals }
+import ./store { Contents, Entry, Key, State }
 
 // Objects and links are numbered by a u32, whose largest value is kept free for use as a marker.
 pub const max_count = 0xffff_fffe
@@ -88,9 +89,9 @@ pub inline fn Arena.has(self, object: u32) -> Bool {
 
 pub inline fn Arena.entry_of(self, object: u32) -> Entry {
   if @is_node(object) {
-    @node_pool.entries[@nodes.contents[object]]
+    @node_pool.store.entries[@nodes.contents[object]]
   } else {
-    @leaf_pool.entries[@leaves[position_of(object)]]
+    @leaf_pool.store.entries[@leaves[position_of(object)]]
   }
 }
 

@@ -25,7 +25,7 @@ pub spec fn is_compaction(
   numbers: Renumbering,
 ) -> Bool {
   numbers.nodes.size == before.nodes.contents.size
-    and numbers.leaves.size == before.leaf_pool.entries.size
+    and numbers.leaves.size == before.leaf_pool.count()
     and numbers.of(null) == null
     and (every node in 0..before.old.node_count {
       fates.get(node) != :dropped or numbers.of(node) == no_index

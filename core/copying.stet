@@ -12,8 +12,8 @@ import ./arena { Arena }
 import ./clusters { Cluster, Original, Originals, Space }
 import ./journal { Graph, Journal, Task, are_lowered }
 import ./nodes { leaf_at, no_index, null, position_of }
-import ./pool { Entry }
 import ./savings { Usage }
+import ./store { Entry }
 
 // A node that's been copied has this for its contents, and its new number for its first link.
 const moved = no_index
@@ -98,7 +98,7 @@ pub fn Copier.follow(edit self, edit arena: Arena, edit found: Found, target: u3
   spec after = @task.journal
   prove after.has_redirected(@links)
   prove @fits(arena)
-  if @node_count == first or arena.node_pool.entries[@contents[first]].state != :shareable {
+  if @node_count == first or arena.node_pool.store.entries[@contents[first]].state != :shareable {
     return number
   }
 
@@ -243,7 +243,7 @@ fn Copier.copy_cluster(edit self, edit arena: Arena, edit found: Found, start: S
       first_young: @first_node,
       first_copy: first + u32(done.count),
       link_starts: arena.nodes.link_starts,
-      entries: arena.node_pool.entries,
+      entries: arena.node_pool.store.entries,
       leaves: arena.leaves,
     }
 
@@ -359,7 +359,7 @@ fn Copier.copy_any_node(
 
   edit links = arena.nodes.links_of(node)
   edit copies = @links[done.end..][..links.size]
-  if arena.node_pool.entries[entry].state == :shareable {
+  if arena.node_pool.store.entries[entry].state == :shareable {
     copies.copy_from(links)
   } else {
     found.unmergeable.push(number)
@@ -638,7 +638,7 @@ pub fn Copier.finish(take self, edit arena: Arena, edit garbage: [Usage]) -> Lis
     @first_node,
     @contents[..@node_count],
     @links[1..@links_end],
-    arena.node_pool.entries,
+    arena.node_pool.store.entries,
   )
   prove every index in 0..@node_count + 1 {
     arena.nodes.link_starts[@first_node + index] == @links_offset + copies.starts[index]

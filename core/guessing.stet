@@ -6,7 +6,8 @@
 
 import ./footprint
 import ./hashing
-import ./pool { Key, Pool }
+import ./pool { Pool }
+import ./store { Key }
 
 const most_pairs = 1 << 15
 
@@ -19,8 +20,8 @@ pub type Guesser {
 // A guess may be wrong, but it's never of an entry that the pool could lose before a collection.
 pub spec fn Guesser.fits(self, node_pool: Pool, leaf_count: Int) -> Bool {
   (@last_node_entry == 0 or node_pool.contents(@last_node_entry).state == :shareable)
-    and @last_node_entry < node_pool.entries.size
-    and not node_pool.is_correction(@last_node_entry)
+    and @last_node_entry < node_pool.count()
+    and not node_pool.store.is_correction(@last_node_entry)
     and @next_leaf <= (1 << 32) + leaf_count
 }
 
@@ -32,10 +33,10 @@ pub fn Guesser.memory_in_use(self) -> Int { footprint.word * @pairs.size }
 pub inline fn Guesser.share_node(edit self, edit pool: Pool, key: Key) -> u32 {
   proved require pool.count() < 0xffff_ffff
   claim @last_node_entry == result
-  claim pool.offers(result, key.contents(:shareable))
-  claim pool.extends(old pool) and pool.count() <= old pool.count() + 1
+  claim pool.store.offers(result, key.contents(:shareable))
+  claim pool.store.extends(old pool.store) and pool.count() <= old pool.count() + 1
 
-  if not pool.holds(@last_node_entry, key) { @last_node_entry = pool.share(key) }
+  if not pool.store.holds(@last_node_entry, key) { @last_node_entry = pool.share(key) }
 
   @last_node_entry
 }
@@ -44,14 +45,14 @@ pub inline fn Guesser.share_node(edit self, edit pool: Pool, key: Key) -> u32 {
 pub inline fn Guesser.share_leaf(edit self, edit pool: Pool, leaves: [u32], key: Key) -> u32 {
   proved require pool.count() < 0xffff_ffff
   claim @next_leaf <= max(old @next_leaf + 1, 1 << 32)
-  claim pool.offers(result, key.contents(:shareable))
-  claim pool.extends(old pool)
+  claim pool.store.offers(result, key.contents(:shareable))
+  claim pool.store.extends(old pool.store)
     and pool.count() == max(old pool.count(), result + 1)
     and result <= old pool.count()
 
   position = @next_leaf
   @next_leaf += 1
-  if leaves.get(position) is some(guess) and pool.holds(guess, key) { return guess }
+  if leaves.get(position) is some(guess) and pool.store.holds(guess, key) { return guess }
 
   @find_place(edit pool, leaves, key)
 }

@@ -3,7 +3,7 @@
 // one has to give up after a few tries. Only `digest` is safe from that.
 
 import siphash
-import ./pool { Key }
+import ./store { Key }
 
 // These are the fractional parts of the square roots of the first primes, made odd.
 pub const keys: [u64; 3] = [0x6a09_e667_f3bc_c909, 0xbb67_ae85_84ca_a73b, 0x3c6e_f372_fe94_f82b]

@@ -4,8 +4,8 @@
 part proofs/journal
 
 import ./nodes { Nodes, no_index, null, position_of }
-import ./pool { Entry }
 import ./renumbering { Renumbering }
+import ./store { Entry }
 
 // The objects as they were when marking began.
 pub spec data Graph { nodes: Nodes, entries: List<Entry>, leaves: List<u32>, first_young: u32 }

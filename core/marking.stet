@@ -35,7 +35,7 @@ pub spec fn Marks.fits_objects(self, arena: Arena) -> Bool {
     and shares_only_shareable(nodes.contents, arena.node_pool)
     and @fates.size == nodes.contents.size
     and @fates[null] == :distinct
-    and @is_leaf_used.size == arena.leaf_pool.entries.size
+    and @is_leaf_used.size == arena.leaf_pool.count()
     and @is_leaf_used[0]
     and has_no_links(arena.leaf_pool)
     and @fates.size + @is_leaf_used.size <= no_index
@@ -323,7 +323,7 @@ inline fn OldMarker.visit(
 }
 
 inline fn is_shareable(arena: Arena, node: u32) -> Bool {
-  arena.node_pool.entries[arena.nodes.contents[node]].state == :shareable
+  arena.node_pool.store.entries[arena.nodes.contents[node]].state == :shareable
 }
 
 // Only a writable node's link can be to something young.
@@ -346,7 +346,7 @@ fn OldMarker.mark_run(
   first: u32,
   graph: ProofOnly<Graph>,
 ) {
-  proved require @has_true_seals(graph) and graph.entries == arena.node_pool.entries
+  proved require @has_true_seals(graph) and graph.entries == arena.node_pool.store.entries
   proved require every node in 0..@fates.size {
     arena.nodes.contents.get(node) == graph.entry(node)
   }

@@ -1,7 +1,8 @@
 // What the heap's sizes and reports are meant to count. Only claims use this.
 
-import ./pool { Contents, Pool }
+import ./pool { Pool }
 import ./savings { Usage }
+import ./store { Contents }
 
 // Counts either objects or their bytes, for one type or for all of them.
 pub spec data Measure { type_index: u32?, counts_bytes: Bool }

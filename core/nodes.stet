@@ -2,7 +2,8 @@
 // node has an allocation of its own.
 
 import ./footprint
-import ./pool { Entry, Pool }
+import ./pool { Pool }
+import ./store { Entry }
 
 // Node 0 is the target of every empty link. It has no bytes and no links, and never moves, so most
 // loops over links need no special case for it.
@@ -37,8 +38,9 @@ pub spec fn Nodes.has_runs(self) -> Bool {
 // Each node has an entry of the pool, and a run of as many links as that says.
 pub spec fn Nodes.is_laid_out(self, pool: Pool) -> Bool {
   @has_runs() and @contents[null] == 0 and every node in 0..@contents.size {
-    @contents[node] < pool.entries.size
-      and @link_starts[node + 1] == @link_starts[node] + pool.entries[@contents[node]].link_count
+    @contents[node] < pool.count()
+      and @link_starts[node + 1]
+        == @link_starts[node] + pool.store.entries[@contents[node]].link_count
       and (node == null or @link_starts[node] < @link_starts[node + 1])
   }
 }

@@ -1,4 +1,4 @@
-// Stores contents, which are all that can be read from an object without following a link.
+// Decides which objects share an entry of a store.
 //
 // Shareable objects with equal contents usually get one entry as they're added, and always have one
 // once a collection has looked for repeats. Any other object has an entry of its own. So the number
@@ -13,36 +13,7 @@ import ./hashing { Digest }
 import ./measures { Measure }
 import ./ranks { rank }
 import ./savings { Usage, size_of }
-
-// Only a shareable object can be merged. A read-only one is immutable too, but its identity
-// matters.
-pub type State = shareable | read_only | writable
-
-// An entry's bytes start where those of the entry before it end.
-pub data Entry {
-  type_index: u32,
-  link_count: u32,
-  hash: u32,
-  state: State,
-  is_correction: Bool = false,
-  bytes_end: Size,
-}
-
-// Whether another object with these contents may be given this entry.
-inline fn Entry.is_offered(self) -> Bool { @state == :shareable and not @is_correction }
-
-// What an entry stands for.
-pub spec data Contents { type_index: u32, link_count: u32, state: State, bytes: List<u8> }
-
-// The part of an object's contents that a search compares, which is all but the state.
-pub data Key { type_index: u32, link_count: u32, bytes: [u8] }
-
-pub spec fn Key.contents(self, state: State) -> Contents {
-  Contents { type_index: @type_index, link_count: @link_count, state, bytes: @bytes }
-}
-
-// Entry 0 is never shared, so its number can mean that there's no entry.
-const vacant: u32 = 0
+import ./store { Contents, Entry, Key, State, Store, vacant }
 
 // The hash has no secret key, so outside text could be made to collide. Searching only this many
 // slots keeps that from taking quadratic time.
@@ -50,8 +21,7 @@ const max_probes = 64
 const min_slots = 16
 
 pub type Pool {
-  pub readonly entries: List<Entry>,
-  bytes: List<u8>,
+  pub readonly store: Store,
 
   // A hash table of the offered entries after `forgotten`, whose size is a power of two. A slot has
   // an entry's distance from there, and the bits that this doesn't need hold those of the hash.
@@ -66,80 +36,22 @@ pub type Pool {
   crowded: Map<Digest, u32> = Map(),
   may_repeat: Bool = false,  // Whether the table has lacked any offered entry.
   pub readonly has_corrections: Bool = false,
-} where entries.size > vacant
-  claim @entries[vacant].state == :read_only and @entries[vacant].link_count == 0
-  claim not @entries[vacant].is_correction
-  claim @entries[vacant].bytes_end == 0 and @entries[@entries.size - 1].bytes_end == @bytes.size
+}
+  claim @forgotten < 0xffff_ffff and @offered_count <= 1 << 32
 
-  claim @entries.size <= 0xffff_ffff and @forgotten < 0xffff_ffff and @offered_count <= 1 << 32
-
-  claim @has_corrections or every entry in @entries { not entry.is_correction }
+  claim @has_corrections or every entry in @store.entries { not entry.is_correction }
 
   // Each slot of the table is vacant, or has an offered entry.
   claim min_slots <= @slots.size <= 1 << 31 and @slots.size.is_power_of_two()
   claim min_slots <= @max_slots <= 1 << 31 and @max_slots.is_power_of_two()
   claim @slots.size <= @span <= 1 << 34 and @span.is_power_of_two()
   claim every slot in @slots {
-    slot == vacant or is_offered(@entries, @forgotten + (slot & u32.wrap(@span - 1)))
+    slot == vacant or @store.is_offered(@forgotten + (slot & u32.wrap(@span - 1)))
   }
 
-  claim every _, number in @crowded { is_offered(@entries, number) }
+  claim every _, number in @crowded { @store.is_offered(number) }
 
-  // No two entries' bytes overlap.
-  claim every later in 0..@entries.size {
-    every entry in 0..later { @entries[entry].bytes_end <= @entries[later].bytes_end }
-  }
-
-pub spec fn Pool.contents(self, entry: Int) -> Contents { read_entry(@entries, @bytes, entry) }
-
-pub spec fn Pool.is_correction(self, number: Int) -> Bool {
-  @entries.get(number) is some(entry) and entry.is_correction
-}
-
-spec fn is_offered(entries: [Entry], number: Int) -> Bool {
-  entries.get(number) is some(entry) and entry.state == :shareable and not entry.is_correction
-}
-
-spec fn read_entry(entries: [Entry], bytes: [u8], number: Int) -> Contents {
-  opaque
-
-  claim if entries.get(number) is some(entry) {
-    result.type_index == entry.type_index
-      and result.link_count == entry.link_count
-      and result.state == entry.state
-  }
-
-  Entry { type_index, link_count, state, bytes_end, .. } = entries.get(number)
-    else return Contents { type_index: 0, link_count: 0, state: :read_only, bytes: [] }
-  start = if number > 0 { entries[number - 1].bytes_end } else { 0 }
-  Contents {
-    type_index,
-    link_count,
-    state,
-    bytes: if start <= bytes_end <= bytes.size { bytes[start..bytes_end] } else { [] },
-  }
-}
-
-// Whether the pool has that entry, with these contents.
-pub spec fn Pool.has(self, entry: Int, contents: Contents) -> Bool {
-  vacant < entry < @entries.size and @contents(entry) == contents
-}
-
-// The same, for an entry that other objects may be given.
-pub spec fn Pool.offers(self, entry: Int, contents: Contents) -> Bool {
-  @has(entry, contents) and not @is_correction(entry)
-}
-
-// Whether every earlier entry is as it was.
-pub spec fn Pool.extends(self, earlier: Pool) -> Bool {
-  @entries.size >= earlier.entries.size
-    and every entry in 0..earlier.entries.size { @keeps(earlier, entry) }
-}
-
-pub spec fn Pool.keeps(self, earlier: Pool, entry: Int) -> Bool {
-  @contents(entry) == earlier.contents(entry)
-    and @is_correction(entry) == earlier.is_correction(entry)
-}
+pub spec fn Pool.contents(self, entry: Int) -> Contents { @store.contents(entry) }
 
 // The table stays small enough for a cache, since an add can't overlap its miss with the next
 // one's.
@@ -147,33 +59,20 @@ pub fn Pool.new(max_slots: Size = 1 << 19) -> Pool {
   require min_slots <= max_slots <= 1 << 31, max_slots.is_power_of_two()
   claim result.count() == 1
 
-  Pool {
-    entries: [Entry { type_index: 0, link_count: 0, hash: 0, state: :read_only, bytes_end: 0 }],
-    bytes: [],
-    slots: List.filled(min_slots, vacant),
-    max_slots,
-  }
+  Pool { store: Store.new(), slots: List.filled(min_slots, vacant), max_slots }
 }
 
-pub fn Pool.count(self) -> Size { @entries.size }
+pub fn Pool.count(self) -> Size { @store.count() }
 
 pub fn Pool.memory_in_use(self) -> Int {
-  footprint.entry * @entries.size
-    + @bytes.size
+  @store.memory_in_use()
     + footprint.word * @slots.size
     + footprint.crowded_item * @crowded.size
     + footprint.of_table(@crowded.size)
 }
 
 // Only a writable entry's bytes may be changed.
-pub fn Pool.bytes_of(self, entry: u32) -> edit [u8] {
-  @bytes[@entries[Int(entry) - 1].bytes_end..@entries[entry].bytes_end]
-}
-
-inline fn Pool.key_of(self, entry: u32) -> Key {
-  Entry { type_index, link_count, .. } = @entries[entry]
-  Key { type_index, link_count, bytes: @bytes_of(entry) }
-}
+pub fn Pool.bytes_of(self, entry: u32) -> edit [u8] { @store.bytes_of(entry) }
 
 // Counts that many objects with these contents toward their type's usage.
 pub inline fn Pool.tally(self, entry: u32, objects: Int, edit by_type: [Usage]) {
@@ -182,7 +81,7 @@ pub inline fn Pool.tally(self, entry: u32, objects: Int, edit by_type: [Usage]) 
       == measure.of_types(old by_type) + objects * measure.of_object(@contents(entry))
   }
 
-  Entry { type_index, link_count, .. } = @entries[entry]
+  Entry { type_index, link_count, .. } = @store.entries[entry]
   by_type[type_index].add(Usage {
     objects,
     bytes: objects * size_of(@bytes_of(entry).size, link_count),
@@ -192,14 +91,16 @@ pub inline fn Pool.tally(self, entry: u32, objects: Int, edit by_type: [Usage]) 
 // Returns a shareable entry that has these contents, and adds it if the table knows of none.
 pub fn Pool.share(edit self, key: Key) -> u32 {
   proved require @count() < 0xffff_ffff
-  claim @offers(result, key.contents(:shareable))
-  claim @extends(old self) and @count() == max(old @count(), result + 1) and result <= old @count()
+  claim @store.offers(result, key.contents(:shareable))
+  claim @store.extends(old @store)
+    and @count() == max(old @count(), result + 1)
+    and result <= old @count()
 
   hash = hashing.of_contents(key)
   known = @find(key, hash)
   if known != vacant { return known }
 
-  entry = @push(key, :shareable, hash)
+  entry = @store.push(key, :shareable, hash)
   @index(entry)
   entry
 }
@@ -208,10 +109,10 @@ pub fn Pool.share(edit self, key: Key) -> u32 {
 pub fn Pool.add_own(edit self, key: Key, state: State) -> u32 {
   require state != :shareable
   proved require @count() < 0xffff_ffff
-  claim @has(result, key.contents(state))
-  claim @extends(old self) and result == old @count() and @count() == result + 1
+  claim @store.has(result, key.contents(state))
+  claim @store.extends(old @store) and result == old @count() and @count() == result + 1
 
-  @push(key, state, 0)
+  @store.push(key, state)
 }
 
 // Returns a writable entry with the same contents, for one object that has this entry. Others may
@@ -220,21 +121,21 @@ pub fn Pool.reopen(edit self, entry: u32) -> u32 {
   proved require vacant < entry < @count()
   spec before = (old self).contents(entry)
   proved require before.state != :shareable or @count() < 0xffff_ffff
-  claim @has(result, Contents { ..before, state: :writable })
-  claim result == if is_offered(old @entries, entry) { old @count() } else { entry }
+  claim @store.has(result, Contents { ..before, state: :writable })
+  claim result == if (old @store).is_offered(entry) { old @count() } else { entry }
   claim @count() == max(old @count(), result + 1)
-  claim every other in 0..old @count() { other == result or @keeps(old self, other) }
+  claim every other in 0..old @count() { other == result or @store.keeps(old @store, other) }
 
-  if not @entries[entry].is_offered() {
-    @entries[entry].state = :writable
+  if not @store.entries[entry].is_offered() {
+    @store.set_state(entry, :writable)
     return entry
   }
 
-  Entry { type_index, link_count, .. } = @entries[entry]
+  Entry { type_index, link_count, .. } = @store.entries[entry]
   bytes = copy @bytes_of(entry)
   correction = @add_own(Key { type_index, link_count, bytes }, :writable)
   @has_corrections = true
-  @entries[correction].is_correction = true
+  @store.set_correction(correction, true)
   correction
 }
 
@@ -242,36 +143,31 @@ pub fn Pool.reopen(edit self, entry: u32) -> u32 {
 pub fn Pool.freeze(edit self, entry: u32, state: State) -> u32 {
   proved require vacant < entry < @count() and @contents(entry).state == :writable
   proved require state != :writable
-  claim @has(result, Contents { ..(old self).contents(entry), state })
-  claim result == entry or (state == :shareable and not @is_correction(result))
+  claim @store.has(result, Contents { ..(old self).contents(entry), state })
+  claim result == entry or (state == :shareable and not @store.is_correction(result))
   claim @count() == old @count() or @count() == entry
   claim entry == @count() or @contents(entry).link_count == (old self).contents(entry).link_count
   claim every other in 0..old @count() {
-    other == entry or (other < @count() and @keeps(old self, other))
+    other == entry or (other < @count() and @store.keeps(old @store, other))
   }
 
-  is_correction = @entries[entry].is_correction
-  @entries[entry].state = :read_only
+  is_correction = @store.entries[entry].is_correction
+  @store.set_state(entry, :read_only)
   if state != :shareable { return entry }
 
-  hash = hashing.of_contents(@key_of(entry))
-  known = @find(@key_of(entry), hash)
+  hash = hashing.of_contents(@store.key_of(entry))
+  known = @find(@store.key_of(entry), hash)
   is_last = entry == @count() - 1
 
   // A correction is never left behind, since the next reopening would make another.
   if known == vacant or (is_correction and not is_last) {
-    @entries[entry].state = :shareable
-    @entries[entry].hash = hash
+    @store.make_shareable(entry, hash)
     if not is_correction { @index(entry) }
     return entry
   }
 
   // The newest draft is usually frozen first. Any other's entry waits for the next collection.
-  if is_last {
-    @entries.pop()
-    @bytes.truncate(@entries[Int(entry) - 1].bytes_end)
-  }
-
+  if is_last { @store.pop() }
   known
 }
 
@@ -282,11 +178,11 @@ pub fn Pool.end_corrections(edit self) {
 
   if not @has_corrections { return }
   for number in 1..u32(@count()) {
-    Entry { hash, state, is_correction, .. } = @entries[number]
+    Entry { hash, state, is_correction, .. } = @store.entries[number]
     if not is_correction { continue }
-    @entries[number].is_correction = false
+    @store.set_correction(number, false)
     if state != :shareable or number <= @forgotten { continue }
-    if @find(@key_of(number), hash) == vacant { @index(number) } else { @may_repeat = true }
+    if @find(@store.key_of(number), hash) == vacant { @index(number) } else { @may_repeat = true }
   }
 
   @has_corrections = false
@@ -302,19 +198,19 @@ pub fn Pool.find_repeats(self) -> List<u32>? {
   if not @may_repeat { return none }
 
   var hashes = Census.new(@count())
-  for entry in @entries {
+  for entry in @store.entries {
     if entry.state == :shareable { hashes.add(entry.hash) }
   }
 
   var firsts = List.filled_by(@count(), number => u32(number)), seen = Map<Key, u32>()
   var has_repeats = false
-  for number, entry in @entries {
+  for number, entry in @store.entries {
     invariant every earlier in 0..@count() { @can_stand_for(firsts[earlier], earlier) }
-    invariant every key, first in seen { @has(first, key.contents(:shareable)) }
+    invariant every key, first in seen { @store.has(first, key.contents(:shareable)) }
 
-    if @entries.get(number + 16) is some(later) { hashes.prefetch(later.hash) }
+    if @store.entries.get(number + 16) is some(later) { hashes.prefetch(later.hash) }
     if entry.state != :shareable or hashes.is_single(entry.hash) { continue }
-    key = @key_of(u32(number))
+    key = @store.key_of(u32(number))
     firsts[number] = seen.get_or_insert(key, u32(number))
     has_repeats |= firsts[number] != number
   }
@@ -323,11 +219,10 @@ pub fn Pool.find_repeats(self) -> List<u32>? {
 }
 
 pub spec fn Pool.can_stand_for(self, first: Int, entry: Int) -> Bool {
-  first == entry or (@contents(entry).state == :shareable and @has(first, @contents(entry)))
+  first == entry or (@contents(entry).state == :shareable and @store.has(first, @contents(entry)))
 }
 
-// Drops the entries that aren't in use, and returns the new number of each that is. No two of those
-// may be equal.
+// Drops the entries that aren't in use, as `Store.compact` does. No two that are may be equal.
 pub fn Pool.compact(edit self, is_used: [Bool]) -> List<u32> {
   proved require is_used.size == @count() and is_used[vacant]
   claim result.size == is_used.size and @count() == rank(is_used, is_used.size)
@@ -340,66 +235,13 @@ pub fn Pool.compact(edit self, is_used: [Bool]) -> List<u32> {
     }
   }
 
-  var numbers = List.filled(@count(), vacant), kept = 1, start = 0, bytes_end = 0
-  for number in 1..@count() {
-    invariant kept == rank(is_used, number) and 1 <= kept <= number and 0 <= bytes_end <= start
-    invariant start == (old @entries)[number - 1].bytes_end
-      and @entries[kept - 1].bytes_end == bytes_end
-    invariant numbers.size == is_used.size
-      and @entries.size == is_used.size
-      and @bytes.size == old @bytes.size
-    invariant kept < number or (@entries == old @entries and bytes_end == start)
-    invariant @entries[vacant] == (old @entries)[vacant]
-    invariant every later in number..is_used.size { @entries[later] == (old @entries)[later] }
-    invariant every at in start..@bytes.size { @bytes[at] == (old @bytes)[at] }
-    invariant every later in 0..kept {
-      every earlier in 0..later { @entries[earlier].bytes_end <= @entries[later].bytes_end }
-    }
-
-    invariant every earlier in 0..is_used.size {
-      numbers[earlier]
-        == if earlier < number and is_used[earlier] { rank(is_used, earlier) } else { 0 }
-    }
-
-    invariant every earlier in 0..number {
-      if is_used[earlier] {
-        numbers[earlier] < kept
-          and read_entry(@entries, @bytes, numbers[earlier]) == (old self).contents(earlier)
-      }
-    }
-
-    entry = @entries[number]
-    if is_used[number] {
-      spec (entries_before, bytes_before) = (@entries, @bytes)
-      @bytes.copy_items(start, bytes_end, entry.bytes_end - start)
-      bytes_end += entry.bytes_end - start
-      @entries[kept] = Entry { ..entry, bytes_end }
-      numbers[number] = u32(kept)
-      prove read_entry(@entries, @bytes, kept) == (old self).contents(number)
-      prove every earlier in 0..kept {
-        read_entry(@entries, @bytes, earlier) == read_entry(entries_before, bytes_before, earlier)
-      }
-
-      kept += 1
-    }
-
-    start = entry.bytes_end
-  }
-
-  spec (entries_before, bytes_before) = (@entries, @bytes)
-  has_dropped = kept < @entries.size
-  @entries.truncate(kept)
-  @bytes.truncate(bytes_end)
-  prove every entry in 0..kept {
-    @contents(entry) == read_entry(entries_before, bytes_before, entry)
-  }
-
-  if has_dropped {
+  numbers = @store.compact(is_used)
+  if @count() < numbers.size {
     @slots.truncate(min_slots)
     @slots.fill(vacant)
     @crowded = Map()
     (@span, @forgotten, @may_repeat) = (min_slots, 0, false)
-    @rebuild_table(@entries.count(entry => entry.is_offered()))
+    @rebuild_table(@store.entries.count(entry => entry.is_offered()))
   }
 
   numbers
@@ -408,7 +250,7 @@ pub fn Pool.compact(edit self, is_used: [Bool]) -> List<u32> {
 // Frees the spare room. There can be much even if `compact` has nothing to drop, since freezing a
 // draft may have removed its entry already.
 pub fn Pool.give_room_back(edit self) {
-  claim @entries == old @entries and @bytes == old @bytes
+  claim @store == old @store
   claim @memory_in_use() <= (old self).memory_in_use()
 
   // A table that's just been built has fewer than six slots for each entry.
@@ -420,8 +262,7 @@ pub fn Pool.give_room_back(edit self) {
   }
 
   footprint.fit_table(edit @crowded)
-  @entries.shrink_to_fit()
-  @bytes.shrink_to_fit()
+  @store.give_room_back()
 }
 
 // Whether each shareable entry has its true hash, and each offered one is what the table finds,
@@ -429,9 +270,9 @@ pub fn Pool.give_room_back(edit self) {
 // table is at most half full. This is for audit.stet.
 pub fn Pool.has_true_table(self, old_count: Size) -> Bool {
   var seen = Set<Key>()
-  for number, entry in @entries {
+  for number, entry in @store.entries {
     if entry.state != :shareable { continue }
-    key = @key_of(u32(number))
+    key = @store.key_of(u32(number))
     if entry.hash != hashing.of_contents(key) { return false }
     if entry.is_correction { continue }
     if not @may_repeat and @find(key, entry.hash) != number { return false }
@@ -443,12 +284,12 @@ pub fn Pool.has_true_table(self, old_count: Size) -> Bool {
   (@may_repeat or @forgotten == 0)
     and (@span == @slots.size or @slots.size == @max_slots)
     and 2 * @offered_count <= @slots.size
-    and @offered_count
-      == @entries.last_items(max(0, @count() - 1 - @forgotten)).count(entry => entry.is_offered())
+    and @offered_count == @store.entries.last_items(max(0, @count() - 1 - @forgotten))
+      .count(entry => entry.is_offered())
 }
 
 inline fn Pool.find(self, key: Key, hash: u32) -> u32 {
-  claim result == vacant or @offers(result, key.contents(:shareable))
+  claim result == vacant or @store.offers(result, key.contents(:shareable))
 
   (mask, distance_mask) = (@mask(), @distance_mask())
   for probe in 0..max_probes {
@@ -456,83 +297,26 @@ inline fn Pool.find(self, key: Key, hash: u32) -> u32 {
     if slot == vacant { return vacant }
     if (slot ^ hash) > distance_mask { continue }
     number = @forgotten + (slot & distance_mask)
-    if @holds(number, key) { return number }
+    if @store.holds(number, key) { return number }
   }
 
   @find_crowded(key)
 }
 
 fn Pool.find_crowded(self, key: Key) -> u32 {
-  claim result == vacant or @offers(result, key.contents(:shareable))
+  claim result == vacant or @store.offers(result, key.contents(:shareable))
 
   number = @crowded.get(hashing.digest(key)) else return vacant
-  if @holds(number, key) { number } else { vacant }
+  if @store.holds(number, key) { number } else { vacant }
 }
 
 inline fn Pool.mask(self) -> u32 { u32.wrap(@slots.size - 1) }
 inline fn Pool.distance_mask(self) -> u32 { u32.wrap(@span - 1) }
 
-// Whether the entry is an offered one with these contents.
-pub inline fn Pool.holds(self, number: u32, key: Key) -> Bool {
-  claim result == @offers(number, key.contents(:shareable))
-
-  if number == vacant { return false }
-  entry = @entries[number]
-  start = @entries[Int(number) - 1].bytes_end
-  entry.bytes_end - start == key.bytes.size
-    and entry.type_index == key.type_index
-    and entry.link_count == key.link_count
-    and entry.is_offered()
-    and are_equal(key.bytes, @bytes[start..start + key.bytes.size])
-}
-
-// A text's size is hard to predict, so this compares overlapping blocks and doesn't loop over it.
-inline fn are_equal(a: [u8], b: [u8]) -> Bool {
-  require a.size == b.size
-  claim result == (a == b)
-
-  if a.size < 16 {
-    if a.size == 0 { return true }
-    if a.size < 8 { return a.load_le64_padded() == b.load_le64_padded() }
-    return ((a.load_le64(0) ^ b.load_le64(0)) | (a.load_le64(a.size - 8) ^ b.load_le64(a.size - 8)))
-      == 0
-  }
-
-  if a.size > 96 { return a == b }
-  var differences = [u8(0); 16]
-  for block in 0..6 {
-    invariant (every k in 0..16 { differences[k] == 0 })
-      == (a.first_items(16 * block) == b.first_items(16 * block))
-
-    at = min(16 * block, a.size - 16)
-    spec before = differences
-    for k in 0..16 { differences[k] |= a[at + k] ^ b[at + k] }
-    prove every k in 0..16 {
-      (differences[k] == 0) == (before[k] == 0 and a[at + k] == b[at + k])
-    }
-  }
-
-  prove ((differences.load_le64(0) | differences.load_le64(8)) == 0)
-    == every k in 0..16 { differences[k] == 0 }
-
-  (differences.load_le64(0) | differences.load_le64(8)) == 0
-}
-
-fn Pool.push(edit self, key: Key, state: State, hash: u32) -> u32 {
-  proved require @count() < 0xffff_ffff
-  claim @offers(result, key.contents(state))
-  claim @extends(old self) and result == old @count() and @count() == result + 1
-
-  Key { type_index, link_count, bytes } = key
-  @bytes.extend(bytes)
-  @entries.push(Entry { type_index, link_count, hash, state, bytes_end: @bytes.size })
-  u32(@count() - 1)
-}
-
 // Lets `find` see an entry that has just become offered.
 fn Pool.index(edit self, entry: u32) {
-  proved require is_offered(@entries, entry)
-  claim @entries == old @entries and @bytes == old @bytes
+  proved require @store.is_offered(entry)
+  claim @store == old @store
   claim never panics
 
   if entry <= @forgotten { return }
@@ -546,7 +330,7 @@ fn Pool.index(edit self, entry: u32) {
 
 // The count is of the offered entries after `forgotten`, whether or not the table has them yet.
 fn Pool.rebuild_table(edit self, offered_count: Size) {
-  claim @entries == old @entries and @bytes == old @bytes
+  claim @store == old @store
   claim never panics
 
   var size = min_slots
@@ -573,18 +357,18 @@ fn Pool.rebuild_table(edit self, offered_count: Size) {
   (@span, @offered_count, @forgotten) = (span, 0, forgotten)
   @may_repeat |= @forgotten > 0
   for number in @forgotten + 1..@count() {
-    if not @entries[number].is_offered() { continue }
+    if not @store.entries[number].is_offered() { continue }
     @offered_count += 1
     @place(u32(number))
   }
 }
 
 inline fn Pool.place(edit self, number: u32) {
-  proved require is_offered(@entries, number) and 0 < number - @forgotten < @span
+  proved require @store.is_offered(number) and 0 < number - @forgotten < @span
   claim @slots.size == old @slots.size
   claim never panics
 
-  hash = @entries[number].hash
+  hash = @store.entries[number].hash
   (mask, distance_mask) = (@mask(), @distance_mask())
   for probe in 0..max_probes {
     edit slot = @slots[(hash +% u32(probe)) & mask]
@@ -599,10 +383,10 @@ inline fn Pool.place(edit self, number: u32) {
 }
 
 fn Pool.place_crowded(edit self, number: u32) {
-  proved require is_offered(@entries, number)
+  proved require @store.is_offered(number)
   claim never panics
 
-  digest = hashing.digest(@key_of(number))
+  digest = hashing.digest(@store.key_of(number))
   if @crowded.put(digest, number) is not none { @may_repeat = true }
 }
 

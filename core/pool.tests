@@ -25,7 +25,8 @@ test "entries are shared exactly when they're shareable and equal" (
   })
 
   for i, (a, state, _) in objects {
-    expect pool.bytes_of(entries[i]).size == a.size and pool.entries[entries[i]].state == state
+    expect pool.bytes_of(entries[i]).size == a.size
+      and pool.store.entries[entries[i]].state == state
     for j, (b, other_state, _) in objects[..i] {
       expect (entries[i] == entries[j]) == (a == b and state == :shareable and other_state == state)
     }
@@ -38,9 +39,9 @@ test "texts that differ in any one byte have their own entries and hashes" {
     var text = List.filled(size, u8('a'))
     original = pool.share(leaf(text))
     for at in 0..size {
-      expect pool.holds(original, leaf(text))
+      expect pool.store.holds(original, leaf(text))
       text[at] = 'b'
-      expect not pool.holds(original, leaf(text))
+      expect not pool.store.holds(original, leaf(text))
       expect pool.bytes_of(pool.share(leaf(text))) == text
       hashes.add(hashing.of_contents(leaf(text)))
       text[at] = 'a'

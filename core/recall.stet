@@ -85,16 +85,16 @@ pub fn learn(edit arena: Arena, marks: Marks) {
 fn fingerprint(arena: Arena, cluster: Cluster) -> u32 {
   var hash = u64(cluster.size)
   for entry in cluster.contents(arena.nodes).first_items(clusters.most_hashed) {
-    hash = hashing.extend(hash, arena.node_pool.entries[entry].hash)
+    hash = hashing.extend(hash, arena.node_pool.store.entries[entry].hash)
   }
 
   for link in cluster.links(arena.nodes).first_items(clusters.most_hashed) {
     word = if cluster.has(link) {
       link - cluster.first
     } else if arena.is_node(link) {
-      arena.node_pool.entries[arena.nodes.contents[link]].hash
+      arena.node_pool.store.entries[arena.nodes.contents[link]].hash
     } else {
-      arena.leaf_pool.entries[position_of(link)].hash
+      arena.leaf_pool.store.entries[position_of(link)].hash
     }
 
     hash = hashing.extend(hash, word)

@@ -20,7 +20,7 @@ pub spec fn Arena.marked_object(self, number: u32) -> Object {
 }
 
 pub spec fn Arena.has_marked(self, number: u32) -> Bool {
-  null < number < @nodes.contents.size or 0 < position_of(number) < @leaf_pool.entries.size
+  null < number < @nodes.contents.size or 0 < position_of(number) < @leaf_pool.count()
 }
 
 // Whether every object of the earlier arena is as it was, apart from that one.
@@ -35,8 +35,8 @@ pub spec fn Arena.keeps_objects(self, earlier: Arena, changed: u32) -> Bool {
 pub spec fn Arena.is_sound(self) -> Bool {
   @nodes.is_laid_out(@node_pool)
     and are_leaves(@leaves, @leaf_pool)
-    and @node_pool.entries.size <= @nodes.contents.size + @extra_entries
-    and @leaf_pool.entries.size <= @leaves.size + @extra_entries
+    and @node_pool.count() <= @nodes.contents.size + @extra_entries
+    and @leaf_pool.count() <= @leaves.size + @extra_entries
     and @guesser.fits(@node_pool, @leaves.size)
     and @nodes.contents.size + @leaves.size + @extra_entries <= no_index
     and (every link in @nodes.links { link == null or @has(link) })
@@ -50,11 +50,11 @@ pub spec fn Arena.is_sound(self) -> Bool {
 spec fn are_leaves(leaves: [u32], pool: Pool) -> Bool {
   leaves.get(0) == 0
     and has_no_links(pool)
-    and every position in 1..leaves.size { 0 < leaves[position] < pool.entries.size }
+    and every position in 1..leaves.size { 0 < leaves[position] < pool.count() }
 }
 
 pub spec fn has_no_links(pool: Pool) -> Bool {
-  every entry in 0..pool.entries.size { pool.contents(entry).link_count == 0 }
+  every entry in 0..pool.count() { pool.contents(entry).link_count == 0 }
 }
 
 // An object that can be written, or whose identity matters, has its entry to itself.
@@ -70,7 +70,7 @@ pub spec fn shares_only_shareable(entries: [u32], pool: Pool) -> Bool {
 spec fn shares_no_correction(entries: [u32], pool: Pool) -> Bool {
   every a in 0..entries.size {
     every b in 0..entries.size {
-      if a != b and entries[a] == entries[b] { not pool.is_correction(entries[a]) }
+      if a != b and entries[a] == entries[b] { not pool.store.is_correction(entries[a]) }
     }
   }
 }
@@ -93,7 +93,7 @@ spec fn Arena.has_true_old(self) -> Bool {
 
 pub spec fn Arena.has_true_counts_and_seals(self) -> Bool {
   0 < @old.node_count <= @nodes.contents.size
-    and @old.entry_uses.size <= @node_pool.entries.size
+    and @old.entry_uses.size <= @node_pool.count()
     and counts_uses(@old.entry_uses, @nodes.contents[..@old.node_count])
     and @old.seals.are_shareable(@nodes.contents[..@old.node_count], @node_pool)
 }
@@ -126,7 +126,7 @@ proof fn young_draft_has_young_entry(arena: Arena, node: u32) {
 pub spec fn Arena.is_all_old(self) -> Bool {
   @old.node_count == @nodes.contents.size
     and @old.leaf_count == @leaves.size
-    and @leaves.size == @leaf_pool.entries.size
+    and @leaves.size == @leaf_pool.count()
 }
 
 // Adds up all the objects, one by one.

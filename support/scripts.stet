@@ -1,7 +1,7 @@
 // What the scripts in test/ share.
 import runtime
 import ../core/hashing
-import ../core/pool { Key }
+import ../core/store { Key }
 
 pub fn check(is_true: Bool, what: Str) {
   if not is_true { panic("it isn't true that {what}") }

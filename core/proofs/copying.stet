@@ -5,7 +5,7 @@ part of copying
 pub spec fn graph_of(arena: Arena) -> Graph {
   Graph {
     nodes: arena.nodes,
-    entries: arena.node_pool.entries,
+    entries: arena.node_pool.store.entries,
     leaves: arena.leaves,
     first_young: arena.old.node_count,
   }
@@ -53,7 +53,7 @@ spec fn Copier.is_for_nodes(self, arena: Arena) -> Bool {
   @first_node == graph.first_young
     and @links_offset == graph.start(graph.first_young) - 1
     and graph.nodes.link_starts == arena.nodes.link_starts
-    and graph.entries == arena.node_pool.entries
+    and graph.entries == arena.node_pool.store.entries
 }
 
 spec fn Copier.has_copies(self) -> Bool {
