@@ -1,4 +1,4 @@
-import ./hashing
+import ./entry_table { max_probes }
 
 fn leaf(bytes: [u8]) -> Key { Key { type_index: 0, link_count: 0, bytes } }
 
