@@ -117,24 +117,32 @@ pub fn Pool.freeze(edit self, entry: u32, state: State) -> u32 {
     other == entry or (other < @count() and @store.keeps(old @store, other))
   }
 
-  is_correction = @store.entries[entry].is_correction
-  @store.set_state(entry, :read_only)
-  if state != :shareable { return entry }
-
-  hash = hashing.of_contents(@store.key_of(entry))
-  known = @offered.find(@store, @store.key_of(entry), hash)
-  is_last = entry == @count() - 1
-
-  // A correction is never left behind, since the next reopening would make another.
-  if known == vacant or (is_correction and not is_last) {
-    @store.make_shareable(entry, hash)
-    if not is_correction { @offered.add(@store, entry) }
+  if state == :read_only {
+    @store.set_state(entry, :read_only)
     return entry
   }
 
-  // The newest draft is usually frozen first. Any other's entry waits for the next collection.
-  if is_last { @store.pop() }
-  known
+  key = @store.key_of(entry)
+  hash = hashing.of_contents(key)
+  equal = @offered.find(@store, key, hash)
+  is_correction = @store.entries[entry].is_correction
+  if equal == vacant {
+    // These contents are new, so the draft keeps its entry.
+    @store.make_shareable(entry, hash)
+    if not is_correction { @offered.add(@store, entry) }
+    entry
+  } else if entry == @count() - 1 {
+    // The newest draft is usually frozen first, and its entry can go at once.
+    @store.pop()
+    equal
+  } else if is_correction {
+    // A correction is never left behind, since the next reopening would make another.
+    @store.make_shareable(entry, hash)
+    entry
+  } else {
+    // Nothing uses the draft's entry any more, and the next collection drops it.
+    equal
+  }
 }
 
 // Makes the corrections entries like any other, so that a collection can merge them.
@@ -226,7 +234,6 @@ pub fn Pool.has_true_table(self, old_count: Size) -> Bool {
     if entry.hash != hashing.of_contents(key) { return false }
     if entry.is_correction { continue }
     if not @offered.may_repeat and @offered.find(@store, key, entry.hash) != number { return false }
-
     if number < old_count and seen.has(key) { return false }
     seen.add(key)
   }
