@@ -46,8 +46,10 @@ pub spec fn Cluster.shifted(self, link: u32, distance: u32) -> u32 {
   if link -% @first < @size { link +% distance } else { link }
 }
 
-// The clusters that have been seen, by their hashes.
-pub type Originals { by_hash: Map<u32, Original> }
+pub type Originals {
+  by_hash: Map<u32, Original>,                // The latest cluster that was seen with each hash.
+  pub readonly repeated: List<Cluster> = [],  // Each cluster that a copy has been found of.
+}
 
 pub fn Originals.new() -> Originals { Originals { by_hash: Map() } }
 
@@ -84,6 +86,7 @@ pub fn Originals.find_or_add(
   hash = hash_of(cluster, space.contents_of(cluster), links)
   edit original = @by_hash.get_or_insert(hash, Original { cluster, links_start })
   if original.cluster != cluster and is_copy(space, cluster, links, original) {
+    if not original.has_copies { @repeated.push(original.cluster) }
     original.has_copies = true
     return original
   }

@@ -39,7 +39,7 @@ pub fn collect(
   refinement.decide(arena.nodes, edit marks.fates, edit merges)
 
   recall.learn(edit arena, marks)
-  arena.merged.merge_nodes(merges, marks.fates)
+  arena.merged.note_merges(merges, marks.fates)
   spec decided = arena
   prove every i in 0..roots.size { arena.has_marked(roots[i]) }
   numbers = compaction.compact(edit arena, marks, merges, edit roots, edit ties)

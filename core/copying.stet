@@ -7,11 +7,10 @@
 
 part proofs/copying
 
-import bitset { BitSet }
 import ./arena { Arena }
 import ./clusters { Cluster, Original, Originals, Space }
 import ./journal { Graph, Journal, Task, are_lowered }
-import ./nodes { leaf_at, no_index, null, position_of }
+import ./nodes { Nodes, leaf_at, no_index, null, position_of }
 import ./savings { Usage }
 import ./store { Entry }
 
@@ -27,7 +26,6 @@ pub data Found {
   old_nodes: List<u32> = [],
   links: List<Link> = [],  // Those of unmergeable nodes, each of which may start a cluster.
   unmergeable: List<u32> = [],
-  merged: BitSet = BitSet.new(),  // The nodes of each cluster that a copy was left out for.
 }
 
 // The lists are longer than what's been copied, so that the hot loops needn't grow them.
@@ -38,7 +36,7 @@ pub type Copier {
   links_end: Size = 1,
   first_node: u32,    // The number of the first copy.
   links_offset: Int,  // Added to an index of `links`, this gives a link's position.
-  originals: Originals = Originals.new(),
+  pub readonly originals: Originals = Originals.new(),
 
   // Where the new numbers of the latest cluster's nodes were put, in case it turns out to be a
   // copy.
@@ -107,7 +105,6 @@ pub fn Copier.follow(edit self, edit arena: Arena, edit found: Found, target: u3
   space = Space { first_node: @first_node, contents: @contents, links: @links }
   original = @originals.find_or_add(space, cluster, u32(links_start), u32(@links_end - links_start))
     else return number
-  _ = found.merged.add_range(original.cluster.first, original.cluster.first + cluster.size)
   distance = number - original.cluster.first
   proof repeat_is_found(before, after, space, cluster, original)
   proof journal.dropping_is_true(before, after, first - distance, @links)
@@ -131,7 +128,12 @@ pub fn Copier.follow(edit self, edit arena: Arena, edit found: Found, target: u3
 }
 
 // Whether a young node has been copied, or left out as part of a copy of an earlier cluster.
-pub inline fn is_moved(arena: Arena, node: u32) -> Bool { arena.nodes.contents[node] == moved }
+pub inline fn is_moved(nodes: Nodes, node: u32) -> Bool { nodes.contents[node] == moved }
+
+// The number that a young node will have once the copies are in place, or none if it has no copy.
+pub inline fn new_number(nodes: Nodes, node: u32) -> u32? {
+  if is_moved(nodes, node) { nodes.links_of(node)[0] } else { none }
+}
 
 // Makes the nodes of a cluster that's been left out forward to those of its original.
 inline fn lower_forwarding(

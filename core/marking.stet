@@ -3,12 +3,12 @@
 
 part proofs/marking
 
-import bitset { BitSet }
 import ./arena { Arena, has_no_links, shares_only_shareable }
 import ./clusters { Cluster, Original }
 import ./copying { Copier, Found, Link, graph_of }
 import ./fates { Fate, each_run }
 import ./journal { Graph, Journal }
+import ./leaf_counts
 import ./nodes { Nodes, no_index, null, position_of }
 import ./renumbering { Renumbering }
 import ./savings { Usage }
@@ -97,9 +97,10 @@ pub fn mark(edit arena: Arena, edit roots: [u32], edit ties: Ties) -> Marks {
   }
 
   var unreachable = tally_garbage(arena, fates, found.is_leaf_reached)
-  is_leaf_used =
-    arena.merged.merge_leaves(arena.leaves, found.is_leaf_reached, arena.leaf_pool.count())
-  arena.merged.nodes = follow_merged(arena, take found.merged)
+  counts = leaf_counts.by_entry(arena.leaves, found.is_leaf_reached, arena.leaf_pool.count())
+  is_leaf_used = counts.map(count => count > 0)
+  arena.merged.note_leaves(arena.leaves, found.is_leaf_reached, counts)
+  arena.merged.note_copies(arena.nodes, arena.old.node_count, copier.originals.repeated)
 
   // The lists of leaves are freed before the copies are put in place.
   is_old_leaf_reached = copy found.is_leaf_reached[..arena.old.leaf_count]
@@ -229,7 +230,7 @@ fn follow_roots(
 // Whether the roots that have been followed so far lead to the object.
 inline fn is_marked(arena: Arena, old_fates: [Fate], found: Found, object: u32) -> Bool {
   if old_fates.get(object) is some(fate) { return fate != :dropped }
-  if arena.is_node(object) { return copying.is_moved(arena, object) }
+  if arena.is_node(object) { return copying.is_moved(arena.nodes, object) }
   found.is_leaf_reached[position_of(object)]
 }
 
@@ -255,20 +256,6 @@ inline fn prefetch_roots(nodes: Nodes, soon: u32, later: u32) {
   nodes.contents.prefetch(later)
   nodes.link_starts.prefetch(later)
   if nodes.link_starts.get(soon) is some(start) { nodes.links.prefetch(start) }
-}
-
-// Adds the nodes that earlier collections merged, by their new numbers. They're all old, and keep
-// their numbers, unless every object has been made young again.
-fn follow_merged(arena: Arena, take merged: BitSet) -> BitSet {
-  if arena.old.node_count > 1 {
-    merged.add_all(arena.merged.nodes)
-  } else {
-    arena.merged.nodes.each_in(0, arena.nodes.count(), node => {
-      if copying.is_moved(arena, u32(node)) { merged.add(arena.nodes.links_of(node)[0]) }
-    })
-  }
-
-  merged
 }
 
 // An old node is distinct once its links have been looked at, or if it starts a sealed cluster.

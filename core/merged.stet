@@ -1,10 +1,18 @@
 // Records which objects stand for more than one that was added, since those mustn't be reopened.
 // Equal contents don't say that: objects that share an entry are still separate until they're
 // merged.
+//
+// A collection merges objects in three ways, and calls one method here for each:
+// - Marking leaves out the exact copies of a cluster (`note_copies`).
+// - The leaves that were reached with one entry become one leaf (`note_leaves`).
+// - The later steps list the other nodes to merge (`note_merges`).
 
 import bitset { BitSet }
+import ./clusters { Cluster }
+import ./copying
 import ./fates { Fate, each_run }
-import ./nodes { position_of }
+import ./leaf_counts { many }
+import ./nodes { Nodes, position_of }
 import ./refinement { Merge }
 
 // The nodes by their numbers, and the leaves by their positions. Unlike what's in `Old`, this is
@@ -15,23 +23,31 @@ pub fn Merged.has(self, object: u32) -> Bool {
   @nodes.has(object) or @leaves.has(position_of(object))
 }
 
-// A collection makes one leaf of all those that it reached with each entry. This says for each
-// entry whether there are any, and records the leaves by the positions that compaction will give
-// them.
-pub fn Merged.merge_leaves(
-  edit self,
-  leaves: [u32],
-  is_reached: [Bool],
-  entry_count: Size,
-) -> List<Bool> {
-  claim result.size == entry_count and result[0]
+// Adds the nodes of the clusters that had copies, and records all by the numbers that marking gives
+// them. Call this before the copies are put in place.
+pub fn Merged.note_copies(edit self, nodes: Nodes, old_count: Size, repeated: [Cluster]) {
+  // Those that earlier collections merged are all old, and keep their numbers, unless every object
+  // has been made young again.
+  if old_count == 1 {
+    earlier = replace(edit @nodes, BitSet.new())
+    earlier.each_in(0, nodes.count(), node => {
+      if copying.new_number(nodes, u32(node)) is some(number) { @nodes.add(number) }
+    })
+  }
 
-  var counts = count_reached(leaves, is_reached, entry_count)
+  for cluster in repeated {
+    _ = @nodes.add_range(cluster.first, cluster.first + cluster.size)
+  }
+}
+
+// Adds the leaves that others will be merged into, and records all by the positions that compaction
+// will give them.
+pub fn Merged.note_leaves(edit self, leaves: [u32], is_reached: [Bool], take counts: List<u8>) {
+  // A leaf that was merged before stands for many by itself.
   @leaves.each_in(0, leaves.size, position => {
     if is_reached[position] { counts[leaves[position]] = many }
   })
 
-  counts[0] = 1  // A pool always keeps its first entry.
   end = (counts.find_last(many) else -1) + 1
   var words = List.filled(end.ceil_div(64), u64(0)), position = 0
   for count in counts[..end] {
@@ -40,39 +56,11 @@ pub fn Merged.merge_leaves(
   }
 
   @leaves = set_of(words, position)
-  counts.map(count => count > 0)
-}
-
-const many: u8 = 2
-const block_size = 16
-
-// How many of the leaves that were reached have each entry, up to `many`.
-simd fn count_reached(leaves: [u32], is_reached: [Bool], entry_count: Size) -> List<u8> {
-  claim result.size == entry_count
-
-  var counts = List.filled(entry_count, u8(0))
-  for start in 0..leaves.size by block_size {
-    block = leaves[start..].first_items(block_size)
-
-    // Where contents repeat, most blocks have nothing to add.
-    if block.size == block_size {
-      var common_bits = many
-      for k in 0..block_size { common_bits &= counts[block[k]] }
-      leaves.prefetch(start + 512)
-      if common_bits == many { continue }
-    }
-
-    for k, entry in block {
-      counts[entry] = min(counts[entry] + u8(is_reached[start + k]), many)
-    }
-  }
-
-  counts
 }
 
 // Adds the nodes that others are merged into, and records all by the numbers that compaction will
 // give them.
-pub fn Merged.merge_nodes(edit self, merges: [Merge], fates: [Fate]) {
+pub fn Merged.note_merges(edit self, merges: [Merge], fates: [Fate]) {
   for merge in merges { @nodes.add(merge.into) }
 
   words = @nodes.key()

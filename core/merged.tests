@@ -1,4 +1,5 @@
 import random
+import ./leaf_counts
 import ./nodes { leaf_at }
 
 test "the nodes that are kept keep their bits, across any words" (seed: u64) {
@@ -23,7 +24,7 @@ test "the nodes that are kept keep their bits, across any words" (seed: u64) {
     expected.push(was_merged or is_now)
   }
 
-  merged.merge_nodes(merges, fates)
+  merged.note_merges(merges, fates)
   expect List.filled_by(expected.size, node => merged.has(u32(node))) == expected
   expect merged.nodes.count() == expected.count(is_merged => is_merged)
 }
@@ -47,7 +48,10 @@ test "a leaf is merged if it was, or if another with its entry was reached too" 
   }
 
   stands_for[0] = 1
-  expect merged.merge_leaves(leaves, is_reached, entry_count) == stands_for.map(count => count > 0)
+  counts = leaf_counts.by_entry(leaves, is_reached, entry_count)
+  expect counts.map(count => count > 0) == stands_for.map(count => count > 0)
+
+  merged.note_leaves(leaves, is_reached, counts)
   kept = stands_for.filter(count => count > 0)
   for position, count in kept { expect merged.has(leaf_at(u32(position))) == (count > 1) }
 
