@@ -1,7 +1,7 @@
 // Finds what's reachable. The old nodes are marked where they are, and the young ones are copied
 // out from among their garbage, to follow the old.
 
-part proofs/marking
+part old_marking, proofs/marking
 
 import ./arena { Arena, has_no_links, shares_only_shareable }
 import ./clusters { Cluster, Original }
@@ -84,39 +84,18 @@ pub fn mark(edit arena: Arena, edit roots: [u32], edit ties: Ties) -> Marks {
   claim result.fit(arena) and is_marking(old arena, result, arena)
   claim result.numbers.redirects(old roots, roots) and result.numbers.carries_all(old ties, ties)
 
-  var copier = Copier.new(arena)
-  var found = Found { is_leaf_reached: List.filled(arena.leaves.size, false) }
-  var fates = List.filled(arena.old.node_count, Fate.dropped)
-  fates[null] = :distinct
-  follow_roots(edit arena, edit roots, edit copier, edit found, edit fates)
-  if ties.count() > 0 {
-    // This can't wait until the ties are redirected, which gives equal objects one number.
-    ties.empty_lost(arena, object => is_marked(arena, fates, found, object))
-    follow_roots(edit arena, edit ties.objects, edit copier, edit found, edit fates)
-    follow_roots(edit arena, edit ties.owners, edit copier, edit found, edit fates)
-  }
+  var marker = Marker.new(arena)
+  marker.follow_roots(edit arena, edit roots)
+  marker.follow_ties(edit arena, edit ties)
 
-  var unreachable = tally_garbage(arena, fates, found.is_leaf_reached)
-  counts = leaf_counts.by_entry(arena.leaves, found.is_leaf_reached, arena.leaf_pool.count())
-  is_leaf_used = counts.map(count => count > 0)
-  arena.merged.note_leaves(arena.leaves, found.is_leaf_reached, counts)
-  arena.merged.note_copies(arena.nodes, arena.old.node_count, copier.originals.repeated)
+  var unreachable = marker.tally_garbage(arena)
+  arena.merged.note_copies(arena.nodes, arena.old.node_count, marker.copier.originals.repeated)
 
-  // The lists of leaves are freed before the copies are put in place.
-  is_old_leaf_reached = copy found.is_leaf_reached[..arena.old.leaf_count]
-  found.is_leaf_reached = []
-  arena.leaves = [0]
-  spec (journal, old_fates, old_links) = (copier.task.journal, fates, copier.old_links(arena))
-  originals = copier.finish(edit arena, edit unreachable)
-  fates.grow_to(arena.nodes.count(), :undecided)
-  for node in found.unmergeable {
-    invariant fates.get(null) == :distinct
-    invariant fates.size == arena.nodes.count() and every each in 0..fates.size {
-      (fates[each] == :dropped) == (old_fates.get(each) == :dropped)
-    }
-
-    fates[node] = :distinct
-  }
+  // The leaves go first, so that their lists are freed before the copies need room.
+  (is_leaf_used, is_old_leaf_reached) = marker.finish_leaves(edit arena)
+  spec (journal, old_fates) = (marker.copier.task.journal, marker.old_fates)
+  spec old_links = marker.copier.old_links(arena)
+  (fates, originals) = marker.finish_nodes(edit arena, edit unreachable)
 
   marks = Marks {
     fates,
@@ -131,41 +110,41 @@ pub fn mark(edit arena: Arena, edit roots: [u32], edit ties: Ties) -> Marks {
     old_links_are_redirected(old arena, journal, old_fates, old_links)
   }
 
-  proof nodes_are_laid_out(old arena, journal, marks.fates, arena)
-  proof objects_follow(old arena, journal, marks, arena)
-  proof only_shareable_merge(old arena, journal)
-  prove arena.nodes.contents[..arena.old.node_count]
-    == (old arena).nodes.contents[..arena.old.node_count]
-  prove every cluster in arena.old.seals.clusters {
-    cluster.is_shareable(arena.nodes.contents[..arena.old.node_count], arena.node_pool)
-  }
-
+  proof marking_is_done(old arena, journal, marks, arena)
   marks
 }
 
-// Follows all that the roots lead to. The fates are those of the old nodes.
-fn follow_roots(
-  edit arena: Arena,
-  edit roots: [u32],
-  edit copier: Copier,
-  edit found: Found,
-  edit fates: List<Fate>,
-) {
-  proved require is_between_roots(arena, fates, copier, found)
-  spec graph = old copier.task.journal.graph
-  claim is_between_roots(arena, fates, copier, found)
-  claim copier.task.journal.keeps(old copier.task.journal)
-  claim every i in 0..roots.size { copier.task.journal.redirects((old roots)[i], roots[i]) }
+// How far marking has got. An old node's fate is `dropped` until it's reached.
+type Marker { copier: Copier, found: Found, old_fates: List<Fate> }
 
+fn Marker.new(arena: Arena) -> Marker {
+  proved require arena.is_sound()
+  claim result.is_between_roots(arena) and result.copier.task.journal.graph == graph_of(arena)
+
+  var old_fates = List.filled(arena.old.node_count, Fate.dropped)
+  old_fates[null] = :distinct
+  found = Found { is_leaf_reached: List.filled(arena.leaves.size, false) }
+  Marker { copier: Copier.new(arena), found, old_fates }
+}
+
+// Marks all that the roots lead to, and redirects them.
+fn Marker.follow_roots(edit self, edit arena: Arena, edit roots: [u32]) {
+  proved require @is_between_roots(arena)
+  spec graph = old @copier.task.journal.graph
+  claim @is_between_roots(arena) and @copier.task.journal.keeps(old @copier.task.journal)
+  claim every i in 0..roots.size { @copier.task.journal.redirects((old roots)[i], roots[i]) }
+
+  edit copier = @copier
+  edit found = @found
   old_count = arena.old.node_count
-  var marker = OldMarker {
-    fates: replace(edit fates, []),
+  var old_marker = OldMarker {
+    fates: replace(edit @old_fates, []),
     sealings: arena.old.seals.by_node(old_count),
   }
 
   for i in 0..roots.size {
-    invariant found.links == [] and is_under_way(graph, arena, marker, copier, found)
-    invariant copier.task.journal.keeps(old copier.task.journal)
+    invariant found.links == [] and is_under_way(graph, arena, old_marker, copier, found)
+    invariant copier.task.journal.keeps(old @copier.task.journal)
     invariant every each in 0..roots.size {
       if each < i {
         copier.task.journal.redirects((old roots)[each], roots[each])
@@ -175,10 +154,9 @@ fn follow_roots(
     }
 
     if i + 16 < roots.size { prefetch_roots(arena.nodes, roots[i + 8], roots[i + 16]) }
-    spec earlier = copier.task.journal
     edit root = roots[i]
     if root < old_count {
-      marker.visit(arena, edit found, root, proof_only(copier))
+      old_marker.visit(arena, edit found, root, proof_only(copier))
     } else {
       root = copier.follow(edit arena, edit found, root)
     }
@@ -187,18 +165,22 @@ fn follow_roots(
     loop {
       spec copy_count = copier.task.journal.sources.size
 
-      decreases (unmarked(marker.fates), arena.nodes.contents.size - copy_count, found.links.size)
+      decreases (
+        unmarked(old_marker.fates),
+        arena.nodes.contents.size - copy_count,
+        found.links.size,
+      )
       invariant copier.task.journal.keeps(with_root)
-        and is_under_way(graph, arena, marker, copier, found)
+        and is_under_way(graph, arena, old_marker, copier, found)
 
-      spec (were_unmarked, were_pending) = (unmarked(marker.fates), found.links)
+      spec (were_unmarked, were_pending) = (unmarked(old_marker.fates), found.links)
       while found.old_nodes.pop() is some(node) {
-        decreases (unmarked(marker.fates), found.old_nodes.size)
-        invariant unmarked(marker.fates) < were_unmarked
-          or (unmarked(marker.fates) == were_unmarked and found.links == were_pending)
-        invariant is_under_way(graph, arena, marker, copier, found)
+        decreases (unmarked(old_marker.fates), found.old_nodes.size)
+        invariant unmarked(old_marker.fates) < were_unmarked
+          or (unmarked(old_marker.fates) == were_unmarked and found.links == were_pending)
+        invariant is_under_way(graph, arena, old_marker, copier, found)
 
-        marker.visit(arena, edit found, node, proof_only(copier))
+        old_marker.visit(arena, edit found, node, proof_only(copier))
       }
 
       spec (journal, old_links, pending) =
@@ -209,7 +191,7 @@ fn follow_roots(
       copier.follow_link(edit arena, edit found, link)
       proof link_is_followed(
         journal,
-        marker.fates,
+        old_marker.fates,
         old_links,
         left,
         link,
@@ -220,34 +202,18 @@ fn follow_roots(
     }
   }
 
-  spec unsealed = marker.fates
-  fates = take marker.fates
+  spec unsealed = old_marker.fates
+  @old_fates = take old_marker.fates
   edit is_old_reached = found.is_leaf_reached[..arena.old.leaf_count]
-  arena.old.seals.finish_marking(arena.nodes, marker.newly_sealed, edit fates, edit is_old_reached)
-  prove every node in 0..fates.size { fates[node] == unsealed[node] or graph.is_shareable(node) }
-}
-
-// Whether the roots that have been followed so far lead to the object.
-inline fn is_marked(arena: Arena, old_fates: [Fate], found: Found, object: u32) -> Bool {
-  if old_fates.get(object) is some(fate) { return fate != :dropped }
-  if arena.is_node(object) { return copying.is_moved(arena.nodes, object) }
-  found.is_leaf_reached[position_of(object)]
-}
-
-// Counts the old nodes and the leaves that weren't reached.
-fn tally_garbage(arena: Arena, old_fates: [Fate], is_leaf_reached: [Bool]) -> List<Usage> {
-  var garbage = List.filled(arena.usage.size, Usage {})
-  each_run(old_fates, :dropped, (start, end) => {
-    for entry in arena.nodes.contents[start..end] { arena.node_pool.tally(entry, 1, edit garbage) }
-  })
-
-  var position = 0
-  while is_leaf_reached[position + 1..].find(false) is some(gap) {
-    position += 1 + gap
-    arena.leaf_pool.tally(arena.leaves[position], 1, edit garbage)
+  arena.old.seals.finish_marking(
+    arena.nodes,
+    old_marker.newly_sealed,
+    edit @old_fates,
+    edit is_old_reached,
+  )
+  prove every node in 0..@old_fates.size {
+    @old_fates[node] == unsealed[node] or graph.is_shareable(node)
   }
-
-  garbage
 }
 
 // Roots may be far apart, and each takes a series of cache misses. This starts one step of that
@@ -258,117 +224,76 @@ inline fn prefetch_roots(nodes: Nodes, soon: u32, later: u32) {
   if nodes.link_starts.get(soon) is some(start) { nodes.links.prefetch(start) }
 }
 
-// An old node is distinct once its links have been looked at, or if it starts a sealed cluster.
-type OldMarker { fates: List<Fate>, sealings: List<Sealing>, newly_sealed: List<Cluster> = [] }
+// Empties the ties whose owners are unreachable, and follows the rest. The roots come first.
+fn Marker.follow_ties(edit self, edit arena: Arena, edit ties: Ties) {
+  proved require @is_between_roots(arena)
+  claim @is_between_roots(arena) and @copier.task.journal.keeps(old @copier.task.journal)
+  claim @copier.task.journal.numbers.carries_all(old ties, ties)
 
-inline fn OldMarker.visit(
-  edit self,
-  arena: Arena,
-  edit found: Found,
-  node: u32,
-  copier: ProofOnly<Copier>,
-) {
-  spec graph = copier.task.journal.graph
-  proved require is_under_way(graph, arena, self, copier, found)
-  claim is_under_way(graph, arena, self, copier, found)
-  claim unmarked(@fates) < unmarked(old @fates) or (@fates == old @fates and found == old found)
+  if ties.count() == 0 { return }
 
-  prove every each in 0..@fates.size { arena.nodes.contents[each] == graph.entry(each) } by {
-    prove copier.task.journal.forwards_node(arena.nodes.contents, arena.nodes.links, each)
-  }
-
-  if @fates[node] != :dropped { return }
-  if @sealings[node] == :first {
-    @fates[node] = :distinct
-  } else if is_shareable(arena, node) {
-    @mark_run(arena, edit found, node, proof_only(graph))
-  } else {
-    @fates[node] = :distinct
-    for slot, link in arena.nodes.links_of(node) {
-      invariant has_noted(
-        graph,
-        arena,
-        old found.links,
-        found.links,
-        graph.start(node),
-        graph.start(node) + slot,
-      )
-
-      @note(arena, edit found, link, arena.nodes.link_starts[node] + u32(slot))
-    }
-
-    proof node_is_noted(
-      arena,
-      copier.task.journal,
-      old @fates,
-      copier.old_links(arena),
-      old found.links,
-      found.links,
-      node,
-    )
-  }
+  // This can't wait until the ties are redirected, which gives equal objects one number.
+  ties.empty_lost(arena, object => @is_marked(arena, object))
+  @follow_roots(edit arena, edit ties.objects)
+  @follow_roots(edit arena, edit ties.owners)
 }
 
-inline fn is_shareable(arena: Arena, node: u32) -> Bool {
-  arena.node_pool.store.entries[arena.nodes.contents[node]].state == :shareable
+// Whether the roots that have been followed so far lead to the object.
+inline fn Marker.is_marked(self, arena: Arena, object: u32) -> Bool {
+  if @old_fates.get(object) is some(fate) { return fate != :dropped }
+  if arena.is_node(object) { return copying.is_moved(arena.nodes, object) }
+  @found.is_leaf_reached[position_of(object)]
 }
 
-// Only a writable node's link can be to something young.
-inline fn OldMarker.note(self, arena: Arena, edit found: Found, link: u32, position: u32) {
-  if link < @fates.size {
-    if @fates[link] == :dropped { found.old_nodes.push(link) }
-  } else if position_of(link) < arena.old.leaf_count {
-    found.is_leaf_reached[position_of(link)] = true
-  } else {
-    found.links.push(Link { position, target: link })
+// Counts the old nodes and the leaves that weren't reached. The copier counts the young nodes.
+fn Marker.tally_garbage(self, arena: Arena) -> List<Usage> {
+  var garbage = List.filled(arena.usage.size, Usage {})
+  each_run(@old_fates, :dropped, (start, end) => {
+    for entry in arena.nodes.contents[start..end] { arena.node_pool.tally(entry, 1, edit garbage) }
+  })
+
+  var position = 0
+  while @found.is_leaf_reached[position + 1..].find(false) is some(gap) {
+    position += 1 + gap
+    arena.leaf_pool.tally(arena.leaves[position], 1, edit garbage)
   }
+
+  garbage
 }
 
-// Old nodes are still in breadth-first order, so what one leads to is often a run that starts with
-// it. This marks that run for as long as it grows, and seals it if nothing else is linked to.
-fn OldMarker.mark_run(
-  edit self,
-  arena: Arena,
-  edit found: Found,
-  first: u32,
-  graph: ProofOnly<Graph>,
-) {
-  proved require @has_true_seals(graph) and graph.entries == arena.node_pool.store.entries
-  proved require every node in 0..@fates.size {
-    arena.nodes.contents.get(node) == graph.entry(node)
+// Frees the lists that know the leaves by their positions. Returns which of their entries are in
+// use, and which of the old ones were reached.
+fn Marker.finish_leaves(edit self, edit arena: Arena) -> (List<Bool>, List<Bool>) {
+  claim result.0.size == arena.leaf_pool.count() and result.0[0]
+
+  (leaves, is_reached) = (replace(edit arena.leaves, [0]), replace(edit @found.is_leaf_reached, []))
+  counts = leaf_counts.by_entry(leaves, is_reached, arena.leaf_pool.count())
+  is_used = counts.map(count => count > 0)
+  arena.merged.note_leaves(leaves, is_reached, counts)
+  (is_used, copy is_reached[..arena.old.leaf_count])
+}
+
+// Puts the copies in place of the young nodes, and adds those that had none to the garbage. Returns
+// every node's fate, and the clusters that were copied.
+fn Marker.finish_nodes(
+  take self,
+  edit arena: Arena,
+  edit garbage: [Usage],
+) -> (List<Fate>, List<Original>) {
+  proved require @copier.fits_nodes(arena) and @copier.awaits([])
+  proved require @old_fates.get(null) == :distinct
+  proved require every node in @found.unmergeable { node >= @old_fates.size }
+  claim (old @copier.task.journal).is_in_place(arena.nodes)
+    and (old @copier).old_links(old arena).is_prefix_of(arena.nodes.links)
+  claim result.0.size == arena.nodes.count() and result.0[null] == :distinct
+  claim every node in 0..result.0.size {
+    (result.0[node] == :dropped) == ((old @old_fates).get(node) == :dropped)
   }
 
-  claim @has_true_seals(graph) and marks_only_shareable(graph, old @fates, @fates)
-  claim if (old @fates).get(first) == :dropped and graph.is_shareable(first) {
-    unmarked(@fates) < unmarked(old @fates)
-  }
-
-  var node = first, end = first + 1, is_closed = true
-  while node < end and @fates[node] == :dropped and is_shareable(arena, node) {
-    decreases @fates.size - node
-    invariant first <= node <= end
-      and first < end
-      and marks_only_shareable(graph, old @fates, @fates)
-    invariant every each in first..node { each < @fates.size and graph.is_shareable(each) }
-
-    @fates[node] = :distinct
-    for link in arena.nodes.links_of(node) {
-      if link >= @fates.size {
-        found.is_leaf_reached[position_of(link)] = true
-      } else if link == end {
-        end += 1
-      } else if link != null and not first <= link < end {
-        is_closed = false
-        if @fates[link] == :dropped { found.old_nodes.push(link) }
-      }
-    }
-
-    node += 1
-  }
-
-  for left in node..end { found.old_nodes.push(left) }
-  cluster = Cluster { first, size: end - first }
-  if is_closed and node == end and seals.is_worth_sealing(cluster, @sealings) {
-    @newly_sealed.push(cluster)
-  }
+  Marker { copier, found, old_fates } = take self
+  originals = copier.finish(edit arena, edit garbage)
+  var fates = old_fates
+  fates.grow_to(arena.nodes.count(), :undecided)
+  for node in found.unmergeable { fates[node] = :distinct }
+  (fates, originals)
 }

@@ -58,15 +58,15 @@ spec fn is_under_way(
 }
 
 // What's true before and after each list of roots is followed.
-spec fn is_between_roots(arena: Arena, fates: [Fate], copier: Copier, found: Found) -> Bool {
-  graph = copier.task.journal.graph
+spec fn Marker.is_between_roots(self, arena: Arena) -> Bool {
+  graph = @copier.task.journal.graph
   graph.first_young == arena.old.node_count
-    and copier.fits(arena)
-    and copier.awaits([])
-    and found.links == []
-    and has_marked_old(copier.task.journal, fates, copier.old_links(arena), [])
+    and @copier.fits(arena)
+    and @copier.awaits([])
+    and @found.links == []
+    and has_marked_old(@copier.task.journal, @old_fates, @copier.old_links(arena), [])
     and (every cluster in arena.old.seals.clusters { is_shareable_run(graph, cluster) })
-    and (every node in found.unmergeable { node >= graph.first_young })
+    and (every node in @found.unmergeable { node >= graph.first_young })
     and every position in 0..arena.old.leaf_count { graph.leaves.get(position) == position }
 }
 
@@ -259,6 +259,27 @@ proof fn only_shareable_merge(before: Arena, journal: Journal) {
         or numbers.of(a) == no_index
         or before.object(a).contents.state == :shareable
     }
+  }
+}
+
+proof fn marking_is_done(before: Arena, journal: Journal, marks: Marks, after: Arena) {
+  require is_finished(before, journal, marks.fates, after), marks.numbers == journal.numbers
+  require after.old.node_count == before.old.node_count,
+    after.old.entry_uses == before.old.entry_uses
+  require every cluster in after.old.seals.clusters { is_shareable_run(journal.graph, cluster) }
+  require marks.is_leaf_used.size == after.leaf_pool.count(), marks.is_leaf_used[0]
+  require marks.fates[null] == :distinct,
+    every node in Int(after.old.node_count)..marks.fates.size { marks.fates[node] != :dropped }
+
+  claim marks.fit(after) and is_marking(before, marks, after)
+
+  nodes_are_laid_out(before, journal, marks.fates, after)
+  objects_follow(before, journal, marks, after)
+  only_shareable_merge(before, journal)
+  prove after.nodes.contents[..after.old.node_count]
+    == before.nodes.contents[..after.old.node_count]
+  prove every cluster in after.old.seals.clusters {
+    cluster.is_shareable(after.nodes.contents[..after.old.node_count], after.node_pool)
   }
 }
 
