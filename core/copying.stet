@@ -194,6 +194,14 @@ type Progress { at: Size, end: Size, count: Size, position_count: Size }
 
 // Gives each link from `start` on its new target. A link to a leaf gets the leaf's entry in place
 // of its position, so equal leaves are already one. Returns how many forwarding positions it noted.
+//
+// There are three ways to copy a node, and each pass takes the first that gets anywhere. The first
+// two are only for speed.
+// - `copy_list` is for a chain of shareable nodes with one link each, when no other link is
+//   waiting.
+// - `copy_small_nodes` is for most other shareable nodes. It also redirects the links that need no
+//   copy, which are those to leaves and to nodes that have one already.
+// - `copy_any_node` is for the rest, such as a node that's wide or can't be merged.
 fn Copier.copy_cluster(edit self, edit arena: Arena, edit found: Found, start: Size) -> Size {
   proved require @is_for(arena) and @has_copies() and @task.journal == @task.before
   proved require @task.is_at(arena.nodes.contents, arena.nodes.links, @links, start, start + 1)
@@ -209,109 +217,23 @@ fn Copier.copy_cluster(edit self, edit arena: Arena, edit found: Found, start: S
     )
 
   @forwarding_stretches.clear()
-  first = @first_node + u32(@node_count)
   var done = Progress { at: start, end: start + 1, count: 0, position_count: 0 }
   while done.at < done.end {
     decreases (arena.nodes.contents.size - @node_count - done.count, done.end - done.at)
-    invariant @is_for(arena)
-      and @task.continues(old @task)
-      and @task.journal.sources.size == copied + done.count
-
-    // The journal tells the truth about the real lists, and the links before `at` are redirected.
-    invariant @task.is_at(arena.nodes.contents, arena.nodes.links, @links, done.at, done.end)
-    invariant @task.journal.entries_from(0).is_prefix_of(@contents)
+    invariant @has_reached(arena, done) and @task.continues(old @task)
     invariant found.has_deferred(old found, @task.journal, start + 1)
-    invariant done.position_count <= @forwarding_positions.size
-      and lists_each(
-        @forwarding_positions[..done.position_count],
-        @forwarding_stretches,
-        @task.journal.positions_from(copied),
-      )
 
     proof journal.next_link(
       @task, arena.nodes.contents, arena.nodes.links, @links, done.at, done.end,
     )
-    target = @links[done.at]
+    (at, target) = (done.at, @links[done.at])
     is_young = @first_node <= target < arena.nodes.count()
-    spec (shorter, positions_before) = (@links, @forwarding_positions[..done.position_count])
-    @make_room(done, if is_young { arena.nodes.links_of(target).size } else { 0 })
-    proof journal.room_step(
-      @task, arena.nodes.contents, arena.nodes.links, shorter, done.at, done.end, @links,
-    )
-    spec (earlier, stretches_before) = (@task.journal, @forwarding_stretches)
-    prove earlier.entries_from(0).is_prefix_of(@contents)
-      and @forwarding_positions[..done.position_count] == positions_before
-    from = Source {
-      first_young: @first_node,
-      first_copy: first + u32(done.count),
-      link_starts: arena.nodes.link_starts,
-      entries: arena.node_pool.store.entries,
-      leaves: arena.leaves,
+    @make_room(arena, done, if is_young { arena.nodes.links_of(target).size } else { 0 })
+    if is_young and done.end == at + 1 { done = @advance_by_list(edit arena, done) }
+    if done.at == at { done = @advance_by_small_nodes(edit arena, edit found, done) }
+    if done.at == at {
+      done = @advance_by_one_link(edit arena, edit found, done, is_young)
     }
-
-    edit contents = @contents[@node_count + done.count..]
-    before = done.at
-    if is_young and done.end == done.at + 1 {
-      stretch = copy_list(
-        from,
-        edit arena.nodes.contents,
-        edit arena.nodes.links,
-        edit contents,
-        edit @links,
-        done.at,
-        edit @task,
-      )
-      proof journal.lists_grow(earlier, @task.journal, copied)
-      if stretch.count > 0 {
-        proof stretch_is_listed(
-          positions_before,
-          stretches_before,
-          earlier.positions_from(copied),
-          stretch,
-        )
-        @forwarding_stretches.push(stretch)
-        done = Progress {
-          ..done,
-          at: done.at + stretch.count,
-          end: done.end + stretch.count,
-          count: done.count + stretch.count,
-        }
-
-        continue
-      }
-    }
-
-    done = copy_small_nodes(
-      from,
-      edit arena.nodes.contents,
-      edit arena.nodes.links,
-      edit contents,
-      edit @links,
-      edit @forwarding_positions[done.position_count..],
-      edit found.is_leaf_reached,
-      done,
-      edit @task,
-    )
-    proof journal.lists_grow(earlier, @task.journal, copied)
-    prove @forwarding_positions[..done.position_count]
-      == positions_before + @task.journal.positions_from(earlier.sources.size)
-    if done.at > before { continue }
-    proof journal.next_link(
-      @task, arena.nodes.contents, arena.nodes.links, @links, done.at, done.end,
-    )
-    if is_young {
-      done = @copy_any_node(edit arena, edit found, done)
-      proof journal.lists_grow(earlier, @task.journal, copied)
-      prove @forwarding_positions[..done.position_count]
-        == positions_before + @task.journal.positions_from(earlier.sources.size)
-    } else {
-      proof journal.redirect_step(
-        @task, arena.nodes.contents, arena.nodes.links, @links, done.at, done.end, target,
-      )
-      found.old_nodes.push(target)
-    }
-
-    done.at += 1
   }
 
   @node_count += done.count
@@ -320,14 +242,131 @@ fn Copier.copy_cluster(edit self, edit arena: Arena, edit found: Found, start: S
 }
 
 // Makes room for one more node with that many links, and for a stretch of small ones after it.
-inline fn Copier.make_room(edit self, done: Progress, link_count: Size) {
+inline fn Copier.make_room(edit self, arena: Arena, done: Progress, link_count: Size) {
+  proved require @has_reached(arena, done)
+  claim @has_reached(arena, done) and (old @links).is_prefix_of(@links)
+
   grow_past(edit @contents, @node_count + done.count)
   grow_past(edit @forwarding_positions, done.position_count)
   grow_past(edit @links, done.end + link_count + most_small_links)
+  proof journal.room_step(
+    @task,
+    arena.nodes.contents,
+    arena.nodes.links,
+    old @links,
+    done.at,
+    done.end,
+    @links,
+  )
+  prove @forwarding_positions[..done.position_count]
+    == (old @forwarding_positions)[..done.position_count]
 }
 
 inline fn grow_past(edit list: List<u32>, index: Size) {
   if index >= list.size { list.grow_to(index + 1 + min(index, 1 << 14), 0) }
+}
+
+inline fn Copier.advance_by_list(edit self, edit arena: Arena, done: Progress) -> Progress {
+  proved require @has_reached(arena, done) and done.end == done.at + 1
+  claim @has_advanced(old self, arena, done, result) and @task.journal.defers_none_from(done.end)
+
+  from = Source {
+    first_young: @first_node,
+    first_copy: @first_node + u32(@node_count + done.count),
+    link_starts: arena.nodes.link_starts,
+    entries: arena.node_pool.store.entries,
+    leaves: arena.leaves,
+  }
+
+  stretch = copy_list(
+    from,
+    edit arena.nodes.contents,
+    edit arena.nodes.links,
+    edit @contents[@node_count + done.count..],
+    edit @links,
+    done.at,
+    edit @task,
+  )
+  proof journal.lists_grow(old @task.journal, @task.journal, @node_count)
+  if stretch.count == 0 { return done }
+
+  proof stretch_is_listed(
+    @forwarding_positions[..done.position_count],
+    @forwarding_stretches,
+    (old @task.journal).positions_from(@node_count),
+    stretch,
+  )
+  @forwarding_stretches.push(stretch)
+  Progress {
+    ..done,
+    at: done.at + stretch.count,
+    end: done.end + stretch.count,
+    count: done.count + stretch.count,
+  }
+}
+
+inline fn Copier.advance_by_small_nodes(
+  edit self,
+  edit arena: Arena,
+  edit found: Found,
+  done: Progress,
+) -> Progress {
+  proved require @has_reached(arena, done) and done.at < done.end
+  claim @has_advanced(old self, arena, done, result) and @task.journal.defers_none_from(done.end)
+  claim result.at > done.at or @needs_care(@links[done.at])
+
+  from = Source {
+    first_young: @first_node,
+    first_copy: @first_node + u32(@node_count + done.count),
+    link_starts: arena.nodes.link_starts,
+    entries: arena.node_pool.store.entries,
+    leaves: arena.leaves,
+  }
+
+  now = copy_small_nodes(
+    from,
+    edit arena.nodes.contents,
+    edit arena.nodes.links,
+    edit @contents[@node_count + done.count..],
+    edit @links,
+    edit @forwarding_positions[done.position_count..],
+    edit found.is_leaf_reached,
+    done,
+    edit @task,
+  )
+  proof journal.lists_grow(old @task.journal, @task.journal, @node_count)
+  prove @lists_new_positions(old self, done, now)
+  now
+}
+
+// The next link is to a young node that has no copy yet, or to an old one, which is left for later.
+inline fn Copier.advance_by_one_link(
+  edit self,
+  edit arena: Arena,
+  edit found: Found,
+  done: Progress,
+  is_young: Bool,
+) -> Progress {
+  proved require @has_reached(arena, done) and done.at < done.end <= @links.size
+  proved require @needs_care(@links[done.at])
+    and is_young == (@first_node <= @links[done.at] < arena.nodes.count())
+  claim @has_advanced(old self, arena, done, result) and result.at > done.at
+  claim found.has_deferred(old found, @task.journal, done.end)
+
+  proof journal.next_link(@task, arena.nodes.contents, arena.nodes.links, @links, done.at, done.end)
+  if not is_young {
+    target = @links[done.at]
+    proof journal.redirect_step(
+      @task, arena.nodes.contents, arena.nodes.links, @links, done.at, done.end, target,
+    )
+    found.old_nodes.push(target)
+    return Progress { ..done, at: done.at + 1 }
+  }
+
+  now = @copy_any_node(edit arena, edit found, done)
+  proof journal.lists_grow(old @task.journal, @task.journal, @node_count)
+  prove @lists_new_positions(old self, done, now)
+  Progress { ..now, at: now.at + 1 }
 }
 
 fn Copier.copy_any_node(

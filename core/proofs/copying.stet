@@ -62,6 +62,47 @@ spec fn Copier.has_copies(self) -> Bool {
     and @task.journal.entries_from(0).is_prefix_of(@contents)
 }
 
+// What's true partway through a cluster. The journal tells the truth about the real lists, the
+// links before `done.at` are redirected, and the copier knows where it put each node's new number.
+spec fn Copier.has_reached(self, arena: Arena, done: Progress) -> Bool {
+  journal = @task.journal
+  @is_for(arena)
+    and journal.sources.size == @node_count + done.count
+    and @task.is_at(arena.nodes.contents, arena.nodes.links, @links, done.at, done.end)
+    and journal.entries_from(0).is_prefix_of(@contents)
+    and done.position_count <= @forwarding_positions.size
+    and lists_each(
+      @forwarding_positions[..done.position_count],
+      @forwarding_stretches,
+      journal.positions_from(@node_count),
+    )
+}
+
+// What each way of copying leaves true. It gets further, or else leaves the queue as it was.
+spec fn Copier.has_advanced(
+  self,
+  earlier: Copier,
+  arena: Arena,
+  was: Progress,
+  now: Progress,
+) -> Bool {
+  @has_reached(arena, now)
+    and @task.continues(earlier.task)
+    and (now.count > was.count or (now.count == was.count and now.end == was.end))
+    and (now.at > was.at or (now == was and @links == earlier.links))
+}
+
+// Whether a link is to an old node, or to a young one that has no copy yet.
+spec fn Copier.needs_care(self, target: u32) -> Bool {
+  target < @first_node or not @task.journal.knows(target)
+}
+
+spec fn Copier.lists_new_positions(self, earlier: Copier, was: Progress, now: Progress) -> Bool {
+  @forwarding_positions.first_items(now.position_count)
+    == earlier.forwarding_positions.first_items(was.position_count)
+      + @task.journal.positions_from(earlier.task.journal.sources.size)
+}
+
 // Each original is a run of the copies, and knows where its links are.
 spec fn Copier.has_true_originals(self, journal: Journal) -> Bool {
   every cluster: Cluster {
