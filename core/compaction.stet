@@ -6,6 +6,7 @@
 part proofs/compaction
 
 import ./arena { Arena, Object, counts_uses, has_no_links, shares_only_shareable }
+import ./by_object { ByObject }
 import ./clusters { Cluster }
 import ./fates { Fate, each_run, kept_of, next_with, next_without }
 import ./guessing { Guesser }
@@ -147,7 +148,7 @@ fn drop_objects(
   forwarding.redirect(edit ties.objects)
   forwarding.redirect(edit ties.owners)
   for _, edit node in arena.old.memories { node = forwarding.of(node) }
-  arena.old.seals.renumber(marks.fates, forwarding.numbers[forwarding.leaf_count..], leaf_numbers)
+  arena.old.seals.renumber(marks.fates, forwarding.numbers.of_nodes(), leaf_numbers)
   spec (before, after) = (old arena.nodes.contents, arena.nodes.contents)
   prove every at, cluster in old arena.old.seals.clusters {
     arena.old.seals.clusters[at].is_shareable(after, arena.node_pool)
@@ -258,18 +259,18 @@ fn drop_unused_entries(edit pool: Pool, edit uses: List<u32>, edit contents: [u3
   }
 }
 
-// Each object's new number, or `no_index` for garbage. The leaves' numbers are just below the
-// nodes' if they're allowed to wrap, so one table serves both, with no branch.
-type Forwarding { numbers: List<u32>, leaf_count: u32 } where leaf_count <= numbers.size
+// Each object's new number, or `no_index` for garbage.
+type Forwarding { numbers: ByObject<u32> }
 
 spec fn Forwarding.renumbering(self) -> Renumbering {
-  Renumbering { nodes: @numbers[@leaf_count..], leaves: @numbers[..@leaf_count].reversed() }
+  ByObject { items, leaf_count } = @numbers
+  Renumbering { nodes: items[leaf_count..], leaves: items[..leaf_count].reversed() }
 }
 
 fn Forwarding.new(leaf_numbers: [u32], fates: [Fate], merges: [Merge]) -> Forwarding {
   proved require not fates.has(:undecided) and leaf_numbers.size + fates.size <= no_index
-  claim result.leaf_count == leaf_numbers.size
-    and result.numbers.size == leaf_numbers.size + fates.size
+  claim result.numbers.leaf_count == leaf_numbers.size
+    and result.numbers.items.size == leaf_numbers.size + fates.size
   claim every entry in 0..leaf_numbers.size {
     result.renumbering().leaves[entry] == leaf_at(leaf_numbers[entry])
   }
@@ -280,11 +281,11 @@ fn Forwarding.new(leaf_numbers: [u32], fates: [Fate], merges: [Merge]) -> Forwar
         == if fates[node] == :dropped { no_index } else { rank(kept_of(fates), node) }
   }
 
-  var numbers = List.filled(leaf_numbers.size + fates.size, no_index), next: u32 = 0
+  var numbers = ByObject.filled(leaf_numbers.size, fates.size, no_index), next: u32 = 0
   for entry, number in leaf_numbers {
-    invariant numbers.size == leaf_numbers.size + fates.size
-    invariant every at in 0..numbers.size {
-      numbers[at]
+    invariant numbers.items.size == leaf_numbers.size + fates.size
+    invariant every at in 0..numbers.items.size {
+      numbers.items[at]
         == if leaf_numbers.size - entry <= at < leaf_numbers.size {
           leaf_at(leaf_numbers[leaf_numbers.size - 1 - at])
         } else {
@@ -292,10 +293,10 @@ fn Forwarding.new(leaf_numbers: [u32], fates: [Fate], merges: [Merge]) -> Forwar
         }
     }
 
-    numbers[leaf_numbers.size - 1 - entry] = leaf_at(number)
+    numbers.at(leaf_at(u32(entry))) = leaf_at(number)
   }
 
-  edit of_nodes = numbers[leaf_numbers.size..]
+  edit of_nodes = numbers.of_nodes()
   spec var done = 0
   each_run(fates, :distinct, (start, end) => {
     invariant 0 <= done <= start <= fates.size
@@ -326,20 +327,20 @@ fn Forwarding.new(leaf_numbers: [u32], fates: [Fate], merges: [Merge]) -> Forwar
     of_nodes[merge.node] = of_nodes[merge.into]
   }
 
-  Forwarding { numbers, leaf_count: u32(leaf_numbers.size) }
+  Forwarding { numbers }
 }
 
 inline fn Forwarding.of(self, object: u32) -> u32 {
-  claim if @numbers.size <= no_index { result == @renumbering().of(object) }
+  claim if @numbers.items.size <= no_index { result == @renumbering().of(object) }
 
-  @numbers[object +% @leaf_count]
+  @numbers.at(object)
 }
 
 // Whether each merge is of a young node, which reads the same as the kept one that it's merged into
 // once all of them are made. No two old nodes are equal, and an unmergeable node's entry is its
 // own.
 fn are_sound(merges: [Merge], arena: Arena, fates: [Fate], forwarding: Forwarding) -> Bool {
-  proved require forwarding.numbers.size <= no_index
+  proved require forwarding.numbers.items.size <= no_index
   spec numbers = forwarding.renumbering()
   claim if result {
     every merge in merges { is_sound_merge(arena, fates, numbers, merge) }
@@ -375,7 +376,7 @@ fn are_sound(merges: [Merge], arena: Arena, fates: [Fate], forwarding: Forwardin
 inline fn prefetch_merges(nodes: Nodes, forwarding: Forwarding, soon: Merge, later: Merge) {
   nodes.contents.prefetch(later.into)
   nodes.link_starts.prefetch(later.into)
-  forwarding.numbers.prefetch(later.into +% forwarding.leaf_count)
+  forwarding.numbers.prefetch(later.into)
   nodes.links.prefetch(nodes.link_starts[soon.into])
 }
 
@@ -383,7 +384,7 @@ inline fn prefetch_merges(nodes: Nodes, forwarding: Forwarding, soon: Merge, lat
 // still to be read.
 fn slide(edit nodes: Nodes, fates: [Fate], forwarding: Forwarding) {
   proved require nodes.has_runs() and fates.size == nodes.count() and fates[null] != :dropped
-  proved require forwarding.numbers.size <= no_index
+  proved require forwarding.numbers.items.size <= no_index
   claim nodes.has_runs() and nodes.count() == rank(kept_of(fates), fates.size)
   claim every node in 0..fates.size {
     fates[node] == :dropped
@@ -448,7 +449,7 @@ inline fn move_run(edit nodes: Nodes, start: Size, end: Size, to: Size, forwardi
     nodes.link_starts[start] <= nodes.link_starts[node]
   }
 
-  proved require forwarding.numbers.size <= no_index
+  proved require forwarding.numbers.items.size <= no_index
   spec starts = old nodes.link_starts
   spec gap = starts[start] - starts[to]
   claim nodes.contents.size == old nodes.contents.size
@@ -483,7 +484,7 @@ inline fn move_run(edit nodes: Nodes, start: Size, end: Size, to: Size, forwardi
 }
 
 fn Forwarding.redirect(self, edit objects: [u32]) {
-  proved require @numbers.size <= no_index
+  proved require @numbers.items.size <= no_index
   claim @renumbering().redirects(old objects, objects)
 
   for edit object in objects { object = @of_kept(object) }

@@ -2,6 +2,7 @@
 // Neither merges anything, and a node that they miss is left for refinement.stet to decide.
 
 import ./arena { Arena }
+import ./by_object { ByObject }
 import ./census { Census }
 import ./fates { Fate, each_run, keeps_decided }
 import ./hashing
@@ -27,7 +28,6 @@ simd fn by_sole_links(arena: Arena, edit fates: [Fate]) {
 
   first = fates.find(:undecided) else return
   nodes = arena.nodes
-  leaf_count = u32(arena.leaf_pool.count())
   counts = Counts.new(arena, fates)
   for _ in 0..2 {
     if not fates[first..].has(:undecided) { return }
@@ -38,14 +38,14 @@ simd fn by_sole_links(arena: Arena, edit fates: [Fate]) {
           and fates[end] == :distinct
           and is_list(nodes, start, end)
           and are_all(fates[start..end], :undecided)
-          and are_all(counts.links_into[leaf_count + start + 1..leaf_count + end + 1], 1) {
+          and are_all(counts.links_into.of_nodes()[start + 1..end + 1], 1) {
         fates[start..end].fill(:distinct)
         has_decided = true
       } else {
         for node in reverse start..end {
           if fates[node] != :undecided { continue }
           is_distinct = nodes.links_of(node).any(
-            link => counts.links_into[link +% leaf_count] == 1
+            link => counts.links_into.at(link) == 1
               and (link >= fates.size or fates[link] == :distinct)
           )
           if is_distinct or counts.uses[nodes.contents[node]] == 1 {
@@ -63,14 +63,12 @@ simd fn by_sole_links(arena: Arena, edit fates: [Fate]) {
 }
 
 // How many undecided nodes have each entry, and how many of their links go to each object, up to 2.
-// A leaf's number wraps around to an index just below the nodes'.
-type Counts { uses: List<u8>, links_into: List<u8> }
+type Counts { uses: List<u8>, links_into: ByObject<u8> }
 
 simd fn Counts.new(arena: Arena, fates: [Fate]) -> Counts {
   nodes = arena.nodes
-  leaf_count = u32(arena.leaf_pool.count())
   var uses = List.filled(arena.node_pool.count(), u8(0))
-  var links_into = List.filled(leaf_count + fates.size, u8(0))
+  var links_into = ByObject.filled(arena.leaf_pool.count(), fates.size, u8(0))
   each_run(fates, :undecided, (run_start, run_end) => {
     for entry in nodes.contents[run_start..run_end] {
       // A branch is quicker here, where a long list would keep storing to one place.
@@ -80,11 +78,9 @@ simd fn Counts.new(arena: Arena, fates: [Fate]) -> Counts {
     for start in run_start..run_end by block_size {
       end = min(start + block_size, run_end)
       if is_list(nodes, start, end) {
-        for edit count in links_into[leaf_count + start + 1..leaf_count + end + 1] {
-          count_up(edit count)
-        }
+        for edit count in links_into.of_nodes()[start + 1..end + 1] { count_up(edit count) }
       } else {
-        for link in nodes.links_in(start, end) { count_up(edit links_into[link +% leaf_count]) }
+        for link in nodes.links_in(start, end) { count_up(edit links_into.at(link)) }
       }
     }
   })

@@ -4,6 +4,7 @@
 // handle has null for both.
 
 import ./arena { Arena }
+import ./by_object { ByObject }
 import ./nodes { null }
 
 pub data Tie { object: u32, owner: u32 }
@@ -39,10 +40,10 @@ pub fn Ties.empty_lost(edit self, arena: Arena, is_marked: fn(u32) -> Bool) {
     @at(at) == (old self).at(at) or (@at(at) == empty and (old @owners)[at] != null)
   }
 
-  search = @search(arena, is_marked)
+  statuses = @search(arena, is_marked)
   for at in 0..@count() {
     owner = @owners[at]
-    if owner != null and not is_marked(owner) and search.status(owner) != :reached {
+    if owner != null and not is_marked(owner) and statuses.at(owner) != :reached {
       (@objects[at], @owners[at]) = (null, null)
     }
   }
@@ -51,8 +52,9 @@ pub fn Ties.empty_lost(edit self, arena: Arena, is_marked: fn(u32) -> Bool) {
 // Finds the objects that only attachments keep alive. The marker can't, since it doesn't say which
 // objects it has just reached, and looking at every owner again after each would be quadratic. This
 // never reads an object that's marked, whose links may have been overwritten.
-fn Ties.search(self, arena: Arena, is_marked: fn(u32) -> Bool) -> Search {
-  var search = Search.new(arena), pending = List<u32>(), waiting = List<Tie>()
+fn Ties.search(self, arena: Arena, is_marked: fn(u32) -> Bool) -> ByObject<Status> {
+  var statuses = ByObject.filled(arena.leaves.size, arena.nodes.count(), Status.unreached)
+  var pending = List<u32>(), waiting = List<Tie>()
   for at in 0..@count() {
     tie = @at(at)
     if tie.object == tie.owner or is_marked(tie.object) { continue }
@@ -60,16 +62,16 @@ fn Ties.search(self, arena: Arena, is_marked: fn(u32) -> Bool) -> Search {
       pending.push(tie.object)
     } else {
       waiting.push(tie)
-      search.status(tie.owner) = :awaited
+      statuses.at(tie.owner) = :awaited
     }
   }
 
   waiting.sort_by_int(tie => tie.owner)
   while pending.pop() is some(object) {
-    decreases (search.statuses.count(status => status != :reached), pending.size)
+    decreases (statuses.items.count(status => status != :reached), pending.size)
 
     if is_marked(object) { continue }
-    status = replace(edit search.status(object), :reached)
+    status = replace(edit statuses.at(object), :reached)
     if status == :reached { continue }
 
     pending.extend(arena.links_of(object))
@@ -81,22 +83,10 @@ fn Ties.search(self, arena: Arena, is_marked: fn(u32) -> Bool) -> Search {
     }
   }
 
-  search
+  statuses
 }
 
 type Status =
   | unreached
   | awaited  // It's unreached, and owns an object that's waiting for it.
   | reached
-
-// The leaves' numbers are just below the nodes' if they're allowed to wrap, so one list has both.
-type Search { statuses: List<Status>, leaf_count: u32 }
-
-fn Search.new(arena: Arena) -> Search {
-  Search {
-    statuses: List.filled(arena.leaves.size + arena.nodes.count(), Status.unreached),
-    leaf_count: u32(arena.leaves.size),
-  }
-}
-
-inline fn Search.status(self, object: u32) -> edit Status { @statuses[object +% @leaf_count] }
