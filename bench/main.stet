@@ -2,9 +2,9 @@
 import ./service { Service }
 import ./shapes { Shape }
 
-type Usage {}
+type BadArguments {}
 
-Usage is Shown {
+BadArguments is Shown {
   fn text(self) -> Text {
     "usage: bench [OBJECTS [SHAPE]] or bench COUNT service|tiny, with at least 100"
   }
@@ -58,13 +58,13 @@ fn timed<E>(name: Str, work: fn() fails E) fails E {
 
 fn main() {
   args = Env.args()
-  size = if args.first() is some(arg) { arg.to_int() else fail Usage {} } else { 4_000_000 }
-  if size < 100 or args.size > 2 { fail Usage {} }
+  size = if args.first() is some(arg) { arg.to_int() else fail BadArguments {} } else { 4_000_000 }
+  if size < 100 or args.size > 2 { fail BadArguments {} }
   if args.get(1) is some(arg) {
     name = arg.utf8_lossy()
     if name == "service" { return time_service(size) }
     if name == "tiny" { return time_tiny_heaps(size) }
-    time(Shape.from_name(name) else fail Usage {}, size)
+    time(Shape.from_name(name) else fail BadArguments {}, size)
   } else {
     for shape in Shape.all { time(shape, size) }
   }

@@ -20,11 +20,13 @@ pub fn reconsider(arena: Arena, edit marks: Marks) {
   is_novel = find_novel(arena, marks)
   var is_in_doubt = List.filled(arena.node_pool.count(), false)
   for offset, novel in is_novel {
-    if not novel { is_in_doubt[arena.nodes.contents[old_count + offset]] = true }
+    if not novel {
+      is_in_doubt[arena.nodes.entry_ids[old_count + offset]] = true
+    }
   }
 
   if not is_in_doubt.has(true) { return }
-  for node, entry in arena.nodes.contents[..old_count] {
+  for node, entry in arena.nodes.entry_ids[..old_count] {
     if is_in_doubt[entry] and marks.fates[node] == :distinct { marks.fates[node] = :undecided }
   }
 }
@@ -43,7 +45,7 @@ fn find_novel(arena: Arena, marks: Marks) -> List<Bool> {
   for _ in 0..4 {
     unknown.reverse()
     unknown.retain(node => {
-      novel = arena.nodes.contents[node] >= arena.old.entry_uses.size
+      novel = arena.nodes.entry_ids[node] >= arena.old.entry_uses.size
         or arena.nodes.links_of(node).any(link => {
           if arena.is_node(link) {
             link >= old_count and is_novel[link - old_count]

@@ -5,6 +5,7 @@ part soundness
 
 import ./footprint
 import ./guessing { Guesser }
+import ./maps
 import ./measures { Measure }
 import ./merged { Merged }
 import ./nodes { Nodes, leaf_at, no_index, null, position_of }
@@ -89,7 +90,7 @@ pub inline fn Arena.has(self, object: u32) -> Bool {
 
 pub inline fn Arena.entry_of(self, object: u32) -> Entry {
   if @is_node(object) {
-    @node_pool.store.entries[@nodes.contents[object]]
+    @node_pool.store.entries[@nodes.entry_ids[object]]
   } else {
     @leaf_pool.store.entries[@leaves[position_of(object)]]
   }
@@ -97,7 +98,7 @@ pub inline fn Arena.entry_of(self, object: u32) -> Entry {
 
 pub inline fn Arena.bytes_of(self, object: u32) -> edit [u8] {
   if @is_node(object) {
-    @node_pool.bytes_of(@nodes.contents[object])
+    @node_pool.bytes_of(@nodes.entry_ids[object])
   } else {
     @leaf_pool.bytes_of(@leaves[position_of(object)])
   }
@@ -169,9 +170,9 @@ pub inline fn Arena.add(
   node = @nodes.finish(entry)
   proof measures.are_unchanged(
     old @node_pool,
-    old @nodes.contents,
+    old @nodes.entry_ids,
     @node_pool,
-    @nodes.contents,
+    @nodes.entry_ids,
     node,
   )
   node
@@ -195,8 +196,8 @@ pub fn Arena.freeze(edit self, object: u32, state: State) {
 
   if @is_node(object) {
     proof young_draft_has_young_entry(self, object)
-    @nodes.contents[object] = @node_pool.freeze(@nodes.contents[object], state)
-    prove @nodes.contents[..@old.node_count] == (old @nodes.contents)[..@old.node_count]
+    @nodes.entry_ids[object] = @node_pool.freeze(@nodes.entry_ids[object], state)
+    prove @nodes.entry_ids[..@old.node_count] == (old @nodes.entry_ids)[..@old.node_count]
     prove @has_true_counts_and_seals()
   } else {
     @leaves[position_of(object)] = @leaf_pool.freeze(@leaves[position_of(object)], state)
@@ -216,7 +217,7 @@ pub fn Arena.reopen(edit self, object: u32) {
   if @is_old(object) { @old = Old {} }
 
   if @is_node(object) {
-    @nodes.contents[object] = @node_pool.reopen(@nodes.contents[object])
+    @nodes.entry_ids[object] = @node_pool.reopen(@nodes.entry_ids[object])
     @extra_entries = max(@extra_entries, @node_pool.count() - @nodes.count())
   } else {
     @leaves[position_of(object)] = @leaf_pool.reopen(@leaves[position_of(object)])
@@ -233,7 +234,7 @@ pub fn Arena.group_by_contents(edit self) {
   @node_pool.end_corrections()
   @leaf_pool.end_corrections()
   if @node_pool.find_repeats() is some(firsts) {
-    for edit entry in @nodes.contents[@old.node_count..] { entry = firsts[entry] }
+    for edit entry in @nodes.entry_ids[@old.node_count..] { entry = firsts[entry] }
   }
 
   if @leaf_pool.find_repeats() is some(firsts) {
@@ -254,7 +255,7 @@ pub fn Arena.give_room_back(edit self) {
   @usage.shrink_to_fit()
   @old.entry_uses.shrink_to_fit()
   @old.seals.give_room_back()
-  footprint.fit_table(edit @old.memories)
+  maps.give_room_back(edit @old.memories)
 }
 
 // Counts the usage afresh, once a collection has made every object old.
@@ -271,7 +272,7 @@ pub fn Arena.count_usage(edit self) {
     @leaf_pool.tally(u32(entry), 1, edit @usage)
   }
 
-  spec (of_leaves, entries) = (@usage, @nodes.contents)
+  spec (of_leaves, entries) = (@usage, @nodes.entry_ids)
   prove entries[..@old.node_count] == entries
   for entry in 1..@old.entry_uses.size {
     invariant every measure: Measure {

@@ -17,7 +17,7 @@ pub fn expect_true_old(arena: Arena) {
 
   var uses = List.filled(arena.old.entry_uses.size, u32(0))
   for node in 0..node_count {
-    uses[arena.nodes.contents[node]] += 1
+    uses[arena.nodes.entry_ids[node]] += 1
     if arena.entry_of(node).state == :writable { continue }
     for link in arena.links_of(node) { expect link < node_count or position_of(link) < leaf_count }
   }

@@ -10,22 +10,22 @@ pub data Cluster { first: u32, size: u32 }
 
 pub inline fn Cluster.has(self, object: u32) -> Bool { object -% @first < @size }
 
-pub fn Cluster.contents(self, nodes: Nodes) -> [u32] { nodes.contents[@first..@first + @size] }
+pub fn Cluster.entry_ids(self, nodes: Nodes) -> [u32] { nodes.entry_ids[@first..@first + @size] }
 
 pub fn Cluster.links(self, nodes: Nodes) -> [u32] { nodes.links_in(@first, @first + @size) }
 
-pub spec fn Cluster.is_shareable(self, contents: [u32], pool: Pool) -> Bool {
-  @first < @first + @size <= contents.size
-    and every node in @first..@first + @size { pool.contents(contents[node]).state == :shareable }
+pub spec fn Cluster.is_shareable(self, entry_ids: [u32], pool: Pool) -> Bool {
+  @first < @first + @size <= entry_ids.size
+    and every node in @first..@first + @size { pool.contents(entry_ids[node]).state == :shareable }
 }
 
 pub data Original { cluster: Cluster, links_start: u32, has_copies: Bool = false }
 
 // Where marking copies nodes to.
-pub data Space { first_node: u32, contents: [u32], links: [u32] }
+pub data Space { first_node: u32, entry_ids: [u32], links: [u32] }
 
-fn Space.contents_of(self, cluster: Cluster) -> [u32] {
-  @contents[cluster.first - @first_node..][..cluster.size]
+fn Space.entry_ids_of(self, cluster: Cluster) -> [u32] {
+  @entry_ids[cluster.first - @first_node..][..cluster.size]
 }
 
 // Whether the cluster has the original's contents, and its links, with those inside it moved along.
@@ -33,8 +33,8 @@ pub spec fn Space.repeats(self, cluster: Cluster, links: [u32], earlier: Origina
   original = earlier.cluster
   original.size == cluster.size
     and (every offset in 0..Int(cluster.size) {
-      @contents.get(cluster.first - @first_node + offset)
-        == @contents.get(original.first - @first_node + offset)
+      @entry_ids.get(cluster.first - @first_node + offset)
+        == @entry_ids.get(original.first - @first_node + offset)
     })
     and every at in 0..links.size {
       @links.get(earlier.links_start + at) is some(link)
@@ -83,7 +83,7 @@ pub fn Originals.find_or_add(
   }
 
   links = space.links[links_start..][..link_count]
-  hash = hash_of(cluster, space.contents_of(cluster), links)
+  hash = hash_of(cluster, space.entry_ids_of(cluster), links)
   edit original = @by_hash.get_or_insert(hash, Original { cluster, links_start })
   if original.cluster != cluster and is_copy(space, cluster, links, original) {
     if not original.has_copies { @repeated.push(original.cluster) }
@@ -100,9 +100,9 @@ pub fn Originals.list(self) -> List<Original> { @by_hash.values() }
 // Larger clusters are rare enough to be told apart by how they start.
 pub const most_hashed = 1 << 16
 
-simd fn hash_of(cluster: Cluster, contents: [u32], links: [u32]) -> u32 {
+simd fn hash_of(cluster: Cluster, entry_ids: [u32], links: [u32]) -> u32 {
   var hash = cluster.size
-  for at, entry in contents.first_items(most_hashed) {
+  for at, entry in entry_ids.first_items(most_hashed) {
     hash +%= hashing.of_word(entry, u32.wrap(-1 - at))
   }
 
@@ -121,7 +121,7 @@ simd fn is_copy(space: Space, cluster: Cluster, links: [u32], earlier: Original)
   claim if result { space.repeats(cluster, links, earlier) }
 
   original = earlier.cluster
-  if space.contents_of(cluster) != space.contents_of(original) { return false }
+  if space.entry_ids_of(cluster) != space.entry_ids_of(original) { return false }
 
   original_links = space.links[earlier.links_start..][..links.size]
   distance = cluster.first - original.first

@@ -25,7 +25,7 @@ pub spec fn is_compaction(
   after: Arena,
   numbers: Renumbering,
 ) -> Bool {
-  numbers.nodes.size == before.nodes.contents.size
+  numbers.nodes.size == before.nodes.entry_ids.size
     and numbers.leaves.size == before.leaf_pool.count()
     and numbers.of(null) == null
     and (every node in 0..before.old.node_count {
@@ -78,15 +78,20 @@ pub fn compact(
   count_uses(
     edit arena.old.entry_uses,
     arena.node_pool.count(),
-    arena.nodes.contents,
+    arena.nodes.entry_ids,
     arena.old.node_count,
     marks.fates,
   )
   numbers = drop_objects(edit arena, marks, merges, edit roots, edit ties)
-  proof counts_kept((old arena).nodes.contents, marks.fates, arena.nodes.contents, marks.fates.size)
+  proof counts_kept(
+    (old arena).nodes.entry_ids,
+    marks.fates,
+    arena.nodes.entry_ids,
+    marks.fates.size,
+  )
   proof slid_nodes_are_sound(old arena, marks, arena.nodes, numbers)
   spec slid = arena.nodes
-  drop_unused_entries(edit arena.node_pool, edit arena.old.entry_uses, edit arena.nodes.contents)
+  drop_unused_entries(edit arena.node_pool, edit arena.old.entry_uses, edit arena.nodes.entry_ids)
   arena.leaves = List.filled_by(arena.leaf_pool.count(), entry => u32(entry))
   arena.old.node_count = u32(arena.nodes.count())
   arena.old.leaf_count = u32(arena.leaves.size)
@@ -99,7 +104,7 @@ pub fn compact(
 
   prove arena.nodes.is_laid_out(arena.node_pool)
   prove has_no_links(arena.leaf_pool)
-  proof entries_are_few(arena.old.entry_uses, arena.nodes.contents, arena.old.entry_uses.size)
+  proof entries_are_few(arena.old.entry_uses, arena.nodes.entry_ids, arena.old.entry_uses.size)
   proof objects_follow(old arena, marks, slid, numbers, arena)
   proof only_shareable_merge(old arena, marks, slid, numbers)
   numbers
@@ -113,13 +118,13 @@ fn drop_objects(
   edit ties: Ties,
 ) -> ProofOnly<Renumbering> {
   proved require marks.fits_objects(arena) and not marks.fates.has(:undecided)
-  proved require arena.old.seals.are_shareable(arena.nodes.contents, arena.node_pool)
+  proved require arena.old.seals.are_shareable(arena.nodes.entry_ids, arena.node_pool)
   proved require (every root in roots { arena.has_marked(root) }) and are_marked(ties, arena)
   spec is_used = marks.is_leaf_used
   claim has_slid(old arena, marks, arena.nodes, result) and result.redirects(old roots, roots)
   claim redirects_ties(result, old ties, ties)
   claim every merge in merges { result.of(merge.node) == result.of(merge.into) }
-  claim arena.old.seals.are_shareable(arena.nodes.contents, arena.node_pool)
+  claim arena.old.seals.are_shareable(arena.nodes.entry_ids, arena.node_pool)
   claim arena.leaf_pool.count() == rank(is_used, is_used.size)
   claim every entry in 0..is_used.size {
     not is_used[entry]
@@ -149,7 +154,7 @@ fn drop_objects(
   forwarding.redirect(edit ties.owners)
   for _, edit node in arena.old.memories { node = forwarding.of(node) }
   arena.old.seals.renumber(marks.fates, forwarding.numbers.of_nodes(), leaf_numbers)
-  spec (before, after) = (old arena.nodes.contents, arena.nodes.contents)
+  spec (before, after) = (old arena.nodes.entry_ids, arena.nodes.entry_ids)
   prove every at, cluster in old arena.old.seals.clusters {
     arena.old.seals.clusters[at].is_shareable(after, arena.node_pool)
   } by {
@@ -163,17 +168,17 @@ fn drop_objects(
 fn count_uses(
   edit uses: List<u32>,
   entry_count: Size,
-  contents: [u32],
+  entry_ids: [u32],
   old_count: Size,
   fates: [Fate],
 ) {
-  proved require fates.size == contents.size
-    and old_count <= contents.size
+  proved require fates.size == entry_ids.size
+    and old_count <= entry_ids.size
     and not fates.has(:undecided)
-  proved require counts_uses(uses, contents[..old_count]) and uses.size <= entry_count
+  proved require counts_uses(uses, entry_ids[..old_count]) and uses.size <= entry_count
   claim uses.size == entry_count
   claim every entry in 0..uses.size {
-    uses[entry] == kept_uses(contents, fates, contents.size, entry)
+    uses[entry] == kept_uses(entry_ids, fates, entry_ids.size, entry)
   }
 
   uses.grow_to(entry_count, 0)
@@ -184,15 +189,15 @@ fn count_uses(
       and every node in done..start { fates[node] != :dropped }
     invariant every entry in 0..uses.size {
       uses[entry]
-        == kept_uses(contents, fates, done, entry) + uses_in(contents, done, old_count, entry)
+        == kept_uses(entry_ids, fates, done, entry) + uses_in(entry_ids, done, old_count, entry)
     }
 
-    proof in_run(contents, fates, done, start, old_count)
-    proof in_run(contents, fates, start, end, old_count)
+    proof in_run(entry_ids, fates, done, start, old_count)
+    proof in_run(entry_ids, fates, start, end, old_count)
     spec before = uses
-    for at, entry in contents[start..end] {
+    for at, entry in entry_ids[start..end] {
       invariant uses.size == entry_count and every each in 0..uses.size {
-        uses[each] == before[each] - uses_in(contents, start, start + at, each)
+        uses[each] == before[each] - uses_in(entry_ids, start, start + at, each)
       }
 
       uses[entry] -= 1
@@ -206,14 +211,16 @@ fn count_uses(
     invariant uses.size == entry_count
       and old_count <= done <= old_count + start <= fates.size
       and every node in done..old_count + start { fates[node] == :dropped }
-    invariant every entry in 0..uses.size { uses[entry] == kept_uses(contents, fates, done, entry) }
+    invariant every entry in 0..uses.size {
+      uses[entry] == kept_uses(entry_ids, fates, done, entry)
+    }
 
-    proof in_run(contents, fates, done, old_count + start, fates.size)
+    proof in_run(entry_ids, fates, done, old_count + start, fates.size)
     spec before = uses
-    for at, entry in contents[old_count + start..old_count + end] {
+    for at, entry in entry_ids[old_count + start..old_count + end] {
       invariant uses.size == entry_count and every each in 0..uses.size {
         uses[each]
-          == before[each] + uses_in(contents, old_count + start, old_count + start + at, each)
+          == before[each] + uses_in(entry_ids, old_count + start, old_count + start + at, each)
       }
 
       uses[entry] += 1
@@ -222,40 +229,40 @@ fn count_uses(
     spec done = old_count + end
   })
 
-  proof in_run(contents, fates, done, fates.size, fates.size)
+  proof in_run(entry_ids, fates, done, fates.size, fates.size)
 }
 
-fn drop_unused_entries(edit pool: Pool, edit uses: List<u32>, edit contents: [u32]) {
+fn drop_unused_entries(edit pool: Pool, edit uses: List<u32>, edit entry_ids: [u32]) {
   proved require uses.size == pool.count()
-    and counts_uses(uses, contents)
-    and contents.get(null) == 0
-  claim uses.size == pool.count() and counts_uses(uses, contents) and contents[null] == 0
+    and counts_uses(uses, entry_ids)
+    and entry_ids.get(null) == 0
+  claim uses.size == pool.count() and counts_uses(uses, entry_ids) and entry_ids[null] == 0
   claim not uses.has(0)
-  claim every node in 0..contents.size {
-    pool.contents(contents[node]) == (old pool).contents((old contents)[node])
+  claim every node in 0..entry_ids.size {
+    pool.contents(entry_ids[node]) == (old pool).contents((old entry_ids)[node])
   }
 
-  claim every a in 0..contents.size {
-    every b in 0..contents.size {
-      (contents[a] == contents[b]) == ((old contents)[a] == (old contents)[b])
+  claim every a in 0..entry_ids.size {
+    every b in 0..entry_ids.size {
+      (entry_ids[a] == entry_ids[b]) == ((old entry_ids)[a] == (old entry_ids)[b])
     }
   }
 
   first_unused = uses.find(0) else return
   is_used = uses.map(count => count > 0)
-  prove every entry in contents { is_used[entry] }
+  prove every entry in entry_ids { is_used[entry] }
   numbers = pool.compact(is_used)
   uses.retain(count => count > 0)
   uses.shrink_to_fit()
   proof retains(old uses, is_used, is_used.size)
   prove rank(is_used, first_unused) == first_unused
   if first_unused < uses.size {
-    for edit entry in contents { entry = numbers[entry] }
+    for edit entry in entry_ids { entry = numbers[entry] }
   }
 
-  prove every node in 0..contents.size { contents[node] == rank(is_used, (old contents)[node]) }
-  prove every entry in 0..uses.size { uses[entry] == contents.count(each => each == entry) } by {
-    counts_follow(old contents, contents, origin(is_used, entry), entry)
+  prove every node in 0..entry_ids.size { entry_ids[node] == rank(is_used, (old entry_ids)[node]) }
+  prove every entry in 0..uses.size { uses[entry] == entry_ids.count(each => each == entry) } by {
+    counts_follow(old entry_ids, entry_ids, origin(is_used, entry), entry)
   }
 }
 
@@ -359,7 +366,7 @@ fn are_sound(merges: [Merge], arena: Arena, fates: [Fate], forwarding: Forwardin
         or fates[node] != :dropped
         or fates[into] == :dropped
         or forwarding.of(node) != forwarding.of(into)
-        or arena.nodes.contents[node] != arena.nodes.contents[into]
+        or arena.nodes.entry_ids[node] != arena.nodes.entry_ids[into]
         or links.size != others.size {
       return false
     }
@@ -374,7 +381,7 @@ fn are_sound(merges: [Merge], arena: Arena, fates: [Fate], forwarding: Forwardin
 
 // The kept nodes may be anywhere, and each takes a series of cache misses.
 inline fn prefetch_merges(nodes: Nodes, forwarding: Forwarding, soon: Merge, later: Merge) {
-  nodes.contents.prefetch(later.into)
+  nodes.entry_ids.prefetch(later.into)
   nodes.link_starts.prefetch(later.into)
   forwarding.numbers.prefetch(later.into)
   nodes.links.prefetch(nodes.link_starts[soon.into])
@@ -403,7 +410,10 @@ fn slide(edit nodes: Nodes, fates: [Fate], forwarding: Forwarding) {
       every node in 0..later { nodes.link_starts[node] <= nodes.link_starts[later] }
     }
 
-    invariant every node in start..fates.size { nodes.contents[node] == (old nodes.contents)[node] }
+    invariant every node in start..fates.size {
+      nodes.entry_ids[node] == (old nodes.entry_ids)[node]
+    }
+
     invariant start == fates.size or every node in start..fates.size + 1 {
       nodes.link_starts[node] == (old nodes.link_starts)[node]
     }
@@ -423,7 +433,8 @@ fn slide(edit nodes: Nodes, fates: [Fate], forwarding: Forwarding) {
     move_run(edit nodes, start, end, kept, forwarding)
     proof ranks.in_run(kept_of(fates), start, end, true)
     prove every node in 0..kept {
-      nodes.targets(node) == before.targets(node) and nodes.contents[node] == before.contents[node]
+      nodes.targets(node) == before.targets(node)
+        and nodes.entry_ids[node] == before.entry_ids[node]
     }
 
     prove every node in start..end {
@@ -438,7 +449,7 @@ fn slide(edit nodes: Nodes, fates: [Fate], forwarding: Forwarding) {
   spec before = nodes
   nodes.truncate(kept)
   prove every node in 0..kept {
-    nodes.targets(node) == before.targets(node) and nodes.contents[node] == before.contents[node]
+    nodes.targets(node) == before.targets(node) and nodes.entry_ids[node] == before.entry_ids[node]
   }
 }
 
@@ -452,12 +463,12 @@ inline fn move_run(edit nodes: Nodes, start: Size, end: Size, to: Size, forwardi
   proved require forwarding.numbers.items.size <= no_index
   spec starts = old nodes.link_starts
   spec gap = starts[start] - starts[to]
-  claim nodes.contents.size == old nodes.contents.size
+  claim nodes.entry_ids.size == old nodes.entry_ids.size
     and nodes.link_starts.size == starts.size
     and nodes.links.size == old nodes.links.size
-  claim every node in 0..nodes.contents.size {
-    nodes.contents[node]
-      == (old nodes.contents)[if to <= node < to + end - start { node + start - to } else { node }]
+  claim every node in 0..nodes.entry_ids.size {
+    nodes.entry_ids[node]
+      == (old nodes.entry_ids)[if to <= node < to + end - start { node + start - to } else { node }]
   }
 
   claim every node in 0..starts.size {
@@ -478,7 +489,7 @@ inline fn move_run(edit nodes: Nodes, start: Size, end: Size, to: Size, forwardi
   edit links = nodes.links[nodes.link_starts[to]..nodes.link_starts[end]]
   for at in Int(distance)..links.size { links[at - distance] = forwarding.of_kept(links[at]) }
 
-  nodes.contents.copy_items(start, to, end - start)
+  nodes.entry_ids.copy_items(start, to, end - start)
   nodes.link_starts.copy_items(start + 1, to + 1, end - start)
   for edit at in nodes.link_starts[to + 1..][..end - start] { at -%= distance }
 }

@@ -1,8 +1,8 @@
 // Node 1 is old, and links to itself. Nodes 2 and 3 are young, have one link each, and are dropped.
-fn merges_are_sound(contents: [u32], links: [u32], intos: [u32]) -> Bool {
+fn merges_are_sound(entry_ids: [u32], links: [u32], intos: [u32]) -> Bool {
   var arena = Arena.new()
   arena.old.node_count = 2
-  arena.nodes.contents.extend([7, contents[0], contents[1]])
+  arena.nodes.entry_ids.extend([7, entry_ids[0], entry_ids[1]])
   arena.nodes.link_starts.extend([1, 2, 3])
   arena.nodes.links.extend([1, links[0], links[1]])
 

@@ -14,7 +14,7 @@ import ./nodes { Nodes, leaf_at, no_index, null, position_of }
 import ./savings { Usage }
 import ./store { Entry }
 
-// A node that's been copied has this for its contents, and its new number for its first link.
+// A node that's been copied has this for its entry, and its new number for its first link.
 const moved = no_index
 
 // A link that's still to be followed. Its position is where it'll be once the copies are in place.
@@ -30,7 +30,7 @@ pub data Found {
 
 // The lists are longer than what's been copied, so that the hot loops needn't grow them.
 pub type Copier {
-  contents: List<u32> = [],
+  entry_ids: List<u32> = [],
   links: List<u32> = [null],  // The first is spare, so that there's one before each cluster's.
   node_count: Size = 0,
   links_end: Size = 1,
@@ -89,20 +89,20 @@ pub fn Copier.follow(edit self, edit arena: Arena, edit found: Found, target: u3
       journal: before,
     }
   )
-  proof journal.start_task(@task, arena.nodes.contents, arena.nodes.links, @links)
+  proof journal.start_task(@task, arena.nodes.entry_ids, arena.nodes.links, @links)
   position_count = @copy_cluster(edit arena, edit found, links_start - 1)
-  proof journal.finish_task(@task, arena.nodes.contents, arena.nodes.links, @links)
+  proof journal.finish_task(@task, arena.nodes.entry_ids, arena.nodes.links, @links)
   number = replace(edit @links[links_start - 1], borrowed)
   spec after = @task.journal
   prove after.has_redirected(@links)
   prove @fits(arena)
-  if @node_count == first or arena.node_pool.store.entries[@contents[first]].state != :shareable {
+  if @node_count == first or arena.node_pool.store.entries[@entry_ids[first]].state != :shareable {
     return number
   }
 
   prove after.is_copy(first) and number == @first_node + first
   cluster = Cluster { first: number, size: u32(@node_count - first) }
-  space = Space { first_node: @first_node, contents: @contents, links: @links }
+  space = Space { first_node: @first_node, entry_ids: @entry_ids, links: @links }
   original = @originals.find_or_add(space, cluster, u32(links_start), u32(@links_end - links_start))
     else return number
   distance = number - original.cluster.first
@@ -116,7 +116,7 @@ pub fn Copier.follow(edit self, edit arena: Arena, edit found: Found, target: u3
     distance,
   )
   proof journal.dropping_forwards(
-    before, after, distance, arena.nodes.contents, unlowered, arena.nodes.links,
+    before, after, distance, arena.nodes.entry_ids, unlowered, arena.nodes.links,
   )
   (@node_count, @links_end) = (first, links_start)
   @task = proof_only(Task { ..@task, journal: after.without_copies(before, distance) })
@@ -128,7 +128,7 @@ pub fn Copier.follow(edit self, edit arena: Arena, edit found: Found, target: u3
 }
 
 // Whether a young node has been copied, or left out as part of a copy of an earlier cluster.
-pub inline fn is_moved(nodes: Nodes, node: u32) -> Bool { nodes.contents[node] == moved }
+pub inline fn is_moved(nodes: Nodes, node: u32) -> Bool { nodes.entry_ids[node] == moved }
 
 // The number that a young node will have once the copies are in place, or none if it has no copy.
 pub inline fn new_number(nodes: Nodes, node: u32) -> u32? {
@@ -204,10 +204,10 @@ type Progress { at: Size, end: Size, count: Size, position_count: Size }
 // - `copy_any_node` is for the rest, such as a node that's wide or can't be merged.
 fn Copier.copy_cluster(edit self, edit arena: Arena, edit found: Found, start: Size) -> Size {
   proved require @is_for(arena) and @has_copies() and @task.journal == @task.before
-  proved require @task.is_at(arena.nodes.contents, arena.nodes.links, @links, start, start + 1)
+  proved require @task.is_at(arena.nodes.entry_ids, arena.nodes.links, @links, start, start + 1)
   spec copied = old @node_count
   claim @is_for(arena) and @has_copies() and @task.continues(old @task)
-  claim @task.is_at(arena.nodes.contents, arena.nodes.links, @links, @links_end, @links_end)
+  claim @task.is_at(arena.nodes.entry_ids, arena.nodes.links, @links, @links_end, @links_end)
   claim found.has_deferred(old found, @task.journal, start + 1)
   claim result <= @forwarding_positions.size
     and lists_each(
@@ -219,12 +219,12 @@ fn Copier.copy_cluster(edit self, edit arena: Arena, edit found: Found, start: S
   @forwarding_stretches.clear()
   var done = Progress { at: start, end: start + 1, count: 0, position_count: 0 }
   while done.at < done.end {
-    decreases (arena.nodes.contents.size - @node_count - done.count, done.end - done.at)
+    decreases (arena.nodes.entry_ids.size - @node_count - done.count, done.end - done.at)
     invariant @has_reached(arena, done) and @task.continues(old @task)
     invariant found.has_deferred(old found, @task.journal, start + 1)
 
     proof journal.next_link(
-      @task, arena.nodes.contents, arena.nodes.links, @links, done.at, done.end,
+      @task, arena.nodes.entry_ids, arena.nodes.links, @links, done.at, done.end,
     )
     (at, target) = (done.at, @links[done.at])
     is_young = @first_node <= target < arena.nodes.count()
@@ -246,12 +246,12 @@ inline fn Copier.make_room(edit self, arena: Arena, done: Progress, link_count: 
   proved require @has_reached(arena, done)
   claim @has_reached(arena, done) and (old @links).is_prefix_of(@links)
 
-  grow_past(edit @contents, @node_count + done.count)
+  grow_past(edit @entry_ids, @node_count + done.count)
   grow_past(edit @forwarding_positions, done.position_count)
   grow_past(edit @links, done.end + link_count + most_small_links)
   proof journal.room_step(
     @task,
-    arena.nodes.contents,
+    arena.nodes.entry_ids,
     arena.nodes.links,
     old @links,
     done.at,
@@ -280,9 +280,9 @@ inline fn Copier.advance_by_list(edit self, edit arena: Arena, done: Progress) -
 
   stretch = copy_list(
     from,
-    edit arena.nodes.contents,
+    edit arena.nodes.entry_ids,
     edit arena.nodes.links,
-    edit @contents[@node_count + done.count..],
+    edit @entry_ids[@node_count + done.count..],
     edit @links,
     done.at,
     edit @task,
@@ -325,9 +325,9 @@ inline fn Copier.advance_by_small_nodes(
 
   now = copy_small_nodes(
     from,
-    edit arena.nodes.contents,
+    edit arena.nodes.entry_ids,
     edit arena.nodes.links,
-    edit @contents[@node_count + done.count..],
+    edit @entry_ids[@node_count + done.count..],
     edit @links,
     edit @forwarding_positions[done.position_count..],
     edit found.is_leaf_reached,
@@ -353,11 +353,13 @@ inline fn Copier.advance_by_one_link(
   claim @has_advanced(old self, arena, done, result) and result.at > done.at
   claim found.has_deferred(old found, @task.journal, done.end)
 
-  proof journal.next_link(@task, arena.nodes.contents, arena.nodes.links, @links, done.at, done.end)
+  proof journal.next_link(
+    @task, arena.nodes.entry_ids, arena.nodes.links, @links, done.at, done.end,
+  )
   if not is_young {
     target = @links[done.at]
     proof journal.redirect_step(
-      @task, arena.nodes.contents, arena.nodes.links, @links, done.at, done.end, target,
+      @task, arena.nodes.entry_ids, arena.nodes.links, @links, done.at, done.end, target,
     )
     found.old_nodes.push(target)
     return Progress { ..done, at: done.at + 1 }
@@ -376,25 +378,27 @@ fn Copier.copy_any_node(
   done: Progress,
 ) -> Progress {
   proved require @is_for(arena)
-    and @task.is_at(arena.nodes.contents, arena.nodes.links, @links, done.at, done.end)
+    and @task.is_at(arena.nodes.entry_ids, arena.nodes.links, @links, done.at, done.end)
   proved require done.at < done.end <= @links.size and not @task.journal.knows(@links[done.at])
   proved require @task.journal.sources.size == @node_count + done.count
   spec copied = old @task.journal.sources.size
   claim @task.continues(old @task) and @task.journal.sources.size == copied + 1
-  claim @task.is_at(arena.nodes.contents, arena.nodes.links, @links, result.at + 1, result.end)
+  claim @task.is_at(arena.nodes.entry_ids, arena.nodes.links, @links, result.at + 1, result.end)
   claim result.count == done.count + 1 and result.position_count == done.position_count + 1
-  claim @contents == (old @contents).with_item_at(copied, @task.journal.entries_from(copied)[0])
+  claim @entry_ids == (old @entry_ids).with_item_at(copied, @task.journal.entries_from(copied)[0])
   claim @forwarding_positions == (old @forwarding_positions).with_item_at(
     done.position_count,
     @task.journal.positions_from(copied)[0],
   )
   claim found.has_deferred(old found, @task.journal, done.end)
 
-  proof journal.next_link(@task, arena.nodes.contents, arena.nodes.links, @links, done.at, done.end)
+  proof journal.next_link(
+    @task, arena.nodes.entry_ids, arena.nodes.links, @links, done.at, done.end,
+  )
   node = @links[done.at]
   number = @first_node + u32(@node_count + done.count)
-  entry = replace(edit arena.nodes.contents[node], moved)
-  @contents[@node_count + done.count] = entry
+  entry = replace(edit arena.nodes.entry_ids[node], moved)
+  @entry_ids[@node_count + done.count] = entry
   @forwarding_positions[done.position_count] = arena.nodes.link_starts[node]
   @links[done.at] = number
 
@@ -420,7 +424,7 @@ fn Copier.copy_any_node(
   links[0] = number
   proof journal.copy_step(
     @task,
-    old arena.nodes.contents,
+    old arena.nodes.entry_ids,
     old arena.nodes.links,
     old @links,
     done.at,
@@ -430,7 +434,7 @@ fn Copier.copy_any_node(
   prove @task.journal.graph.nodes.targets(node) == (old arena).nodes.targets(node) by {
     journal.links_are_intact(
       @task,
-      old arena.nodes.contents,
+      old arena.nodes.entry_ids,
       old arena.nodes.links,
       old @links,
       done.at,
@@ -466,26 +470,26 @@ const most_small_links = 16
 // Deals with links until one leads to an old node, or to a young one that needs more care.
 fn copy_small_nodes(
   from: Source,
-  edit from_contents: [u32],
+  edit from_entry_ids: [u32],
   edit from_links: [u32],
-  edit contents: [u32],
+  edit entry_ids: [u32],
   edit links: [u32],
   edit forwarding_positions: [u32],
   edit is_leaf_reached: [Bool],
   done: Progress,
   edit task: ProofOnly<Task>,
 ) -> Progress {
-  require is_leaf_reached.size == from.leaves.size, from.link_starts.size == from_contents.size + 1
+  require is_leaf_reached.size == from.leaves.size, from.link_starts.size == from_entry_ids.size + 1
   proved require from.is_for(task.journal)
-    and task.is_at(from_contents, from_links, links, done.at, done.end)
+    and task.is_at(from_entry_ids, from_links, links, done.at, done.end)
   spec first = old task.journal.sources.size
   claim task.continues(old task)
-    and task.is_at(from_contents, from_links, links, result.at, result.end)
+    and task.is_at(from_entry_ids, from_links, links, result.at, result.end)
   claim task.journal.defers_none_from(done.end)
   claim result.count > done.count or result.end == done.end
   claim task.journal.sources.size - first == result.count - done.count
     and result.count - done.count == result.position_count - done.position_count
-  claim task.journal.entries_from(first).is_prefix_of(contents)
+  claim task.journal.entries_from(first).is_prefix_of(entry_ids)
   claim task.journal.positions_from(first).is_prefix_of(forwarding_positions)
 
   // If it gets nowhere, the next link is to an old node or to one that hasn't been copied.
@@ -495,26 +499,26 @@ fn copy_small_nodes(
       and (links[done.at] < from.first_young or not task.journal.knows(links[done.at]))
   }
 
-  room = min(contents.size, forwarding_positions.size)
+  room = min(entry_ids.size, forwarding_positions.size)
   var at: Size = done.at, end: Size = done.end, count: Size = 0
   while at < end {
-    decreases (from_contents.size - count, end - at)
-    invariant task.continues(old task) and task.is_at(from_contents, from_links, links, at, end)
+    decreases (from_entry_ids.size - count, end - at)
+    invariant task.continues(old task) and task.is_at(from_entry_ids, from_links, links, at, end)
     invariant task.journal.sources.size == first + count
       and count <= room
       and task.journal.defers_none_from(done.end)
 
-    proof journal.next_link(task, from_contents, from_links, links, at, end)
-    spec (contents_before, from_before, links_before) = (from_contents, from_links, links)
+    proof journal.next_link(task, from_entry_ids, from_links, links, at, end)
+    spec (entry_ids_before, from_before, links_before) = (from_entry_ids, from_links, links)
     target = links[at]
-    if target >= from_contents.size {
+    if target >= from_entry_ids.size {
       links[at] = leaf_at(from.leaves[position_of(target)])
       is_leaf_reached[position_of(target)] = true
       from.leaves.prefetch(Int(position_of(target)) + 512)
-    } else if from_contents[target] == moved {
+    } else if from_entry_ids[target] == moved {
       links[at] = from_links[from.link_starts[target]]
     } else if target >= from.first_young {
-      entry = from_contents[target]
+      entry = from_entry_ids[target]
       start = Int(from.link_starts[target])
       size = from.entries[entry].link_count
       if from.entries[entry].state != :shareable
@@ -538,15 +542,15 @@ fn copy_small_nodes(
 
       // What's added together is usually reached together, so later clusters are likely to be here.
       from_links.prefetch(start + 1024)
-      from_contents.prefetch(Int(target) + 256)
+      from_entry_ids.prefetch(Int(target) + 256)
       from.link_starts.prefetch(Int(target) + 256)
       number = from.first_copy +% u32.wrap(count)
-      from_contents[target] = moved
+      from_entry_ids[target] = moved
       from_links[start] = number
       links[at] = number
-      proof journal.copy_step(task, contents_before, from_before, links_before, at, end, links)
+      proof journal.copy_step(task, entry_ids_before, from_before, links_before, at, end, links)
       task = proof_only(task.with_copy(target))
-      contents[count] = entry
+      entry_ids[count] = entry
       forwarding_positions[count] = u32(start)
       count += 1
       end += size
@@ -565,39 +569,39 @@ fn copy_small_nodes(
 // The link at `at` has to be the last in the queue, and to a young node.
 fn copy_list(
   from: Source,
-  edit from_contents: [u32],
+  edit from_entry_ids: [u32],
   edit from_links: [u32],
-  edit contents: [u32],
+  edit entry_ids: [u32],
   edit queue: [u32],
   at: Size,
   edit task: ProofOnly<Task>,
 ) -> Stretch {
-  require from.link_starts.size == from_contents.size + 1
+  require from.link_starts.size == from_entry_ids.size + 1
   proved require from.is_for(task.journal)
-    and task.is_at(from_contents, from_links, queue, at, at + 1)
+    and task.is_at(from_entry_ids, from_links, queue, at, at + 1)
   spec first = old task.journal.sources.size
   claim task.continues(old task)
-    and task.is_at(from_contents, from_links, queue, at + result.count, at + result.count + 1)
+    and task.is_at(from_entry_ids, from_links, queue, at + result.count, at + result.count + 1)
   claim task.journal.defers_none_from(at + 1) and task.journal.sources.size == first + result.count
-  claim task.journal.entries_from(first).is_prefix_of(contents)
+  claim task.journal.entries_from(first).is_prefix_of(entry_ids)
   claim task.journal.positions_from(first) == result.positions()
   claim result.count > 0 or queue == old queue
 
   edit links = queue[at..]
-  room = min(contents.size, links.size - 1)
+  room = min(entry_ids.size, links.size - 1)
   var node = links[0], next = node, count: Size = 0, last_entry = moved
   first_start = from.link_starts[node]
   step = from_links[first_start] -% node
   link_step = (from.link_starts.get(node +% step) else first_start) -% first_start
   var start = first_start
-  while count < room and from.first_young <= node < from_contents.size {
+  while count < room and from.first_young <= node < from_entry_ids.size {
     decreases room - count
     invariant count <= room
       and next == node
       and start == Stretch { start: first_start, step: link_step, count: 0 }.position(count)
     invariant task.continues(old task)
       and task.is_at(
-        from_contents,
+        from_entry_ids,
         from_links,
         (old queue)[..at] + links.with_item_at(count, next),
         at + count,
@@ -605,7 +609,7 @@ fn copy_list(
       )
     invariant task.journal.sources.size == first + count and task.journal.defers_none_from(at + 1)
     invariant every each in 0..count {
-      contents[each] == task.journal.graph.entry(task.journal.sources[first + each])
+      entry_ids[each] == task.journal.graph.entry(task.journal.sources[first + each])
         and Stretch { start: first_start, step: link_step, count: 0 }.position(each)
           == task.journal.graph.start(task.journal.sources[first + each])
     }
@@ -616,17 +620,17 @@ fn copy_list(
         and last.state == :shareable)
     invariant count > 0 or links.with_item_at(0, next) == (old queue)[at..]
 
-    spec (contents_before, from_before, queue_before) =
-      (from_contents, from_links, (old queue)[..at] + links.with_item_at(count, next))
+    spec (entry_ids_before, from_before, queue_before) =
+      (from_entry_ids, from_links, (old queue)[..at] + links.with_item_at(count, next))
     proof journal.next_link(
       task,
-      from_contents,
+      from_entry_ids,
       from_links,
       queue_before,
       at + count,
       at + count + 1,
     )
-    entry = from_contents[node]
+    entry = from_entry_ids[node]
     if entry == moved or from.link_starts[node] != start { break }
     if entry != last_entry {
       if from.entries[entry].link_count != 1 or from.entries[entry].state != :shareable { break }
@@ -635,12 +639,12 @@ fn copy_list(
 
     number = from.first_copy +% u32.wrap(count)
     next = replace(edit from_links[start], number)
-    from_contents[node] = moved
+    from_entry_ids[node] = moved
     links[count] = number
-    contents[count] = entry
+    entry_ids[count] = entry
     proof journal.copy_step(
       task,
-      contents_before,
+      entry_ids_before,
       from_before,
       queue_before,
       at + count,
@@ -666,7 +670,7 @@ pub fn Copier.finish(take self, edit arena: Arena, edit garbage: [Usage]) -> Lis
 
   spec copies = @task.journal
 
-  for block in arena.nodes.contents[@first_node..].chunks(256) {
+  for block in arena.nodes.entry_ids[@first_node..].chunks(256) {
     if all_moved(block) { continue }
     for entry in block {
       if entry != moved { arena.node_pool.tally(entry, 1, edit garbage) }
@@ -677,7 +681,7 @@ pub fn Copier.finish(take self, edit arena: Arena, edit garbage: [Usage]) -> Lis
   @forwarding_stretches = []
   arena.nodes.replace_from(
     @first_node,
-    @contents[..@node_count],
+    @entry_ids[..@node_count],
     @links[1..@links_end],
     arena.node_pool.store.entries,
   )
@@ -690,8 +694,8 @@ pub fn Copier.finish(take self, edit arena: Arena, edit garbage: [Usage]) -> Lis
   @originals.list()
 }
 
-simd fn all_moved(contents: [u32]) -> Bool {
+simd fn all_moved(entry_ids: [u32]) -> Bool {
   var common_bits = moved
-  for entry in contents { common_bits &= entry }
+  for entry in entry_ids { common_bits &= entry }
   common_bits == moved
 }

@@ -9,6 +9,7 @@
 
 import ./footprint
 import ./hashing { Digest }
+import ./maps
 import ./store { Key, Store, vacant }
 
 pub const max_probes = 64
@@ -128,7 +129,7 @@ pub fn EntryTable.give_room_back(edit self, store: Store) {
     if smaller.memory_in_use() < @memory_in_use() { self = smaller }
   }
 
-  footprint.fit_table(edit @crowded)
+  maps.give_room_back(edit @crowded)
 }
 
 // Returns a new table, of the size that suits the store. The count is of the offered entries after

@@ -20,16 +20,6 @@ pub fn of_table(item_count: Size) -> Int {
   word << (least_slots - 1).bit_width()
 }
 
-// Frees the spare room of a Map that has lost items, so that its table is as `of_table` says.
-pub fn fit_table<K: Key + Copy, V: Copy>(edit map: Map<K, V>) {
-  claim identical(map.entry_list(), (old map).entry_list())
-
-  // A table that shrinks keeps room for one more item. At these sizes that would double it, so the
-  // Map is built again.
-  if map.size.is_power_of_two() { map = map.filter((_, _) => true) }
-  map.shrink_to_fit()
-}
-
 // What a type takes in the heap's Map, with its name.
 pub fn of_type(name_size: Size) -> Int { type_item + name_size.round_up(block_step(name_size)) }
 

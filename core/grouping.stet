@@ -41,7 +41,7 @@ pub fn by_contents(nodes: Nodes, candidates: Candidates) -> Grouping {
   group_of.reserve_exact(candidates.nodes.size)
   for node in candidates.nodes {
     key.clear()
-    key.push(nodes.contents[node])
+    key.push(nodes.entry_ids[node])
     for link in nodes.links_of(node) {
       key.push(if candidates.position_of(link) == no_index { link } else { no_index })
     }

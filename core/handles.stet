@@ -2,6 +2,7 @@
 
 import ./arena { Arena }
 import ./footprint
+import ./maps
 import ./nodes { null }
 import ./renumbering { Renumbering }
 import ./ties { Tie, Ties }
@@ -122,5 +123,5 @@ pub fn Handles.memory_in_use(self) -> Int {
 pub fn Handles.give_room_back(edit self) {
   claim @are_unchanged(old self)
 
-  footprint.fit_table(edit @ties)
+  maps.give_room_back(edit @ties)
 }

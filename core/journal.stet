@@ -12,28 +12,28 @@ pub spec data Graph { nodes: Nodes, entries: List<Entry>, leaves: List<u32>, fir
 
 pub spec fn Graph.is_sound(self) -> Bool {
   @nodes.has_runs()
-    and null < @first_young <= @nodes.contents.size
-    and @nodes.contents.size + @leaves.size <= no_index
+    and null < @first_young <= @nodes.entry_ids.size
+    and @nodes.entry_ids.size + @leaves.size <= no_index
     and @entries.size <= no_index
-    and (every entry in @leaves { @nodes.contents.size + entry < no_index })
-    and (every a in 0..@nodes.contents.size {
-      every b in 0..@nodes.contents.size { a == b or @entry(a) != @entry(b) or @is_shareable(a) }
+    and (every entry in @leaves { @nodes.entry_ids.size + entry < no_index })
+    and (every a in 0..@nodes.entry_ids.size {
+      every b in 0..@nodes.entry_ids.size { a == b or @entry(a) != @entry(b) or @is_shareable(a) }
     })
-    and every node in 0..@nodes.contents.size {
-      @nodes.contents[node] < @entries.size
-        and @end(node) == @start(node) + @entries[@nodes.contents[node]].link_count
+    and every node in 0..@nodes.entry_ids.size {
+      @nodes.entry_ids[node] < @entries.size
+        and @end(node) == @start(node) + @entries[@nodes.entry_ids[node]].link_count
         and (node == null or @start(node) < @end(node))
     }
 }
 
 pub spec fn Graph.is_young(self, object: Int) -> Bool {
-  @first_young <= object < @nodes.contents.size
+  @first_young <= object < @nodes.entry_ids.size
 }
 
 pub spec fn Graph.start(self, node: Int) -> Int { @nodes.link_starts.get(node) else 0 }
 pub spec fn Graph.end(self, node: Int) -> Int { @start(node + 1) }
 pub spec fn Graph.link(self, position: Int) -> u32 { @nodes.links.get(position) else null }
-pub spec fn Graph.entry(self, node: Int) -> u32 { @nodes.contents.get(node) else 0 }
+pub spec fn Graph.entry(self, node: Int) -> u32 { @nodes.entry_ids.get(node) else 0 }
 
 pub spec fn Graph.is_shareable(self, node: Int) -> Bool {
   @entries.get(@entry(node)) is some(entry) and entry.state == :shareable
@@ -54,11 +54,11 @@ pub spec fn Journal.new(graph: Graph) -> Journal {
 
   claim if graph.is_sound() { result.is_true() }
   claim result.graph == graph and result.sources.size == 0 and result.targets.size == 1
-  claim every node in 0..graph.nodes.contents.size {
+  claim every node in 0..graph.nodes.entry_ids.size {
     not graph.is_young(node) or result.numbers.nodes.get(node) == no_index
   }
 
-  nodes = range_list(0, graph.nodes.contents.size)
+  nodes = range_list(0, graph.nodes.entry_ids.size)
     .map(node => if node < graph.first_young { u32.wrap(node) } else { no_index })
   numbers = Renumbering { nodes, leaves: graph.leaves.map(entry => ~entry) }
   Journal { graph, numbers, sources: [], starts: [1], targets: [null], is_deferred: [false] }
@@ -75,7 +75,7 @@ pub spec fn Journal.redirects(self, target: u32, link: u32) -> Bool {
 
 pub spec fn Journal.is_true(self) -> Bool {
   @graph.is_sound()
-    and @numbers.nodes.size == @graph.nodes.contents.size
+    and @numbers.nodes.size == @graph.nodes.entry_ids.size
     and @numbers.leaves.size == @graph.leaves.size
     and (every position, entry in @graph.leaves { @numbers.leaves[position] == no_index - entry })
     and (every node in 0..@graph.first_young { @numbers.nodes[node] == node })
@@ -165,21 +165,21 @@ pub spec fn Journal.with_copy(self, node: u32) -> Journal {
 }
 
 // Whether these are the real nodes' lists. One that has been copied has `no_index` for its
-// contents, and its new number for its first link.
-pub spec fn Journal.forwards(self, contents: [u32], links: [u32]) -> Bool {
-  contents.size == @graph.nodes.contents.size
+// entry, and its new number for its first link.
+pub spec fn Journal.forwards(self, entry_ids: [u32], links: [u32]) -> Bool {
+  entry_ids.size == @graph.nodes.entry_ids.size
     and links.size == @graph.nodes.links.size
-    and (every node in 0..contents.size { @forwards_node(contents, links, node) })
+    and (every node in 0..entry_ids.size { @forwards_node(entry_ids, links, node) })
 }
 
-pub spec fn Journal.forwards_node(self, contents: [u32], links: [u32], node: Int) -> Bool {
-  if not @graph.is_young(node) { return contents.get(node) == @graph.entry(node) }
+pub spec fn Journal.forwards_node(self, entry_ids: [u32], links: [u32], node: Int) -> Bool {
+  if not @graph.is_young(node) { return entry_ids.get(node) == @graph.entry(node) }
   number = @numbers.nodes.get(node) else no_index
   if number != no_index {
-    return contents.get(node) == no_index and links.get(@graph.start(node)) == number
+    return entry_ids.get(node) == no_index and links.get(@graph.start(node)) == number
   }
 
-  contents.get(node) == @graph.entry(node)
+  entry_ids.get(node) == @graph.entry(node)
     and every at in @graph.start(node)..@graph.end(node) { links.get(at) == @graph.link(at) }
 }
 
@@ -235,7 +235,7 @@ pub spec fn Task.has_link(self, link: u32, target: u32, is_done: Bool) -> Bool {
 
 pub spec fn Task.is_at(
   self,
-  contents: [u32],
+  entry_ids: [u32],
   from_links: [u32],
   links: [u32],
   at: Int,
@@ -244,7 +244,7 @@ pub spec fn Task.is_at(
   opaque
   @journal.is_true()
     and @journal.extends(@before)
-    and @journal.forwards(contents, from_links)
+    and @journal.forwards(entry_ids, from_links)
     and @old_links.size == @journal.graph.start(@journal.graph.first_young)
     and @old_links.is_prefix_of(from_links)
     and @has_queue(links, at, end)
@@ -303,11 +303,11 @@ pub spec fn are_lowered(before: [u32], after: [u32], positions: [u32], distance:
 pub spec fn Journal.is_in_place(self, nodes: Nodes) -> Bool {
   first = Int(@graph.first_young)
   offset = @graph.start(first) - 1
-  nodes.contents.size == first + @sources.size
-    and nodes.link_starts.size == nodes.contents.size + 1
+  nodes.entry_ids.size == first + @sources.size
+    and nodes.link_starts.size == nodes.entry_ids.size + 1
     and nodes.links.size == offset + @targets.size
-    and (every node in 0..nodes.contents.size {
-      nodes.contents[node] == @graph.entry(@source_of(node))
+    and (every node in 0..nodes.entry_ids.size {
+      nodes.entry_ids[node] == @graph.entry(@source_of(node))
     })
     and (every node in 0..nodes.link_starts.size {
       nodes.link_starts[node]

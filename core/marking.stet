@@ -32,8 +32,8 @@ pub spec fn Marks.fit(self, arena: Arena) -> Bool {
 pub spec fn Marks.fits_objects(self, arena: Arena) -> Bool {
   nodes = arena.nodes
   nodes.is_laid_out(arena.node_pool)
-    and shares_only_shareable(nodes.contents, arena.node_pool)
-    and @fates.size == nodes.contents.size
+    and shares_only_shareable(nodes.entry_ids, arena.node_pool)
+    and @fates.size == nodes.entry_ids.size
     and @fates[null] == :distinct
     and @is_leaf_used.size == arena.leaf_pool.count()
     and @is_leaf_used[0]
@@ -50,7 +50,7 @@ pub spec fn Marks.fits_objects(self, arena: Arena) -> Bool {
 // garbage.
 pub spec fn is_marking(before: Arena, marks: Marks, after: Arena) -> Bool {
   numbers = marks.numbers
-  numbers.nodes.size == before.nodes.contents.size
+  numbers.nodes.size == before.nodes.entry_ids.size
     and numbers.of(null) == null
     and (every node in Int(after.old.node_count)..marks.fates.size {
       marks.fates[node] != :dropped
@@ -167,7 +167,7 @@ fn Marker.follow_roots(edit self, edit arena: Arena, edit roots: [u32]) {
 
       decreases (
         unmarked(old_marker.fates),
-        arena.nodes.contents.size - copy_count,
+        arena.nodes.entry_ids.size - copy_count,
         found.links.size,
       )
       invariant copier.task.journal.keeps(with_root)
@@ -219,7 +219,7 @@ fn Marker.follow_roots(edit self, edit arena: Arena, edit roots: [u32]) {
 // Roots may be far apart, and each takes a series of cache misses. This starts one step of that
 // series for each of two that are coming up.
 inline fn prefetch_roots(nodes: Nodes, soon: u32, later: u32) {
-  nodes.contents.prefetch(later)
+  nodes.entry_ids.prefetch(later)
   nodes.link_starts.prefetch(later)
   if nodes.link_starts.get(soon) is some(start) { nodes.links.prefetch(start) }
 }
@@ -249,7 +249,7 @@ inline fn Marker.is_marked(self, arena: Arena, object: u32) -> Bool {
 fn Marker.tally_garbage(self, arena: Arena) -> List<Usage> {
   var garbage = List.filled(arena.usage.size, Usage {})
   each_run(@old_fates, :dropped, (start, end) => {
-    for entry in arena.nodes.contents[start..end] { arena.node_pool.tally(entry, 1, edit garbage) }
+    for entry in arena.nodes.entry_ids[start..end] { arena.node_pool.tally(entry, 1, edit garbage) }
   })
 
   var position = 0

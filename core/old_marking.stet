@@ -17,8 +17,8 @@ inline fn OldMarker.visit(
   claim is_under_way(graph, arena, self, copier, found)
   claim unmarked(@fates) < unmarked(old @fates) or (@fates == old @fates and found == old found)
 
-  prove every each in 0..@fates.size { arena.nodes.contents[each] == graph.entry(each) } by {
-    prove copier.task.journal.forwards_node(arena.nodes.contents, arena.nodes.links, each)
+  prove every each in 0..@fates.size { arena.nodes.entry_ids[each] == graph.entry(each) } by {
+    prove copier.task.journal.forwards_node(arena.nodes.entry_ids, arena.nodes.links, each)
   }
 
   if @fates[node] != :dropped { return }
@@ -54,7 +54,7 @@ inline fn OldMarker.visit(
 }
 
 inline fn is_shareable(arena: Arena, node: u32) -> Bool {
-  arena.node_pool.store.entries[arena.nodes.contents[node]].state == :shareable
+  arena.node_pool.store.entries[arena.nodes.entry_ids[node]].state == :shareable
 }
 
 // Only a writable node's link can be to something young.
@@ -79,7 +79,7 @@ fn OldMarker.mark_run(
 ) {
   proved require @has_true_seals(graph) and graph.entries == arena.node_pool.store.entries
   proved require every node in 0..@fates.size {
-    arena.nodes.contents.get(node) == graph.entry(node)
+    arena.nodes.entry_ids.get(node) == graph.entry(node)
   }
 
   claim @has_true_seals(graph) and marks_only_shareable(graph, old @fates, @fates)

@@ -3,8 +3,8 @@
 
 import ./arena { Arena }
 import ./clusters { Cluster, Original }
-import ./footprint
 import ./hashing
+import ./maps
 import ./marking { Marks }
 import ./nodes { null, position_of }
 import ./refinement { Merge }
@@ -20,7 +20,7 @@ pub fn merge_known(edit arena: Arena, edit marks: Marks) -> List<Merge> {
 
   known_count = arena.old.memories.size
   arena.old.memories.retain((_, node) => marks.fates[node] != :dropped)
-  if arena.old.memories.size < known_count { footprint.fit_table(edit arena.old.memories) }
+  if arena.old.memories.size < known_count { maps.give_room_back(edit arena.old.memories) }
 
   var merges = List<Merge>()
   if arena.old.memories.is_empty() { return merges }
@@ -84,7 +84,7 @@ pub fn learn(edit arena: Arena, marks: Marks) {
 // A hash that stays the same when a collection renumbers the objects and their entries.
 fn fingerprint(arena: Arena, cluster: Cluster) -> u32 {
   var hash = u64(cluster.size)
-  for entry in cluster.contents(arena.nodes).first_items(clusters.most_hashed) {
+  for entry in cluster.entry_ids(arena.nodes).first_items(clusters.most_hashed) {
     hash = hashing.extend(hash, arena.node_pool.store.entries[entry].hash)
   }
 
@@ -92,7 +92,7 @@ fn fingerprint(arena: Arena, cluster: Cluster) -> u32 {
     word = if cluster.has(link) {
       link - cluster.first
     } else if arena.is_node(link) {
-      arena.node_pool.store.entries[arena.nodes.contents[link]].hash
+      arena.node_pool.store.entries[arena.nodes.entry_ids[link]].hash
     } else {
       arena.leaf_pool.store.entries[position_of(link)].hash
     }
@@ -146,7 +146,7 @@ fn Twins.pair_up(edit self, arena: Arena, cluster: Cluster, guess: u32) -> Bool 
   @nodes[cluster.first - @first_young] = guess
   for node in cluster.first..cluster.first + cluster.size {
     twin = @nodes[node - @first_young]
-    if nodes.contents[node] != nodes.contents[twin] { return false }
+    if nodes.entry_ids[node] != nodes.entry_ids[twin] { return false }
 
     twin_links = nodes.links_of(twin)
     for slot, link in nodes.links_of(node) {

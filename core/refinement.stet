@@ -136,25 +136,25 @@ fn each_link(nodes: Nodes, candidates: Candidates, visit: fn(Backlink, u32)) {
   }
 }
 
-type Entry { source: u32, next: u32 }
+type ListItem { source: u32, next: u32 }
 
 // A linked list of sources for each slot. Only the slots in use are ever visited, so one very wide
 // object doesn't slow down every turn.
-type SlotLists { heads: List<u32>, entries: List<Entry>, slots_in_use: List<u32> }
-  // A list only leads back to earlier entries, so it ends.
-  claim every at, entry in @entries { entry.next == no_index or entry.next < at }
+type SlotLists { heads: List<u32>, items: List<ListItem>, slots_in_use: List<u32> }
+  // A list only leads back to earlier items, so it ends.
+  claim every at, item in @items { item.next == no_index or item.next < at }
   claim every slot, head in @heads {
-    head == no_index or (head < @entries.size and @slots_in_use.any(used => used == slot))
+    head == no_index or (head < @items.size and @slots_in_use.any(used => used == slot))
   }
 
 fn SlotLists.new(slot_count: Size) -> SlotLists {
-  SlotLists { heads: List.filled(slot_count, no_index), entries: [], slots_in_use: [] }
+  SlotLists { heads: List.filled(slot_count, no_index), items: [], slots_in_use: [] }
 }
 
 fn SlotLists.add(edit self, link: Backlink) {
-  next = replace(edit @heads[link.slot], u32(@entries.size))
+  next = replace(edit @heads[link.slot], u32(@items.size))
   if next == no_index { @slots_in_use.push(link.slot) }
-  @entries.push(Entry { source: link.source, next })
+  @items.push(ListItem { source: link.source, next })
 }
 
 // Empties one slot's list into `visit`, or returns false if all of them are empty.
@@ -164,10 +164,10 @@ fn SlotLists.remove_slot(edit self, visit: fn(u32)) -> Bool {
   while at != no_index {
     decreases if at == no_index { 0 } else { at + 1 }
 
-    visit(@entries[at].source)
-    at = @entries[at].next
+    visit(@items[at].source)
+    at = @items[at].next
   }
 
-  if @slots_in_use.is_empty() { @entries.clear() }
+  if @slots_in_use.is_empty() { @items.clear() }
   true
 }

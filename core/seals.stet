@@ -19,8 +19,8 @@ pub type Seals {
 }
 
 // Only shareable nodes are sealed, so marking never skips a link that may have been written.
-pub spec fn Seals.are_shareable(self, old_contents: [u32], pool: Pool) -> Bool {
-  every cluster in @clusters { cluster.is_shareable(old_contents, pool) }
+pub spec fn Seals.are_shareable(self, old_entry_ids: [u32], pool: Pool) -> Bool {
+  every cluster in @clusters { cluster.is_shareable(old_entry_ids, pool) }
 }
 
 pub fn Seals.new() -> Seals { Seals {} }

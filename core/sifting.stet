@@ -48,7 +48,7 @@ simd fn by_sole_links(arena: Arena, edit fates: [Fate]) {
             link => counts.links_into.at(link) == 1
               and (link >= fates.size or fates[link] == :distinct)
           )
-          if is_distinct or counts.uses[nodes.contents[node]] == 1 {
+          if is_distinct or counts.uses[nodes.entry_ids[node]] == 1 {
             fates[node] = :distinct
             has_decided = true
           }
@@ -70,7 +70,7 @@ simd fn Counts.new(arena: Arena, fates: [Fate]) -> Counts {
   var uses = List.filled(arena.node_pool.count(), u8(0))
   var links_into = ByObject.filled(arena.leaf_pool.count(), fates.size, u8(0))
   each_run(fates, :undecided, (run_start, run_end) => {
-    for entry in nodes.contents[run_start..run_end] {
+    for entry in nodes.entry_ids[run_start..run_end] {
       // A branch is quicker here, where a long list would keep storing to one place.
       if uses[entry] < 2 { uses[entry] += 1 }
     }
@@ -122,7 +122,7 @@ fn by_hashes(nodes: Nodes, edit fates: [Fate]) -> Bool {
   span = u32(fates.size) - first
   var hashes = List.filled_by(span, offset => {
     node = first + u32(offset)
-    if fates[node] == :undecided { nodes.contents[node] } else { ~node }
+    if fates[node] == :undecided { nodes.entry_ids[node] } else { ~node }
   })
 
   undecided = fates[first..].count(fate => fate == :undecided)

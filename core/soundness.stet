@@ -6,8 +6,11 @@ part of arena
 pub spec data Object { contents: Contents, links: List<u32> }
 
 pub spec fn Arena.object(self, number: u32) -> Object {
-  if number < @nodes.contents.size {
-    Object { contents: @node_pool.contents(@nodes.contents[number]), links: @nodes.targets(number) }
+  if number < @nodes.entry_ids.size {
+    Object {
+      contents: @node_pool.contents(@nodes.entry_ids[number]),
+      links: @nodes.targets(number),
+    }
   } else {
     Object { contents: @leaf_pool.contents(@leaves.get(position_of(number)) else 0), links: [] }
   }
@@ -15,12 +18,12 @@ pub spec fn Arena.object(self, number: u32) -> Object {
 
 // From marking until compaction, a leaf is known by its entry and not by its position.
 pub spec fn Arena.marked_object(self, number: u32) -> Object {
-  if number < @nodes.contents.size { return @object(number) }
+  if number < @nodes.entry_ids.size { return @object(number) }
   Object { contents: @leaf_pool.contents(position_of(number)), links: [] }
 }
 
 pub spec fn Arena.has_marked(self, number: u32) -> Bool {
-  null < number < @nodes.contents.size or 0 < position_of(number) < @leaf_pool.count()
+  null < number < @nodes.entry_ids.size or 0 < position_of(number) < @leaf_pool.count()
 }
 
 // Whether every object of the earlier arena is as it was, apart from that one.
@@ -35,14 +38,14 @@ pub spec fn Arena.keeps_objects(self, earlier: Arena, changed: u32) -> Bool {
 pub spec fn Arena.is_sound(self) -> Bool {
   @nodes.is_laid_out(@node_pool)
     and are_leaves(@leaves, @leaf_pool)
-    and @node_pool.count() <= @nodes.contents.size + @extra_entries
+    and @node_pool.count() <= @nodes.entry_ids.size + @extra_entries
     and @leaf_pool.count() <= @leaves.size + @extra_entries
     and @guesser.fits(@node_pool, @leaves.size)
-    and @nodes.contents.size + @leaves.size + @extra_entries <= no_index
+    and @nodes.entry_ids.size + @leaves.size + @extra_entries <= no_index
     and (every link in @nodes.links { link == null or @has(link) })
-    and shares_only_shareable(@nodes.contents, @node_pool)
+    and shares_only_shareable(@nodes.entry_ids, @node_pool)
     and shares_only_shareable(@leaves, @leaf_pool)
-    and shares_no_correction(@nodes.contents, @node_pool)
+    and shares_no_correction(@nodes.entry_ids, @node_pool)
     and shares_no_correction(@leaves, @leaf_pool)
     and @has_true_old()
 }
@@ -86,16 +89,16 @@ spec fn Arena.has_true_old(self) -> Bool {
     and 0 < @old.leaf_count <= @leaves.size
     and (every position in 0..@old.leaf_count { @leaves[position] == position })
     and (every node in 0..@old.node_count {
-      @node_pool.contents(@nodes.contents[node]).state == :writable
+      @node_pool.contents(@nodes.entry_ids[node]).state == :writable
         or every link in @nodes.targets(node) { @old.has(link) }
     })
 }
 
 pub spec fn Arena.has_true_counts_and_seals(self) -> Bool {
-  0 < @old.node_count <= @nodes.contents.size
+  0 < @old.node_count <= @nodes.entry_ids.size
     and @old.entry_uses.size <= @node_pool.count()
-    and counts_uses(@old.entry_uses, @nodes.contents[..@old.node_count])
-    and @old.seals.are_shareable(@nodes.contents[..@old.node_count], @node_pool)
+    and counts_uses(@old.entry_uses, @nodes.entry_ids[..@old.node_count])
+    and @old.seals.are_shareable(@nodes.entry_ids[..@old.node_count], @node_pool)
 }
 
 pub spec fn Old.has(self, object: u32) -> Bool {
@@ -110,28 +113,28 @@ pub spec fn counts_uses(uses: [u32], entries: [u32]) -> Bool {
 proof fn young_draft_has_young_entry(arena: Arena, node: u32) {
   require arena.has_true_counts_and_seals(),
     not arena.old.entry_uses.has(0),
-    shares_only_shareable(arena.nodes.contents, arena.node_pool)
-  require arena.old.node_count <= node < arena.nodes.contents.size
+    shares_only_shareable(arena.nodes.entry_ids, arena.node_pool)
+  require arena.old.node_count <= node < arena.nodes.entry_ids.size
 
-  spec entry = arena.nodes.contents[node]
+  spec entry = arena.nodes.entry_ids[node]
 
   require arena.node_pool.contents(entry).state == :writable
 
   claim entry >= arena.old.entry_uses.size
 
-  spec (uses, old_entries) = (arena.old.entry_uses, arena.nodes.contents[..arena.old.node_count])
+  spec (uses, old_entries) = (arena.old.entry_uses, arena.nodes.entry_ids[..arena.old.node_count])
   prove if entry < uses.size { uses[entry] == old_entries.count(each => each == entry) }
 }
 
 pub spec fn Arena.is_all_old(self) -> Bool {
-  @old.node_count == @nodes.contents.size
+  @old.node_count == @nodes.entry_ids.size
     and @old.leaf_count == @leaves.size
     and @leaves.size == @leaf_pool.count()
 }
 
 // Adds up all the objects, one by one.
 pub spec fn Arena.measured(self, measure: Measure) -> Int {
-  measure.of_objects(@node_pool, @nodes.contents, @nodes.contents.size)
+  measure.of_objects(@node_pool, @nodes.entry_ids, @nodes.entry_ids.size)
     + measure.of_objects(@leaf_pool, @leaves, @leaves.size)
 }
 
@@ -144,7 +147,7 @@ pub spec fn Arena.has_true_usage(self) -> Bool {
 // Writing, freezing and reopening leave each object its type and its size.
 pub proof fn usage_is_unchanged(before: Arena, after: Arena) {
   require before.is_sound(),
-    after.nodes.contents.size == before.nodes.contents.size,
+    after.nodes.entry_ids.size == before.nodes.entry_ids.size,
     after.leaves.size == before.leaves.size
   require every number: u32 {
     not before.has(number)
@@ -153,10 +156,10 @@ pub proof fn usage_is_unchanged(before: Arena, after: Arena) {
 
   claim every measure: Measure { after.measured(measure) == before.measured(measure) }
 
-  prove every node in 1..before.nodes.contents.size {
+  prove every node in 1..before.nodes.entry_ids.size {
     measures.count_alike(
-      before.node_pool.contents(before.nodes.contents[node]),
-      after.node_pool.contents(after.nodes.contents[node]),
+      before.node_pool.contents(before.nodes.entry_ids[node]),
+      after.node_pool.contents(after.nodes.entry_ids[node]),
     )
   }
 }

@@ -41,7 +41,7 @@ proof fn merges_can_be_undone(
   numbers: Renumbering,
 ) {
   require first_marks.fit(marked), compaction.is_compaction(decided, marks.fates, after, numbers)
-  require decided.nodes.contents == marked.nodes.contents,
+  require decided.nodes.entry_ids == marked.nodes.entry_ids,
     decided.nodes.link_starts == marked.nodes.link_starts
   require decided.node_pool == marked.node_pool,
     decided.leaf_pool == marked.leaf_pool,

@@ -3,42 +3,42 @@
 part of compaction
 
 // How many of the nodes from `start` up to `end` have that entry.
-spec fn uses_in(contents: [u32], start: Int, end: Int, entry: Int) -> Int {
+spec fn uses_in(entry_ids: [u32], start: Int, end: Int, entry: Int) -> Int {
   decreases end - start
-  claim if 0 <= start <= end <= contents.size {
-    result == contents[start..end].count(each => each == entry)
+  claim if 0 <= start <= end <= entry_ids.size {
+    result == entry_ids[start..end].count(each => each == entry)
   }
 
-  if not 0 <= start < end <= contents.size { return 0 }
-  uses_in(contents, start, end - 1, entry) + Int(contents[end - 1] == entry)
+  if not 0 <= start < end <= entry_ids.size { return 0 }
+  uses_in(entry_ids, start, end - 1, entry) + Int(entry_ids[end - 1] == entry)
 }
 
 // How many of the nodes before `end` have that entry, and are kept.
-spec fn kept_uses(contents: [u32], fates: [Fate], end: Int, entry: Int) -> Int {
+spec fn kept_uses(entry_ids: [u32], fates: [Fate], end: Int, entry: Int) -> Int {
   decreases end
 
-  if not 0 < end <= min(contents.size, fates.size) { return 0 }
-  kept_uses(contents, fates, end - 1, entry)
-    + Int(contents[end - 1] == entry and fates[end - 1] != :dropped)
+  if not 0 < end <= min(entry_ids.size, fates.size) { return 0 }
+  kept_uses(entry_ids, fates, end - 1, entry)
+    + Int(entry_ids[end - 1] == entry and fates[end - 1] != :dropped)
 }
 
 // Across a run of nodes that are all kept or all dropped, the kept uses grow by all or by none.
-proof fn in_run(contents: [u32], fates: [Fate], start: Int, end: Int, limit: Int) {
-  require 0 <= start <= end <= limit <= contents.size, contents.size == fates.size
+proof fn in_run(entry_ids: [u32], fates: [Fate], start: Int, end: Int, limit: Int) {
+  require 0 <= start <= end <= limit <= entry_ids.size, entry_ids.size == fates.size
   require every node in start..end { (fates[node] == :dropped) == (fates[start] == :dropped) }
   decreases end
   claim every entry: Int {
-    kept_uses(contents, fates, end, entry)
-      == kept_uses(contents, fates, start, entry)
-        + if fates.get(start) == :dropped { 0 } else { uses_in(contents, start, end, entry) }
+    kept_uses(entry_ids, fates, end, entry)
+      == kept_uses(entry_ids, fates, start, entry)
+        + if fates.get(start) == :dropped { 0 } else { uses_in(entry_ids, start, end, entry) }
   }
 
   claim every entry: Int {
-    uses_in(contents, start, limit, entry)
-      == uses_in(contents, start, end, entry) + uses_in(contents, end, limit, entry)
+    uses_in(entry_ids, start, limit, entry)
+      == uses_in(entry_ids, start, end, entry) + uses_in(entry_ids, end, limit, entry)
   }
 
-  if start < end { in_run(contents, fates, start, end - 1, limit) }
+  if start < end { in_run(entry_ids, fates, start, end - 1, limit) }
 }
 
 proof fn retains(uses: [u32], is_used: [Bool], end: Int) {
@@ -68,8 +68,8 @@ spec fn has_moved(
   place: Int,
   numbers: Renumbering,
 ) -> Bool {
-  0 <= place < after.contents.size
-    and before.contents.get(node) == after.contents[place]
+  0 <= place < after.entry_ids.size
+    and before.entry_ids.get(node) == after.entry_ids[place]
     and numbers.redirects(before.targets(node), after.targets(place))
 }
 
@@ -91,7 +91,7 @@ spec fn stands_for(
   kept < fates.size
     and fates[kept] != :dropped
     and numbers.of(node) == numbers.of(kept)
-    and arena.nodes.contents.get(node) == arena.nodes.contents.get(kept)
+    and arena.nodes.entry_ids.get(node) == arena.nodes.entry_ids.get(kept)
     and links.size == others.size
     and every slot in 0..links.size { numbers.of(links[slot]) == numbers.of(others[slot]) }
 }
@@ -113,7 +113,7 @@ spec fn has_slid(before: Arena, marks: Marks, nodes: Nodes, numbers: Renumbering
   is_kept = kept_of(marks.fates)
   is_used = marks.is_leaf_used
   nodes.has_runs()
-    and nodes.contents.size == rank(is_kept, is_kept.size)
+    and nodes.entry_ids.size == rank(is_kept, is_kept.size)
     and numbers.nodes.size == is_kept.size
     and numbers.leaves.size == is_used.size
     and is_kept.size + is_used.size <= no_index
@@ -150,27 +150,27 @@ proof fn slid_nodes_are_sound(before: Arena, marks: Marks, nodes: Nodes, numbers
   spec is_kept = kept_of(marks.fates)
   spec leaf_count = rank(marks.is_leaf_used, marks.is_leaf_used.size)
   claim nodes.is_laid_out(before.node_pool)
-    and shares_only_shareable(nodes.contents, before.node_pool)
+    and shares_only_shareable(nodes.entry_ids, before.node_pool)
   claim every link in nodes.links {
-    link < nodes.contents.size or 0 < position_of(link) < leaf_count
+    link < nodes.entry_ids.size or 0 < position_of(link) < leaf_count
   }
 
-  prove every node in 0..nodes.contents.size {
+  prove every node in 0..nodes.entry_ids.size {
     has_moved(before.nodes, origin(is_kept, node), nodes, node, numbers)
   }
 
   prove every object: u32 {
-    numbers.of(object) < nodes.contents.size or position_of(numbers.of(object)) < leaf_count
+    numbers.of(object) < nodes.entry_ids.size or position_of(numbers.of(object)) < leaf_count
   }
 
-  prove every node in 0..nodes.contents.size {
+  prove every node in 0..nodes.entry_ids.size {
     every link in nodes.targets(node) {
-      link < nodes.contents.size or 0 < position_of(link) < leaf_count
+      link < nodes.entry_ids.size or 0 < position_of(link) < leaf_count
     }
   }
 
   prove every at in 0..nodes.links.size {
-    nodes.targets(nodes.owner(at, nodes.contents.size)).has(nodes.links[at])
+    nodes.targets(nodes.owner(at, nodes.entry_ids.size)).has(nodes.links[at])
   }
 }
 
@@ -213,10 +213,10 @@ proof fn objects_follow(
 
   require after.nodes.links == slid.links,
     after.nodes.link_starts == slid.link_starts,
-    after.nodes.contents.size == slid.contents.size
-  require every node in 0..slid.contents.size {
-    after.node_pool.contents(after.nodes.contents[node])
-      == before.node_pool.contents(slid.contents[node])
+    after.nodes.entry_ids.size == slid.entry_ids.size
+  require every node in 0..slid.entry_ids.size {
+    after.node_pool.contents(after.nodes.entry_ids[node])
+      == before.node_pool.contents(slid.entry_ids[node])
   }
 
   require after.leaves.size == rank(is_used, is_used.size),
@@ -257,13 +257,13 @@ proof fn only_shareable_merge(before: Arena, marks: Marks, slid: Nodes, numbers:
 }
 
 // If every entry is in use, there are no more entries than nodes.
-proof fn entries_are_few(uses: [u32], contents: [u32], limit: Int) {
-  require counts_uses(uses, contents), not uses.has(0), 0 <= limit <= uses.size
+proof fn entries_are_few(uses: [u32], entry_ids: [u32], limit: Int) {
+  require counts_uses(uses, entry_ids), not uses.has(0), 0 <= limit <= uses.size
   decreases limit
-  claim limit <= contents.count(entry => entry < limit) <= contents.size
+  claim limit <= entry_ids.count(entry => entry < limit) <= entry_ids.size
 
   if limit > 0 {
-    entries_are_few(uses, contents, limit - 1)
+    entries_are_few(uses, entry_ids, limit - 1)
     prove uses[limit - 1] > 0
   }
 }

@@ -59,7 +59,7 @@ spec fn Copier.is_for_nodes(self, arena: Arena) -> Bool {
 spec fn Copier.has_copies(self) -> Bool {
   @node_count == @task.journal.sources.size
     and @links_end == @task.journal.targets.size
-    and @task.journal.entries_from(0).is_prefix_of(@contents)
+    and @task.journal.entries_from(0).is_prefix_of(@entry_ids)
 }
 
 // What's true partway through a cluster. The journal tells the truth about the real lists, the
@@ -68,8 +68,8 @@ spec fn Copier.has_reached(self, arena: Arena, done: Progress) -> Bool {
   journal = @task.journal
   @is_for(arena)
     and journal.sources.size == @node_count + done.count
-    and @task.is_at(arena.nodes.contents, arena.nodes.links, @links, done.at, done.end)
-    and journal.entries_from(0).is_prefix_of(@contents)
+    and @task.is_at(arena.nodes.entry_ids, arena.nodes.links, @links, done.at, done.end)
+    and journal.entries_from(0).is_prefix_of(@entry_ids)
     and done.position_count <= @forwarding_positions.size
     and lists_each(
       @forwarding_positions[..done.position_count],
@@ -126,7 +126,7 @@ pub spec fn Copier.fits_nodes(self, arena: Arena) -> Bool {
     and @is_for_nodes(arena)
     and @has_copies()
     and @has_true_originals(journal)
-    and journal.forwards(arena.nodes.contents, arena.nodes.links)
+    and journal.forwards(arena.nodes.entry_ids, arena.nodes.links)
     and journal.has_redirected(@links)
 }
 
@@ -181,7 +181,8 @@ proof fn repeat_is_found(
     after.is_true(),
     after.keeps(before),
     space.first_node == before.graph.first_young
-  require after.entries_from(0).is_prefix_of(space.contents), after.targets.size <= space.links.size
+  require after.entries_from(0).is_prefix_of(space.entry_ids),
+    after.targets.size <= space.links.size
   require cluster.first == space.first_node + first,
     cluster.size == after.sources.size - first,
     cluster.size > 0

@@ -27,34 +27,34 @@ pub proof fn copying_is_true(journal: Journal, node: u32) {
 // What the real lists say about the next link of the queue.
 pub proof fn next_link(
   task: Task,
-  contents: [u32],
+  entry_ids: [u32],
   from_links: [u32],
   links: [u32],
   at: Int,
   end: Int,
 ) {
-  require task.is_at(contents, from_links, links, at, end)
+  require task.is_at(entry_ids, from_links, links, at, end)
 
   spec journal = task.journal
   spec graph = journal.graph
   claim graph.is_sound()
-    and contents.size == graph.nodes.contents.size
+    and entry_ids.size == graph.nodes.entry_ids.size
     and from_links.size == graph.nodes.links.size
   claim 0 <= task.before.targets.size - 1 <= at <= end <= links.size and end == journal.targets.size
-  claim graph.first_young + journal.sources.size <= contents.size
+  claim graph.first_young + journal.sources.size <= entry_ids.size
   claim journal.is_deferred.size == end and journal.keeps(task.before)
   claim if at < end {
     target = links[at]
-    if target >= contents.size {
+    if target >= entry_ids.size {
       every entry: u32 {
         graph.leaves.get(no_index - target) != entry or journal.redirects(target, no_index - entry)
       }
-    } else if contents[target] == no_index {
+    } else if entry_ids[target] == no_index {
       graph.is_young(target) and journal.redirects(target, from_links[graph.start(target)])
     } else if target < graph.first_young {
       journal.redirects(target, target)
     } else {
-      not journal.knows(target) and contents[target] == graph.entry(target)
+      not journal.knows(target) and entry_ids[target] == graph.entry(target)
     }
   }
 }
@@ -62,44 +62,44 @@ pub proof fn next_link(
 // Growing the list of links leaves the queue as it was.
 pub proof fn room_step(
   task: Task,
-  contents: [u32],
+  entry_ids: [u32],
   from_links: [u32],
   links: [u32],
   at: Int,
   end: Int,
   longer: [u32],
 ) {
-  require task.is_at(contents, from_links, links, at, end), links.is_prefix_of(longer)
-  claim task.is_at(contents, from_links, longer, at, end)
+  require task.is_at(entry_ids, from_links, links, at, end), links.is_prefix_of(longer)
+  claim task.is_at(entry_ids, from_links, longer, at, end)
 }
 
 // The next link's target has its number already.
 pub proof fn redirect_step(
   task: Task,
-  contents: [u32],
+  entry_ids: [u32],
   from_links: [u32],
   links: [u32],
   at: Int,
   end: Int,
   link: u32,
 ) {
-  require task.is_at(contents, from_links, links, at, end),
+  require task.is_at(entry_ids, from_links, links, at, end),
     0 <= at < end <= links.size,
     task.journal.redirects(links[at], link)
-  claim task.is_at(contents, from_links, links.with_item_at(at, link), at + 1, end)
+  claim task.is_at(entry_ids, from_links, links.with_item_at(at, link), at + 1, end)
 }
 
 // The next link's target is copied, and its own links join the queue.
 pub proof fn copy_step(
   task: Task,
-  contents: [u32],
+  entry_ids: [u32],
   from_links: [u32],
   links: [u32],
   at: Int,
   end: Int,
   after: [u32],
 ) {
-  require task.is_at(contents, from_links, links, at, end), 0 <= at < end <= links.size
+  require task.is_at(entry_ids, from_links, links, at, end), 0 <= at < end <= links.size
 
   spec graph = task.journal.graph
   spec node = links[at]
@@ -108,7 +108,7 @@ pub proof fn copy_step(
   spec number = u32.wrap(graph.first_young + task.journal.sources.size)
 
   require not task.journal.knows(node),
-    node < contents.size,
+    node < entry_ids.size,
     0 <= start < start + size <= from_links.size
   require end + size <= after.size,
     after[at] == number,
@@ -117,7 +117,7 @@ pub proof fn copy_step(
     or every position in end..end + size { after[position] == from_links[start + position - end] }
 
   claim task.with_copy(node).is_at(
-    contents.with_item_at(node, no_index),
+    entry_ids.with_item_at(node, no_index),
     from_links.with_item_at(start, number),
     after,
     at + 1,
@@ -127,10 +127,10 @@ pub proof fn copy_step(
   copying_is_true(task.journal, node)
   spec journal = task.journal.with_copy(node)
   prove journal.extends(task.before)
-  prove task.journal.forwards_node(contents, from_links, node)
-  prove every other in 0..contents.size {
+  prove task.journal.forwards_node(entry_ids, from_links, node)
+  prove every other in 0..entry_ids.size {
     journal.forwards_node(
-      contents.with_item_at(node, no_index),
+      entry_ids.with_item_at(node, no_index),
       from_links.with_item_at(start, number),
       other,
     )
@@ -201,7 +201,7 @@ proof fn repeat_has_copy(
     prove after.redirects(target, links[ours])
     prove before.redirects(other, links[theirs])
     prove theirs == before.starts[original] + ours - before.targets.size
-    prove links[theirs] < graph.first_young + first or links[theirs] >= graph.nodes.contents.size
+    prove links[theirs] < graph.first_young + first or links[theirs] >= graph.nodes.entry_ids.size
   }
 }
 
@@ -244,7 +244,7 @@ pub proof fn dropping_is_true(before: Journal, after: Journal, original: Int, li
 
 proof fn positions_are_distinct(journal: Journal, first: Size, end: Size, node: Int, at: Int) {
   require journal.is_true(), first <= end <= journal.sources.size
-  require 0 <= node < journal.graph.nodes.contents.size,
+  require 0 <= node < journal.graph.nodes.entry_ids.size,
     journal.graph.start(node) <= at < journal.graph.end(node)
   decreases end
 
@@ -264,20 +264,20 @@ pub proof fn dropping_forwards(
   before: Journal,
   after: Journal,
   distance: u32,
-  contents: [u32],
+  entry_ids: [u32],
   links: [u32],
   lowered: [u32],
 ) {
-  require before.is_true(), after.is_true(), after.extends(before), after.forwards(contents, links)
+  require before.is_true(), after.is_true(), after.extends(before), after.forwards(entry_ids, links)
   require are_lowered(links, lowered, after.positions_from(before.sources.size), distance)
 
   spec graph = after.graph
   spec first = before.sources.size
   spec dropped = after.without_copies(before, distance)
-  claim dropped.forwards(contents, lowered)
+  claim dropped.forwards(entry_ids, lowered)
   claim every at in 0..graph.start(graph.first_young) { lowered[at] == links[at] }
 
-  prove every node in 0..contents.size { dropped.forwards_node(contents, lowered, node) } by {
+  prove every node in 0..entry_ids.size { dropped.forwards_node(entry_ids, lowered, node) } by {
     prove every at in graph.start(node)..graph.end(node) {
       lowered[at]
         == if before.knows(u32(node)) or not after.knows(u32(node)) or at != graph.start(node) {
@@ -293,38 +293,38 @@ pub proof fn dropping_forwards(
   prove every position in after.positions_from(first) { position >= graph.start(graph.first_young) }
 }
 
-pub proof fn start_task(task: Task, contents: [u32], from_links: [u32], links: [u32]) {
+pub proof fn start_task(task: Task, entry_ids: [u32], from_links: [u32], links: [u32]) {
   spec journal = task.before
   spec start = journal.targets.size - 1
 
-  require task.journal == journal, journal.is_true(), journal.forwards(contents, from_links)
+  require task.journal == journal, journal.is_true(), journal.forwards(entry_ids, from_links)
   require 0 <= start < links.size, links[start] == task.target, task.earlier_links == links[..start]
   require task.old_links.size == journal.graph.start(journal.graph.first_young),
     task.old_links.is_prefix_of(from_links)
 
-  claim task.is_at(contents, from_links, links, start, start + 1)
+  claim task.is_at(entry_ids, from_links, links, start, start + 1)
 }
 
-pub proof fn finish_task(task: Task, contents: [u32], from_links: [u32], links: [u32]) {
+pub proof fn finish_task(task: Task, entry_ids: [u32], from_links: [u32], links: [u32]) {
   spec end = task.journal.targets.size
 
-  require task.is_at(contents, from_links, links, end, end)
+  require task.is_at(entry_ids, from_links, links, end, end)
 
   claim task.journal.is_true()
     and task.journal.extends(task.before)
-    and task.journal.forwards(contents, from_links)
+    and task.journal.forwards(entry_ids, from_links)
   claim task.old_links.is_prefix_of(from_links) and task.has_queue(links, end, end)
 }
 
 pub proof fn links_are_intact(
   task: Task,
-  contents: [u32],
+  entry_ids: [u32],
   from_links: [u32],
   links: [u32],
   at: Int,
   end: Int,
 ) {
-  require task.is_at(contents, from_links, links, at, end),
+  require task.is_at(entry_ids, from_links, links, at, end),
     0 <= at < end <= links.size,
     not task.journal.knows(links[at])
 

@@ -157,7 +157,7 @@ spec fn is_finished(before: Arena, journal: Journal, fates: [Fate], after: Arena
     and journal.is_in_place(after.nodes)
     and after.node_pool == before.node_pool
     and after.leaf_pool == before.leaf_pool
-    and fates.size == after.nodes.contents.size
+    and fates.size == after.nodes.entry_ids.size
     and every node in 0..Int(graph.first_young) {
       fates[node] == :dropped or every at in graph.start(node)..graph.end(node) {
         journal.redirects(graph.link(at), after.nodes.links.get(at) else null)
@@ -168,13 +168,13 @@ spec fn is_finished(before: Arena, journal: Journal, fates: [Fate], after: Arena
 proof fn nodes_are_laid_out(before: Arena, journal: Journal, fates: [Fate], after: Arena) {
   require is_finished(before, journal, fates, after)
   claim after.nodes.is_laid_out(after.node_pool)
-    and shares_only_shareable(after.nodes.contents, after.node_pool)
+    and shares_only_shareable(after.nodes.entry_ids, after.node_pool)
 
   spec first = Int(journal.graph.first_young)
   prove every node in first..fates.size { journal.is_copy(node - first) }
   prove after.nodes.has_runs()
   prove every node in 0..fates.size {
-    0 <= journal.source_of(node) < before.nodes.contents.size
+    0 <= journal.source_of(node) < before.nodes.entry_ids.size
       and journal.numbers.nodes[journal.source_of(node)] == node
   }
 }
@@ -225,7 +225,7 @@ proof fn objects_follow(before: Arena, journal: Journal, marks: Marks, after: Ar
 
   numbers_are_marked(before, journal, marks.fates, after)
   spec graph = journal.graph
-  prove every node in 1..before.nodes.contents.size {
+  prove every node in 1..before.nodes.entry_ids.size {
     if journal.knows(u32(node)) and marks.fates.get(journal.numbers.nodes[node]) != :dropped {
       has_followed(before, marks, after, u32(node))
     }
@@ -276,10 +276,10 @@ proof fn marking_is_done(before: Arena, journal: Journal, marks: Marks, after: A
   nodes_are_laid_out(before, journal, marks.fates, after)
   objects_follow(before, journal, marks, after)
   only_shareable_merge(before, journal)
-  prove after.nodes.contents[..after.old.node_count]
-    == before.nodes.contents[..after.old.node_count]
+  prove after.nodes.entry_ids[..after.old.node_count]
+    == before.nodes.entry_ids[..after.old.node_count]
   prove every cluster in after.old.seals.clusters {
-    cluster.is_shareable(after.nodes.contents[..after.old.node_count], after.node_pool)
+    cluster.is_shareable(after.nodes.entry_ids[..after.old.node_count], after.node_pool)
   }
 }
 
