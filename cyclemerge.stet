@@ -477,32 +477,13 @@ pub fn ObjectHeap.collect(edit self, edit roots: [Ref]) -> ignorable Report fail
     }
   }
 
-  // Every sequence of reads from the roots gives what it did, so nothing immutable becomes
-  // writable.
+  // Every root is current afterward, so none is null, and the next two claims cover them all.
   claim if succeeds {
-    every i, root in roots {
-      @has(root) and reads_the_same(old @arena, (old roots)[i].index, @arena, root.index)
-    }
+    every root in roots { @has(root) }
   }
 
-  // No object is split in two, and only immutable values are merged.
-  claim if succeeds {
-    every i, root in roots {
-      every j, other in roots {
-        keeps_identities(
-          old @arena,
-          (old roots)[i].index,
-          (old roots)[j].index,
-          @arena,
-          root.index,
-          other.index,
-        )
-      }
-    }
-  }
-
-  // Both of those hold from a handle's object and its owner too, unless the handle is now empty. So
-  // each is the object that it was, or a value that this was merged with.
+  // Every sequence of reads gives what it did, so nothing immutable becomes writable. That holds
+  // from each root, and from a handle's object and its owner unless the handle is now empty.
   claim if succeeds {
     every start: Start {
       (was, now) = ((old self).index_at(old roots, start), @index_at(roots, start))
@@ -510,6 +491,8 @@ pub fn ObjectHeap.collect(edit self, edit roots: [Ref]) -> ignorable Report fail
     }
   }
 
+  // No object is split in two, and only immutable values are merged. So each start is the object
+  // that it was, or a value that this was merged with.
   claim if succeeds {
     every start: Start {
       every other: Start {
