@@ -12,6 +12,9 @@ pub fn ByObject.filled<T: Plain>(leaf_count: Size, node_count: Size, item: T) ->
 
 pub inline fn ByObject.at(self, object: u32) -> edit T { @items[object +% @leaf_count] }
 
+// A leaf's item by its position, which suits a loop over them all.
+pub inline fn ByObject.at_leaf(self, position: Int) -> edit T { @items[@leaf_count - 1 - position] }
+
 // The nodes' items, by their numbers.
 pub inline fn ByObject.of_nodes(self) -> edit [T] { @items[@leaf_count..] }
 

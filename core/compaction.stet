@@ -300,7 +300,7 @@ fn Forwarding.new(leaf_numbers: [u32], fates: [Fate], merges: [Merge]) -> Forwar
         }
     }
 
-    numbers.at(leaf_at(u32(entry))) = leaf_at(number)
+    numbers.at_leaf(entry) = leaf_at(number)
   }
 
   edit of_nodes = numbers.of_nodes()

@@ -90,7 +90,7 @@ fn EntryTable.find_crowded(self, store: Store, key: Key) -> u32 {
 }
 
 // Adds an entry that has just become offered, and whose contents `find` didn't find.
-pub fn EntryTable.add(edit self, store: Store, entry: u32) {
+pub inline fn EntryTable.add(edit self, store: Store, entry: u32) {
   proved require @fits(store) and store.is_offered(entry)
   claim @fits(store)
   claim never panics
