@@ -227,6 +227,8 @@ inline fn prefetch_roots(nodes: Nodes, soon: u32, later: u32) {
 // Empties the ties whose owners are unreachable, and follows the rest. The roots come first.
 fn Marker.follow_ties(edit self, edit arena: Arena, edit ties: Ties) {
   proved require @is_between_roots(arena)
+  proved require every at in 0..ties.count() { ties.at(at).is_in(arena) }
+  proved require every position in 1..arena.leaves.size { arena.leaves[position] > 0 }
   claim @is_between_roots(arena) and @copier.task.journal.keeps(old @copier.task.journal)
   claim @copier.task.journal.numbers.carries_all(old ties, ties)
 
@@ -281,7 +283,8 @@ fn Marker.finish_nodes(
   edit garbage: [Usage],
 ) -> (List<Fate>, List<Original>) {
   proved require @copier.fits_nodes(arena) and @copier.awaits([])
-  proved require @old_fates.get(null) == :distinct
+  proved require @old_fates.size == @copier.task.journal.graph.first_young
+    and @old_fates[null] == :distinct
   proved require every node in @found.unmergeable { node >= @old_fates.size }
   claim (old @copier.task.journal).is_in_place(arena.nodes)
     and (old @copier).old_links(old arena).is_prefix_of(arena.nodes.links)

@@ -183,7 +183,7 @@ pub fn Store.pop(edit self) {
   claim @entries == (old @entries)[..old @count() - 1] and (old self).extends(self)
 
   @entries.pop()
-  @bytes.truncate(@entries[@count() - 1].bytes_end)
+  @bytes.truncate(@entries[@entries.size - 1].bytes_end)
 }
 
 pub fn Store.set_state(edit self, entry: u32, state: State) {
