@@ -258,8 +258,6 @@ inline fn Copier.make_room(edit self, arena: Arena, done: Progress, link_count: 
     done.end,
     @links,
   )
-  prove @forwarding_positions[..done.position_count]
-    == (old @forwarding_positions)[..done.position_count]
 }
 
 inline fn grow_past(edit list: List<u32>, index: Size) {
@@ -353,9 +351,6 @@ inline fn Copier.advance_by_one_link(
   claim @has_advanced(old self, arena, done, result) and result.at > done.at
   claim found.has_deferred(old found, @task.journal, done.end)
 
-  proof journal.next_link(
-    @task, arena.nodes.entry_ids, arena.nodes.links, @links, done.at, done.end,
-  )
   if not is_young {
     target = @links[done.at]
     proof journal.redirect_step(
@@ -367,7 +362,6 @@ inline fn Copier.advance_by_one_link(
 
   now = @copy_any_node(edit arena, edit found, done)
   proof journal.lists_grow(old @task.journal, @task.journal, @node_count)
-  prove @lists_new_positions(old self, done, now)
   Progress { ..now, at: now.at + 1 }
 }
 

@@ -60,8 +60,6 @@ proof fn merges_can_be_undone(
 
   prove every object: u32 {
     object == null or compaction.has_followed(marked, after, numbers, object)
-  } by {
-    prove marked.marked_object(object).links.size == decided.marked_object(object).links.size
   }
 }
 
@@ -88,15 +86,6 @@ proof fn steps_add_up(
     spec middle = marks.numbers.of(object)
     prove marking.has_followed(before, marks, marked, object)
     prove compaction.has_followed(marked, after, numbers, middle)
-  }
-
-  prove every a: u32 {
-    every b: u32 {
-      a == b
-        or whole.of(a) != whole.of(b)
-        or whole.of(a) == no_index
-        or before.object(a).contents.state == :shareable
-    }
   }
 }
 
